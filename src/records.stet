@@ -1,0 +1,55 @@
+// The DNS records that this program can write, and the names that they belong to.
+import addr
+
+// A full name, in lower case and without the final dot, so that each has one spelling.
+pub type Name = Text
+
+// A time to live, in seconds. The range is from RFC 2181.
+pub type Ttl = Int where 0 <= it <= 2_147_483_647
+
+pub table Kind | label: Str {
+  a            | "A"
+  aaaa         | "AAAA"
+  cname        | "CNAME"
+}
+
+// The records of one name and kind, which resolvers cache together. `values` is sorted, and for an
+// alias holds just its target.
+pub data Answer { ttl: Ttl, values: List<Text> } where values.size > 0
+
+// What one name has of each kind.
+pub data Entry { a: Answer? = none, aaaa: Answer? = none, cname: Answer? = none }
+
+pub type Entries = Map<Name, Entry>
+
+pub fn normal_name(name: Str) -> Name { name.trim_suffix(".").lower_ascii() }
+
+pub fn is_within(name: Str, origin: Str) -> Bool { name == origin or name.ends_with(".{origin}") }
+
+pub fn Kind.from_label(label: Str) -> Kind? {
+  Kind.all.first_where(kind => kind.label.equals_no_case_ascii(label))
+}
+
+// Returns the one spelling of a value, or none if it isn't an address of this kind.
+pub fn Kind.normal_value(self, value: Str) -> Text? {
+  if self is :cname { return normal_name(value) }
+
+  address = try addr.parse(value)
+  if (address is :v4(_)) == (self is :a) { "{address}" } else { none }
+}
+
+pub fn Entry.get(self, kind: Kind) -> Answer? {
+  match kind {
+    :a => @a
+    :aaaa => @aaaa
+    :cname => @cname
+  }
+}
+
+pub fn Entry.set(edit self, kind: Kind, take answer: Answer?) {
+  match kind {
+    :a => @a = answer
+    :aaaa => @aaaa = answer
+    :cname => @cname = answer
+  }
+}

@@ -1,0 +1,108 @@
+// Reads the team's file: a line `zone NAME`, and then a line `NAME TTL TYPE VALUE` for each record.
+import ./records { Answer, Entries, Entry, Kind, Name, Ttl }
+
+// These limits are from RFC 1035.
+const max_name_bytes = 253
+const max_label_bytes = 63
+
+pub data ZoneFile { origin: Name, entries: Entries }
+pub data BadLine { line_number: Int, mistake: Mistake }
+
+pub table Mistake | message: Str {
+  no_zone         | "the file has to begin with `zone NAME`"
+  bad_shape       | "expected NAME TTL TYPE VALUE"
+  bad_name        | "that isn't a valid DNS name"
+  missing_dot     | "a name that ends with the zone's own needs a final dot"
+  outside_zone    | "the name is outside the zone"
+  bad_ttl         | "the TTL has to be a number of seconds from 0 to 2147483647"
+  bad_kind        | "the type has to be A, AAAA or CNAME"
+  bad_address     | "that isn't an address of this type"
+  repeated        | "this record is already listed"
+  second_target   | "an alias can have only one target"
+  mixed_ttl       | "records of one name and type need the same TTL"
+}
+
+pub fn parse(text: Str) -> ZoneFile {
+  var file: ZoneFile? = none
+  for index, line in text.trim_prefix("\u{feff}").lines() {
+    words = line.cut('#').0.words().list()
+    if words.is_empty() { continue }
+
+    {
+      if edit file is some(begun) { begun.add(words) } else { file = begin(words) }
+    } catch mistake {
+      fail BadLine { line_number: index + 1, mistake }
+    }
+  }
+
+  file else fail BadLine { line_number: 1, mistake: :no_zone }
+}
+
+fn begin(words: [Str]) -> ZoneFile {
+  ["zone", written] = words else fail Mistake.no_zone
+  origin = records.normal_name(written)
+  if not is_valid_name(origin) { fail Mistake.bad_name }
+  ZoneFile { origin, entries: Map() }
+}
+
+fn ZoneFile.add(edit self, words: [Str]) {
+  [written_name, written_ttl, label, written_value] = words else fail Mistake.bad_shape
+  name = @owner_name(written_name)
+  ttl = parse_ttl(written_ttl) else fail Mistake.bad_ttl
+  kind = Kind.from_label(label) else fail Mistake.bad_kind
+  value = if kind is :cname {
+    @target_name(written_value)
+  } else {
+    kind.normal_value(written_value) else fail Mistake.bad_address
+  }
+
+  edit entry = @entries.get_or_insert(name, Entry {})
+  var values: List<Text> = [value]
+  if entry.get(kind) is some(earlier) {
+    if earlier.values.has(value) { fail Mistake.repeated }
+    if kind is :cname { fail Mistake.second_target }
+    if earlier.ttl != ttl { fail Mistake.mixed_ttl }
+    values.extend(earlier.values)
+  }
+
+  entry.set(kind, Answer { ttl, values: values.sorted() })
+}
+
+fn parse_ttl(text: Str) -> Ttl? { Ttl.of(try text.parse_digits(10)) }
+
+fn ZoneFile.owner_name(self, written: Str) -> Name {
+  name = @full_name(written)
+  if name.size > max_name_bytes or not is_valid_name(name.trim_prefix("*.")) {
+    fail Mistake.bad_name
+  }
+
+  if not records.is_within(name, @origin) { fail Mistake.outside_zone }
+  name
+}
+
+fn ZoneFile.target_name(self, written: Str) -> Name {
+  name = @full_name(written)
+  if not is_valid_name(name) { fail Mistake.bad_name }
+  name
+}
+
+// As in a BIND file, @ is the zone, and a name with no final dot is relative to it.
+fn ZoneFile.full_name(self, written: Str) -> Name {
+  if written == "@" { return @origin }
+
+  name = records.normal_name(written)
+  if written.ends_with(".") { return name }
+
+  // Nobody means www.example.com.example.com.
+  if records.is_within(name, @origin) { fail Mistake.missing_dot }
+  "{name}.{@origin}"
+}
+
+fn is_valid_name(name: Str) -> Bool {
+  name.size <= max_name_bytes and name.split('.').all(label => is_valid_label(label))
+}
+
+fn is_valid_label(label: Str) -> Bool {
+  1 <= label.size <= max_label_bytes
+    and label.bytes.all(byte => byte is 'a'..='z' | '0'..='9' | '-' | '_')
+}

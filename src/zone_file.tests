@@ -1,0 +1,84 @@
+fn entries_of(lines: Str) -> Entries { parse("zone example.com\n{lines}").entries }
+
+fn mistake_in(lines: Str) -> Mistake? {
+  _ = entries_of(lines) catch e { return e.mistake }
+  none
+}
+
+test "records are grouped by name and type, with one spelling of each" {
+  file = parse("""
+    # The shop
+    zone Example.COM.
+
+    web               300 A     192.0.2.2
+    WEB.example.com.  300 a     192.0.2.1  # the spare
+    web               60  AAAA  2001:DB8:0::1
+    www               0   CNAME Web
+    *.shop            30  CNAME cdn.example.net.
+    home              30  CNAME @
+    """)
+  expect file.origin == "example.com"
+  expect file.entries == Map.of_pairs([
+    (
+      "web.example.com",
+      Entry {
+        a: Answer { ttl: 300, values: ["192.0.2.1", "192.0.2.2"] },
+        aaaa: Answer { ttl: 60, values: ["2001:db8::1"] },
+      },
+    ),
+    ("www.example.com", Entry { cname: Answer { ttl: 0, values: ["web.example.com"] } }),
+    ("*.shop.example.com", Entry { cname: Answer { ttl: 30, values: ["cdn.example.net"] } }),
+    ("home.example.com", Entry { cname: Answer { ttl: 30, values: ["example.com"] } }),
+  ])
+}
+
+test "a file from Windows is read too" {
+  expect parse("\u{feff}zone example.com\r\n@\t1\tA\t192.0.2.1\r\n").entries.has("example.com")
+}
+
+test "an empty file is a mistake, and not a wish to delete everything" {
+  expect parse(each("", "# nothing\n", "www 1 A 192.0.2.1")) fails BadLine { mistake: :no_zone, .. }
+}
+
+test "a mistake has its line number" {
+  expect parse("\nzone example.com\n\nwww 1 A") fails BadLine {
+    line_number: 4,
+    mistake: :bad_shape,
+  }
+
+  expect parse("zone ../x") fails BadLine { line_number: 1, mistake: :bad_name }
+}
+
+test "each kind of mistake is refused" {
+  expect mistake_in("a..b 1 A 192.0.2.1") == :bad_name
+  expect mistake_in("a.* 1 A 192.0.2.1") == :bad_name
+  expect mistake_in("www 1 CNAME *") == :bad_name
+  expect mistake_in("www 1 CNAME .") == :bad_name
+  expect mistake_in("www.example.com 1 A 192.0.2.1") == :missing_dot
+  expect mistake_in("notexample.com. 1 A 192.0.2.1") == :outside_zone
+  expect mistake_in("www -1 A 192.0.2.1") == :bad_ttl
+  expect mistake_in("www 1 MX mail") == :bad_kind
+  expect mistake_in("www 1 A 2001:db8::1") == :bad_address
+  expect mistake_in("www 1 AAAA 192.0.2.1") == :bad_address
+  expect mistake_in("www 1 AAAA ::1\nwww 1 AAAA 0::1") == :repeated
+  expect mistake_in("www 1 CNAME a\nwww 1 CNAME b") == :second_target
+  expect mistake_in("www 1 A 192.0.2.1\nwww 2 A 192.0.2.2") == :mixed_ttl
+}
+
+test "the limits on a TTL, a label and a name" {
+  expect mistake_in("www 2147483647 A 192.0.2.1") is none
+  expect mistake_in("www 2147483648 A 192.0.2.1") == :bad_ttl
+
+  label = "x".repeat(63)
+  expect mistake_in("{label}x 1 A 192.0.2.1") == :bad_name
+  expect mistake_in("{label}.{label}.{label}.{"x".repeat(49)} 1 A 192.0.2.1") is none
+  expect mistake_in("{label}.{label}.{label}.{"x".repeat(50)} 1 A 192.0.2.1") == :bad_name
+}
+
+test "a damaged file is read or refused, and never panics" (position: u16, new_byte: u8?) {
+  var input = copy "zone a.b\n@ 1 A 192.0.2.1 # x\n*.c 2 CNAME d.e.\nf 3 AAAA ::1\n".bytes
+  index = Int(position) % input.size
+  if new_byte is some(byte) { input[index] = byte } else { input.truncate(index) }
+  file = parse(input.utf8_lossy()) catch _ { return }
+  expect file.entries.all((name, _) => name.ends_with(file.origin))
+}
