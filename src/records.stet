@@ -53,3 +53,9 @@ pub fn Entry.set(edit self, kind: Kind, take answer: Answer?) {
     :cname => @cname = answer
   }
 }
+
+pub fn Entry.has_address(self) -> Bool { @a is not none or @aaaa is not none }
+
+pub fn Entry.target(self) -> Name? { (try @cname).values[0] }
+
+pub fn entry_of(entries: Entries, name: Str) -> Entry { entries.get(name) else Entry {} }

@@ -1,0 +1,51 @@
+// A zone as the provider holds it, and the steps that change it.
+import ./records { Entries, Entry, Name }
+
+pub data Zone {
+  origin: Name,
+  entries: Entries = Map(),
+  // The names that have a record of a type that this program can't write, such as MX or TXT.
+  others: Set<Name> = Set(),
+  // The names below the origin that NS records hand to other servers.
+  delegations: Set<Name> = Set(),
+}
+
+// A change to one name, which the provider makes all at once.
+pub data Step { name: Name, before: Entry, after: Entry }
+
+// Where a chain of aliases ends. `hops` counts the aliases on the way.
+pub type ChainEnd = resolves(hops: Int) | dead_end(Name) | loops
+
+pub fn Zone.entry(self, name: Str) -> Entry { records.entry_of(@entries, name) }
+
+pub fn Zone.target(self, name: Str) -> Name? { (try @entries.get(name)).target() }
+
+pub fn Zone.apply(edit self, step: Step) { @entries[step.name] = step.after }
+
+// Whether other servers answer for this name, so that we have to trust it to resolve.
+pub fn Zone.is_external(self, name: Str) -> Bool {
+  not records.is_within(name, @origin) or @delegations.any(cut => records.is_within(name, cut))
+}
+
+// Whether a resolver that reached this name would get neither an address nor a way on, if the name
+// held `entry`.
+pub fn Zone.is_dead_end(self, name: Str, entry: Entry) -> Bool {
+  entry.cname is none and not entry.has_address() and not @is_external(name)
+}
+
+// Whether an alias would share this name with another record, if the name held `entry`. The origin
+// always has SOA and NS records, whether or not the provider lists them.
+pub fn Zone.is_shared(self, name: Str, entry: Entry) -> Bool {
+  entry.cname is not none and (entry.has_address() or @others.has(name) or name == @origin)
+}
+
+pub fn Zone.follow(self, start: Str) -> ChainEnd {
+  var name: Name = start, seen = Set<Name>()
+  while @target(name) is some(target) {
+    if seen.has(name) { return :loops }
+    seen.add(name)
+    name = target
+  }
+
+  if @is_dead_end(name, @entry(name)) { :dead_end(name) } else { :resolves(seen.size) }
+}
