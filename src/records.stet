@@ -58,4 +58,8 @@ pub fn Entry.has_address(self) -> Bool { @a is not none or @aaaa is not none }
 
 pub fn Entry.target(self) -> Name? { (try @cname).values[0] }
 
+pub fn Entry.points_at(self, name: Str) -> Bool {
+  @cname is some(alias) and alias.values[0] == name
+}
+
 pub fn entry_of(entries: Entries, name: Str) -> Entry { entries.get(name) else Entry {} }

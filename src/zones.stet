@@ -16,6 +16,18 @@ pub data Step { name: Name, before: Entry, after: Entry }
 // Where a chain of aliases ends. `hops` counts the aliases on the way.
 pub type ChainEnd = resolves(hops: Int) | dead_end(Name) | loops
 
+// The target of the alias that this step writes, if it writes one.
+pub fn Step.new_target(self) -> Name? {
+  if @after.cname == @before.cname { none } else { @after.target() }
+}
+
+// Whether the name loses a record. An alias that replaces addresses, or the reverse, is no loss.
+pub fn Step.is_deletion(self) -> Bool {
+  loses_address = (@before.a is not none and @after.a is none)
+    or (@before.aaaa is not none and @after.aaaa is none)
+  @after.cname is none and (loses_address or not @after.has_address())
+}
+
 pub fn Zone.entry(self, name: Str) -> Entry { records.entry_of(@entries, name) }
 
 pub fn Zone.target(self, name: Str) -> Name? { (try @entries.get(name)).target() }

@@ -1,0 +1,76 @@
+import ./samples
+
+const noon = Moment.from_seconds(43_200)
+
+// The aliases in `lines` left the zone at noon.
+fn cached(lines: Str) -> Caches {
+  var result = Caches {}
+  for name, entry in samples.entries(lines) {
+    if entry.cname is some(answer) { result.remember(name, answer, noon) }
+  }
+
+  result
+}
+
+// What holds up the step that leaves `name` with the records in `lines`, if it's the only step.
+fn hold_on(live: Str, former: Str, name: Str, lines: Str) -> Hold? {
+  zone = samples.zone(live)
+  step = samples.step(zone, name, lines)
+  var goal = copy zone
+  goal.apply(step)
+  hold(zone, cached(former), goal, step)
+}
+
+fn until(alias: Str, target: Str, after: Duration) -> Hold {
+  :cached(CachedAlias { alias, target, until: noon + after })
+}
+
+test "an address can always be written" {
+  expect hold_on("www 1 CNAME a", "x 9 CNAME www", "www.z", "www 1 A 192.0.2.1") is none
+}
+
+test "an alias waits until its whole chain resolves" {
+  expect hold_on("", "", "a.z", "a 1 CNAME b") == :target_not_ready("b.z")
+  expect hold_on("b 1 CNAME c", "", "a.z", "a 1 CNAME b") == :target_not_ready("b.z")
+  expect hold_on("b 1 CNAME c; c 1 AAAA ::1", "", "a.z", "a 1 CNAME b") is none
+  expect hold_on("", "", "a.z", "a 1 CNAME cdn.net.") is none
+}
+
+test "an alias can't close a loop, or lead into one" {
+  expect hold_on("a 1 AAAA ::1", "", "a.z", "a 1 CNAME a") == :target_not_ready("a.z")
+  expect hold_on("a 1 AAAA ::1; b 1 CNAME a", "", "a.z", "a 1 CNAME b") == :target_not_ready("b.z")
+  expect hold_on("b 1 CNAME c; c 1 CNAME b", "", "a.z", "a 1 CNAME b") == :target_not_ready("b.z")
+}
+
+test "an alias waits for a cached one that would lead back to it, or nowhere" {
+  live = "a 1 AAAA ::1; b 1 CNAME c; c 1 AAAA ::2"
+  expect hold_on(live, "c 60 CNAME a", "a.z", "a 1 CNAME b") == until("c.z", "a.z", 60s)
+  expect hold_on(live, "b 30 CNAME gone", "a.z", "a 1 CNAME b") == until("b.z", "gone.z", 30s)
+}
+
+test "cached aliases that resolve don't hold up a new one, even where they rejoin" {
+  live = "b 1 CNAME c; c 1 CNAME d; d 1 AAAA ::1"
+  expect hold_on(live, "b 60 CNAME d; c 60 CNAME cdn.net.", "a.z", "a 1 CNAME b") is none
+}
+
+test "a target stays while an alias points at it" {
+  expect hold_on("www 1 CNAME old; old 1 AAAA ::1", "", "old.z", "") == :in_use("www.z")
+  expect hold_on("www 1 CNAME old; old 1 CNAME cdn.net.", "", "old.z", "") == :in_use("www.z")
+}
+
+test "a target stays until the last cached alias to it expires" {
+  former = "a 60 CNAME old; b 300 CNAME old; c 900 CNAME other"
+  expect hold_on("old 1 AAAA ::1", former, "old.z", "") == until("b.z", "old.z", 300s)
+  expect hold_on("old 1 AAAA ::1", "c 900 CNAME other", "old.z", "") is none
+}
+
+test "one kind of address waits for the aliases that are leaving, but not for those that stay" {
+  both = "web 1 A 192.0.2.1; web 1 AAAA ::1"
+  one = "web 1 AAAA ::1"
+  expect hold_on("www 1 CNAME web; {both}", "www 60 CNAME web", "web.z", one) is none
+  expect hold_on(both, "www 60 CNAME web", "web.z", one) == until("www.z", "web.z", 60s)
+
+  zone = samples.zone("www 1 CNAME web; {both}")
+  expect hold(zone, Caches {}, samples.zone(one), samples.step(zone, "web.z", one))
+    == :in_use("www.z")
+}
