@@ -1,0 +1,129 @@
+import ./samples { entries }
+
+const noon = Moment.from_seconds(43_200)
+
+// Takes a zone whose records all came from the file, and runs again whenever the plan says to.
+// Returns each step with the number of seconds after which it was taken.
+fn timeline(was: Str, listed: Str) -> List<(Int, Text)> {
+  var zone = samples.zone(was), cached = Caches {}, now = noon, taken = List<(Int, Text)>()
+  loop {
+    cached.expire(now)
+    plan = make(zone, cached, entries(listed), zone.entries, now)
+    for step in plan.ready {
+      zone.apply(step)
+      cached.note(step, now)
+      taken.push(((now - noon).seconds(), samples.outline(step)))
+    }
+
+    now = plan.next_run() else return taken
+  }
+}
+
+test "a move creates the new target, repoints the alias, and waits out its old TTL" {
+  expect timeline("www 300 CNAME old; old 5 AAAA ::1", "www 10 CNAME new; new 5 AAAA ::2")
+    == [(0, "new.z: ::2"), (0, "www.z: new.z"), (300, "old.z: gone")]
+}
+
+test "a chain is taken down a link at a time" {
+  expect timeline("c 300 CNAME b; b 60 CNAME a; a 5 AAAA ::1", "")
+    == [(0, "c.z: gone"), (300, "b.z: gone"), (360, "a.z: gone")]
+}
+
+test "with a TTL of 0 there's nothing to wait for" {
+  expect timeline("c 0 CNAME b; b 0 CNAME a; a 5 AAAA ::1", "")
+    == [(0, "c.z: gone"), (0, "b.z: gone"), (0, "a.z: gone")]
+}
+
+test "an alias and its target trade places without looping in a cache" {
+  expect timeline("a 300 CNAME b; b 5 AAAA ::1", "b 5 CNAME a; a 5 AAAA ::1")
+    == [(0, "a.z: ::1"), (300, "b.z: a.z")]
+}
+
+test "a step that waits doesn't hold up the others" {
+  expect timeline("www 300 CNAME a; a 5 AAAA ::1; b 5 AAAA ::2", "")
+    == [(0, "b.z: gone"), (0, "www.z: gone"), (300, "a.z: gone")]
+}
+
+test "the longest TTL is waited out in full" {
+  expect timeline("www 2147483647 CNAME old; old 5 AAAA ::1", "")
+    == [(0, "www.z: gone"), (2_147_483_647, "old.z: gone")]
+}
+
+test "aliases that already loop can be mended, but not left to wait for each other" {
+  looping = "a 60 CNAME b; b 60 CNAME a"
+  expect timeline(looping, "a 60 AAAA ::1") == [(0, "a.z: ::1"), (60, "b.z: gone")]
+  expect timeline(looping, "") fails :still_used("a.z", "b.z")
+}
+
+// ## Every move between small zones
+
+// In a layout, each name is missing, has an address, or is an alias of the name at that position.
+const names = ["a.z", "b.z", "c.z", "d.z"]
+const missing = -2
+const address = -1
+
+// The ways in which each name may be answered: from the zone, or from a cache.
+fn resolves(answers: [List<Int>], name: Int, hops: Int = 0) -> Bool {
+  hops < names.size and answers[name].all(answer => {
+    answer == address or (answer != missing and resolves(answers, answer, hops + 1))
+  })
+}
+
+fn sound_layouts() -> List<List<Int>> {
+  var layouts = List<List<Int>>()
+  for number in 0..6.pow(4) {
+    layout = List.filled_by(4, name => number / 6.pow(name) % 6 - 2)
+    answers = layout.map(answer => List.filled(1, answer))
+    if [0, 1, 2, 3].all(name => layout[name] == missing or resolves(answers, name)) {
+      layouts.push(layout)
+    }
+  }
+
+  layouts
+}
+
+// Each name has its own TTL, so that answers expire in many orders.
+fn ttl_of(name: Int) -> Int { [30, 0, 70, 30][name] }
+
+fn lines_of(layout: [Int]) -> Text {
+  var lines = ""
+  for name, answer in layout {
+    if answer == missing { continue }
+    value = if answer == address { "AAAA ::1" } else { "CNAME {names[answer]}." }
+    lines.add("{names[name]}. {ttl_of(name)} {value};")
+  }
+
+  lines
+}
+
+fn check_move(from: [Int], to: [Int]) {
+  var live = copy from, former = List<(Int, Int, Int)>()
+  for (second, outline) in timeline(lines_of(from), lines_of(to)) {
+    (written_name, some(value)) = outline.cut_text(": ") else panic("an outline has a colon")
+    name = names.find(written_name) else panic("a step names one of the names")
+    if live[name] >= 0 { former.push((name, live[name], second + ttl_of(name))) }
+    live[name] = names.find(value) else (if value == "gone" { missing } else { address })
+
+    var answers = live.map(answer => List.filled(if answer == missing { 0 } else { 1 }, answer))
+    for (alias, target, until) in former {
+      if until > second { answers[alias].push(target) }
+    }
+
+    for asked in 0..4 {
+      expect answers[asked].all(answer => answer == address or live[answer] != missing)
+      expect resolves(answers, asked)
+      if from[asked] != missing and to[asked] != missing { expect live[asked] != missing }
+    }
+  }
+
+  expect live == to
+}
+
+test "between any two zones of four names, every name resolves after every step" {
+  set_time_limit(120s)
+  layouts = sound_layouts()
+  expect layouts.size == 212
+  for from in layouts {
+    for to in layouts { check_move(from, to) }
+  }
+}
