@@ -40,6 +40,8 @@ pub fn make(
   }
 }
 
+pub fn Plan.is_empty(self) -> Bool { @ready.is_empty() and @waiting.is_empty() }
+
 // When running again will get further, if any step has to wait.
 pub fn Plan.next_run(self) -> Moment? { first_expiry(@waiting) }
 

@@ -1,0 +1,61 @@
+// The words that the operator reads.
+import printf
+import ./changes { Refusal }
+import ./plans { Plan }
+import ./records { Entry, Kind }
+import ./safety { Hold }
+import ./zones { Step }
+
+// Some names come from the provider, so they may hold anything.
+pub fn print(line: Str) { Console.print(printf.replace_control_chars(line)) }
+
+pub fn print_plan(plan: Plan) {
+  if not plan.ready.is_empty() { print("Now:") }
+  for step in plan.ready { print("  {describe(step)}") }
+
+  if not plan.waiting.is_empty() { print("Later:") }
+  for held in plan.waiting {
+    print("  {describe(held.step)}")
+    print("    waits {describe_hold(held.hold)}")
+  }
+}
+
+pub fn summary(plan: Plan) -> Text {
+  if plan.is_empty() { return "The zone matches the file." }
+  "{plan.ready.size.with_noun("step", "steps")} to take now, and {plan.waiting.size} later."
+}
+
+pub fn describe(step: Step) -> Text {
+  changed = Kind.all.filter(kind => step.before.get(kind) != step.after.get(kind))
+  (before, after) = (describe_entry(step.before, changed), describe_entry(step.after, changed))
+  if before.is_empty() { return "create {step.name}: {after}" }
+  if after.is_empty() { return "delete {step.name}: {before}" }
+  "change {step.name}: {before} -> {after}"
+}
+
+fn describe_entry(entry: Entry, kinds: [Kind]) -> Text {
+  parts = kinds.filter_map(kind => {
+    answer = try entry.get(kind)
+    "{answer.ttl} {kind.label} {answer.values.join(" ")}"
+  })
+
+  parts.join(", ")
+}
+
+fn describe_hold(hold: Hold) -> Text {
+  match hold {
+    :target_not_ready(target) => "for the steps that make {target} ready"
+    :in_use(alias) => "until {alias} no longer points at it, and that has expired from caches"
+    :cached(cached) =>
+      "until {cached.until}, while caches may have {cached.alias} -> {cached.target}"
+  }
+}
+
+pub fn describe_refusal(refusal: Refusal) -> Text {
+  match refusal {
+    :shared_name(name) => "an alias would share the name {name} with another record"
+    :alias_loop(alias) => "the alias {alias} would loop"
+    :no_address(alias, end) => "the alias {alias} would lead to {end}, which would have no address"
+    :still_used(target, alias) => "{target} can't be deleted, since {alias} would still point at it"
+  }
+}
