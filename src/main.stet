@@ -1,4 +1,5 @@
-// zoneapply plan FILE
+// zoneapply plan FILE --state DIR
+// zoneapply apply FILE --state DIR
 //
 // Brings a hosted DNS zone into line with a file. DNS_PROVIDER_URL says where the provider is, and
 // DNS_PROVIDER_TOKEN is its token.
@@ -6,11 +7,11 @@ import cli
 import client
 import io
 import system
-import ./caches { Caches }
 import ./changes
-import ./plans
+import ./commands
 import ./provider
 import ./report
+import ./state_folder { StateFolder }
 import ./zone_file
 
 // Brings a hosted DNS zone into line with a file, so that its names keep resolving.
@@ -18,9 +19,15 @@ import ./zone_file
 data Options { command: Command }
 
 type Command =
-  | plan(file: cli.File)  // print the steps, and change nothing
+  | plan(file: cli.File, Common)   // print the steps, and change nothing
+  | apply(file: cli.File, Common)  // take the steps that are safe now
+
+data Common {
+  state: cli.File,  // the folder where this file's runs keep their state
+}
 
 Options is cli.Cli { command as "COMMAND" }
+Common is cli.Cli { state as "--state DIR" }
 
 table Exit        | code: u8 {
   matches         | 0
@@ -28,6 +35,7 @@ table Exit        | code: u8 {
   bad_setup       | 2
   steps_left      | 3
   provider_failed | 4
+  unanswered      | 5
 }
 
 type Failure { exit: Exit, message: Text }
@@ -40,17 +48,34 @@ fn read_zone_file(file: cli.File) -> zone_file.ZoneFile {
 }
 
 fn run(command: Command) -> Exit {
-  :plan(path) = command
+  (path, common) = match command {
+    :plan(path, common) | :apply(path, common) => (path, common)
+  }
+
   file = read_zone_file(path)
   host = provider.connect(file.origin) catch e { fail Failure { exit: :bad_setup, message: "{e}" } }
-  plan = plans.make(host.read().zone, Caches {}, file.entries, Map(), Clock.now())
-  report.print_plan(plan)
-  report.print(report.summary(plan))
-  if plan.is_empty() { :matches } else { :steps_left }
+  folder = StateFolder.new(common.state.path())
+  is_matched = match command {
+    :plan(_, _) => commands.plan(file, host, folder)
+    :apply(_, _) => commands.apply(file, host, folder)
+  }
+
+  if is_matched { :matches } else { :steps_left }
 }
 
 fn report_failure(exit: Exit, message: Str) -> u8 {
   io.report(exit.code, "zoneapply: {system.unquoted_line(message)}")
+}
+
+fn report_failed_step(failed: commands.StepFailed) -> u8 {
+  (exit, reason) = match failed.failure {
+    :conflict => (Exit.provider_failed, "someone else has changed the zone, so run again")
+    :refused(reason) => (Exit.provider_failed, "it wasn't done: {reason}")
+    :unanswered(reason) =>
+      (Exit.unanswered, "it may have been done, so run again to check: {reason}")
+  }
+
+  report_failure(exit, "stopped at \"{report.describe(failed.step)}\": {reason}")
 }
 
 fn main() -> u8 {
@@ -62,6 +87,10 @@ fn main() -> u8 {
       match e {
         Failure(failure) => report_failure(failure.exit, failure.message)
         changes.Refusal(refusal) => report_failure(:file_refused, report.describe_refusal(refusal))
+        commands.StepFailed(failed) => report_failed_step(failed)
+        state_folder.Unusable(problem) => {
+          report_failure(:bad_setup, "can't use the state folder: {problem.reason}")
+        }
         provider.CannotRead(problem) => {
           report_failure(:provider_failed, "can't read the zone: {problem.reason}")
         }

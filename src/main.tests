@@ -1,8 +1,8 @@
 // These tests run the real main against a fake provider, on a simulated disk, network and clock.
 // Each begins on 2027-03-01 at 09:00 UTC.
 import server/scenarios {
-  Behavior, CommandResult, Peers, checkpoint, peer_address, run_command, set_peer,
-  set_peer_behavior, write_file,
+  Behavior, CommandResult, Peers, checkpoint, peer_address, read_file, run_command, set_peer,
+  set_peer_behavior, wait, write_file,
 }
 import ./fake_provider { FakeProvider }
 
@@ -18,7 +18,19 @@ fn write_zone(lines: Str) {
   write_file("zone.txt", "zone example.com\n{lines.replace(";", "\n")}")
 }
 
-fn plan() -> CommandResult { run_command("plan zone.txt") }
+fn plan() -> CommandResult { run_command("plan zone.txt --state state") }
+
+fn apply() -> CommandResult { run_command("apply zone.txt --state state") }
+
+const old_site = "old 60 A 192.0.2.1; www 300 CNAME old"
+const new_site = "new 60 A 192.0.2.2; www 300 CNAME new"
+const both_sites = "new 60 A 192.0.2.2; old 60 A 192.0.2.1; www 300 CNAME new"
+
+// Brings the zone into line with these records, when no step has to wait.
+fn start_with(lines: Str) {
+  write_zone(lines)
+  expect apply().exit_code == 0
+}
 
 fn failure(exit_code: Int, message: Str) -> CommandResult {
   CommandResult { exit_code, stderr: "zoneapply: {message}\n" }
@@ -78,6 +90,153 @@ test "NS records hand a name to other servers, except at the top of the zone" {
     expect plan().exit_code == 1
     Peers.put("eu.example.com 60 NS ns.example.net")
     expect plan().exit_code == 3
+  })
+}
+
+// ## Applying
+
+test "a move is made at once, and a later run deletes the old target" {
+  with_provider(() => {
+    start_with(old_site)
+    write_zone(new_site)
+    expect apply() == CommandResult {
+      exit_code: 3,
+      stdout: """
+        Now:
+          create new.example.com: 60 A 192.0.2.2
+          change www.example.com: 300 CNAME old.example.com -> 300 CNAME new.example.com
+        Later:
+          delete old.example.com: 60 A 192.0.2.1
+            waits until 2027-03-01T09:05:01Z, while caches may have www.example.com -> old.example.com
+        Took 2 steps. 1 step left, so run again after 2027-03-01T09:05:01Z.
+
+        """,
+    }
+
+    wait(299s)
+    expect apply().exit_code == 3 and Peers.listing() == both_sites
+
+    wait(1s)
+    expect apply() == CommandResult {
+      stdout: "Now:\n  delete old.example.com: 60 A 192.0.2.1\nTook 1 step. The zone matches the file.\n",
+    }
+
+    expect Peers.listing() == new_site
+  })
+}
+
+test "once everything is applied, running again makes no writes" {
+  with_provider(() => {
+    start_with("{old_site}; old 60 AAAA 2001:DB8::0:1; *.shop 5 CNAME CDN.example.net.")
+    since = checkpoint()
+    disk_writes = scenarios.count_writes_containing("example.com")
+    expect apply() == CommandResult { stdout: "The zone matches the file.\n" }
+    expect since.outgoing_calls("POST").is_empty()
+    expect scenarios.count_writes_containing("example.com") == disk_writes
+  })
+}
+
+test "plan writes nothing" {
+  with_provider(() => {
+    write_zone(old_site)
+    since = checkpoint()
+    expect plan().exit_code == 3
+    expect since.outgoing_calls("POST").is_empty() and read_file("state/state.json") is none
+  })
+}
+
+test "emptying the file deletes its own records, and nobody else's" {
+  with_provider(() => {
+    Peers.put("web.example.com 60 TXT hello")
+    Peers.put("web.example.com 60 AAAA ::1")
+    Peers.put("adopted.example.com 60 A 192.0.2.5")
+    start_with("web 60 A 192.0.2.1; adopted 60 A 192.0.2.5; edited 60 A 192.0.2.6")
+    Peers.put("edited.example.com 60 A 192.0.2.7")
+
+    write_zone("")
+    run = apply()
+    expect run.exit_code == 0
+    expect run.stdout.starts_with("Someone else has changed the A record of edited.example.com, so")
+    expect Peers.listing() == "edited 60 A 192.0.2.7; web 60 AAAA ::1; web 60 TXT hello"
+  })
+}
+
+test "a file that's refused changes nothing, and takes on nothing" {
+  with_provider(() => {
+    Peers.put("theirs.example.com 60 A 192.0.2.9")
+    write_zone("theirs 60 A 192.0.2.9; web 60 A 192.0.2.1; a 60 CNAME a")
+    expect apply().exit_code == 1
+    start_with("")
+    expect Peers.listing() == "theirs 60 A 192.0.2.9"
+  })
+}
+
+test "a move that's called off while it waits keeps the old target" {
+  with_provider(() => {
+    start_with(old_site)
+    write_zone(new_site)
+    expect apply().exit_code == 3
+    write_zone(old_site)
+    expect apply().exit_code == 3
+    wait(300s)
+    expect apply().exit_code == 0 and Peers.listing() == old_site
+  })
+}
+
+test "lowering a TTL just before a move doesn't shorten the wait" {
+  with_provider(() => {
+    start_with(old_site)
+    start_with(old_site.replace("300", "5"))
+    write_zone(new_site)
+    expect apply().exit_code == 3
+    wait(299s)
+    expect apply().exit_code == 3 and Peers.listing() == both_sites
+  })
+}
+
+test "someone else's alias is waited out too, from the run that finds it gone" {
+  with_provider(() => {
+    start_with("old 60 A 192.0.2.1")
+    Peers.put("theirs.example.com 120 CNAME old.example.com")
+    write_zone("")
+    expect apply() == failure(
+      1,
+      "old.example.com can't be deleted, since theirs.example.com would still point at it",
+    )
+
+    Peers.delete("theirs.example.com", "CNAME")
+    expect apply().exit_code == 3
+    wait(120s)
+    expect apply().exit_code == 0 and Peers.listing() == ""
+  })
+}
+
+test "a step that the provider refuses stops the run, before any alias to it" {
+  with_provider(() => {
+    write_zone(old_site)
+    (status, reason) = each((403, "it wasn't done"), (409, "someone else has changed the zone"))
+    set_peer_behavior("dns", Behavior {
+      path: "/zones/example.com/changes",
+      response: :status(status),
+    })
+
+    since = checkpoint()
+    run = apply()
+    expect run.exit_code == 4 and since.outgoing_calls("POST").size == 1
+    expect run.stderr.contains("stopped at \"create old.example.com: 60 A 192.0.2.1\": {reason}")
+  })
+}
+
+test "state that's damaged, or is another zone's, is refused and kept" {
+  with_provider(() => {
+    start_with(old_site)
+    write_file("zone.txt", "zone example.net")
+    expect apply() == failure(2, "can't use the state folder: it belongs to the zone example.com")
+
+    write_zone(new_site)
+    write_file("state/state.json", "\{")
+    expect apply().exit_code == 2 and read_file("state/state.json") == "\{"
+    expect Peers.listing() == old_site
   })
 }
 

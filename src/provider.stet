@@ -3,7 +3,7 @@ import json { Json }
 import system
 import web
 import ./records { Answer, Entry, Kind, Name, Ttl }
-import ./zones { Zone }
+import ./zones { Step, Zone }
 
 pub type Provider { api: web.Client, origin: Name }
 
@@ -12,11 +12,21 @@ pub data Snapshot { version: Int, zone: Zone }
 
 pub data CannotRead { reason: Text }
 
+// After `conflict` or `refused` the call had no effect, and never will. After `unanswered` it may
+// have taken effect, or may still.
+pub type WriteFailure = conflict | refused(reason: Text) | unanswered(reason: Text)
+
 data RecordSet { name: Text, label: Text, ttl: Ttl, values: List<Text> }
 data Listing { version: Int, records: List<RecordSet> }
+data SetName { name: Text, label: Text }
+data Change { version: Int, delete: List<SetName> = [], put: List<RecordSet> = [] }
+data Receipt { version: Int }
 
 RecordSet is Json { label as "type" }
+SetName is Json { label as "type" }
 Listing is Json
+Change is Json
+Receipt is Json
 
 pub fn connect(origin: Str) -> Provider {
   api = web.from_env(url: "DNS_PROVIDER_URL", bearer: "DNS_PROVIDER_TOKEN")
@@ -32,6 +42,31 @@ pub fn Provider.read(self) -> Snapshot {
   var zone = Zone { origin: @origin }
   for set in listing.records { add_set(edit zone, set) }
   Snapshot { version: listing.version, zone }
+}
+
+// Takes a step if the zone is still at `version`, and returns its new version.
+pub fn Provider.write(self, version: Int, step: Step) -> Int {
+  var change = Change { version }
+  for kind in step.changed_kinds() {
+    if step.after.get(kind) is some(Answer { ttl, values }) {
+      change.put.push(RecordSet { name: step.name, label: kind.label, ttl, values })
+    } else {
+      change.delete.push(SetName { name: step.name, label: kind.label })
+    }
+  }
+
+  @send(change)
+}
+
+// The client only sends a POST again if it knows that the last attempt had no effect.
+fn Provider.send(self, change: Change) -> Int {
+  receipt = @api.post_json<Receipt>("/zones/{@origin}/changes", json.encode(change)) catch e {
+    if not e.had_no_effect() { fail WriteFailure.unanswered(e.operator_message()) }
+    if e.code == "409" { fail WriteFailure.conflict }
+    fail WriteFailure.refused(e.operator_message())
+  }
+
+  receipt.version
 }
 
 fn add_set(edit zone: Zone, set: RecordSet) {

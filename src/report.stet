@@ -9,10 +9,12 @@ import ./zones { Step }
 // Some names come from the provider, so they may hold anything.
 pub fn print(line: Str) { Console.print(printf.replace_control_chars(line)) }
 
-pub fn print_plan(plan: Plan) {
+pub fn print_ready(plan: Plan) {
   if not plan.ready.is_empty() { print("Now:") }
   for step in plan.ready { print("  {describe(step)}") }
+}
 
+pub fn print_waiting(plan: Plan) {
   if not plan.waiting.is_empty() { print("Later:") }
   for held in plan.waiting {
     print("  {describe(held.step)}")
@@ -20,13 +22,25 @@ pub fn print_plan(plan: Plan) {
   }
 }
 
-pub fn summary(plan: Plan) -> Text {
-  if plan.is_empty() { return "The zone matches the file." }
-  "{plan.ready.size.with_noun("step", "steps")} to take now, and {plan.waiting.size} later."
+pub fn print_taken_over(name: Str, kind: Kind) {
+  print("Someone else has changed the {kind.label} record of {name}, so it won't be deleted.")
 }
 
+pub fn plan_summary(plan: Plan) -> Text {
+  if plan.is_empty() { return "The zone matches the file." }
+  "{count_steps(plan.ready.size)} to take now, and {plan.waiting.size} later."
+}
+
+pub fn apply_summary(taken: Int, rest: Plan) -> Text {
+  done = if taken == 0 { "" } else { "Took {count_steps(taken)}. " }
+  next_run = rest.next_run() else return "{done}{plan_summary(rest)}"
+  "{done}{count_steps(rest.waiting.size)} left, so run again after {describe_time(next_run)}."
+}
+
+fn count_steps(count: Int) -> Text { count.with_noun("step", "steps") }
+
 pub fn describe(step: Step) -> Text {
-  changed = Kind.all.filter(kind => step.before.get(kind) != step.after.get(kind))
+  changed = step.changed_kinds()
   (before, after) = (describe_entry(step.before, changed), describe_entry(step.after, changed))
   if before.is_empty() { return "create {step.name}: {after}" }
   if after.is_empty() { return "delete {step.name}: {before}" }
@@ -47,8 +61,13 @@ fn describe_hold(hold: Hold) -> Text {
     :target_not_ready(target) => "for the steps that make {target} ready"
     :in_use(alias) => "until {alias} no longer points at it, and that has expired from caches"
     :cached(cached) =>
-      "until {cached.until}, while caches may have {cached.alias} -> {cached.target}"
+      "until {describe_time(cached.until)}, while caches may have {cached.alias} -> {cached.target}"
   }
+}
+
+// Rounds up to a whole second, so that a run at that time is never too early.
+fn describe_time(moment: Moment) -> Text {
+  "{Moment.from_seconds(moment.micros().ceil_div(1_000_000))}".replace(".000Z", "Z")
 }
 
 pub fn describe_refusal(refusal: Refusal) -> Text {

@@ -1,5 +1,5 @@
 // A zone as the provider holds it, and the steps that change it.
-import ./records { Entries, Entry, Name }
+import ./records { Entries, Entry, Kind, Name }
 
 pub data Zone {
   origin: Name,
@@ -15,6 +15,10 @@ pub data Step { name: Name, before: Entry, after: Entry }
 
 // Where a chain of aliases ends. `hops` counts the aliases on the way.
 pub type ChainEnd = resolves(hops: Int) | dead_end(Name) | loops
+
+pub fn Step.changed_kinds(self) -> List<Kind> {
+  Kind.all.filter(kind => @before.get(kind) != @after.get(kind))
+}
 
 // The target of the alias that this step writes, if it writes one.
 pub fn Step.new_target(self) -> Name? {

@@ -1,0 +1,80 @@
+// The two commands. Each returns whether the zone now matches the file.
+import ./memory { Memory }
+import ./plans { Plan }
+import ./provider { Provider, Snapshot, WriteFailure }
+import ./records
+import ./report
+import ./state_folder { StateFolder }
+import ./zone_file { ZoneFile }
+import ./zones { Step, Zone }
+
+// The run stopped at this step, after taking the ones before it.
+pub data StepFailed { step: Step, failure: WriteFailure }
+
+pub fn plan(file: ZoneFile, host: Provider, folder: StateFolder) -> Bool {
+  var known = folder.load(file.origin)
+  zone = host.read().zone
+  catch_up(edit known, zone, file)
+  steps = make_plan(known, zone, file)
+  report.print_ready(steps)
+  report.print_waiting(steps)
+  report.print(report.plan_summary(steps))
+  steps.is_empty()
+}
+
+pub fn apply(file: ZoneFile, host: Provider, folder: StateFolder) -> Bool {
+  _lock = folder.lock()
+  loaded = folder.load(file.origin)
+  var known = copy loaded, snapshot = host.read()
+  catch_up(edit known, snapshot.zone, file)
+
+  // What we saw is kept even if the file is refused, but only an accepted file takes on records.
+  steps = make_plan(known, snapshot.zone, file) catch refusal {
+    if known != loaded { folder.save(known) }
+    fail refusal
+  }
+
+  known.adopt(snapshot.zone, file.entries)
+  if known != loaded { folder.save(known) }
+
+  report.print_ready(steps)
+  if not steps.ready.is_empty() { take_steps(host, folder, edit known, edit snapshot, steps) }
+
+  // Planning again gives the waits their true times, which start when the provider answered.
+  rest = make_plan(known, snapshot.zone, file)
+  report.print_waiting(rest)
+  report.print(report.apply_summary(steps.ready.size, rest))
+  rest.is_empty()
+}
+
+fn catch_up(edit known: Memory, zone: Zone, file: ZoneFile) {
+  for (name, kind) in known.observe(zone, Clock.now()) {
+    if records.entry_of(file.entries, name).get(kind) is none {
+      report.print_taken_over(name, kind)
+    }
+  }
+}
+
+fn make_plan(known: Memory, zone: Zone, file: ZoneFile) -> Plan {
+  plans.make(zone, known.caches, file.entries, known.owned, Clock.now())
+}
+
+fn take_steps(
+  host: Provider,
+  folder: StateFolder,
+  edit known: Memory,
+  edit snapshot: Snapshot,
+  steps: Plan,
+) {
+  for step in steps.ready {
+    snapshot.version = host.write(snapshot.version, step) catch failure {
+      folder.save(known)
+      fail StepFailed { step, failure }
+    }
+
+    snapshot.zone.apply(step)
+    known.record(step, Clock.now())
+  }
+
+  folder.save(known)
+}

@@ -1,0 +1,73 @@
+// What one run has to tell the next, since the provider only knows the zone as it is now.
+import json { Json }
+import ./caches { Caches }
+import ./records { Answer, Entries, Entry, Kind, Name }
+import ./zones { Step, Zone }
+
+pub data Memory {
+  origin: Name,
+  // The records that came from the file, for as long as the zone holds them unchanged.
+  owned: Entries = Map(),
+  // Every alias that was in the zone, including other people's, so that we notice when one leaves.
+  aliases: Map<Name, Answer> = Map(),
+  caches: Caches = Caches {},
+}
+
+pub Memory is Json { is_saved = true }
+
+// Catches up with a zone that was read no later than `now`. We can't tell when an alias left, so
+// its TTL starts now. Returns the records that were ours until someone else changed them.
+pub fn Memory.observe(edit self, zone: Zone, now: Moment) -> List<(Name, Kind)> {
+  for name, answer in @aliases {
+    if zone.entry(name).cname != answer { @caches.remember(name, answer, now) }
+  }
+
+  @caches.expire(now)
+  @aliases = Map.of_pairs(zone.entries.filter_map((name, entry) => (name, try entry.cname)))
+  @disown_changed(zone)
+}
+
+fn Memory.disown_changed(edit self, zone: Zone) -> List<(Name, Kind)> {
+  var taken_over = List<(Name, Kind)>()
+  for name, edit entry in @owned {
+    for kind in Kind.all {
+      current = zone.entry(name).get(kind)
+      if entry.get(kind) is none or entry.get(kind) == current { continue }
+      entry.set(kind, none)
+      if current is not none { taken_over.push((name, kind)) }
+    }
+  }
+
+  @owned.retain((_, entry) => entry != Entry {})
+  taken_over
+}
+
+// Takes on the file's records that the zone already has. The others become ours once they're
+// written, so a line that's withdrawn before then can't cost someone else their record.
+pub fn Memory.adopt(edit self, zone: Zone, listed: Entries) {
+  for name, entry in listed {
+    for kind in Kind.all {
+      if entry.get(kind) is some(answer) and zone.entry(name).get(kind) == answer {
+        @own(name, kind, answer)
+      }
+    }
+  }
+}
+
+// Notes a step that took effect no later than `now`.
+pub fn Memory.record(edit self, step: Step, now: Moment) {
+  @caches.note(step, now)
+  if step.after.cname is some(answer) {
+    @aliases[step.name] = answer
+  } else {
+    @aliases.swap_remove(step.name)
+  }
+
+  for kind in step.changed_kinds() { @own(step.name, kind, step.after.get(kind)) }
+}
+
+fn Memory.own(edit self, name: Str, kind: Kind, take answer: Answer?) {
+  var entry = records.entry_of(@owned, name)
+  entry.set(kind, answer)
+  if entry == Entry {} { @owned.swap_remove(name) } else { @owned[name] = entry }
+}
