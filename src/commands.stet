@@ -11,21 +11,29 @@ import ./zones { Step, Zone }
 // The run stopped at this step, after taking the ones before it.
 pub data StepFailed { step: Step, failure: WriteFailure }
 
+// An earlier run's call could still take effect, so this run took no step.
+pub data StillInFlight { reason: Text }
+
 pub fn plan(file: ZoneFile, host: Provider, folder: StateFolder) -> Bool {
   var known = folder.load(file.origin)
   zone = host.read().zone
+  is_in_flight = known.has_call_in_flight(zone)
   catch_up(edit known, zone, file)
   steps = make_plan(known, zone, file)
   report.print_ready(steps)
   report.print_waiting(steps)
   report.print(report.plan_summary(steps))
-  steps.is_empty()
+  if is_in_flight {
+    report.print("An unanswered call could still take effect, until you run apply.")
+  }
+
+  steps.is_empty() and not is_in_flight
 }
 
 pub fn apply(file: ZoneFile, host: Provider, folder: StateFolder) -> Bool {
   _lock = folder.lock()
   loaded = folder.load(file.origin)
-  var known = copy loaded, snapshot = host.read()
+  var known = copy loaded, snapshot = read_settled(host, loaded)
   catch_up(edit known, snapshot.zone, file)
 
   // What we saw is kept even if the file is refused, but only an accepted file takes on records.
@@ -47,7 +55,17 @@ pub fn apply(file: ZoneFile, host: Provider, folder: StateFolder) -> Bool {
   rest.is_empty()
 }
 
+// Reads the zone at a time when none of our earlier calls can change it any more.
+fn read_settled(host: Provider, known: Memory) -> Snapshot {
+  snapshot = host.read()
+  if not known.has_call_in_flight(snapshot.zone) { return snapshot }
+
+  host.fence(snapshot.version) catch failure { fail StillInFlight { reason: failure.reason() } }
+  host.read()
+}
+
 fn catch_up(edit known: Memory, zone: Zone, file: ZoneFile) {
+  report.print_unanswered(known.unanswered, zone)
   for (name, kind) in known.observe(zone, Clock.now()) {
     if records.entry_of(file.entries, name).get(kind) is none {
       report.print_taken_over(name, kind)
@@ -66,8 +84,13 @@ fn take_steps(
   edit snapshot: Snapshot,
   steps: Plan,
 ) {
+  // If this run is killed, the next has to check them all. One save covers every step, since a save
+  // for each would make a large plan quadratic.
+  folder.save(Memory { ..known, unanswered: steps.ready })
+
   for step in steps.ready {
     snapshot.version = host.write(snapshot.version, step) catch failure {
+      if failure is :unanswered(_) { known.unanswered = [step] }
       folder.save(known)
       fail StepFailed { step, failure }
     }

@@ -68,14 +68,8 @@ fn report_failure(exit: Exit, message: Str) -> u8 {
 }
 
 fn report_failed_step(failed: commands.StepFailed) -> u8 {
-  (exit, reason) = match failed.failure {
-    :conflict => (Exit.provider_failed, "someone else has changed the zone, so run again")
-    :refused(reason) => (Exit.provider_failed, "it wasn't done: {reason}")
-    :unanswered(reason) =>
-      (Exit.unanswered, "it may have been done, so run again to check: {reason}")
-  }
-
-  report_failure(exit, "stopped at \"{report.describe(failed.step)}\": {reason}")
+  exit: Exit = if failed.failure is :unanswered(_) { :unanswered } else { :provider_failed }
+  report_failure(exit, "stopped at \"{report.describe(failed.step)}\": {failed.failure.reason()}")
 }
 
 fn main() -> u8 {
@@ -88,6 +82,9 @@ fn main() -> u8 {
         Failure(failure) => report_failure(failure.exit, failure.message)
         changes.Refusal(refusal) => report_failure(:file_refused, report.describe_refusal(refusal))
         commands.StepFailed(failed) => report_failed_step(failed)
+        commands.StillInFlight(problem) => {
+          report_failure(:unanswered, "can't cancel an earlier run's call: {problem.reason}")
+        }
         state_folder.Unusable(problem) => {
           report_failure(:bad_setup, "can't use the state folder: {problem.reason}")
         }

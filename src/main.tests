@@ -22,6 +22,8 @@ fn plan() -> CommandResult { run_command("plan zone.txt --state state") }
 
 fn apply() -> CommandResult { run_command("apply zone.txt --state state") }
 
+const changes_path = "/zones/example.com/changes"
+
 const old_site = "old 60 A 192.0.2.1; www 300 CNAME old"
 const new_site = "new 60 A 192.0.2.2; www 300 CNAME new"
 const both_sites = "new 60 A 192.0.2.2; old 60 A 192.0.2.1; www 300 CNAME new"
@@ -215,10 +217,7 @@ test "a step that the provider refuses stops the run, before any alias to it" {
   with_provider(() => {
     write_zone(old_site)
     (status, reason) = each((403, "it wasn't done"), (409, "someone else has changed the zone"))
-    set_peer_behavior("dns", Behavior {
-      path: "/zones/example.com/changes",
-      response: :status(status),
-    })
+    set_peer_behavior("dns", Behavior { path: changes_path, response: :status(status) })
 
     since = checkpoint()
     run = apply()
@@ -237,6 +236,105 @@ test "state that's damaged, or is another zone's, is refused and kept" {
     write_file("state/state.json", "\{")
     expect apply().exit_code == 2 and read_file("state/state.json") == "\{"
     expect Peers.listing() == old_site
+  })
+}
+
+// ## Unanswered calls
+
+// Runs apply while the provider treats its writes in this way.
+fn apply_while(response: scenarios.PeerResponse) -> CommandResult {
+  set_peer_behavior("dns", Behavior { path: changes_path, response })
+  run = apply()
+  set_peer("dns", :ok)
+  run
+}
+
+test "a call that was done but not answered is found, and not sent again" {
+  with_provider(() => {
+    write_zone("web 60 A 192.0.2.1")
+    run = apply_while(:slow(40s))
+    expect run.exit_code == 5 and run.stderr.contains("it may have been done")
+
+    wait(1m)
+    since = checkpoint()
+    expect apply() == CommandResult {
+      stdout: """
+        Left unanswered by an earlier run:
+          create web.example.com: 60 A 192.0.2.1 (done)
+        The zone matches the file.
+
+        """,
+    }
+
+    expect since.outgoing_calls("POST").is_empty()
+
+    // The record is ours, though we never heard back.
+    start_with("")
+    expect Peers.listing() == ""
+  })
+}
+
+test "a call that was lost is sent again by the next run" {
+  with_provider(() => {
+    write_zone(old_site)
+    expect apply_while(each(:drop, :stall, :status(500))).exit_code == 5
+    run = apply()
+    expect run.exit_code == 0 and run.stdout.contains("192.0.2.1 (not done)")
+    expect Peers.listing() == old_site
+  })
+}
+
+test "a late deletion can't strike after its record is back in the file" {
+  with_provider(() => {
+    start_with("web 60 A 192.0.2.1")
+    write_zone("")
+    expect apply_while(:late(5m)).exit_code == 5
+
+    write_zone("web 60 A 192.0.2.1")
+    preview = plan()
+    expect preview.exit_code == 3 and preview.stdout.contains("could still take effect")
+    expect apply_while(each(:drop, :status(403))).exit_code == 5
+    expect apply().exit_code == 0
+
+    wait(6m)
+    expect Peers.listing() == "web 60 A 192.0.2.1"
+    expect apply() == CommandResult { stdout: "The zone matches the file.\n" }
+  })
+}
+
+test "an alias that moves late is waited out from when it's seen to have moved" {
+  with_provider(() => {
+    start_with("new 60 A 192.0.2.2; {old_site}")
+    write_zone(new_site)
+    expect apply_while(:late(200s)).exit_code == 5
+
+    wait(400s)
+    expect apply().exit_code == 3 and Peers.listing() == both_sites
+    wait(300s)
+    expect apply().exit_code == 0 and Peers.listing() == new_site
+  })
+}
+
+test "an unanswered alias that was undone by hand is still waited out" {
+  with_provider(() => {
+    start_with("old 60 A 192.0.2.1")
+    write_zone(old_site)
+    expect apply_while(:late(1s)).exit_code == 5
+    wait(2s)
+    Peers.delete("www.example.com", "CNAME")
+
+    write_zone("")
+    expect apply().exit_code == 3 and Peers.listing() == "old 60 A 192.0.2.1"
+  })
+}
+
+test "a record that we failed to overwrite isn't ours to delete" {
+  with_provider(() => {
+    Peers.put("web.example.com 60 A 192.0.2.9")
+    write_zone("web 60 A 192.0.2.1")
+    expect apply_while(:drop).exit_code == 5
+    start_with("")
+    expect Peers.listing() == "web 60 A 192.0.2.9"
   })
 }
 

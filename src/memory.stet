@@ -11,13 +11,22 @@ pub data Memory {
   // Every alias that was in the zone, including other people's, so that we notice when one leaves.
   aliases: Map<Name, Answer> = Map(),
   caches: Caches = Caches {},
+  // The steps that may have been sent, and that the provider isn't known to have answered.
+  unanswered: List<Step> = [],
 }
 
 pub Memory is Json { is_saved = true }
 
+// Whether a call could still take effect. One that shows in the zone can't, since the zone has
+// moved on from the version that the call named.
+pub fn Memory.has_call_in_flight(self, zone: Zone) -> Bool {
+  @unanswered.any(step => not zone.shows(step))
+}
+
 // Catches up with a zone that was read no later than `now`. We can't tell when an alias left, so
 // its TTL starts now. Returns the records that were ours until someone else changed them.
 pub fn Memory.observe(edit self, zone: Zone, now: Moment) -> List<(Name, Kind)> {
+  for step in replace(edit @unanswered, []) { @resolve(step, zone, now) }
   for name, answer in @aliases {
     if zone.entry(name).cname != answer { @caches.remember(name, answer, now) }
   }
@@ -25,6 +34,15 @@ pub fn Memory.observe(edit self, zone: Zone, now: Moment) -> List<(Name, Kind)> 
   @caches.expire(now)
   @aliases = Map.of_pairs(zone.entries.filter_map((name, entry) => (name, try entry.cname)))
   @disown_changed(zone)
+}
+
+// A step that doesn't show may still have been served for a while, and then undone by hand.
+fn Memory.resolve(edit self, step: Step, zone: Zone, now: Moment) {
+  if zone.shows(step) {
+    @record(step, now)
+  } else if step.after.cname is some(answer) {
+    @caches.remember(step.name, answer, now)
+  }
 }
 
 fn Memory.disown_changed(edit self, zone: Zone) -> List<(Name, Kind)> {

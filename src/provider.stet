@@ -28,6 +28,14 @@ Listing is Json
 Change is Json
 Receipt is Json
 
+pub fn WriteFailure.reason(self) -> Text {
+  match self {
+    :conflict => "someone else has changed the zone, so run again"
+    :refused(reason) => "it wasn't done: {reason}"
+    :unanswered(reason) => "it may have been done, so run again to check: {reason}"
+  }
+}
+
 pub fn connect(origin: Str) -> Provider {
   api = web.from_env(url: "DNS_PROVIDER_URL", bearer: "DNS_PROVIDER_TOKEN")
   Provider { api: web.Client { ..api, timeout: 30s, retry: web.Retry { max_attempts: 4 } }, origin }
@@ -56,6 +64,12 @@ pub fn Provider.write(self, version: Int, step: Step) -> Int {
   }
 
   @send(change)
+}
+
+// Moves the zone on from `version` with an empty change, so that no earlier call can take effect
+// any more. If it has moved on already, that's just as good.
+pub fn Provider.fence(self, version: Int) {
+  _ = @send(Change { version }) catch :conflict { return }
 }
 
 // The client only sends a POST again if it knows that the last attempt had no effect.

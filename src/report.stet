@@ -4,7 +4,7 @@ import ./changes { Refusal }
 import ./plans { Plan }
 import ./records { Entry, Kind }
 import ./safety { Hold }
-import ./zones { Step }
+import ./zones { Step, Zone }
 
 // Some names come from the provider, so they may hold anything.
 pub fn print(line: Str) { Console.print(printf.replace_control_chars(line)) }
@@ -19,6 +19,13 @@ pub fn print_waiting(plan: Plan) {
   for held in plan.waiting {
     print("  {describe(held.step)}")
     print("    waits {describe_hold(held.hold)}")
+  }
+}
+
+pub fn print_unanswered(steps: [Step], zone: Zone) {
+  if not steps.is_empty() { print("Left unanswered by an earlier run:") }
+  for step in steps {
+    print("  {describe(step)} ({if zone.shows(step) { "done" } else { "not done" }})")
   }
 }
 

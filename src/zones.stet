@@ -38,6 +38,11 @@ pub fn Zone.target(self, name: Str) -> Name? { (try @entries.get(name)).target()
 
 pub fn Zone.apply(edit self, step: Step) { @entries[step.name] = step.after }
 
+// Whether the zone holds what this step would have left.
+pub fn Zone.shows(self, step: Step) -> Bool {
+  step.changed_kinds().all(kind => @entry(step.name).get(kind) == step.after.get(kind))
+}
+
 // Whether other servers answer for this name, so that we have to trust it to resolve.
 pub fn Zone.is_external(self, name: Str) -> Bool {
   not records.is_within(name, @origin) or @delegations.any(cut => records.is_within(name, cut))
