@@ -16,10 +16,10 @@ pub data StillInFlight { reason: Text }
 
 pub fn plan(file: ZoneFile, host: Provider, folder: StateFolder) -> Bool {
   var known = folder.load(file.origin)
-  zone = host.read().zone
-  is_in_flight = known.has_call_in_flight(zone)
-  catch_up(edit known, zone, file)
-  steps = make_plan(known, zone, file)
+  snapshot = host.read()
+  is_in_flight = known.has_call_in_flight(snapshot.zone)
+  catch_up(edit known, snapshot, file)
+  steps = make_plan(known, snapshot, file)
   report.print_ready(steps)
   report.print_waiting(steps)
   report.print(report.plan_summary(steps))
@@ -34,10 +34,10 @@ pub fn apply(file: ZoneFile, host: Provider, folder: StateFolder) -> Bool {
   _lock = folder.lock()
   loaded = folder.load(file.origin)
   var known = copy loaded, snapshot = read_settled(host, loaded)
-  catch_up(edit known, snapshot.zone, file)
+  catch_up(edit known, snapshot, file)
 
   // What we saw is kept even if the file is refused, but only an accepted file takes on records.
-  steps = make_plan(known, snapshot.zone, file) catch refusal {
+  steps = make_plan(known, snapshot, file) catch refusal {
     if known != loaded { folder.save(known) }
     fail refusal
   }
@@ -49,7 +49,7 @@ pub fn apply(file: ZoneFile, host: Provider, folder: StateFolder) -> Bool {
   if not steps.ready.is_empty() { take_steps(host, folder, edit known, edit snapshot, steps) }
 
   // Planning again gives the waits their true times, which start when the provider answered.
-  rest = make_plan(known, snapshot.zone, file)
+  rest = make_plan(known, snapshot, file)
   report.print_waiting(rest)
   report.print(report.apply_summary(steps.ready.size, rest))
   rest.is_empty()
@@ -64,17 +64,17 @@ fn read_settled(host: Provider, known: Memory) -> Snapshot {
   host.read()
 }
 
-fn catch_up(edit known: Memory, zone: Zone, file: ZoneFile) {
-  report.print_unanswered(known.unanswered, zone)
-  for (name, kind) in known.observe(zone, Clock.now()) {
+fn catch_up(edit known: Memory, snapshot: Snapshot, file: ZoneFile) {
+  report.print_unanswered(known.unanswered, snapshot.zone)
+  for (name, kind) in known.observe(snapshot.zone, snapshot.time) {
     if records.entry_of(file.entries, name).get(kind) is none {
       report.print_taken_over(name, kind)
     }
   }
 }
 
-fn make_plan(known: Memory, zone: Zone, file: ZoneFile) -> Plan {
-  plans.make(zone, known.caches, file.entries, known.owned, Clock.now())
+fn make_plan(known: Memory, snapshot: Snapshot, file: ZoneFile) -> Plan {
+  plans.make(snapshot.zone, known.caches, file.entries, known.owned, snapshot.time)
 }
 
 fn take_steps(
@@ -89,14 +89,16 @@ fn take_steps(
   folder.save(Memory { ..known, unanswered: steps.ready })
 
   for step in steps.ready {
-    snapshot.version = host.write(snapshot.version, step) catch failure {
+    receipt = host.write(snapshot.version, step) catch failure {
       if failure is :unanswered(_) { known.unanswered = [step] }
       folder.save(known)
       fail StepFailed { step, failure }
     }
 
+    snapshot.version = receipt.version
+    snapshot.time = receipt.time
     snapshot.zone.apply(step)
-    known.record(step, Clock.now())
+    known.record(step, receipt.time)
   }
 
   folder.save(known)

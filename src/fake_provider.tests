@@ -1,10 +1,13 @@
 // A provider for the zone example.com, as README.md describes one. It shares no code with the
-// program.
+// program, and fails the test at any write that breaks a rule. A name that begins with "theirs" is
+// another team's.
 import json { Json }
 import server/scenarios { FakeResponse, PeerRequest, Peers }
 
+const start = Moment.from_seconds(1_803_891_600)  // 2027-03-01 at 09:00 UTC
+
 pub data Record { name: Text, kind: Text, ttl: Int, values: List<Text> }
-data Listing { version: Int, records: List<Record> }
+data Listing { version: Int, time: Moment, records: List<Record> }
 data SetName { name: Text, kind: Text }
 data Change { version: Int, delete: List<SetName>, put: List<Record> }
 
@@ -13,7 +16,15 @@ SetName is Json { kind as "type" }
 Listing is Json
 Change is Json
 
-pub shared type FakeProvider { pub version: Int = 1, pub records: List<Record> = [] }
+// An alias that has been replaced, and that a resolver may have cached.
+pub data Former { name: Text, target: Text, until: Moment }
+
+pub shared type FakeProvider {
+  pub version: Int = 1,
+  pub records: List<Record> = [],
+  pub former: List<Former> = [],
+  pub first_call: MonotonicTime? = none,
+}
 
 pub FakeProvider is Peers {
   fn respond(edit self, request: PeerRequest) -> FakeResponse {
@@ -21,25 +32,93 @@ pub FakeProvider is Peers {
       return FakeResponse { status: 401 }
     }
 
+    now = @time()
     match request.route {
       ["GET", "zones", "example.com"] => {
-        FakeResponse { body: json.encode(Listing { version: @version, records: @records }) }
+        FakeResponse {
+          body: json.encode(Listing { version: @version, time: now, records: @records }),
+        }
       }
       ["POST", "zones", "example.com", "changes"] => {
-        @change(json.try_decode<Change>(request.body) else return FakeResponse { status: 400 })
+        change = json.try_decode<Change>(request.body) else return FakeResponse { status: 400 }
+        @change(change, now)
       }
       else => FakeResponse { status: 404 }
     }
   }
 }
 
-fn FakeProvider.change(edit self, change: Change) -> FakeResponse {
+// Unlike the program's date, this doesn't jump in a simulation.
+fn FakeProvider.time(edit self) -> Moment {
+  reading = Clock.monotonic()
+  first = @first_call else reading
+  @first_call = first
+  start + (reading - first)
+}
+
+fn FakeProvider.change(edit self, change: Change, now: Moment) -> FakeResponse {
   if change.version != @version { return FakeResponse { status: 409 } }
+
+  @former.retain(former => former.until > now)
+  resolved = @names().filter(name => @resolves(name))
+
+  for set in change.delete + change.put.map(put => SetName { name: put.name, kind: put.kind }) {
+    expect ["A", "AAAA", "CNAME"].has(set.kind) and not set.name.starts_with("theirs")
+    if set.kind == "CNAME" { @keep_cached(set.name, now) }
+  }
 
   for set in change.delete { expect @take_out(set.name, set.kind) }
   for record in change.put { @store(record) }
   @version += 1
-  FakeResponse { body: json.object().put("version", @version).finish() }
+
+  // What's written resolves, and shares no name with an alias.
+  for record in change.put {
+    expect @resolves(record.name)
+    here = @records.filter(other => other.name == record.name)
+    expect here.size == 1 or here.all(other => other.kind != "CNAME")
+  }
+
+  // A name that resolved still does, unless no resolver has any answer left for it.
+  for name in resolved { expect @resolves(name) or @answers(name).is_empty() }
+
+  FakeResponse { body: json.object().put("version", @version).put("time", now).finish() }
+}
+
+fn FakeProvider.keep_cached(edit self, name: Str, now: Moment) {
+  for record in @records {
+    if record.name == name and record.kind == "CNAME" and record.ttl > 0 {
+      @former.push(Former { name, target: record.values[0], until: now + 1s * record.ttl })
+    }
+  }
+}
+
+fn FakeProvider.names(self) -> List<Text> {
+  @records.map(record => record.name) + @former.map(former => former.name)
+}
+
+// Each answer that a resolver may get for a name: the target of an alias, or "an address".
+fn FakeProvider.answers(self, name: Str) -> List<Text> {
+  @live_answers(name) + @former.filter(former => former.name == name).map(former => former.target)
+}
+
+fn FakeProvider.live_answers(self, name: Str) -> List<Text> {
+  var answers = List<Text>()
+  for record in @records {
+    if record.name != name { continue }
+    if record.kind == "CNAME" { answers.push(record.values[0]) }
+    if record.kind == "A" or record.kind == "AAAA" { answers.push("an address") }
+  }
+
+  answers
+}
+
+// Whether every answer leads out of the zone or to an address, whichever parts of it are cached.
+fn FakeProvider.resolves(self, name: Str, hops: Int = 0) -> Bool {
+  if not name.ends_with("example.com") { return true }
+  if hops > 8 or (hops > 0 and @live_answers(name).is_empty()) { return false }
+
+  answers = @answers(name)
+  not answers.is_empty() and answers.all(answer => @resolves(answer, hops + 1))
 }
 
 fn FakeProvider.take_out(edit self, name: Str, kind: Str) -> Bool {

@@ -1,5 +1,6 @@
 // These tests run the real main against a fake provider, on a simulated disk, network and clock.
 // Each begins on 2027-03-01 at 09:00 UTC.
+import tasks
 import server/scenarios {
   Behavior, CommandResult, Peers, checkpoint, peer_address, read_file, run_command, set_peer,
   set_peer_behavior, wait, write_file,
@@ -196,6 +197,17 @@ test "lowering a TTL just before a move doesn't shorten the wait" {
   })
 }
 
+test "a wrong date on this machine doesn't shorten a wait" {
+  with_provider(() => {
+    start_with(old_site)
+    write_zone(new_site)
+    scenarios.move_clock(-24h)
+    expect apply().exit_code == 3
+    scenarios.move_clock(48h)
+    expect apply().exit_code == 3 and Peers.listing() == both_sites
+  })
+}
+
 test "someone else's alias is waited out too, from the run that finds it gone" {
   with_provider(() => {
     start_with("old 60 A 192.0.2.1")
@@ -364,6 +376,10 @@ test "a provider that's busy is asked again, but not forever" {
 test "a listing that makes no sense is never taken for the zone" {
   with_provider(() => {
     write_zone("")
+    listing = `{"version":1,"time":"2027-03-01T09:00:00Z","records":[SETS]}`
+    set_peer_behavior("dns", Behavior { body: listing.replace("SETS", "") })
+    expect plan().exit_code == 0
+
     address = `{"name":"a.example.com","type":"A","ttl":1,"values":["192.0.2.1"]}`
     sets = each(
       "{address},{address}",
@@ -373,9 +389,167 @@ test "a listing that makes no sense is never taken for the zone" {
       address.replace(":1,", ":-1,"),
       `{"name":"a.example.com","type":"CNAME","ttl":1,"values":["b.net","c.net"]}`,
     )
-    for body in ["\{\"version\":1,\"records\":[{sets}]\}", `{"version":1}`, "<html>"] {
+    for body in [
+      listing.replace("SETS", sets),
+      listing.replace(`,"records":[SETS]`, ""),
+      "<html>",
+    ] {
       set_peer_behavior("dns", Behavior { body })
       expect plan().exit_code == 4
     }
+  })
+}
+
+// ## Faults, races and generated histories
+
+// Runs apply, as a timer would, until no step is left.
+fn finish() {
+  for _ in 0..10 {
+    run = apply()
+    if run.exit_code == 0 { return }
+    expect run.exit_code == 3
+    wait(150s)
+  }
+
+  expect apply().exit_code == 0
+}
+
+fn expect_no_more_writes() {
+  since = checkpoint()
+  expect apply().exit_code == 0 and since.outgoing_calls("POST").is_empty()
+}
+
+test "whatever fails during a move, later runs finish it or call it off" {
+  with_provider(() => {
+    start_with(old_site)
+    write_zone(new_site)
+    chosen = each(new_site, old_site)
+    simulate(() => {
+      _ = apply()
+      write_zone(chosen)
+      _ = apply()
+    })
+
+    finish()
+    expect Peers.listing() == chosen
+    expect_no_more_writes()
+  })
+}
+
+test "whatever fails during a deletion, the file has the last word" {
+  with_provider(() => {
+    start_with(old_site)
+    write_zone(new_site)
+    expect apply().exit_code == 3
+    wait(300s)
+    chosen = each(new_site, both_sites)
+    simulate(() => {
+      _ = apply()
+      write_zone(chosen)
+      if apply().exit_code == 0 {
+        wait(1m)
+        expect Peers.listing() == chosen
+      }
+    })
+
+    finish()
+    expect Peers.listing() == chosen
+    expect_no_more_writes()
+  })
+}
+
+test "two runs at once don't lose each other's state" {
+  with_provider(() => {
+    start_with(old_site)
+    write_zone(new_site)
+    runs = simulate(only: [], () => tasks.map_index(2, _ => apply()))
+    for run in runs {
+      expect run.exit_code == 3
+        or run == failure(2, "can't use the state folder: another run is using it")
+    }
+
+    finish()
+    expect Peers.listing() == new_site
+  })
+}
+
+test "an alias that someone adds during a run keeps its target" {
+  with_provider(() => {
+    start_with("old 60 A 192.0.2.1")
+    write_zone("")
+    set_peer_behavior("dns", Behavior { path: changes_path, response: :slow(10s) })
+    (run, _) = tasks.all(
+      () => apply(),
+      () => {
+        _ = tasks.sleep(5s)
+        Peers.put("theirs.example.com 60 CNAME old.example.com")
+      },
+    )
+
+    expect run.exit_code == 4 and run.stderr.contains("someone else has changed the zone")
+    expect Peers.listing() == "old 60 A 192.0.2.1; theirs 60 CNAME old"
+  })
+}
+
+type Host = a | b | c
+
+table Lifetime | seconds: Int {
+  uncached     | 0
+  short        | 60
+  long         | 300
+}
+
+type Event =
+  | list_alias(Host, Lifetime, target: Host)
+  | list_addresses(Host, has_v4: Bool, has_v6: Bool)
+  | pause(Lifetime)
+  | lose_calls
+  | delay_calls(Lifetime)
+
+type History = List<Event> where it.size <= 16
+
+test "through any history of edits and lost calls, names resolve and the zone catches up" (
+  history: History,
+) {
+  with_provider(() => {
+    theirs = "theirs 60 CNAME a"
+    var lines: Map<Host, Text> =
+      Map.of_pairs([(Host.a, "a 60 A 192.0.2.1"), (Host.b, "b 300 CNAME a")])
+    start_with(lines.values().join("; "))
+    Peers.put("theirs.example.com 60 CNAME a.example.com")
+
+    var trouble: scenarios.PeerResponse = :ok
+    for event in history {
+      var edited = copy lines
+      match event {
+        :list_alias(host, ttl, target) => edited[host] = "{host} {ttl.seconds} CNAME {target}"
+        :list_addresses(host, has_v4, has_v6) => {
+          v4 = if has_v4 { "{host} 60 A 192.0.2.1" } else { "" }
+          edited[host] = "{v4}; {if has_v6 { "{host} 60 AAAA ::1" } else { "" }}"
+        }
+        :pause(time) => wait(1s * time.seconds)
+        :lose_calls => {
+          trouble = :drop
+          continue
+        }
+        :delay_calls(time) => {
+          trouble = :late(1s * time.seconds)
+          continue
+        }
+      }
+
+      write_zone(edited.values().join("; "))
+      is_accepted = plan().exit_code != 1
+      if is_accepted { lines = edited } else { write_zone(lines.values().join("; ")) }
+      exit_code = apply_while(trouble).exit_code
+      expect exit_code is 0 | 3 or (exit_code == 5 and trouble is not :ok)
+      trouble = :ok
+    }
+
+    finish()
+    wait(301s)
+    listed = "{lines.values().join("; ")}; {theirs}".split(';').map(line => line.trim())
+    expect Peers.listing() == listed.filter(line => not line.is_empty()).sorted().join("; ")
+    expect_no_more_writes()
   })
 }

@@ -7,8 +7,10 @@ import ./zones { Step, Zone }
 
 pub type Provider { api: web.Client, origin: Name }
 
-// The version changes whenever anyone changes the zone.
-pub data Snapshot { version: Int, zone: Zone }
+// The version changes whenever anyone changes the zone. Every wait is timed by the provider's
+// clock, so that a wrong date on the machine that runs this can't cut one short.
+pub data Snapshot { version: Int, time: Moment, zone: Zone }
+pub data Receipt { version: Int, time: Moment }
 
 pub data CannotRead { reason: Text }
 
@@ -17,10 +19,9 @@ pub data CannotRead { reason: Text }
 pub type WriteFailure = conflict | refused(reason: Text) | unanswered(reason: Text)
 
 data RecordSet { name: Text, label: Text, ttl: Ttl, values: List<Text> }
-data Listing { version: Int, records: List<RecordSet> }
+data Listing { version: Int, time: Moment, records: List<RecordSet> }
 data SetName { name: Text, label: Text }
 data Change { version: Int, delete: List<SetName> = [], put: List<RecordSet> = [] }
-data Receipt { version: Int }
 
 RecordSet is Json { label as "type" }
 SetName is Json { label as "type" }
@@ -49,11 +50,11 @@ pub fn Provider.read(self) -> Snapshot {
 
   var zone = Zone { origin: @origin }
   for set in listing.records { add_set(edit zone, set) }
-  Snapshot { version: listing.version, zone }
+  Snapshot { version: listing.version, time: listing.time, zone }
 }
 
-// Takes a step if the zone is still at `version`, and returns its new version.
-pub fn Provider.write(self, version: Int, step: Step) -> Int {
+// Takes a step if the zone is still at `version`.
+pub fn Provider.write(self, version: Int, step: Step) -> Receipt {
   var change = Change { version }
   for kind in step.changed_kinds() {
     if step.after.get(kind) is some(Answer { ttl, values }) {
@@ -73,14 +74,12 @@ pub fn Provider.fence(self, version: Int) {
 }
 
 // The client only sends a POST again if it knows that the last attempt had no effect.
-fn Provider.send(self, change: Change) -> Int {
-  receipt = @api.post_json<Receipt>("/zones/{@origin}/changes", json.encode(change)) catch e {
+fn Provider.send(self, change: Change) -> Receipt {
+  @api.post_json<Receipt>("/zones/{@origin}/changes", json.encode(change)) catch e {
     if not e.had_no_effect() { fail WriteFailure.unanswered(e.operator_message()) }
     if e.code == "409" { fail WriteFailure.conflict }
     fail WriteFailure.refused(e.operator_message())
   }
-
-  receipt.version
 }
 
 fn add_set(edit zone: Zone, set: RecordSet) {
