@@ -13,26 +13,119 @@ pub type Refusal =
   | no_address(alias: Name, end: Name)
   | still_used(target: Name, alias: Name)
 
+// The step leaves no alias beside another record.
+spec fn keeps_alias_alone(zone: Zone, step: Step) -> Bool {
+  step.after.cname is none
+    or (step.after.a is none
+      and step.after.aaaa is none
+      and not zone.others.has(step.name)
+      and step.name != zone.origin)
+}
+
+// The step only writes what the file lists, and only deletes what's ours and no longer listed.
+spec fn is_managed(step: Step, listed: Entries, owned: Entries) -> Bool {
+  wanted = listed.get(step.name) else Entry {}
+  ours = owned.get(step.name) else Entry {}
+  is_managed_change(step.before.a, step.after.a, wanted.a, ours.a)
+    and is_managed_change(step.before.aaaa, step.after.aaaa, wanted.aaaa, ours.aaaa)
+    and is_managed_change(step.before.cname, step.after.cname, wanted.cname, ours.cname)
+}
+
+spec fn is_managed_change(
+  before: Answer?,
+  after: Answer?,
+  listed: Answer?,
+  owned: Answer?,
+) -> Bool {
+  after == before or (after == listed and (listed is not none or before == owned))
+}
+
+pub spec fn is_allowed(zone: Zone, step: Step, listed: Entries, owned: Entries) -> Bool {
+  keeps_alias_alone(zone, step) and is_managed(step, listed, owned)
+}
+
+// The zone has every record in the file, and none of ours that has left the file.
+pub spec fn is_applied(zone: Zone, listed: Entries, owned: Entries) -> Bool {
+  every name: Name { is_applied_at(zone, name, listed, owned) }
+}
+
+spec fn is_applied_at(zone: Zone, name: Name, listed: Entries, owned: Entries) -> Bool {
+  current = zone.entries.get(name) else Entry {}
+  wanted = listed.get(name) else Entry {}
+  ours = owned.get(name) else Entry {}
+  is_applied_answer(current.a, wanted.a, ours.a)
+    and is_applied_answer(current.aaaa, wanted.aaaa, ours.aaaa)
+    and is_applied_answer(current.cname, wanted.cname, ours.cname)
+}
+
+spec fn is_applied_answer(current: Answer?, listed: Answer?, owned: Answer?) -> Bool {
+  if listed is not none { current == listed } else { current is none or current != owned }
+}
+
 // `listed` has the records in the file. `owned` has those that earlier runs took from it, and the
 // ones that are no longer listed get deleted.
 pub fn find(zone: Zone, listed: Entries, owned: Entries) -> Changes {
-  var goal = copy zone, writes = List<Step>(), deletions = List<Step>()
-  for name in Set.of(listed.keys() + owned.keys()).keys().sorted() {
-    current = zone.entry(name)
-    wanted = records.entry_of(listed, name)
-    final = final_entry(current, wanted, records.entry_of(owned, name))
-    if final == current and not listed.has(name) { continue }
-    if zone.is_shared(name, final) { fail Refusal.shared_name(name) }
-
-    interim = interim_entry(current, wanted, final)
-    if interim != current { writes.push(Step { name, before: current, after: interim }) }
-    if final != interim { deletions.push(Step { name, before: interim, after: final }) }
-    goal.entries[name] = final
+  claim if succeeds {
+    every step in result.steps { is_allowed(zone, step, listed, owned) }
   }
 
+  claim if succeeds { result.steps.is_empty() == is_applied(zone, listed, owned) }
+
+  var steps = unordered_steps(zone, listed, owned), goal = copy zone
+  for step in steps { goal.apply(step) }
   check_aliases(zone, goal, listed)
-  writes.sort_by_int(step => hops_to_address(goal, step.name))
-  Changes { goal, steps: writes + deletions }
+
+  steps.sort_by_int(step => position(goal, step))
+  Changes { goal, steps }
+}
+
+fn unordered_steps(zone: Zone, listed: Entries, owned: Entries) -> List<Step> {
+  claim if succeeds {
+    every step in result { is_allowed(zone, step, listed, owned) }
+  }
+
+  claim if succeeds { result.is_empty() == is_applied(zone, listed, owned) }
+
+  names = names_in(listed, owned)
+  var steps = List<Step>()
+  for index, name in names {
+    invariant every step in steps { is_allowed(zone, step, listed, owned) }
+    invariant steps.is_empty()
+      == every done in names[..index] { is_applied_at(zone, done, listed, owned) }
+
+    steps.append(steps_for(zone, name, listed, owned))
+  }
+
+  steps
+}
+
+fn names_in(listed: Entries, owned: Entries) -> List<Name> {
+  claim every name: Name { result.has(name) == (listed.has(name) or owned.has(name)) }
+
+  (listed.keys() + owned.keys().filter(name => not listed.has(name))).sorted()
+}
+
+// Returns a step that writes the name's records, and then one that deletes, where each is needed.
+fn steps_for(zone: Zone, name: Name, listed: Entries, owned: Entries) -> List<Step> {
+  claim if succeeds {
+    every step in result { is_allowed(zone, step, listed, owned) }
+  }
+
+  claim if succeeds {
+    result.is_empty() == is_applied_at(zone, name, listed, owned)
+  }
+
+  current = zone.entry(name)
+  wanted = records.entry_of(listed, name)
+  final = final_entry(current, wanted, records.entry_of(owned, name))
+  if final == current and not listed.has(name) { return [] }
+  if zone.is_shared(name, final) { fail Refusal.shared_name(name) }
+
+  interim = interim_entry(current, wanted, final)
+  var steps = List<Step>()
+  if interim != current { steps.push(Step { name, before: current, after: interim }) }
+  if final != interim { steps.push(Step { name, before: interim, after: final }) }
+  steps
 }
 
 fn final_entry(current: Entry, listed: Entry, owned: Entry) -> Entry {
@@ -73,7 +166,11 @@ fn check_aliases(zone: Zone, goal: Zone, listed: Entries) {
   }
 }
 
-fn hops_to_address(goal: Zone, name: Str) -> Int {
-  :resolves(hops) = goal.follow(name) else panic("every listed name was found to resolve")
+// Addresses come first, then aliases by how far they are from one, and then deletions.
+fn position(goal: Zone, step: Step) -> Int {
+  if step.is_deletion() { return Int.max_value() }
+  if step.new_target() is none { return 0 }
+
+  :resolves(hops) = goal.follow(step.name) else panic("every listed alias was found to resolve")
   hops
 }

@@ -8,20 +8,37 @@ import ./zones { Step, Zone }
 pub data Plan { goal: Zone, ready: List<Step>, waiting: List<Waiting> }
 pub data Waiting { step: Step, hold: Hold }
 
-pub fn make(
-  take zone: Zone,
-  take caches: Caches,
-  listed: Entries,
-  owned: Entries,
-  now: Moment,
-) -> Plan {
-  changes.Changes { goal, steps } = changes.find(zone, listed, owned)
-  var ready = List<Step>(), left = steps
+pub fn make(zone: Zone, caches: Caches, listed: Entries, owned: Entries, now: Moment) -> Plan {
+  claim if succeeds {
+    every step in result.ready { changes.is_allowed(zone, step, listed, owned) }
+  }
+
+  claim if succeeds { result.is_empty() == changes.is_applied(zone, listed, owned) }
+
+  needed = changes.find(zone, listed, owned)
+  plan = schedule(zone, caches, needed.goal, needed.steps, now)
+  check_not_stuck(plan.waiting)
+  plan
+}
+
+fn schedule(take zone: Zone, take caches: Caches, goal: Zone, steps: [Step], now: Moment) -> Plan {
+  claim every step in result.ready { steps.has(step) }
+  claim result.ready.size + result.waiting.size == steps.size
+
+  var ready = List<Step>(), left = copy steps
 
   // Taking one step can free another that was passed over.
   loop {
+    invariant every step in ready { steps.has(step) }
+    invariant every step in left { steps.has(step) }
+    invariant ready.size + left.size == steps.size
+
     var waiting = List<Waiting>()
-    for step in left {
+    for index, step in left {
+      invariant every taken in ready { steps.has(taken) }
+      invariant every held in waiting { steps.has(held.step) }
+      invariant ready.size + waiting.size + left.size - index == steps.size
+
       if safety.hold(zone, caches, goal, step) is some(hold) {
         waiting.push(Waiting { step, hold })
       } else {
@@ -31,12 +48,8 @@ pub fn make(
       }
     }
 
-    if waiting.size == left.size {
-      check_not_stuck(waiting)
-      return Plan { goal, ready, waiting }
-    }
-
-    left = waiting.map(each_waiting => each_waiting.step)
+    if waiting.size == left.size { return Plan { goal, ready, waiting } }
+    left = waiting.map(held => held.step)
   }
 }
 
