@@ -7,8 +7,29 @@ pub data Caches { expiries: Map<Name, Map<Name, Moment>> = Map() }
 
 pub data CachedAlias { alias: Name, target: Name, until: Moment }
 
+pub spec fn Caches.expiry(self, alias: Name, target: Name) -> Moment? {
+  if @expiries.get(alias) is some(targets) { targets.get(target) } else { none }
+}
+
+// Whatever was cached still is, for at least as long.
+pub spec fn Caches.outlasts(self, earlier: Caches) -> Bool {
+  every alias: Name, target: Name {
+    if earlier.expiry(alias, target) is some(was) {
+      @expiry(alias, target) is some(until) and until >= was
+    }
+  }
+}
+
+// The answer is remembered for its whole TTL, counting from `now`.
+pub spec fn Caches.covers(self, alias: Name, answer: Answer, now: Moment) -> Bool {
+  answer.ttl == 0
+    or (@expiry(alias, answer.values[0]) is some(until) and until >= now + 1s * answer.ttl)
+}
+
 // Notes that `answer` was served for an alias until `now`.
-pub fn Caches.remember(edit self, alias: Str, answer: Answer, now: Moment) {
+pub fn Caches.remember(edit self, alias: Name, answer: Answer, now: Moment) {
+  claim @covers(alias, answer, now) and @outlasts(old self)
+
   if answer.ttl == 0 { return }
 
   // An earlier answer with a longer TTL can outlast this one.
@@ -20,22 +41,46 @@ pub fn Caches.remember(edit self, alias: Str, answer: Answer, now: Moment) {
 // Notes a step that took effect no later than `now`. A new TTL counts as a change, since the old
 // answer keeps its own.
 pub fn Caches.note(edit self, step: Step, now: Moment) {
+  claim if step.before.cname is some(answer) and step.after.cname != answer {
+    @covers(step.name, answer, now)
+  }
+
+  claim @outlasts(old self)
+
   if step.before.cname is some(answer) and step.after.cname != answer {
     @remember(step.name, answer, now)
   }
 }
 
 pub fn Caches.expire(edit self, now: Moment) {
+  // An alias is forgotten when its time is up, and no sooner.
+  claim every alias: Name, target: Name {
+    @expiry(alias, target)
+      == if (old self).expiry(alias, target) is some(until) and until > now { until } else { none }
+  }
+
   for _, edit targets in @expiries { targets.retain((_, until) => until > now) }
   @expiries.retain((_, targets) => not targets.is_empty())
 }
 
-pub fn Caches.from_alias(self, alias: Str) -> List<CachedAlias> {
+pub fn Caches.from_alias(self, alias: Name) -> List<CachedAlias> {
+  claim every target: Name {
+    if @expiry(alias, target) is not none {
+      any cached in result { cached.target == target }
+    }
+  }
+
   targets = @expiries.get(alias) else return []
   targets.map((target, until) => CachedAlias { alias, target, until })
 }
 
-pub fn Caches.to_target(self, target: Str) -> List<CachedAlias> {
+pub fn Caches.to_target(self, target: Name) -> List<CachedAlias> {
+  claim every alias: Name {
+    if @expiry(alias, target) is not none {
+      any cached in result { cached.alias == alias }
+    }
+  }
+
   @expiries.filter_map((alias, targets) => CachedAlias {
     alias,
     target,

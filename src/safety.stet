@@ -1,11 +1,83 @@
 // Decides whether a step can be taken now. A resolver may have any part of a chain cached and ask
 // for the rest afresh, so a step has to be safe for every mix of the two.
 import ./caches { CachedAlias, Caches }
-import ./records { Name }
+import ./records { Entry, Name }
 import ./zones { Step, Zone }
 
 // Why a step has to wait.
 pub type Hold = target_not_ready(Name) | in_use(alias: Name) | cached(CachedAlias)
+
+// A resolver may be told that `alias` points at `target`, by the zone or by its cache.
+spec fn may_point(zone: Zone, caches: Caches, alias: Name, target: Name) -> Bool {
+  points_now(zone, alias, target) or caches.expiry(alias, target) is not none
+}
+
+spec fn points_now(zone: Zone, alias: Name, target: Name) -> Bool {
+  zone.entries.get(alias) is some(entry)
+    and entry.cname is some(answer)
+    and answer.values[0] == target
+}
+
+// A resolver may go through these names in turn.
+spec fn is_chain(zone: Zone, caches: Caches, chain: [Name]) -> Bool {
+  every i in 1..chain.size { may_point(zone, caches, chain[i - 1], chain[i]) }
+}
+
+// The name has an address or an alias, or other servers answer for it.
+spec fn has_answer(zone: Zone, name: Name) -> Bool {
+  (zone.entries.get(name) is some(entry) and entry != Entry {}) or zone.is_external(name)
+}
+
+// A step that's let through writes no alias that loops or leads nowhere. Whichever chain a resolver
+// follows from the new target, it never comes back to the alias, meets no name twice, and gets an
+// answer for each.
+pub proof fn new_alias_resolves(zone: Zone, caches: Caches, goal: Zone, step: Step, chain: [Name]) {
+  require hold(zone, caches, goal, step) is none, step.after.cname != step.before.cname
+  require chain.size > 0, step.after.cname is some(answer) and chain[0] == answer.values[0]
+  require is_chain(zone, caches, chain)
+
+  claim every name in chain { name != step.name and has_answer(zone, name) }
+  claim every i in 0..chain.size, j in 0..i { chain[j] != chain[i] }
+
+  if rank_chains(zone, caches, chain[0], step.name) is some(ranks) {
+    ranks_fall(zone, caches, ranks, step.name, chain, chain.size - 1)
+  }
+}
+
+// A step that's let through doesn't take the last record from a name that a resolver may be sent
+// to.
+pub proof fn used_target_stays(zone: Zone, caches: Caches, goal: Zone, step: Step, alias: Name) {
+  require step.after == Entry {}, not zone.is_external(step.name)
+  require hold(zone, caches, goal, step) is none
+
+  claim not may_point(zone, caches, alias, step.name)
+}
+
+// Each ranked name has an answer, and only leads to names of lower rank.
+spec fn is_ranking(zone: Zone, caches: Caches, ranks: Map<Name, Int>, avoiding: Name) -> Bool {
+  every name, rank in ranks {
+    name != avoiding and has_answer(zone, name) and every target: Name {
+      if may_point(zone, caches, name, target) { ranks.get(target) is some(lower) and lower < rank }
+    }
+  }
+}
+
+proof fn ranks_fall(
+  zone: Zone,
+  caches: Caches,
+  ranks: Map<Name, Int>,
+  avoiding: Name,
+  chain: [Name],
+  last: Int,
+) {
+  require is_ranking(zone, caches, ranks, avoiding), is_chain(zone, caches, chain)
+  require 0 <= last < chain.size, ranks.has(chain[0])
+
+  claim every i in 0..=last { ranks.has(chain[i]) }
+  claim every i in 0..=last, j in 0..i { ranks[chain[j]] > ranks[chain[i]] }
+
+  if last > 0 { ranks_fall(zone, caches, ranks, avoiding, chain, last - 1) }
+}
 
 // Returns none if the step is safe. `goal` is the zone as it will be in the end.
 pub fn hold(zone: Zone, caches: Caches, goal: Zone, step: Step) -> Hold? {
@@ -14,7 +86,7 @@ pub fn hold(zone: Zone, caches: Caches, goal: Zone, step: Step) -> Hold? {
   none
 }
 
-fn alias_hold(zone: Zone, caches: Caches, alias: Str, target: Str) -> Hold? {
+fn alias_hold(zone: Zone, caches: Caches, alias: Name, target: Name) -> Hold? {
   if rank_chains(zone, caches, target, avoiding: alias) is not none { return none }
   if rank_chains(zone, Caches {}, target, avoiding: alias) is none {
     return :target_not_ready(target)
@@ -32,9 +104,17 @@ fn alias_hold(zone: Zone, caches: Caches, alias: Str, target: Str) -> Hold? {
 
 // Follows every chain from `start`, cached or not. Returns none if one of them loops, comes to a
 // dead end or reaches `avoiding`. Otherwise it ranks the names on them, each above its targets.
-fn rank_chains(zone: Zone, caches: Caches, start: Str, avoiding: Str) -> Map<Name, Int>? {
+fn rank_chains(zone: Zone, caches: Caches, start: Name, avoiding: Name) -> Map<Name, Int>? {
+  claim if result is some(ranks) {
+    ranks.has(start) and is_ranking(zone, caches, ranks, avoiding)
+  }
+
   var ranks = Map<Name, Int>(), entered = Set<Name>(), path: List<Name> = [start]
   while path.pop() is some(name) {
+    invariant is_ranking(zone, caches, ranks, avoiding)
+    invariant every _, rank in ranks { rank < ranks.size }
+    invariant ranks.has(start) or (path.size > 0 and path[0] == start)
+
     if name == avoiding or zone.is_dead_end(name, zone.entry(name)) { return none }
 
     entered.add(name)
@@ -43,7 +123,7 @@ fn rank_chains(zone: Zone, caches: Caches, start: Str, avoiding: Str) -> Map<Nam
       if entered.has(next) { return none }
       path.push(name)
       path.push(next)
-    } else {
+    } else if not ranks.has(name) {
       ranks[name] = ranks.size
     }
   }
@@ -51,7 +131,11 @@ fn rank_chains(zone: Zone, caches: Caches, start: Str, avoiding: Str) -> Map<Nam
   ranks
 }
 
-fn possible_targets(zone: Zone, caches: Caches, name: Str) -> List<Name> {
+fn possible_targets(zone: Zone, caches: Caches, name: Name) -> List<Name> {
+  claim every target: Name {
+    if may_point(zone, caches, name, target) { result.has(target) }
+  }
+
   var targets = caches.from_alias(name).map(cached => cached.target)
   if zone.target(name) is some(target) { targets.push(target) }
   targets
@@ -60,6 +144,10 @@ fn possible_targets(zone: Zone, caches: Caches, name: Str) -> List<Name> {
 // An alias that's meant to stay doesn't hold up the deletion of one kind of address, as long as
 // its target keeps the other. One that's on its way out does.
 fn deletion_hold(zone: Zone, caches: Caches, goal: Zone, step: Step) -> Hold? {
+  claim if result is none and zone.is_dead_end(step.name, step.after) {
+    every alias: Name { not may_point(zone, caches, alias, step.name) }
+  }
+
   is_last = zone.is_dead_end(step.name, step.after)
   for alias, entry in zone.entries {
     if entry.points_at(step.name) and (is_last or goal.target(alias) != step.name) {
