@@ -4,9 +4,10 @@ import ./plans { Plan }
 import ./provider { Provider, Snapshot, WriteFailure }
 import ./records
 import ./report
+import ./safety
 import ./state_folder { StateFolder }
 import ./zone_file { ZoneFile }
-import ./zones { Step, Zone }
+import ./zones { Step }
 
 // The run stopped at this step, after taking the ones before it.
 pub data StepFailed { step: Step, failure: WriteFailure }
@@ -15,6 +16,9 @@ pub data StepFailed { step: Step, failure: WriteFailure }
 pub data StillInFlight { reason: Text }
 
 pub fn plan(file: ZoneFile, host: Provider, folder: StateFolder) -> Bool {
+  claim never uses network except [Provider.read]
+  claim never uses files except [StateFolder.load]
+
   var known = folder.load(file.origin)
   snapshot = host.read()
   is_in_flight = known.has_call_in_flight(snapshot.zone)
@@ -31,6 +35,23 @@ pub fn plan(file: ZoneFile, host: Provider, folder: StateFolder) -> Bool {
 }
 
 pub fn apply(file: ZoneFile, host: Provider, folder: StateFolder) -> Bool {
+  // A step is only sent if it's in the plan, was just found safe, and is saved as unanswered.
+  claim before Provider.write(_, _, step) { last make_plan returned made and made.ready.has(step) }
+  claim before Provider.write(_, _, step) {
+    last safety.hold(_, _, _, checked) returned none and checked == step
+  }
+
+  claim before Provider.write(_, _, step) {
+    last StateFolder.save(_, saved) returned _ and saved.unanswered.has(step)
+  }
+
+  // The only other write cancels a call that an earlier run left unanswered.
+  claim before Provider.fence(_, _) {
+    last StateFolder.load returned saved and saved.unanswered.size > 0
+  }
+
+  claim never uses network except [Provider.read, Provider.write, Provider.fence]
+
   _lock = folder.lock()
   loaded = folder.load(file.origin)
   var known = copy loaded, snapshot = read_settled(host, loaded)
@@ -89,6 +110,12 @@ fn take_steps(
   folder.save(Memory { ..known, unanswered: steps.ready })
 
   for step in steps.ready {
+    // The plan was made on a copy, so this repeats the check on what the provider has confirmed.
+    if snapshot.zone.entry(step.name) != step.before
+        or safety.hold(snapshot.zone, known.caches, steps.goal, step) is not none {
+      panic("a step that was planned as safe isn't")
+    }
+
     receipt = host.write(snapshot.version, step) catch failure {
       if failure is :unanswered(_) { known.unanswered = [step] }
       folder.save(known)

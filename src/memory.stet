@@ -26,12 +26,23 @@ pub fn Memory.has_call_in_flight(self, zone: Zone) -> Bool {
 // Catches up with a zone that was read no later than `now`. We can't tell when an alias left, so
 // its TTL starts now. Returns the records that were ours until someone else changed them.
 pub fn Memory.observe(edit self, zone: Zone, now: Moment) -> List<(Name, Kind)> {
-  for step in replace(edit @unanswered, []) { @resolve(step, zone, now) }
+  // An alias that has left is waited out in full, and no earlier wait is cut short.
+  claim every name, answer in old @aliases {
+    if zone.entry(name).cname != answer { @caches.covers(name, answer, now) }
+  }
+
+  claim every alias: Name, target: Name {
+    if (old @caches).expiry(alias, target) is some(was) and was > now {
+      @caches.expiry(alias, target) is some(until) and until >= was
+    }
+  }
+
+  @caches.expire(now)
   for name, answer in @aliases {
     if zone.entry(name).cname != answer { @caches.remember(name, answer, now) }
   }
 
-  @caches.expire(now)
+  for step in replace(edit @unanswered, []) { @resolve(step, zone, now) }
   @aliases = Map.of_pairs(zone.entries.filter_map((name, entry) => (name, try entry.cname)))
   @disown_changed(zone)
 }
@@ -74,6 +85,12 @@ pub fn Memory.adopt(edit self, zone: Zone, listed: Entries) {
 
 // Notes a step that took effect no later than `now`.
 pub fn Memory.record(edit self, step: Step, now: Moment) {
+  claim if step.before.cname is some(answer) and step.after.cname != answer {
+    @caches.covers(step.name, answer, now)
+  }
+
+  claim @caches.outlasts(old @caches)
+
   @caches.note(step, now)
   if step.after.cname is some(answer) {
     @aliases[step.name] = answer
