@@ -87,3 +87,5 @@ pub fn Caches.to_target(self, target: Name) -> List<CachedAlias> {
     until: try targets.get(target),
   })
 }
+
+pub fn Caches.targets(self) -> List<Name> { @expiries.values().flat_map(targets => targets.keys()) }

@@ -62,8 +62,8 @@ fn first_expiry(waiting: [Waiting]) -> Moment? {
   waiting.filter_map(held => if held.hold is :cached(cached) { cached.until } else { none }).min()
 }
 
-// If no step is waiting for a cache, time won't help. That takes aliases that already loop, and
-// that are all to be deleted.
+// If no step is waiting for a cache, time won't help. That takes aliases that already loop and
+// are all to be deleted, or someone else's alias that relies on a wildcard.
 fn check_not_stuck(waiting: [Waiting]) {
   first = waiting.first() else return
   if first_expiry(waiting) is not none { return }

@@ -55,6 +55,24 @@ test "aliases that already loop can be mended, but not left to wait for each oth
   expect timeline(looping, "") fails :still_used("a.z", "b.z")
 }
 
+test "a wildcard is waited out like any other target" {
+  expect timeline("www 300 CNAME app; * 5 AAAA ::1", "www 300 CNAME cdn.net.")
+    == [(0, "www.z: cdn.net"), (300, "*.z: gone")]
+  expect timeline("www 300 CNAME app; *.eu 5 AAAA ::1", "www 300 CNAME cdn.net.")
+    == [(0, "www.z: cdn.net"), (0, "*.eu.z: gone")]
+
+  kept = "www 300 CNAME app; app 5 AAAA ::2"
+  expect timeline("{kept}; * 5 AAAA ::1", kept) == [(0, "*.z: gone")]
+}
+
+test "a wildcard that someone else's alias relies on can't be deleted" {
+  zone = samples.zone("theirs 60 CNAME app; * 5 AAAA ::1")
+  expect make(zone, Caches {}, Map(), entries("* 5 AAAA ::1"), noon) fails :still_used(
+    "*.z",
+    "theirs.z",
+  )
+}
+
 // ## Every move between small zones
 
 // In a layout, each name is missing, has an address, or is an alias of the name at that position.

@@ -141,20 +141,35 @@ fn possible_targets(zone: Zone, caches: Caches, name: Name) -> List<Name> {
   targets
 }
 
-// An alias that's meant to stay doesn't hold up the deletion of one kind of address, as long as
-// its target keeps the other. One that's on its way out does.
 fn deletion_hold(zone: Zone, caches: Caches, goal: Zone, step: Step) -> Hold? {
-  claim if result is none and zone.is_dead_end(step.name, step.after) {
-    every alias: Name { not may_point(zone, caches, alias, step.name) }
+  is_last = zone.is_dead_end(step.name, step.after)
+  if target_hold(zone, caches, goal, step.name, is_last) is some(reason) { return reason }
+
+  // A wildcard is also the target of each alias to a name below it that has no records of its own.
+  parent = try step.name.strip_prefix("*.")
+  targets = zone.entries.filter_map((_, entry) => entry.target()) + caches.targets()
+  for target in Set.of(targets) {
+    if records.is_within(target, parent) and zone.is_dead_end(target, zone.entry(target)) {
+      if target_hold(zone, caches, goal, target, is_last) is some(reason) { return reason }
+    }
   }
 
-  is_last = zone.is_dead_end(step.name, step.after)
+  none
+}
+
+// An alias that's meant to stay doesn't hold up the deletion of one kind of address, as long as
+// that isn't the target's last record. One that's on its way out does.
+fn target_hold(zone: Zone, caches: Caches, goal: Zone, target: Name, is_last: Bool) -> Hold? {
+  claim if result is none and is_last {
+    every alias: Name { not may_point(zone, caches, alias, target) }
+  }
+
   for alias, entry in zone.entries {
-    if entry.points_at(step.name) and (is_last or goal.target(alias) != step.name) {
+    if entry.points_at(target) and (is_last or goal.target(alias) != target) {
       return :in_use(alias)
     }
   }
 
-  former = caches.to_target(step.name).filter(cached => zone.target(cached.alias) != step.name)
+  former = caches.to_target(target).filter(cached => zone.target(cached.alias) != target)
   :cached(try former.max_by(cached => cached.until))
 }
