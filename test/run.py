@@ -1,0 +1,80 @@
+#!/usr/bin/env python3
+# Runs the built tool, $PROGRAM, over a real socket: a move with a lost reply, and a large zone.
+import datetime
+import os
+import pathlib
+import subprocess
+import sys
+import threading
+import time
+
+sys.dont_write_bytecode = True
+import provider
+
+SITES = int(os.environ.get("SITES", 2_500))
+
+server = provider.Provider(int(os.environ["PORT"]))
+threading.Thread(target=server.serve_forever, daemon=True).start()
+
+
+def run(command, lines, exit_code, token=provider.TOKEN):
+    """Runs a command on a file with these records. Returns what it printed, and how many writes it made."""
+    pathlib.Path("zone.txt").write_text("zone example.com\n" + "\n".join(lines))
+    settings = {"DNS_PROVIDER_URL": f"http://127.0.0.1:{server.server_port}", "DNS_PROVIDER_TOKEN": token}
+    writes, start = server.writes, time.monotonic()
+    result = subprocess.run(
+        [os.environ["PROGRAM"], command, "zone.txt", "--state", "state"],
+        env={**os.environ, **settings},
+        capture_output=True,
+        text=True,
+    )
+    print(f"{command} of {len(lines)} records: {server.writes - writes} writes, {time.monotonic() - start:.1f}s")
+    assert result.returncode == exit_code, (result.returncode, result.stdout[-500:], result.stderr)
+    return result.stdout + result.stderr, server.writes - writes
+
+
+def wait_out_caches():
+    server.clock_ahead += datetime.timedelta(seconds=300)
+
+
+def sites(count, host):
+    aliases = [f"www{i} 300 CNAME {host}{i}" for i in range(count)]
+    return aliases + [f"{host}{i} 60 A 192.0.2.1" for i in range(count)]
+
+
+def names():
+    return sorted(name.removesuffix(".example.com") for name, _ in server.records)
+
+
+def test_move_with_lost_reply():
+    assert "401" in run("plan", sites(1, "old"), 4, token="wrong")[0]
+    assert run("plan", sites(1, "old"), 3)[1] == 0 and not os.path.exists("state")
+    run("apply", sites(1, "old"), 0)
+
+    server.drops_replies = True
+    assert run("apply", sites(1, "new"), 5)[1] == 1
+    server.drops_replies = False
+    printed, writes = run("apply", sites(1, "new"), 3)
+    assert "create new0.example.com: 60 A 192.0.2.1 (done)" in printed and writes == 1
+    assert names() == ["new0", "old0", "www0"]
+
+    wait_out_caches()
+    run("apply", sites(1, "new"), 0)
+    assert names() == ["new0", "www0"]
+
+    saved = os.stat("state/state.json")
+    assert run("apply", sites(1, "new"), 0) == ("The zone matches the file.\n", 0)
+    assert os.stat("state/state.json").st_mtime_ns == saved.st_mtime_ns
+
+
+def test_moving_every_site_of_a_large_zone():
+    run("apply", sites(SITES, "new"), 0)
+    assert run("apply", sites(SITES, "newer"), 3)[1] == 2 * SITES
+    wait_out_caches()
+    assert run("apply", sites(SITES, "newer"), 0)[1] == SITES
+    assert run("apply", sites(SITES, "newer"), 0)[1] == 0
+    assert len(server.records) == 2 * SITES
+
+
+test_move_with_lost_reply()
+test_moving_every_site_of_a_large_zone()
