@@ -296,6 +296,16 @@ test "a call that was lost is sent again by the next run" {
   })
 }
 
+test "a write is only tried again if the provider says that it wasn't done" {
+  with_provider(() => {
+    write_zone(old_site)
+    (status, tries, exit_code) = each((429, 4, 4), (500, 1, 5), (504, 1, 5))
+    since = checkpoint()
+    expect apply_while(:status(status)).exit_code == exit_code
+    expect since.outgoing_calls("POST").size == tries
+  })
+}
+
 test "a late deletion can't strike after its record is back in the file" {
   with_provider(() => {
     start_with("web 60 A 192.0.2.1")

@@ -43,6 +43,9 @@ pub fn connect(origin: Str) -> Provider {
 }
 
 pub fn Provider.read(self) -> Snapshot {
+  claim before web.Client.request(_, _, sent) { sent.method == "GET" }
+  claim never uses network except [web.Client.request]
+
   call = web.Request { max_body: system.no_limit }
   listing = @api.request("/zones/{@origin}", call).parse_json<Listing>() catch e {
     fail CannotRead { reason: e.operator_message() }

@@ -19,6 +19,8 @@ pub fn StateFolder.lock(self) -> io.Lock {
 }
 
 pub fn StateFolder.load(self, origin: Str) -> Memory {
+  claim never uses files except [files.read]
+
   saved = io.read(@file()) catch e {
     if e.reason is :missing { return Memory { origin } }
     fail Unusable { reason: "{e}" }
@@ -36,6 +38,8 @@ pub fn StateFolder.load(self, origin: Str) -> Memory {
 }
 
 pub fn StateFolder.save(self, latest: Memory) {
+  claim if succeeds { io.save returned _ }
+
   io.save(@file(), json.encode(latest)) catch e { fail Unusable { reason: "{e}" } }
 }
 
