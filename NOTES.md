@@ -1,9 +1,10 @@
 # Notes
 
 ## Open questions about the spec
-- **Which provider?** The spec names none, so README.md defines a small HTTP API. It has two things that the rules below rely on: a call can swap a name's records at once, and a call is refused if the zone has changed since it was read. A real provider needs an adapter.
+- **Which provider?** The spec names none, so README.md defines a small HTTP API. The rules below rely on three things in it: a call can swap a name's records at once, a call is refused if the zone has changed since it was read, and each answer has the provider's time. A real provider needs an adapter.
 - **What does the file manage?** We took it to be each name and type that it lists, and each that it used to list, as long as nobody else has changed that record since. So taking a line out deletes its record.
 - **Should a new alias wait too?** A resolver that asked for a target before it existed may have cached "no such name". The spec only has deletions wait, so an alias follows its new target at once.
+- **Do MX, SRV and NS records protect their targets?** The spec only speaks of aliases, so only a CNAME holds up a deletion.
 
 ## Rules that must always hold
 1. An alias is never written before its target resolves.
@@ -13,3 +14,17 @@
 5. Records that the file doesn't manage are never changed or deleted.
 6. A call that went unanswered is never taken for done or for not done. The next run finds out first.
 7. Once everything is applied, running again writes nothing. `plan` never writes.
+
+## Other rules
+- An alias in the file has to end at an A or AAAA record, outside the zone, or below an NS delegation. A name that has only a TXT record, or that only a wildcard answers for, won't do.
+- A file is refused as a whole, even if some of its steps would be safe.
+- A file is refused if it would delete the target of someone else's alias, or aliases that already loop. To remove a loop, first list one of its names with an address.
+- Other people's aliases that are already broken are left alone, and don't hold up the file.
+- An alias replaces a name's addresses, or the reverse, in one step. The old record has to be the file's, so list it and apply that first.
+- An alias that leaves the zone without our hearing of it is waited out from the run that finds it gone. One that no run ever saw can't be.
+- An unanswered alias is taken to be cached even if it isn't in the zone, since someone may have undone it.
+- Deleting a wildcard waits for the aliases to names that only it answers for.
+- Deleting a name's A or AAAA records while the others stay waits for the aliases that are leaving it, but not for those that stay.
+- `apply` stops at the first step that fails. A call has 30 seconds, and up to four tries where trying again can't repeat a write.
+- A second `apply` on the same state folder exits with 2 at once. State that's damaged, or another zone's, is refused and kept.
+- The file needs its `zone` line, so an empty file deletes nothing. A record that's listed twice is a mistake, and so is a relative name that ends with the zone's own.
