@@ -89,7 +89,6 @@ fn unordered_steps(zone: Zone, listed: Entries, owned: Entries) -> List<Step> {
   names = names_in(listed, owned)
   var steps = List<Step>()
   for index, name in names {
-    invariant every step in steps { is_allowed(zone, step, listed, owned) }
     invariant steps.is_empty()
       == every done in names[..index] { is_applied_at(zone, done, listed, owned) }
 

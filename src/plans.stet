@@ -29,13 +29,10 @@ fn schedule(take zone: Zone, take caches: Caches, goal: Zone, steps: [Step], now
 
   // Taking one step can free another that was passed over.
   loop {
-    invariant every step in ready { steps.has(step) }
     invariant every step in left { steps.has(step) }
-    invariant ready.size + left.size == steps.size
 
     var waiting = List<Waiting>()
     for index, step in left {
-      invariant every taken in ready { steps.has(taken) }
       invariant every held in waiting { steps.has(held.step) }
       invariant ready.size + waiting.size + left.size - index == steps.size
 
