@@ -25,6 +25,14 @@ fn apply() -> CommandResult { run_command("apply zone.txt --state state") }
 
 const changes_path = "/zones/example.com/changes"
 
+// Runs apply while the provider treats its writes in this way.
+fn apply_while(response: scenarios.PeerResponse) -> CommandResult {
+  set_peer_behavior("dns", Behavior { path: changes_path, response })
+  run = apply()
+  set_peer("dns", :ok)
+  run
+}
+
 const old_site = "old 60 A 192.0.2.1; www 300 CNAME old"
 const new_site = "new 60 A 192.0.2.2; www 300 CNAME new"
 const both_sites = "new 60 A 192.0.2.2; old 60 A 192.0.2.1; www 300 CNAME new"
@@ -125,6 +133,22 @@ test "a move is made at once, and a later run deletes the old target" {
     }
 
     expect Peers.listing() == new_site
+  })
+}
+
+test "a wait starts when the provider makes the change, however long its calls take" {
+  with_provider(() => {
+    start_with(old_site)
+    write_zone(new_site)
+
+    // The alias moves in the second call, 40 seconds after the zone was read.
+    run = apply_while(:slow(20s))
+    expect run.stdout.ends_with("run again after 2027-03-01T09:05:41Z.\n")
+
+    wait(299s)
+    expect apply().exit_code == 3 and Peers.listing() == both_sites
+    wait(1s)
+    expect apply().exit_code == 0 and Peers.listing() == new_site
   })
 }
 
@@ -252,14 +276,6 @@ test "state that's damaged, or is another zone's, is refused and kept" {
 }
 
 // ## Unanswered calls
-
-// Runs apply while the provider treats its writes in this way.
-fn apply_while(response: scenarios.PeerResponse) -> CommandResult {
-  set_peer_behavior("dns", Behavior { path: changes_path, response })
-  run = apply()
-  set_peer("dns", :ok)
-  run
-}
 
 test "a call that was done but not answered is found, and not sent again" {
   with_provider(() => {
@@ -515,6 +531,7 @@ type Event =
   | pause(Lifetime)
   | lose_calls
   | delay_calls(Lifetime)
+  | slow_calls
 
 type History = List<Event> where it.size <= 16
 
@@ -546,13 +563,17 @@ test "through any history of edits and lost calls, names resolve and the zone ca
           trouble = :late(1s * time.seconds)
           continue
         }
+        :slow_calls => {
+          trouble = :slow(20s)
+          continue
+        }
       }
 
       write_zone(edited.values().join("; "))
       is_accepted = plan().exit_code != 1
       if is_accepted { lines = edited } else { write_zone(lines.values().join("; ")) }
       exit_code = apply_while(trouble).exit_code
-      expect exit_code is 0 | 3 or (exit_code == 5 and trouble is not :ok)
+      expect exit_code is 0 | 3 or (exit_code == 5 and trouble is :drop | :late(_))
       trouble = :ok
     }
 
