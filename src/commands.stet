@@ -21,6 +21,7 @@ pub fn plan(file: ZoneFile, host: Provider, folder: StateFolder) -> Bool {
 
   var known = folder.load(file.origin)
   snapshot = host.read()
+  known.observe(snapshot.zone, snapshot.time)
   is_in_flight = known.has_call_in_flight(snapshot.zone)
   catch_up(edit known, snapshot, file)
   steps = make_plan(known, snapshot, file)
@@ -53,18 +54,19 @@ pub fn apply(file: ZoneFile, host: Provider, folder: StateFolder) -> Bool {
   claim never uses network except [Provider.read, Provider.write, Provider.fence]
 
   _lock = folder.lock()
-  loaded = folder.load(file.origin)
-  var known = copy loaded, snapshot = read_settled(host, loaded)
+  var (known, snapshot) = look_settled(host, folder, file.origin)
+  saved = copy known
   catch_up(edit known, snapshot, file)
 
-  // What we saw is kept even if the file is refused, but only an accepted file takes on records.
+  // What we found out is kept even if the file is refused, but only an accepted file takes on
+  // records.
   steps = make_plan(known, snapshot, file) catch refusal {
-    if known != loaded { folder.save(known) }
+    if known != saved { folder.save(known) }
     fail refusal
   }
 
   known.adopt(snapshot.zone, file.entries)
-  if known != loaded { folder.save(known) }
+  if known != saved { folder.save(known) }
 
   report.print_ready(steps)
   if not steps.ready.is_empty() { take_steps(host, folder, edit known, edit snapshot, steps) }
@@ -76,18 +78,29 @@ pub fn apply(file: ZoneFile, host: Provider, folder: StateFolder) -> Bool {
   rest.is_empty()
 }
 
-// Reads the zone at a time when none of our earlier calls can change it any more.
-fn read_settled(host: Provider, known: Memory) -> Snapshot {
+// Reads the state and the zone. The zone's aliases are saved at once, since resolvers may cache
+// them however this run ends.
+fn look(host: Provider, folder: StateFolder, origin: Str) -> (Memory, Snapshot) {
+  loaded = folder.load(origin)
   snapshot = host.read()
-  if not known.has_call_in_flight(snapshot.zone) { return snapshot }
+  var known = copy loaded
+  known.observe(snapshot.zone, snapshot.time)
+  if known != loaded { folder.save(known) }
+  (known, snapshot)
+}
+
+// Looks at a time when none of our earlier calls can change the zone any more.
+fn look_settled(host: Provider, folder: StateFolder, origin: Str) -> (Memory, Snapshot) {
+  (known, snapshot) = look(host, folder, origin)
+  if not known.has_call_in_flight(snapshot.zone) { return (known, snapshot) }
 
   host.fence(snapshot.version) catch failure { fail StillInFlight { reason: failure.reason() } }
-  host.read()
+  look(host, folder, origin)
 }
 
 fn catch_up(edit known: Memory, snapshot: Snapshot, file: ZoneFile) {
   report.print_unanswered(known.unanswered, snapshot.zone)
-  for (name, kind) in known.observe(snapshot.zone, snapshot.time) {
+  for (name, kind) in known.settle(snapshot.zone, snapshot.time) {
     if records.entry_of(file.entries, name).get(kind) is none {
       report.print_taken_over(name, kind)
     }

@@ -23,6 +23,7 @@ pub shared type FakeProvider {
   pub version: Int = 1,
   pub records: List<Record> = [],
   pub former: List<Former> = [],
+  pub last_listed: List<Record> = [],
   pub first_call: MonotonicTime? = none,
 }
 
@@ -35,6 +36,7 @@ pub FakeProvider is Peers {
     now = @time()
     match request.route {
       ["GET", "zones", "example.com"] => {
+        @last_listed = @records
         FakeResponse {
           body: json.encode(Listing { version: @version, time: now, records: @records }),
         }
@@ -147,8 +149,12 @@ pub fn FakeProvider.put(edit self, line: Str) {
   @version += 1
 }
 
-// Someone else deletes a record.
+// Someone else deletes a record. An alias has to be waited out if any run could have seen it.
 pub fn FakeProvider.delete(edit self, name: Str, kind: Str) {
+  if kind == "CNAME" and @last_listed.any(record => record.name == name and @records.has(record)) {
+    @keep_cached(name, @time())
+  }
+
   expect @take_out(name, kind)
   @version += 1
 }

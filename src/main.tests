@@ -366,6 +366,66 @@ test "an unanswered alias that was undone by hand is still waited out" {
   })
 }
 
+// The file's `old` is no longer listed, and someone else's alias to it has just been deleted.
+fn expect_old_to_wait_an_hour() {
+  write_zone("")
+  expect apply().exit_code == 3
+  wait(3599s)
+  expect apply().exit_code == 3 and Peers.listing() == "old 60 A 192.0.2.1"
+  wait(1s)
+  expect apply().exit_code == 0 and Peers.listing() == ""
+}
+
+test "an alias is waited out though the run that saw it couldn't cancel a call" {
+  with_provider(() => {
+    start_with("old 60 A 192.0.2.1")
+    write_zone("old 60 A 192.0.2.1; web 60 A 192.0.2.2")
+    expect apply_while(:drop).exit_code == 5
+
+    Peers.put("www.example.com 3600 CNAME old.example.com")
+    run = apply_while(each(:drop, :status(403)))
+    expect run.exit_code == 5 and run.stderr.contains("can't cancel")
+
+    Peers.delete("www.example.com", "CNAME")
+    expect_old_to_wait_an_hour()
+  })
+}
+
+test "an alias is waited out though it left while a call was being canceled" {
+  with_provider(() => {
+    start_with("old 60 A 192.0.2.1")
+    write_zone("old 60 A 192.0.2.1; web 60 A 192.0.2.2")
+    expect apply_while(:drop).exit_code == 5
+
+    Peers.put("www.example.com 3600 CNAME old.example.com")
+    write_zone("")
+    (run, _) = tasks.all(
+      () => apply_while(:slow(10s)),
+      () => {
+        _ = tasks.sleep(5s)
+        Peers.delete("www.example.com", "CNAME")
+      },
+    )
+
+    expect run.exit_code == 3
+    expect_old_to_wait_an_hour()
+  })
+}
+
+test "an alias that took the place of an unanswered deletion is waited out" {
+  with_provider(() => {
+    start_with("old 60 A 192.0.2.1; www 60 A 192.0.2.2")
+    write_zone("old 60 A 192.0.2.1")
+    expect apply_while(:late(1s)).exit_code == 5
+    wait(2s)
+
+    Peers.put("www.example.com 3600 CNAME old.example.com")
+    expect apply().exit_code == 0
+    Peers.delete("www.example.com", "CNAME")
+    expect_old_to_wait_an_hour()
+  })
+}
+
 test "a record that we failed to overwrite isn't ours to delete" {
   with_provider(() => {
     Peers.put("web.example.com 60 A 192.0.2.9")

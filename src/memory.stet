@@ -23,9 +23,9 @@ pub fn Memory.has_call_in_flight(self, zone: Zone) -> Bool {
   @unanswered.any(step => not zone.shows(step))
 }
 
-// Catches up with a zone that was read no later than `now`. We can't tell when an alias left, so
-// its TTL starts now. Returns the records that were ours until someone else changed them.
-pub fn Memory.observe(edit self, zone: Zone, now: Moment) -> List<(Name, Kind)> {
+// Notes the aliases in a zone that was read no later than `now`. We can't tell when one left, so
+// its TTL starts now.
+pub fn Memory.observe(edit self, zone: Zone, now: Moment) {
   // An alias that has left is waited out in full, and no earlier wait is cut short.
   claim every name, answer in old @aliases {
     if zone.entry(name).cname != answer { @caches.covers(name, answer, now) }
@@ -42,8 +42,15 @@ pub fn Memory.observe(edit self, zone: Zone, now: Moment) -> List<(Name, Kind)> 
     if zone.entry(name).cname != answer { @caches.remember(name, answer, now) }
   }
 
-  for step in replace(edit @unanswered, []) { @resolve(step, zone, now) }
   @aliases = Map.of_pairs(zone.entries.filter_map((name, entry) => (name, try entry.cname)))
+}
+
+// Finds out what became of the unanswered steps, from a zone that has been observed. Returns the
+// records that were ours until someone else changed them.
+pub fn Memory.settle(edit self, zone: Zone, now: Moment) -> List<(Name, Kind)> {
+  claim @caches.outlasts(old @caches)
+
+  for step in replace(edit @unanswered, []) { @resolve(step, zone, now) }
   @disown_changed(zone)
 }
 
@@ -92,13 +99,15 @@ pub fn Memory.record(edit self, step: Step, now: Moment) {
   claim @caches.outlasts(old @caches)
 
   @caches.note(step, now)
+  for kind in step.changed_kinds() { @own(step.name, kind, step.after.get(kind)) }
+
+  // If the step is an old one, someone may have put an alias where it deleted an address.
+  if step.after.cname == step.before.cname { return }
   if step.after.cname is some(answer) {
     @aliases[step.name] = answer
   } else {
     @aliases.swap_remove(step.name)
   }
-
-  for kind in step.changed_kinds() { @own(step.name, kind, step.after.get(kind)) }
 }
 
 fn Memory.own(edit self, name: Str, kind: Kind, take answer: Answer?) {
