@@ -13,7 +13,7 @@
 4. No step leaves an alias sharing its name with another record.
 5. Records that the file doesn't manage are never changed or deleted.
 6. A call that went unanswered is never taken for done or for not done. The next run finds out first.
-7. Once everything is applied, running again writes nothing. `plan` never writes.
+7. Once everything is applied, running again writes nothing. `plan` never writes to the provider.
 
 ## Other rules
 - An alias in the file has to end at an A or AAAA record, outside the zone, or below an NS delegation. A name that has only a TXT record, or that only a wildcard answers for, won't do.
@@ -21,10 +21,10 @@
 - A file is refused if it would delete the target of someone else's alias, or aliases that already loop. To remove a loop, first list one of its names with an address.
 - Other people's aliases that are already broken are left alone, and don't hold up the file.
 - An alias replaces a name's addresses, or the reverse, in one step. The old record has to be the file's, so list it and apply that first.
-- An alias that leaves the zone without our hearing of it is waited out from the run that finds it gone. One that no run ever saw can't be.
+- An alias that leaves the zone without our hearing of it is waited out from the run that finds it gone. One that no run ever saw can't be. `plan` counts as a run, and so does one that goes on to fail.
 - An unanswered alias is taken to be cached even if it isn't in the zone, since someone may have undone it.
 - Deleting a wildcard waits for the aliases to names that only it answers for.
 - Deleting a name's A or AAAA records while the others stay waits for the aliases that are leaving it, but not for those that stay.
 - `apply` stops at the first step that fails. A call has 30 seconds, and up to four tries where trying again can't repeat a write.
-- A second `apply` on the same state folder exits with 2 at once. State that's damaged, or another zone's, is refused and kept.
+- `plan` needs to write in the state folder too. A second run of either command on the same folder exits with 2 at once. State that's damaged, or another zone's, is refused and kept.
 - The file needs its `zone` line, so an empty file deletes nothing. A record that's listed twice is a mistake, and so is a relative name that ends with the zone's own.

@@ -5,12 +5,13 @@ creates targets before the aliases that point at them, and puts off deleting an 
 cached answers have expired. Later runs finish the waiting steps, and check any call that went
 unanswered.
 
-    zoneapply plan FILE --state DIR     # prints the steps, and changes nothing
+    zoneapply plan FILE --state DIR     # prints the steps, and leaves the zone alone
     zoneapply apply FILE --state DIR    # takes the steps that are safe now
 
 `DNS_PROVIDER_URL` says where the provider is, and `DNS_PROVIDER_TOKEN` is its token. DIR is where
 the runs remember which records are the file's and what may be cached. Give each file its own, and
 keep it: without it, nothing that has left the file is deleted, and waits in progress are forgotten.
+Both commands note the zone's aliases there, so run `plan` with the same DIR as `apply`.
 
 ## Trying it
 This builds the tool, starts a stand-in provider, and moves a site from one server to another.
@@ -89,7 +90,7 @@ Proved, for every zone and file:
   listed and is remembered as the file's. It never leaves an alias beside another record.
 - A plan is empty exactly when the zone has all of the file's records and none that's due for
   deletion. `apply` sends only its plan's steps, and an empty change if an earlier run left a call
-  unanswered. `plan` only reads.
+  unanswered. `plan` never writes to the provider.
 - A step is saved as unanswered before it's sent.
 - Once a run has noted that an alias was replaced or is gone, it counts as cached for its whole TTL.
 

@@ -17,11 +17,10 @@ pub data StillInFlight { reason: Text }
 
 pub fn plan(file: ZoneFile, host: Provider, folder: StateFolder) -> Bool {
   claim never uses network except [Provider.read]
-  claim never uses files except [StateFolder.load]
+  claim never uses files except [StateFolder.lock, look]
 
-  var known = folder.load(file.origin)
-  snapshot = host.read()
-  known.observe(snapshot.zone, snapshot.time)
+  _lock = folder.lock()
+  var (known, snapshot) = look(host, folder, file.origin)
   is_in_flight = known.has_call_in_flight(snapshot.zone)
   catch_up(edit known, snapshot, file)
   steps = make_plan(known, snapshot, file)

@@ -19,7 +19,7 @@ import ./zone_file
 data Options { command: Command }
 
 type Command =
-  | plan(file: cli.File, Common)   // print the steps, and change nothing
+  | plan(file: cli.File, Common)   // print the steps, and leave the zone alone
   | apply(file: cli.File, Common)  // take the steps that are safe now
 
 data Common {

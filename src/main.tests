@@ -163,12 +163,23 @@ test "once everything is applied, running again makes no writes" {
   })
 }
 
-test "plan writes nothing" {
+test "plan writes nothing to the provider, and has nothing to save of a zone with no aliases" {
   with_provider(() => {
     write_zone(old_site)
     since = checkpoint()
     expect plan().exit_code == 3
     expect since.outgoing_calls("POST").is_empty() and read_file("state/state.json") is none
+  })
+}
+
+test "plan takes on no records" {
+  with_provider(() => {
+    Peers.put("web.example.com 60 A 192.0.2.1")
+    Peers.put("www.example.com 60 CNAME web.example.com")
+    write_zone("web 60 A 192.0.2.1; www 60 CNAME web")
+    expect plan().exit_code == 0
+    start_with("")
+    expect Peers.listing() == "web 60 A 192.0.2.1; www 60 CNAME web"
   })
 }
 
@@ -246,6 +257,30 @@ test "someone else's alias is waited out too, from the run that finds it gone" {
     expect apply().exit_code == 3
     wait(120s)
     expect apply().exit_code == 0 and Peers.listing() == ""
+  })
+}
+
+// The file's `old` is no longer listed, and someone else's alias to it has just been deleted.
+fn expect_old_to_wait_an_hour() {
+  write_zone("")
+  expect apply().exit_code == 3
+  wait(3599s)
+  expect apply().exit_code == 3 and Peers.listing() == "old 60 A 192.0.2.1"
+  wait(1s)
+  expect apply().exit_code == 0 and Peers.listing() == ""
+}
+
+test "an alias that only plan saw is waited out" {
+  with_provider(() => {
+    start_with("old 60 A 192.0.2.1")
+    Peers.put("www.example.com 3600 CNAME old.example.com")
+    (lines, exit_code) = each(("", 1), ("old 60 A 192.0.2.1", 0))
+    write_zone(lines)
+    since = checkpoint()
+    expect plan().exit_code == exit_code and since.outgoing_calls("POST").is_empty()
+
+    Peers.delete("www.example.com", "CNAME")
+    expect_old_to_wait_an_hour()
   })
 }
 
@@ -364,16 +399,6 @@ test "an unanswered alias that was undone by hand is still waited out" {
     write_zone("")
     expect apply().exit_code == 3 and Peers.listing() == "old 60 A 192.0.2.1"
   })
-}
-
-// The file's `old` is no longer listed, and someone else's alias to it has just been deleted.
-fn expect_old_to_wait_an_hour() {
-  write_zone("")
-  expect apply().exit_code == 3
-  wait(3599s)
-  expect apply().exit_code == 3 and Peers.listing() == "old 60 A 192.0.2.1"
-  wait(1s)
-  expect apply().exit_code == 0 and Peers.listing() == ""
 }
 
 test "an alias is waited out though the run that saw it couldn't cancel a call" {
@@ -559,6 +584,41 @@ test "two runs at once don't lose each other's state" {
   })
 }
 
+test "plan and apply at once don't lose each other's state" {
+  with_provider(() => {
+    start_with(old_site)
+    Peers.put("theirs.example.com 60 CNAME cdn.example.net")
+    write_zone(new_site)
+    runs =
+      simulate(only: [], () => tasks.map_index(3, at => if at == 1 { apply() } else { plan() }))
+    for run in runs {
+      expect run.exit_code == 3
+        or run == failure(2, "can't use the state folder: another run is using it")
+    }
+
+    finish()
+    expect Peers.listing()
+      == "new 60 A 192.0.2.2; theirs 60 CNAME cdn.example.net; www 300 CNAME new"
+  })
+}
+
+test "plan doesn't read the zone while apply has the state folder" {
+  with_provider(() => {
+    write_zone(old_site)
+    since = checkpoint()
+    (run, preview) = tasks.all(
+      () => apply_while(:slow(10s)),
+      () => {
+        _ = tasks.sleep(5s)
+        plan()
+      },
+    )
+
+    expect run.exit_code == 0 and since.outgoing_calls("GET").size == 1
+    expect preview == failure(2, "can't use the state folder: another run is using it")
+  })
+}
+
 test "an alias that someone adds during a run keeps its target" {
   with_provider(() => {
     start_with("old 60 A 192.0.2.1")
@@ -642,5 +702,41 @@ test "through any history of edits and lost calls, names resolve and the zone ca
     listed = "{lines.values().join("; ")}; {theirs}".split(';').map(line => line.trim())
     expect Peers.listing() == listed.filter(line => not line.is_empty()).sorted().join("; ")
     expect_no_more_writes()
+  })
+}
+
+type Sighting = by_plan | by_apply | by_apply_that_loses_calls
+type Visit { sighting: Sighting, is_old_listed: Bool, has_their_alias: Bool, pause: Lifetime }
+type Visits = List<Visit> where it.size <= 8
+
+// The fake fails this test if `old` is deleted too soon.
+test "someone else's alias comes and goes, and is waited out whichever run saw it" (
+  visits: Visits,
+) {
+  with_provider(() => {
+    old_line = "old 60 A 192.0.2.1"
+    start_with(old_line)
+    for index, visit in visits {
+      has_alias = Peers.listing().contains("theirs")
+      if has_alias and not visit.has_their_alias { Peers.delete("theirs.example.com", "CNAME") }
+      if not has_alias and visit.has_their_alias and Peers.listing().contains(old_line) {
+        Peers.put("theirs.example.com 120 CNAME old.example.com")
+      }
+
+      wait(1s * visit.pause.seconds)
+
+      // The new TTL gives each run something to write.
+      write_zone("web {index} AAAA ::1; {if visit.is_old_listed { old_line } else { "" }}")
+      _ = match visit.sighting {
+        :by_plan => plan()
+        :by_apply => apply()
+        :by_apply_that_loses_calls => apply_while(:drop)
+      }
+    }
+
+    if Peers.listing().contains("theirs") { Peers.delete("theirs.example.com", "CNAME") }
+    write_zone("")
+    finish()
+    expect Peers.listing() == ""
   })
 }

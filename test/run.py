@@ -48,7 +48,7 @@ def names():
 
 def test_move_with_lost_reply():
     assert "401" in run("plan", sites(1, "old"), 4, token="wrong")[0]
-    assert run("plan", sites(1, "old"), 3)[1] == 0 and not os.path.exists("state")
+    assert run("plan", sites(1, "old"), 3)[1] == 0 and os.listdir("state") == []
     run("apply", sites(1, "old"), 0)
 
     server.drops_replies = True
