@@ -17,7 +17,7 @@ pub fn make(zone: Zone, caches: Caches, listed: Entries, owned: Entries, now: Mo
 
   needed = changes.find(zone, listed, owned)
   plan = schedule(zone, caches, needed.goal, needed.steps, now)
-  check_not_stuck(plan.waiting)
+  check_not_stuck(zone, plan)
   plan
 }
 
@@ -53,18 +53,39 @@ fn schedule(take zone: Zone, take caches: Caches, goal: Zone, steps: [Step], now
 pub fn Plan.is_empty(self) -> Bool { @ready.is_empty() and @waiting.is_empty() }
 
 // When running again will get further, if any step has to wait.
-pub fn Plan.next_run(self) -> Moment? { first_expiry(@waiting) }
-
-fn first_expiry(waiting: [Waiting]) -> Moment? {
-  waiting.filter_map(held => if held.hold is :cached(cached) { cached.until } else { none }).min()
+pub fn Plan.next_run(self) -> Moment? {
+  @waiting.filter_map(held => if held.hold is :cached(cached) { cached.until } else { none }).min()
 }
 
-// If no step is waiting for a cache, time won't help. That takes aliases that already loop and
-// are all to be deleted, or someone else's alias that relies on a wildcard.
-fn check_not_stuck(waiting: [Waiting]) {
-  first = waiting.first() else return
-  if first_expiry(waiting) is not none { return }
+// Only the first reason for a wait is known. For most deletions, a cached alias is the last.
+fn Waiting.only_needs_time(self) -> Bool {
+  @hold is :cached(_) and @step.is_deletion() and not @step.name.starts_with("*.")
+}
 
-  :in_use(alias) = first.hold else panic("an alias that resolves in the goal only waits for caches")
-  fail Refusal.still_used(first.step.name, alias)
+// Refuses a plan that time won't finish, by taking its steps as if nothing were ever cached. That
+// catches aliases that already loop and are all to be deleted, and someone else's alias that relies
+// on a wildcard.
+fn check_not_stuck(zone: Zone, plan: Plan) {
+  if plan.waiting.all(held => held.only_needs_time()) { return }
+
+  var later = copy zone, left = copy plan.waiting
+  for step in plan.ready { later.apply(step) }
+  while not left.is_empty() {
+    var waiting = List<Waiting>()
+    for Waiting { step, .. } in left {
+      if safety.hold(later, Caches {}, plan.goal, step) is some(hold) {
+        waiting.push(Waiting { step, hold })
+      } else {
+        later.apply(step)
+      }
+    }
+
+    if waiting.size == left.size { fail refusal_for(waiting) }
+    left = waiting
+  }
+}
+
+fn refusal_for(stuck: [Waiting]) -> Refusal {
+  :in_use(alias) = stuck[0].hold else panic("an alias that resolves in the goal isn't stuck")
+  :still_used(stuck[0].step.name, alias)
 }

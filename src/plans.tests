@@ -73,6 +73,19 @@ test "a wildcard that someone else's alias relies on can't be deleted" {
   )
 }
 
+test "a file that could never be finished is refused at once, though some steps only wait for caches" {
+  move = "www 300 CNAME old; old 5 AAAA ::1"
+  looping = "a 60 CNAME b; b 60 CNAME a; {move}"
+  expect make(samples.zone(looping), Caches {}, Map(), entries(looping), noon) fails :still_used(
+    "a.z",
+    "b.z",
+  )
+
+  ours = "* 5 AAAA ::1; {each(move, "www 300 CNAME app", "www 300 CNAME zoo")}"
+  zone = samples.zone("{ours}; theirs 60 CNAME shop")
+  expect make(zone, Caches {}, Map(), entries(ours), noon) fails :still_used("*.z", "theirs.z")
+}
+
 // ## Every move between small zones
 
 // In a layout, each name is missing, has an address, or is an alias of the name at that position.
