@@ -12,6 +12,7 @@ pub type Refusal =
   | alias_loop(Name)
   | no_address(alias: Name, end: Name)
   | still_used(target: Name, alias: Name)
+  | hides(name: Name, alias: Name, target: Name)
 
 // The step leaves no alias beside another record.
 spec fn keeps_alias_alone(zone: Zone, step: Step) -> Bool {
@@ -165,9 +166,12 @@ fn check_aliases(zone: Zone, goal: Zone, listed: Entries) {
   }
 }
 
-// Addresses come first, then aliases by how far they are from one, and then deletions.
+// Addresses come first, then aliases by how far they are from one, and then deletions. New
+// wildcards come just before those, deepest first, so that none answers for a name that a later
+// step hides.
 fn position(goal: Zone, step: Step) -> Int {
   if step.is_deletion() { return Int.max_value() }
+  if step.is_creation() and step.is_wildcard() { return Int.max_value() - step.name.size }
   if step.new_target() is none { return 0 }
 
   :resolves(hops) = goal.follow(step.name) else panic("every listed alias was found to resolve")

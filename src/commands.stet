@@ -124,7 +124,7 @@ fn take_steps(
   for step in steps.ready {
     // The plan was made on a copy, so this repeats the check on what the provider has confirmed.
     if snapshot.zone.entry(step.name) != step.before
-        or safety.hold(snapshot.zone, known.caches, steps.goal, step) is not none {
+        or safety.hold(snapshot.zone, known.caches, steps.outlook, step) is not none {
       panic("a step that was planned as safe isn't")
     }
 

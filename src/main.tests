@@ -310,6 +310,48 @@ test "state that's damaged, or is another zone's, is refused and kept" {
   })
 }
 
+// ## Wildcards
+
+const apps = "*.apps 60 A 192.0.2.1"
+const database = "db.eu.apps 60 A 192.0.2.2"
+
+test "a name that would hide an alias's target from a wildcard is refused, and then waits" {
+  with_provider(() => {
+    start_with(apps)
+    Peers.put("shop.example.com 120 CNAME eu.apps.example.com")
+    write_zone("{apps}; {database}")
+    expect apply() == failure(
+      1,
+      "db.eu.apps.example.com can't be created, since a wildcard would stop answering for "
+        + "eu.apps.example.com, which shop.example.com points at",
+    )
+
+    Peers.delete("shop.example.com", "CNAME")
+    expect apply().exit_code == 3
+    wait(119s)
+    expect apply().exit_code == 3 and Peers.listing() == apps
+    wait(1s)
+    expect apply().exit_code == 0 and Peers.listing() == "{apps}; {database}"
+  })
+}
+
+test "a target that would be hidden can be given its own record, which goes first" {
+  with_provider(() => {
+    start_with(apps)
+    Peers.put("shop.example.com 120 CNAME eu.apps.example.com")
+    write_zone("{apps}; {database}; eu.apps 60 A 192.0.2.1")
+    expect apply() == CommandResult {
+      stdout: """
+        Now:
+          create eu.apps.example.com: 60 A 192.0.2.1
+          create db.eu.apps.example.com: 60 A 192.0.2.2
+        Took 2 steps. The zone matches the file.
+
+        """,
+    }
+  })
+}
+
 // ## Unanswered calls
 
 test "a call that was done but not answered is found, and not sent again" {

@@ -2,10 +2,10 @@
 import ./caches { Caches }
 import ./changes { Refusal }
 import ./records { Entries }
-import ./safety { Hold }
+import ./safety { Hold, Outlook }
 import ./zones { Step, Zone }
 
-pub data Plan { goal: Zone, ready: List<Step>, waiting: List<Waiting> }
+pub data Plan { outlook: Outlook, ready: List<Step>, waiting: List<Waiting> }
 pub data Waiting { step: Step, hold: Hold }
 
 pub fn make(zone: Zone, caches: Caches, listed: Entries, owned: Entries, now: Moment) -> Plan {
@@ -16,12 +16,18 @@ pub fn make(zone: Zone, caches: Caches, listed: Entries, owned: Entries, now: Mo
   claim if succeeds { result.is_empty() == changes.is_applied(zone, listed, owned) }
 
   needed = changes.find(zone, listed, owned)
-  plan = schedule(zone, caches, needed.goal, needed.steps, now)
+  plan = schedule(zone, caches, Outlook(zone, caches, needed.goal), needed.steps, now)
   check_not_stuck(zone, plan)
   plan
 }
 
-fn schedule(take zone: Zone, take caches: Caches, goal: Zone, steps: [Step], now: Moment) -> Plan {
+fn schedule(
+  take zone: Zone,
+  take caches: Caches,
+  outlook: Outlook,
+  steps: [Step],
+  now: Moment,
+) -> Plan {
   claim every step in result.ready { steps.has(step) }
   claim result.ready.size + result.waiting.size == steps.size
 
@@ -36,7 +42,7 @@ fn schedule(take zone: Zone, take caches: Caches, goal: Zone, steps: [Step], now
       invariant every held in waiting { steps.has(held.step) }
       invariant ready.size + waiting.size + left.size - index == steps.size
 
-      if safety.hold(zone, caches, goal, step) is some(hold) {
+      if safety.hold(zone, caches, outlook, step) is some(hold) {
         waiting.push(Waiting { step, hold })
       } else {
         zone.apply(step)
@@ -45,7 +51,7 @@ fn schedule(take zone: Zone, take caches: Caches, goal: Zone, steps: [Step], now
       }
     }
 
-    if waiting.size == left.size { return Plan { goal, ready, waiting } }
+    if waiting.size == left.size { return Plan { outlook, ready, waiting } }
     left = waiting.map(held => held.step)
   }
 }
@@ -59,11 +65,11 @@ pub fn Plan.next_run(self) -> Moment? {
 
 // Only the first reason for a wait is known. For most deletions, a cached alias is the last.
 fn Waiting.only_needs_time(self) -> Bool {
-  @hold is :cached(_) and @step.is_deletion() and not @step.name.starts_with("*.")
+  @hold is :cached(_) and @step.is_deletion() and not @step.is_wildcard()
 }
 
 // Refuses a plan that time won't finish, by taking its steps as if nothing were ever cached. That
-// catches aliases that already loop and are all to be deleted, and someone else's alias that relies
+// catches aliases that already loop and are all to be deleted, and an alias that can't stop relying
 // on a wildcard.
 fn check_not_stuck(zone: Zone, plan: Plan) {
   if plan.waiting.all(held => held.only_needs_time()) { return }
@@ -73,7 +79,7 @@ fn check_not_stuck(zone: Zone, plan: Plan) {
   while not left.is_empty() {
     var waiting = List<Waiting>()
     for Waiting { step, .. } in left {
-      if safety.hold(later, Caches {}, plan.goal, step) is some(hold) {
+      if safety.hold(later, Caches {}, plan.outlook, step) is some(hold) {
         waiting.push(Waiting { step, hold })
       } else {
         later.apply(step)
@@ -85,7 +91,12 @@ fn check_not_stuck(zone: Zone, plan: Plan) {
   }
 }
 
+// A name that can't be created may be what holds up the other steps, so it's the one to report.
 fn refusal_for(stuck: [Waiting]) -> Refusal {
+  for held in stuck {
+    if held.hold is :hides(alias, target) { return :hides(held.step.name, alias, target) }
+  }
+
   :in_use(alias) = stuck[0].hold else panic("an alias that resolves in the goal isn't stuck")
   :still_used(stuck[0].step.name, alias)
 }

@@ -73,6 +73,26 @@ test "a wildcard that someone else's alias relies on can't be deleted" {
   )
 }
 
+test "a name that hides a target waits for the alias to move, and for its old TTL" {
+  expect timeline(
+    "* 5 AAAA ::1; www 300 CNAME eu",
+    "* 5 AAAA ::1; www 5 CNAME cdn.net.; db.eu 5 AAAA ::2; app 5 CNAME db.eu",
+  ) == [(0, "www.z: cdn.net"), (300, "db.eu.z: ::2"), (300, "app.z: db.eu.z")]
+}
+
+test "an alias can't move to a name that hides its old target" {
+  expect timeline(
+    "* 5 AAAA ::1; a 60 CNAME eu",
+    "* 5 AAAA ::1; a 60 CNAME db.eu; db.eu 5 AAAA ::2",
+  ) fails :hides("db.eu.z", "a.z", "eu.z")
+}
+
+test "an alias that's already broken doesn't hold up a new wildcard and a name below it" {
+  listed = entries("* 5 AAAA ::1; db.eu 5 AAAA ::2")
+  plan = make(samples.zone("theirs 60 CNAME eu"), Caches {}, listed, Map(), noon)
+  expect plan.ready.map(step => step.name) == ["db.eu.z", "*.z"]
+}
+
 test "a file that could never be finished is refused at once, though some steps only wait for caches" {
   move = "www 300 CNAME old; old 5 AAAA ::1"
   looping = "a 60 CNAME b; b 60 CNAME a; {move}"

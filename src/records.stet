@@ -24,7 +24,10 @@ pub type Entries = Map<Name, Entry>
 
 pub fn normal_name(name: Str) -> Name { name.trim_suffix(".").lower_ascii() }
 
-pub fn is_within(name: Str, origin: Str) -> Bool { name == origin or name.ends_with(".{origin}") }
+pub fn is_within(name: Str, origin: Str) -> Bool {
+  front = name.strip_suffix(origin) else return false
+  front.is_empty() or front.ends_with(".")
+}
 
 pub fn Kind.from_label(label: Str) -> Kind? {
   Kind.all.first_where(kind => kind.label.equals_no_case_ascii(label))

@@ -67,6 +67,7 @@ fn describe_hold(hold: Hold) -> Text {
   match hold {
     :target_not_ready(target) => "for the steps that make {target} ready"
     :in_use(alias) => "until {alias} no longer points at it, and that has expired from caches"
+    :hides(alias, target) => "while {alias} points at {target}, which it would hide from a wildcard"
     :cached(cached) =>
       "until {describe_time(cached.until)}, while caches may have {cached.alias} -> {cached.target}"
   }
@@ -83,5 +84,6 @@ pub fn describe_refusal(refusal: Refusal) -> Text {
     :alias_loop(alias) => "the alias {alias} would loop"
     :no_address(alias, end) => "the alias {alias} would lead to {end}, which would have no address"
     :still_used(target, alias) => "{target} can't be deleted, since {alias} would still point at it"
+    :hides(name, alias, target) => "{name} can't be created, since a wildcard would stop answering for {target}, which {alias} points at"
   }
 }

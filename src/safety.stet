@@ -5,7 +5,22 @@ import ./records { Entry, Name }
 import ./zones { Step, Zone }
 
 // Why a step has to wait.
-pub type Hold = target_not_ready(Name) | in_use(alias: Name) | cached(CachedAlias)
+pub type Hold =
+  | target_not_ready(Name)
+  | in_use(alias: Name)
+  | hides(alias: Name, target: Name)
+  | cached(CachedAlias)
+
+// What's worked out once for all of a plan's steps. `goal` is the zone as it will be in the end.
+// `bare_targets` are the targets with no records of their own, which may rely on a wildcard. No
+// step adds one, since an alias is only written to a target that has records, and those outlive it.
+pub data Outlook { goal: Zone, bare_targets: List<Name> }
+
+pub fn Outlook.new(zone: Zone, caches: Caches, take goal: Zone) -> Outlook {
+  targets = zone.entries.filter_map((_, entry) => entry.target()) + caches.targets()
+  bare = targets.filter(target => zone.is_dead_end(target, zone.entry(target)))
+  Outlook { goal, bare_targets: Set.of(bare).keys() }
+}
 
 // A resolver may be told that `alias` points at `target`, by the zone or by its cache.
 spec fn may_point(zone: Zone, caches: Caches, alias: Name, target: Name) -> Bool {
@@ -31,8 +46,14 @@ spec fn has_answer(zone: Zone, name: Name) -> Bool {
 // A step that's let through writes no alias that loops or leads nowhere. Whichever chain a resolver
 // follows from the new target, it never comes back to the alias, meets no name twice, and gets an
 // answer for each.
-pub proof fn new_alias_resolves(zone: Zone, caches: Caches, goal: Zone, step: Step, chain: [Name]) {
-  require hold(zone, caches, goal, step) is none, step.after.cname != step.before.cname
+pub proof fn new_alias_resolves(
+  zone: Zone,
+  caches: Caches,
+  outlook: Outlook,
+  step: Step,
+  chain: [Name],
+) {
+  require hold(zone, caches, outlook, step) is none, step.after.cname != step.before.cname
   require chain.size > 0, step.after.cname is some(answer) and chain[0] == answer.values[0]
   require is_chain(zone, caches, chain)
 
@@ -46,9 +67,15 @@ pub proof fn new_alias_resolves(zone: Zone, caches: Caches, goal: Zone, step: St
 
 // A step that's let through doesn't take the last record from a name that a resolver may be sent
 // to.
-pub proof fn used_target_stays(zone: Zone, caches: Caches, goal: Zone, step: Step, alias: Name) {
+pub proof fn used_target_stays(
+  zone: Zone,
+  caches: Caches,
+  outlook: Outlook,
+  step: Step,
+  alias: Name,
+) {
   require step.after == Entry {}, not zone.is_external(step.name)
-  require hold(zone, caches, goal, step) is none
+  require hold(zone, caches, outlook, step) is none
 
   claim not may_point(zone, caches, alias, step.name)
 }
@@ -79,10 +106,14 @@ proof fn ranks_fall(
   if last > 0 { ranks_fall(zone, caches, ranks, avoiding, chain, last - 1) }
 }
 
-// Returns none if the step is safe. `goal` is the zone as it will be in the end.
-pub fn hold(zone: Zone, caches: Caches, goal: Zone, step: Step) -> Hold? {
+// Returns none if the step is safe.
+pub fn hold(zone: Zone, caches: Caches, outlook: Outlook, step: Step) -> Hold? {
+  if step.is_creation() and hiding_hold(zone, caches, outlook, step.name) is some(reason) {
+    return reason
+  }
+
   if step.new_target() is some(target) { return alias_hold(zone, caches, step.name, target) }
-  if step.is_deletion() { return deletion_hold(zone, caches, goal, step) }
+  if step.is_deletion() { return deletion_hold(zone, caches, outlook, step) }
   none
 }
 
@@ -141,17 +172,39 @@ fn possible_targets(zone: Zone, caches: Caches, name: Name) -> List<Name> {
   targets
 }
 
-fn deletion_hold(zone: Zone, caches: Caches, goal: Zone, step: Step) -> Hold? {
-  is_last = zone.is_dead_end(step.name, step.after)
-  if target_hold(zone, caches, goal, step.name, is_last) is some(reason) { return reason }
+// A branch's first record stops the wildcard above from answering for any name in it, so it has to
+// wait for the aliases to those names as a deletion would.
+fn hiding_hold(zone: Zone, caches: Caches, outlook: Outlook, name: Name) -> Hold? {
+  cover = try zone.nearest_wildcard(name)
+  for target in outlook.bare_targets {
+    if not records.is_within(target, cover.branch) or takes_over(name, target) { continue }
+    if not zone.is_vacant(cover.branch) { return none }
 
-  // A wildcard is also the target of each alias to a name below it that has no records of its own.
-  parent = try step.name.strip_prefix("*.")
-  targets = zone.entries.filter_map((_, entry) => entry.target()) + caches.targets()
-  for target in Set.of(targets) {
-    if records.is_within(target, parent) and zone.is_dead_end(target, zone.entry(target)) {
-      if target_hold(zone, caches, goal, target, is_last) is some(reason) { return reason }
-    }
+    reason = target_hold(zone, caches, outlook.goal, target, is_last: true) else continue
+    return if reason is :in_use(alias) { :hides(alias, target) } else { reason }
+  }
+
+  none
+}
+
+// Whether `name` answers for `target`, if it's the only name in their branch.
+fn takes_over(name: Name, target: Name) -> Bool {
+  if records.is_within(target, name) { return target == name }
+  name.strip_prefix("*") is some(ending) and ending.starts_with(".") and target.ends_with(ending)
+}
+
+fn deletion_hold(zone: Zone, caches: Caches, outlook: Outlook, step: Step) -> Hold? {
+  is_last = zone.is_dead_end(step.name, step.after)
+  if target_hold(zone, caches, outlook.goal, step.name, is_last) is some(reason) { return reason }
+  if not step.is_wildcard() { return none }
+
+  // A wildcard is also the target of each alias to a name that it answers for.
+  for target in outlook.bare_targets {
+    cover = zone.nearest_wildcard(target) else continue
+    if cover.wildcard != step.name { continue }
+
+    reason = target_hold(zone, caches, outlook.goal, target, is_last) else continue
+    if zone.is_vacant(cover.branch) { return reason }
   }
 
   none

@@ -18,7 +18,7 @@ fn hold_on(live: Str, former: Str, name: Str, lines: Str) -> Hold? {
   step = samples.step(zone, name, lines)
   var goal = copy zone
   goal.apply(step)
-  hold(zone, cached(former), goal, step)
+  hold(zone, cached(former), Outlook(zone, cached(former), goal), step)
 }
 
 fn until(alias: Str, target: Str, after: Duration) -> Hold {
@@ -71,6 +71,33 @@ test "one kind of address waits for the aliases that are leaving, but not for th
   expect hold_on(both, "www 60 CNAME web", "web.z", one) == until("www.z", "web.z", 60s)
 
   zone = samples.zone("www 1 CNAME web; {both}")
-  expect hold(zone, Caches {}, samples.zone(one), samples.step(zone, "web.z", one))
-    == :in_use("www.z")
+  outlook = Outlook(zone, Caches {}, samples.zone(one))
+  expect hold(zone, Caches {}, outlook, samples.step(zone, "web.z", one)) == :in_use("www.z")
+}
+
+test "a new name waits for the aliases that it would hide from a wildcard" {
+  (name, target) = each(("db.eu", "eu"), ("eu", "db.eu"), ("db.eu", "web.eu"), ("*.eu", "eu"))
+  alias = "shop 60 CNAME {target}"
+  line = "{name} 1 {each("AAAA ::2", "CNAME cdn.net.")}"
+  expect hold_on("* 1 AAAA ::1; {alias}", "", "{name}.z", line) == :hides("shop.z", "{target}.z")
+  expect hold_on("* 1 AAAA ::1", alias, "{name}.z", line) == until("shop.z", "{target}.z", 60s)
+  expect hold_on(alias, "", "{name}.z", line) is none
+}
+
+test "a new name hides nothing that it answers for, or that's in another branch" {
+  (name, target) = each(("eu", "eu"), ("*.eu", "db.eu"), ("db.us", "eu"), ("eu", "neu"))
+  live = "* 1 AAAA ::1; shop 60 CNAME {target}"
+  expect hold_on(live, "", "{name}.z", "{name} 1 AAAA ::2") is none
+}
+
+test "a wildcard doesn't answer in a branch that has a record of any type" {
+  live = "* 1 AAAA ::1; shop 60 CNAME eu"
+  zone = each(samples.zone("{live}; web.eu 1 AAAA ::3"), Zone {
+    ..samples.zone(live),
+    others: Set.of(["web.eu.z"]),
+  })
+
+  outlook = Outlook(zone, Caches {}, zone)
+  expect hold(zone, Caches {}, outlook, samples.step(zone, "db.eu.z", "db.eu 1 AAAA ::2")) is none
+  expect hold(zone, Caches {}, outlook, samples.step(zone, "*.z", "")) is none
 }

@@ -16,6 +16,10 @@ pub data Step { name: Name, before: Entry, after: Entry }
 // Where a chain of aliases ends. `hops` counts the aliases on the way.
 pub type ChainEnd = resolves(hops: Int) | dead_end(Name) | loops
 
+// A wildcard above a name. `branch` is the wildcard's sibling that the name is in, so for
+// db.eu.apps under *.apps, it's eu.apps.
+pub data Cover { wildcard: Name, branch: Name }
+
 pub fn Step.changed_kinds(self) -> List<Kind> {
   Kind.all.filter(kind => @before.get(kind) != @after.get(kind))
 }
@@ -24,6 +28,10 @@ pub fn Step.changed_kinds(self) -> List<Kind> {
 pub fn Step.new_target(self) -> Name? {
   if @after.cname == @before.cname { none } else { @after.target() }
 }
+
+pub fn Step.is_creation(self) -> Bool { @before == Entry {} }
+
+pub fn Step.is_wildcard(self) -> Bool { @name.starts_with("*.") }
 
 // Whether the name loses a record. An alias that replaces addresses, or the reverse, is no loss.
 pub fn Step.is_deletion(self) -> Bool {
@@ -58,6 +66,23 @@ pub fn Zone.is_dead_end(self, name: Str, entry: Entry) -> Bool {
 // always has SOA and NS records, whether or not the provider lists them.
 pub fn Zone.is_shared(self, name: Str, entry: Entry) -> Bool {
   entry.cname is not none and (entry.has_address() or @others.has(name) or name == @origin)
+}
+
+pub fn Zone.nearest_wildcard(self, name: Str) -> Cover? {
+  var branch = name
+  while branch.cut('.').1 is some(parent) {
+    wildcard = "*.{parent}"
+    if @entry(wildcard) != Entry {} { return Cover { wildcard, branch } }
+    branch = parent
+  }
+
+  none
+}
+
+// A wildcard only answers in a branch that has no record of any type, at any depth (RFC 4592).
+pub fn Zone.is_vacant(self, branch: Str) -> Bool {
+  @entries.all((name, entry) => entry == Entry {} or not records.is_within(name, branch))
+    and not @others.any(name => records.is_within(name, branch))
 }
 
 pub fn Zone.follow(self, start: Str) -> ChainEnd {
