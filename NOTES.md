@@ -24,7 +24,8 @@
 - An alias that leaves the zone without our hearing of it is waited out from the run that finds it gone. One that no run ever saw can't be. `plan` counts as a run, and so does one that goes on to fail.
 - An unanswered alias is taken to be cached even if it isn't in the zone, since someone may have undone it.
 - Deleting a wildcard waits for the aliases to names that only it answers for.
-- So does creating a name that would stop a wildcard from answering for them, as `db.eu.apps` stops `*.apps` from answering for `eu.apps` (RFC 4592). If such an alias is staying, the file is refused. To get past that, list its target too.
+- So does creating a name that would stop a wildcard from answering for them, as `db.eu.apps` stops `*.apps` from answering for `eu.apps` (RFC 4592). If such an alias is staying, the file is refused. To get past that, list its target with an address. That won't do for two such targets in one branch, since a step changes one name, and either would hide the other.
+- A name that the file creates below a wildcard alias counts as cached with that alias, for its TTL. One that someone else creates doesn't, since no run notices that it's new.
 - Deleting a name's A or AAAA records while the others stay waits for the aliases that are leaving it, but not for those that stay.
 - `apply` stops at the first step that fails. A call has 30 seconds, and up to four tries where trying again can't repeat a write.
 - `plan` needs to write in the state folder too. A second run of either command on the same folder exits with 2 at once. State that's damaged, or another zone's, is refused and kept.

@@ -1,6 +1,6 @@
 // The aliases that have left the zone, but that resolvers may still have cached.
 import ./records { Answer, Name }
-import ./zones { Step }
+import ./zones { Step, Zone }
 
 // `expiries[alias][target]` is when the last resolver forgets that `alias` pointed at `target`.
 pub data Caches { expiries: Map<Name, Map<Name, Moment>> = Map() }
@@ -30,17 +30,21 @@ pub spec fn Caches.covers(self, alias: Name, answer: Answer, now: Moment) -> Boo
 pub fn Caches.remember(edit self, alias: Name, answer: Answer, now: Moment) {
   claim @covers(alias, answer, now) and @outlasts(old self)
 
-  if answer.ttl == 0 { return }
+  if answer.ttl > 0 { @keep(alias, answer.values[0], now + 1s * answer.ttl) }
+}
+
+fn Caches.keep(edit self, alias: Name, target: Name, until: Moment) {
+  claim @expiry(alias, target) is some(kept) and kept >= until
+  claim @outlasts(old self)
 
   // An earlier answer with a longer TTL can outlast this one.
-  until = now + 1s * answer.ttl
-  edit expiry = @expiries.get_or_insert(alias, Map()).get_or_insert(answer.values[0], until)
+  edit expiry = @expiries.get_or_insert(alias, Map()).get_or_insert(target, until)
   if until > expiry { expiry = until }
 }
 
-// Notes a step that took effect no later than `now`. A new TTL counts as a change, since the old
-// answer keeps its own.
-pub fn Caches.note(edit self, step: Step, now: Moment) {
+// Notes a step that took effect in `zone` no later than `now`. A new TTL counts as a change, since
+// the old answer keeps its own.
+pub fn Caches.note(edit self, zone: Zone, step: Step, now: Moment) {
   claim if step.before.cname is some(answer) and step.after.cname != answer {
     @covers(step.name, answer, now)
   }
@@ -49,6 +53,30 @@ pub fn Caches.note(edit self, step: Step, now: Moment) {
 
   if step.before.cname is some(answer) and step.after.cname != answer {
     @remember(step.name, answer, now)
+  }
+
+  if step.is_creation() { @inherit(zone, step.name, now) }
+}
+
+// A resolver caches a wildcard's alias under the name that it asked for. So a name that has just
+// got its first record may still be cached with any alias that a wildcard above it has or had.
+fn Caches.inherit(edit self, zone: Zone, name: Name, now: Moment) {
+  claim @outlasts(old self)
+
+  var below: Str = name
+  while below.cut('.').1 is some(parent) {
+    invariant @outlasts(old self)
+
+    below = parent
+    wildcard = "*.{parent}"
+    if wildcard == name { continue }
+
+    if zone.entry(wildcard).cname is some(answer) { @remember(name, answer, now) }
+    for cached in @from_alias(wildcard) {
+      invariant @outlasts(old self)
+
+      @keep(name, cached.target, cached.until)
+    }
   }
 }
 

@@ -137,7 +137,7 @@ fn take_steps(
     snapshot.version = receipt.version
     snapshot.time = receipt.time
     snapshot.zone.apply(step)
-    known.record(step, receipt.time)
+    known.record(snapshot.zone, step, receipt.time)
   }
 
   folder.save(known)

@@ -352,6 +352,22 @@ test "a target that would be hidden can be given its own record, which goes firs
   })
 }
 
+test "a new name is waited out as an alias that a wildcard used to be" {
+  with_provider(() => {
+    start_with("* 300 CNAME web; web 60 A 192.0.2.1")
+    start_with("* 300 CNAME cdn.example.net.; web 60 A 192.0.2.1")
+    write_zone("* 300 CNAME cdn.example.net.; web 60 CNAME new; new 60 A 192.0.2.2")
+
+    // Whether or not the call that creates `new` is answered.
+    (response, exit_code) = each((scenarios.PeerResponse.ok, 3), (:late(1s), 5))
+    expect apply_while(response).exit_code == exit_code
+    wait(2s)
+    expect apply().stdout.contains("while caches may have new.example.com ->")
+    wait(300s)
+    expect apply().exit_code == 0
+  })
+}
+
 // ## Unanswered calls
 
 test "a call that was done but not answered is found, and not sent again" {

@@ -57,7 +57,7 @@ pub fn Memory.settle(edit self, zone: Zone, now: Moment) -> List<(Name, Kind)> {
 // A step that doesn't show may still have been served for a while, and then undone by hand.
 fn Memory.resolve(edit self, step: Step, zone: Zone, now: Moment) {
   if zone.shows(step) {
-    @record(step, now)
+    @record(zone, step, now)
   } else if step.after.cname is some(answer) {
     @caches.remember(step.name, answer, now)
   }
@@ -90,15 +90,15 @@ pub fn Memory.adopt(edit self, zone: Zone, listed: Entries) {
   }
 }
 
-// Notes a step that took effect no later than `now`.
-pub fn Memory.record(edit self, step: Step, now: Moment) {
+// Notes a step that took effect in `zone` no later than `now`.
+pub fn Memory.record(edit self, zone: Zone, step: Step, now: Moment) {
   claim if step.before.cname is some(answer) and step.after.cname != answer {
     @caches.covers(step.name, answer, now)
   }
 
   claim @caches.outlasts(old @caches)
 
-  @caches.note(step, now)
+  @caches.note(zone, step, now)
   for kind in step.changed_kinds() { @own(step.name, kind, step.after.get(kind)) }
 
   // If the step is an old one, someone may have put an alias where it deleted an address.

@@ -46,7 +46,7 @@ fn schedule(
         waiting.push(Waiting { step, hold })
       } else {
         zone.apply(step)
-        caches.note(step, now)
+        caches.note(zone, step, now)
         ready.push(step)
       }
     }

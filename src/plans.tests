@@ -2,16 +2,20 @@ import ./samples { entries }
 
 const noon = Moment.from_seconds(43_200)
 
-// Takes a zone whose records all came from the file, and runs again whenever the plan says to.
-// Returns each step with the number of seconds after which it was taken.
-fn timeline(was: Str, listed: Str) -> List<(Int, Text)> {
-  var zone = samples.zone(was), cached = Caches {}, now = noon, taken = List<(Int, Text)>()
+// Takes a zone whose records came from the file, except `theirs`, and runs again whenever the plan
+// says to. Returns each step with the number of seconds after which it was taken.
+fn timeline(was: Str, listed: Str, theirs: Str = "") -> List<(Int, Text)> {
+  (wanted, owned) = (entries(listed), entries(was))
+  var zone = samples.zone("{was}; {theirs}")
+  var cached = Caches {}
+  var now = noon
+  var taken = List<(Int, Text)>()
   loop {
     cached.expire(now)
-    plan = make(zone, cached, entries(listed), zone.entries, now)
+    plan = make(zone, cached, wanted, owned, now)
     for step in plan.ready {
       zone.apply(step)
-      cached.note(step, now)
+      cached.note(zone, step, now)
       taken.push(((now - noon).seconds(), samples.outline(step)))
     }
 
@@ -78,6 +82,19 @@ test "a name that hides a target waits for the alias to move, and for its old TT
     "* 5 AAAA ::1; www 300 CNAME eu",
     "* 5 AAAA ::1; www 5 CNAME cdn.net.; db.eu 5 AAAA ::2; app 5 CNAME db.eu",
   ) == [(0, "www.z: cdn.net"), (300, "db.eu.z: ::2"), (300, "app.z: db.eu.z")]
+}
+
+test "a name that a wildcard's alias answered for can't be looped back to while that's cached" {
+  expect timeline(
+    "* 300 CNAME web; web 5 AAAA ::1",
+    "* 300 CNAME web; web 5 CNAME new; new 5 AAAA ::2",
+  ) == [(0, "new.z: ::2"), (300, "web.z: new.z")]
+}
+
+test "a wildcard's alias doesn't hold up a new site that can't loop" {
+  kept = "* 300 CNAME web; web 5 AAAA ::1"
+  expect timeline(kept, "{kept}; www 5 CNAME new; new 5 AAAA ::2")
+    == [(0, "new.z: ::2"), (0, "www.z: new.z")]
 }
 
 test "an alias can't move to a name that hides its old target" {
@@ -176,5 +193,123 @@ test "between any two zones of four names, every name resolves after every step"
   expect layouts.size == 212
   for from in layouts {
     for to in layouts { check_move(from, to) }
+  }
+}
+
+// ## Every move between small zones with wildcards
+
+// What each name holds: "::1", or the target of an alias. Nobody ever lists y.z or x.a.z.
+type World = Map<Text, Text>
+const asked_names = ["a.z", "b.a.z", "x.a.z", "c.z", "y.z", "theirs.z"]
+
+// What a name server answers, as RFC 4592 puts it: a name that doesn't exist takes the records of
+// the wildcard just below its closest ancestor that does.
+fn served(world: World, asked: Str) -> Text? {
+  if not asked.ends_with(".z") { return "::1" }
+
+  var encloser = asked
+  while encloser != "z" and not world.any((name, _) => ".{name}".ends_with(".{encloser}")) {
+    encloser = try encloser.cut('.').1
+  }
+
+  if encloser == asked { world.get(asked) } else { world.get("*.{encloser}") }
+}
+
+// Whether a name leads to an address, whichever of the `former` aliases a resolver has cached.
+fn is_reachable(world: World, former: [(Text, Text, Int)], asked: Str, hops: Int = 0) -> Bool {
+  answer = served(world, asked) else return false
+  hops < 6
+    and (answer == "::1" or is_reachable(world, former, answer, hops + 1))
+    and former.all(((alias, target, _)) => {
+      alias != asked or is_reachable(world, former, target, hops + 1)
+    })
+}
+
+fn targets_in(world: World) -> List<Text> { world.values().filter(value => value != "::1") }
+
+fn sound_worlds() -> List<World> {
+  var worlds: List<World> = [Map()]
+  for (name, values) in [
+    ("*.z", "::1 c.z"),
+    ("*.a.z", "::1 c.z"),
+    ("a.z", "::1 c.z"),
+    ("b.a.z", "::1"),
+    ("c.z", "::1 a.z b.a.z x.a.z"),
+  ] {
+    for world in copy worlds {
+      for value in values.words() { worlds.push(with_record(world, name, value)) }
+    }
+  }
+
+  worlds.filter(world => targets_in(world).all(target => is_reachable(world, [], target)))
+}
+
+fn with_record(take world: World, name: Str, value: Str) -> World {
+  if value == "gone" { world.swap_remove(name) } else { world[name] = value }
+  world
+}
+
+fn lines_in(world: World) -> Text {
+  world
+    .map((name, value) => {
+      if value == "::1" { "{name}. 60 AAAA ::1" } else { "{name}. 60 CNAME {value}." }
+    })
+    .join(";")
+}
+
+// Returns false if the file is refused. A later run that refused it would fail the test.
+fn check_wildcard_move(from: World, to: World, their_target: Str) -> Bool {
+  (was, listed) = (lines_in(from), lines_in(to))
+  theirs = "theirs 60 CNAME {their_target}."
+  _ = make(
+    samples.zone("{was}; {theirs}"),
+    Caches {},
+    entries(listed),
+    entries(was),
+    noon,
+  ) catch _ {
+    return false
+  }
+
+  var world = with_record(from, "theirs.z", their_target), former = List<(Text, Text, Int)>()
+  for (second, outline) in timeline(was, listed, theirs) {
+    (name, some(value)) = outline.cut_text(": ") else panic("an outline has a colon")
+    former.retain(((_, _, until)) => until > second)
+    for asked in asked_names {
+      if served(world, asked) is some(target) and target != "::1" {
+        former.push_unique((asked, target, second + 60))
+      }
+    }
+
+    world = with_record(world, name, value)
+    for target in targets_in(world) + former.map(((_, target, _)) => target) {
+      expect is_reachable(world, former, target)
+    }
+  }
+
+  expect world == with_record(to, "theirs.z", their_target)
+  true
+}
+
+test "between any two small zones with wildcards, every alias resolves after every step" {
+  set_time_limit(120s)
+  their_target = each("cdn.net", "a.z", "x.a.z")
+  worlds = sound_worlds()
+  files = worlds.filter(world => targets_in(world).all(target => world.has(target)))
+  expect worlds.size == 155 and files.size > 100
+
+  for from in worlds.filter(world => is_reachable(world, [], their_target)) {
+    for to in files {
+      if check_wildcard_move(from, to, their_target) { continue }
+
+      // A file is only refused for the sake of a target that it deletes, one that relies on a
+      // wildcard and gets no address, or two such in one branch, where each would hide the other.
+      is_deleted = from.has(their_target) and not to.has(their_target)
+      targets = Set.of(targets_in(with_record(from, "theirs.z", their_target))).keys()
+      bare = targets.filter(target => target.ends_with(".z") and not from.has(target))
+      expect is_deleted
+        or bare.any(target => to.get(target) != "::1")
+        or bare.count(target => target.ends_with("a.z")) > 1
+    }
   }
 }
