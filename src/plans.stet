@@ -37,7 +37,7 @@ fn schedule(
   loop {
     invariant every step in left { steps.has(step) }
 
-    var waiting = List<Waiting>()
+    var waiting = List<Waiting>(), may_be_freed = false
     for index, step in left {
       invariant every held in waiting { steps.has(held.step) }
       invariant ready.size + waiting.size + left.size - index == steps.size
@@ -48,10 +48,11 @@ fn schedule(
         zone.apply(step)
         caches.note(zone, step, now)
         ready.push(step)
+        may_be_freed = not waiting.is_empty()
       }
     }
 
-    if waiting.size == left.size { return Plan { outlook, ready, waiting } }
+    if not may_be_freed { return Plan { outlook, ready, waiting } }
     left = waiting.map(held => held.step)
   }
 }
@@ -72,10 +73,15 @@ fn Waiting.only_needs_time(self) -> Bool {
 // catches aliases that already loop and are all to be deleted, and an alias that can't stop relying
 // on a wildcard.
 fn check_not_stuck(zone: Zone, plan: Plan) {
-  if plan.waiting.all(held => held.only_needs_time()) { return }
+  var left = plan.waiting.filter(held => not held.only_needs_time())
+  if left.is_empty() { return }
 
-  var later = copy zone, left = copy plan.waiting
+  var later = copy zone
   for step in plan.ready { later.apply(step) }
+  for held in plan.waiting {
+    if held.only_needs_time() { later.apply(held.step) }
+  }
+
   while not left.is_empty() {
     var waiting = List<Waiting>()
     for Waiting { step, .. } in left {
