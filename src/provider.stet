@@ -56,8 +56,38 @@ pub fn Provider.read(self) -> Snapshot {
   Snapshot { version: listing.version, time: listing.time, zone }
 }
 
+// The change does to the zone what the step says, and nothing else.
+spec fn says_just(change: Change, step: Step) -> Bool {
+  (every set in change.put {
+    set.name == step.name and ["A", "AAAA", "CNAME"].has(set.label)
+  })
+    and (every set in change.delete {
+      set.name == step.name and ["A", "AAAA", "CNAME"].has(set.label)
+    })
+    and says_of_type(change, "A", step.before.a, step.after.a)
+    and says_of_type(change, "AAAA", step.before.aaaa, step.after.aaaa)
+    and says_of_type(change, "CNAME", step.before.cname, step.after.cname)
+}
+
+spec fn says_of_type(change: Change, label: Str, before: Answer?, after: Answer?) -> Bool {
+  is_put = any set in change.put { set.label == label }
+  is_deleted = any set in change.delete { set.label == label }
+  is_put == (after != before and after is not none)
+    and is_deleted == (after != before and after is none)
+    and every set in change.put {
+      if set.label == label {
+        after is some(answer) and set.ttl == answer.ttl and set.values == answer.values
+      }
+    }
+}
+
 // Takes a step if the zone is still at `version`.
 pub fn Provider.write(self, version: Int, step: Step) -> Receipt {
+  claim before Provider.send(_, change) { change.version == version and says_just(change, step) }
+  claim Provider.send.calls.size <= 1
+  claim if succeeds { last Provider.send returned receipt and receipt == result }
+  claim never uses network except [Provider.send]
+
   var change = Change { version }
   for kind in step.changed_kinds() {
     if step.after.get(kind) is some(Answer { ttl, values }) {
@@ -73,11 +103,23 @@ pub fn Provider.write(self, version: Int, step: Step) -> Receipt {
 // Moves the zone on from `version` with an empty change, so that no earlier call can take effect
 // any more. If it has moved on already, that's just as good.
 pub fn Provider.fence(self, version: Int) {
+  claim before Provider.send(_, change) { change == Change { version } }
+  claim if succeeds { Provider.send returned _ or Provider.send failed :conflict }
+  claim never uses network except [Provider.send]
+
   _ = @send(Change { version }) catch :conflict { return }
 }
 
 // The client only sends a POST again if it knows that the last attempt had no effect.
 fn Provider.send(self, change: Change) -> Receipt {
+  claim before web.Client.post_json<Receipt>(_, _, body, _) { body == json.encode(change) }
+  claim web.Client.post_json.calls.size <= 1
+  claim if succeeds {
+    last web.Client.post_json<Receipt> returned receipt and receipt == result
+  }
+
+  claim never uses network except [web.Client.post_json]
+
   @api.post_json<Receipt>("/zones/{@origin}/changes", json.encode(change)) catch e {
     if not e.had_no_effect() { fail WriteFailure.unanswered(e.operator_message()) }
     if e.code == "409" { fail WriteFailure.conflict }
