@@ -26,6 +26,13 @@ pub spec fn Caches.covers(self, alias: Name, answer: Answer, now: Moment) -> Boo
     or (@expiry(alias, answer.values[0]) is some(until) and until >= now + 1s * answer.ttl)
 }
 
+// If the step replaced or deleted an alias, that's remembered for its whole TTL from `now`.
+pub spec fn Caches.covers_step(self, step: Step, now: Moment) -> Bool {
+  if step.before.cname is some(answer) and step.after.cname != answer {
+    @covers(step.name, answer, now)
+  }
+}
+
 // Notes that `answer` was served for an alias until `now`.
 pub fn Caches.remember(edit self, alias: Name, answer: Answer, now: Moment) {
   claim @covers(alias, answer, now) and @outlasts(old self)
@@ -45,10 +52,7 @@ fn Caches.keep(edit self, alias: Name, target: Name, until: Moment) {
 // Notes a step that took effect in `zone` no later than `now`. A new TTL counts as a change, since
 // the old answer keeps its own.
 pub fn Caches.note(edit self, zone: Zone, step: Step, now: Moment) {
-  claim if step.before.cname is some(answer) and step.after.cname != answer {
-    @covers(step.name, answer, now)
-  }
-
+  claim @covers_step(step, now)
   claim @outlasts(old self)
 
   if step.before.cname is some(answer) and step.after.cname != answer {

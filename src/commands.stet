@@ -1,4 +1,5 @@
 // The two commands. Each returns whether the zone now matches the file.
+import ./caches { Caches }
 import ./memory { Memory }
 import ./plans { Plan }
 import ./provider { Provider, Snapshot, WriteFailure }
@@ -15,9 +16,32 @@ pub data StepFailed { step: Step, failure: WriteFailure }
 // An earlier run's call could still take effect, so this run took no step.
 pub data StillInFlight { reason: Text }
 
+// The caches have each wait that the saved state and the listing call for. They also have one for
+// each alias that this run has replaced, which starts at the time in the provider's answer.
+spec fn has_every_wait(caches: Caches) -> Bool {
+  last StateFolder.load returned loaded
+    and last Provider.read returned listing
+    and loaded.is_waited_out_by(caches, listing.zone, listing.time)
+    and covers_writes(caches)
+}
+
+spec fn covers_writes(caches: Caches) -> Bool {
+  every Provider.write(_, _, step) returned receipt { caches.covers_step(step, receipt.time) }
+}
+
+// It's the listing, as this run's steps have left it.
+spec fn is_latest(snapshot: Snapshot) -> Bool {
+  if Provider.write called {
+    last Provider.write(_, left, _) returned _ and identical(snapshot, left)
+  } else {
+    last Provider.read returned listing and identical(snapshot, listing)
+  }
+}
+
 pub fn plan(file: ZoneFile, host: Provider, folder: StateFolder) -> Bool {
   claim never uses network except [Provider.read]
-  claim never uses files except [StateFolder.lock, look]
+  claim never uses files except [StateFolder.lock, StateFolder.load, StateFolder.save]
+  claim before StateFolder.save(_, saved) { has_every_wait(saved.caches) }
 
   _lock = folder.lock()
   var (known, snapshot) = look(host, folder, file.origin)
@@ -37,13 +61,24 @@ pub fn plan(file: ZoneFile, host: Provider, folder: StateFolder) -> Bool {
 pub fn apply(file: ZoneFile, host: Provider, folder: StateFolder) -> Bool {
   // A step is only sent if it's in the plan, was just found safe, and is saved as unanswered.
   claim before Provider.write(_, _, step) { last make_plan returned made and made.ready.has(step) }
-  claim before Provider.write(_, _, step) {
-    last safety.hold(_, _, _, checked) returned none and checked == step
+  claim before Provider.write(_, snapshot, step) {
+    last safety.hold(zone, cached, outlook, checked) returned none
+      and checked == step
+      and is_latest(snapshot)
+      and identical(zone, snapshot.zone)
+      and zone.entry(step.name) == step.before
+      and has_every_wait(cached)
+      and last make_plan returned made
+      and identical(outlook, made.outlook)
   }
 
   claim before Provider.write(_, _, step) {
     last StateFolder.save(_, saved) returned _ and saved.unanswered.has(step)
   }
+
+  // The next run gets every wait too.
+  claim before StateFolder.save(_, saved) { has_every_wait(saved.caches) }
+  claim after Provider.write returned _ { StateFolder.save called }
 
   // The only other write cancels a call that an earlier run left unanswered.
   claim before Provider.fence(_, _) {
@@ -122,21 +157,25 @@ fn take_steps(
   folder.save(Memory { ..known, unanswered: steps.ready })
 
   for step in steps.ready {
+    invariant known.caches.outlasts(old known.caches) and covers_writes(known.caches)
+    invariant if Provider.write called {
+      last Provider.write(_, left, _) returned _ and identical(snapshot, left)
+    } else {
+      identical(snapshot, old snapshot)
+    }
+
     // The plan was made on a copy, so this repeats the check on what the provider has confirmed.
     if snapshot.zone.entry(step.name) != step.before
         or safety.hold(snapshot.zone, known.caches, steps.outlook, step) is not none {
       panic("a step that was planned as safe isn't")
     }
 
-    receipt = host.write(snapshot.version, step) catch failure {
+    receipt = host.write(edit snapshot, step) catch failure {
       if failure is :unanswered(_) { known.unanswered = [step] }
       folder.save(known)
       fail StepFailed { step, failure }
     }
 
-    snapshot.version = receipt.version
-    snapshot.time = receipt.time
-    snapshot.zone.apply(step)
     known.record(snapshot.zone, step, receipt.time)
   }
 

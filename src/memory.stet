@@ -23,19 +23,23 @@ pub fn Memory.has_call_in_flight(self, zone: Zone) -> Bool {
   @unanswered.any(step => not zone.shows(step))
 }
 
+// Given the zone as it's read at `now`, `later` waits out in full each alias that has left, and
+// cuts no earlier wait short.
+pub spec fn Memory.is_waited_out_by(self, later: Caches, zone: Zone, now: Moment) -> Bool {
+  (every name, answer in @aliases {
+    if zone.entry(name).cname != answer { later.covers(name, answer, now) }
+  })
+    and every alias: Name, target: Name {
+      if @caches.expiry(alias, target) is some(was) and was > now {
+        later.expiry(alias, target) is some(until) and until >= was
+      }
+    }
+}
+
 // Notes the aliases in a zone that was read no later than `now`. We can't tell when one left, so
 // its TTL starts now.
 pub fn Memory.observe(edit self, zone: Zone, now: Moment) {
-  // An alias that has left is waited out in full, and no earlier wait is cut short.
-  claim every name, answer in old @aliases {
-    if zone.entry(name).cname != answer { @caches.covers(name, answer, now) }
-  }
-
-  claim every alias: Name, target: Name {
-    if (old @caches).expiry(alias, target) is some(was) and was > now {
-      @caches.expiry(alias, target) is some(until) and until >= was
-    }
-  }
+  claim (old self).is_waited_out_by(@caches, zone, now)
 
   @caches.expire(now)
   for name, answer in @aliases {
@@ -92,10 +96,7 @@ pub fn Memory.adopt(edit self, zone: Zone, listed: Entries) {
 
 // Notes a step that took effect in `zone` no later than `now`.
 pub fn Memory.record(edit self, zone: Zone, step: Step, now: Moment) {
-  claim if step.before.cname is some(answer) and step.after.cname != answer {
-    @caches.covers(step.name, answer, now)
-  }
-
+  claim @caches.covers_step(step, now)
   claim @caches.outlasts(old @caches)
 
   @caches.note(zone, step, now)

@@ -9,7 +9,8 @@ pub type Provider { api: web.Client, origin: Name }
 
 // The version changes whenever anyone changes the zone. Every wait is timed by the provider's
 // clock, so that a wrong date on the machine that runs this can't cut one short.
-pub data Snapshot { version: Int, time: Moment, zone: Zone }
+// Only this module can make or change one, so it's always a zone that the provider has confirmed.
+pub type Snapshot { pub readonly version: Int, pub readonly time: Moment, pub readonly zone: Zone }
 pub data Receipt { version: Int, time: Moment }
 
 pub data CannotRead { reason: Text }
@@ -81,14 +82,25 @@ spec fn says_of_type(change: Change, label: Str, before: Answer?, after: Answer?
     }
 }
 
-// Takes a step if the zone is still at `version`.
-pub fn Provider.write(self, version: Int, step: Step) -> Receipt {
-  claim before Provider.send(_, change) { change.version == version and says_just(change, step) }
+// Takes a step if the zone is still as in `snapshot`, which then moves on with it.
+pub fn Provider.write(self, edit snapshot: Snapshot, step: Step) -> Receipt {
+  claim before Provider.send(_, change) {
+    change.version == (old snapshot).version and says_just(change, step)
+  }
+
+  claim if succeeds {
+    snapshot.version == result.version
+      and snapshot.time == result.time
+      and snapshot.zone.is_after(old snapshot.zone, step)
+  } else {
+    identical(snapshot, old snapshot)
+  }
+
   claim Provider.send.calls.size <= 1
   claim if succeeds { last Provider.send returned receipt and receipt == result }
   claim never uses network except [Provider.send]
 
-  var change = Change { version }
+  var change = Change { version: snapshot.version }
   for kind in step.changed_kinds() {
     if step.after.get(kind) is some(Answer { ttl, values }) {
       change.put.push(RecordSet { name: step.name, label: kind.label, ttl, values })
@@ -97,7 +109,11 @@ pub fn Provider.write(self, version: Int, step: Step) -> Receipt {
     }
   }
 
-  @send(change)
+  receipt = @send(change)
+  snapshot.version = receipt.version
+  snapshot.time = receipt.time
+  snapshot.zone.apply(step)
+  receipt
 }
 
 // Moves the zone on from `version` with an empty change, so that no earlier call can take effect

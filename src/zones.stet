@@ -44,6 +44,13 @@ pub fn Zone.entry(self, name: Str) -> Entry { records.entry_of(@entries, name) }
 
 pub fn Zone.target(self, name: Str) -> Name? { (try @entries.get(name)).target() }
 
+// This is the `earlier` zone with the step taken, and nothing else changed.
+pub spec fn Zone.is_after(self, earlier: Zone, step: Step) -> Bool {
+  identical(self, Zone { ..earlier, entries: @entries }) and every name: Name {
+    @entries.get(name) == if name == step.name { step.after } else { earlier.entries.get(name) }
+  }
+}
+
 pub fn Zone.apply(edit self, step: Step) { @entries[step.name] = step.after }
 
 // Whether the zone holds what this step would have left.
