@@ -29,6 +29,22 @@ spec fn covers_writes(caches: Caches) -> Bool {
   every Provider.write(_, _, step) returned receipt { caches.covers_step(step, receipt.time) }
 }
 
+// Every alias in the zone is noted, so the next run will notice if one has left.
+spec fn has_every_alias(known: Memory) -> Bool {
+  (if not Provider.write called {
+    last Provider.read returned listing and known.has_aliases_of(listing.zone)
+  })
+    and (if last Provider.write(_, left, _) returned _ { known.has_aliases_of(left.zone) })
+    and every Provider.write(_, unmoved, _) failed { known.has_aliases_of(unmoved.zone) }
+}
+
+// The listing's aliases have been saved, or were in the saved state already.
+spec fn is_listing_saved() -> Bool {
+  last Provider.read returned listing
+    and ((last StateFolder.save(_, saved) returned _ and saved.has_aliases_of(listing.zone))
+      or (last StateFolder.load returned loaded and loaded.has_aliases_of(listing.zone)))
+}
+
 // It's the listing, as this run's steps have left it.
 spec fn is_latest(snapshot: Snapshot) -> Bool {
   if Provider.write called {
@@ -40,8 +56,10 @@ spec fn is_latest(snapshot: Snapshot) -> Bool {
 
 pub fn plan(file: ZoneFile, host: Provider, folder: StateFolder) -> Bool {
   claim never uses network except [Provider.read]
+  claim never uses Provider.read except [look]
   claim never uses files except [StateFolder.lock, StateFolder.load, StateFolder.save]
   claim before StateFolder.save(_, saved) { has_every_wait(saved.caches) }
+  claim before StateFolder.save(_, saved) { has_every_alias(saved) }
 
   _lock = folder.lock()
   var (known, snapshot) = look(host, folder, file.origin)
@@ -76,8 +94,9 @@ pub fn apply(file: ZoneFile, host: Provider, folder: StateFolder) -> Bool {
     last StateFolder.save(_, saved) returned _ and saved.unanswered.has(step)
   }
 
-  // The next run gets every wait too.
+  // The next run gets every wait too, and every alias.
   claim before StateFolder.save(_, saved) { has_every_wait(saved.caches) }
+  claim before StateFolder.save(_, saved) { has_every_alias(saved) }
   claim after Provider.write returned _ { StateFolder.save called }
 
   // The only other write cancels a call that an earlier run left unanswered.
@@ -86,6 +105,7 @@ pub fn apply(file: ZoneFile, host: Provider, folder: StateFolder) -> Bool {
   }
 
   claim never uses network except [Provider.read, Provider.write, Provider.fence]
+  claim never uses Provider.read except [look]
 
   _lock = folder.lock()
   var (known, snapshot) = look_settled(host, folder, file.origin)
@@ -115,6 +135,12 @@ pub fn apply(file: ZoneFile, host: Provider, folder: StateFolder) -> Bool {
 // Reads the state and the zone. The zone's aliases are saved at once, since resolvers may cache
 // them however this run ends.
 fn look(host: Provider, folder: StateFolder, origin: Str) -> (Memory, Snapshot) {
+  claim if succeeds {
+    is_listing_saved()
+  } else {
+    not Provider.read returned _ or StateFolder.save failed _
+  }
+
   loaded = folder.load(origin)
   snapshot = host.read()
   var known = copy loaded
@@ -158,6 +184,11 @@ fn take_steps(
 
   for step in steps.ready {
     invariant known.caches.outlasts(old known.caches) and covers_writes(known.caches)
+    invariant if (old known).has_aliases_of(old snapshot.zone) {
+      known.has_aliases_of(snapshot.zone)
+    }
+
+    invariant Provider.write never failed
     invariant if Provider.write called {
       last Provider.write(_, left, _) returned _ and identical(snapshot, left)
     } else {

@@ -36,10 +36,17 @@ pub spec fn Memory.is_waited_out_by(self, later: Caches, zone: Zone, now: Moment
     }
 }
 
+pub spec fn Memory.has_aliases_of(self, zone: Zone) -> Bool {
+  every name: Name {
+    if zone.entry(name).cname is some(answer) { @aliases.get(name) == answer }
+  }
+}
+
 // Notes the aliases in a zone that was read no later than `now`. We can't tell when one left, so
 // its TTL starts now.
 pub fn Memory.observe(edit self, zone: Zone, now: Moment) {
   claim (old self).is_waited_out_by(@caches, zone, now)
+  claim @has_aliases_of(zone)
 
   @caches.expire(now)
   for name, answer in @aliases {
@@ -49,17 +56,41 @@ pub fn Memory.observe(edit self, zone: Zone, now: Moment) {
   @aliases = Map.of_pairs(zone.entries.filter_map((name, entry) => (name, try entry.cname)))
 }
 
+// If the step was done, `later` waits out the alias that it replaced. If it doesn't show, `later`
+// waits out the one that it may have written.
+pub spec fn is_settled_by(step: Step, later: Caches, zone: Zone, now: Moment) -> Bool {
+  if zone.shows(step) {
+    later.covers_step(step, now)
+  } else if step.after.cname is some(answer) {
+    later.covers(step.name, answer, now)
+  } else {
+    true
+  }
+}
+
 // Finds out what became of the unanswered steps, from a zone that has been observed. Returns the
 // records that were ours until someone else changed them.
 pub fn Memory.settle(edit self, zone: Zone, now: Moment) -> List<(Name, Kind)> {
   claim @caches.outlasts(old @caches)
+  claim every step in old @unanswered { is_settled_by(step, @caches, zone, now) }
+  claim if (old self).has_aliases_of(zone) { @has_aliases_of(zone) }
 
-  for step in replace(edit @unanswered, []) { @resolve(step, zone, now) }
+  for index, step in replace(edit @unanswered, []) {
+    invariant @caches.outlasts(old @caches)
+    invariant every done in (old @unanswered)[..index] { is_settled_by(done, @caches, zone, now) }
+    invariant if (old self).has_aliases_of(zone) { @has_aliases_of(zone) }
+
+    @resolve(step, zone, now)
+  }
+
   @disown_changed(zone)
 }
 
 // A step that doesn't show may still have been served for a while, and then undone by hand.
 fn Memory.resolve(edit self, step: Step, zone: Zone, now: Moment) {
+  claim @caches.outlasts(old @caches) and is_settled_by(step, @caches, zone, now)
+  claim if (old self).has_aliases_of(zone) { @has_aliases_of(zone) }
+
   if zone.shows(step) {
     @record(zone, step, now)
   } else if step.after.cname is some(answer) {
@@ -98,6 +129,14 @@ pub fn Memory.adopt(edit self, zone: Zone, listed: Entries) {
 pub fn Memory.record(edit self, zone: Zone, step: Step, now: Moment) {
   claim @caches.covers_step(step, now)
   claim @caches.outlasts(old @caches)
+  claim every name: Name {
+    @aliases.get(name)
+      == if name == step.name and step.after.cname != step.before.cname {
+        step.after.cname
+      } else {
+        (old @aliases).get(name)
+      }
+  }
 
   @caches.note(zone, step, now)
   for kind in step.changed_kinds() { @own(step.name, kind, step.after.get(kind)) }

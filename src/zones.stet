@@ -55,6 +55,11 @@ pub fn Zone.apply(edit self, step: Step) { @entries[step.name] = step.after }
 
 // Whether the zone holds what this step would have left.
 pub fn Zone.shows(self, step: Step) -> Bool {
+  claim result == every kind: Kind {
+    step.after.get(kind) == step.before.get(kind)
+      or step.after.get(kind) == @entry(step.name).get(kind)
+  }
+
   step.changed_kinds().all(kind => @entry(step.name).get(kind) == step.after.get(kind))
 }
 
