@@ -45,6 +45,19 @@ spec fn is_listing_saved() -> Bool {
       or (last StateFolder.load returned loaded and loaded.has_aliases_of(listing.zone)))
 }
 
+// No call of an earlier run can still take effect: each shows in the listing, or they were canceled
+// before it was read. The caches wait out what each of them did, or may have done.
+spec fn has_settled_calls(caches: Caches) -> Bool {
+  last StateFolder.load returned loaded
+    and last Provider.read returned listing
+    and (every step in loaded.unanswered {
+      memory.is_settled_by(step, caches, listing.zone, listing.time)
+    })
+    and ((every step in loaded.unanswered { listing.zone.shows(step) })
+      or (Provider.fence returned _
+        and after Provider.fence returned _ { Provider.read returned _ }))
+}
+
 // It's the listing, as this run's steps have left it.
 spec fn is_latest(snapshot: Snapshot) -> Bool {
   if Provider.write called {
@@ -60,6 +73,12 @@ pub fn plan(file: ZoneFile, host: Provider, folder: StateFolder) -> Bool {
   claim never uses files except [StateFolder.lock, StateFolder.load, StateFolder.save]
   claim before StateFolder.save(_, saved) { has_every_wait(saved.caches) }
   claim before StateFolder.save(_, saved) { has_every_alias(saved) }
+
+  // It takes on no records, and leaves unanswered calls for `apply` to settle.
+  claim before StateFolder.save(_, saved) {
+    last StateFolder.load returned loaded
+      and identical(saved, Memory { ..loaded, aliases: saved.aliases, caches: saved.caches })
+  }
 
   _lock = folder.lock()
   var (known, snapshot) = look(host, folder, file.origin)
@@ -99,9 +118,28 @@ pub fn apply(file: ZoneFile, host: Provider, folder: StateFolder) -> Bool {
   claim before StateFolder.save(_, saved) { has_every_alias(saved) }
   claim after Provider.write returned _ { StateFolder.save called }
 
+  // An earlier run's calls stay unanswered until they're settled, and no step is sent before then.
+  claim before Provider.write(_, _, _) {
+    last safety.hold(_, cached, _, _) returned _ and has_settled_calls(cached)
+  }
+
+  claim before StateFolder.save(_, saved) {
+    (last StateFolder.load returned loaded and saved.unanswered == loaded.unanswered)
+      or has_settled_calls(saved.caches)
+  }
+
+  claim before StateFolder.save(_, saved) {
+    every Provider.write(_, _, step) failed failure {
+      if failure is :unanswered(_) { saved.unanswered.has(step) }
+    }
+  }
+
   // The only other write cancels a call that an earlier run left unanswered.
-  claim before Provider.fence(_, _) {
-    last StateFolder.load returned saved and saved.unanswered.size > 0
+  claim before Provider.fence(_, version) {
+    last StateFolder.load returned saved
+      and saved.unanswered.size > 0
+      and last Provider.read returned listing
+      and version == listing.version
   }
 
   claim never uses network except [Provider.read, Provider.write, Provider.fence]
