@@ -3,7 +3,7 @@ import ./caches { Caches }
 import ./memory { Memory }
 import ./plans { Plan }
 import ./provider { Provider, Snapshot, WriteFailure }
-import ./records
+import ./records { Answer, Kind, Name }
 import ./report
 import ./safety
 import ./state_folder { StateFolder }
@@ -67,6 +67,23 @@ spec fn is_latest(snapshot: Snapshot) -> Bool {
   }
 }
 
+// The file lists each record that the step writes.
+spec fn writes_listed(step: Step, file: ZoneFile) -> Bool {
+  every kind: Kind, answer: Answer {
+    if step.writes(step.name, kind, answer) { records.has(file.entries, step.name, kind, answer) }
+  }
+}
+
+// Each record that the step deletes has left the file, and was saved as ours just as it is now.
+spec fn deletes_ours(step: Step, file: ZoneFile, loaded: Memory) -> Bool {
+  every kind: Kind {
+    if step.before.get(kind) is some(answer) and step.after.get(kind) is none {
+      records.entry_of(file.entries, step.name).get(kind) is none
+        and loaded.may_own(step.name, kind, answer)
+    }
+  }
+}
+
 pub fn plan(file: ZoneFile, host: Provider, folder: StateFolder) -> Bool {
   claim never uses network except [Provider.read]
   claim never uses Provider.read except [look]
@@ -113,6 +130,22 @@ pub fn apply(file: ZoneFile, host: Provider, folder: StateFolder) -> Bool {
     last StateFolder.save(_, saved) returned _ and saved.unanswered.has(step)
   }
 
+  // Only the file's records are touched, and a record only becomes the file's by being listed in
+  // it.
+  claim before Provider.write(_, _, step) {
+    last StateFolder.load returned loaded
+      and writes_listed(step, file)
+      and deletes_ours(step, file, loaded)
+  }
+
+  claim before StateFolder.save(_, saved) {
+    last StateFolder.load returned loaded
+      and saved.owns_only(loaded, file.entries)
+      and every step in saved.unanswered {
+        loaded.unanswered.has(step) or writes_listed(step, file)
+      }
+  }
+
   // The next run gets every wait too, and every alias.
   claim before StateFolder.save(_, saved) { has_every_wait(saved.caches) }
   claim before StateFolder.save(_, saved) { has_every_alias(saved) }
@@ -143,6 +176,7 @@ pub fn apply(file: ZoneFile, host: Provider, folder: StateFolder) -> Bool {
   }
 
   claim never uses network except [Provider.read, Provider.write, Provider.fence]
+  claim never uses files except [StateFolder.lock, StateFolder.load, StateFolder.save]
   claim never uses Provider.read except [look]
 
   _lock = folder.lock()
@@ -157,7 +191,12 @@ pub fn apply(file: ZoneFile, host: Provider, folder: StateFolder) -> Bool {
     fail refusal
   }
 
+  prove every step in steps.ready {
+    writes_listed(step, file) and deletes_ours(step, file, saved)
+  }
+
   known.adopt(snapshot.zone, file.entries)
+  prove known.owns_only(saved, file.entries)
   if known != saved { folder.save(known) }
 
   report.print_ready(steps)
@@ -173,6 +212,12 @@ pub fn apply(file: ZoneFile, host: Provider, folder: StateFolder) -> Bool {
 // Reads the state and the zone. The zone's aliases are saved at once, since resolvers may cache
 // them however this run ends.
 fn look(host: Provider, folder: StateFolder, origin: Str) -> (Memory, Snapshot) {
+  claim if succeeds {
+    last StateFolder.load returned saved
+      and identical(result.0.owned, saved.owned)
+      and identical(result.0.unanswered, saved.unanswered)
+  }
+
   claim if succeeds {
     is_listing_saved()
   } else {
@@ -206,6 +251,12 @@ fn catch_up(edit known: Memory, snapshot: Snapshot, file: ZoneFile) {
 }
 
 fn make_plan(known: Memory, snapshot: Snapshot, file: ZoneFile) -> Plan {
+  claim if succeeds {
+    every step in result.ready {
+      writes_listed(step, file) and deletes_ours(step, file, known)
+    }
+  }
+
   plans.make(snapshot.zone, known.caches, file.entries, known.owned, snapshot.time)
 }
 
@@ -227,6 +278,13 @@ fn take_steps(
     }
 
     invariant Provider.write never failed
+    invariant every name: Name, kind: Kind, answer: Answer {
+      if known.owns(name, kind, answer) {
+        (old known).owns(name, kind, answer)
+          or any done in steps.ready { done.writes(name, kind, answer) }
+      }
+    }
+
     invariant if Provider.write called {
       last Provider.write(_, left, _) returned _ and identical(snapshot, left)
     } else {

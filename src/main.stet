@@ -40,6 +40,14 @@ table Exit        | code: u8 {
 
 type Failure { exit: Exit, message: Text }
 
+// The commands' claims cover every call and every save, and are about the file that was read.
+claim never uses network except [commands.plan, commands.apply]
+claim never uses files except [files.read, commands.plan, commands.apply]
+
+claim before commands.apply(file, _, _) {
+  last zone_file.parse returned parsed and identical(file, parsed)
+}
+
 fn read_zone_file(file: cli.File) -> zone_file.ZoneFile {
   text = io.read_text(file.path()) catch e { fail Failure { exit: :bad_setup, message: "{e}" } }
   zone_file.parse(text) catch e {

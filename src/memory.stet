@@ -17,6 +17,24 @@ pub data Memory {
 
 pub Memory is Json { is_saved = true }
 
+pub spec fn Memory.owns(self, name: Name, kind: Kind, answer: Answer) -> Bool {
+  @owned.get(name) is some(entry) and entry.get(kind) == answer
+}
+
+// The record is ours, or will be if an unanswered step turns out to have written it.
+pub spec fn Memory.may_own(self, name: Name, kind: Kind, answer: Answer) -> Bool {
+  @owns(name, kind, answer) or any step in @unanswered { step.writes(name, kind, answer) }
+}
+
+// Whatever this owns, `earlier` might have owned too, or else the file lists it.
+pub spec fn Memory.owns_only(self, earlier: Memory, listed: Entries) -> Bool {
+  every name: Name, kind: Kind, answer: Answer {
+    if @owns(name, kind, answer) {
+      earlier.may_own(name, kind, answer) or records.has(listed, name, kind, answer)
+    }
+  }
+}
+
 // Whether a call could still take effect. One that shows in the zone can't, since the zone has
 // moved on from the version that the call named.
 pub fn Memory.has_call_in_flight(self, zone: Zone) -> Bool {
@@ -74,11 +92,22 @@ pub fn Memory.settle(edit self, zone: Zone, now: Moment) -> List<(Name, Kind)> {
   claim @caches.outlasts(old @caches)
   claim every step in old @unanswered { is_settled_by(step, @caches, zone, now) }
   claim if (old self).has_aliases_of(zone) { @has_aliases_of(zone) }
+  claim @unanswered.is_empty()
+
+  // A record is only ours if it was before or a step wrote it, and nobody has changed it.
+  claim every name: Name, kind: Kind, answer: Answer {
+    if @owns(name, kind, answer) {
+      (old self).may_own(name, kind, answer) and records.has(zone.entries, name, kind, answer)
+    }
+  }
 
   for index, step in replace(edit @unanswered, []) {
     invariant @caches.outlasts(old @caches)
     invariant every done in (old @unanswered)[..index] { is_settled_by(done, @caches, zone, now) }
     invariant if (old self).has_aliases_of(zone) { @has_aliases_of(zone) }
+    invariant every name: Name, kind: Kind, answer: Answer {
+      if @owns(name, kind, answer) { (old self).may_own(name, kind, answer) }
+    }
 
     @resolve(step, zone, now)
   }
@@ -99,23 +128,44 @@ fn Memory.resolve(edit self, step: Step, zone: Zone, now: Moment) {
 }
 
 fn Memory.disown_changed(edit self, zone: Zone) -> List<(Name, Kind)> {
+  claim every name: Name, kind: Kind, answer: Answer {
+    @owns(name, kind, answer)
+      == ((old self).owns(name, kind, answer) and records.has(zone.entries, name, kind, answer))
+  }
+
   var taken_over = List<(Name, Kind)>()
   for name, edit entry in @owned {
-    for kind in Kind.all {
-      current = zone.entry(name).get(kind)
-      if entry.get(kind) is none or entry.get(kind) == current { continue }
-      entry.set(kind, none)
-      if current is not none { taken_over.push((name, kind)) }
-    }
+    for kind in keep_unchanged(edit entry, zone.entry(name)) { taken_over.push((name, kind)) }
   }
 
   @owned.retain((_, entry) => entry != Entry {})
   taken_over
 }
 
+// Drops the records that differ from the current ones. Returns the kinds that were replaced.
+fn keep_unchanged(edit ours: Entry, current: Entry) -> List<Kind> {
+  claim every kind: Kind {
+    ours.get(kind)
+      == if (old ours).get(kind) == current.get(kind) { current.get(kind) } else { none }
+  }
+
+  changed =
+    Kind.all.filter(kind => ours.get(kind) is not none and ours.get(kind) != current.get(kind))
+  for kind in changed { ours.set(kind, none) }
+  changed.filter(kind => current.get(kind) is not none)
+}
+
 // Takes on the file's records that the zone already has. The others become ours once they're
 // written, so a line that's withdrawn before then can't cost someone else their record.
 pub fn Memory.adopt(edit self, zone: Zone, listed: Entries) {
+  claim every name: Name, kind: Kind, answer: Answer {
+    if @owns(name, kind, answer) {
+      (old self).owns(name, kind, answer)
+        or (records.has(listed, name, kind, answer)
+          and records.has(zone.entries, name, kind, answer))
+    }
+  }
+
   for name, entry in listed {
     for kind in Kind.all {
       if entry.get(kind) is some(answer) and zone.entry(name).get(kind) == answer {
@@ -138,6 +188,12 @@ pub fn Memory.record(edit self, zone: Zone, step: Step, now: Moment) {
       }
   }
 
+  claim every name: Name, kind: Kind, answer: Answer {
+    if @owns(name, kind, answer) {
+      (old self).owns(name, kind, answer) or step.writes(name, kind, answer)
+    }
+  }
+
   @caches.note(zone, step, now)
   for kind in step.changed_kinds() { @own(step.name, kind, step.after.get(kind)) }
 
@@ -151,6 +207,15 @@ pub fn Memory.record(edit self, zone: Zone, step: Step, now: Moment) {
 }
 
 fn Memory.own(edit self, name: Str, kind: Kind, take answer: Answer?) {
+  claim every other: Name, other_kind: Kind, record: Answer {
+    @owns(other, other_kind, record)
+      == if other == name and other_kind == kind {
+        record == old answer
+      } else {
+        (old self).owns(other, other_kind, record)
+      }
+  }
+
   var entry = records.entry_of(@owned, name)
   entry.set(kind, answer)
   if entry == Entry {} { @owned.swap_remove(name) } else { @owned[name] = entry }

@@ -66,3 +66,7 @@ pub fn Entry.points_at(self, name: Str) -> Bool {
 }
 
 pub fn entry_of(entries: Entries, name: Str) -> Entry { entries.get(name) else Entry {} }
+
+pub spec fn has(entries: Entries, name: Name, kind: Kind, answer: Answer) -> Bool {
+  entries.get(name) is some(entry) and entry.get(kind) == answer
+}

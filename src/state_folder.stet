@@ -21,6 +21,14 @@ pub fn StateFolder.lock(self) -> io.Lock {
 pub fn StateFolder.load(self, origin: Str) -> Memory {
   claim never uses files except [files.read]
 
+  // It's what the file holds, or else there's no file, and nothing is ours.
+  claim if succeeds {
+    (last io.read returned contents
+        and json.decode_saved<Memory>(contents) returns decoded
+        and decoded == result)
+      or (io.read failed io.Error { reason: :missing, .. } and result == Memory { origin })
+  }
+
   saved = io.read(@file()) catch e {
     if e.reason is :missing { return Memory { origin } }
     fail Unusable { reason: "{e}" }
@@ -39,6 +47,7 @@ pub fn StateFolder.load(self, origin: Str) -> Memory {
 
 pub fn StateFolder.save(self, latest: Memory) {
   claim if succeeds { io.save returned _ }
+  claim before io.save(_, contents, _) { contents == json.encode(latest).bytes }
 
   io.save(@file(), json.encode(latest)) catch e { fail Unusable { reason: "{e}" } }
 }

@@ -1,5 +1,5 @@
 // A zone as the provider holds it, and the steps that change it.
-import ./records { Entries, Entry, Kind, Name }
+import ./records { Answer, Entries, Entry, Kind, Name }
 
 pub data Zone {
   origin: Name,
@@ -22,6 +22,10 @@ pub data Cover { wildcard: Name, branch: Name }
 
 pub fn Step.changed_kinds(self) -> List<Kind> {
   Kind.all.filter(kind => @before.get(kind) != @after.get(kind))
+}
+
+pub spec fn Step.writes(self, name: Name, kind: Kind, answer: Answer) -> Bool {
+  @name == name and @after.get(kind) == answer and @before.get(kind) != answer
 }
 
 // The target of the alias that this step writes, if it writes one.
