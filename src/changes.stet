@@ -15,7 +15,7 @@ pub type Refusal =
   | hides(name: Name, alias: Name, target: Name)
 
 // The step leaves no alias beside another record.
-spec fn keeps_alias_alone(zone: Zone, step: Step) -> Bool {
+pub spec fn keeps_alias_alone(zone: Zone, step: Step) -> Bool {
   step.after.cname is none
     or (step.after.a is none
       and step.after.aaaa is none

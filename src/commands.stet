@@ -1,5 +1,6 @@
 // The two commands. Each returns whether the zone now matches the file.
 import ./caches { Caches }
+import ./changes
 import ./memory { Memory }
 import ./plans { Plan }
 import ./provider { Provider, Snapshot, WriteFailure }
@@ -144,6 +145,19 @@ pub fn apply(file: ZoneFile, host: Provider, folder: StateFolder) -> Bool {
       and every step in saved.unanswered {
         loaded.unanswered.has(step) or writes_listed(step, file)
       }
+  }
+
+  // No alias is left beside another record.
+  claim before Provider.write(_, _, step) {
+    last Provider.read returned listing and changes.keeps_alias_alone(listing.zone, step)
+  }
+
+  // Once everything is applied, no step is sent.
+  claim before Provider.write(_, _, _) {
+    last StateFolder.load returned loaded
+      and last Provider.read returned listing
+      and (loaded.unanswered.size > 0
+        or not changes.is_applied(listing.zone, file.entries, loaded.owned))
   }
 
   // The next run gets every wait too, and every alias.
