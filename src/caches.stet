@@ -69,18 +69,12 @@ fn Caches.inherit(edit self, zone: Zone, name: Name, now: Moment) {
 
   var below: Str = name
   while below.cut('.').1 is some(parent) {
-    invariant @outlasts(old self)
-
     below = parent
     wildcard = "*.{parent}"
     if wildcard == name { continue }
 
     if zone.entry(wildcard).cname is some(answer) { @remember(name, answer, now) }
-    for cached in @from_alias(wildcard) {
-      invariant @outlasts(old self)
-
-      @keep(name, cached.target, cached.until)
-    }
+    for cached in @from_alias(wildcard) { @keep(name, cached.target, cached.until) }
   }
 }
 
