@@ -1,3 +1,5 @@
+import ./samples
+
 fn at(seconds: Int) -> Moment { Moment.from_seconds(seconds) }
 
 fn pointing_at(target: Str, ttl: records.Ttl) -> Answer { Answer { ttl, values: [target] } }
@@ -31,4 +33,13 @@ test "a TTL of 0 isn't cached" {
   var caches = Caches {}
   caches.remember("www", pointing_at("old", 0), at(0))
   expect caches == Caches {}
+}
+
+test "a new name is cached with the alias of each wildcard above it, but not with its own" {
+  var zone = samples.zone("* 60 CNAME web"), caches = Caches {}
+  step = samples.step(zone, "*.eu.z", "*.eu 300 CNAME cdn.net.")
+  zone.apply(step)
+  caches.note(zone, step, at(0))
+  expect caches.from_alias("*.eu.z")
+    == [CachedAlias { alias: "*.eu.z", target: "web.z", until: at(60) }]
 }

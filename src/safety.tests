@@ -101,3 +101,17 @@ test "a wildcard doesn't answer in a branch that has a record of any type" {
   expect hold(zone, Caches {}, outlook, samples.step(zone, "db.eu.z", "db.eu 1 AAAA ::2")) is none
   expect hold(zone, Caches {}, outlook, samples.step(zone, "*.z", "")) is none
 }
+
+test "a wildcard isn't held up by an alias that a nearer one answers for" {
+  live = "* 1 AAAA ::1; *.eu 1 AAAA ::2; shop 60 CNAME db.eu"
+  expect hold_on(live, "", "*.z", "") is none
+  expect hold_on(live, "", "*.eu.z", "") == :in_use("shop.z")
+}
+
+test "a new wildcard doesn't answer for the names below its own" {
+  zone = samples.zone("* 1 AAAA ::1")
+  var caches = Caches {}
+  caches.remember("shop.z", records.Answer { ttl: 60, values: ["db.*.eu.z"] }, noon)
+  step = samples.step(zone, "*.eu.z", "*.eu 1 AAAA ::2")
+  expect hold(zone, caches, Outlook(zone, caches, zone), step) == until("shop.z", "db.*.eu.z", 60s)
+}
