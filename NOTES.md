@@ -5,6 +5,7 @@
 - **What does the file manage?** We took it to be each name and type that it lists, and each that it used to list, as long as nobody else has changed that record since. So taking a line out deletes its record.
 - **Should a new alias wait too?** A resolver that asked for a target before it existed may have cached "no such name". The spec only has deletions wait, so an alias follows its new target at once.
 - **Do MX, SRV and NS records protect their targets?** The spec only speaks of aliases, so only a CNAME holds up a deletion.
+- **Must `plan` work without the state folder's lock?** It has to save the aliases that it sees, or `apply` could delete their targets too soon. So it can't run during an `apply`, or on a folder that it can't write.
 
 ## Rules that must always hold
 1. An alias is never written before its target resolves.
@@ -14,19 +15,21 @@
 5. Records that the file doesn't manage are never changed or deleted.
 6. A call that went unanswered is never taken for done or for not done. The next run finds out first.
 7. Once everything is applied, running again writes nothing. `plan` never writes to the provider.
+8. No step stops a wildcard from answering for a name that an alias points at, in the zone or in a cache, unless the step itself answers for that name.
 
 ## Other rules
 - An alias in the file has to end at an A or AAAA record, outside the zone, or below an NS delegation. A name that has only a TXT record, or that only a wildcard answers for, won't do.
 - A file is refused as a whole, even if some of its steps would be safe.
 - A file is refused if it would delete the target of someone else's alias, or aliases that already loop. To remove a loop, first list one of its names with an address.
-- Other people's aliases that are already broken are left alone, and don't hold up the file.
+- Other people's aliases that are already broken are left alone, and don't hold up the file. They aren't checked for loops when a step lets a wildcard answer for their target, but from then on they hold it up like any other.
 - An alias replaces a name's addresses, or the reverse, in one step. The old record has to be the file's, so list it and apply that first.
-- An alias that leaves the zone without our hearing of it is waited out from the run that finds it gone. One that no run ever saw can't be. `plan` counts as a run, and so does one that goes on to fail.
+- An alias that leaves the zone without our hearing of it is waited out from the run that finds it gone. One that no run ever saw can't be. `plan` counts as a run, and so does one that goes on to fail, unless it couldn't use the listing or save the state.
 - An unanswered alias is taken to be cached even if it isn't in the zone, since someone may have undone it.
+- New wildcards are written after the other records, and before deletions.
 - Deleting a wildcard waits for the aliases to names that only it answers for.
 - So does creating a name that would stop a wildcard from answering for them, as `db.eu.apps` stops `*.apps` from answering for `eu.apps` (RFC 4592). If such an alias is staying, the file is refused. To get past that, list its target with an address. That won't do for two such targets in one branch, since a step changes one name, and either would hide the other.
 - A name that the file creates below a wildcard alias counts as cached with that alias, for its TTL. One that someone else creates doesn't, since no run notices that it's new.
 - Deleting a name's A or AAAA records while the others stay waits for the aliases that are leaving it, but not for those that stay.
 - `apply` stops at the first step that fails. A call has 30 seconds, and up to four tries where trying again can't repeat a write.
-- `plan` needs to write in the state folder too. A second run of either command on the same folder exits with 2 at once. State that's damaged, or another zone's, is refused and kept.
+- A second run of either command on the same folder exits with 2 at once. State that's damaged, or another zone's, is refused and kept.
 - The file needs its `zone` line, so an empty file deletes nothing. A record that's listed twice is a mistake, and so is a relative name that ends with the zone's own.

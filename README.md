@@ -85,29 +85,47 @@ Both calls carry `Authorization: Bearer TOKEN`.
   are timed by it, and never by the local date.
 
 ## What's proved, and what's tested
-Proved, for every zone and file:
-- A step that's taken only writes what the file lists, and only deletes a record that's no longer
-  listed and is remembered as the file's. It never leaves an alias beside another record.
-- A plan is empty exactly when the zone has all of the file's records and none that's due for
-  deletion. `apply` sends only its plan's steps, and an empty change if an earlier run left a call
-  unanswered. `plan` never writes to the provider.
-- A step is saved as unanswered before it's sent.
-- Once a run has noted that an alias was replaced or is gone, it counts as cached for its whole TTL.
+The proofs are about one run, whatever the zone, the file and the saved state. They take it on trust
+that the provider keeps to the API above, and that state.json is what the last run saved.
 
-Checked before every step is sent, by a test that's proved to mean this:
+Proved of what's sent:
+- A step only writes what the file lists. It only deletes a record that's no longer listed, and that
+  the saved state has as the file's, or as written by an unanswered step. It never leaves an alias
+  beside another record.
+- A step's call names the zone's latest known version, and puts and deletes just what the step says.
+  The only other write is an empty change, if an earlier run left a call unanswered.
+- A plan is empty exactly when the zone has all of the file's records and none that's due for
+  deletion. If that's so and no call was left unanswered, `apply` writes nothing to the provider.
+  `plan` never does.
+
+Proved of what's saved:
+- A record is only saved as the file's, or as written by an unanswered step, if this run's file lists
+  it or it was already saved in one of those ways. `plan` takes on none.
+- Both commands save a listing's aliases as soon as they've read it, or else stop. Every save has all
+  the aliases that the run knows the zone to have.
+- An alias that a step replaces counts as cached for its whole TTL, from the time in the provider's
+  answer to that step. One that's found gone counts from the time of the listing. No wait is cut short.
+- A step is saved as unanswered before it's sent. A later run keeps it so, and sends no step, until
+  it shows in the zone or the zone has been read again after a cancel.
+
+Checked before every step is sent. It's proved that the check is made, on the listing as this run's
+steps have left it and with all of those waits, and that passing it means this:
 - A new alias doesn't loop, and each name on its chain has an answer, however a resolver mixes the
   zone with the aliases that are remembered as cached. Names that other servers answer for are
   taken on trust.
 - A name doesn't lose its last A, AAAA or CNAME record while an alias points at it, in the zone or
   remembered as cached, unless the name is delegated to other servers.
 
-Only tested, much of it against a fake provider with lost and late calls, kills and power cuts:
-- Reading the file and the provider's listing, telling which names other servers answer for, and
-  turning a step into a call.
-- Keeping track of which records are the file's and which aliases the zone has had, saving
-  that between runs, and settling unanswered calls.
-- That every waiting step is taken in the end, after which running again writes nothing.
-- The waits before deleting a wildcard, or one of a name's two kinds of address.
+Only tested, much of it against a fake provider with slow, lost and late calls, kills and power cuts:
+- Reading the file and the provider's listing, and telling which names other servers answer for.
+- A call's address and its JSON's field names, and telling a refused call from an unanswered one.
+- That runs keep each other out of the state folder, and that a save survives a crash.
+- That a record which the file wrote does become the file's, that every waiting step is taken in the
+  end, and that a file which can't be finished is refused before any step.
+- Everything about wildcards: the waits before deleting one or hiding a name from it, and the aliases
+  that resolvers cache from it. These are tried on every move between a set of small zones, against
+  a plain model of RFC 4592.
+- The wait before deleting one of a name's two kinds of address.
 
-Moving every site in a zone of 30,000 records takes about 20 seconds, plus the provider's own time
+Moving every site in a zone of 30,000 records takes about 15 seconds, plus the provider's own time
 for one call per step. That grows with the square of the zone's size.
