@@ -105,9 +105,10 @@ test "an alias can't move to a name that hides its old target" {
 }
 
 test "an alias that's already broken doesn't hold up a new wildcard and a name below it" {
-  listed = entries("* 5 AAAA ::1; db.eu 5 AAAA ::2; *.us 5 AAAA ::3")
-  plan = make(samples.zone("other 60 CNAME us; theirs 60 CNAME eu"), Caches {}, listed, Map(), noon)
-  expect plan.ready.map(step => step.name) == ["db.eu.z", "*.us.z", "*.z"]
+  listed = entries("* 5 AAAA ::1; db.eu 5 AAAA ::2; *.zoo 5 AAAA ::3")
+  plan =
+    make(samples.zone("other 60 CNAME zoo; theirs 60 CNAME eu"), Caches {}, listed, Map(), noon)
+  expect plan.ready.map(step => step.name) == ["db.eu.z", "*.zoo.z", "*.z"]
 }
 
 test "a file that could never be finished is refused at once, though some steps only wait for caches" {
