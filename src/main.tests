@@ -368,6 +368,22 @@ test "a new name is waited out as an alias that a wildcard used to be" {
   })
 }
 
+test "a deletion that would make other people's aliases loop through a wildcard is refused" {
+  with_provider(() => {
+    start_with(database)
+    Peers.put("*.apps.example.com 60 CNAME shop.example.com")
+    Peers.put("shop.example.com 60 CNAME eu.apps.example.com")
+    write_zone("")
+    expect apply() == failure(
+      1,
+      "db.eu.apps.example.com can't be deleted, since the alias *.apps.example.com would then "
+        + "answer for eu.apps.example.com, and could loop",
+    )
+
+    expect Peers.listing().contains(database)
+  })
+}
+
 // ## Unanswered calls
 
 test "a call that was done but not answered is found, and not sent again" {
