@@ -258,6 +258,16 @@ fn lines_in(world: World) -> Text {
     .join(";")
 }
 
+// Brings a resolver's cache up to this second.
+fn ask_for_every_name(world: World, edit former: List<(Text, Text, Int)>, second: Int) {
+  former.retain(((_, _, until)) => until > second)
+  for asked in asked_names {
+    if served(world, asked) is some(target) and target != "::1" {
+      former.push_unique((asked, target, second + 60))
+    }
+  }
+}
+
 // Returns false if the file is refused. A later run that refused it would fail the test.
 fn check_wildcard_move(from: World, to: World, their_target: Str) -> Bool {
   (was, listed) = (lines_in(from), lines_in(to))
@@ -275,13 +285,7 @@ fn check_wildcard_move(from: World, to: World, their_target: Str) -> Bool {
   var world = with_record(from, "theirs.z", their_target), former = List<(Text, Text, Int)>()
   for (second, outline) in timeline(was, listed, theirs) {
     (name, some(value)) = outline.cut_text(": ") else panic("an outline has a colon")
-    former.retain(((_, _, until)) => until > second)
-    for asked in asked_names {
-      if served(world, asked) is some(target) and target != "::1" {
-        former.push_unique((asked, target, second + 60))
-      }
-    }
-
+    ask_for_every_name(world, edit former, second)
     world = with_record(world, name, value)
     for target in targets_in(world) + former.map(((_, target, _)) => target) {
       expect is_reachable(world, former, target)
@@ -313,4 +317,84 @@ test "between any two small zones with wildcards, every alias resolves after eve
         or bare.count(target => target.ends_with("a.z")) > 1
     }
   }
+}
+
+// ## Every small zone with wildcards, even if it's already broken
+
+// The zone is `ours` and `theirs` together, and the file has `listed`.
+data Move { ours: World = Map(), theirs: World = Map(), listed: World = Map() }
+
+// Each name is missing, someone else's, or ours. The file may give any but theirs an address.
+fn moves_with(moves: [Move], name: Str, values: Str) -> List<Move> {
+  var extended = List<Move>()
+  for move in moves {
+    for value in "gone {values}".words() {
+      ours = with_record(move.ours, name, value)
+      extended.push(Move { ..move, ours })
+      extended.push(Move { ..move, ours, listed: with_record(move.listed, name, "::1") })
+    }
+
+    for value in values.words() {
+      extended.push(Move { ..move, theirs: with_record(move.theirs, name, value) })
+    }
+  }
+
+  extended
+}
+
+fn may_loop(world: World, former: [(Text, Text, Int)], asked: Str, hops: Int = 0) -> Bool {
+  hops > asked_names.size
+    or (served(world, asked) is some(next)
+      and next != "::1"
+      and may_loop(world, former, next, hops + 1))
+    or former.any(
+      ((alias, target, _)) => alias == asked and may_loop(world, former, target, hops + 1)
+    )
+}
+
+fn check_no_new_loop(move: Move) {
+  (was, listed, theirs) = (lines_in(move.ours), lines_in(move.listed), lines_in(move.theirs))
+  var world = copy move.ours, former = List<(Text, Text, Int)>()
+  for name, value in move.theirs { world[name] = value }
+
+  _ = make(
+    samples.zone("{was}; {theirs}"),
+    Caches {},
+    entries(listed),
+    entries(was),
+    noon,
+  ) catch _ {
+    // A file is only refused for a target that it deletes, that has no record, or that loops.
+    expect targets_in(move.theirs)
+        .any(target => move.ours.has(target) and not move.listed.has(target))
+      or targets_in(world).any(target => not world.has(target) or may_loop(world, [], target))
+    return
+  }
+
+  for (second, outline) in timeline(was, listed, theirs) {
+    (name, some(value)) = outline.cut_text(": ") else panic("an outline has a colon")
+    ask_for_every_name(world, edit former, second)
+    next = with_record(world, name, value)
+    for target in targets_in(next) + former.map(((_, target, _)) => target) {
+      expect may_loop(world, former, target) or not may_loop(next, former, target)
+    }
+
+    world = next
+  }
+}
+
+test "no step makes an alias loop, whatever was broken before and whoever's it is" {
+  set_time_limit(120s)
+  var moves: List<Move> = [Move {}]
+  for (name, values) in [
+    ("*.z", "::1 c.z x.a.z"),
+    ("*.a.z", "::1 y.z"),
+    ("a.z", "::1 c.z"),
+    ("b.a.z", "::1"),
+    ("c.z", "::1 a.z b.a.z x.a.z y.z"),
+  ] {
+    moves = moves_with(moves, name, values)
+  }
+
+  for move in moves { check_no_new_loop(move) }
 }
