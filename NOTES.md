@@ -21,7 +21,8 @@
 - An alias in the file has to end at an A or AAAA record, outside the zone, or below an NS delegation. A name that has only a TXT record, or that only a wildcard answers for, won't do.
 - A file is refused as a whole, even if some of its steps would be safe.
 - A file is refused if it would delete the target of someone else's alias, or aliases that already loop. To remove a loop, first list one of its names with an address.
-- Other people's aliases that are already broken are left alone, and don't hold up the file. They aren't checked for loops when a step lets a wildcard answer for their target, but from then on they hold it up like any other.
+- Other people's aliases that are already broken are left alone, and don't hold up the file, except as the next line says. Once a step lets a wildcard answer for their target, they hold it up like any other.
+- Deleting a branch's last record can let a wildcard alias answer for a broken alias's target. That waits until the wildcard's own chain would do for an alias in the file, or the broken alias has gone and expired. If neither will happen, the file is refused.
 - An alias replaces a name's addresses, or the reverse, in one step. The old record has to be the file's, so list it and apply that first.
 - An alias that leaves the zone without our hearing of it is waited out from the run that finds it gone. One that no run ever saw can't be. `plan` counts as a run, and so does one that goes on to fail, unless it couldn't use the listing or save the state.
 - An unanswered alias is taken to be cached even if it isn't in the zone, since someone may have undone it.

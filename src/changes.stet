@@ -13,6 +13,7 @@ pub type Refusal =
   | no_address(alias: Name, end: Name)
   | still_used(target: Name, alias: Name)
   | hides(name: Name, alias: Name, target: Name)
+  | uncovers(name: Name, wildcard: Name, target: Name)
 
 // The step leaves no alias beside another record.
 pub spec fn keeps_alias_alone(zone: Zone, step: Step) -> Bool {

@@ -65,21 +65,23 @@ pub fn Plan.next_run(self) -> Moment? {
 }
 
 // Only the first reason for a wait is known. For most deletions, a cached alias is the last.
-fn Waiting.only_needs_time(self) -> Bool {
-  @hold is :cached(_) and @step.is_deletion() and not @step.is_wildcard()
+fn Waiting.only_needs_time(self, zone: Zone, outlook: Outlook) -> Bool {
+  @hold is :cached(_)
+    and @step.is_deletion()
+    and not @step.is_wildcard()
+    and safety.uncovering_hold(zone, Caches {}, outlook, @step) is none
 }
 
 // Refuses a plan that time won't finish, by taking its steps as if nothing were ever cached. That
-// catches aliases that already loop and are all to be deleted, and an alias that can't stop relying
-// on a wildcard.
+// catches aliases that already loop and are all to be deleted, an alias that can't stop relying on
+// a wildcard, and one that a wildcard could lead into a loop.
 fn check_not_stuck(zone: Zone, plan: Plan) {
-  var left = plan.waiting.filter(held => not held.only_needs_time())
-  if left.is_empty() { return }
+  if plan.waiting.is_empty() { return }
 
-  var later = copy zone
+  var later = copy zone, left = List<Waiting>()
   for step in plan.ready { later.apply(step) }
   for held in plan.waiting {
-    if held.only_needs_time() { later.apply(held.step) }
+    if held.only_needs_time(later, plan.outlook) { later.apply(held.step) } else { left.push(held) }
   }
 
   while not left.is_empty() {
@@ -97,10 +99,13 @@ fn check_not_stuck(zone: Zone, plan: Plan) {
   }
 }
 
-// A name that can't be created may be what holds up the other steps, so it's the one to report.
+// A step that a wildcard rules out may be what holds up the others, so it's the one to report.
 fn refusal_for(stuck: [Waiting]) -> Refusal {
   for held in stuck {
     if held.hold is :hides(alias, target) { return :hides(held.step.name, alias, target) }
+    if held.hold is :uncovers(wildcard, target) {
+      return :uncovers(held.step.name, wildcard, target)
+    }
   }
 
   :in_use(alias) = stuck[0].hold else panic("an alias that resolves in the goal isn't stuck")

@@ -124,6 +124,16 @@ test "a file that could never be finished is refused at once, though some steps 
   expect make(zone, Caches {}, Map(), entries(ours), noon) fails :still_used("*.z", "theirs.z")
 }
 
+test "a branch that can't be emptied is refused at once, though its names first wait for caches" {
+  ours = "a 60 CNAME db.eu; b 300 CNAME web.eu; db.eu 5 AAAA ::1; web.eu 5 AAAA ::2"
+  zone = samples.zone("{ours}; * 60 CNAME eu")
+  expect make(zone, Caches {}, Map(), entries(ours), noon) fails :uncovers(
+    "web.eu.z",
+    "*.z",
+    "eu.z",
+  )
+}
+
 // ## Every move between small zones
 
 // In a layout, each name is missing, has an address, or is an alias of the name at that position.

@@ -68,6 +68,7 @@ fn describe_hold(hold: Hold) -> Text {
     :target_not_ready(target) => "for the steps that make {target} ready"
     :in_use(alias) => "until {alias} no longer points at it, and that has expired from caches"
     :hides(alias, target) => "while {alias} points at {target}, which it would hide from a wildcard"
+    :uncovers(wildcard, target) => "while {wildcard} could loop by answering for {target}"
     :cached(cached) =>
       "until {describe_time(cached.until)}, while caches may have {cached.alias} -> {cached.target}"
   }
@@ -85,5 +86,6 @@ pub fn describe_refusal(refusal: Refusal) -> Text {
     :no_address(alias, end) => "the alias {alias} would lead to {end}, which would have no address"
     :still_used(target, alias) => "{target} can't be deleted, since {alias} would still point at it"
     :hides(name, alias, target) => "{name} can't be created, since a wildcard would stop answering for {target}, which {alias} points at"
+    :uncovers(name, wildcard, target) => "{name} can't be deleted, since the alias {wildcard} would then answer for {target}, and could loop"
   }
 }

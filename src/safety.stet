@@ -9,6 +9,7 @@ pub type Hold =
   | target_not_ready(Name)
   | in_use(alias: Name)
   | hides(alias: Name, target: Name)
+  | uncovers(wildcard: Name, target: Name)
   | cached(CachedAlias)
 
 // What's worked out once for all of a plan's steps. `goal` is the zone as it will be in the end.
@@ -113,8 +114,8 @@ pub fn hold(zone: Zone, caches: Caches, outlook: Outlook, step: Step) -> Hold? {
   }
 
   if step.new_target() is some(target) { return alias_hold(zone, caches, step.name, target) }
-  if step.is_deletion() { return deletion_hold(zone, caches, outlook, step) }
-  none
+  if not step.is_deletion() { return none }
+  deletion_hold(zone, caches, outlook, step) else uncovering_hold(zone, caches, outlook, step)
 }
 
 fn alias_hold(zone: Zone, caches: Caches, alias: Name, target: Name) -> Hold? {
@@ -205,6 +206,27 @@ fn deletion_hold(zone: Zone, caches: Caches, outlook: Outlook, step: Step) -> Ho
 
     reason = target_hold(zone, caches, outlook.goal, target, is_last) else continue
     if zone.is_vacant(cover.branch) { return reason }
+  }
+
+  none
+}
+
+// Deleting a branch's last record lets the wildcard above answer for every name in it. If that's an
+// alias, it leads the aliases to those names on, so its chain has to be as sound as a new alias's.
+pub fn uncovering_hold(zone: Zone, caches: Caches, outlook: Outlook, step: Step) -> Hold? {
+  if step.after != Entry {} { return none }
+
+  cover = try zone.nearest_wildcard(step.name.trim_prefix("*."))
+  onward = try zone.target(cover.wildcard)
+  for target in outlook.bare_targets {
+    if not records.is_within(target, cover.branch) { continue }
+
+    trouble = try alias_hold(zone, caches, target, onward)
+    if not zone.is_vacant(cover.branch, deleted: step.name) { return none }
+
+    reason = target_hold(zone, caches, outlook.goal, target, is_last: true) else continue
+    if reason is :cached(_) { return reason }
+    return if trouble is :cached(_) { trouble } else { :uncovers(cover.wildcard, target) }
   }
 
   none

@@ -115,3 +115,24 @@ test "a new wildcard doesn't answer for the names below its own" {
   step = samples.step(zone, "*.eu.z", "*.eu 1 AAAA ::2")
   expect hold(zone, caches, Outlook(zone, caches, zone), step) == until("shop.z", "db.*.eu.z", 60s)
 }
+
+test "emptying a branch waits while the wildcard's alias could lead back into it" {
+  name = each("db.eu", "*.eu")
+  live = "* 1 CNAME shop; {name} 1 AAAA ::1"
+  expect hold_on("{live}; shop 1 CNAME eu", "", "{name}.z", "") == :uncovers("*.z", "eu.z")
+
+  mended = "{live}; shop 1 AAAA ::2"
+  expect hold_on(mended, "shop 60 CNAME eu", "{name}.z", "") == until("shop.z", "eu.z", 60s)
+  expect hold_on("{mended}; cart 1 CNAME eu", "shop 60 CNAME cart", "{name}.z", "")
+    == until("shop.z", "cart.z", 60s)
+}
+
+test "a broken alias doesn't hold up a deletion that can't make it loop" {
+  live = "shop 1 CNAME eu; db.eu 1 AAAA ::1"
+  expect hold_on("{live}; * 1 CNAME cdn.net.", "", "db.eu.z", "") is none
+
+  broken = "{live}; * 1 CNAME shop"
+  expect hold_on("{broken}; web.eu 1 AAAA ::2", "", "db.eu.z", "") is none
+  expect hold_on("{broken}; db.us 1 AAAA ::2", "", "db.us.z", "") is none
+  expect hold_on("{broken}; db.eu 1 A 192.0.2.1", "", "db.eu.z", "db.eu 1 AAAA ::1") is none
+}

@@ -96,9 +96,11 @@ pub fn Zone.nearest_wildcard(self, name: Str) -> Cover? {
 }
 
 // A wildcard only answers in a branch that has no record of any type, at any depth (RFC 4592).
-pub fn Zone.is_vacant(self, branch: Str) -> Bool {
-  @entries.all((name, entry) => entry == Entry {} or not records.is_within(name, branch))
-    and not @others.any(name => records.is_within(name, branch))
+// The entry of `deleted` doesn't count.
+pub fn Zone.is_vacant(self, branch: Str, deleted: Str? = none) -> Bool {
+  @entries.all(
+    (name, entry) => entry == Entry {} or deleted == name or not records.is_within(name, branch)
+  ) and not @others.any(name => records.is_within(name, branch))
 }
 
 pub fn Zone.follow(self, start: Str) -> ChainEnd {
