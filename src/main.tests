@@ -368,6 +368,19 @@ test "a new name is waited out as an alias that a wildcard used to be" {
   })
 }
 
+test "a name that someone else creates is waited out as the wildcard's alias that it was" {
+  with_provider(() => {
+    start_with("* 300 CNAME web; web 60 A 192.0.2.1")
+    Peers.put("new.example.com 60 A 192.0.2.2")
+    write_zone("* 300 CNAME web; web 60 CNAME new")
+    expect apply().stdout.contains("while caches may have new.example.com -> web.example.com")
+    wait(299s)
+    expect apply().exit_code == 3
+    wait(1s)
+    expect apply().exit_code == 0
+  })
+}
+
 test "a deletion that would make other people's aliases loop through a wildcard is refused" {
   with_provider(() => {
     start_with(database)
