@@ -827,3 +827,46 @@ test "someone else's alias comes and goes, and is waited out whichever run saw i
     expect Peers.listing() == ""
   })
 }
+
+type Maker = the_file | a_call_that_goes_unanswered | someone_else
+
+const catch_all = "* 300 CNAME web; web 60 A 192.0.2.1"
+
+fn apply_late(lines: Str) {
+  write_zone(lines)
+  expect apply_while(:late(1s)).exit_code == 5
+  wait(2s)
+}
+
+test "whoever deletes a name and brings it back, no alias loops through what the wildcard answered" {
+  with_provider(() => {
+    with_new = "{catch_all}; new 60 A 192.0.2.2"
+    start_with(with_new)
+    match each(Maker.all) {
+      :the_file => start_with(catch_all)
+      :a_call_that_goes_unanswered => apply_late(catch_all)
+      :someone_else => {
+        Peers.delete("new.example.com", "A")
+        expect plan().exit_code == 3
+      }
+    }
+
+    wait(1h)
+    match each(Maker.all) {
+      :the_file => start_with(with_new)
+      :a_call_that_goes_unanswered => apply_late(with_new)
+      :someone_else => Peers.put("new.example.com 60 {each("A 192.0.2.2", "AAAA ::2")}")
+    }
+
+    // Resolvers have had new -> web from the wildcard until now, even if both are edited next.
+    if each(false, true) { Peers.put("new.example.com 60 A 192.0.2.3") }
+    if each(false, true) { Peers.put("*.example.com 5 CNAME new.example.com") }
+
+    write_zone("* 300 CNAME web; web 60 CNAME new; new 60 A 192.0.2.2")
+    expect apply().exit_code == 3
+    wait(290s)
+    expect apply().exit_code == 3 and Peers.listing().contains("web 60 A")
+    wait(10s)
+    expect apply().exit_code == 0
+  })
+}
