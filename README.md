@@ -11,7 +11,7 @@ unanswered.
 `DNS_PROVIDER_URL` says where the provider is, and `DNS_PROVIDER_TOKEN` is its token. DIR is where
 the runs remember which records are the file's and what may be cached. Give each file its own, and
 keep it: without it, nothing that has left the file is deleted, and waits in progress are forgotten.
-Both commands note the zone's aliases there, so run `plan` with the same DIR as `apply`.
+Both commands note the zone's names and aliases there, so run `plan` with the same DIR as `apply`.
 
 ## Trying it
 This builds the tool, starts a stand-in provider, and moves a site from one server to another.

@@ -59,23 +59,41 @@ pub fn Caches.note(edit self, zone: Zone, step: Step, now: Moment) {
     @remember(step.name, answer, now)
   }
 
-  if step.is_creation() { @inherit(zone, step.name, now) }
+  if not step.is_creation() { return }
+  for wildcard in wildcards_above(step.name) {
+    @inherit(step.name, wildcard, zone.entry(wildcard).cname, now)
+  }
+}
+
+// Notes a name that someone else may have created, no later than `now`. A wildcard that points at
+// it is taken to have come second, since it would have looped until then.
+pub fn Caches.note_found(edit self, zone: Zone, name: Name, now: Moment) {
+  claim @outlasts(old self)
+
+  for wildcard in wildcards_above(name) {
+    entry = zone.entry(wildcard)
+    @inherit(name, wildcard, if entry.points_at(name) { none } else { entry.cname }, now)
+  }
 }
 
 // A resolver caches a wildcard's alias under the name that it asked for. So a name that has just
-// got its first record may still be cached with any alias that a wildcard above it has or had.
-fn Caches.inherit(edit self, zone: Zone, name: Name, now: Moment) {
+// got its first record may still be cached with the `alias` that a wildcard above it has, or with
+// any that it had.
+fn Caches.inherit(edit self, name: Name, wildcard: Name, alias: Answer?, now: Moment) {
   claim @outlasts(old self)
 
-  var below: Str = name
-  while below.cut('.').1 is some(parent) {
-    below = parent
-    wildcard = "*.{parent}"
-    if wildcard == name { continue }
+  if alias is some(answer) { @remember(name, answer, now) }
+  for cached in @from_alias(wildcard) { @keep(name, cached.target, cached.until) }
+}
 
-    if zone.entry(wildcard).cname is some(answer) { @remember(name, answer, now) }
-    for cached in @from_alias(wildcard) { @keep(name, cached.target, cached.until) }
+fn wildcards_above(name: Name) -> List<Name> {
+  var wildcards = List<Name>(), below = name.trim_prefix("*.")
+  while below.cut('.').1 is some(parent) {
+    wildcards.push("*.{parent}")
+    below = parent
   }
+
+  wildcards
 }
 
 pub fn Caches.expire(edit self, now: Moment) {

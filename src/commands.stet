@@ -94,8 +94,12 @@ pub fn plan(file: ZoneFile, host: Provider, folder: StateFolder) -> Bool {
 
   // It takes on no records, and leaves unanswered calls for `apply` to settle.
   claim before StateFolder.save(_, saved) {
-    last StateFolder.load returned loaded
-      and identical(saved, Memory { ..loaded, aliases: saved.aliases, caches: saved.caches })
+    last StateFolder.load returned loaded and identical(saved, Memory {
+      ..loaded,
+      aliases: saved.aliases,
+      names: saved.names,
+      caches: saved.caches,
+    })
   }
 
   _lock = folder.lock()
@@ -207,6 +211,12 @@ pub fn apply(file: ZoneFile, host: Provider, folder: StateFolder) -> Bool {
 
   prove every step in steps.ready {
     writes_listed(step, file) and deletes_ours(step, file, saved)
+  }
+
+  // Settling only drops records from what's ours, so it can't make a deletion due.
+  prove if saved.unanswered.is_empty()
+      and changes.is_applied(snapshot.zone, file.entries, saved.owned) {
+    steps.ready.is_empty()
   }
 
   known.adopt(snapshot.zone, file.entries)

@@ -163,7 +163,7 @@ test "once everything is applied, running again makes no writes" {
   })
 }
 
-test "plan writes nothing to the provider, and has nothing to save of a zone with no aliases" {
+test "plan writes nothing to the provider, and has nothing to save of an empty zone" {
   with_provider(() => {
     write_zone(old_site)
     since = checkpoint()
@@ -378,6 +378,32 @@ test "a name that someone else creates is waited out as the wildcard's alias tha
     expect apply().exit_code == 3
     wait(1s)
     expect apply().exit_code == 0
+  })
+}
+
+test "a name isn't taken for new by the first run, or by one whose state has no names" {
+  with_provider(() => {
+    Peers.put("*.example.com 300 CNAME web.example.com")
+    Peers.put("web.example.com 60 CNAME cdn.example.net")
+    Peers.put("new.example.com 60 A 192.0.2.2")
+    if each(false, true) {
+      write_file(
+        "state/state.json",
+        `{"origin":"example.com","owned":{},"aliases":{},"caches":{"expiries":{}},"unanswered":[]}`,
+      )
+    }
+
+    start_with("web 60 CNAME new")
+  })
+}
+
+test "an alias can follow someone else's wildcard to its new target at once" {
+  with_provider(() => {
+    start_with(old_site)
+    Peers.put("*.example.com 300 CNAME old.example.com")
+    Peers.put("new.example.com 60 A 192.0.2.2")
+    Peers.put("*.example.com 300 CNAME new.example.com")
+    start_with("old 60 A 192.0.2.1; www 300 CNAME new")
   })
 }
 

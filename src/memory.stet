@@ -10,6 +10,8 @@ pub data Memory {
   owned: Entries = Map(),
   // Every alias that was in the zone, including other people's, so that we notice when one leaves.
   aliases: Map<Name, Answer> = Map(),
+  // Every name that had an address or an alias, so that we notice when someone else creates one.
+  names: Set<Name> = Set(),
   caches: Caches = Caches {},
   // The steps that may have been sent, and that the provider isn't known to have answered.
   unanswered: List<Step> = [],
@@ -60,8 +62,8 @@ pub spec fn Memory.has_aliases_of(self, zone: Zone) -> Bool {
   }
 }
 
-// Notes the aliases in a zone that was read no later than `now`. We can't tell when one left, so
-// its TTL starts now.
+// Notes the aliases and names in a zone that was read no later than `now`. We can't tell when one
+// came or left, so any wait for it starts now.
 pub fn Memory.observe(edit self, zone: Zone, now: Moment) {
   claim (old self).is_waited_out_by(@caches, zone, now)
   claim @has_aliases_of(zone)
@@ -72,6 +74,17 @@ pub fn Memory.observe(edit self, zone: Zone, now: Moment) {
   }
 
   @aliases = Map.of_pairs(zone.entries.filter_map((name, entry) => (name, try entry.cname)))
+  @observe_names(zone, now)
+}
+
+// With no earlier names to go by, as on the first run, none is taken to be new.
+fn Memory.observe_names(edit self, zone: Zone, now: Moment) {
+  claim @caches.outlasts(old @caches)
+
+  earlier = replace(edit @names, Set.of(zone.entries.keys().filter(name => zone.has(name))))
+  if earlier.is_empty() { return }
+
+  for name in @names.difference(earlier) { @caches.note_found(zone, name, now) }
 }
 
 // If the step was done, `later` waits out the alias that it replaced. If it doesn't show, `later`
@@ -125,6 +138,8 @@ fn Memory.resolve(edit self, step: Step, zone: Zone, now: Moment) {
   } else if step.after.cname is some(answer) {
     @caches.remember(step.name, answer, now)
   }
+
+  if step.after == Entry {} and zone.has(step.name) { @caches.note_found(zone, step.name, now) }
 }
 
 fn Memory.disown_changed(edit self, zone: Zone) -> List<(Name, Kind)> {
@@ -196,6 +211,7 @@ pub fn Memory.record(edit self, zone: Zone, step: Step, now: Moment) {
 
   @caches.note(zone, step, now)
   for kind in step.changed_kinds() { @own(step.name, kind, step.after.get(kind)) }
+  if zone.has(step.name) { @names.add(step.name) } else { @names.swap_remove(step.name) }
 
   // If the step is an old one, someone may have put an alias where it deleted an address.
   if step.after.cname == step.before.cname { return }

@@ -46,6 +46,8 @@ pub fn Step.is_deletion(self) -> Bool {
 
 pub fn Zone.entry(self, name: Str) -> Entry { records.entry_of(@entries, name) }
 
+pub fn Zone.has(self, name: Str) -> Bool { @entries.get(name) is some(entry) and entry != Entry {} }
+
 pub fn Zone.target(self, name: Str) -> Name? { (try @entries.get(name)).target() }
 
 // This is the `earlier` zone with the step taken, and nothing else changed.
