@@ -104,6 +104,20 @@ test "NS records hand a name to other servers, except at the top of the zone" {
   })
 }
 
+test "steps that wait for each other below a delegation are refused, with the reason" {
+  with_provider(() => {
+    Peers.put("web.example.com 60 A 192.0.2.1")
+    start_with("www 60 CNAME shop.eu; shop.eu 60 CNAME app.eu; app.eu 60 CNAME web")
+    Peers.put("eu.example.com 60 NS ns.example.net")
+    Peers.delete("web.example.com", "A")
+    write_zone("www 60 CNAME app.eu")
+    expect apply() == failure(
+      1,
+      "app.eu.example.com can't be deleted, since shop.eu.example.com would still point at it",
+    )
+  })
+}
+
 // ## Applying
 
 test "a move is made at once, and a later run deletes the old target" {
