@@ -207,6 +207,23 @@ test "between any two zones of four names, every name resolves after every step"
   }
 }
 
+test "any file is planned or refused, however broken the zone is and whatever is delegated" {
+  set_time_limit(120s)
+  zones = List.filled_by(6.pow(3), number => {
+    entries(lines_of(List.filled_by(3, name => number / 6.pow(name) % 6 - 2)))
+  })
+
+  delegations = Set.of(names[..each(0..=3)].map(name => "{name}"))
+  for from in zones {
+    zone = Zone { origin: "z", entries: from, delegations }
+    for to in zones {
+      plan = make(zone, Caches {}, to, from, noon) catch _ { continue }
+      expect plan.is_empty() == (from == to)
+      expect plan.waiting.is_empty() or plan.next_run() is not none
+    }
+  }
+}
+
 // ## Every move between small zones with wildcards
 
 // What each name holds: "::1", or the target of an alias. Nobody ever lists y.z or x.a.z.
