@@ -108,6 +108,9 @@ fn refusal_for(stuck: [Waiting]) -> Refusal {
     }
   }
 
-  :in_use(alias) = stuck[0].hold else panic("an alias that resolves in the goal isn't stuck")
-  :still_used(stuck[0].step.name, alias)
+  for held in stuck {
+    if held.hold is :in_use(alias) { return :still_used(held.step.name, alias) }
+  }
+
+  panic("an alias that resolves in the goal is only stuck behind a step of another kind")
 }
