@@ -46,6 +46,12 @@ pub spec fn is_allowed(zone: Zone, step: Step, listed: Entries, owned: Entries) 
   keeps_alias_alone(zone, step) and is_managed(step, listed, owned)
 }
 
+pub spec fn has_listed(zone: Zone, listed: Entries) -> Bool {
+  every name: Name, kind: Kind, answer: Answer {
+    if records.has(listed, name, kind, answer) { records.has(zone.entries, name, kind, answer) }
+  }
+}
+
 // The zone has every record in the file, and none of ours that has left the file.
 pub spec fn is_applied(zone: Zone, listed: Entries, owned: Entries) -> Bool {
   every name: Name { is_applied_at(zone, name, listed, owned) }

@@ -85,7 +85,17 @@ spec fn deletes_ours(step: Step, file: ZoneFile, loaded: Memory) -> Bool {
   }
 }
 
+// The zone has every record in the file, as far as the provider last confirmed.
+spec fn is_file_in_zone(file: ZoneFile) -> Bool {
+  if Provider.write called {
+    last Provider.write(_, left, _) returned _ and changes.has_listed(left.zone, file.entries)
+  } else {
+    last Provider.read returned listing and changes.has_listed(listing.zone, file.entries)
+  }
+}
+
 pub fn plan(file: ZoneFile, host: Provider, folder: StateFolder) -> Bool {
+  claim if succeeds and result { is_file_in_zone(file) }
   claim never uses network except [Provider.read]
   claim never uses Provider.read except [look]
   claim never uses files except [StateFolder.lock, StateFolder.load, StateFolder.save]
@@ -118,6 +128,8 @@ pub fn plan(file: ZoneFile, host: Provider, folder: StateFolder) -> Bool {
 }
 
 pub fn apply(file: ZoneFile, host: Provider, folder: StateFolder) -> Bool {
+  claim if succeeds and result { is_file_in_zone(file) }
+
   // A step is only sent if it's in the plan, was just found safe, and is saved as unanswered.
   claim before Provider.write(_, _, step) { last make_plan returned made and made.ready.has(step) }
   claim before Provider.write(_, snapshot, step) {
@@ -280,6 +292,8 @@ fn make_plan(known: Memory, snapshot: Snapshot, file: ZoneFile) -> Plan {
       writes_listed(step, file) and deletes_ours(step, file, known)
     }
   }
+
+  claim if succeeds and result.is_empty() { changes.has_listed(snapshot.zone, file.entries) }
 
   plans.make(snapshot.zone, known.caches, file.entries, known.owned, snapshot.time)
 }

@@ -181,6 +181,12 @@ pub fn Memory.adopt(edit self, zone: Zone, listed: Entries) {
     }
   }
 
+  claim every name: Name, kind: Kind, answer: Answer {
+    if records.has(listed, name, kind, answer) and records.has(zone.entries, name, kind, answer) {
+      @owns(name, kind, answer)
+    }
+  }
+
   for name, entry in listed {
     for kind in Kind.all {
       if entry.get(kind) is some(answer) and zone.entry(name).get(kind) == answer {
