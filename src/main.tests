@@ -421,6 +421,18 @@ test "an alias can follow someone else's wildcard to its new target at once" {
   })
 }
 
+test "an alias waits for a new target that a wildcard was seen to loop through" {
+  with_provider(() => {
+    Peers.put("*.example.com 300 CNAME new.example.com")
+    start_with("")
+    Peers.put("new.example.com 60 A 192.0.2.2")
+    write_zone("www 60 CNAME new")
+    expect apply().stdout.contains("while caches may have new.example.com -> new.example.com")
+    wait(300s)
+    expect apply().exit_code == 0
+  })
+}
+
 test "a deletion that would make other people's aliases loop through a wildcard is refused" {
   with_provider(() => {
     start_with(database)
