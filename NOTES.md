@@ -29,7 +29,7 @@
 - New wildcards are written after the other records, and before deletions.
 - Deleting a wildcard waits for the aliases to names that only it answers for.
 - So does creating a name that would stop a wildcard from answering for them, as `db.eu.apps` stops `*.apps` from answering for `eu.apps` (RFC 4592). If such an alias is staying, the file is refused. To get past that, list its target with an address. That won't do for two such targets in one branch, since a step changes one name, and either would hide the other.
-- A name that's created below a wildcard alias counts as cached with that alias, for its TTL. If someone else created it, or may have put it back after an unanswered deletion, that starts at the run that finds it, and a wildcard that points at it is taken to have come second.
+- A name that's created below a wildcard alias counts as cached with that alias, for its TTL. If someone else created it, or may have put it back after an unanswered deletion, that starts at the run that finds it. A wildcard that points at it is taken to have come second, unless an earlier run saw it.
 - Deleting a name's A or AAAA records while the others stay waits for the aliases that are leaving it, but not for those that stay.
 - `apply` stops at the first step that fails. A call has 30 seconds, and up to four tries where trying again can't repeat a write.
 - A second run of either command on the same folder exits with 2 at once. State that's damaged, or another zone's, is refused and kept.

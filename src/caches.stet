@@ -66,13 +66,15 @@ pub fn Caches.note(edit self, zone: Zone, step: Step, now: Moment) {
 }
 
 // Notes a name that someone else may have created, no later than `now`. A wildcard that points at
-// it is taken to have come second, since it would have looped until then.
-pub fn Caches.note_found(edit self, zone: Zone, name: Name, now: Moment) {
+// it would have looped until then, so it's taken to have come second, unless it's among the aliases
+// that were `seen` before.
+pub fn Caches.note_found(edit self, zone: Zone, seen: Map<Name, Answer>, name: Name, now: Moment) {
   claim @outlasts(old self)
 
   for wildcard in wildcards_above(name) {
     entry = zone.entry(wildcard)
-    @inherit(name, wildcard, if entry.points_at(name) { none } else { entry.cname }, now)
+    came_second = entry.points_at(name) and seen.get(wildcard) != entry.cname
+    @inherit(name, wildcard, if came_second { none } else { entry.cname }, now)
   }
 }
 

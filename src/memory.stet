@@ -73,8 +73,8 @@ pub fn Memory.observe(edit self, zone: Zone, now: Moment) {
     if zone.entry(name).cname != answer { @caches.remember(name, answer, now) }
   }
 
-  @aliases = Map.of_pairs(zone.entries.filter_map((name, entry) => (name, try entry.cname)))
   @observe_names(zone, now)
+  @aliases = Map.of_pairs(zone.entries.filter_map((name, entry) => (name, try entry.cname)))
 }
 
 // With no earlier names to go by, as on the first run, none is taken to be new.
@@ -84,7 +84,7 @@ fn Memory.observe_names(edit self, zone: Zone, now: Moment) {
   earlier = replace(edit @names, Set.of(zone.entries.keys().filter(name => zone.has(name))))
   if earlier.is_empty() { return }
 
-  for name in @names.difference(earlier) { @caches.note_found(zone, name, now) }
+  for name in @names.difference(earlier) { @caches.note_found(zone, @aliases, name, now) }
 }
 
 // If the step was done, `later` waits out the alias that it replaced. If it doesn't show, `later`
@@ -139,7 +139,9 @@ fn Memory.resolve(edit self, step: Step, zone: Zone, now: Moment) {
     @caches.remember(step.name, answer, now)
   }
 
-  if step.after == Entry {} and zone.has(step.name) { @caches.note_found(zone, step.name, now) }
+  if step.after == Entry {} and zone.has(step.name) {
+    @caches.note_found(zone, @aliases, step.name, now)
+  }
 }
 
 fn Memory.disown_changed(edit self, zone: Zone) -> List<(Name, Kind)> {
