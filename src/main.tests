@@ -600,6 +600,30 @@ test "a record that we failed to overwrite isn't ours to delete" {
   })
 }
 
+test "a record that any run saw changed or gone isn't ours, even if someone makes one like it" {
+  with_provider(() => {
+    start_with("web 60 A 192.0.2.1")
+    is_seen_by_plan = each(true, false)
+    if not is_seen_by_plan {
+      write_zone("web 60 A 192.0.2.1; api 60 A 192.0.2.2")
+      expect apply_while(:drop).exit_code == 5
+    }
+
+    Peers.delete("web.example.com", "A")
+    if each(true, false) { Peers.put("web.example.com 60 A 192.0.2.9") }
+    write_zone("")
+    if is_seen_by_plan {
+      expect plan().exit_code == 0
+    } else {
+      expect apply_while(:drop).stderr.contains("can't cancel")
+    }
+
+    Peers.put("web.example.com 60 A 192.0.2.1")
+    expect apply().exit_code == 0
+    expect Peers.listing() == "web 60 A 192.0.2.1"
+  })
+}
+
 // ## Failures before the first write
 
 test "a missing file, setting or command is a mistake in the setup" {
