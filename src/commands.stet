@@ -46,6 +46,16 @@ spec fn is_listing_saved() -> Bool {
       or (last StateFolder.load returned loaded and loaded.has_aliases_of(listing.zone)))
 }
 
+// The saved state no longer has a record as ours if the listing shows it changed or gone.
+spec fn is_takeover_saved() -> Bool {
+  last Provider.read returned listing
+    and if StateFolder.save called {
+      last StateFolder.save(_, saved) returned _ and saved.owns_only_in(listing.zone)
+    } else {
+      last StateFolder.load returned loaded and loaded.owns_only_in(listing.zone)
+    }
+}
+
 // No call of an earlier run can still take effect: each shows in the listing, or they were canceled
 // before it was read. The caches wait out what each of them did, or may have done.
 spec fn has_settled_calls(caches: Caches) -> Bool {
@@ -255,7 +265,7 @@ fn look(host: Provider, folder: StateFolder, origin: Str) -> (Memory, Snapshot) 
   }
 
   claim if succeeds {
-    is_listing_saved()
+    is_listing_saved() and is_takeover_saved()
   } else {
     not Provider.read returned _ or StateFolder.save failed _
   }

@@ -37,6 +37,13 @@ pub spec fn Memory.owns_only(self, earlier: Memory, listed: Entries) -> Bool {
   }
 }
 
+// Whatever this owns is in the zone, unchanged.
+pub spec fn Memory.owns_only_in(self, zone: Zone) -> Bool {
+  every name: Name, kind: Kind, answer: Answer {
+    if @owns(name, kind, answer) { records.has(zone.entries, name, kind, answer) }
+  }
+}
+
 // Whether a call could still take effect. One that shows in the zone can't, since the zone has
 // moved on from the version that the call named.
 pub fn Memory.has_call_in_flight(self, zone: Zone) -> Bool {
