@@ -25,6 +25,7 @@
 - Deleting a branch's last record can let a wildcard alias answer for a broken alias's target. That waits until the wildcard's own chain would do for an alias in the file, or the broken alias has gone and expired. If neither will happen, the file is refused.
 - An alias replaces a name's addresses, or the reverse, in one step. The old record has to be the file's, so list it and apply that first.
 - An alias that leaves the zone without our hearing of it is waited out from the run that finds it gone. One that no run ever saw can't be. `plan` counts as a run, and so does one that goes on to fail, unless it couldn't use the listing or save the state.
+- A record stops being the file's as soon as any run, even `plan`, finds it changed or gone, and only that run says so. A change that's undone before any run sees it doesn't count.
 - An unanswered alias is taken to be cached even if it isn't in the zone, since someone may have undone it.
 - New wildcards are written after the other records, and before deletions.
 - Deleting a wildcard waits for the aliases to names that only it answers for.

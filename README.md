@@ -103,6 +103,8 @@ Proved of what's saved:
   it or it was already saved in one of those ways. `plan` takes on none.
 - Both commands save a listing's aliases as soon as they've read it, or else stop. Every save has all
   the aliases that the run knows the zone to have.
+- They also save at once that a record is no longer the file's, if the listing shows it changed or
+  gone.
 - An alias that a step replaces counts as cached for its whole TTL, from the time in the provider's
   answer to that step. One that's found gone counts from the time of the listing. No wait is cut short.
 - A step is saved as unanswered before it's sent. A later run keeps it so, and sends no step, until

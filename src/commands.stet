@@ -114,18 +114,17 @@ pub fn plan(file: ZoneFile, host: Provider, folder: StateFolder) -> Bool {
 
   // It takes on no records, and leaves unanswered calls for `apply` to settle.
   claim before StateFolder.save(_, saved) {
-    last StateFolder.load returned loaded and identical(saved, Memory {
-      ..loaded,
-      aliases: saved.aliases,
-      names: saved.names,
-      caches: saved.caches,
-    })
+    last StateFolder.load returned loaded
+      and saved.origin == loaded.origin
+      and identical(saved.unanswered, loaded.unanswered)
+      and last Provider.read returned listing
+      and saved.owns_what_is_left(loaded, listing.zone)
   }
 
   _lock = folder.lock()
-  var (known, snapshot) = look(host, folder, file.origin)
+  var (known, snapshot) = look(host, folder, file)
   is_in_flight = known.has_call_in_flight(snapshot.zone)
-  catch_up(edit known, snapshot, file)
+  settle_calls(edit known, snapshot)
   steps = make_plan(known, snapshot, file)
   report.print_ready(steps)
   report.print_waiting(steps)
@@ -220,9 +219,11 @@ pub fn apply(file: ZoneFile, host: Provider, folder: StateFolder) -> Bool {
   claim never uses Provider.read except [look]
 
   _lock = folder.lock()
-  var (known, snapshot) = look_settled(host, folder, file.origin)
+  var (known, snapshot) = look_settled(host, folder, file)
+  prove has_every_wait(known.caches)
   saved = copy known
-  catch_up(edit known, snapshot, file)
+  settle_calls(edit known, snapshot)
+  prove has_every_wait(known.caches)
 
   // What we found out is kept even if the file is refused, but only an accepted file takes on
   // records.
@@ -235,7 +236,6 @@ pub fn apply(file: ZoneFile, host: Provider, folder: StateFolder) -> Bool {
     writes_listed(step, file) and deletes_ours(step, file, saved)
   }
 
-  // Settling only drops records from what's ours, so it can't make a deletion due.
   prove if saved.unanswered.is_empty()
       and changes.is_applied(snapshot.zone, file.entries, saved.owned) {
     steps.ready.is_empty()
@@ -250,18 +250,28 @@ pub fn apply(file: ZoneFile, host: Provider, folder: StateFolder) -> Bool {
 
   // Planning again gives the waits their true times, which start when the provider answered.
   rest = make_plan(known, snapshot, file)
+  prove is_latest(snapshot)
+  prove if rest.is_empty() { changes.has_listed(snapshot.zone, file.entries) }
   report.print_waiting(rest)
   report.print(report.apply_summary(steps.ready.size, rest))
   rest.is_empty()
 }
 
-// Reads the state and the zone. The zone's aliases are saved at once, since resolvers may cache
-// them however this run ends.
-fn look(host: Provider, folder: StateFolder, origin: Str) -> (Memory, Snapshot) {
+// Reads the state and the zone, and saves at once what it sees. However this run ends, resolvers
+// may cache the zone's aliases, and a record that someone else has changed is no longer ours.
+fn look(host: Provider, folder: StateFolder, file: ZoneFile) -> (Memory, Snapshot) {
   claim if succeeds {
     last StateFolder.load returned saved
-      and identical(result.0.owned, saved.owned)
+      and result.0.owns_what_is_left(saved, result.1.zone)
       and identical(result.0.unanswered, saved.unanswered)
+  }
+
+  // Giving up records makes no deletion due.
+  claim if succeeds {
+    last StateFolder.load returned saved
+      and if changes.is_applied(result.1.zone, file.entries, saved.owned) {
+        changes.is_applied(result.1.zone, file.entries, result.0.owned)
+      }
   }
 
   claim if succeeds {
@@ -270,30 +280,29 @@ fn look(host: Provider, folder: StateFolder, origin: Str) -> (Memory, Snapshot) 
     not Provider.read returned _ or StateFolder.save failed _
   }
 
-  loaded = folder.load(origin)
+  loaded = folder.load(file.origin)
   snapshot = host.read()
   var known = copy loaded
   known.observe(snapshot.zone, snapshot.time)
+  taken_over = known.disown_changed(snapshot.zone)
   if known != loaded { folder.save(known) }
+
+  report.print_taken_over(taken_over, file.entries)
   (known, snapshot)
 }
 
 // Looks at a time when none of our earlier calls can change the zone any more.
-fn look_settled(host: Provider, folder: StateFolder, origin: Str) -> (Memory, Snapshot) {
-  (known, snapshot) = look(host, folder, origin)
+fn look_settled(host: Provider, folder: StateFolder, file: ZoneFile) -> (Memory, Snapshot) {
+  (known, snapshot) = look(host, folder, file)
   if not known.has_call_in_flight(snapshot.zone) { return (known, snapshot) }
 
   host.fence(snapshot.version) catch failure { fail StillInFlight { reason: failure.reason() } }
-  look(host, folder, origin)
+  look(host, folder, file)
 }
 
-fn catch_up(edit known: Memory, snapshot: Snapshot, file: ZoneFile) {
+fn settle_calls(edit known: Memory, snapshot: Snapshot) {
   report.print_unanswered(known.unanswered, snapshot.zone)
-  for (name, kind) in known.settle(snapshot.zone, snapshot.time) {
-    if records.entry_of(file.entries, name).get(kind) is none {
-      report.print_taken_over(name, kind)
-    }
-  }
+  known.settle(snapshot.zone, snapshot.time)
 }
 
 fn make_plan(known: Memory, snapshot: Snapshot, file: ZoneFile) -> Plan {
@@ -301,6 +310,10 @@ fn make_plan(known: Memory, snapshot: Snapshot, file: ZoneFile) -> Plan {
     every step in result.ready {
       writes_listed(step, file) and deletes_ours(step, file, known)
     }
+  }
+
+  claim if succeeds {
+    result.is_empty() == changes.is_applied(snapshot.zone, file.entries, known.owned)
   }
 
   claim if succeeds and result.is_empty() { changes.has_listed(snapshot.zone, file.entries) }

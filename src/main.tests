@@ -33,6 +33,13 @@ fn apply_while(response: scenarios.PeerResponse) -> CommandResult {
   run
 }
 
+// Applies these records, and the first call takes effect but isn't answered.
+fn apply_late(lines: Str) {
+  write_zone(lines)
+  expect apply_while(:late(1s)).exit_code == 5
+  wait(2s)
+}
+
 const old_site = "old 60 A 192.0.2.1; www 300 CNAME old"
 const new_site = "new 60 A 192.0.2.2; www 300 CNAME new"
 const both_sites = "new 60 A 192.0.2.2; old 60 A 192.0.2.1; www 300 CNAME new"
@@ -624,6 +631,16 @@ test "a record that any run saw changed or gone isn't ours, even if someone make
   })
 }
 
+test "a record that our own unanswered call changed stays ours, though plan sees it first" {
+  with_provider(() => {
+    start_with("web 60 A 192.0.2.1")
+    apply_late("web 60 A 192.0.2.2")
+    write_zone("")
+    expect not plan().stdout.contains("Someone else")
+    expect apply().exit_code == 0 and Peers.listing() == ""
+  })
+}
+
 // ## Failures before the first write
 
 test "a missing file, setting or command is a mistake in the setup" {
@@ -907,12 +924,6 @@ test "someone else's alias comes and goes, and is waited out whichever run saw i
 type Maker = the_file | a_call_that_goes_unanswered | someone_else
 
 const catch_all = "* 300 CNAME web; web 60 A 192.0.2.1"
-
-fn apply_late(lines: Str) {
-  write_zone(lines)
-  expect apply_while(:late(1s)).exit_code == 5
-  wait(2s)
-}
 
 test "whoever deletes a name and brings it back, no alias loops through what the wildcard answered" {
   with_provider(() => {

@@ -44,6 +44,14 @@ pub spec fn Memory.owns_only_in(self, zone: Zone) -> Bool {
   }
 }
 
+// This owns just those of `earlier`'s records that are in the zone, unchanged.
+pub spec fn Memory.owns_what_is_left(self, earlier: Memory, zone: Zone) -> Bool {
+  every name: Name, kind: Kind, answer: Answer {
+    @owns(name, kind, answer)
+      == (earlier.owns(name, kind, answer) and records.has(zone.entries, name, kind, answer))
+  }
+}
+
 // Whether a call could still take effect. One that shows in the zone can't, since the zone has
 // moved on from the version that the call named.
 pub fn Memory.has_call_in_flight(self, zone: Zone) -> Bool {
@@ -80,6 +88,7 @@ pub fn Memory.observe(edit self, zone: Zone, now: Moment) {
     if zone.entry(name).cname != answer { @caches.remember(name, answer, now) }
   }
 
+  prove (old self).is_waited_out_by(@caches, zone, now)
   @observe_names(zone, now)
   @aliases = Map.of_pairs(zone.entries.filter_map((name, entry) => (name, try entry.cname)))
 }
@@ -106,33 +115,32 @@ pub spec fn is_settled_by(step: Step, later: Caches, zone: Zone, now: Moment) ->
   }
 }
 
-// Finds out what became of the unanswered steps, from a zone that has been observed. Returns the
-// records that were ours until someone else changed them.
-pub fn Memory.settle(edit self, zone: Zone, now: Moment) -> List<(Name, Kind)> {
+// Finds out what became of the unanswered steps, from a zone that has been observed.
+pub fn Memory.settle(edit self, zone: Zone, now: Moment) {
   claim @caches.outlasts(old @caches)
   claim every step in old @unanswered { is_settled_by(step, @caches, zone, now) }
   claim if (old self).has_aliases_of(zone) { @has_aliases_of(zone) }
   claim @unanswered.is_empty()
+  claim if (old @unanswered).is_empty() { identical(@owned, old @owned) }
 
-  // A record is only ours if it was before or a step wrote it, and nobody has changed it.
+  // A record is only ours if it was before, or a step wrote it and nobody has changed it.
+  claim if (old self).owns_only_in(zone) { @owns_only_in(zone) }
   claim every name: Name, kind: Kind, answer: Answer {
-    if @owns(name, kind, answer) {
-      (old self).may_own(name, kind, answer) and records.has(zone.entries, name, kind, answer)
-    }
+    if @owns(name, kind, answer) { (old self).may_own(name, kind, answer) }
   }
 
   for index, step in replace(edit @unanswered, []) {
     invariant @caches.outlasts(old @caches)
     invariant every done in (old @unanswered)[..index] { is_settled_by(done, @caches, zone, now) }
     invariant if (old self).has_aliases_of(zone) { @has_aliases_of(zone) }
+    invariant if index == 0 { identical(@owned, old @owned) }
+    invariant if (old self).owns_only_in(zone) { @owns_only_in(zone) }
     invariant every name: Name, kind: Kind, answer: Answer {
       if @owns(name, kind, answer) { (old self).may_own(name, kind, answer) }
     }
 
     @resolve(step, zone, now)
   }
-
-  @disown_changed(zone)
 }
 
 // A step that doesn't show may still have been served for a while, and then undone by hand.
@@ -151,11 +159,9 @@ fn Memory.resolve(edit self, step: Step, zone: Zone, now: Moment) {
   }
 }
 
-fn Memory.disown_changed(edit self, zone: Zone) -> List<(Name, Kind)> {
-  claim every name: Name, kind: Kind, answer: Answer {
-    @owns(name, kind, answer)
-      == ((old self).owns(name, kind, answer) and records.has(zone.entries, name, kind, answer))
-  }
+// Gives up the records that have been changed or deleted. Returns those that someone else changed.
+pub fn Memory.disown_changed(edit self, zone: Zone) -> List<(Name, Kind)> {
+  claim @owns_what_is_left(old self, zone)
 
   var taken_over = List<(Name, Kind)>()
   for name, edit entry in @owned {
@@ -163,7 +169,12 @@ fn Memory.disown_changed(edit self, zone: Zone) -> List<(Name, Kind)> {
   }
 
   @owned.retain((_, entry) => entry != Entry {})
-  taken_over
+  taken_over.filter(((name, kind)) => not @may_have_written(zone, name, kind))
+}
+
+// Whether the zone's record is what an unanswered step would have left.
+fn Memory.may_have_written(self, zone: Zone, name: Name, kind: Kind) -> Bool {
+  @unanswered.any(step => step.name == name and step.after.get(kind) == zone.entry(name).get(kind))
 }
 
 // Drops the records that differ from the current ones. Returns the kinds that were replaced.

@@ -2,7 +2,7 @@
 import printf
 import ./changes { Refusal }
 import ./plans { Plan }
-import ./records { Entry, Kind }
+import ./records { Entries, Entry, Kind, Name }
 import ./safety { Hold }
 import ./zones { Step, Zone }
 
@@ -29,8 +29,13 @@ pub fn print_unanswered(steps: [Step], zone: Zone) {
   }
 }
 
-pub fn print_taken_over(name: Str, kind: Kind) {
-  print("Someone else has changed the {kind.label} record of {name}, so it won't be deleted.")
+// A record that's still listed needs no mention, since a step puts it right.
+pub fn print_taken_over(taken_over: [(Name, Kind)], listed: Entries) {
+  for (name, kind) in taken_over {
+    if records.entry_of(listed, name).get(kind) is none {
+      print("Someone else has changed the {kind.label} record of {name}, so it won't be deleted.")
+    }
+  }
 }
 
 pub fn plan_summary(plan: Plan) -> Text {
