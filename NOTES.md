@@ -4,8 +4,13 @@
 - **Which provider?** The spec names none, so README.md defines a small HTTP API. The rules below rely on three things in it: a call can swap a name's records at once, a call is refused if the zone has changed since it was read, and each answer has the provider's time. A real provider needs an adapter.
 - **What does the file manage?** We took it to be each name and type that it lists, and each that it used to list, as long as nobody else has changed that record since. So taking a line out deletes its record.
 - **Should a new alias wait too?** A resolver that asked for a target before it existed may have cached "no such name". The spec only has deletions wait, so an alias follows its new target at once.
-- **Do MX, SRV and NS records protect their targets?** The spec only speaks of aliases, so only a CNAME holds up a deletion.
+- **Do MX, SRV and NS records protect their targets?** The spec only speaks of aliases, so only a CNAME holds up a deletion. A mail server's or a delegated name server's address is deleted at once when its line goes. The alternative is to read those records' targets, and refuse or wait as for an alias.
 - **Must `plan` work without the state folder's lock?** It has to save the aliases that it sees, or `apply` could delete their targets too soon. So it can't run during an `apply`, or on a folder that it can't write.
+- **May one call change two names?** If aliases rely on a wildcard for `a.eu` and `b.eu`, a file that gives both addresses is refused, since either would hide the other. Listing `*.eu` too gets past that. A call that wrote both would avoid it.
+- **Should the first run assume that every name is new?** It can't tell whether a name below a wildcard alias was created a moment ago, and takes it to be old, as does the first run on state that has no names. An alias written then could loop in a cache, against rule 3. The alternative holds up some first moves for the wildcard's whole TTL.
+- **Can a record be handed to another file?** If two files list the same record, each takes it for its own, and the first to drop it deletes it. The alternative is a line that lets a record go.
+- **Are zones signed?** An RRSIG or NSEC record in the listing counts as sharing an alias's name, so a file with that alias is refused, even if it's applied. DNSSEC allows those two, but the spec makes no exception.
+- **How large can a zone be?** The spec gives no size, and the time for mass deletions grows with its square (README.md). An index of aliases by target would mend that.
 
 ## Rules that must always hold
 1. An alias is never written before its target resolves.
@@ -26,10 +31,11 @@
 - An alias replaces a name's addresses, or the reverse, in one step. The old record has to be the file's, so list it and apply that first.
 - An alias that leaves the zone without our hearing of it is waited out from the run that finds it gone. One that no run ever saw can't be. `plan` counts as a run, and so does one that goes on to fail, unless it couldn't use the listing or save the state.
 - A record stops being the file's as soon as any run, even `plan`, finds it changed or gone, and only that run says so. A change that's undone before any run sees it doesn't count.
+- An unanswered step counts as done if `apply` finds all that it would have written, whoever wrote it. If only part is there, that part only becomes the file's if it's still listed.
 - An unanswered alias is taken to be cached even if it isn't in the zone, since someone may have undone it.
 - New wildcards are written after the other records, and before deletions.
 - Deleting a wildcard waits for the aliases to names that only it answers for.
-- So does creating a name that would stop a wildcard from answering for them, as `db.eu.apps` stops `*.apps` from answering for `eu.apps` (RFC 4592). If such an alias is staying, the file is refused. To get past that, list its target with an address. That won't do for two such targets in one branch, since a step changes one name, and either would hide the other.
+- So does creating a name that would stop a wildcard from answering for them, as `db.eu.apps` stops `*.apps` from answering for `eu.apps` (RFC 4592). If such an alias is staying, the file is refused. To get past that, list its target with an address.
 - A name that's created below a wildcard alias counts as cached with that alias, for its TTL. If someone else created it, or may have put it back after an unanswered deletion, that starts at the run that finds it. A wildcard that points at it is taken to have come second, unless an earlier run saw it.
 - Deleting a name's A or AAAA records while the others stay waits for the aliases that are leaving it, but not for those that stay.
 - `apply` stops at the first step that fails. A call has 30 seconds, and up to four tries where trying again can't repeat a write.

@@ -45,6 +45,7 @@ The second run prints this, and the third deletes `old`.
 | 3 | Steps are left. Run `apply`, at the time that it prints if it has printed one. |
 | 4 | The provider couldn't be read or refused a step, or someone changed the zone meanwhile. |
 | 5 | A call went unanswered. Run `apply` again to check it. |
+| 101, 141 | The output couldn't be written, or its pipe was closed. Steps may have been taken. |
 
 ## The file
 
@@ -97,6 +98,8 @@ Proved of what's sent:
 - A plan is empty exactly when the zone has all of the file's records and none that's due for
   deletion. If that's so and no call was left unanswered, `apply` writes nothing to the provider.
   `plan` never does.
+- A command only finds that the zone matches if it has all of the file's records, as far as the
+  provider last confirmed. Turning that into the message and the exit code is only tested.
 
 Proved of what's saved:
 - A record is only saved as the file's, or as written by an unanswered step, if this run's file lists
@@ -124,9 +127,10 @@ Only tested, much of it against a fake provider with slow, lost and late calls, 
 - That runs keep each other out of the state folder, and that a save survives a crash.
 - That a record which the file wrote does become the file's, that every waiting step is taken in the
   end, and that a file which can't be finished is refused before any step.
-- Everything about wildcards: the waits before deleting one or hiding a name from it, and the aliases
-  that resolvers cache from it. These are tried on every move between a set of small zones, against
-  a plain model of RFC 4592.
+- Everything about wildcards: the waits before deleting one or hiding a name from it, that a deletion
+  doesn't make an alias loop through one, and the aliases that resolvers cache from it. These are
+  tried on every move between a set of small zones, against a plain model of RFC 4592. Noticing the
+  names that other people create below one is tested against the fake provider.
 - The wait before deleting one of a name's two kinds of address.
 
 Moving every site in a zone of 30,000 records takes about 15 seconds, plus the provider's own time
