@@ -165,9 +165,16 @@ pub fn Memory.disown_changed(edit self, zone: Zone) -> List<(Name, Kind)> {
 
   var taken_over = List<(Name, Kind)>()
   for name, edit entry in @owned {
+    invariant every other: Name, kind: Kind, answer: Answer {
+      @owns(other, kind, answer)
+        == ((old self).owns(other, kind, answer)
+          and (_rest.has(other) or records.has(zone.entries, other, kind, answer)))
+    }
+
     for kind in keep_unchanged(edit entry, zone.entry(name)) { taken_over.push((name, kind)) }
   }
 
+  prove @owns_what_is_left(old self, zone)
   @owned.retain((_, entry) => entry != Entry {})
   taken_over.filter(((name, kind)) => not @may_have_written(zone, name, kind))
 }
