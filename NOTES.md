@@ -1,16 +1,8 @@
 # Notes
 
 ## Open questions about the spec
-- **Which provider?** The spec names none, so README.md defines a small HTTP API. The rules below rely on three things in it: a call can swap a name's records at once, a call is refused if the zone has changed since it was read, and each answer has the provider's time. A real provider needs an adapter.
-- **What does the file manage?** We took it to be each name and type that it lists, and each that it used to list, as long as nobody else has changed that record since. So taking a line out deletes its record.
-- **Should a new alias wait too?** A resolver that asked for a target before it existed may have cached "no such name". The spec only has deletions wait, so an alias follows its new target at once.
 - **Do MX, SRV and NS records protect their targets?** The spec only speaks of aliases, so only a CNAME holds up a deletion. A mail server's or a delegated name server's address is deleted at once when its line goes. The alternative is to read those records' targets, and refuse or wait as for an alias.
-- **Must `plan` work without the state folder's lock?** It has to save the aliases that it sees, or `apply` could delete their targets too soon. So it can't run during an `apply`, or on a folder that it can't write.
-- **May one call change two names?** If aliases rely on a wildcard for `a.eu` and `b.eu`, a file that gives both addresses is refused, since either would hide the other. Listing `*.eu` too gets past that. A call that wrote both would avoid it.
-- **Should the first run assume that every name is new?** It can't tell whether a name below a wildcard alias was created a moment ago, and takes it to be old, as does the first run on state that has no names. An alias written then could loop in a cache, against rule 3. The alternative holds up some first moves for the wildcard's whole TTL.
-- **Can a record be handed to another file?** If two files list the same record, each takes it for its own, and the first to drop it deletes it. The alternative is a line that lets a record go.
 - **Are zones signed?** An RRSIG or NSEC record in the listing counts as sharing an alias's name, so a file with that alias is refused, even if it's applied. DNSSEC allows those two, but the spec makes no exception.
-- **How large can a zone be?** The spec gives no size, and the time for mass deletions grows with its square (README.md). An index of aliases by target would mend that.
 
 ## Rules that must always hold
 1. An alias is never written before its target resolves.
@@ -23,6 +15,9 @@
 8. No step stops a wildcard from answering for a name that an alias points at, in the zone or in a cache, unless the step itself answers for that name.
 
 ## Other rules
+- The provider's API is the one in README.md, and a real provider needs an adapter. These rules rely on three things in it: a call can swap a name's records at once, a call is refused if the zone has changed since it was read, and each answer has the provider's time.
+- The file manages each name and type that it lists, and each that it used to list, as long as nobody else has changed that record since.
+- A call changes one name. So if aliases rely on a wildcard for `a.eu` and `b.eu`, a file that gives both addresses is refused, since either would hide the other. Listing `*.eu` too gets past that.
 - An alias in the file has to end at an A or AAAA record, outside the zone, or below an NS delegation. A name that has only a TXT record, or that only a wildcard answers for, won't do.
 - A file is refused as a whole, even if some of its steps would be safe.
 - A file is refused if it would delete the target of someone else's alias, or aliases that already loop. To remove a loop, first list one of its names with an address.
@@ -39,5 +34,7 @@
 - A name that's created below a wildcard alias counts as cached with that alias, for its TTL. If someone else created it, or may have put it back after an unanswered deletion, that starts at the run that finds it. A wildcard that points at it is taken to have come second, unless an earlier run saw it.
 - Deleting a name's A or AAAA records while the others stay waits for the aliases that are leaving it, but not for those that stay.
 - `apply` stops at the first step that fails. A call has 30 seconds, and up to four tries where trying again can't repeat a write.
+- `plan` needs the state folder's lock, since it has to save what it sees. So it can't run during an `apply`, or on a folder that it can't write.
 - A second run of either command on the same folder exits with 2 at once. State that's damaged, or another zone's, is refused and kept.
+- The time that README.md gives for a zone of 30,000 records is good enough.
 - The file needs its `zone` line, so an empty file deletes nothing. A record that's listed twice is a mistake, and so is a relative name that ends with the zone's own.

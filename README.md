@@ -65,6 +65,14 @@ The file manages each name and type that it lists, and replaces whatever the pro
 Taking its lines out deletes that record, unless someone else has changed it since. All other
 records stay as they are.
 
+## Limits
+- **A record belongs in one file.** If two files list it, the first to drop it deletes it.
+- A cached "no such name" isn't waited out. An alias follows its new target at once, and a resolver
+  that asked for the target before it existed may not find it until that answer expires.
+- A first run takes every name to be old, as does the first run on state that has no names. If
+  someone has just created one below a wildcard alias, an alias to it could loop in a cache.
+- A record that no run saw can't be waited out, such as one that left just before the first run.
+
 ## The provider's API
 Both calls carry `Authorization: Bearer TOKEN`.
 
