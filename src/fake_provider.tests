@@ -6,6 +6,8 @@ import server/scenarios { FakeResponse, PeerRequest, Peers }
 
 const start = Moment.from_seconds(1_803_891_600)  // 2027-03-01 at 09:00 UTC
 
+const signature_kinds = ["RRSIG", "NSEC", "NSEC3"]
+
 pub data Record { name: Text, kind: Text, ttl: Int, values: List<Text> }
 data Listing { version: Int, time: Moment, records: List<Record> }
 data SetName { name: Text, kind: Text }
@@ -76,7 +78,8 @@ fn FakeProvider.change(edit self, change: Change, now: Moment) -> FakeResponse {
   // What's written resolves, and shares no name with an alias.
   for record in change.put {
     expect @resolves(record.name)
-    here = @records.filter(other => other.name == record.name)
+    here =
+      @records.filter(other => other.name == record.name and not signature_kinds.has(other.kind))
     expect here.size == 1 or here.all(other => other.kind != "CNAME")
   }
 

@@ -456,6 +456,49 @@ test "a deletion that would make other people's aliases loop through a wildcard 
   })
 }
 
+// ## Signed zones
+
+fn sign(name: Str) {
+  Peers.put("{name} 60 RRSIG signature")
+  Peers.put("{name} 60 NSEC example.com")
+}
+
+test "an alias that has been signed still matches, and can be changed" {
+  with_provider(() => {
+    start_with("www 60 CNAME cdn.example.net.")
+    sign("www.example.com")
+    expect_no_more_writes()
+
+    since = checkpoint()
+    start_with("www 60 CNAME cdn2.example.net.")
+    expect since.outgoing_calls("POST").size == 1
+    expect Peers.listing()
+      == "www 60 CNAME cdn2.example.net; www 60 NSEC example.com; www 60 RRSIG signature"
+
+    Peers.put("www.example.com 60 {each("TXT", "NSEC3PARAM", "DNSKEY", "DS")} hello")
+    expect apply()
+      == failure(1, "an alias would share the name www.example.com with another record")
+  })
+}
+
+test "a name's signatures don't keep a wildcard from answering once it's deleted" {
+  with_provider(() => {
+    Peers.put("*.apps.example.com 60 CNAME shop.example.com")
+    Peers.put("shop.example.com 60 CNAME eu.apps.example.com")
+    Peers.put("db.eu.apps.example.com 60 A 192.0.2.2")
+    sign("db.eu.apps.example.com")
+    write_zone(database)
+    expect_no_more_writes()
+
+    write_zone("")
+    expect apply() == failure(
+      1,
+      "db.eu.apps.example.com can't be deleted, since the alias *.apps.example.com would then "
+        + "answer for eu.apps.example.com, and could loop",
+    )
+  })
+}
+
 // ## Unanswered calls
 
 test "a call that was done but not answered is found, and not sent again" {
