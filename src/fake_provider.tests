@@ -27,6 +27,8 @@ pub shared type FakeProvider {
   pub former: List<Former> = [],
   pub last_listed: List<Record> = [],
   pub first_call: MonotonicTime? = none,
+  pub stopped_at: Moment? = none,
+  pub is_signed: Bool = false,
 }
 
 pub FakeProvider is Peers {
@@ -39,9 +41,8 @@ pub FakeProvider is Peers {
     match request.route {
       ["GET", "zones", "example.com"] => {
         @last_listed = @records
-        FakeResponse {
-          body: json.encode(Listing { version: @version, time: now, records: @records }),
-        }
+        records = @signatures() + @records
+        FakeResponse { body: json.encode(Listing { version: @version, time: now, records }) }
       }
       ["POST", "zones", "example.com", "changes"] => {
         change = json.try_decode<Change>(request.body) else return FakeResponse { status: 400 }
@@ -54,10 +55,36 @@ pub FakeProvider is Peers {
 
 // Unlike the program's date, this doesn't jump in a simulation.
 fn FakeProvider.time(edit self) -> Moment {
+  if @stopped_at is some(time) { return time }
+
   reading = Clock.monotonic()
   first = @first_call else reading
   @first_call = first
   start + (reading - first)
+}
+
+// Stops the clock at this many seconds after 09:00 UTC on 2027-01-06.
+pub fn FakeProvider.set_clock(edit self, seconds: Int) {
+  @stopped_at = Moment.from_seconds(1_799_226_000 + seconds)
+}
+
+// Empties the zone and every cache.
+pub fn FakeProvider.start_over(edit self, is_signed: Bool) {
+  @records = []
+  @former = []
+  @is_signed = is_signed
+}
+
+// They come and go with what they sign. An NSEC3 record's name is a hash of the one it stands for.
+fn FakeProvider.signatures(self) -> List<Record> {
+  if not @is_signed { return [] }
+
+  @records.flat_map(record => signature_kinds.map(kind => Record {
+    name: if kind == "NSEC3" { "0p9mhave.{record.name}" } else { record.name },
+    kind,
+    ttl: record.ttl,
+    values: ["{record.kind} {record.name}"],
+  }))
 }
 
 fn FakeProvider.change(edit self, change: Change, now: Moment) -> FakeResponse {

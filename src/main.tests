@@ -1000,3 +1000,56 @@ test "whoever deletes a name and brings it back, no alias loops through what the
     expect apply().exit_code == 0
   })
 }
+
+table Place   | label: Str {
+  wildcard    | "*"
+  eu          | "eu"
+  eu_wildcard | "*.eu"
+  db          | "db.eu"
+  shop        | "shop"
+}
+
+table Content   | record: Str {
+  address       | "A 192.0.2.1"
+  other_address | "AAAA ::1"
+  outside_alias | "CNAME cdn.example.net."
+  alias_to_eu   | "CNAME eu.example.com."
+  alias_to_db   | "CNAME db.eu.example.com."
+}
+
+type Edit { place: Place, content: Content?, pause: Lifetime }
+type Edits = List<Edit> where it.size <= 8
+
+// Returns what each run printed and left in the zone. An edit that's refused is taken back.
+fn transcript(found: Map<Place, Content>, edits: Edits, is_signed: Bool) -> List<Text> {
+  Peers.start_over(is_signed)
+  for place, content in found {
+    Peers.put("{place.label}.example.com 0 {content.record.trim_suffix(".")}")
+  }
+
+  var lines = Map<Place, Text>(), seconds = 0, outcomes = List<Text>()
+  for Edit { place, content, pause } in edits {
+    seconds += pause.seconds
+    Peers.set_clock(seconds)
+    var edited = copy lines
+    edited[place] = content.map(listed => "{place.label} 60 {listed.record}") else ""
+    write_zone(edited.values().join("; "))
+    for command in ["plan", "apply"] {
+      run = run_command("{command} zone.txt --state state-{is_signed}")
+      expect run.exit_code is 0 | 1 | 3
+      outcomes.push("{run.exit_code} {run.stdout} {run.stderr} {Peers.listing()}")
+      if run.exit_code != 1 { lines = edited }
+    }
+  }
+
+  outcomes
+}
+
+test "a signed zone gets the same plans, refusals and writes as it would unsigned" (
+  found: Map<Place, Content>,
+  edits: Edits,
+) {
+  with_provider(() => {
+    expect transcript(found, edits, is_signed: true) == transcript(found, edits, is_signed: false)
+  })
+}
