@@ -2,7 +2,6 @@
 
 ## Open questions about the spec
 - **Do MX, SRV and NS records protect their targets?** The spec only speaks of aliases, so only a CNAME holds up a deletion. A mail server's or a delegated name server's address is deleted at once when its line goes. The alternative is to read those records' targets, and refuse or wait as for an alias.
-- **Are zones signed?** An RRSIG or NSEC record in the listing counts as sharing an alias's name, so a file with that alias is refused, even if it's applied. DNSSEC allows those two, but the spec makes no exception.
 
 ## Rules that must always hold
 1. An alias is never written before its target resolves.
@@ -13,6 +12,7 @@
 6. A call that went unanswered is never taken for done or for not done. The next run finds out first.
 7. Once everything is applied, running again writes nothing. `plan` never writes to the provider.
 8. No step stops a wildcard from answering for a name that an alias points at, in the zone or in a cache, unless the step itself answers for that name.
+9. A signed zone gets the same plans, refusals and writes as the same zone unsigned.
 
 ## Other rules
 - The provider's API is the one in README.md, and a real provider needs an adapter. These rules rely on three things in it: a call can swap a name's records at once, a call is refused if the zone has changed since it was read, and each answer has the provider's time.

@@ -65,6 +65,9 @@ The file manages each name and type that it lists, and replaces whatever the pro
 Taking its lines out deletes that record, unless someone else has changed it since. All other
 records stay as they are.
 
+RRSIG, NSEC and NSEC3 records are the provider's own, and are never written or deleted. They don't
+count as sharing an alias's name, or as making a name exist.
+
 ## Limits
 - **A record belongs in one file.** If two files list it, the first to drop it deletes it.
 - A cached "no such name" isn't waited out. An alias follows its new target at once, and a resolver
@@ -131,6 +134,7 @@ steps have left it and with all of those waits, and that passing it means this:
 
 Only tested, much of it against a fake provider with slow, lost and late calls, kills and power cuts:
 - Reading the file and the provider's listing, and telling which names other servers answer for.
+- That a signed zone gets the same plans, refusals and writes as it would unsigned.
 - A call's address and its JSON's field names, and telling a refused call from an unanswered one.
 - That runs keep each other out of the state folder, and that a save survives a crash.
 - That a record which the file wrote does become the file's, that every waiting step is taken in the

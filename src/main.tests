@@ -78,6 +78,7 @@ test "the provider's spelling of a record isn't a difference" {
   with_provider(() => {
     Peers.put("Web.Example.com. 60 aaaa 2001:DB8:0:0::2 2001:db8::1")
     Peers.put("www.example.com. 60 CNAME WEB.example.com.")
+    Peers.put("WWW.example.com. 60 rrsig signature")
     write_zone("www 60 CNAME web; web 60 AAAA 2001:db8::1; web 60 AAAA 2001:db8::2")
     expect plan() == CommandResult { stdout: "The zone matches the file.\n" }
   })

@@ -144,6 +144,8 @@ fn Provider.send(self, change: Change) -> Receipt {
 }
 
 fn add_set(edit zone: Zone, set: RecordSet) {
+  if set.is_signing() { return }
+
   name = records.normal_name(set.name)
   if not records.is_within(name, zone.origin) { fail set.problem("is outside the zone") }
 
@@ -156,6 +158,11 @@ fn add_set(edit zone: Zone, set: RecordSet) {
   edit entry = zone.entries.get_or_insert(name, Entry {})
   if entry.get(kind) is not none { fail set.problem("is listed twice") }
   entry.set(kind, set.answer(kind) else fail set.problem("has values that don't fit its type"))
+}
+
+// The provider makes and removes these along with what they sign, so they're no part of a Zone.
+fn RecordSet.is_signing(self) -> Bool {
+  ["RRSIG", "NSEC", "NSEC3"].any(label => @label.equals_no_case_ascii(label))
 }
 
 fn RecordSet.answer(self, kind: Kind) -> Answer? {
