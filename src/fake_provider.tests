@@ -171,11 +171,14 @@ pub fn FakeProvider.listing(self) -> Text {
   lines.sorted().join("; ").replace(".example.com", "")
 }
 
-// Someone else writes a record, given as "NAME TTL TYPE VALUE...", with its full name.
+// Someone else writes a record, given as "NAME TTL TYPE VALUE...", with its full name. The values
+// of an MX or SRV record have commas between them.
 pub fn FakeProvider.put(edit self, line: Str) {
   words = line.words().list()
   ttl = words[1].to_int() else panic("a record has a TTL")
-  @store(Record { name: words[0], kind: words[2], ttl, values: words[3..].map(word => "{word}") })
+  separator = if ["MX", "SRV"].has(words[2]) { ", " } else { " " }
+  values = words[3..].join(" ").split_text(separator).map(value => "{value}")
+  @store(Record { name: words[0], kind: words[2], ttl, values })
   @version += 1
 }
 

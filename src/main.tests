@@ -457,6 +457,103 @@ test "a deletion that would make other people's aliases loop through a wildcard 
   })
 }
 
+// ## Mail and name servers
+
+const mail = "mail 300 A 192.0.2.9"
+
+// Both commands refuse these records for this reason, and write nothing.
+fn expect_refusal(lines: Str, reason: Str) {
+  write_zone(lines)
+  since = checkpoint()
+  expect plan() == failure(1, reason) and apply() == failure(1, reason)
+  expect since.outgoing_calls("POST").is_empty()
+}
+
+fn still_named(host: Str, record: Str) -> Text {
+  "{host}.example.com can't be deleted, since the {record} would still point at it"
+}
+
+// Nothing is written until this many seconds after 09:00, and then the zone matches.
+fn expect_to_wait_until(seconds: Int) {
+  Peers.set_clock(seconds - 1)
+  since = checkpoint()
+  expect apply().exit_code == 3 and since.outgoing_calls("POST").is_empty()
+  Peers.set_clock(seconds)
+  expect apply().exit_code == 0 and since.outgoing_calls("POST").size == 1
+  expect_no_more_writes()
+}
+
+test "a mail server can't be deleted while an MX record names it" {
+  with_provider(() => {
+    Peers.put("example.com 3600 MX 10 Mail.example.com., 20 mx.example.net")
+    start_with(mail)
+    expect_refusal("mx2 300 A 192.0.2.10", still_named("mail", "MX record of example.com"))
+  })
+}
+
+test "an MX record's old TTL is waited out, from the first run that finds it changed" {
+  with_provider(() => {
+    Peers.set_clock(0)
+    Peers.put("example.com 3600 MX 10 Mail.example.com., 20 mx.example.net")
+    start_with("{mail}; mx2 300 A 192.0.2.10")
+    Peers.put("example.com 60 MX 10 mx2.example.com")
+    write_zone("mx2 300 A 192.0.2.10")
+
+    Peers.set_clock(600)
+    expect plan() == CommandResult {
+      exit_code: 3,
+      stdout: """
+        Later:
+          delete mail.example.com: 300 A 192.0.2.9
+            waits until 2027-01-06T10:10:00Z, while caches may have the MX record of example.com -> mail.example.com
+        0 steps to take now, and 1 later.
+
+        """,
+    }
+
+    expect_to_wait_until(4200)
+    expect not Peers.listing().contains(mail)
+  })
+}
+
+test "below a delegation, an NS record protects its host and an MX record doesn't" {
+  with_provider(() => {
+    Peers.put("lab.example.com 3600 NS ns.lab.example.com")
+    Peers.put("example.com 3600 MX 10 x.lab.example.com")
+    start_with("ns.lab 300 A 192.0.2.9; x.lab 300 A 192.0.2.1")
+    start_with("ns.lab 300 A 192.0.2.9")
+    expect not Peers.listing().contains("x.lab 300 A")
+    expect_refusal("", still_named("ns.lab", "NS record of lab.example.com"))
+  })
+}
+
+test "a wildcard that answers for an SRV record's host can't be deleted or hidden" {
+  with_provider(() => {
+    Peers.put("_sip._tcp.example.com 300 SRV 0 5 5060 eu.apps.example.com")
+    start_with(apps)
+    expect_refusal("", still_named("*.apps", "SRV record of _sip._tcp.example.com"))
+    expect_refusal(
+      "{apps}; {database}",
+      "db.eu.apps.example.com can't be created, since a wildcard would stop answering for "
+        + "eu.apps.example.com, which the SRV record of _sip._tcp.example.com points at",
+    )
+  })
+}
+
+test "a host with no answer holds nothing up, and one that keeps an address can lose the other" {
+  with_provider(() => {
+    Peers.put("nomail.example.com 300 MX 0 .")
+    Peers.put("example.com 300 MX 10 gone.example.com, 20 mail.example.com")
+    kept = "@ 60 A 192.0.2.1; www 60 CNAME @; mail 60 A 192.0.2.9"
+    write_zone("{kept}; mail 60 AAAA 2001:db8::9")
+    run = apply()
+    expect run.exit_code == 0 and run.stdout.contains("Took 3 steps.")
+
+    start_with(kept)
+    expect not Peers.listing().contains("AAAA")
+  })
+}
+
 // ## Signed zones
 
 fn sign(name: Str) {
