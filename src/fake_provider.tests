@@ -21,10 +21,14 @@ Change is Json
 // An alias that has been replaced, and that a resolver may have cached.
 pub data Former { name: Text, target: Text, until: Moment }
 
+// An MX, SRV or NS record that has been replaced or deleted, and that a resolver may have cached.
+pub data FormerRecord { record: Record, until: Moment }
+
 pub shared type FakeProvider {
   pub version: Int = 1,
   pub records: List<Record> = [],
   pub former: List<Former> = [],
+  pub former_records: List<FormerRecord> = [],
   pub last_listed: List<Record> = [],
   pub first_call: MonotonicTime? = none,
   pub stopped_at: Moment? = none,
@@ -72,6 +76,7 @@ pub fn FakeProvider.set_clock(edit self, seconds: Int) {
 pub fn FakeProvider.start_over(edit self, is_signed: Bool) {
   @records = []
   @former = []
+  @former_records = []
   @is_signed = is_signed
 }
 
@@ -91,7 +96,10 @@ fn FakeProvider.change(edit self, change: Change, now: Moment) -> FakeResponse {
   if change.version != @version { return FakeResponse { status: 409 } }
 
   @former.retain(former => former.until > now)
+  @former_records.retain(former => former.until > now)
   resolved = @names().filter(name => @resolves(name))
+  served = @hosts().filter(host => @is_served(host))
+  glued = @hosts().filter(host => @is_delegated(host) and @has_kind(host, ["A", "AAAA"]))
 
   for set in change.delete + change.put.map(put => SetName { name: put.name, kind: put.kind }) {
     expect ["A", "AAAA", "CNAME"].has(set.kind) and not set.name.starts_with("theirs")
@@ -112,6 +120,10 @@ fn FakeProvider.change(edit self, change: Change, now: Moment) -> FakeResponse {
 
   // A name that resolved still does, unless no resolver has any answer left for it.
   for name in resolved { expect @resolves(name) or @answers(name).is_empty() }
+
+  // No host loses its answer, and no name server its glue.
+  for host in served { expect @is_served(host) }
+  for host in glued { expect @has_kind(host, ["A", "AAAA"]) }
 
   FakeResponse { body: json.object().put("version", @version).put("time", now).finish() }
 }
@@ -153,6 +165,54 @@ fn FakeProvider.resolves(self, name: Str, hops: Int = 0) -> Bool {
   not answers.is_empty() and answers.all(answer => @resolves(answer, hops + 1))
 }
 
+// The hosts that a resolver may be sent to, and that it takes this zone's word for.
+fn FakeProvider.hosts(self) -> List<Text> {
+  var hosts = List<Text>()
+  for record in @records + @former_records.map(former => former.record) {
+    if not ["MX", "SRV", "NS"].has(record.kind) { continue }
+    for value in record.values {
+      host = (value.words().last() else continue).lower_ascii()
+      if record.kind == "NS" or not @is_delegated(host) { hosts.push(host.trim_suffix(".")) }
+    }
+  }
+
+  hosts
+}
+
+fn FakeProvider.is_delegated(self, name: Str) -> Bool {
+  @records.any(record => {
+    record.kind == "NS" and record.name != "example.com" and is_below(name, record.name)
+  })
+}
+
+fn is_below(name: Str, ancestor: Str) -> Bool {
+  ".{name.trim_suffix(".")}".ends_with(".{ancestor}")
+}
+
+// As RFC 4592 puts it, a name that doesn't exist takes the records of the wildcard just below its
+// closest ancestor that does.
+fn FakeProvider.is_served(self, name: Str) -> Bool {
+  var encloser = name
+  while not @records.any(record => is_below(record.name, encloser)) {
+    encloser = encloser.cut('.').1 else return false
+  }
+
+  @has_kind(if encloser == name { "{name}" } else { "*.{encloser}" }, ["A", "AAAA", "CNAME"])
+}
+
+fn FakeProvider.has_kind(self, name: Str, kinds: [Str]) -> Bool {
+  @records.any(record => record.name == name and kinds.has(record.kind))
+}
+
+// A record that someone else replaces or deletes has to be waited out if the last run saw it.
+fn FakeProvider.retire(edit self, name: Str, kind: Str) {
+  record = @records.first_where(record => record.name == name and record.kind == kind) else return
+  if ["MX", "SRV", "NS"].has(kind) and @last_listed.has(record) {
+    until = @time() + 1s * record.ttl
+    @former_records.push(FormerRecord { record, until })
+  }
+}
+
 fn FakeProvider.take_out(edit self, name: Str, kind: Str) -> Bool {
   at = @records.find_where(record => record.name == name and record.kind == kind) else return false
   _ = @records.remove(at)
@@ -178,6 +238,7 @@ pub fn FakeProvider.put(edit self, line: Str) {
   ttl = words[1].to_int() else panic("a record has a TTL")
   separator = if ["MX", "SRV"].has(words[2]) { ", " } else { " " }
   values = words[3..].join(" ").split_text(separator).map(value => "{value}")
+  @retire(words[0], words[2])
   @store(Record { name: words[0], kind: words[2], ttl, values })
   @version += 1
 }
@@ -188,6 +249,7 @@ pub fn FakeProvider.delete(edit self, name: Str, kind: Str) {
     @keep_cached(name, @time())
   }
 
+  @retire(name, kind)
   expect @take_out(name, kind)
   @version += 1
 }

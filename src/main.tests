@@ -1151,3 +1151,72 @@ test "a signed zone gets the same plans, refusals and writes as it would unsigne
     expect transcript(found, edits, is_signed: true) == transcript(found, edits, is_signed: false)
   })
 }
+
+table Pointer | owner: Str              | kind: Str | front: Str {
+  mail        | "example.com"           | "MX"      | "10 "
+  phone       | "_sip._tcp.example.com" | "SRV"     | "0 5 5060 "
+  top_server  | "example.com"           | "NS"      | ""
+  delegation  | "eu.example.com"        | "NS"      | ""
+}
+
+type Server = Place where it is :eu | :db | :shop
+type ServerContent = Content where it is :address | :other_address | :outside_alias
+
+type Turn =
+  | list(Place, ServerContent)
+  | unlist(Place)
+  | point(Pointer, Lifetime, host: Server?)
+  | withdraw(Pointer)
+  | pause(Lifetime)
+
+type Turns = List<(Turn, Sighting)> where it.size <= 10
+
+fn withdraw(pointer: Pointer) {
+  if Peers.records.any(record => record.name == pointer.owner and record.kind == pointer.kind) {
+    Peers.delete(pointer.owner, pointer.kind)
+  }
+}
+
+fn point(pointer: Pointer, ttl: Lifetime, host: Server?) {
+  value = host.map(server => "{server.label}.example.com") else "host.example.net"
+  Peers.put("{pointer.owner} {ttl.seconds} {pointer.kind} {pointer.front}{value}")
+}
+
+// The fake fails this test if a write takes away a host's answer.
+test "MX, SRV and NS records come and go, and their hosts keep their answers" (
+  listed: Set<Place>,
+  first: (Pointer, Server),
+  turns: Turns,
+) {
+  with_provider(() => {
+    var lines = Map.of(listed.keys(), place => (place, "{place.label} 60 A 192.0.2.1"))
+    point(first.0, :long, first.1)
+    start_with(lines.values().join("; "))
+    for (turn, sighting) in turns {
+      var edited = copy lines
+      match turn {
+        :list(place, content) => edited[place] = "{place.label} 60 {content.record}"
+        :unlist(place) => edited[place] = ""
+        :point(pointer, ttl, host) => point(pointer, ttl, host)
+        :withdraw(pointer) => withdraw(pointer)
+        :pause(time) => wait(1s * time.seconds)
+      }
+
+      write_zone(edited.values().join("; "))
+      run = match sighting {
+        :by_plan => plan()
+        :by_apply => apply()
+        :by_apply_that_loses_calls => apply_while(:drop)
+      }
+
+      expect run.exit_code is 0 | 1 | 3
+        or (run.exit_code == 5 and sighting is :by_apply_that_loses_calls)
+      if run.exit_code != 1 { lines = edited }
+    }
+
+    for pointer in Pointer.all { withdraw(pointer) }
+    write_zone("")
+    finish()
+    expect Peers.listing() == ""
+  })
+}
