@@ -1,6 +1,6 @@
 // Works out what has to change for a zone to match the file, and refuses a file that would leave
 // the zone broken. plan.stet decides when each change is safe.
-import ./records { Answer, Entries, Entry, Kind, Name }
+import ./records { Answer, Entries, Entry, Kind, Name, Referrer }
 import ./zones { Step, Zone }
 
 // `goal` is the zone once every step is taken. In `steps`, a target comes before its aliases, and
@@ -11,8 +11,8 @@ pub type Refusal =
   | shared_name(Name)
   | alias_loop(Name)
   | no_address(alias: Name, end: Name)
-  | still_used(target: Name, alias: Name)
-  | hides(name: Name, alias: Name, target: Name)
+  | still_used(target: Name, Referrer)
+  | hides(name: Name, Referrer, target: Name)
   | uncovers(name: Name, wildcard: Name, target: Name)
 
 // The step leaves no alias beside another record.
@@ -168,7 +168,7 @@ fn check_aliases(zone: Zone, goal: Zone, listed: Entries) {
       }
     } else if goal.is_dead_end(target, goal.entry(target))
         and not zone.is_dead_end(target, zone.entry(target)) {
-      fail Refusal.still_used(target, name)
+      fail Refusal.still_used(target, :alias(name))
     }
   }
 }

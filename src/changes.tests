@@ -75,7 +75,10 @@ test "an alias has to reach an address, or a name that other servers answer for"
 
 test "the target of someone else's alias can't be deleted" {
   zone = samples.zone("theirs 1 CNAME web; web 1 A 192.0.2.1")
-  expect outlines(zone, "", owned: "web 1 A 192.0.2.1") fails :still_used("web.z", "theirs.z")
+  expect outlines(zone, "", owned: "web 1 A 192.0.2.1") fails :still_used(
+    "web.z",
+    :alias("theirs.z"),
+  )
 }
 
 test "other people's broken aliases don't hold up the file" {

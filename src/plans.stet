@@ -61,7 +61,7 @@ pub fn Plan.is_empty(self) -> Bool { @ready.is_empty() and @waiting.is_empty() }
 
 // When running again will get further, if any step has to wait.
 pub fn Plan.next_run(self) -> Moment? {
-  @waiting.filter_map(held => if held.hold is :cached(cached) { cached.until } else { none }).min()
+  @waiting.filter_map(held => if held.hold is :cached(wait) { wait.until } else { none }).min()
 }
 
 // Only the first reason for a wait is known. For most deletions, a cached alias is the last.
@@ -102,14 +102,14 @@ fn check_not_stuck(zone: Zone, plan: Plan) {
 // A step that a wildcard rules out may be what holds up the others, so it's the one to report.
 fn refusal_for(stuck: [Waiting]) -> Refusal {
   for held in stuck {
-    if held.hold is :hides(alias, target) { return :hides(held.step.name, alias, target) }
+    if held.hold is :hides(referrer, target) { return :hides(held.step.name, referrer, target) }
     if held.hold is :uncovers(wildcard, target) {
       return :uncovers(held.step.name, wildcard, target)
     }
   }
 
   for held in stuck {
-    if held.hold is :in_use(alias) { return :still_used(held.step.name, alias) }
+    if held.hold is :in_use(referrer) { return :still_used(held.step.name, referrer) }
   }
 
   panic("an alias that resolves in the goal is only stuck behind a step of another kind")

@@ -56,7 +56,7 @@ test "the longest TTL is waited out in full" {
 test "aliases that already loop can be mended, but not left to wait for each other" {
   looping = "a 60 CNAME b; b 60 CNAME a"
   expect timeline(looping, "a 60 AAAA ::1") == [(0, "a.z: ::1"), (60, "b.z: gone")]
-  expect timeline(looping, "") fails :still_used("a.z", "b.z")
+  expect timeline(looping, "") fails :still_used("a.z", :alias("b.z"))
 }
 
 test "a wildcard is waited out like any other target" {
@@ -73,7 +73,7 @@ test "a wildcard that someone else's alias relies on can't be deleted" {
   zone = samples.zone("theirs 60 CNAME app; * 5 AAAA ::1")
   expect make(zone, Caches {}, Map(), entries("* 5 AAAA ::1"), noon) fails :still_used(
     "*.z",
-    "theirs.z",
+    :alias("theirs.z"),
   )
 }
 
@@ -101,7 +101,7 @@ test "an alias can't move to a name that hides its old target" {
   expect timeline(
     "* 5 AAAA ::1; a 60 CNAME eu",
     "* 5 AAAA ::1; a 60 CNAME db.eu; db.eu 5 AAAA ::2",
-  ) fails :hides("db.eu.z", "a.z", "eu.z")
+  ) fails :hides("db.eu.z", :alias("a.z"), "eu.z")
 }
 
 test "an alias that's already broken doesn't hold up a new wildcard and a name below it" {
@@ -116,12 +116,15 @@ test "a file that could never be finished is refused at once, though some steps 
   looping = "a 60 CNAME b; b 60 CNAME a; {move}"
   expect make(samples.zone(looping), Caches {}, Map(), entries(looping), noon) fails :still_used(
     "a.z",
-    "b.z",
+    :alias("b.z"),
   )
 
   ours = "* 5 AAAA ::1; {each(move, "www 300 CNAME app", "www 300 CNAME zoo")}"
   zone = samples.zone("{ours}; theirs 60 CNAME shop")
-  expect make(zone, Caches {}, Map(), entries(ours), noon) fails :still_used("*.z", "theirs.z")
+  expect make(zone, Caches {}, Map(), entries(ours), noon) fails :still_used(
+    "*.z",
+    :alias("theirs.z"),
+  )
 }
 
 test "a branch that can't be emptied is refused at once, though its names first wait for caches" {

@@ -22,6 +22,18 @@ pub data Entry { a: Answer? = none, aaaa: Answer? = none, cname: Answer? = none 
 
 pub type Entries = Map<Name, Entry>
 
+// The types of record that send their callers to a host. The file can't list them.
+pub table Service | label: Str {
+  mx              | "MX"
+  srv             | "SRV"
+  ns              | "NS"
+}
+
+pub data HostRecord { name: Name, service: Service }
+
+// What points at a name, and so relies on its having an answer.
+pub type Referrer = alias(Name) | record(HostRecord)
+
 pub fn normal_name(name: Str) -> Name { name.trim_suffix(".").lower_ascii() }
 
 pub fn is_within(name: Str, origin: Str) -> Bool {

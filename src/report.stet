@@ -2,7 +2,7 @@
 import printf
 import ./changes { Refusal }
 import ./plans { Plan }
-import ./records { Entries, Entry, Kind, Name }
+import ./records { Entries, Entry, Kind, Name, Referrer }
 import ./safety { Hold }
 import ./zones { Step, Zone }
 
@@ -71,11 +71,19 @@ fn describe_entry(entry: Entry, kinds: [Kind]) -> Text {
 fn describe_hold(hold: Hold) -> Text {
   match hold {
     :target_not_ready(target) => "for the steps that make {target} ready"
-    :in_use(alias) => "until {alias} no longer points at it, and that has expired from caches"
-    :hides(alias, target) => "while {alias} points at {target}, which it would hide from a wildcard"
+    :in_use(referrer) =>
+      "until {name_of(referrer)} no longer points at it, and that has expired from caches"
+    :hides(referrer, target) =>
+      "while {name_of(referrer)} points at {target}, which it would hide from a wildcard"
     :uncovers(wildcard, target) => "while {wildcard} could loop by answering for {target}"
-    :cached(cached) =>
-      "until {describe_time(cached.until)}, while caches may have {cached.alias} -> {cached.target}"
+    :cached(wait) => "until {describe_time(wait.until)}, while caches may have {name_of(wait.referrer)} -> {wait.target}"
+  }
+}
+
+fn name_of(referrer: Referrer) -> Text {
+  match referrer {
+    :alias(alias) => alias
+    :record(record) => "the {record.service.label} record of {record.name}"
   }
 }
 
@@ -89,8 +97,9 @@ pub fn describe_refusal(refusal: Refusal) -> Text {
     :shared_name(name) => "an alias would share the name {name} with another record"
     :alias_loop(alias) => "the alias {alias} would loop"
     :no_address(alias, end) => "the alias {alias} would lead to {end}, which would have no address"
-    :still_used(target, alias) => "{target} can't be deleted, since {alias} would still point at it"
-    :hides(name, alias, target) => "{name} can't be created, since a wildcard would stop answering for {target}, which {alias} points at"
+    :still_used(target, referrer) =>
+      "{target} can't be deleted, since {name_of(referrer)} would still point at it"
+    :hides(name, referrer, target) => "{name} can't be created, since a wildcard would stop answering for {target}, which {name_of(referrer)} points at"
     :uncovers(name, wildcard, target) => "{name} can't be deleted, since the alias {wildcard} would then answer for {target}, and could loop"
   }
 }

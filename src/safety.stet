@@ -1,16 +1,19 @@
 // Decides whether a step can be taken now. A resolver may have any part of a chain cached and ask
 // for the rest afresh, so a step has to be safe for every mix of the two.
 import ./caches { CachedAlias, Caches }
-import ./records { Entry, Name }
+import ./records { Entry, Name, Referrer }
 import ./zones { Step, Zone }
 
 // Why a step has to wait.
 pub type Hold =
   | target_not_ready(Name)
-  | in_use(alias: Name)
-  | hides(alias: Name, target: Name)
+  | in_use(Referrer)
+  | hides(Referrer, target: Name)
   | uncovers(wildcard: Name, target: Name)
-  | cached(CachedAlias)
+  | cached(Wait)
+
+// Resolvers may follow `referrer` to `target` until this time.
+pub data Wait { referrer: Referrer, target: Name, until: Moment }
 
 // What's worked out once for all of a plan's steps. `goal` is the zone as it will be in the end.
 // `bare_targets` are the targets with no records of their own, which may rely on a wildcard. No
@@ -131,7 +134,12 @@ fn alias_hold(zone: Zone, caches: Caches, alias: Name, target: Name) -> Hold? {
     name = zone.target(name) else break
   }
 
-  :cached(branches.max_by(cached => cached.until) else panic("a cached alias made the difference"))
+  wait_for_all(branches) else panic("a cached alias made the difference")
+}
+
+fn wait_for_all(aliases: [CachedAlias]) -> Hold? {
+  CachedAlias { alias, target, until } = try aliases.max_by(cached => cached.until)
+  :cached(Wait { referrer: :alias(alias), target, until })
 }
 
 // Follows every chain from `start`, cached or not. Returns none if one of them loops, comes to a
@@ -182,7 +190,7 @@ fn hiding_hold(zone: Zone, caches: Caches, outlook: Outlook, name: Name) -> Hold
     if not zone.is_vacant(cover.branch) { return none }
 
     reason = target_hold(zone, caches, outlook.goal, target, is_last: true) else continue
-    return if reason is :in_use(alias) { :hides(alias, target) } else { reason }
+    return if reason is :in_use(referrer) { :hides(referrer, target) } else { reason }
   }
 
   none
@@ -241,10 +249,9 @@ fn target_hold(zone: Zone, caches: Caches, goal: Zone, target: Name, is_last: Bo
 
   for alias, entry in zone.entries {
     if entry.points_at(target) and (is_last or goal.target(alias) != target) {
-      return :in_use(alias)
+      return :in_use(:alias(alias))
     }
   }
 
-  former = caches.to_target(target).filter(cached => zone.target(cached.alias) != target)
-  :cached(try former.max_by(cached => cached.until))
+  wait_for_all(caches.to_target(target).filter(cached => zone.target(cached.alias) != target))
 }

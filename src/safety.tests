@@ -22,7 +22,7 @@ fn hold_on(live: Str, former: Str, name: Str, lines: Str) -> Hold? {
 }
 
 fn until(alias: Str, target: Str, after: Duration) -> Hold {
-  :cached(CachedAlias { alias, target, until: noon + after })
+  :cached(Wait { referrer: :alias(alias), target, until: noon + after })
 }
 
 test "an address can always be written" {
@@ -54,8 +54,9 @@ test "cached aliases that resolve don't hold up a new one, even where they rejoi
 }
 
 test "a target stays while an alias points at it" {
-  expect hold_on("www 1 CNAME old; old 1 AAAA ::1", "", "old.z", "") == :in_use("www.z")
-  expect hold_on("www 1 CNAME old; old 1 CNAME cdn.net.", "", "old.z", "") == :in_use("www.z")
+  expect hold_on("www 1 CNAME old; old 1 AAAA ::1", "", "old.z", "") == :in_use(:alias("www.z"))
+  expect hold_on("www 1 CNAME old; old 1 CNAME cdn.net.", "", "old.z", "")
+    == :in_use(:alias("www.z"))
 }
 
 test "a target stays until the last cached alias to it expires" {
@@ -72,14 +73,16 @@ test "one kind of address waits for the aliases that are leaving, but not for th
 
   zone = samples.zone("www 1 CNAME web; {both}")
   outlook = Outlook(zone, Caches {}, samples.zone(one))
-  expect hold(zone, Caches {}, outlook, samples.step(zone, "web.z", one)) == :in_use("www.z")
+  expect hold(zone, Caches {}, outlook, samples.step(zone, "web.z", one))
+    == :in_use(:alias("www.z"))
 }
 
 test "a new name waits for the aliases that it would hide from a wildcard" {
   (name, target) = each(("db.eu", "eu"), ("eu", "db.eu"), ("db.eu", "web.eu"), ("*.eu", "eu"))
   alias = "shop 60 CNAME {target}"
   line = "{name} 1 {each("AAAA ::2", "CNAME cdn.net.")}"
-  expect hold_on("* 1 AAAA ::1; {alias}", "", "{name}.z", line) == :hides("shop.z", "{target}.z")
+  expect hold_on("* 1 AAAA ::1; {alias}", "", "{name}.z", line)
+    == :hides(:alias("shop.z"), "{target}.z")
   expect hold_on("* 1 AAAA ::1", alias, "{name}.z", line) == until("shop.z", "{target}.z", 60s)
   expect hold_on(alias, "", "{name}.z", line) is none
 }
@@ -105,7 +108,7 @@ test "a wildcard doesn't answer in a branch that has a record of any type" {
 test "a wildcard isn't held up by an alias that a nearer one answers for" {
   live = "* 1 AAAA ::1; *.eu 1 AAAA ::2; shop 60 CNAME db.eu"
   expect hold_on(live, "", "*.z", "") is none
-  expect hold_on(live, "", "*.eu.z", "") == :in_use("shop.z")
+  expect hold_on(live, "", "*.eu.z", "") == :in_use(:alias("shop.z"))
 }
 
 test "a new wildcard doesn't answer for the names below its own" {
