@@ -82,6 +82,7 @@ pub fn find(zone: Zone, listed: Entries, owned: Entries) -> Changes {
   var steps = unordered_steps(zone, listed, owned), goal = copy zone
   for step in steps { goal.apply(step) }
   check_aliases(zone, goal, listed)
+  check_hosts(zone, steps)
 
   steps.sort_by_int(step => position(goal, step))
   Changes { goal, steps }
@@ -169,6 +170,15 @@ fn check_aliases(zone: Zone, goal: Zone, listed: Entries) {
     } else if goal.is_dead_end(target, goal.entry(target))
         and not zone.is_dead_end(target, zone.entry(target)) {
       fail Refusal.still_used(target, :alias(name))
+    }
+  }
+}
+
+// The file can't move an MX, SRV or NS record, so no wait would free its host.
+fn check_hosts(zone: Zone, steps: [Step]) {
+  for step in steps {
+    if zone.record_relying_on(step.name) is some(record) and zone.strands_host(step) {
+      fail Refusal.still_used(step.name, :record(record))
     }
   }
 }

@@ -554,6 +554,67 @@ test "a host with no answer holds nothing up, and one that keeps an address can 
   })
 }
 
+test "a host is the last word of a value, and one that isn't a name of the zone's is no error" {
+  with_provider(() => {
+    start_with("{mail}; * 60 A 192.0.2.1")
+    Peers.put(
+      "a.example.com 60 MX mail.example.com, mail.example.com 10, 5 mail, 0 ., 1 myexample.com"
+    )
+    Peers.put("a.example.com 60 TXT mail.example.com")
+    Peers.put("b.example.com 60 {each("MX", "NS")}")
+    expect_refusal("", still_named("mail", "MX record of a.example.com"))
+
+    Peers.put("a.example.com 60 MX mail.example.com 10, 5 mail, 0 ., 1 myexample.com")
+    wait(60s)
+    write_zone("")
+    finish()
+  })
+}
+
+test "the zone's own name server is protected, however the provider spells its record" {
+  with_provider(() => {
+    Peers.put("Example.COM. 60 ns ns.example.net NS1.example.com.")
+    start_with("ns1 60 A 192.0.2.1")
+    expect_refusal("", still_named("ns1", "NS record of example.com"))
+  })
+}
+
+test "a host can become an alias, which keeps its own target, but glue has to stay an address" {
+  with_provider(() => {
+    Peers.put("example.com 60 MX 10 mail.example.com")
+    Peers.put("lab.example.com 60 NS ns.lab.example.com")
+    glue = "ns.lab 60 A 192.0.2.2"
+    start_with("{mail}; {glue}")
+    start_with("mail 60 CNAME box; box 60 A 192.0.2.1; {glue}")
+    expect_refusal(glue, still_named("mail", "MX record of example.com"))
+    expect_refusal(
+      "{mail}; ns.lab 60 CNAME ns.example.net.",
+      still_named("ns.lab", "NS record of lab.example.com"),
+    )
+  })
+}
+
+test "a file that would take away a host's answer is refused at once, though an alias is cached too" {
+  with_provider(() => {
+    Peers.put("example.com 60 MX 10 mail.example.com")
+    (host, line) = each(("mail", mail), ("*", "* 60 A 192.0.2.1"))
+    start_with(line)
+    Peers.put("theirs.example.com 300 CNAME mail.example.com")
+    expect plan().exit_code == 0
+    Peers.delete("theirs.example.com", "CNAME")
+    expect_refusal("web 60 A 192.0.2.2", still_named(host, "MX record of example.com"))
+  })
+}
+
+test "no chain runs through an MX record, so a wildcard's broken alias can take over a dead host" {
+  with_provider(() => {
+    start_with(database)
+    Peers.put("*.apps.example.com 60 CNAME gone.example.com")
+    Peers.put("example.com 60 MX 10 eu.apps.example.com")
+    start_with("")
+  })
+}
+
 // ## Signed zones
 
 fn sign(name: Str) {

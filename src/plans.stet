@@ -73,8 +73,8 @@ fn Waiting.only_needs_time(self, zone: Zone, outlook: Outlook) -> Bool {
 }
 
 // Refuses a plan that time won't finish, by taking its steps as if nothing were ever cached. That
-// catches aliases that already loop and are all to be deleted, an alias that can't stop relying on
-// a wildcard, and one that a wildcard could lead into a loop.
+// catches aliases that already loop and are all to be deleted, an alias or a host that can't stop
+// relying on a wildcard, and an alias that a wildcard could lead into a loop.
 fn check_not_stuck(zone: Zone, plan: Plan) {
   if plan.waiting.is_empty() { return }
 

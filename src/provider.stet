@@ -2,7 +2,7 @@
 import json { Json }
 import system
 import web
-import ./records { Answer, Entry, Kind, Name, Ttl }
+import ./records { Answer, Entry, HostRecord, Kind, Name, Service, Ttl }
 import ./zones { Step, Zone }
 
 pub type Provider { api: web.Client, origin: Name }
@@ -150,14 +150,27 @@ fn add_set(edit zone: Zone, set: RecordSet) {
   if not records.is_within(name, zone.origin) { fail set.problem("is outside the zone") }
 
   kind = Kind.from_label(set.label) else {
-    if set.label.equals_no_case_ascii("NS") and name != zone.origin { zone.delegations.add(name) }
     zone.others.add(name)
+    service = Service.from_label(set.label) else return
+    if service is :ns and name != zone.origin { zone.delegations.add(name) }
+    add_hosts(edit zone, HostRecord { name, service }, set)
     return
   }
 
   edit entry = zone.entries.get_or_insert(name, Entry {})
   if entry.get(kind) is not none { fail set.problem("is listed twice") }
   entry.set(kind, set.answer(kind) else fail set.problem("has values that don't fit its type"))
+}
+
+// A value's host is its last word. If a record is listed twice, the longer TTL counts.
+fn add_hosts(edit zone: Zone, record: HostRecord, set: RecordSet) {
+  for value in set.values {
+    host = records.normal_name(value.words().last() else continue)
+    if not records.is_within(host, zone.origin) { continue }
+
+    edit ttl = zone.hosts.get_or_insert(host, Map()).get_or_insert(record, set.ttl)
+    ttl = max(ttl, set.ttl)
+  }
 }
 
 // The provider makes and removes these along with what they sign, so they're no part of a Zone.

@@ -31,6 +31,9 @@ pub table Service | label: Str {
 
 pub data HostRecord { name: Name, service: Service }
 
+// `hosts[host][record]` is the TTL with which `record` names `host`.
+pub type Hosts = Map<Name, Map<HostRecord, Ttl>>
+
 // What points at a name, and so relies on its having an answer.
 pub type Referrer = alias(Name) | record(HostRecord)
 
@@ -43,6 +46,10 @@ pub fn is_within(name: Str, origin: Str) -> Bool {
 
 pub fn Kind.from_label(label: Str) -> Kind? {
   Kind.all.first_where(kind => kind.label.equals_no_case_ascii(label))
+}
+
+pub fn Service.from_label(label: Str) -> Service? {
+  Service.all.first_where(service => service.label.equals_no_case_ascii(label))
 }
 
 // Returns the one spelling of a value, or none if it isn't an address of this kind.

@@ -18,12 +18,14 @@ pub data Wait { referrer: Referrer, target: Name, until: Moment }
 // What's worked out once for all of a plan's steps. `goal` is the zone as it will be in the end.
 // `bare_targets` are the targets with no records of their own, which may rely on a wildcard. No
 // step adds one, since an alias is only written to a target that has records, and those outlive it.
-pub data Outlook { goal: Zone, bare_targets: List<Name> }
+// `bare_names` has those and also the hosts with no records of their own.
+pub data Outlook { goal: Zone, bare_targets: List<Name>, bare_names: List<Name> }
 
 pub fn Outlook.new(zone: Zone, caches: Caches, take goal: Zone) -> Outlook {
   targets = zone.entries.filter_map((_, entry) => entry.target()) + caches.targets()
   bare = targets.filter(target => zone.is_dead_end(target, zone.entry(target)))
-  Outlook { goal, bare_targets: Set.of(bare).keys() }
+  bare_hosts = zone.hosts.keys().filter(host => not zone.has(host))
+  Outlook { goal, bare_targets: Set.of(bare).keys(), bare_names: Set.of(bare + bare_hosts).keys() }
 }
 
 // A resolver may be told that `alias` points at `target`, by the zone or by its cache.
@@ -116,9 +118,16 @@ pub fn hold(zone: Zone, caches: Caches, outlook: Outlook, step: Step) -> Hold? {
     return reason
   }
 
-  if step.new_target() is some(target) { return alias_hold(zone, caches, step.name, target) }
+  if step.new_target() is some(target) {
+    return glue_hold(zone, step) else alias_hold(zone, caches, step.name, target)
+  }
+
   if not step.is_deletion() { return none }
   deletion_hold(zone, caches, outlook, step) else uncovering_hold(zone, caches, outlook, step)
+}
+
+fn glue_hold(zone: Zone, step: Step) -> Hold? {
+  if zone.strands_host(step) { host_hold(zone, step.name, is_last: true) } else { none }
 }
 
 fn alias_hold(zone: Zone, caches: Caches, alias: Name, target: Name) -> Hold? {
@@ -182,14 +191,14 @@ fn possible_targets(zone: Zone, caches: Caches, name: Name) -> List<Name> {
 }
 
 // A branch's first record stops the wildcard above from answering for any name in it, so it has to
-// wait for the aliases to those names as a deletion would.
+// wait for whatever points at those names as a deletion would.
 fn hiding_hold(zone: Zone, caches: Caches, outlook: Outlook, name: Name) -> Hold? {
   cover = try zone.nearest_wildcard(name)
-  for target in outlook.bare_targets {
+  for target in outlook.bare_names {
     if not records.is_within(target, cover.branch) or takes_over(name, target) { continue }
     if not zone.is_vacant(cover.branch) { return none }
 
-    reason = target_hold(zone, caches, outlook.goal, target, is_last: true) else continue
+    reason = name_hold(zone, caches, outlook.goal, target, is_last: true) else continue
     return if reason is :in_use(referrer) { :hides(referrer, target) } else { reason }
   }
 
@@ -203,16 +212,16 @@ fn takes_over(name: Name, target: Name) -> Bool {
 }
 
 fn deletion_hold(zone: Zone, caches: Caches, outlook: Outlook, step: Step) -> Hold? {
-  is_last = zone.is_dead_end(step.name, step.after)
-  if target_hold(zone, caches, outlook.goal, step.name, is_last) is some(reason) { return reason }
+  is_last = step.after == Entry {}
+  if name_hold(zone, caches, outlook.goal, step.name, is_last) is some(reason) { return reason }
   if not step.is_wildcard() { return none }
 
-  // A wildcard is also the target of each alias to a name that it answers for.
-  for target in outlook.bare_targets {
+  // A wildcard is also the target of whatever points at a name that it answers for.
+  for target in outlook.bare_names {
     cover = zone.nearest_wildcard(target) else continue
     if cover.wildcard != step.name { continue }
 
-    reason = target_hold(zone, caches, outlook.goal, target, is_last) else continue
+    reason = name_hold(zone, caches, outlook.goal, target, is_last) else continue
     if zone.is_vacant(cover.branch) { return reason }
   }
 
@@ -237,6 +246,37 @@ pub fn uncovering_hold(zone: Zone, caches: Caches, outlook: Outlook, step: Step)
     return if trouble is :cached(_) { trouble } else { :uncovers(cover.wildcard, target) }
   }
 
+  none
+}
+
+// What holds up taking an answer from a name. `is_last` if that leaves it with none.
+fn name_hold(zone: Zone, caches: Caches, goal: Zone, name: Name, is_last: Bool) -> Hold? {
+  by_record = host_hold(zone, name, is_last)
+  if not zone.is_external(name) {
+    return longer(target_hold(zone, caches, goal, name, is_last), by_record)
+  }
+
+  // Other servers go on answering an alias, which never relies on a wildcard of ours there.
+  if not zone.has(name) { return by_record }
+  longer(target_hold(zone, caches, goal, name, is_last: false), by_record)
+}
+
+// What's still in the zone outlasts what's only cached.
+fn longer(first: Hold?, second: Hold?) -> Hold? {
+  match (first, second) {
+    (none, _) => second
+    (some(:cached(wait)), some(:cached(other))) => if other.until > wait.until {
+      second
+    } else {
+      first
+    }
+    (some(:cached(_)), some(_)) => second
+    else => first
+  }
+}
+
+fn host_hold(zone: Zone, host: Name, is_last: Bool) -> Hold? {
+  if is_last and zone.record_relying_on(host) is some(record) { return :in_use(:record(record)) }
   none
 }
 

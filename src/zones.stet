@@ -1,5 +1,5 @@
 // A zone as the provider holds it, and the steps that change it.
-import ./records { Answer, Entries, Entry, Kind, Name }
+import ./records { Answer, Entries, Entry, HostRecord, Hosts, Kind, Name, Ttl }
 
 pub data Zone {
   origin: Name,
@@ -8,6 +8,8 @@ pub data Zone {
   others: Set<Name> = Set(),
   // The names below the origin that NS records hand to other servers.
   delegations: Set<Name> = Set(),
+  // The names at or below the origin that MX, SRV and NS records point at.
+  hosts: Hosts = Map(),
 }
 
 // A change to one name, which the provider makes all at once.
@@ -50,6 +52,11 @@ pub fn Zone.has(self, name: Str) -> Bool { @entries.get(name) is some(entry) and
 
 pub fn Zone.target(self, name: Str) -> Name? { (try @entries.get(name)).target() }
 
+// The TTL with which the record names this host, if it does.
+pub fn Zone.host_ttl(self, host: Str, record: HostRecord) -> Ttl? {
+  (try @hosts.get(host)).get(record)
+}
+
 // This is the `earlier` zone with the step taken, and nothing else changed.
 pub spec fn Zone.is_after(self, earlier: Zone, step: Step) -> Bool {
   identical(self, Zone { ..earlier, entries: @entries }) and every name: Name {
@@ -78,6 +85,24 @@ pub fn Zone.is_external(self, name: Str) -> Bool {
 // held `entry`.
 pub fn Zone.is_dead_end(self, name: Str, entry: Entry) -> Bool {
   entry.cname is none and not entry.has_address() and not @is_external(name)
+}
+
+// Whether a record that names this host relies on the zone to answer for it. Below a delegation
+// only an NS record does, since the address there is its glue.
+pub fn Zone.is_relied_on(self, host: Str, record: HostRecord) -> Bool {
+  record.service is :ns or not @is_external(host)
+}
+
+// One of the zone's records that relies on it to answer for this host.
+pub fn Zone.record_relying_on(self, host: Str) -> HostRecord? {
+  (try @hosts.get(host)).keys().first_where(record => @is_relied_on(host, record))
+}
+
+// Whether the step leaves its name with no answer that would do for a host. Glue has to be an
+// address, so below a delegation an alias can't take its place.
+pub fn Zone.strands_host(self, step: Step) -> Bool {
+  step.after == Entry {}
+    or (step.before.has_address() and not step.after.has_address() and @is_external(step.name))
 }
 
 // Whether an alias would share this name with another record, if the name held `entry`. The origin
