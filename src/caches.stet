@@ -1,9 +1,14 @@
-// The aliases that have left the zone, but that resolvers may still have cached.
-import ./records { Answer, Name }
+// The aliases and the MX, SRV and NS records that have left the zone, but that resolvers may still
+// have cached.
+import ./records { Answer, HostRecord, Name, Ttl }
 import ./zones { Step, Zone }
 
-// `expiries[alias][target]` is when the last resolver forgets that `alias` pointed at `target`.
-pub data Caches { expiries: Map<Name, Map<Name, Moment>> = Map() }
+pub data Caches {
+  // `expiries[alias][target]` is when the last resolver forgets that `alias` pointed at `target`.
+  expiries: Map<Name, Map<Name, Moment>> = Map(),
+  // `hosts[host][record]` is when it forgets that `record` named `host`.
+  hosts: Map<Name, Map<HostRecord, Moment>> = Map(),
+}
 
 pub data CachedAlias { alias: Name, target: Name, until: Moment }
 
@@ -46,6 +51,15 @@ fn Caches.keep(edit self, alias: Name, target: Name, until: Moment) {
 
   // An earlier answer with a longer TTL can outlast this one.
   edit expiry = @expiries.get_or_insert(alias, Map()).get_or_insert(target, until)
+  if until > expiry { expiry = until }
+}
+
+// Notes that `record` was served with this host and TTL until `now`.
+pub fn Caches.remember_host(edit self, host: Name, record: HostRecord, ttl: Ttl, now: Moment) {
+  if ttl == 0 { return }
+
+  until = now + 1s * ttl
+  edit expiry = @hosts.get_or_insert(host, Map()).get_or_insert(record, until)
   if until > expiry { expiry = until }
 }
 
@@ -107,6 +121,8 @@ pub fn Caches.expire(edit self, now: Moment) {
 
   for _, edit targets in @expiries { targets.retain((_, until) => until > now) }
   @expiries.retain((_, targets) => not targets.is_empty())
+  for _, edit naming in @hosts { naming.retain((_, until) => until > now) }
+  @hosts.retain((_, naming) => not naming.is_empty())
 }
 
 pub fn Caches.from_alias(self, alias: Name) -> List<CachedAlias> {

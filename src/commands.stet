@@ -258,7 +258,7 @@ pub fn apply(file: ZoneFile, host: Provider, folder: StateFolder) -> Bool {
 }
 
 // Reads the state and the zone, and saves at once what it sees. However this run ends, resolvers
-// may cache the zone's aliases, and a record that someone else has changed is no longer ours.
+// may cache the zone's records, and a record that someone else has changed is no longer ours.
 fn look(host: Provider, folder: StateFolder, file: ZoneFile) -> (Memory, Snapshot) {
   claim if succeeds {
     last StateFolder.load returned saved

@@ -516,6 +516,115 @@ test "an MX record's old TTL is waited out, from the first run that finds it cha
   })
 }
 
+test "lowering a record's TTL doesn't shorten what was cached before" {
+  with_provider(() => {
+    Peers.set_clock(0)
+    Peers.put("example.com 3600 MX 10 mail.example.com")
+    start_with(mail)
+    Peers.put("example.com 60 MX 10 mail.example.com")
+    Peers.set_clock(100)
+    expect plan().exit_code == 0
+
+    Peers.delete("example.com", "MX")
+    write_zone("")
+    (found_gone, until) = each((200, 3700), (3680, 3740))
+    Peers.set_clock(found_gone)
+    expect apply().exit_code == 3
+    expect_to_wait_until(until)
+  })
+}
+
+test "a record that only a refused plan saw is waited out, by each kind of step that it holds up" {
+  with_provider(() => {
+    (host, was, listed) = each(
+      ("eu.apps", apps, ""),
+      ("eu.apps", apps, "{apps}; {database}"),
+      ("ns.lab", "ns.lab 60 A 192.0.2.1", ""),
+      ("ns.lab", "ns.lab 60 A 192.0.2.1", "ns.lab 60 CNAME ns.example.net."),
+      ("ns.lab", "*.lab 60 A 192.0.2.1", ""),
+    )
+
+    Peers.set_clock(0)
+    start_with(was)
+    Peers.put("lab.example.com 300 NS {host}.example.com")
+    write_zone(listed)
+    expect plan().exit_code == 1
+
+    Peers.put("lab.example.com 5 NS ns.example.net")
+    expect apply().stdout.contains("have the NS record of lab.example.com -> {host}.example.com")
+    expect_to_wait_until(300)
+  })
+}
+
+test "a step waits for the last of the aliases and records that are cached, and says so at once" {
+  with_provider(() => {
+    Peers.set_clock(0)
+    (alias_ttl, mx_ttl, srv_ttl) = each((300, 60, 5), (5, 300, 60), (60, 5, 300))
+    Peers.put("theirs.example.com {alias_ttl} CNAME mail.example.com")
+    Peers.put("example.com {mx_ttl} MX 10 mail.example.com")
+    Peers.put("example.com {srv_ttl} SRV 0 5 25 mail.example.com")
+    start_with(each(mail, "* 60 A 192.0.2.1"))
+    Peers.delete("theirs.example.com", "CNAME")
+    Peers.delete("example.com", "MX")
+    Peers.delete("example.com", "SRV")
+
+    write_zone("")
+    expect apply().stdout.ends_with("run again after 2027-01-06T09:05:00Z.\n")
+    expect_to_wait_until(300)
+  })
+}
+
+test "one kind of address waits for a record that has left its host, but not for one that stays" {
+  with_provider(() => {
+    Peers.set_clock(0)
+    both = "{mail}; mail 300 AAAA ::9"
+    Peers.put("example.com 3600 MX 10 mail.example.com")
+    start_with(both)
+    Peers.put("example.com 60 MX 10 mail.example.com")
+    start_with(mail)
+
+    start_with(both)
+    Peers.delete("example.com", "MX")
+    write_zone(mail)
+    expect apply().exit_code == 3
+    expect_to_wait_until(3600)
+  })
+}
+
+test "a cached MX record holds nothing up below a delegation, nor does one with a TTL of 0" {
+  with_provider(() => {
+    Peers.put("lab.example.com 3600 NS ns.example.net")
+    Peers.put("example.com 3600 MX 10 x.lab.example.com, 20 y.lab.example.com")
+    Peers.put("shop.example.com 0 MX 10 mail.example.com")
+    start_with("{mail}; x.lab 60 A 192.0.2.1; *.lab 60 A 192.0.2.2")
+    Peers.delete("example.com", "MX")
+    Peers.delete("shop.example.com", "MX")
+    start_with("")
+  })
+}
+
+test "state that was saved before hosts were is read, and its wait is kept" {
+  with_provider(() => {
+    Peers.put("old.example.com 60 A 192.0.2.1")
+    Peers.put("new.example.com 60 A 192.0.2.2")
+    Peers.put("www.example.com 5 CNAME new.example.com")
+    write_zone("www 5 CNAME new; new 60 A 192.0.2.2")
+    write_file(
+      "state/state.json",
+      `{"origin":"example.com","owned":{"old.example.com":{"a":{"ttl":60,"values":["192.0.2.1"]}},`
+        + `"www.example.com":{"cname":{"ttl":5,"values":["new.example.com"]}},`
+        + `"new.example.com":{"a":{"ttl":60,"values":["192.0.2.2"]}}},`
+        + `"aliases":{"www.example.com":{"ttl":5,"values":["new.example.com"]}},`
+        + `"names":["old.example.com","www.example.com","new.example.com"],`
+        + `"caches":{"expiries":{"www.example.com":{"old.example.com":"2027-01-06T09:00:05.000Z"}}},`
+        + `"unanswered":[]}`,
+    )
+
+    expect_to_wait_until(5)
+    expect Peers.listing() == "new 60 A 192.0.2.2; www 5 CNAME new"
+  })
+}
+
 test "below a delegation, an NS record protects its host and an MX record doesn't" {
   with_provider(() => {
     Peers.put("lab.example.com 3600 NS ns.lab.example.com")

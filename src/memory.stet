@@ -1,7 +1,7 @@
 // What one run has to tell the next, since the provider only knows the zone as it is now.
 import json { Json }
 import ./caches { Caches }
-import ./records { Answer, Entries, Entry, Kind, Name }
+import ./records { Answer, Entries, Entry, Hosts, Kind, Name }
 import ./zones { Step, Zone }
 
 pub data Memory {
@@ -10,6 +10,8 @@ pub data Memory {
   owned: Entries = Map(),
   // Every alias that was in the zone, including other people's, so that we notice when one leaves.
   aliases: Map<Name, Answer> = Map(),
+  // The same for the hosts that MX, SRV and NS records named.
+  hosts: Hosts = Map(),
   // Every name that had an address or an alias, so that we notice when someone else creates one.
   names: Set<Name> = Set(),
   caches: Caches = Caches {},
@@ -77,8 +79,8 @@ pub spec fn Memory.has_aliases_of(self, zone: Zone) -> Bool {
   }
 }
 
-// Notes the aliases and names in a zone that was read no later than `now`. We can't tell when one
-// came or left, so any wait for it starts now.
+// Notes the aliases, hosts and names in a zone that was read no later than `now`. We can't tell
+// when one came or left, so any wait for it starts now.
 pub fn Memory.observe(edit self, zone: Zone, now: Moment) {
   claim (old self).is_waited_out_by(@caches, zone, now)
   claim @has_aliases_of(zone)
@@ -89,8 +91,20 @@ pub fn Memory.observe(edit self, zone: Zone, now: Moment) {
   }
 
   prove (old self).is_waited_out_by(@caches, zone, now)
+  @observe_hosts(zone, now)
   @observe_names(zone, now)
   @aliases = Map.of_pairs(zone.entries.filter_map((name, entry) => (name, try entry.cname)))
+}
+
+// A new TTL counts as a change, since the old record keeps its own.
+fn Memory.observe_hosts(edit self, zone: Zone, now: Moment) {
+  for host, naming in @hosts {
+    for record, ttl in naming {
+      if zone.host_ttl(host, record) != ttl { @caches.remember_host(host, record, ttl, now) }
+    }
+  }
+
+  @hosts = zone.hosts
 }
 
 // With no earlier names to go by, as on the first run, none is taken to be new.

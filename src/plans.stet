@@ -64,7 +64,7 @@ pub fn Plan.next_run(self) -> Moment? {
   @waiting.filter_map(held => if held.hold is :cached(wait) { wait.until } else { none }).min()
 }
 
-// Only the first reason for a wait is known. For most deletions, a cached alias is the last.
+// Only the first reason for a wait is known. For most deletions, a cached record is the last.
 fn Waiting.only_needs_time(self, zone: Zone, outlook: Outlook) -> Bool {
   @hold is :cached(_)
     and @step.is_deletion()

@@ -24,7 +24,7 @@ pub data Outlook { goal: Zone, bare_targets: List<Name>, bare_names: List<Name> 
 pub fn Outlook.new(zone: Zone, caches: Caches, take goal: Zone) -> Outlook {
   targets = zone.entries.filter_map((_, entry) => entry.target()) + caches.targets()
   bare = targets.filter(target => zone.is_dead_end(target, zone.entry(target)))
-  bare_hosts = zone.hosts.keys().filter(host => not zone.has(host))
+  bare_hosts = (zone.hosts.keys() + caches.hosts.keys()).filter(host => not zone.has(host))
   Outlook { goal, bare_targets: Set.of(bare).keys(), bare_names: Set.of(bare + bare_hosts).keys() }
 }
 
@@ -119,15 +119,15 @@ pub fn hold(zone: Zone, caches: Caches, outlook: Outlook, step: Step) -> Hold? {
   }
 
   if step.new_target() is some(target) {
-    return glue_hold(zone, step) else alias_hold(zone, caches, step.name, target)
+    return glue_hold(zone, caches, step) else alias_hold(zone, caches, step.name, target)
   }
 
   if not step.is_deletion() { return none }
   deletion_hold(zone, caches, outlook, step) else uncovering_hold(zone, caches, outlook, step)
 }
 
-fn glue_hold(zone: Zone, step: Step) -> Hold? {
-  if zone.strands_host(step) { host_hold(zone, step.name, is_last: true) } else { none }
+fn glue_hold(zone: Zone, caches: Caches, step: Step) -> Hold? {
+  if zone.strands_host(step) { host_hold(zone, caches, step.name, is_last: true) } else { none }
 }
 
 fn alias_hold(zone: Zone, caches: Caches, alias: Name, target: Name) -> Hold? {
@@ -251,7 +251,7 @@ pub fn uncovering_hold(zone: Zone, caches: Caches, outlook: Outlook, step: Step)
 
 // What holds up taking an answer from a name. `is_last` if that leaves it with none.
 fn name_hold(zone: Zone, caches: Caches, goal: Zone, name: Name, is_last: Bool) -> Hold? {
-  by_record = host_hold(zone, name, is_last)
+  by_record = host_hold(zone, caches, name, is_last)
   if not zone.is_external(name) {
     return longer(target_hold(zone, caches, goal, name, is_last), by_record)
   }
@@ -275,9 +275,20 @@ fn longer(first: Hold?, second: Hold?) -> Hold? {
   }
 }
 
-fn host_hold(zone: Zone, host: Name, is_last: Bool) -> Hold? {
+// As with aliases, a record that still names the host doesn't hold up the deletion of one kind of
+// address, and one that has stopped does.
+fn host_hold(zone: Zone, caches: Caches, host: Name, is_last: Bool) -> Hold? {
   if is_last and zone.record_relying_on(host) is some(record) { return :in_use(:record(record)) }
-  none
+
+  former = (try caches.hosts.get(host)).filter_map((record, until) => {
+    if zone.host_ttl(host, record) is not none or not zone.is_relied_on(host, record) {
+      return none
+    }
+
+    Wait { referrer: :record(record), target: host, until }
+  })
+
+  :cached(try former.max_by(wait => wait.until))
 }
 
 // An alias that's meant to stay doesn't hold up the deletion of one kind of address, as long as
