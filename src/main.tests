@@ -1390,3 +1390,19 @@ test "MX, SRV and NS records come and go, and their hosts keep their answers" (
     expect Peers.listing() == ""
   })
 }
+
+test "whatever fails once an MX record has moved, its old host is waited out and then deleted" {
+  with_provider(() => {
+    Peers.put("example.com 300 MX 10 mail.example.com")
+    start_with(mail)
+    Peers.put("example.com 300 MX 10 mx.example.net")
+    write_zone("")
+    simulate(() => {
+      _ = plan()
+      _ = apply()
+    })
+
+    finish()
+    expect Peers.listing() == "example.com 300 MX 10 mx.example.net"
+  })
+}

@@ -1,3 +1,4 @@
+import ./records { HostRecord }
 import ./samples { entries }
 
 const noon = Moment.from_seconds(43_200)
@@ -5,9 +6,15 @@ const noon = Moment.from_seconds(43_200)
 // Takes a zone whose records came from the file, except `theirs`, and runs again whenever the plan
 // says to. Returns each step with the number of seconds after which it was taken.
 fn timeline(was: Str, listed: Str, theirs: Str = "") -> List<(Int, Text)> {
-  (wanted, owned) = (entries(listed), entries(was))
-  var zone = samples.zone("{was}; {theirs}")
-  var cached = Caches {}
+  timeline_from(samples.zone("{was}; {theirs}"), Caches {}, entries(listed), entries(was))
+}
+
+fn timeline_from(
+  take zone: Zone,
+  take cached: Caches,
+  wanted: Entries,
+  owned: Entries,
+) -> List<(Int, Text)> {
   var now = noon
   var taken = List<(Int, Text)>()
   loop {
@@ -345,6 +352,70 @@ test "between any two small zones with wildcards, every alias resolves after eve
       expect is_deleted
         or bare.any(target => to.get(target) != "::1")
         or bare.count(target => target.ends_with("a.z")) > 1
+    }
+  }
+}
+
+// ## Every move between those zones, with a mail server in them
+
+const mx = HostRecord { name: "z", service: :mx }
+
+fn with_mx(zone: Zone, host: Str) -> Zone {
+  Zone { ..zone, hosts: Map.of_pairs([("{host}", Map.of_pairs([(mx, records.Ttl(60))]))]) }
+}
+
+// Returns none if the file is refused.
+fn steps_between(zone: Zone, cached: Caches, wanted: Entries) -> List<(Int, Text)>? {
+  owned = Map.of_pairs(zone.entries.filter_map((name, entry) => {
+    if name == "theirs.z" { none } else { (name, entry) }
+  }))
+
+  timeline_from(zone, cached, wanted, owned) catch _ { return none }
+}
+
+// Once the host has an answer, it keeps one until this many seconds have passed.
+fn check_host_is_served(take world: World, steps: [(Int, Text)], host: Str, until: Int) {
+  for (second, outline) in steps {
+    (name, some(value)) = outline.cut_text(": ") else panic("an outline has a colon")
+    was_served = served(world, host) is not none
+    world = with_record(world, name, value)
+    if was_served and second < until { expect served(world, host) is not none }
+  }
+}
+
+fn sound_files() -> List<Entries> {
+  sound_worlds()
+    .filter(world => targets_in(world).all(target => world.has(target)))
+    .map(world => entries(lines_in(world)))
+}
+
+test "a host in the zone keeps its answer, by the same steps and refusals as an alias's target" {
+  set_time_limit(120s)
+  host = each("a.z", "x.a.z", "b.a.z")
+  files = sound_files()
+  for from in sound_worlds() {
+    zone = with_mx(samples.zone(lines_in(from)), host)
+    aliased = samples.zone("{lines_in(from)}; theirs 60 CNAME {host}.")
+    for to in files {
+      steps = steps_between(zone, Caches {}, to)
+      if steps is some(taken) { check_host_is_served(from, taken, host, Int.max_value()) }
+      if served(from, host) is not none { expect steps == steps_between(aliased, Caches {}, to) }
+    }
+  }
+}
+
+test "a cached host keeps its answer until it expires, and only ever delays a file" {
+  set_time_limit(120s)
+  host = each("a.z", "x.a.z", "b.a.z")
+  var cached = Caches {}
+  cached.remember_host(host, mx, 90, noon)
+  files = sound_files()
+  for from in sound_worlds() {
+    zone = samples.zone(lines_in(from))
+    for to in files {
+      steps = steps_between(zone, cached, to)
+      if steps is some(taken) { check_host_is_served(from, taken, host, until: 90) }
+      expect steps?.size == steps_between(zone, Caches {}, to)?.size
     }
   }
 }
