@@ -118,16 +118,16 @@ pub fn hold(zone: Zone, caches: Caches, outlook: Outlook, step: Step) -> Hold? {
     return reason
   }
 
-  if step.new_target() is some(target) {
-    return glue_hold(zone, caches, step) else alias_hold(zone, caches, step.name, target)
-  }
-
+  if glue_hold(zone, caches, step) is some(reason) { return reason }
+  if step.new_target() is some(target) { return alias_hold(zone, caches, step.name, target) }
   if not step.is_deletion() { return none }
   deletion_hold(zone, caches, outlook, step) else uncovering_hold(zone, caches, outlook, step)
 }
 
+// Leaving just an alias at a name isn't a deletion, but it may take away a name server's glue.
 fn glue_hold(zone: Zone, caches: Caches, step: Step) -> Hold? {
-  if zone.strands_host(step) { host_hold(zone, caches, step.name, is_last: true) } else { none }
+  if step.after.cname is none or not zone.strands_host(step) { return none }
+  host_hold(zone, caches, step.name, is_last: true)
 }
 
 fn alias_hold(zone: Zone, caches: Caches, alias: Name, target: Name) -> Hold? {

@@ -139,3 +139,14 @@ test "a broken alias doesn't hold up a deletion that can't make it loop" {
   expect hold_on("{broken}; db.us 1 AAAA ::2", "", "db.us.z", "") is none
   expect hold_on("{broken}; db.eu 1 A 192.0.2.1", "", "db.eu.z", "db.eu 1 AAAA ::1") is none
 }
+
+test "glue waits for a cached NS record, even if an alias is already beside it" {
+  alias = "ns.lab 1 CNAME ns.net."
+  live = samples.zone("ns.lab 1 AAAA ::1; {each("", alias)}")
+  zone = Zone { ..live, delegations: Set.of(["lab.z"]) }
+  record = records.HostRecord { name: "lab.z", service: :ns }
+  var caches = Caches {}
+  caches.remember_host("ns.lab.z", record, 60, noon)
+  expect hold(zone, caches, Outlook(zone, caches, zone), samples.step(zone, "ns.lab.z", alias))
+    == :cached(Wait { referrer: :record(record), target: "ns.lab.z", until: noon + 60s })
+}
