@@ -16,6 +16,10 @@ pub spec fn Caches.expiry(self, alias: Name, target: Name) -> Moment? {
   if @expiries.get(alias) is some(targets) { targets.get(target) } else { none }
 }
 
+pub spec fn Caches.host_expiry(self, host: Name, record: HostRecord) -> Moment? {
+  if @hosts.get(host) is some(naming) { naming.get(record) } else { none }
+}
+
 // Whatever was cached still is, for at least as long.
 pub spec fn Caches.outlasts(self, earlier: Caches) -> Bool {
   every alias: Name, target: Name {

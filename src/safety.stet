@@ -1,7 +1,7 @@
 // Decides whether a step can be taken now. A resolver may have any part of a chain cached and ask
 // for the rest afresh, so a step has to be safe for every mix of the two.
 import ./caches { CachedAlias, Caches }
-import ./records { Entry, Name, Referrer }
+import ./records { Entry, HostRecord, Name, Referrer }
 import ./zones { Step, Zone }
 
 // Why a step has to wait.
@@ -44,6 +44,12 @@ spec fn is_chain(zone: Zone, caches: Caches, chain: [Name]) -> Bool {
   every i in 1..chain.size { may_point(zone, caches, chain[i - 1], chain[i]) }
 }
 
+// A resolver may be told that `record` names `host`, by the zone or by its cache.
+spec fn may_name(zone: Zone, caches: Caches, record: HostRecord, host: Name) -> Bool {
+  (zone.hosts.get(host) is some(naming) and naming.has(record))
+    or caches.host_expiry(host, record) is not none
+}
+
 // The name has an address or an alias, or other servers answer for it.
 spec fn has_answer(zone: Zone, name: Name) -> Bool {
   (zone.entries.get(name) is some(entry) and entry != Entry {}) or zone.is_external(name)
@@ -84,6 +90,35 @@ pub proof fn used_target_stays(
   require hold(zone, caches, outlook, step) is none
 
   claim not may_point(zone, caches, alias, step.name)
+}
+
+// Nor does it take the last record from a host that an MX, SRV or NS record may name.
+pub proof fn named_host_stays(
+  zone: Zone,
+  caches: Caches,
+  outlook: Outlook,
+  step: Step,
+  record: HostRecord,
+) {
+  require step.after == Entry {}, not zone.is_external(step.name)
+  require hold(zone, caches, outlook, step) is none
+
+  claim not may_name(zone, caches, record, step.name)
+}
+
+// Below a delegation, it leaves a name server an address if it had one.
+pub proof fn glue_stays(
+  zone: Zone,
+  caches: Caches,
+  outlook: Outlook,
+  step: Step,
+  record: HostRecord,
+) {
+  require record.service is :ns, may_name(zone, caches, record, step.name)
+  require step.before.a is not none or step.before.aaaa is not none, zone.is_external(step.name)
+  require hold(zone, caches, outlook, step) is none
+
+  claim step.after.a is not none or step.after.aaaa is not none
 }
 
 // Each ranked name has an answer, and only leads to names of lower rank.
@@ -278,6 +313,14 @@ fn longer(first: Hold?, second: Hold?) -> Hold? {
 // As with aliases, a record that still names the host doesn't hold up the deletion of one kind of
 // address, and one that has stopped does.
 fn host_hold(zone: Zone, caches: Caches, host: Name, is_last: Bool) -> Hold? {
+  claim if result is none and is_last {
+    every record: HostRecord {
+      if record.service is :ns or not zone.is_external(host) {
+        not may_name(zone, caches, record, host)
+      }
+    }
+  }
+
   if is_last and zone.record_relying_on(host) is some(record) { return :in_use(:record(record)) }
 
   former = (try caches.hosts.get(host)).filter_map((record, until) => {
