@@ -22,17 +22,32 @@ pub spec fn Caches.host_expiry(self, host: Name, record: HostRecord) -> Moment? 
 
 // Whatever was cached still is, for at least as long.
 pub spec fn Caches.outlasts(self, earlier: Caches) -> Bool {
-  every alias: Name, target: Name {
+  (every alias: Name, target: Name {
     if earlier.expiry(alias, target) is some(was) {
       @expiry(alias, target) is some(until) and until >= was
     }
-  }
+  })
+    and every host: Name, record: HostRecord {
+      if earlier.host_expiry(host, record) is some(was) {
+        @host_expiry(host, record) is some(until) and until >= was
+      }
+    }
 }
 
 // The answer is remembered for its whole TTL, counting from `now`.
 pub spec fn Caches.covers(self, alias: Name, answer: Answer, now: Moment) -> Bool {
   answer.ttl == 0
     or (@expiry(alias, answer.values[0]) is some(until) and until >= now + 1s * answer.ttl)
+}
+
+pub spec fn Caches.covers_host(
+  self,
+  host: Name,
+  record: HostRecord,
+  ttl: Ttl,
+  now: Moment,
+) -> Bool {
+  ttl == 0 or (@host_expiry(host, record) is some(until) and until >= now + 1s * ttl)
 }
 
 // If the step replaced or deleted an alias, that's remembered for its whole TTL from `now`.
@@ -60,6 +75,8 @@ fn Caches.keep(edit self, alias: Name, target: Name, until: Moment) {
 
 // Notes that `record` was served with this host and TTL until `now`.
 pub fn Caches.remember_host(edit self, host: Name, record: HostRecord, ttl: Ttl, now: Moment) {
+  claim @covers_host(host, record, ttl, now) and @outlasts(old self)
+
   if ttl == 0 { return }
 
   until = now + 1s * ttl
@@ -117,10 +134,19 @@ fn wildcards_above(name: Name) -> List<Name> {
 }
 
 pub fn Caches.expire(edit self, now: Moment) {
-  // An alias is forgotten when its time is up, and no sooner.
+  // An alias or a record is forgotten when its time is up, and no sooner.
   claim every alias: Name, target: Name {
     @expiry(alias, target)
       == if (old self).expiry(alias, target) is some(until) and until > now { until } else { none }
+  }
+
+  claim every host: Name, record: HostRecord {
+    @host_expiry(host, record)
+      == if (old self).host_expiry(host, record) is some(until) and until > now {
+        until
+      } else {
+        none
+      }
   }
 
   for _, edit targets in @expiries { targets.retain((_, until) => until > now) }

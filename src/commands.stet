@@ -30,20 +30,20 @@ spec fn covers_writes(caches: Caches) -> Bool {
   every Provider.write(_, _, step) returned receipt { caches.covers_step(step, receipt.time) }
 }
 
-// Every alias in the zone is noted, so the next run will notice if one has left.
-spec fn has_every_alias(known: Memory) -> Bool {
+// Every alias and host in the zone is noted, so the next run will notice if one has left.
+spec fn has_every_referrer(known: Memory) -> Bool {
   (if not Provider.write called {
-    last Provider.read returned listing and known.has_aliases_of(listing.zone)
+    last Provider.read returned listing and known.has_referrers_of(listing.zone)
   })
-    and (if last Provider.write(_, left, _) returned _ { known.has_aliases_of(left.zone) })
-    and every Provider.write(_, unmoved, _) failed { known.has_aliases_of(unmoved.zone) }
+    and (if last Provider.write(_, left, _) returned _ { known.has_referrers_of(left.zone) })
+    and every Provider.write(_, unmoved, _) failed { known.has_referrers_of(unmoved.zone) }
 }
 
-// The listing's aliases have been saved, or were in the saved state already.
+// The listing's aliases and hosts have been saved, or were in the saved state already.
 spec fn is_listing_saved() -> Bool {
   last Provider.read returned listing
-    and ((last StateFolder.save(_, saved) returned _ and saved.has_aliases_of(listing.zone))
-      or (last StateFolder.load returned loaded and loaded.has_aliases_of(listing.zone)))
+    and ((last StateFolder.save(_, saved) returned _ and saved.has_referrers_of(listing.zone))
+      or (last StateFolder.load returned loaded and loaded.has_referrers_of(listing.zone)))
 }
 
 // The saved state no longer has a record as ours if the listing shows it changed or gone.
@@ -110,7 +110,7 @@ pub fn plan(file: ZoneFile, host: Provider, folder: StateFolder) -> Bool {
   claim never uses Provider.read except [look]
   claim never uses files except [StateFolder.lock, StateFolder.load, StateFolder.save]
   claim before StateFolder.save(_, saved) { has_every_wait(saved.caches) }
-  claim before StateFolder.save(_, saved) { has_every_alias(saved) }
+  claim before StateFolder.save(_, saved) { has_every_referrer(saved) }
 
   // It takes on no records, and leaves unanswered calls for `apply` to settle.
   claim before StateFolder.save(_, saved) {
@@ -185,9 +185,9 @@ pub fn apply(file: ZoneFile, host: Provider, folder: StateFolder) -> Bool {
         or not changes.is_applied(listing.zone, file.entries, loaded.owned))
   }
 
-  // The next run gets every wait too, and every alias.
+  // The next run gets every wait too, and every alias and host.
   claim before StateFolder.save(_, saved) { has_every_wait(saved.caches) }
-  claim before StateFolder.save(_, saved) { has_every_alias(saved) }
+  claim before StateFolder.save(_, saved) { has_every_referrer(saved) }
   claim after Provider.write returned _ { StateFolder.save called }
 
   // An earlier run's calls stay unanswered until they're settled, and no step is sent before then.
@@ -334,8 +334,8 @@ fn take_steps(
 
   for step in steps.ready {
     invariant known.caches.outlasts(old known.caches) and covers_writes(known.caches)
-    invariant if (old known).has_aliases_of(old snapshot.zone) {
-      known.has_aliases_of(snapshot.zone)
+    invariant if (old known).has_referrers_of(old snapshot.zone) {
+      known.has_referrers_of(snapshot.zone)
     }
 
     invariant Provider.write never failed

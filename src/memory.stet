@@ -1,7 +1,7 @@
 // What one run has to tell the next, since the provider only knows the zone as it is now.
 import json { Json }
 import ./caches { Caches }
-import ./records { Answer, Entries, Entry, Hosts, Kind, Name }
+import ./records { Answer, Entries, Entry, HostRecord, Hosts, Kind, Name }
 import ./zones { Step, Zone }
 
 pub data Memory {
@@ -60,46 +60,92 @@ pub fn Memory.has_call_in_flight(self, zone: Zone) -> Bool {
   @unanswered.any(step => not zone.shows(step))
 }
 
-// Given the zone as it's read at `now`, `later` waits out in full each alias that has left, and
-// cuts no earlier wait short.
+// Given the zone as it's read at `now`, `later` waits out in full each alias and each host that
+// has left, and cuts no earlier wait short.
 pub spec fn Memory.is_waited_out_by(self, later: Caches, zone: Zone, now: Moment) -> Bool {
   (every name, answer in @aliases {
     if zone.entry(name).cname != answer { later.covers(name, answer, now) }
   })
-    and every alias: Name, target: Name {
+    and (every alias: Name, target: Name {
       if @caches.expiry(alias, target) is some(was) and was > now {
         later.expiry(alias, target) is some(until) and until >= was
+      }
+    })
+    and (every host: Name, record: HostRecord {
+      @is_host_waited_out_by(later, host, record, zone, now)
+    })
+    and every host: Name, record: HostRecord {
+      if @caches.host_expiry(host, record) is some(was) and was > now {
+        later.host_expiry(host, record) is some(until) and until >= was
       }
     }
 }
 
-pub spec fn Memory.has_aliases_of(self, zone: Zone) -> Bool {
-  every name: Name {
-    if zone.entry(name).cname is some(answer) { @aliases.get(name) == answer }
+spec fn Memory.is_host_waited_out_by(
+  self,
+  later: Caches,
+  host: Name,
+  record: HostRecord,
+  zone: Zone,
+  now: Moment,
+) -> Bool {
+  if records.ttl_in(@hosts, host, record) is some(ttl)
+      and records.ttl_in(zone.hosts, host, record) != ttl {
+    later.covers_host(host, record, ttl, now)
   }
+}
+
+pub spec fn Memory.has_referrers_of(self, zone: Zone) -> Bool {
+  (every name: Name {
+    if zone.entry(name).cname is some(answer) { @aliases.get(name) == answer }
+  })
+    and every host: Name, record: HostRecord {
+      records.ttl_in(@hosts, host, record) == records.ttl_in(zone.hosts, host, record)
+    }
 }
 
 // Notes the aliases, hosts and names in a zone that was read no later than `now`. We can't tell
 // when one came or left, so any wait for it starts now.
 pub fn Memory.observe(edit self, zone: Zone, now: Moment) {
   claim (old self).is_waited_out_by(@caches, zone, now)
-  claim @has_aliases_of(zone)
+  claim @has_referrers_of(zone)
 
   @caches.expire(now)
   for name, answer in @aliases {
     if zone.entry(name).cname != answer { @caches.remember(name, answer, now) }
   }
 
-  prove (old self).is_waited_out_by(@caches, zone, now)
   @observe_hosts(zone, now)
+  prove (old self).is_waited_out_by(@caches, zone, now)
   @observe_names(zone, now)
   @aliases = Map.of_pairs(zone.entries.filter_map((name, entry) => (name, try entry.cname)))
 }
 
 // A new TTL counts as a change, since the old record keeps its own.
 fn Memory.observe_hosts(edit self, zone: Zone, now: Moment) {
+  claim @caches.outlasts(old @caches)
+  claim identical(@hosts, zone.hosts)
+  claim every host: Name, record: HostRecord {
+    (old self).is_host_waited_out_by(@caches, host, record, zone, now)
+  }
+
   for host, naming in @hosts {
+    invariant @caches.outlasts(old @caches)
+    invariant every done: Name, record: HostRecord {
+      if not _rest.has(done) {
+        (old self).is_host_waited_out_by(@caches, done, record, zone, now)
+      }
+    }
+
+    spec earlier = @caches
     for record, ttl in naming {
+      invariant @caches.outlasts(earlier)
+      invariant every done: HostRecord {
+        if not _rest.has(done) {
+          (old self).is_host_waited_out_by(@caches, host, done, zone, now)
+        }
+      }
+
       if zone.host_ttl(host, record) != ttl { @caches.remember_host(host, record, ttl, now) }
     }
   }
@@ -133,7 +179,7 @@ pub spec fn is_settled_by(step: Step, later: Caches, zone: Zone, now: Moment) ->
 pub fn Memory.settle(edit self, zone: Zone, now: Moment) {
   claim @caches.outlasts(old @caches)
   claim every step in old @unanswered { is_settled_by(step, @caches, zone, now) }
-  claim if (old self).has_aliases_of(zone) { @has_aliases_of(zone) }
+  claim if (old self).has_referrers_of(zone) { @has_referrers_of(zone) }
   claim @unanswered.is_empty()
   claim if (old @unanswered).is_empty() { identical(@owned, old @owned) }
 
@@ -146,7 +192,7 @@ pub fn Memory.settle(edit self, zone: Zone, now: Moment) {
   for index, step in replace(edit @unanswered, []) {
     invariant @caches.outlasts(old @caches)
     invariant every done in (old @unanswered)[..index] { is_settled_by(done, @caches, zone, now) }
-    invariant if (old self).has_aliases_of(zone) { @has_aliases_of(zone) }
+    invariant if (old self).has_referrers_of(zone) { @has_referrers_of(zone) }
     invariant if index == 0 { identical(@owned, old @owned) }
     invariant if (old self).owns_only_in(zone) { @owns_only_in(zone) }
     invariant every name: Name, kind: Kind, answer: Answer {
@@ -160,7 +206,7 @@ pub fn Memory.settle(edit self, zone: Zone, now: Moment) {
 // A step that doesn't show may still have been served for a while, and then undone by hand.
 fn Memory.resolve(edit self, step: Step, zone: Zone, now: Moment) {
   claim @caches.outlasts(old @caches) and is_settled_by(step, @caches, zone, now)
-  claim if (old self).has_aliases_of(zone) { @has_aliases_of(zone) }
+  claim if (old self).has_referrers_of(zone) { @has_referrers_of(zone) }
 
   if zone.shows(step) {
     @record(zone, step, now)

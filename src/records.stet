@@ -89,3 +89,7 @@ pub fn entry_of(entries: Entries, name: Str) -> Entry { entries.get(name) else E
 pub spec fn has(entries: Entries, name: Name, kind: Kind, answer: Answer) -> Bool {
   entries.get(name) is some(entry) and entry.get(kind) == answer
 }
+
+pub spec fn ttl_in(hosts: Hosts, host: Name, record: HostRecord) -> Ttl? {
+  if hosts.get(host) is some(naming) { naming.get(record) } else { none }
+}

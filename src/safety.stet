@@ -46,7 +46,7 @@ spec fn is_chain(zone: Zone, caches: Caches, chain: [Name]) -> Bool {
 
 // A resolver may be told that `record` names `host`, by the zone or by its cache.
 spec fn may_name(zone: Zone, caches: Caches, record: HostRecord, host: Name) -> Bool {
-  (zone.hosts.get(host) is some(naming) and naming.has(record))
+  records.ttl_in(zone.hosts, host, record) is not none
     or caches.host_expiry(host, record) is not none
 }
 
