@@ -1,5 +1,5 @@
 #!/usr/bin/env python3
-# Runs the built tool, $PROGRAM, over a real socket: a move with a lost reply, and a large zone.
+# Runs the built tool, $PROGRAM, over a real socket: a move with a lost reply, and large zones.
 import datetime
 import os
 import pathlib
@@ -76,5 +76,31 @@ def test_moving_every_site_of_a_large_zone():
     assert len(server.records) == 2 * SITES
 
 
+def point_mail_at(host):
+    for i in range(SITES):
+        name = f"team{i}.example.com"
+        values = [f"10 {host}{i}.example.com.", "20 mx.example.net"]
+        server.records[name, "MX"] = {"name": name, "type": "MX", "ttl": 300, "values": values}
+        server.records[name, "RRSIG"] = {"name": name, "type": "RRSIG", "ttl": 300, "values": ["MX"]}
+    server.version += 1
+
+
+def test_moving_every_mail_server_of_a_large_signed_zone():
+    server.records.clear()
+    old, new = ([f"{host}{i} 60 A 192.0.2.1" for i in range(SITES)] for host in ["mail", "mx"])
+    point_mail_at("mail")
+    run("apply", old, 0)
+    printed, writes = run("apply", new, 1)
+    assert "since the MX record of team0.example.com would still point at it" in printed and writes == 0
+
+    run("apply", old + new, 0)
+    point_mail_at("mx")
+    assert run("apply", new, 3)[1] == 0
+    wait_out_caches()
+    assert run("apply", new, 0)[1] == SITES
+    assert run("apply", new, 0)[1] == 0
+
+
 test_move_with_lost_reply()
 test_moving_every_site_of_a_large_zone()
+test_moving_every_mail_server_of_a_large_signed_zone()
