@@ -1,7 +1,8 @@
 # Notes
 
 ## Open questions about the spec
-- **Do MX, SRV and NS records protect their targets?** The spec only speaks of aliases, so only a CNAME holds up a deletion. A mail server's or a delegated name server's address is deleted at once when its line goes. The alternative is to read those records' targets, and refuse or wait as for an alias.
+- **May an alias take the place of glue?** A host in the zone may become an alias, as an alias's target may. But an alias below a delegation isn't glue, so we treat replacing a name server's last address there as deleting it.
+- **Is a wildcard below a delegation glue?** Name servers don't usually serve it as that. We protect it anyway, if it's all that the zone has for an NS record's host.
 
 ## Rules that must always hold
 1. An alias is never written before its target resolves.
@@ -13,6 +14,7 @@
 7. Once everything is applied, running again writes nothing. `plan` never writes to the provider.
 8. No step stops a wildcard from answering for a name that an alias points at, in the zone or in a cache, unless the step itself answers for that name.
 9. A signed zone gets the same plans, refusals and writes as the same zone unsigned.
+10. A host never loses its answer while an MX, SRV or NS record names it, in the zone or in a cache. Below a delegation, only an NS record counts.
 
 ## Other rules
 - The provider's API is the one in README.md, and a real provider needs an adapter. These rules rely on three things in it: a call can swap a name's records at once, a call is refused if the zone has changed since it was read, and each answer has the provider's time.
@@ -33,6 +35,9 @@
 - So does creating a name that would stop a wildcard from answering for them, as `db.eu.apps` stops `*.apps` from answering for `eu.apps` (RFC 4592). If such an alias is staying, the file is refused. To get past that, list its target with an address.
 - A name that's created below a wildcard alias counts as cached with that alias, for its TTL. If someone else created it, or may have put it back after an unanswered deletion, that starts at the run that finds it. A wildcard that points at it is taken to have come second, unless an earlier run saw it.
 - Deleting a name's A or AAAA records while the others stay waits for the aliases that are leaving it, but not for those that stay.
+- An MX, SRV or NS record holds up the same steps as someone else's alias to its host would: deleting the host even if a wildcard would take over, deleting or hiding the wildcard that answers for it, and deleting one kind of its address once the record has left. A host with no answer holds nothing up until a step gives it one, and a host that's an alias has an answer even if its chain is broken.
+- No chain runs through those records, so they never hold up a new alias's chain, or a deletion that lets a wildcard answer for their host.
+- Messages name one of them as `the MX record of example.com`. If several are in the way, any one may be named.
 - `apply` stops at the first step that fails. A call has 30 seconds, and up to four tries where trying again can't repeat a write.
 - `plan` needs the state folder's lock, since it has to save what it sees. So it can't run during an `apply`, or on a folder that it can't write.
 - A second run of either command on the same folder exits with 2 at once. State that's damaged, or another zone's, is refused and kept.

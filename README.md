@@ -11,7 +11,7 @@ unanswered.
 `DNS_PROVIDER_URL` says where the provider is, and `DNS_PROVIDER_TOKEN` is its token. DIR is where
 the runs remember which records are the file's and what may be cached. Give each file its own, and
 keep it: without it, nothing that has left the file is deleted, and waits in progress are forgotten.
-Both commands note the zone's names and aliases there, so run `plan` with the same DIR as `apply`.
+Both commands note what they see of the zone there, so run `plan` with the same DIR as `apply`.
 
 ## Trying it
 This builds the tool, starts a stand-in provider, and moves a site from one server to another.
@@ -65,6 +65,14 @@ The file manages each name and type that it lists, and replaces whatever the pro
 Taking its lines out deletes that record, unless someone else has changed it since. All other
 records stay as they are.
 
+The zone's MX, SRV and NS records protect their hosts, as an alias protects its target. A host is the
+last word of a value, in any case, with or without a final dot.
+- A file that would take away a host's answer is refused, even if that answer is a wildcard's.
+- Once the record stops naming the host, the step waits out the record's old TTL, from the first run
+  that finds it so. Lowering the TTL doesn't shorten what was cached before.
+- Below a delegation, only an NS record protects its host, since that address is the glue.
+- A host that's `.`, outside the zone or already without an answer holds nothing up.
+
 RRSIG, NSEC and NSEC3 records are the provider's own, and are never written or deleted. They don't
 count as sharing an alias's name, or as making a name exist.
 
@@ -75,6 +83,7 @@ count as sharing an alias's name, or as making a name exist.
 - A first run takes every name to be old, as does the first run on state that has no names. If
   someone has just created one below a wildcard alias, an alias to it could loop in a cache.
 - A record that no run saw can't be waited out, such as one that left just before the first run.
+  Runs of a build that didn't protect hosts saw no MX, SRV or NS records.
 
 ## The provider's API
 Both calls carry `Authorization: Bearer TOKEN`.
@@ -115,12 +124,14 @@ Proved of what's sent:
 Proved of what's saved:
 - A record is only saved as the file's, or as written by an unanswered step, if this run's file lists
   it or it was already saved in one of those ways. `plan` takes on none.
-- Both commands save a listing's aliases as soon as they've read it, or else stop. Every save has all
-  the aliases that the run knows the zone to have.
+- Both commands save a listing's aliases and hosts as soon as they've read it, or else stop. Every
+  save has all of those that the run knows the zone to have.
 - They also save at once that a record is no longer the file's, if the listing shows it changed or
   gone.
 - An alias that a step replaces counts as cached for its whole TTL, from the time in the provider's
   answer to that step. One that's found gone counts from the time of the listing. No wait is cut short.
+- An MX, SRV or NS record that's found to have dropped a host or changed its TTL counts as cached
+  for its old TTL, from the time of the listing. That wait isn't cut short either.
 - A step is saved as unanswered before it's sent. A later run keeps it so, and sends no step, until
   it shows in the zone or the zone has been read again after a cancel.
 
@@ -129,20 +140,23 @@ steps have left it and with all of those waits, and that passing it means this:
 - A new alias doesn't loop, and each name on its chain has an answer, however a resolver mixes the
   zone with the aliases that are remembered as cached. Names that other servers answer for are
   taken on trust.
-- A name doesn't lose its last A, AAAA or CNAME record while an alias points at it, in the zone or
-  remembered as cached, unless the name is delegated to other servers.
+- A name doesn't lose its last A, AAAA or CNAME record while an alias or an MX, SRV or NS record
+  points at it, in the zone or remembered as cached, unless the name is delegated to other servers.
+- A delegated name doesn't lose its last address while an NS record names it, in the zone or
+  remembered as cached.
 
 Only tested, much of it against a fake provider with slow, lost and late calls, kills and power cuts:
-- Reading the file and the provider's listing, and telling which names other servers answer for.
+- Reading the file and the provider's listing, finding each record's hosts, and telling which names
+  other servers answer for.
 - That a signed zone gets the same plans, refusals and writes as it would unsigned.
 - A call's address and its JSON's field names, and telling a refused call from an unanswered one.
 - That runs keep each other out of the state folder, and that a save survives a crash.
 - That a record which the file wrote does become the file's, that every waiting step is taken in the
   end, and that a file which can't be finished is refused before any step.
-- Everything about wildcards: the waits before deleting one or hiding a name from it, that a deletion
-  doesn't make an alias loop through one, and the aliases that resolvers cache from it. These are
-  tried on every move between a set of small zones, against a plain model of RFC 4592. Noticing the
-  names that other people create below one is tested against the fake provider.
+- Everything about wildcards: the waits before deleting one or hiding a target or a host from it,
+  that a deletion doesn't make an alias loop through one, and the aliases that resolvers cache from
+  it. These are tried on every move between a set of small zones, against a plain model of RFC 4592.
+  Noticing the names that other people create below one is tested against the fake provider.
 - The wait before deleting one of a name's two kinds of address.
 
 Moving every site in a zone of 30,000 records takes about 15 seconds, plus the provider's own time
