@@ -663,6 +663,44 @@ test "a host with no answer holds nothing up, and one that keeps an address can 
   })
 }
 
+test "a host with no answer doesn't hold up a wildcard that leaves along with what hid it" {
+  with_provider(() => {
+    start_with("* 60 A 192.0.2.1; *.eu 60 A 192.0.2.2")
+    Peers.put("example.com 300 MX 10 eu.example.com")
+    expect plan().exit_code == 0
+    if each(false, true) { Peers.delete("example.com", "MX") }
+    start_with("")
+  })
+}
+
+test "a host with no answer isn't given one by a wildcard that's waiting to be deleted" {
+  with_provider(() => {
+    Peers.set_clock(0)
+    start_with("{apps}; {database}")
+    Peers.put("example.com 300 MX 10 eu.apps.example.com, 20 us.apps.example.com")
+    expect plan().exit_code == 0
+
+    Peers.put("example.com 300 MX 10 eu.apps.example.com")
+    write_zone("")
+    expect apply() == CommandResult {
+      exit_code: 3,
+      stdout: """
+        Later:
+          delete *.apps.example.com: 60 A 192.0.2.1
+            waits until 2027-01-06T09:05:00Z, while caches may have the MX record of example.com -> us.apps.example.com
+          delete db.eu.apps.example.com: 60 A 192.0.2.2
+            waits for the steps that keep a wildcard from answering for eu.apps.example.com, which the MX record of example.com points at
+        2 steps left, so run again after 2027-01-06T09:05:00Z.
+
+        """,
+    }
+
+    Peers.set_clock(300)
+    expect apply().exit_code == 0
+    expect_no_more_writes()
+  })
+}
+
 test "a host is the last word of a value, and one that isn't a name of the zone's is no error" {
   with_provider(() => {
     start_with("{mail}; * 60 A 192.0.2.1")
