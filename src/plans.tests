@@ -404,6 +404,31 @@ test "a host in the zone keeps its answer, by the same steps and refusals as an 
   }
 }
 
+test "a host with no answer rules out no file, unless every order would give it one and take it away" {
+  set_time_limit(120s)
+  host = each("a.z", "x.a.z", "b.a.z")
+
+  // In turn, these delay nothing, the deletion of *.z, and the creation of a.z as an alias.
+  var cached = Caches {}
+  cached.remember("c.z", records.Answer { ttl: 90, values: [each("cdn.net", "y.z", "a.z")] }, noon)
+  files = sound_files()
+  for from in sound_worlds().filter(world => served(world, host) is none) {
+    zone = samples.zone(lines_in(from))
+    for to in files {
+      steps = steps_between(with_mx(zone, host), cached, to)
+      if steps is some(taken) { check_host_is_served(from, taken, host, Int.max_value()) }
+
+      // All that hides the host from *.z are aliases that rely on it, and so have to go first.
+      hiding = from.keys().filter(name => name.ends_with("a.z"))
+      has_no_order = not hiding.is_empty()
+        and hiding.all(name => from.get(name) == "c.z")
+        and not from.has("c.z")
+        and to.is_empty()
+      expect steps?.size == if has_no_order { none } else { steps_between(zone, cached, to)?.size }
+    }
+  }
+}
+
 test "a cached host keeps its answer until it expires, and only ever delays a file" {
   set_time_limit(120s)
   host = each("a.z", "x.a.z", "b.a.z")
