@@ -3,6 +3,7 @@
 ## Open questions about the spec
 - **May an alias take the place of glue?** A host in the zone may become an alias, as an alias's target may. But an alias below a delegation isn't glue, so we treat replacing a name server's last address there as deleting it.
 - **Is a wildcard below a delegation glue?** Name servers don't usually serve it as that. We protect it anyway, if it's all that the zone has for an NS record's host.
+- **May a host with no answer get one just for a while?** The ticket says that such a host holds nothing up, and also that a host never loses its answer. Those clash if one step lets a wildcard answer for it and a later step ends that. We keep the second rule, so the first step may have to wait.
 
 ## Rules that must always hold
 1. An alias is never written before its target resolves.
@@ -35,7 +36,8 @@
 - So does creating a name that would stop a wildcard from answering for them, as `db.eu.apps` stops `*.apps` from answering for `eu.apps` (RFC 4592). If such an alias is staying, the file is refused. To get past that, list its target with an address.
 - A name that's created below a wildcard alias counts as cached with that alias, for its TTL. If someone else created it, or may have put it back after an unanswered deletion, that starts at the run that finds it. A wildcard that points at it is taken to have come second, unless an earlier run saw it.
 - Deleting a name's A or AAAA records while the others stay waits for the aliases that are leaving it, but not for those that stay.
-- An MX, SRV or NS record holds up the same steps as someone else's alias to its host would: deleting the host even if a wildcard would take over, deleting or hiding the wildcard that answers for it, and deleting one kind of its address once the record has left. A host with no answer holds nothing up until a step gives it one, and a host that's an alias has an answer even if its chain is broken.
+- An MX, SRV or NS record holds up the same steps as someone else's alias to its host would: deleting the host even if a wildcard would take over, deleting or hiding the wildcard that answers for it, and deleting one kind of its address once the record has left. A host that's an alias has an answer even if its chain is broken.
+- A step waits if it would let a wildcard answer for a host that has no answer, and a later step would take that away again. So `*.apps` is deleted before the `db.eu.apps` that hides `eu.apps` from it. If no order will do, the file is refused.
 - No chain runs through those records, so they never hold up a new alias's chain, or a deletion that lets a wildcard answer for their host.
 - Messages name one of them as `the MX record of example.com`. If several are in the way, any one may be named.
 - `apply` stops at the first step that fails. A call has 30 seconds, and up to four tries where trying again can't repeat a write.

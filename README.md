@@ -71,7 +71,9 @@ last word of a value, in any case, with or without a final dot.
 - Once the record stops naming the host, the step waits out the record's old TTL, from the first run
   that finds it so. Lowering the TTL doesn't shorten what was cached before.
 - Below a delegation, only an NS record protects its host, since that address is the glue.
-- A host that's `.`, outside the zone or already without an answer holds nothing up.
+- A host that's `.`, outside the zone or already without an answer holds nothing up. But a step that
+  would let a wildcard answer for it only until a later step waits for that one, and the file is
+  refused if no order will do.
 
 RRSIG, NSEC and NSEC3 records are the provider's own, and are never written or deleted. They don't
 count as sharing an alias's name, or as making a name exist.
@@ -154,8 +156,9 @@ Only tested, much of it against a fake provider with slow, lost and late calls, 
 - That a record which the file wrote does become the file's, that every waiting step is taken in the
   end, and that a file which can't be finished is refused before any step.
 - Everything about wildcards: the waits before deleting one or hiding a target or a host from it,
-  that a deletion doesn't make an alias loop through one, and the aliases that resolvers cache from
-  it. These are tried on every move between a set of small zones, against a plain model of RFC 4592.
+  that a deletion doesn't make an alias loop through one, that a host with no answer doesn't get a
+  passing one from it, and the aliases that resolvers cache from it.
+  These are tried on every move between a set of small zones, against a plain model of RFC 4592.
   Noticing the names that other people create below one is tested against the fake provider.
 - The wait before deleting one of a name's two kinds of address.
 

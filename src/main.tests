@@ -701,6 +701,33 @@ test "a host with no answer isn't given one by a wildcard that's waiting to be d
   })
 }
 
+test "a new wildcard waits for the name that will hide a host with no answer from it" {
+  with_provider(() => {
+    Peers.set_clock(0)
+    web = "*.web 60 A 192.0.2.3"
+    Peers.put("example.com 300 MX 10 eu.apps.example.com, 20 us.web.example.com")
+    start_with(web)
+
+    // The alias waits for its target, which would hide us.web.
+    Peers.put("example.com 300 MX 10 eu.apps.example.com")
+    write_zone("{web}; {apps}; db.eu.apps 60 CNAME db.us.web; db.us.web 60 A 192.0.2.4")
+    expect apply().exit_code == 3 and not Peers.listing().contains(apps)
+
+    Peers.set_clock(300)
+    expect apply().exit_code == 0
+    expect_no_more_writes()
+  })
+}
+
+test "a file is refused if every order would give a host an answer and then take it away" {
+  with_provider(() => {
+    Peers.put("example.com 60 MX 10 eu.apps.example.com")
+    start_with("{apps}; db.eu.apps 60 CNAME us.apps; us.apps 60 A 192.0.2.3")
+    Peers.delete("us.apps.example.com", "A")
+    expect_refusal("", still_named("*.apps", "MX record of example.com"))
+  })
+}
+
 test "a host is the last word of a value, and one that isn't a name of the zone's is no error" {
   with_provider(() => {
     start_with("{mail}; * 60 A 192.0.2.1")

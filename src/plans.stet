@@ -70,6 +70,7 @@ fn Waiting.only_needs_time(self, zone: Zone, outlook: Outlook) -> Bool {
     and @step.is_deletion()
     and not @step.is_wildcard()
     and safety.uncovering_hold(zone, Caches {}, outlook, @step) is none
+    and safety.reviving_hold(zone, Caches {}, outlook, @step) is none
 }
 
 // Refuses a plan that time won't finish, by taking its steps as if nothing were ever cached. That
@@ -94,7 +95,13 @@ fn check_not_stuck(zone: Zone, plan: Plan) {
       }
     }
 
-    if waiting.size == left.size { fail refusal_for(waiting) }
+    // If no order keeps a host from getting an answer, the refusal is for the step that would take
+    // that away again.
+    if waiting.size == left.size {
+      at = waiting.find_where(held => held.hold is :revives(_, _)) else fail refusal_for(waiting)
+      later.apply(waiting.remove(at).step)
+    }
+
     left = waiting
   }
 }

@@ -2,7 +2,7 @@
 // for the rest afresh, so a step has to be safe for every mix of the two.
 import ./caches { CachedAlias, Caches }
 import ./records { Entry, HostRecord, Name, Referrer }
-import ./zones { Step, Zone }
+import ./zones { Cover, Step, Zone }
 
 // Why a step has to wait.
 pub type Hold =
@@ -10,6 +10,7 @@ pub type Hold =
   | in_use(Referrer)
   | hides(Referrer, target: Name)
   | uncovers(wildcard: Name, target: Name)
+  | revives(Referrer, host: Name)
   | cached(Wait)
 
 // Resolvers may follow `referrer` to `target` until this time.
@@ -18,14 +19,24 @@ pub data Wait { referrer: Referrer, target: Name, until: Moment }
 // What's worked out once for all of a plan's steps. `goal` is the zone as it will be in the end.
 // `bare_targets` are the targets with no records of their own, which may rely on a wildcard. No
 // step adds one, since an alias is only written to a target that has records, and those outlive it.
-// `bare_names` has those and also the hosts with no records of their own.
-pub data Outlook { goal: Zone, bare_targets: List<Name>, bare_names: List<Name> }
+// `bare_hosts` are the hosts with no records of their own, and `bare_names` has both.
+pub data Outlook {
+  goal: Zone,
+  bare_targets: List<Name>,
+  bare_hosts: List<Name>,
+  bare_names: List<Name>,
+}
 
 pub fn Outlook.new(zone: Zone, caches: Caches, take goal: Zone) -> Outlook {
   targets = zone.entries.filter_map((_, entry) => entry.target()) + caches.targets()
   bare = targets.filter(target => zone.is_dead_end(target, zone.entry(target)))
   bare_hosts = (zone.hosts.keys() + caches.hosts.keys()).filter(host => not zone.has(host))
-  Outlook { goal, bare_targets: Set.of(bare).keys(), bare_names: Set.of(bare + bare_hosts).keys() }
+  Outlook {
+    goal,
+    bare_targets: Set.of(bare).keys(),
+    bare_hosts,
+    bare_names: Set.of(bare + bare_hosts).keys(),
+  }
 }
 
 // A resolver may be told that `alias` points at `target`, by the zone or by its cache.
@@ -149,6 +160,11 @@ proof fn ranks_fall(
 
 // Returns none if the step is safe.
 pub fn hold(zone: Zone, caches: Caches, outlook: Outlook, step: Step) -> Hold? {
+  harm_hold(zone, caches, outlook, step) else reviving_hold(zone, caches, outlook, step)
+}
+
+// What the step itself would break.
+fn harm_hold(zone: Zone, caches: Caches, outlook: Outlook, step: Step) -> Hold? {
   if step.is_creation() and hiding_hold(zone, caches, outlook, step.name) is some(reason) {
     return reason
   }
@@ -282,6 +298,52 @@ pub fn uncovering_hold(zone: Zone, caches: Caches, outlook: Outlook, step: Step)
   }
 
   none
+}
+
+// A host can't lose an answer once it has one. So a step doesn't let a wildcard answer for a host
+// that has none, if a later step has to delete that wildcard or hide the host from it.
+pub fn reviving_hold(zone: Zone, caches: Caches, outlook: Outlook, step: Step) -> Hold? {
+  cover = try cover_opened_by(zone, step)
+  hosts = outlook.bare_hosts.filter(host => records.is_within(host, cover.branch))
+  if hosts.is_empty() { return none }
+  if not step.is_creation() and not is_last_in(cover.branch, zone, outlook.goal, step.name) {
+    return none
+  }
+
+  parent = cover.wildcard.trim_prefix("*.")
+  for host in hosts {
+    if outlook.goal.source_of(host) is some(last) and records.is_within(last, parent) { continue }
+    if zone.source_of(host) is not none { continue }
+    if step.is_creation() and zone.source_of(host, created: step.name) is none { continue }
+
+    reason = host_hold(zone, caches, host, is_last: true) else continue
+    return if reason is :in_use(record) { :revives(record, host) } else { reason }
+  }
+
+  none
+}
+
+// The wildcard that a step may let answer for more names, and the branch that they're in.
+fn cover_opened_by(zone: Zone, step: Step) -> Cover? {
+  top = step.name.trim_prefix("*.")
+  if step.after == Entry {} { return zone.nearest_wildcard(top) }
+  if step.is_creation() and step.is_wildcard() { return Cover { wildcard: step.name, branch: top } }
+  none
+}
+
+// Whether no other name can keep the wildcard above out of this branch. An alias that's leaving
+// can't if it relies on that wildcard, since it has to go first.
+fn is_last_in(branch: Name, zone: Zone, goal: Zone, name: Name) -> Bool {
+  if zone.follow(name) is not :resolves(_) or not goal.is_vacant(branch) {
+    return zone.is_vacant(branch, deleted: name)
+  }
+
+  not zone.entries.any((other, entry) => {
+    entry != Entry {}
+      and other != name
+      and records.is_within(other, branch)
+      and zone.follow(other) is :resolves(_)
+  })
 }
 
 // What holds up taking an answer from a name. `is_last` if that leaves it with none.

@@ -111,11 +111,12 @@ pub fn Zone.is_shared(self, name: Str, entry: Entry) -> Bool {
   entry.cname is not none and (entry.has_address() or @others.has(name) or name == @origin)
 }
 
-pub fn Zone.nearest_wildcard(self, name: Str) -> Cover? {
+// `created` counts as having records.
+pub fn Zone.nearest_wildcard(self, name: Str, created: Str? = none) -> Cover? {
   var branch = name
   while branch.cut('.').1 is some(parent) {
     wildcard = "*.{parent}"
-    if @entry(wildcard) != Entry {} { return Cover { wildcard, branch } }
+    if @entry(wildcard) != Entry {} or created == wildcard { return Cover { wildcard, branch } }
     branch = parent
   }
 
@@ -128,6 +129,15 @@ pub fn Zone.is_vacant(self, branch: Str, deleted: Str? = none) -> Bool {
   @entries.all(
     (name, entry) => entry == Entry {} or deleted == name or not records.is_within(name, branch)
   ) and not @others.any(name => records.is_within(name, branch))
+}
+
+// The name whose records answer for this one, which is itself or a wildcard. A wildcard that's
+// `created` counts as having records.
+pub fn Zone.source_of(self, name: Str, created: Str? = none) -> Name? {
+  if @has(name) { return name }
+
+  cover = try @nearest_wildcard(name, created)
+  if @is_vacant(cover.branch) { cover.wildcard } else { none }
 }
 
 pub fn Zone.follow(self, start: Str) -> ChainEnd {
