@@ -1,3 +1,4 @@
+import random
 import ./records { HostRecord }
 import ./samples { entries }
 
@@ -443,6 +444,47 @@ test "a cached host keeps its answer until it expires, and only ever delays a fi
       expect steps?.size == steps_between(zone, Caches {}, to)?.size
     }
   }
+}
+
+const deep_names: List<Text> = ["a.z", "b.a.z", "x.a.z", "d.b.a.z", "x.b.a.z", "c.z", "y.z"]
+
+fn deep_name(edit rng: random.Rng) -> Text { deep_names[rng.below(deep_names.size)] }
+
+// It may have three levels of wildcards, and broken aliases.
+fn deep_world(edit rng: random.Rng) -> World {
+  var world: World = Map()
+  for name in deep_names + ["*.z", "*.a.z", "*.b.a.z"] {
+    if rng.below(3) > 0 { continue }
+    world[name] = if rng.below(3) > 0 { "::1" } else { deep_name(edit rng) }
+  }
+
+  world
+}
+
+test "in deeper zones with two hosts, each keeps its answer and an accepted file is finished" {
+  set_time_limit(120s)
+  var rng = random.new(1), finished = 0
+  for _ in 0..20_000 {
+    (from, to) = (deep_world(edit rng), deep_world(edit rng))
+    (first, second) = (deep_name(edit rng), deep_name(edit rng))
+    var zone = with_mx(samples.zone(lines_in(from)), first), cached = Caches {}
+    is_leaving = rng.below(2) == 0
+    if is_leaving {
+      cached.remember_host(second, mx, 90, noon)
+    } else {
+      zone.hosts[second] = zone.hosts[first]
+    }
+
+    wanted = entries(lines_in(to))
+    _ = make(zone, cached, wanted, zone.entries, noon) catch _ { continue }
+    steps = timeline_from(zone, cached, wanted, zone.entries)
+    expect steps.size == changes.find(zone, wanted, zone.entries).steps.size
+    check_host_is_served(from, steps, first, Int.max_value())
+    check_host_is_served(from, steps, second, if is_leaving { 90 } else { Int.max_value() })
+    finished += 1
+  }
+
+  expect finished > 2_000
 }
 
 // ## Every small zone with wildcards, even if it's already broken
