@@ -85,23 +85,31 @@ fn check_not_stuck(zone: Zone, plan: Plan) {
     if held.only_needs_time(later, plan.outlook) { later.apply(held.step) } else { left.push(held) }
   }
 
-  while not left.is_empty() {
+  stuck = take_in_time(edit later, plan.outlook, left)
+  if stuck.is_empty() { return }
+
+  // No step moves an MX, SRV or NS record, so one that's in the way already is to blame.
+  by_record = stuck.filter(held => held.hold is :in_use(:record(_)) | :hides(:record(_), _))
+  if not by_record.is_empty() { fail refusal_for(by_record) }
+
+  // If no order keeps a host from getting an answer, the refusal is for the step that would take
+  // that away again.
+  fail refusal_for(take_in_time(edit later, Outlook { ..plan.outlook, bare_hosts: [] }, stuck))
+}
+
+// Takes each step that's safe once nothing is cached. Returns the others.
+fn take_in_time(edit zone: Zone, outlook: Outlook, take left: List<Waiting>) -> List<Waiting> {
+  loop {
     var waiting = List<Waiting>()
     for Waiting { step, .. } in left {
-      if safety.hold(later, Caches {}, plan.outlook, step) is some(hold) {
+      if safety.hold(zone, Caches {}, outlook, step) is some(hold) {
         waiting.push(Waiting { step, hold })
       } else {
-        later.apply(step)
+        zone.apply(step)
       }
     }
 
-    // If no order keeps a host from getting an answer, the refusal is for the step that would take
-    // that away again.
-    if waiting.size == left.size {
-      at = waiting.find_where(held => held.hold is :revives(_, _)) else fail refusal_for(waiting)
-      later.apply(waiting.remove(at).step)
-    }
-
+    if waiting.size == left.size { return waiting }
     left = waiting
   }
 }

@@ -101,6 +101,18 @@ def test_moving_every_mail_server_of_a_large_signed_zone():
     assert run("apply", new, 0)[1] == 0
 
 
+def test_emptying_a_large_zone_whose_hosts_have_no_answer():
+    server.records.clear()
+    run("apply", ["* 60 A 192.0.2.1"] + [f"db.mx{i} 60 A 192.0.2.1" for i in range(SITES)], 0)
+    point_mail_at("mx")
+    server.records["example.com", "MX"] = {"name": "example.com", "type": "MX", "ttl": 0, "values": ["1 a.example.com"]}
+    assert "*.example.com can't be deleted, since the MX record of example.com" in run("apply", [], 1)[0]
+
+    del server.records["example.com", "MX"]
+    assert run("apply", [], 0)[1] == SITES + 1
+
+
 test_move_with_lost_reply()
 test_moving_every_site_of_a_large_zone()
 test_moving_every_mail_server_of_a_large_signed_zone()
+test_emptying_a_large_zone_whose_hosts_have_no_answer()
