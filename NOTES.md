@@ -1,9 +1,9 @@
 # Notes
 
 ## Open questions about the spec
-- **May an alias take the place of glue?** A host in the zone may become an alias, as an alias's target may. But an alias below a delegation isn't glue, so we treat replacing a name server's last address there as deleting it.
-- **Is a wildcard below a delegation glue?** Name servers don't usually serve it as that. We protect it anyway, if it's all that the zone has for an NS record's host.
-- **May a host with no answer get one just for a while?** The ticket says that such a host holds nothing up, and also that a host never loses its answer. Those clash if one step lets a wildcard answer for it and a later step ends that. We keep the second rule, so the first step may have to wait.
+- **May the target of a `_` alias go from an address to just a TXT record?** Such an alias may end at a TXT record, but a target can't lose its last address. We allow it if every alias that leads there is the file's own and may end so. Anyone else's alias keeps the address, whatever its name.
+- **May a host with no answer be given an alias?** No host may become an alias, but one with no answer holds nothing up. We allow it, since no address is lost. A host that gets its address from a wildcard can't be given one.
+- **Does a new MX or SRV record wait for a cached alias at its host?** There may be one if the host was an alias, or is new below a wildcard alias. We only wait if that alias may not lead to an address. Otherwise a resolver may use the old address until the alias expires, as after any change of address.
 
 ## Rules that must always hold
 1. An alias is never written before its target resolves.
@@ -12,34 +12,41 @@
 4. No step leaves an alias sharing its name with another record.
 5. Records that the file doesn't manage are never changed or deleted.
 6. A call that went unanswered is never taken for done or for not done. The next run finds out first.
-7. Once everything is applied, running again writes nothing. `plan` never writes to the provider.
+7. Once everything is applied, running again writes nothing, however the provider spells the values. `plan` never writes to the provider.
 8. No step stops a wildcard from answering for a name that an alias points at, in the zone or in a cache, unless the step itself answers for that name.
 9. A signed zone gets the same plans, refusals and writes as the same zone unsigned.
-10. A host never loses its answer while an MX, SRV or NS record names it, in the zone or in a cache. Below a delegation, only an NS record counts.
+10. A host never loses its answer, or has its addresses replaced by an alias, while an MX, SRV or NS record names it, in the zone or in a cache. Below a delegation, only an NS record counts.
+11. An MX or SRV record is never written before each of its hosts has an address of its own, unless other servers answer for that host.
+12. A TXT value that isn't the file's is never changed, lost or brought back, even after an unanswered call.
 
 ## Other rules
 - The provider's API is the one in README.md, and a real provider needs an adapter. These rules rely on three things in it: a call can swap a name's records at once, a call is refused if the zone has changed since it was read, and each answer has the provider's time.
-- The file manages each name and type that it lists, and each that it used to list, as long as nobody else has changed that record since.
+- The file manages each name and type that it lists, and each that it used to list, as long as nobody else has changed that record since. TXT values are managed one by one instead, and become the file's as soon as an accepted `apply` finds them both listed and in the zone.
 - A call changes one name. So if aliases rely on a wildcard for `a.eu` and `b.eu`, a file that gives both addresses is refused, since either would hide the other. Listing `*.eu` too gets past that.
-- An alias in the file has to end at an A or AAAA record, outside the zone, or below an NS delegation. A name that has only a TXT record, or that only a wildcard answers for, won't do.
+- An alias in the file has to end at an A or AAAA record, outside the zone, or below an NS delegation. A TXT record will only do for a `_` alias, and a name that only a wildcard answers for never will.
 - A file is refused as a whole, even if some of its steps would be safe.
+- An alias protects its target's last address, or else its TXT record, or else its last record of any type that the file can list. That goes for what a wildcard answers too, and for an address that it reaches through a `_` alias.
 - A file is refused if it would delete the target of someone else's alias, or aliases that already loop. To remove a loop, first list one of its names with an address.
 - Other people's aliases that are already broken are left alone, and don't hold up the file, except as the next line says. Once a step lets a wildcard answer for their target, they hold it up like any other.
 - Deleting a branch's last record can let a wildcard alias answer for a broken alias's target. That waits until the wildcard's own chain would do for an alias in the file, or the broken alias has gone and expired. If neither will happen, the file is refused.
-- An alias replaces a name's addresses, or the reverse, in one step. The old record has to be the file's, so list it and apply that first.
+- An alias replaces a name's other records, or the reverse, in one step. The old records have to be the file's, so list them and apply that first.
+- A name's writes are one step, and its deletions the next. Its MX and SRV records only get steps of their own if the file couldn't be finished otherwise, as when they name their own name, or two names are each other's hosts.
 - An alias that leaves the zone without our hearing of it is waited out from the run that finds it gone. One that no run ever saw can't be. `plan` counts as a run, and so does one that goes on to fail, unless it couldn't use the listing or save the state.
-- A record stops being the file's as soon as any run, even `plan`, finds it changed or gone, and only that run says so. A change that's undone before any run sees it doesn't count.
-- An unanswered step counts as done if `apply` finds all that it would have written, whoever wrote it. If only part is there, that part only becomes the file's if it's still listed.
-- An unanswered alias is taken to be cached even if it isn't in the zone, since someone may have undone it.
+- A record stops being the file's as soon as any run, even `plan`, finds it changed or gone, and only that run says so. For a TXT value only gone counts, and nothing is said. A change that's undone before any run sees it doesn't count.
+- An unanswered step counts as done if `apply` finds all that it would have written, whoever wrote it. If only part is there, that part only becomes the file's if it's still listed. Of a TXT record, only the values that the step adds or removes count, or its TTL if that's all that changes.
+- An unanswered alias, MX or SRV record is taken to be cached even if it isn't in the zone, since someone may have undone it.
 - New wildcards are written after the other records, and before deletions.
 - Deleting a wildcard waits for the aliases to names that only it answers for.
 - So does creating a name that would stop a wildcard from answering for them, as `db.eu.apps` stops `*.apps` from answering for `eu.apps` (RFC 4592). If such an alias is staying, the file is refused. To get past that, list its target with an address.
 - A name that's created below a wildcard alias counts as cached with that alias, for its TTL. If someone else created it, or may have put it back after an unanswered deletion, that starts at the run that finds it. A wildcard that points at it is taken to have come second, unless an earlier run saw it.
-- Deleting a name's A or AAAA records while the others stay waits for the aliases that are leaving it, but not for those that stay.
-- An MX, SRV or NS record holds up the same steps as someone else's alias to its host would: deleting the host even if a wildcard would take over, deleting or hiding the wildcard that answers for it, and deleting one kind of its address once the record has left. A host that's an alias has an answer even if its chain is broken.
-- A step waits if it would let a wildcard answer for a host that has no answer, and a later step would take that away again. So `*.apps` is deleted before the `db.eu.apps` that hides `eu.apps` from it. If no order will do, the file is refused.
+- Deleting some of a name's records while others stay waits for the aliases that are leaving it, but not for those that stay. Taking TXT values out counts as that, unless the same call adds one.
+- An MX, SRV or NS record holds up the same steps as someone else's alias to its host would: deleting the host even if a wildcard would take over, deleting or hiding the wildcard that answers for it, and deleting one kind of its address once the record is leaving. A host that's already an alias has an answer even if its chain is broken, and one with only MX, SRV or TXT records has none.
+- An alias below a delegation isn't glue. A wildcard there is protected as glue, if it's all that the zone has for an NS record's host.
+- A step waits if it would let a wildcard answer for a host that has no answer, and a later step would take that away again or turn it into an alias. So `*.apps` is deleted before the `db.eu.apps` that hides `eu.apps` from it. If no order will do, the file is refused.
 - No chain runs through those records, so they never hold up a new alias's chain, or a deletion that lets a wildcard answer for their host.
 - Messages name one of them as `the MX record of example.com`. If several are in the way, any one may be named.
+- A provider's TXT value counts as having no quotes if it doesn't begin with one. One that can't be read is someone else's, and still counts as a policy if it begins like one.
+- An MX, SRV or TXT record that the provider lists twice is taken as one, with all of the values and the longer TTL.
 - `apply` stops at the first step that fails. A call has 30 seconds, and up to four tries where trying again can't repeat a write.
 - `plan` needs the state folder's lock, since it has to save what it sees. So it can't run during an `apply`, or on a folder that it can't write.
 - A second run of either command on the same folder exits with 2 at once. State that's damaged, or another zone's, is refused and kept.
