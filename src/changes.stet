@@ -177,7 +177,7 @@ fn check_aliases(zone: Zone, goal: Zone, listed: Entries) {
 // The file can't move an MX, SRV or NS record, so no wait would free its host.
 fn check_hosts(zone: Zone, steps: [Step]) {
   for step in steps {
-    if zone.record_relying_on(step.name) is some(record) and zone.strands_host(step) {
+    if zone.record_relying_on(step.name) is some(record) and step.strands_host() {
       fail Refusal.still_used(step.name, :record(record))
     }
   }

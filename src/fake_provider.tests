@@ -98,7 +98,8 @@ fn FakeProvider.change(edit self, change: Change, now: Moment) -> FakeResponse {
   @former.retain(former => former.until > now)
   @former_records.retain(former => former.until > now)
   resolved = @names().filter(name => @resolves(name))
-  served = @hosts().filter(host => @is_served(host))
+  served = @hosts().filter(host => @is_served(host, ["A", "AAAA", "CNAME"]))
+  addressed = @hosts().filter(host => @is_served(host, ["A", "AAAA"]))
   glued = @hosts().filter(host => @is_delegated(host) and @has_kind(host, ["A", "AAAA"]))
 
   for set in change.delete + change.put.map(put => SetName { name: put.name, kind: put.kind }) {
@@ -121,8 +122,9 @@ fn FakeProvider.change(edit self, change: Change, now: Moment) -> FakeResponse {
   // A name that resolved still does, unless no resolver has any answer left for it.
   for name in resolved { expect @resolves(name) or @answers(name).is_empty() }
 
-  // No host loses its answer, and no name server its glue.
-  for host in served { expect @is_served(host) }
+  // No host loses its answer or its address, and no name server its glue.
+  for host in served { expect @is_served(host, ["A", "AAAA", "CNAME"]) }
+  for host in addressed { expect @is_served(host, ["A", "AAAA"]) }
   for host in glued { expect @has_kind(host, ["A", "AAAA"]) }
 
   FakeResponse { body: json.object().put("version", @version).put("time", now).finish() }
@@ -191,13 +193,13 @@ fn is_below(name: Str, ancestor: Str) -> Bool {
 
 // As RFC 4592 puts it, a name that doesn't exist takes the records of the wildcard just below its
 // closest ancestor that does.
-fn FakeProvider.is_served(self, name: Str) -> Bool {
+fn FakeProvider.is_served(self, name: Str, kinds: [Str]) -> Bool {
   var encloser = name
   while not @records.any(record => is_below(record.name, encloser)) {
     encloser = encloser.cut('.').1 else return false
   }
 
-  @has_kind(if encloser == name { "{name}" } else { "*.{encloser}" }, ["A", "AAAA", "CNAME"])
+  @has_kind(if encloser == name { "{name}" } else { "*.{encloser}" }, kinds)
 }
 
 fn FakeProvider.has_kind(self, name: Str, kinds: [Str]) -> Bool {

@@ -753,18 +753,38 @@ test "the zone's own name server is protected, however the provider spells its r
   })
 }
 
-test "a host can become an alias, which keeps its own target, but glue has to stay an address" {
+test "a host's addresses can't be replaced by an alias, even if they're a wildcard's" {
   with_provider(() => {
-    Peers.put("example.com 60 MX 10 mail.example.com")
+    Peers.put("example.com 60 MX 10 mail.example.com, 20 eu.apps.example.com")
     Peers.put("lab.example.com 60 NS ns.lab.example.com")
     glue = "ns.lab 60 A 192.0.2.2"
-    start_with("{mail}; {glue}")
-    start_with("mail 60 CNAME box; box 60 A 192.0.2.1; {glue}")
-    expect_refusal(glue, still_named("mail", "MX record of example.com"))
+    alias = "60 CNAME cdn.example.net."
+    start_with("{mail}; {glue}; {apps}")
+    expect_refusal("mail {alias}; {glue}; {apps}", still_named("mail", "MX record of example.com"))
     expect_refusal(
-      "{mail}; ns.lab 60 CNAME ns.example.net.",
+      "{mail}; {glue}; *.apps {alias}",
+      still_named("*.apps", "MX record of example.com"),
+    )
+    expect_refusal(
+      "{mail}; ns.lab {alias}; {apps}",
       still_named("ns.lab", "NS record of lab.example.com"),
     )
+
+    expect_refusal(
+      "{mail}; {glue}; {apps}; eu.apps {alias}",
+      "eu.apps.example.com can't be created, since a wildcard would stop answering for "
+        + "eu.apps.example.com, which the MX record of example.com points at",
+    )
+  })
+}
+
+test "a host that's already an alias can be repointed or given an address, but not deleted" {
+  with_provider(() => {
+    Peers.put("example.com 60 MX 10 mail.example.com")
+    start_with("mail 60 CNAME box; box 60 A 192.0.2.1")
+    start_with("mail 0 CNAME mx.example.net.; box 60 A 192.0.2.1")
+    expect_refusal("", still_named("mail", "MX record of example.com"))
+    start_with("{mail}; box 60 A 192.0.2.1")
   })
 }
 

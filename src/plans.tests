@@ -374,14 +374,21 @@ fn steps_between(zone: Zone, cached: Caches, wanted: Entries) -> List<(Int, Text
   timeline_from(zone, cached, wanted, owned) catch _ { return none }
 }
 
-// Once the host has an answer, it keeps one until this many seconds have passed.
+// Once the host has an answer or an address, it keeps one until this many seconds have passed.
 fn check_host_is_served(take world: World, steps: [(Int, Text)], host: Str, until: Int) {
   for (second, outline) in steps {
     (name, some(value)) = outline.cut_text(": ") else panic("an outline has a colon")
-    was_served = served(world, host) is not none
+    was = served(world, host)
     world = with_record(world, name, value)
-    if was_served and second < until { expect served(world, host) is not none }
+    if was is not none and second < until { expect served(world, host) is not none }
+    if was == "::1" and second < until { expect served(world, host) == "::1" }
   }
+}
+
+fn in_any_order(steps: [(Int, Text)]) -> List<Text> { steps.map(step => step.1).sorted() }
+
+fn world_of(file: Entries) -> World {
+  Map.of_pairs(file.map((name, entry) => (name, entry.target() else "::1")))
 }
 
 fn sound_files() -> List<Entries> {
@@ -400,7 +407,21 @@ test "a host in the zone keeps its answer, by the same steps and refusals as an 
     for to in files {
       steps = steps_between(zone, Caches {}, to)
       if steps is some(taken) { check_host_is_served(from, taken, host, Int.max_value()) }
-      if served(from, host) is not none { expect steps == steps_between(aliased, Caches {}, to) }
+      if served(from, host) is none { continue }
+
+      // Unlike an alias's target, it can't go from an address to an alias. That can change the
+      // order too, if a wildcard does so, or the reverse.
+      (as_target, goal) = (steps_between(aliased, Caches {}, to), world_of(to))
+      if served(from, host) == "::1" and served(goal, host) != "::1" {
+        expect steps is none
+      } else if from.any(
+        (name, was) => name.starts_with("*") and (goal.get(name) else was) != was
+      ) {
+        expect steps.map(taken => in_any_order(taken))
+          == as_target.map(taken => in_any_order(taken))
+      } else {
+        expect steps == as_target
+      }
     }
   }
 }

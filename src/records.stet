@@ -78,6 +78,11 @@ pub fn Entry.set(edit self, kind: Kind, take answer: Answer?) {
 
 pub fn Entry.has_address(self) -> Bool { @a is not none or @aaaa is not none }
 
+// How well these records serve a host. An address is best, and an alias is better than nothing.
+pub fn Entry.host_rank(self) -> Int {
+  if @has_address() { 2 } else if @cname is not none { 1 } else { 0 }
+}
+
 pub fn Entry.target(self) -> Name? { (try @cname).values[0] }
 
 pub fn Entry.points_at(self, name: Str) -> Bool {

@@ -103,7 +103,8 @@ pub proof fn used_target_stays(
   claim not may_point(zone, caches, alias, step.name)
 }
 
-// Nor does it take the last record from a host that an MX, SRV or NS record may name.
+// Nor does it take the last address from a host that an MX, SRV or NS record may name, or the alias
+// that it has in place of one. Below a delegation, only an NS record counts.
 pub proof fn named_host_stays(
   zone: Zone,
   caches: Caches,
@@ -111,26 +112,15 @@ pub proof fn named_host_stays(
   step: Step,
   record: HostRecord,
 ) {
-  require step.after == Entry {}, not zone.is_external(step.name)
+  require may_name(zone, caches, record, step.name)
+  require record.service is :ns or not zone.is_external(step.name)
   require hold(zone, caches, outlook, step) is none
 
-  claim not may_name(zone, caches, record, step.name)
+  claim if has_address(step.before) { has_address(step.after) }
+  claim if step.before.cname is not none { step.after.cname is not none or has_address(step.after) }
 }
 
-// Below a delegation, it leaves a name server an address if it had one.
-pub proof fn glue_stays(
-  zone: Zone,
-  caches: Caches,
-  outlook: Outlook,
-  step: Step,
-  record: HostRecord,
-) {
-  require record.service is :ns, may_name(zone, caches, record, step.name)
-  require step.before.a is not none or step.before.aaaa is not none, zone.is_external(step.name)
-  require hold(zone, caches, outlook, step) is none
-
-  claim step.after.a is not none or step.after.aaaa is not none
-}
+spec fn has_address(entry: Entry) -> Bool { entry.a is not none or entry.aaaa is not none }
 
 // Each ranked name has an answer, and only leads to names of lower rank.
 spec fn is_ranking(zone: Zone, caches: Caches, ranks: Map<Name, Int>, avoiding: Name) -> Bool {
@@ -165,20 +155,13 @@ pub fn hold(zone: Zone, caches: Caches, outlook: Outlook, step: Step) -> Hold? {
 
 // What the step itself would break.
 fn harm_hold(zone: Zone, caches: Caches, outlook: Outlook, step: Step) -> Hold? {
-  if step.is_creation() and hiding_hold(zone, caches, outlook, step.name) is some(reason) {
+  if step.is_creation() and hiding_hold(zone, caches, outlook, step) is some(reason) {
     return reason
   }
 
-  if glue_hold(zone, caches, step) is some(reason) { return reason }
+  if loss_hold(zone, caches, outlook, step) is some(reason) { return reason }
   if step.new_target() is some(target) { return alias_hold(zone, caches, step.name, target) }
-  if not step.is_deletion() { return none }
-  deletion_hold(zone, caches, outlook, step) else uncovering_hold(zone, caches, outlook, step)
-}
-
-// Leaving just an alias at a name isn't a deletion, but it may take away a name server's glue.
-fn glue_hold(zone: Zone, caches: Caches, step: Step) -> Hold? {
-  if step.after.cname is none or not zone.strands_host(step) { return none }
-  host_hold(zone, caches, step.name, is_last: true)
+  uncovering_hold(zone, caches, outlook, step)
 }
 
 fn alias_hold(zone: Zone, caches: Caches, alias: Name, target: Name) -> Hold? {
@@ -243,13 +226,18 @@ fn possible_targets(zone: Zone, caches: Caches, name: Name) -> List<Name> {
 
 // A branch's first record stops the wildcard above from answering for any name in it, so it has to
 // wait for whatever points at those names as a deletion would.
-fn hiding_hold(zone: Zone, caches: Caches, outlook: Outlook, name: Name) -> Hold? {
-  cover = try zone.nearest_wildcard(name)
+fn hiding_hold(zone: Zone, caches: Caches, outlook: Outlook, step: Step) -> Hold? {
+  cover = try zone.nearest_wildcard(step.name)
   for target in outlook.bare_names {
-    if not records.is_within(target, cover.branch) or takes_over(name, target) { continue }
+    if not records.is_within(target, cover.branch) { continue }
+
+    is_answered = takes_over(step.name, target)
+    if is_answered and step.after.has_address() { continue }
     if not zone.is_vacant(cover.branch) { return none }
 
-    reason = name_hold(zone, caches, outlook.goal, target, is_last: true) else continue
+    after = if is_answered { copy step.after } else { Entry {} }
+    effect = Step { name: target, before: zone.entry(cover.wildcard), after }
+    reason = name_hold(zone, caches, outlook, effect) else continue
     return if reason is :in_use(referrer) { :hides(referrer, target) } else { reason }
   }
 
@@ -262,9 +250,9 @@ fn takes_over(name: Name, target: Name) -> Bool {
   name.strip_prefix("*") is some(ending) and ending.starts_with(".") and target.ends_with(ending)
 }
 
-fn deletion_hold(zone: Zone, caches: Caches, outlook: Outlook, step: Step) -> Hold? {
-  is_last = step.after == Entry {}
-  if name_hold(zone, caches, outlook.goal, step.name, is_last) is some(reason) { return reason }
+fn loss_hold(zone: Zone, caches: Caches, outlook: Outlook, step: Step) -> Hold? {
+  if not step.is_deletion() and not step.strands_host() { return none }
+  if name_hold(zone, caches, outlook, step) is some(reason) { return reason }
   if not step.is_wildcard() { return none }
 
   // A wildcard is also the target of whatever points at a name that it answers for.
@@ -272,7 +260,7 @@ fn deletion_hold(zone: Zone, caches: Caches, outlook: Outlook, step: Step) -> Ho
     cover = zone.nearest_wildcard(target) else continue
     if cover.wildcard != step.name { continue }
 
-    reason = name_hold(zone, caches, outlook.goal, target, is_last) else continue
+    reason = name_hold(zone, caches, outlook, Step { ..step, name: target }) else continue
     if zone.is_vacant(cover.branch) { return reason }
   }
 
@@ -300,21 +288,27 @@ pub fn uncovering_hold(zone: Zone, caches: Caches, outlook: Outlook, step: Step)
   none
 }
 
-// A host can't lose an answer once it has one. So a step doesn't let a wildcard answer for a host
-// that has none, if a later step has to delete that wildcard or hide the host from it.
+// A host can't lose an answer once it has one. So a step doesn't let a wildcard give a host a
+// better answer than it has, if a later step has to take that away again.
 pub fn reviving_hold(zone: Zone, caches: Caches, outlook: Outlook, step: Step) -> Hold? {
   cover = try cover_opened_by(zone, step)
   hosts = outlook.bare_hosts.filter(host => records.is_within(host, cover.branch))
   if hosts.is_empty() { return none }
-  if not step.is_creation() and not is_last_in(cover.branch, zone, outlook.goal, step.name) {
-    return none
-  }
 
+  is_removal = step.after == Entry {}
+  if is_removal and not is_last_in(cover.branch, zone, outlook.goal, step.name) { return none }
+
+  offered = (if is_removal { zone.entry(cover.wildcard) } else { step.after }).host_rank()
   parent = cover.wildcard.trim_prefix("*.")
   for host in hosts {
-    if outlook.goal.source_of(host) is some(last) and records.is_within(last, parent) { continue }
-    if zone.source_of(host) is not none { continue }
-    if step.is_creation() and zone.source_of(host, created: step.name) is none { continue }
+    if outlook.goal.source_of(host) is some(last)
+        and records.is_within(last, parent)
+        and outlook.goal.entry(last).host_rank() >= offered {
+      continue
+    }
+
+    if zone.host_rank(host) >= offered { continue }
+    if not is_removal and zone.source_of(host, created: step.name) != step.name { continue }
 
     reason = host_hold(zone, caches, host, is_last: true) else continue
     return if reason is :in_use(record) { :revives(record, host) } else { reason }
@@ -323,11 +317,11 @@ pub fn reviving_hold(zone: Zone, caches: Caches, outlook: Outlook, step: Step) -
   none
 }
 
-// The wildcard that a step may let answer for more names, and the branch that they're in.
+// The wildcard that a step may let give more names an answer, and the branch that they're in.
 fn cover_opened_by(zone: Zone, step: Step) -> Cover? {
   top = step.name.trim_prefix("*.")
   if step.after == Entry {} { return zone.nearest_wildcard(top) }
-  if step.is_creation() and step.is_wildcard() { return Cover { wildcard: step.name, branch: top } }
+  if step.improves_wildcard() { return Cover { wildcard: step.name, branch: top } }
   none
 }
 
@@ -346,16 +340,21 @@ fn is_last_in(branch: Name, zone: Zone, goal: Zone, name: Name) -> Bool {
   })
 }
 
-// What holds up taking an answer from a name. `is_last` if that leaves it with none.
-fn name_hold(zone: Zone, caches: Caches, goal: Zone, name: Name, is_last: Bool) -> Hold? {
-  by_record = host_hold(zone, caches, name, is_last)
-  if not zone.is_external(name) {
-    return longer(target_hold(zone, caches, goal, name, is_last), by_record)
+// What holds up a change to a name's answers, which may come from a wildcard.
+fn name_hold(zone: Zone, caches: Caches, outlook: Outlook, effect: Step) -> Hold? {
+  name = effect.name
+  by_record = if effect.strands_host() or effect.is_deletion() {
+    host_hold(zone, caches, name, is_last: effect.strands_host())
+  } else {
+    none
   }
 
   // Other servers go on answering an alias, which never relies on a wildcard of ours there.
-  if not zone.has(name) { return by_record }
-  longer(target_hold(zone, caches, goal, name, is_last: false), by_record)
+  is_external = zone.is_external(name)
+  if not effect.is_deletion() or (is_external and not zone.has(name)) { return by_record }
+
+  is_last = effect.after == Entry {} and not is_external
+  longer(target_hold(zone, caches, outlook.goal, name, is_last), by_record)
 }
 
 // What's still in the zone outlasts what's only cached.

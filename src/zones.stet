@@ -39,12 +39,20 @@ pub fn Step.is_creation(self) -> Bool { @before == Entry {} }
 
 pub fn Step.is_wildcard(self) -> Bool { @name.starts_with("*.") }
 
+// Whether it gives a wildcard's hosts a better answer than they had.
+pub fn Step.improves_wildcard(self) -> Bool {
+  @is_wildcard() and @after.host_rank() > @before.host_rank()
+}
+
 // Whether the name loses a record. An alias that replaces addresses, or the reverse, is no loss.
 pub fn Step.is_deletion(self) -> Bool {
   loses_address = (@before.a is not none and @after.a is none)
     or (@before.aaaa is not none and @after.aaaa is none)
   @after.cname is none and (loses_address or not @after.has_address())
 }
+
+// Whether a host at this name loses its last address, or the alias that it had in place of one.
+pub fn Step.strands_host(self) -> Bool { @after.host_rank() < @before.host_rank() }
 
 pub fn Zone.entry(self, name: Str) -> Entry { records.entry_of(@entries, name) }
 
@@ -98,13 +106,6 @@ pub fn Zone.record_relying_on(self, host: Str) -> HostRecord? {
   (try @hosts.get(host)).keys().first_where(record => @is_relied_on(host, record))
 }
 
-// Whether the step leaves its name with no answer that would do for a host. Glue has to be an
-// address, so below a delegation an alias can't take its place.
-pub fn Zone.strands_host(self, step: Step) -> Bool {
-  step.after == Entry {}
-    or (step.before.has_address() and not step.after.has_address() and @is_external(step.name))
-}
-
 // Whether an alias would share this name with another record, if the name held `entry`. The origin
 // always has SOA and NS records, whether or not the provider lists them.
 pub fn Zone.is_shared(self, name: Str, entry: Entry) -> Bool {
@@ -139,6 +140,8 @@ pub fn Zone.source_of(self, name: Str, created: Str? = none) -> Name? {
   cover = try @nearest_wildcard(name, created)
   if @is_vacant(cover.branch) { cover.wildcard } else { none }
 }
+
+pub fn Zone.host_rank(self, host: Str) -> Int { @entry(@source_of(host) else return 0).host_rank() }
 
 pub fn Zone.follow(self, start: Str) -> ChainEnd {
   var name: Name = start, seen = Set<Name>()
