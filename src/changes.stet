@@ -18,8 +18,7 @@ pub type Refusal =
 // The step leaves no alias beside another record.
 pub spec fn keeps_alias_alone(zone: Zone, step: Step) -> Bool {
   step.after.cname is none
-    or (step.after.a is none
-      and step.after.aaaa is none
+    or (step.after == Entry { cname: step.after.cname }
       and not zone.others.has(step.name)
       and step.name != zone.origin)
 }
@@ -28,9 +27,9 @@ pub spec fn keeps_alias_alone(zone: Zone, step: Step) -> Bool {
 spec fn is_managed(step: Step, listed: Entries, owned: Entries) -> Bool {
   wanted = listed.get(step.name) else Entry {}
   ours = owned.get(step.name) else Entry {}
-  is_managed_change(step.before.a, step.after.a, wanted.a, ours.a)
-    and is_managed_change(step.before.aaaa, step.after.aaaa, wanted.aaaa, ours.aaaa)
-    and is_managed_change(step.before.cname, step.after.cname, wanted.cname, ours.cname)
+  every kind: Kind {
+    is_managed_change(step.before.get(kind), step.after.get(kind), wanted.get(kind), ours.get(kind))
+  }
 }
 
 spec fn is_managed_change(
@@ -64,6 +63,8 @@ spec fn is_applied_at(zone: Zone, name: Name, listed: Entries, owned: Entries) -
   is_applied_answer(current.a, wanted.a, ours.a)
     and is_applied_answer(current.aaaa, wanted.aaaa, ours.aaaa)
     and is_applied_answer(current.cname, wanted.cname, ours.cname)
+    and is_applied_answer(current.mx, wanted.mx, ours.mx)
+    and is_applied_answer(current.srv, wanted.srv, ours.srv)
 }
 
 spec fn is_applied_answer(current: Answer?, listed: Answer?, owned: Answer?) -> Bool {
@@ -141,6 +142,8 @@ fn final_entry(current: Entry, listed: Entry, owned: Entry) -> Entry {
     a: final_answer(current.a, listed.a, owned.a),
     aaaa: final_answer(current.aaaa, listed.aaaa, owned.aaaa),
     cname: final_answer(current.cname, listed.cname, owned.cname),
+    mx: final_answer(current.mx, listed.mx, owned.mx),
+    srv: final_answer(current.srv, listed.srv, owned.srv),
   }
 }
 
@@ -149,12 +152,18 @@ fn final_answer(current: Answer?, listed: Answer?, owned: Answer?) -> Answer? {
   if listed is not none { listed } else if current == owned { none } else { current }
 }
 
-// What a name holds once the file's records are written, while its deletions wait. An alias and an
-// address can't overlap, so one replaces the other in the same step.
+// What a name holds once the file's records are written, while its deletions wait. An alias can't
+// overlap with other records, so one replaces the other in the same step.
 fn interim_entry(current: Entry, listed: Entry, final: Entry) -> Entry {
   if listed.cname is not none { return final }
-  if not listed.has_address() { return current }
-  Entry { a: listed.a else current.a, aaaa: listed.aaaa else current.aaaa, cname: final.cname }
+  if not listed.has_data() { return current }
+  Entry {
+    a: listed.a else current.a,
+    aaaa: listed.aaaa else current.aaaa,
+    cname: final.cname,
+    mx: listed.mx else current.mx,
+    srv: listed.srv else current.srv,
+  }
 }
 
 // The file's aliases have to resolve in the end. Other people's only have to keep their targets.
@@ -188,7 +197,10 @@ fn check_hosts(zone: Zone, steps: [Step]) {
 // step hides.
 fn position(goal: Zone, step: Step) -> Int {
   if step.is_deletion() { return Int.max_value() }
-  if step.is_creation() and step.is_wildcard() { return Int.max_value() - step.name.size }
+  if step.is_wildcard() and not step.before.has_address_or_alias() {
+    return Int.max_value() - step.name.size
+  }
+
   if step.new_target() is none { return 0 }
 
   :resolves(hops) = goal.follow(step.name) else panic("every listed alias was found to resolve")

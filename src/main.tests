@@ -419,6 +419,22 @@ test "a name isn't taken for new by the first run, or by one whose state has no 
   })
 }
 
+test "a name with only an MX record is taken for new, unless older state couldn't have had it" {
+  with_provider(() => {
+    Peers.put("*.example.com 300 CNAME web.example.com")
+    start_with("web 60 A 192.0.2.1")
+    is_older = each(false, true)
+    if is_older {
+      saved = read_file("state/state.json") else panic("apply saved the state")
+      write_file("state/state.json", saved.replace(`"has_all_names":true,`, ""))
+    }
+
+    Peers.put("new.example.com 60 MX 10 mx.example.net")
+    write_zone("web 60 CNAME new; new 60 A 192.0.2.2")
+    expect apply().exit_code == if is_older { 0 } else { 3 }
+  })
+}
+
 test "an alias can follow someone else's wildcard to its new target at once" {
   with_provider(() => {
     start_with(old_site)
@@ -742,6 +758,38 @@ test "a host is the last word of a value, and one that isn't a name of the zone'
     wait(60s)
     write_zone("")
     finish()
+  })
+}
+
+test "a host or a target can't lose its last address because an MX record remains there" {
+  with_provider(() => {
+    start_with(mail)
+    Peers.put("mail.example.com 60 MX 10 mx.example.net")
+    (line, referrer) = each(
+      ("example.com 60 MX 10 mail.example.com", "the MX record of example.com"),
+      ("theirs.example.com 60 CNAME mail.example.com", "theirs.example.com"),
+    )
+
+    Peers.put(line)
+    expect_refusal(
+      "",
+      "mail.example.com can't be deleted, since {referrer} would still point at it",
+    )
+  })
+}
+
+test "an MX record that's empty, unreadable or listed twice is no error, and shares its name" {
+  with_provider(() => {
+    listing = `{"version":1,"time":"2027-03-01T09:00:00Z","records":[SETS]}`
+    set = `{"name":"a.example.com","type":"MX","ttl":1,"values":[VALUES]}`.replace(
+      "VALUES",
+      each("", `""`, `"x y z"`, `"1 a.net"`),
+    )
+    set_peer_behavior("dns", Behavior { body: listing.replace("SETS", each(set, "{set},{set}")) })
+    write_zone("")
+    expect plan().exit_code == 0
+    write_zone("a 60 CNAME cdn.example.net.")
+    expect plan() == failure(1, "an alias would share the name a.example.com with another record")
   })
 }
 

@@ -12,8 +12,10 @@ pub data Memory {
   aliases: Map<Name, Answer> = Map(),
   // The same for the hosts that MX, SRV and NS records named.
   hosts: Hosts = Map(),
-  // Every name that had an address or an alias, so that we notice when someone else creates one.
+  // Every name that had a record that the file could list, so that we notice when someone else
+  // creates one. Older state has just those with an address or an alias.
   names: Set<Name> = Set(),
+  has_all_names: Bool = false,
   caches: Caches = Caches {},
   // The steps that may have been sent, and that the provider isn't known to have answered.
   unanswered: List<Step> = [],
@@ -158,9 +160,14 @@ fn Memory.observe_names(edit self, zone: Zone, now: Moment) {
   claim @caches.outlasts(old @caches)
 
   earlier = replace(edit @names, Set.of(zone.entries.keys().filter(name => zone.has(name))))
+  had_all_names = replace(edit @has_all_names, not @names.is_empty())
   if earlier.is_empty() { return }
 
-  for name in @names.difference(earlier) { @caches.note_found(zone, @aliases, name, now) }
+  for name in @names.difference(earlier) {
+    if had_all_names or zone.entry(name).has_address_or_alias() {
+      @caches.note_found(zone, @aliases, name, now)
+    }
+  }
 }
 
 // If the step was done, `later` waits out the alias that it replaced. If it doesn't show, `later`
@@ -305,6 +312,7 @@ pub fn Memory.record(edit self, zone: Zone, step: Step, now: Moment) {
   @caches.note(zone, step, now)
   for kind in step.changed_kinds() { @own(step.name, kind, step.after.get(kind)) }
   if zone.has(step.name) { @names.add(step.name) } else { @names.swap_remove(step.name) }
+  @has_all_names = not @names.is_empty()
 
   // If the step is an old one, someone may have put an alias where it deleted an address.
   if step.after.cname == step.before.cname { return }

@@ -60,14 +60,16 @@ pub fn Provider.read(self) -> Snapshot {
 // The change does to the zone what the step says, and nothing else.
 spec fn says_just(change: Change, step: Step) -> Bool {
   (every set in change.put {
-    set.name == step.name and ["A", "AAAA", "CNAME"].has(set.label)
+    set.name == step.name and ["A", "AAAA", "CNAME", "MX", "SRV"].has(set.label)
   })
     and (every set in change.delete {
-      set.name == step.name and ["A", "AAAA", "CNAME"].has(set.label)
+      set.name == step.name and ["A", "AAAA", "CNAME", "MX", "SRV"].has(set.label)
     })
     and says_of_type(change, "A", step.before.a, step.after.a)
     and says_of_type(change, "AAAA", step.before.aaaa, step.after.aaaa)
     and says_of_type(change, "CNAME", step.before.cname, step.after.cname)
+    and says_of_type(change, "MX", step.before.mx, step.after.mx)
+    and says_of_type(change, "SRV", step.before.srv, step.after.srv)
 }
 
 spec fn says_of_type(change: Change, label: Str, before: Answer?, after: Answer?) -> Bool {
@@ -149,17 +151,36 @@ fn add_set(edit zone: Zone, set: RecordSet) {
   name = records.normal_name(set.name)
   if not records.is_within(name, zone.origin) { fail set.problem("is outside the zone") }
 
-  kind = Kind.from_label(set.label) else {
-    zone.others.add(name)
-    service = Service.from_label(set.label) else return
+  if Service.from_label(set.label) is some(service) {
     if service is :ns and name != zone.origin { zone.delegations.add(name) }
     add_hosts(edit zone, HostRecord { name, service }, set)
+  }
+
+  kind = Kind.from_label(set.label) else {
+    zone.others.add(name)
     return
   }
+
+  if kind is :mx | :srv { return add_leniently(edit zone, name, kind, set) }
 
   edit entry = zone.entries.get_or_insert(name, Entry {})
   if entry.get(kind) is not none { fail set.problem("is listed twice") }
   entry.set(kind, set.answer(kind) else fail set.problem("has values that don't fit its type"))
+}
+
+// It's no error for such a record to have no values, or to be listed twice.
+fn add_leniently(edit zone: Zone, name: Name, kind: Kind, take set: RecordSet) {
+  if zone.entry(name).get(kind) is some(earlier) {
+    set.ttl = max(set.ttl, earlier.ttl)
+    set.values.extend(earlier.values)
+  }
+
+  answer = set.answer(kind) else {
+    zone.others.add(name)
+    return
+  }
+
+  zone.entries.get_or_insert(name, Entry {}).set(kind, answer)
 }
 
 // A value's host is its last word. If a record is listed twice, the longer TTL counts.

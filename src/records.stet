@@ -1,5 +1,6 @@
 // The DNS records that this program can write, and the names that they belong to.
 import addr
+import ./values
 
 // A full name, in lower case and without the final dot, so that each has one spelling.
 pub type Name = Text
@@ -7,10 +8,13 @@ pub type Name = Text
 // A time to live, in seconds. The range is from RFC 2181.
 pub type Ttl = Int where 0 <= it <= 2_147_483_647
 
-pub table Kind | label: Str {
-  a            | "A"
-  aaaa         | "AAAA"
-  cname        | "CNAME"
+// In alphabetical order, which is how steps print them. `numbers` come before the host in a value.
+pub table Kind | label: Str | service: Service? | numbers: Size {
+  a            | "A"        | none              | 0
+  aaaa         | "AAAA"     | none              | 0
+  cname        | "CNAME"    | none              | 0
+  mx           | "MX"       | :mx               | 1
+  srv          | "SRV"      | :srv              | 3
 }
 
 // The records of one name and kind, which resolvers cache together. `values` is sorted, and for an
@@ -18,11 +22,17 @@ pub table Kind | label: Str {
 pub data Answer { ttl: Ttl, values: List<Text> } where values.size > 0
 
 // What one name has of each kind.
-pub data Entry { a: Answer? = none, aaaa: Answer? = none, cname: Answer? = none }
+pub data Entry {
+  a: Answer? = none,
+  aaaa: Answer? = none,
+  cname: Answer? = none,
+  mx: Answer? = none,
+  srv: Answer? = none,
+}
 
 pub type Entries = Map<Name, Entry>
 
-// The types of record that send their callers to a host. The file can't list them.
+// The types of record that send their callers to a host.
 pub table Service | label: Str {
   mx              | "MX"
   srv             | "SRV"
@@ -52,12 +62,17 @@ pub fn Service.from_label(label: Str) -> Service? {
   Service.all.first_where(service => service.label.equals_no_case_ascii(label))
 }
 
-// Returns the one spelling of a value, or none if it isn't an address of this kind.
+// Returns the one spelling of a value, or none if it should be an address and isn't one of this
+// kind. Any other value that can't be read is left as it is.
 pub fn Kind.normal_value(self, value: Str) -> Text? {
-  if self is :cname { return normal_name(value) }
-
-  address = try addr.parse(value)
-  if (address is :v4(_)) == (self is :a) { "{address}" } else { none }
+  match self {
+    :a | :aaaa => {
+      address = try addr.parse(value)
+      if (address is :v4(_)) == (self is :a) { "{address}" } else { none }
+    }
+    :cname => normal_name(value)
+    :mx | :srv => values.read_service(value, @numbers) else "{value}"
+  }
 }
 
 pub fn Entry.get(self, kind: Kind) -> Answer? {
@@ -65,6 +80,8 @@ pub fn Entry.get(self, kind: Kind) -> Answer? {
     :a => @a
     :aaaa => @aaaa
     :cname => @cname
+    :mx => @mx
+    :srv => @srv
   }
 }
 
@@ -73,10 +90,17 @@ pub fn Entry.set(edit self, kind: Kind, take answer: Answer?) {
     :a => @a = answer
     :aaaa => @aaaa = answer
     :cname => @cname = answer
+    :mx => @mx = answer
+    :srv => @srv = answer
   }
 }
 
 pub fn Entry.has_address(self) -> Bool { @a is not none or @aaaa is not none }
+
+pub fn Entry.has_address_or_alias(self) -> Bool { @has_address() or @cname is not none }
+
+// Whether it has a record that can't share its name with an alias.
+pub fn Entry.has_data(self) -> Bool { @has_address() or @mx is not none or @srv is not none }
 
 // How well these records serve a host. An address is best, and an alias is better than nothing.
 pub fn Entry.host_rank(self) -> Int {

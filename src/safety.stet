@@ -19,7 +19,7 @@ pub data Wait { referrer: Referrer, target: Name, until: Moment }
 // What's worked out once for all of a plan's steps. `goal` is the zone as it will be in the end.
 // `bare_targets` are the targets with no records of their own, which may rely on a wildcard. No
 // step adds one, since an alias is only written to a target that has records, and those outlive it.
-// `bare_hosts` are the hosts with no records of their own, and `bare_names` has both.
+// `bare_hosts` are the hosts with no address or alias of their own, and `bare_names` has both.
 pub data Outlook {
   goal: Zone,
   bare_targets: List<Name>,
@@ -29,8 +29,9 @@ pub data Outlook {
 
 pub fn Outlook.new(zone: Zone, caches: Caches, take goal: Zone) -> Outlook {
   targets = zone.entries.filter_map((_, entry) => entry.target()) + caches.targets()
-  bare = targets.filter(target => zone.is_dead_end(target, zone.entry(target)))
-  bare_hosts = (zone.hosts.keys() + caches.hosts.keys()).filter(host => not zone.has(host))
+  bare = targets.filter(target => not zone.has(target) and not zone.is_external(target))
+  bare_hosts =
+    (zone.hosts.keys() + caches.hosts.keys()).filter(host => zone.entry(host).host_rank() == 0)
   Outlook {
     goal,
     bare_targets: Set.of(bare).keys(),
@@ -63,7 +64,8 @@ spec fn may_name(zone: Zone, caches: Caches, record: HostRecord, host: Name) -> 
 
 // The name has an address or an alias, or other servers answer for it.
 spec fn has_answer(zone: Zone, name: Name) -> Bool {
-  (zone.entries.get(name) is some(entry) and entry != Entry {}) or zone.is_external(name)
+  (zone.entries.get(name) is some(entry) and (has_address(entry) or entry.cname is not none))
+    or zone.is_external(name)
 }
 
 // A step that's let through writes no alias that loops or leads nowhere. Whichever chain a resolver
@@ -89,7 +91,7 @@ pub proof fn new_alias_resolves(
 }
 
 // A step that's let through doesn't take the last record from a name that a resolver may be sent
-// to.
+// to, or leave it with neither an address nor an alias if it had one.
 pub proof fn used_target_stays(
   zone: Zone,
   caches: Caches,
@@ -97,10 +99,13 @@ pub proof fn used_target_stays(
   step: Step,
   alias: Name,
 ) {
-  require step.after == Entry {}, not zone.is_external(step.name)
+  require may_point(zone, caches, alias, step.name), not zone.is_external(step.name)
   require hold(zone, caches, outlook, step) is none
 
-  claim not may_point(zone, caches, alias, step.name)
+  claim if step.before != Entry {} { step.after != Entry {} }
+  claim if has_address(step.before) or step.before.cname is not none {
+    has_address(step.after) or step.after.cname is not none
+  }
 }
 
 // Nor does it take the last address from a host that an MX, SRV or NS record may name, or the alias
@@ -328,7 +333,7 @@ fn cover_opened_by(zone: Zone, step: Step) -> Cover? {
 // Whether no other name can keep the wildcard above out of this branch. An alias that's leaving
 // can't if it relies on that wildcard, since it has to go first.
 fn is_last_in(branch: Name, zone: Zone, goal: Zone, name: Name) -> Bool {
-  if zone.follow(name) is not :resolves(_) or not goal.is_vacant(branch) {
+  if not stands_alone(zone, name) or not goal.is_vacant(branch) {
     return zone.is_vacant(branch, deleted: name)
   }
 
@@ -336,14 +341,19 @@ fn is_last_in(branch: Name, zone: Zone, goal: Zone, name: Name) -> Bool {
     entry != Entry {}
       and other != name
       and records.is_within(other, branch)
-      and zone.follow(other) is :resolves(_)
+      and stands_alone(zone, other)
   })
+}
+
+// Whether the name's records need no wildcard.
+fn stands_alone(zone: Zone, name: Name) -> Bool {
+  zone.target(name) is none or zone.follow(name) is :resolves(_)
 }
 
 // What holds up a change to a name's answers, which may come from a wildcard.
 fn name_hold(zone: Zone, caches: Caches, outlook: Outlook, effect: Step) -> Hold? {
   name = effect.name
-  by_record = if effect.strands_host() or effect.is_deletion() {
+  by_record = if effect.strands_host() or effect.loses_address() {
     host_hold(zone, caches, name, is_last: effect.strands_host())
   } else {
     none
@@ -353,7 +363,7 @@ fn name_hold(zone: Zone, caches: Caches, outlook: Outlook, effect: Step) -> Hold
   is_external = zone.is_external(name)
   if not effect.is_deletion() or (is_external and not zone.has(name)) { return by_record }
 
-  is_last = effect.after == Entry {} and not is_external
+  is_last = effect.strands_alias() and not is_external
   longer(target_hold(zone, caches, outlook.goal, name, is_last), by_record)
 }
 

@@ -50,6 +50,8 @@ fn ZoneFile.add(edit self, words: [Str]) {
   name = @owner_name(written_name)
   ttl = parse_ttl(written_ttl) else fail Mistake.bad_ttl
   kind = Kind.from_label(label) else fail Mistake.bad_kind
+  if kind.service is not none { fail Mistake.bad_kind }
+
   value = if kind is :cname {
     @target_name(written_value)
   } else {

@@ -4,7 +4,7 @@ import ./records { Answer, Entries, Entry, HostRecord, Hosts, Kind, Name, Ttl }
 pub data Zone {
   origin: Name,
   entries: Entries = Map(),
-  // The names that have a record of a type that this program can't write, such as MX or TXT.
+  // The names that have a record of a type that this program can't write, such as NS or CAA.
   others: Set<Name> = Set(),
   // The names below the origin that NS records hand to other servers.
   delegations: Set<Name> = Set(),
@@ -44,11 +44,25 @@ pub fn Step.improves_wildcard(self) -> Bool {
   @is_wildcard() and @after.host_rank() > @before.host_rank()
 }
 
-// Whether the name loses a record. An alias that replaces addresses, or the reverse, is no loss.
+// Whether the name loses a record. An alias that replaces other records is no loss, and nor is an
+// address that replaces an alias.
 pub fn Step.is_deletion(self) -> Bool {
-  loses_address = (@before.a is not none and @after.a is none)
-    or (@before.aaaa is not none and @after.aaaa is none)
-  @after.cname is none and (loses_address or not @after.has_address())
+  @after.cname is none
+    and (@loses_address()
+      or (@before.cname is not none and not @after.has_address())
+      or @drops(:mx)
+      or @drops(:srv))
+}
+
+pub fn Step.loses_address(self) -> Bool { @drops(:a) or @drops(:aaaa) }
+
+fn Step.drops(self, kind: Kind) -> Bool {
+  @before.get(kind) is not none and @after.get(kind) is none
+}
+
+// Whether an alias to this name loses its last address, or else the name's last record.
+pub fn Step.strands_alias(self) -> Bool {
+  @after == Entry {} or (@before.has_address_or_alias() and not @after.has_address_or_alias())
 }
 
 // Whether a host at this name loses its last address, or the alias that it had in place of one.
@@ -92,7 +106,7 @@ pub fn Zone.is_external(self, name: Str) -> Bool {
 // Whether a resolver that reached this name would get neither an address nor a way on, if the name
 // held `entry`.
 pub fn Zone.is_dead_end(self, name: Str, entry: Entry) -> Bool {
-  entry.cname is none and not entry.has_address() and not @is_external(name)
+  not entry.has_address_or_alias() and not @is_external(name)
 }
 
 // Whether a record that names this host relies on the zone to answer for it. Below a delegation
@@ -109,7 +123,7 @@ pub fn Zone.record_relying_on(self, host: Str) -> HostRecord? {
 // Whether an alias would share this name with another record, if the name held `entry`. The origin
 // always has SOA and NS records, whether or not the provider lists them.
 pub fn Zone.is_shared(self, name: Str, entry: Entry) -> Bool {
-  entry.cname is not none and (entry.has_address() or @others.has(name) or name == @origin)
+  entry.cname is not none and (entry.has_data() or @others.has(name) or name == @origin)
 }
 
 // `created` counts as having records.
