@@ -1,6 +1,6 @@
 // The aliases and the MX, SRV and NS records that have left the zone, but that resolvers may still
 // have cached.
-import ./records { Answer, HostRecord, Name, Ttl }
+import ./records { Answer, HostRecord, Name, Naming, Ttl }
 import ./zones { Step, Zone }
 
 pub data Caches {
@@ -50,11 +50,17 @@ pub spec fn Caches.covers_host(
   ttl == 0 or (@host_expiry(host, record) is some(until) and until >= now + 1s * ttl)
 }
 
-// If the step replaced or deleted an alias, that's remembered for its whole TTL from `now`.
-pub spec fn Caches.covers_step(self, step: Step, now: Moment) -> Bool {
-  if step.before.cname is some(answer) and step.after.cname != answer {
-    @covers(step.name, answer, now)
-  }
+pub spec fn Caches.covers_hosts(self, namings: [Naming], now: Moment) -> Bool {
+  every naming in namings { @covers_host(naming.host, naming.record, naming.ttl, now) }
+}
+
+// If the step replaced or deleted an alias, or an MX or SRV record, that's remembered for its whole
+// TTL from `now`.
+pub spec fn Caches.covers_step(self, step: Step, origin: Name, now: Moment) -> Bool {
+  @covers_hosts(step.old_hosts(origin), now)
+    and if step.before.cname is some(answer) and step.after.cname != answer {
+      @covers(step.name, answer, now)
+    }
 }
 
 // Notes that `answer` was served for an alias until `now`.
@@ -84,12 +90,19 @@ pub fn Caches.remember_host(edit self, host: Name, record: HostRecord, ttl: Ttl,
   if until > expiry { expiry = until }
 }
 
+pub fn Caches.remember_hosts(edit self, namings: [Naming], now: Moment) {
+  claim @covers_hosts(namings, now) and @outlasts(old self)
+
+  for Naming { host, record, ttl } in namings { @remember_host(host, record, ttl, now) }
+}
+
 // Notes a step that took effect in `zone` no later than `now`. A new TTL counts as a change, since
 // the old answer keeps its own.
 pub fn Caches.note(edit self, zone: Zone, step: Step, now: Moment) {
-  claim @covers_step(step, now)
+  claim @covers_step(step, zone.origin, now)
   claim @outlasts(old self)
 
+  @remember_hosts(step.old_hosts(zone.origin), now)
   if step.before.cname is some(answer) and step.after.cname != answer {
     @remember(step.name, answer, now)
   }

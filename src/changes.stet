@@ -1,6 +1,6 @@
 // Works out what has to change for a zone to match the file, and refuses a file that would leave
 // the zone broken. plan.stet decides when each change is safe.
-import ./records { Answer, Entries, Entry, Kind, Name, Referrer }
+import ./records { Answer, Entries, Entry, HostRecord, Kind, Name, Naming, Referrer }
 import ./zones { Step, Zone }
 
 // `goal` is the zone once every step is taken. In `steps`, a target comes before its aliases, and
@@ -11,6 +11,7 @@ pub type Refusal =
   | shared_name(Name)
   | alias_loop(Name)
   | no_address(alias: Name, end: Name)
+  | no_host_address(HostRecord, host: Name)
   | still_used(target: Name, Referrer)
   | hides(name: Name, Referrer, target: Name)
   | uncovers(name: Name, wildcard: Name, target: Name)
@@ -83,7 +84,7 @@ pub fn find(zone: Zone, listed: Entries, owned: Entries) -> Changes {
   var steps = unordered_steps(zone, listed, owned), goal = copy zone
   for step in steps { goal.apply(step) }
   check_aliases(zone, goal, listed)
-  check_hosts(zone, steps)
+  check_hosts(goal, listed, steps)
 
   steps.sort_by_int(step => position(goal, step))
   Changes { goal, steps }
@@ -183,25 +184,34 @@ fn check_aliases(zone: Zone, goal: Zone, listed: Entries) {
   }
 }
 
-// The file can't move an MX, SRV or NS record, so no wait would free its host.
-fn check_hosts(zone: Zone, steps: [Step]) {
+// The file's hosts need addresses of their own. Those of other people's records only have to keep
+// what they have.
+fn check_hosts(goal: Zone, listed: Entries, steps: [Step]) {
+  for name, entry in listed {
+    for Naming { host, record, .. } in entry.namings(name, goal.origin) {
+      if not goal.is_fit_host(host) { fail Refusal.no_host_address(record, host) }
+    }
+  }
+
   for step in steps {
-    if zone.record_relying_on(step.name) is some(record) and step.strands_host() {
+    if step.strands_host() and goal.record_relying_on(step.name) is some(record) {
       fail Refusal.still_used(step.name, :record(record))
     }
   }
 }
 
-// Addresses come first, then aliases by how far they are from one, and then deletions. New
-// wildcards come just before those, deepest first, so that none answers for a name that a later
-// step hides.
+// Addresses come first, then the records that name hosts, then aliases by how far they are from an
+// address, and then deletions. New wildcards come just before those, deepest first, so that none
+// answers for a name that a later step hides.
 fn position(goal: Zone, step: Step) -> Int {
   if step.is_deletion() { return Int.max_value() }
   if step.is_wildcard() and not step.before.has_address_or_alias() {
     return Int.max_value() - step.name.size
   }
 
-  if step.new_target() is none { return 0 }
+  if step.new_target() is none {
+    return if step.new_hosts(goal.origin).is_empty() { -1 } else { 0 }
+  }
 
   :resolves(hops) = goal.follow(step.name) else panic("every listed alias was found to resolve")
   hops

@@ -18,7 +18,8 @@ pub data StepFailed { step: Step, failure: WriteFailure }
 pub data StillInFlight { reason: Text }
 
 // The caches have each wait that the saved state and the listing call for. They also have one for
-// each alias that this run has replaced, which starts at the time in the provider's answer.
+// each alias and host that this run has replaced, which starts at the time in the provider's
+// answer.
 spec fn has_every_wait(caches: Caches) -> Bool {
   last StateFolder.load returned loaded
     and last Provider.read returned listing
@@ -27,7 +28,9 @@ spec fn has_every_wait(caches: Caches) -> Bool {
 }
 
 spec fn covers_writes(caches: Caches) -> Bool {
-  every Provider.write(_, _, step) returned receipt { caches.covers_step(step, receipt.time) }
+  every Provider.write(_, left, step) returned receipt {
+    caches.covers_step(step, left.zone.origin, receipt.time)
+  }
 }
 
 // Every alias and host in the zone is noted, so the next run will notice if one has left.

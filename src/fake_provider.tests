@@ -103,8 +103,13 @@ fn FakeProvider.change(edit self, change: Change, now: Moment) -> FakeResponse {
   glued = @hosts().filter(host => @is_delegated(host) and @has_kind(host, ["A", "AAAA"]))
 
   for set in change.delete + change.put.map(put => SetName { name: put.name, kind: put.kind }) {
-    expect ["A", "AAAA", "CNAME"].has(set.kind) and not set.name.starts_with("theirs")
+    expect ["A", "AAAA", "CNAME", "MX", "SRV"].has(set.kind) and not set.name.starts_with("theirs")
     if set.kind == "CNAME" { @keep_cached(set.name, now) }
+    if ["MX", "SRV"].has(set.kind)
+        and @find(set.name, set.kind) is some(record)
+        and record.ttl > 0 {
+      @former_records.push(FormerRecord { record, until: now + 1s * record.ttl })
+    }
   }
 
   for set in change.delete { expect @take_out(set.name, set.kind) }
@@ -113,7 +118,14 @@ fn FakeProvider.change(edit self, change: Change, now: Moment) -> FakeResponse {
 
   // What's written resolves, and shares no name with an alias.
   for record in change.put {
-    expect @resolves(record.name)
+    if ["MX", "SRV"].has(record.kind) {
+      for host in hosts_of(record).filter(host => is_below(host, "example.com")) {
+        expect @is_delegated(host) or @has_kind(host, ["A", "AAAA"])
+      }
+    } else {
+      expect @resolves(record.name)
+    }
+
     here =
       @records.filter(other => other.name == record.name and not signature_kinds.has(other.kind))
     expect here.size == 1 or here.all(other => other.kind != "CNAME")
@@ -172,13 +184,18 @@ fn FakeProvider.hosts(self) -> List<Text> {
   var hosts = List<Text>()
   for record in @records + @former_records.map(former => former.record) {
     if not ["MX", "SRV", "NS"].has(record.kind) { continue }
-    for value in record.values {
-      host = (value.words().last() else continue).lower_ascii()
-      if record.kind == "NS" or not @is_delegated(host) { hosts.push(host.trim_suffix(".")) }
-    }
+    hosts.append(hosts_of(record).filter(host => record.kind == "NS" or not @is_delegated(host)))
   }
 
   hosts
+}
+
+fn hosts_of(record: Record) -> List<Text> {
+  record.values.filter_map(value => (try value.words().last()).trim_suffix(".").lower_ascii())
+}
+
+pub fn FakeProvider.find(self, name: Str, kind: Str) -> Record? {
+  @records.first_where(record => record.name == name and record.kind == kind)
 }
 
 fn FakeProvider.is_delegated(self, name: Str) -> Bool {
@@ -208,7 +225,7 @@ fn FakeProvider.has_kind(self, name: Str, kinds: [Str]) -> Bool {
 
 // A record that someone else replaces or deletes has to be waited out if the last run saw it.
 fn FakeProvider.retire(edit self, name: Str, kind: Str) {
-  record = @records.first_where(record => record.name == name and record.kind == kind) else return
+  record = @find(name, kind) else return
   if ["MX", "SRV", "NS"].has(kind) and @last_listed.has(record) {
     until = @time() + 1s * record.ttl
     @former_records.push(FormerRecord { record, until })

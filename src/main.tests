@@ -857,6 +857,130 @@ test "no chain runs through an MX record, so a wildcard's broken alias can take 
   })
 }
 
+// ## The file's MX and SRV records
+
+fn writes_of_apply(exit_code: Int) -> Int {
+  since = checkpoint()
+  expect apply().exit_code == exit_code
+  since.outgoing_calls("POST").size
+}
+
+test "one edit moves mail, and the old host waits out the old record's TTL" {
+  with_provider(() => {
+    Peers.set_clock(0)
+    write_zone("@ 3600 MX 10 Mail; @ 3600 MX 20 mx.example.net.; {mail}")
+    expect apply() == CommandResult {
+      stdout: """
+        Now:
+          create mail.example.com: 300 A 192.0.2.9
+          create example.com: 3600 MX 10 mail.example.com, 3600 MX 20 mx.example.net
+        Took 2 steps. The zone matches the file.
+
+        """,
+    }
+
+    Peers.put("example.com 3600 MX 20 MX.example.net., 10 mail.example.com.")
+    expect_no_more_writes()
+
+    (line, step) = each(
+      ("", "delete mail.example.com: 300 A 192.0.2.9"),
+      (
+        "mail 300 CNAME webmail.example.net.",
+        "change mail.example.com: 300 A 192.0.2.9 -> 300 CNAME webmail.example.net",
+      ),
+    )
+
+    write_zone("@ 60 MX 10 mx2; mx2 300 A 192.0.2.10; {line}")
+    Peers.set_clock(600)
+    expect apply() == CommandResult {
+      exit_code: 3,
+      stdout: """
+        Now:
+          create mx2.example.com: 300 A 192.0.2.10
+          change example.com: 3600 MX 10 mail.example.com, 3600 MX 20 mx.example.net -> 60 MX 10 mx2.example.com
+        Later:
+          {step}
+            waits until 2027-01-06T10:10:00Z, while caches may have the MX record of example.com -> mail.example.com
+        Took 2 steps. 1 step left, so run again after 2027-01-06T10:10:00Z.
+
+        """,
+    }
+
+    expect_to_wait_until(4200)
+  })
+}
+
+test "a host in the file needs an address of its own, unless it's a dot or other servers' name" {
+  with_provider(() => {
+    beside = each("", "sip 60 CNAME voip.example.net.", "sip 60 MX 0 .", "* 60 A 192.0.2.1")
+    expect_refusal(
+      "_sip._tcp 300 SRV 0 5 5060 sip; {beside}",
+      "the SRV record of _sip._tcp.example.com would point at sip.example.com, which would have "
+        + "no address of its own",
+    )
+
+    Peers.put("lab.example.com 60 NS ns.example.net")
+    start_with("nomail 300 MX 0 .; @ 60 MX 1 mx.lab")
+    expect Peers.listing().contains("nomail 300 MX 0 .")
+    expect_no_more_writes()
+  })
+}
+
+test "an old host waits from the provider's answer, and for a record that the file took over" {
+  with_provider(() => {
+    Peers.put("example.com 300 MX 10 mail.example.com")
+    start_with(mail)
+    write_zone("@ 60 MX 10 mx2; mx2 300 A 192.0.2.10")
+    expect apply_while(:slow(20s)).stdout.ends_with("run again after 2027-03-01T09:05:41Z.\n")
+    wait(299s)
+    expect writes_of_apply(3) == 0
+    wait(1s)
+    expect writes_of_apply(0) == 1
+  })
+}
+
+test "a record that the file wrote is waited out if someone else, or a lost call, may have undone it" {
+  with_provider(() => {
+    Peers.set_clock(0)
+    start_with(mail)
+    lines = "{mail}; @ 300 MX 10 mail"
+    if each(false, true) { start_with(lines) } else { apply_late(lines) }
+    Peers.delete("example.com", "MX")
+
+    write_zone("")
+    expect apply().exit_code == 3
+    expect_to_wait_until(300)
+  })
+}
+
+test "an MX record that someone else has changed isn't deleted" {
+  with_provider(() => {
+    start_with("@ 60 MX 10 mx.example.net.")
+    Peers.put("example.com 60 MX 10 mx.example.net, 20 mx.example.org")
+    write_zone("")
+    expect apply().stdout.starts_with("Someone else has changed the MX record of example.com, so")
+    expect Peers.listing() == "example.com 60 MX 10 mx.example.net 20 mx.example.org"
+  })
+}
+
+test "whatever fails while the file moves mail, later runs finish it or call it off" {
+  with_provider(() => {
+    (was, moved) = ("@ 300 MX 10 mail; {mail}", "@ 300 MX 10 mx2; mx2 300 A 192.0.2.10")
+    start_with(was)
+    write_zone(moved)
+    chosen = each(moved, was)
+    simulate(() => {
+      _ = apply()
+      write_zone(chosen)
+      _ = apply()
+    })
+
+    finish()
+    expect Peers.listing() == chosen.replace("@", "example.com")
+    expect_no_more_writes()
+  })
+}
+
 // ## Signed zones
 
 fn sign(name: Str) {

@@ -1,7 +1,7 @@
 // What one run has to tell the next, since the provider only knows the zone as it is now.
 import json { Json }
 import ./caches { Caches }
-import ./records { Answer, Entries, Entry, HostRecord, Hosts, Kind, Name }
+import ./records { Answer, Entries, Entry, HostRecord, Hosts, Kind, Name, Naming }
 import ./zones { Step, Zone }
 
 pub data Memory {
@@ -170,15 +170,14 @@ fn Memory.observe_names(edit self, zone: Zone, now: Moment) {
   }
 }
 
-// If the step was done, `later` waits out the alias that it replaced. If it doesn't show, `later`
-// waits out the one that it may have written.
+// If the step was done, `later` waits out the alias and the hosts that it replaced. If it doesn't
+// show, `later` waits out those that it may have written.
 pub spec fn is_settled_by(step: Step, later: Caches, zone: Zone, now: Moment) -> Bool {
   if zone.shows(step) {
-    later.covers_step(step, now)
-  } else if step.after.cname is some(answer) {
-    later.covers(step.name, answer, now)
+    later.covers_step(step, zone.origin, now)
   } else {
-    true
+    later.covers_hosts(step.new_hosts(zone.origin), now)
+      and if step.after.cname is some(answer) { later.covers(step.name, answer, now) }
   }
 }
 
@@ -217,8 +216,9 @@ fn Memory.resolve(edit self, step: Step, zone: Zone, now: Moment) {
 
   if zone.shows(step) {
     @record(zone, step, now)
-  } else if step.after.cname is some(answer) {
-    @caches.remember(step.name, answer, now)
+  } else {
+    @caches.remember_hosts(step.new_hosts(zone.origin), now)
+    if step.after.cname is some(answer) { @caches.remember(step.name, answer, now) }
   }
 
   if step.after == Entry {} and zone.has(step.name) {
@@ -292,7 +292,7 @@ pub fn Memory.adopt(edit self, zone: Zone, listed: Entries) {
 
 // Notes a step that took effect in `zone` no later than `now`.
 pub fn Memory.record(edit self, zone: Zone, step: Step, now: Moment) {
-  claim @caches.covers_step(step, now)
+  claim @caches.covers_step(step, zone.origin, now)
   claim @caches.outlasts(old @caches)
   claim every name: Name {
     @aliases.get(name)
@@ -310,6 +310,10 @@ pub fn Memory.record(edit self, zone: Zone, step: Step, now: Moment) {
   }
 
   @caches.note(zone, step, now)
+  for Naming { host, record, .. } in step.old_hosts(zone.origin) + step.new_hosts(zone.origin) {
+    records.set_ttl(edit @hosts, host, record, zone.host_ttl(host, record))
+  }
+
   for kind in step.changed_kinds() { @own(step.name, kind, step.after.get(kind)) }
   if zone.has(step.name) { @names.add(step.name) } else { @names.swap_remove(step.name) }
   @has_all_names = not @names.is_empty()

@@ -69,6 +69,7 @@ fn Waiting.only_needs_time(self, zone: Zone, outlook: Outlook) -> Bool {
   @hold is :cached(_)
     and @step.is_deletion()
     and not @step.is_wildcard()
+    and @step.new_hosts(zone.origin).is_empty()
     and safety.uncovering_hold(zone, Caches {}, outlook, @step) is none
     and safety.reviving_hold(zone, Caches {}, outlook, @step) is none
 }
@@ -88,8 +89,12 @@ fn check_not_stuck(zone: Zone, plan: Plan) {
   stuck = take_in_time(edit later, plan.outlook, left)
   if stuck.is_empty() { return }
 
-  // No step moves an MX, SRV or NS record, so one that's in the way already is to blame.
-  by_record = stuck.filter(held => held.hold is :in_use(:record(_)) | :hides(:record(_), _))
+  // An MX, SRV or NS record that no step moves, and that's in the way already, is to blame.
+  by_record = stuck.filter(held => {
+    held.hold is :in_use(:record(record)) | :hides(:record(record), _)
+      and not stuck.any(other => other.step.name == record.name)
+  })
+
   if not by_record.is_empty() { fail refusal_for(by_record) }
 
   // If no order keeps a host from getting an answer, the refusal is for the step that would take

@@ -51,6 +51,36 @@ test "an alias and its target trade places without looping in a cache" {
     == [(0, "a.z: ::1"), (300, "b.z: a.z")]
 }
 
+test "one kind of address waits for the file's record that's leaving its host" {
+  expect timeline("@ 60 MX 1 a; a 5 AAAA ::1; a 5 A 192.0.2.1", "a 5 AAAA ::1")
+    == [(0, "z: gone"), (60, "a.z: ::1")]
+}
+
+test "an MX record's deletion waits for the aliases that are leaving its name, and no others" {
+  (kept, gone) = ("a 5 AAAA ::1; b 300 CNAME a", "a 5 MX 0 .")
+  expect timeline("{kept}; {gone}", kept) == [(0, "a.z: ::1")]
+  expect timeline("{kept}; {gone}; c 60 CNAME a", kept) == [(0, "c.z: gone"), (60, "a.z: ::1")]
+}
+
+test "a deletion waits for the write at its name" {
+  expect timeline(
+    "* 5 AAAA ::1; www 60 CNAME eu; a 5 SRV 0 0 0 .",
+    "* 5 AAAA ::1; a 5 MX 1 db.eu; db.eu 5 AAAA ::2",
+  )
+    == [
+      (0, "www.z: gone"),
+      (60, "db.eu.z: ::2"),
+      (60, "a.z: 1 db.eu.z 0 0 0 ."),
+      (60, "a.z: 1 db.eu.z"),
+    ]
+}
+
+test "a new record only waits for a cached alias at its host if that may lead nowhere" {
+  listed = "@ 5 MX 1 a; a 5 AAAA ::1"
+  expect timeline("a 60 CNAME cdn.net.", listed) == [(0, "a.z: ::1"), (0, "z: 1 a.z")]
+  expect timeline("a 60 CNAME gone", listed) == [(0, "a.z: ::1"), (60, "z: 1 a.z")]
+}
+
 test "a step that waits doesn't hold up the others" {
   expect timeline("www 300 CNAME a; a 5 AAAA ::1; b 5 AAAA ::2", "")
     == [(0, "b.z: gone"), (0, "www.z: gone"), (300, "a.z: gone")]

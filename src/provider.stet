@@ -183,12 +183,9 @@ fn add_leniently(edit zone: Zone, name: Name, kind: Kind, take set: RecordSet) {
   zone.entries.get_or_insert(name, Entry {}).set(kind, answer)
 }
 
-// A value's host is its last word. If a record is listed twice, the longer TTL counts.
+// If a record is listed twice, the longer TTL counts.
 fn add_hosts(edit zone: Zone, record: HostRecord, set: RecordSet) {
-  for value in set.values {
-    host = records.normal_name(value.words().last() else continue)
-    if not records.is_within(host, zone.origin) { continue }
-
+  for host in records.hosts_in(set.values, zone.origin) {
     edit ttl = zone.hosts.get_or_insert(host, Map()).get_or_insert(record, set.ttl)
     ttl = max(ttl, set.ttl)
   }

@@ -44,6 +44,8 @@ pub data HostRecord { name: Name, service: Service }
 // `hosts[host][record]` is the TTL with which `record` names `host`.
 pub type Hosts = Map<Name, Map<HostRecord, Ttl>>
 
+pub data Naming { host: Name, record: HostRecord, ttl: Ttl }
+
 // What points at a name, and so relies on its having an answer.
 pub type Referrer = alias(Name) | record(HostRecord)
 
@@ -111,6 +113,41 @@ pub fn Entry.target(self) -> Name? { (try @cname).values[0] }
 
 pub fn Entry.points_at(self, name: Str) -> Bool {
   @cname is some(alias) and alias.values[0] == name
+}
+
+// The hosts at or below `origin` that a record's values name. A value's host is its last word.
+pub fn hosts_in(listed: [Text], origin: Str) -> List<Name> {
+  listed
+    .filter_map(value => normal_name(try value.words().last()))
+    .filter(host => is_within(host, origin))
+}
+
+// The same for the MX and SRV records of `name`, apart from those that are the same in `except`.
+pub fn Entry.namings(self, name: Name, origin: Str, except: Entry = Entry {}) -> List<Naming> {
+  var found = List<Naming>()
+  for kind in Kind.all {
+    service = kind.service else continue
+    answer = @get(kind) else continue
+    if except.get(kind) == answer { continue }
+
+    for host in hosts_in(answer.values, origin) {
+      found.push(Naming { host, record: HostRecord { name, service }, ttl: answer.ttl })
+    }
+  }
+
+  found
+}
+
+// With a `ttl` of none, the record no longer names the host.
+pub fn set_ttl(edit hosts: Hosts, host: Name, record: HostRecord, ttl: Ttl?) {
+  claim every other: Name, by: HostRecord {
+    ttl_in(hosts, other, by)
+      == if other == host and by == record { ttl } else { ttl_in(old hosts, other, by) }
+  }
+
+  edit naming = hosts.get_or_insert(host, Map())
+  if ttl is some(seconds) { naming[record] = seconds } else { naming.swap_remove(record) }
+  if naming.is_empty() { hosts.swap_remove(host) }
 }
 
 pub fn entry_of(entries: Entries, name: Str) -> Entry { entries.get(name) else Entry {} }

@@ -60,16 +60,23 @@ pub fn describe(step: Step) -> Text {
 }
 
 fn describe_entry(entry: Entry, kinds: [Kind]) -> Text {
-  parts = kinds.filter_map(kind => {
-    answer = try entry.get(kind)
-    "{answer.ttl} {kind.label} {answer.values.join(" ")}"
-  })
-
+  parts = kinds.flat_map(kind => describe_record(entry, kind))
   parts.join(", ")
+}
+
+// Values with spaces in them each get their own TTL and type.
+fn describe_record(entry: Entry, kind: Kind) -> List<Text> {
+  answer = entry.get(kind) else return []
+  if kind is :a | :aaaa | :cname {
+    return ["{answer.ttl} {kind.label} {answer.values.join(" ")}"]
+  }
+
+  answer.values.map(value => "{answer.ttl} {kind.label} {value}")
 }
 
 fn describe_hold(hold: Hold) -> Text {
   match hold {
+    :out_of_turn => "for an earlier step at this name"
     :target_not_ready(target) => "for the steps that make {target} ready"
     :in_use(referrer) =>
       "until {name_of(referrer)} no longer points at it, and that has expired from caches"
@@ -98,6 +105,8 @@ pub fn describe_refusal(refusal: Refusal) -> Text {
     :shared_name(name) => "an alias would share the name {name} with another record"
     :alias_loop(alias) => "the alias {alias} would loop"
     :no_address(alias, end) => "the alias {alias} would lead to {end}, which would have no address"
+    :no_host_address(record, host) =>
+      "{name_of(:record(record))} would point at {host}, which would have no address of its own"
     :still_used(target, referrer) =>
       "{target} can't be deleted, since {name_of(referrer)} would still point at it"
     :hides(name, referrer, target) => "{name} can't be created, since a wildcard would stop answering for {target}, which {name_of(referrer)} points at"

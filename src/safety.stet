@@ -1,11 +1,12 @@
 // Decides whether a step can be taken now. A resolver may have any part of a chain cached and ask
 // for the rest afresh, so a step has to be safe for every mix of the two.
 import ./caches { CachedAlias, Caches }
-import ./records { Entry, HostRecord, Name, Referrer }
+import ./records { Entry, HostRecord, Name, Naming, Referrer }
 import ./zones { Cover, Step, Zone }
 
 // Why a step has to wait.
 pub type Hold =
+  | out_of_turn
   | target_not_ready(Name)
   | in_use(Referrer)
   | hides(Referrer, target: Name)
@@ -108,6 +109,17 @@ pub proof fn used_target_stays(
   }
 }
 
+// Nor does it write an MX or SRV record before each of its hosts has an address, unless other
+// servers answer for that host.
+pub proof fn new_host_has_address(zone: Zone, caches: Caches, outlook: Outlook, step: Step) {
+  require hold(zone, caches, outlook, step) is none
+
+  claim every naming in step.new_hosts(zone.origin) {
+    zone.is_external(naming.host)
+      or has_address(if naming.host == step.name { step.after } else { zone.entry(naming.host) })
+  }
+}
+
 // Nor does it take the last address from a host that an MX, SRV or NS record may name, or the alias
 // that it has in place of one. Below a delegation, only an NS record counts.
 pub proof fn named_host_stays(
@@ -160,13 +172,31 @@ pub fn hold(zone: Zone, caches: Caches, outlook: Outlook, step: Step) -> Hold? {
 
 // What the step itself would break.
 fn harm_hold(zone: Zone, caches: Caches, outlook: Outlook, step: Step) -> Hold? {
+  if zone.entry(step.name) != step.before { return :out_of_turn }
   if step.is_creation() and hiding_hold(zone, caches, outlook, step) is some(reason) {
     return reason
   }
 
   if loss_hold(zone, caches, outlook, step) is some(reason) { return reason }
+  if naming_hold(zone, caches, step) is some(reason) { return reason }
   if step.new_target() is some(target) { return alias_hold(zone, caches, step.name, target) }
   uncovering_hold(zone, caches, outlook, step)
+}
+
+// A record waits for each of its hosts to have an address, even for a resolver that has the host
+// cached as an alias. One that has the record's own name cached that way doesn't see the record.
+fn naming_hold(zone: Zone, caches: Caches, step: Step) -> Hold? {
+  var astray = List<CachedAlias>()
+  for Naming { host, .. } in step.new_hosts(zone.origin) {
+    if zone.is_external(host) or (host == step.name and step.after.has_address()) { continue }
+    if host == step.name or not zone.entry(host).has_address() { return :target_not_ready(host) }
+
+    astray.append(caches.from_alias(host).filter(cached => {
+      rank_chains(zone, caches, cached.target, avoiding: host) is none
+    }))
+  }
+
+  wait_for_all(astray)
 }
 
 fn alias_hold(zone: Zone, caches: Caches, alias: Name, target: Name) -> Hold? {
@@ -315,7 +345,7 @@ pub fn reviving_hold(zone: Zone, caches: Caches, outlook: Outlook, step: Step) -
     if zone.host_rank(host) >= offered { continue }
     if not is_removal and zone.source_of(host, created: step.name) != step.name { continue }
 
-    reason = host_hold(zone, caches, host, is_last: true) else continue
+    reason = host_hold(zone, caches, outlook.goal, host, is_last: true) else continue
     return if reason is :in_use(record) { :revives(record, host) } else { reason }
   }
 
@@ -354,7 +384,7 @@ fn stands_alone(zone: Zone, name: Name) -> Bool {
 fn name_hold(zone: Zone, caches: Caches, outlook: Outlook, effect: Step) -> Hold? {
   name = effect.name
   by_record = if effect.strands_host() or effect.loses_address() {
-    host_hold(zone, caches, name, is_last: effect.strands_host())
+    host_hold(zone, caches, outlook.goal, name, is_last: effect.strands_host())
   } else {
     none
   }
@@ -381,9 +411,9 @@ fn longer(first: Hold?, second: Hold?) -> Hold? {
   }
 }
 
-// As with aliases, a record that still names the host doesn't hold up the deletion of one kind of
-// address, and one that has stopped does.
-fn host_hold(zone: Zone, caches: Caches, host: Name, is_last: Bool) -> Hold? {
+// As with aliases, a record that goes on naming the host doesn't hold up the deletion of one kind
+// of address, and one that's on its way out does.
+fn host_hold(zone: Zone, caches: Caches, goal: Zone, host: Name, is_last: Bool) -> Hold? {
   claim if result is none and is_last {
     every record: HostRecord {
       if record.service is :ns or not zone.is_external(host) {
@@ -392,7 +422,13 @@ fn host_hold(zone: Zone, caches: Caches, host: Name, is_last: Bool) -> Hold? {
     }
   }
 
-  if is_last and zone.record_relying_on(host) is some(record) { return :in_use(:record(record)) }
+  if zone.hosts.get(host) is some(naming) {
+    for record, _ in naming {
+      if zone.is_relied_on(host, record) and (is_last or goal.host_ttl(host, record) is none) {
+        return :in_use(:record(record))
+      }
+    }
+  }
 
   former = (try caches.hosts.get(host)).filter_map((record, until) => {
     if zone.host_ttl(host, record) is not none or not zone.is_relied_on(host, record) {

@@ -8,7 +8,11 @@ pub fn entries(lines: Str) -> Entries {
   (zone_file.parse("zone z\n{lines.replace(";", "\n")}") catch e { panic("{e}") }).entries
 }
 
-pub fn zone(lines: Str) -> Zone { Zone { origin: "z", entries: entries(lines) } }
+pub fn zone(lines: Str) -> Zone {
+  var made = Zone { origin: "z" }
+  for name, entry in entries(lines) { made.apply(Step { name, before: Entry {}, after: entry }) }
+  made
+}
 
 // The step that leaves a name in the zone with just the records in `lines`.
 pub fn step(from: Zone, name: Str, lines: Str) -> Step {

@@ -1,5 +1,6 @@
 // Reads the team's file: a line `zone NAME`, and then a line `NAME TTL TYPE VALUE` for each record.
 import ./records { Answer, Entries, Entry, Kind, Name, Ttl }
+import ./values
 
 // These limits are from RFC 1035.
 const max_name_bytes = 253
@@ -15,8 +16,11 @@ pub table Mistake | message: Str {
   missing_dot     | "a name that ends with the zone's own needs a final dot"
   outside_zone    | "the name is outside the zone"
   bad_ttl         | "the TTL has to be a number of seconds from 0 to 2147483647"
-  bad_kind        | "the type has to be A, AAAA or CNAME"
+  bad_kind        | "the type has to be A, AAAA, CNAME, MX or SRV"
   bad_address     | "that isn't an address of this type"
+  bad_mx          | "an MX value has to be PRIORITY HOST"
+  bad_srv         | "an SRV value has to be PRIORITY WEIGHT PORT HOST"
+  bad_number      | "a priority, weight or port has to be a number from 0 to 65535"
   repeated        | "this record is already listed"
   second_target   | "an alias can have only one target"
   mixed_ttl       | "records of one name and type need the same TTL"
@@ -46,28 +50,42 @@ fn begin(words: [Str]) -> ZoneFile {
 }
 
 fn ZoneFile.add(edit self, words: [Str]) {
-  [written_name, written_ttl, label, written_value] = words else fail Mistake.bad_shape
+  [written_name, written_ttl, label, _, ..] = words else fail Mistake.bad_shape
+  if words.size > 4 and Kind.from_label(label) is not some(:mx | :srv) { fail Mistake.bad_shape }
+
   name = @owner_name(written_name)
   ttl = parse_ttl(written_ttl) else fail Mistake.bad_ttl
   kind = Kind.from_label(label) else fail Mistake.bad_kind
-  if kind.service is not none { fail Mistake.bad_kind }
-
-  value = if kind is :cname {
-    @target_name(written_value)
-  } else {
-    kind.normal_value(written_value) else fail Mistake.bad_address
+  value = match kind {
+    :a | :aaaa => kind.normal_value(words[3]) else fail Mistake.bad_address
+    :cname => @target_name(words[3])
+    :mx | :srv => @service_value(kind, words[3..])
   }
 
   edit entry = @entries.get_or_insert(name, Entry {})
-  var values: List<Text> = [value]
+  var listed: List<Text> = [value]
   if entry.get(kind) is some(earlier) {
     if earlier.values.has(value) { fail Mistake.repeated }
     if kind is :cname { fail Mistake.second_target }
     if earlier.ttl != ttl { fail Mistake.mixed_ttl }
-    values.extend(earlier.values)
+    listed.extend(earlier.values)
   }
 
-  entry.set(kind, Answer { ttl, values: values.sorted() })
+  entry.set(kind, Answer { ttl, values: listed.sorted() })
+}
+
+fn ZoneFile.service_value(self, kind: Kind, words: [Str]) -> Text {
+  if words.size != kind.numbers + 1 {
+    fail if kind is :mx { Mistake.bad_mx } else { Mistake.bad_srv }
+  }
+
+  var numbers = List<u16>()
+  for word in words[..kind.numbers] {
+    numbers.push(values.parse_number(word) else fail Mistake.bad_number)
+  }
+
+  host = words[kind.numbers]
+  values.spell_service(numbers, if host == "." { "" } else { @target_name(host) })
 }
 
 fn parse_ttl(text: Str) -> Ttl? { Ttl.of(try text.parse_digits(10)) }

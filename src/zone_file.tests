@@ -32,6 +32,22 @@ test "records are grouped by name and type, with one spelling of each" {
   ])
 }
 
+test "a host is written like an alias's target, or as a dot" {
+  expect entries_of("@ 9 MX 5 Mail\n@ 9 mx 10 mx.example.net.\n@ 9 MX 65535 @\n@ 1 SRV 0 05 0 .")
+    == Map.of_pairs([
+      (
+        "example.com",
+        Entry {
+          mx: Answer {
+            ttl: 9,
+            values: ["10 mx.example.net", "5 mail.example.com", "65535 example.com"],
+          },
+          srv: Answer { ttl: 1, values: ["0 5 0 ."] },
+        },
+      ),
+    ])
+}
+
 test "a file from Windows is read too" {
   expect parse("\u{feff}zone example.com\r\n@\t1\tA\t192.0.2.1\r\n").entries.has("example.com")
 }
@@ -57,7 +73,14 @@ test "each kind of mistake is refused" {
   expect mistake_in("www.example.com 1 A 192.0.2.1") == :missing_dot
   expect mistake_in("notexample.com. 1 A 192.0.2.1") == :outside_zone
   expect mistake_in("www -1 A 192.0.2.1") == :bad_ttl
-  expect mistake_in("www 1 MX mail") == :bad_kind
+  expect mistake_in("lab 60 NS ns.example.net.") == :bad_kind
+  expect mistake_in("www 1 A 192.0.2.1 192.0.2.2") == :bad_shape
+  expect mistake_in("a 60 MX mx.example.net.") == :bad_mx
+  expect mistake_in("a 60 MX {each("65536", "-1", "+1", "x")} mx.example.net.") == :bad_number
+  expect mistake_in("a 60 SRV 0 5 sip.example.net.") == :bad_srv
+  expect mistake_in("a 60 MX 1 {each("*", "..", "a..b")}") == :bad_name
+  expect mistake_in("a 60 MX 1 mail.example.com") == :missing_dot
+  expect mistake_in("a 60 MX 1 mail\na 60 MX 01 Mail.example.com.") == :repeated
   expect mistake_in("www 1 A 2001:db8::1") == :bad_address
   expect mistake_in("www 1 AAAA 192.0.2.1") == :bad_address
   expect mistake_in("www 1 AAAA ::1\nwww 1 AAAA 0::1") == :repeated

@@ -1,5 +1,5 @@
 // A zone as the provider holds it, and the steps that change it.
-import ./records { Answer, Entries, Entry, HostRecord, Hosts, Kind, Name, Ttl }
+import ./records { Answer, Entries, Entry, HostRecord, Hosts, Kind, Name, Naming, Ttl }
 
 pub data Zone {
   origin: Name,
@@ -33,6 +33,16 @@ pub spec fn Step.writes(self, name: Name, kind: Kind, answer: Answer) -> Bool {
 // The target of the alias that this step writes, if it writes one.
 pub fn Step.new_target(self) -> Name? {
   if @after.cname == @before.cname { none } else { @after.target() }
+}
+
+// The hosts at or below `origin` in the MX and SRV records that this step replaces or deletes.
+pub fn Step.old_hosts(self, origin: Str) -> List<Naming> {
+  @before.namings(@name, origin, except: @after)
+}
+
+// The same for the records that it writes.
+pub fn Step.new_hosts(self, origin: Str) -> List<Naming> {
+  @after.namings(@name, origin, except: @before)
 }
 
 pub fn Step.is_creation(self) -> Bool { @before == Entry {} }
@@ -81,12 +91,31 @@ pub fn Zone.host_ttl(self, host: Str, record: HostRecord) -> Ttl? {
 
 // This is the `earlier` zone with the step taken, and nothing else changed.
 pub spec fn Zone.is_after(self, earlier: Zone, step: Step) -> Bool {
-  identical(self, Zone { ..earlier, entries: @entries }) and every name: Name {
-    @entries.get(name) == if name == step.name { step.after } else { earlier.entries.get(name) }
-  }
+  identical(self, Zone { ..earlier, entries: @entries, hosts: @hosts })
+    and (every name: Name {
+      @entries.get(name) == if name == step.name { step.after } else { earlier.entries.get(name) }
+    })
+    and every host: Name, record: HostRecord {
+      records.ttl_in(@hosts, host, record) == records.ttl_in(earlier.hosts, host, record)
+        or step.moves(host, record, @origin)
+    }
 }
 
-pub fn Zone.apply(edit self, step: Step) { @entries[step.name] = step.after }
+pub spec fn Step.moves(self, host: Name, record: HostRecord, origin: Name) -> Bool {
+  (any naming in @old_hosts(origin) { naming.host == host and naming.record == record })
+    or any naming in @new_hosts(origin) { naming.host == host and naming.record == record }
+}
+
+pub fn Zone.apply(edit self, step: Step) {
+  @entries[step.name] = step.after
+  for Naming { host, record, .. } in step.old_hosts(@origin) {
+    records.set_ttl(edit @hosts, host, record, none)
+  }
+
+  for Naming { host, record, ttl } in step.new_hosts(@origin) {
+    records.set_ttl(edit @hosts, host, record, ttl)
+  }
+}
 
 // Whether the zone holds what this step would have left.
 pub fn Zone.shows(self, step: Step) -> Bool {
@@ -107,6 +136,11 @@ pub fn Zone.is_external(self, name: Str) -> Bool {
 // held `entry`.
 pub fn Zone.is_dead_end(self, name: Str, entry: Entry) -> Bool {
   not entry.has_address_or_alias() and not @is_external(name)
+}
+
+// Whether the file's records may name this host.
+pub fn Zone.is_fit_host(self, host: Str) -> Bool {
+  @entry(host).has_address() or @is_external(host)
 }
 
 // Whether a record that names this host relies on the zone to answer for it. Below a delegation
