@@ -15,6 +15,7 @@ pub type Refusal =
   | still_used(target: Name, Referrer)
   | hides(name: Name, Referrer, target: Name)
   | uncovers(name: Name, wildcard: Name, target: Name)
+  | revives(name: Name, Referrer, host: Name)
 
 // The step leaves no alias beside another record.
 pub spec fn keeps_alias_alone(zone: Zone, step: Step) -> Bool {
@@ -73,15 +74,16 @@ spec fn is_applied_answer(current: Answer?, listed: Answer?, owned: Answer?) -> 
 }
 
 // `listed` has the records in the file. `owned` has those that earlier runs took from it, and the
-// ones that are no longer listed get deleted.
-pub fn find(zone: Zone, listed: Entries, owned: Entries) -> Changes {
+// ones that are no longer listed get deleted. The names in `apart` have their MX and SRV records
+// changed in steps of their own.
+pub fn find(zone: Zone, listed: Entries, owned: Entries, apart: Set<Name> = Set()) -> Changes {
   claim if succeeds {
     every step in result.steps { is_allowed(zone, step, listed, owned) }
   }
 
   claim if succeeds { result.steps.is_empty() == is_applied(zone, listed, owned) }
 
-  var steps = unordered_steps(zone, listed, owned), goal = copy zone
+  var steps = unordered_steps(zone, listed, owned, apart), goal = copy zone
   for step in steps { goal.apply(step) }
   check_aliases(zone, goal, listed)
   check_hosts(goal, listed, steps)
@@ -90,7 +92,7 @@ pub fn find(zone: Zone, listed: Entries, owned: Entries) -> Changes {
   Changes { goal, steps }
 }
 
-fn unordered_steps(zone: Zone, listed: Entries, owned: Entries) -> List<Step> {
+fn unordered_steps(zone: Zone, listed: Entries, owned: Entries, apart: Set<Name>) -> List<Step> {
   claim if succeeds {
     every step in result { is_allowed(zone, step, listed, owned) }
   }
@@ -103,7 +105,7 @@ fn unordered_steps(zone: Zone, listed: Entries, owned: Entries) -> List<Step> {
     invariant steps.is_empty()
       == every done in names[..index] { is_applied_at(zone, done, listed, owned) }
 
-    steps.append(steps_for(zone, name, listed, owned))
+    steps.append(steps_for(zone, name, listed, owned, apart.has(name)))
   }
 
   steps
@@ -116,7 +118,13 @@ fn names_in(listed: Entries, owned: Entries) -> List<Name> {
 }
 
 // Returns a step that writes the name's records, and then one that deletes, where each is needed.
-fn steps_for(zone: Zone, name: Name, listed: Entries, owned: Entries) -> List<Step> {
+fn steps_for(
+  zone: Zone,
+  name: Name,
+  listed: Entries,
+  owned: Entries,
+  is_apart: Bool,
+) -> List<Step> {
   claim if succeeds {
     every step in result { is_allowed(zone, step, listed, owned) }
   }
@@ -132,10 +140,32 @@ fn steps_for(zone: Zone, name: Name, listed: Entries, owned: Entries) -> List<St
   if zone.is_shared(name, final) { fail Refusal.shared_name(name) }
 
   interim = interim_entry(current, wanted, final)
-  var steps = List<Step>()
-  if interim != current { steps.push(Step { name, before: current, after: interim }) }
-  if final != interim { steps.push(Step { name, before: interim, after: final }) }
-  steps
+  steps_between(name, current, interim, is_apart) + steps_between(name, interim, final, is_apart)
+}
+
+fn steps_between(name: Name, before: Entry, after: Entry, is_apart: Bool) -> List<Step> {
+  if before == after { return [] }
+
+  halfway = halfway_entry(before, after)
+  if not is_apart
+      or halfway == before
+      or halfway == after
+      or not halfway.has_data()
+      or halfway.cname is not none {
+    return [Step { name, before, after }]
+  }
+
+  [Step { name, before, after: halfway }, Step { name, before: halfway, after }]
+}
+
+// MX and SRV records rely on addresses, so they're the last to be written and the first to go.
+fn halfway_entry(before: Entry, after: Entry) -> Entry {
+  if (after.mx is none and before.mx is not none)
+      or (after.srv is none and before.srv is not none) {
+    Entry { ..before, mx: after.mx, srv: after.srv }
+  } else {
+    Entry { ..after, mx: before.mx, srv: before.srv }
+  }
 }
 
 fn final_entry(current: Entry, listed: Entry, owned: Entry) -> Entry {

@@ -1,7 +1,7 @@
 // Splits the changes into those that are safe now, in order, and those for a later run.
 import ./caches { Caches }
 import ./changes { Refusal }
-import ./records { Entries }
+import ./records { Entries, Name }
 import ./safety { Hold, Outlook }
 import ./zones { Step, Zone }
 
@@ -15,10 +15,22 @@ pub fn make(zone: Zone, caches: Caches, listed: Entries, owned: Entries, now: Mo
 
   claim if succeeds { result.is_empty() == changes.is_applied(zone, listed, owned) }
 
-  needed = changes.find(zone, listed, owned)
-  plan = schedule(zone, caches, Outlook(zone, caches, needed.goal), needed.steps, now)
-  check_not_stuck(zone, plan)
-  plan
+  // A call for a whole name can't be made if its MX or SRV records have to wait for its other
+  // records, or the reverse. So the names that get stuck are tried again, with those apart.
+  var apart = Set<Name>()
+  loop {
+    needed = changes.find(zone, listed, owned, apart)
+    plan = schedule(zone, caches, Outlook(zone, caches, needed.goal), needed.steps, now)
+    if plan.waiting.is_empty() { return plan }
+
+    var later = copy zone
+    stuck = take_all(edit later, plan)
+    if stuck.is_empty() { return plan }
+
+    more = stuck.filter(held => held.step.changes_hosts() and not apart.has(held.step.name))
+    if more.is_empty() { fail refusal_for(later, plan.outlook, stuck) }
+    apart.extend(more.map(held => held.step.name))
+  }
 }
 
 fn schedule(
@@ -74,32 +86,17 @@ fn Waiting.only_needs_time(self, zone: Zone, outlook: Outlook) -> Bool {
     and safety.reviving_hold(zone, Caches {}, outlook, @step) is none
 }
 
-// Refuses a plan that time won't finish, by taking its steps as if nothing were ever cached. That
+// Takes a plan's steps as if nothing were ever cached, and returns those that time won't free. That
 // catches aliases that already loop and are all to be deleted, an alias or a host that can't stop
 // relying on a wildcard, and an alias that a wildcard could lead into a loop.
-fn check_not_stuck(zone: Zone, plan: Plan) {
-  if plan.waiting.is_empty() { return }
-
-  var later = copy zone, left = List<Waiting>()
-  for step in plan.ready { later.apply(step) }
+fn take_all(edit zone: Zone, plan: Plan) -> List<Waiting> {
+  var left = List<Waiting>()
+  for step in plan.ready { zone.apply(step) }
   for held in plan.waiting {
-    if held.only_needs_time(later, plan.outlook) { later.apply(held.step) } else { left.push(held) }
+    if held.only_needs_time(zone, plan.outlook) { zone.apply(held.step) } else { left.push(held) }
   }
 
-  stuck = take_in_time(edit later, plan.outlook, left)
-  if stuck.is_empty() { return }
-
-  // An MX, SRV or NS record that no step moves, and that's in the way already, is to blame.
-  by_record = stuck.filter(held => {
-    held.hold is :in_use(:record(record)) | :hides(:record(record), _)
-      and not stuck.any(other => other.step.name == record.name)
-  })
-
-  if not by_record.is_empty() { fail refusal_for(by_record) }
-
-  // If no order keeps a host from getting an answer, the refusal is for the step that would take
-  // that away again.
-  fail refusal_for(take_in_time(edit later, Outlook { ..plan.outlook, bare_hosts: [] }, stuck))
+  take_in_time(edit zone, plan.outlook, left)
 }
 
 // Takes each step that's safe once nothing is cached. Returns the others.
@@ -119,8 +116,24 @@ fn take_in_time(edit zone: Zone, outlook: Outlook, take left: List<Waiting>) -> 
   }
 }
 
+fn refusal_for(take zone: Zone, outlook: Outlook, stuck: [Waiting]) -> Refusal {
+  // An MX, SRV or NS record that no step moves, and that's in the way already, is to blame.
+  moving = Set.of(stuck.filter(held => held.step.changes_hosts()).map(held => held.step.name))
+  by_record = stuck.filter(held => {
+    held.hold is :in_use(:record(record)) | :hides(:record(record), _)
+      and not moving.has(record.name)
+  })
+
+  // If no order keeps a host from getting an answer, the refusal is for the step that would take
+  // that away again.
+  first_refusal(by_record)
+    else first_refusal(take_in_time(edit zone, Outlook { ..outlook, bare_hosts: [] }, stuck))
+    else stuck.filter_map(held => held.reviving_refusal()).first()
+    else panic("a step whose targets are fit in the goal is only stuck behind one of another kind")
+}
+
 // A step that a wildcard rules out may be what holds up the others, so it's the one to report.
-fn refusal_for(stuck: [Waiting]) -> Refusal {
+fn first_refusal(stuck: [Waiting]) -> Refusal? {
   for held in stuck {
     if held.hold is :hides(referrer, target) { return :hides(held.step.name, referrer, target) }
     if held.hold is :uncovers(wildcard, target) {
@@ -132,5 +145,10 @@ fn refusal_for(stuck: [Waiting]) -> Refusal {
     if held.hold is :in_use(referrer) { return :still_used(held.step.name, referrer) }
   }
 
-  panic("an alias that resolves in the goal is only stuck behind a step of another kind")
+  none
+}
+
+fn Waiting.reviving_refusal(self) -> Refusal? {
+  :revives(record, host) = @hold else return none
+  :revives(@step.name, record, host)
 }

@@ -62,6 +62,32 @@ test "an MX record's deletion waits for the aliases that are leaving its name, a
   expect timeline("{kept}; {gone}; c 60 CNAME a", kept) == [(0, "c.z: gone"), (60, "a.z: ::1")]
 }
 
+test "a name that's its own host is written in one step, and loses its record before its address" {
+  (own, alias) = ("a 5 AAAA ::1; a 60 MX 1 a", "a 5 CNAME cdn.net.")
+  expect timeline(each("", alias), own) == [(0, "a.z: ::1 1 a.z")]
+  expect timeline(own, "") == [(0, "a.z: ::1"), (60, "a.z: gone")]
+  expect timeline(own, alias) == [(0, "a.z: ::1"), (60, "a.z: cdn.net")]
+}
+
+test "two names can be each other's hosts" {
+  both = "a 5 AAAA ::1; a 60 MX 1 b; b 5 AAAA ::2; b 30 SRV 0 0 0 a"
+  expect timeline("", both)
+    == [(0, "a.z: ::1"), (0, "b.z: ::2"), (0, "a.z: ::1 1 b.z"), (0, "b.z: ::2 0 0 0 a.z")]
+  expect timeline(both, "")
+    == [(0, "a.z: ::1"), (0, "b.z: ::2"), (30, "a.z: gone"), (60, "b.z: gone")]
+}
+
+test "an alias replaces records of any type in one step, and the reverse" {
+  (site, alias) = ("a 5 AAAA ::1; a 60 MX 1 b; a 5 SRV 0 0 0 .; b 5 AAAA ::2", "a 5 CNAME cdn.net.")
+  expect timeline(site, alias) == [(0, "a.z: cdn.net"), (60, "b.z: gone")]
+  expect timeline(alias, site) == [(0, "b.z: ::2"), (0, "a.z: ::1 1 b.z 0 0 0 .")]
+}
+
+test "a record that's all that hides its own host from a wildcard goes after that wildcard" {
+  expect timeline("* 60 CNAME cdn.net.; www 5 CNAME y; db.eu 5 MX 1 eu", "")
+    == [(0, "www.z: gone"), (5, "*.z: gone"), (5, "db.eu.z: gone")]
+}
+
 test "a deletion waits for the write at its name" {
   expect timeline(
     "* 5 AAAA ::1; www 60 CNAME eu; a 5 SRV 0 0 0 .",

@@ -110,6 +110,7 @@ pub fn describe_refusal(refusal: Refusal) -> Text {
     :still_used(target, referrer) =>
       "{target} can't be deleted, since {name_of(referrer)} would still point at it"
     :hides(name, referrer, target) => "{name} can't be created, since a wildcard would stop answering for {target}, which {name_of(referrer)} points at"
+    :revives(name, record, host) => "{name} can't be changed, since a wildcard would then answer just for a while for {host}, which {name_of(record)} points at"
     :uncovers(name, wildcard, target) => "{name} can't be deleted, since the alias {wildcard} would then answer for {target}, and could loop"
   }
 }

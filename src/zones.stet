@@ -35,6 +35,8 @@ pub fn Step.new_target(self) -> Name? {
   if @after.cname == @before.cname { none } else { @after.target() }
 }
 
+pub fn Step.changes_hosts(self) -> Bool { @before.mx != @after.mx or @before.srv != @after.srv }
+
 // The hosts at or below `origin` in the MX and SRV records that this step replaces or deletes.
 pub fn Step.old_hosts(self, origin: Str) -> List<Naming> {
   @before.namings(@name, origin, except: @after)
