@@ -175,6 +175,7 @@ fn final_entry(current: Entry, listed: Entry, owned: Entry) -> Entry {
     cname: final_answer(current.cname, listed.cname, owned.cname),
     mx: final_answer(current.mx, listed.mx, owned.mx),
     srv: final_answer(current.srv, listed.srv, owned.srv),
+    txt: current.txt,
   }
 }
 
@@ -194,6 +195,7 @@ fn interim_entry(current: Entry, listed: Entry, final: Entry) -> Entry {
     cname: final.cname,
     mx: listed.mx else current.mx,
     srv: listed.srv else current.srv,
+    txt: current.txt,
   }
 }
 

@@ -374,6 +374,20 @@ test "a target that would be hidden can be given its own record, which goes firs
   })
 }
 
+test "a wildcard's TXT record can't be hidden from an alias, and answers for no host" {
+  with_provider(() => {
+    Peers.put("*.apps.example.com 60 TXT hello")
+    Peers.put("example.com 60 MX 10 us.apps.example.com")
+    Peers.put("_key.example.com 60 CNAME eu.apps.example.com")
+    start_with("db.us.apps 60 A 192.0.2.2")
+    expect_refusal(
+      database,
+      "db.eu.apps.example.com can't be created, since a wildcard would stop answering for "
+        + "eu.apps.example.com, which _key.example.com points at",
+    )
+  })
+}
+
 test "a new name is waited out as an alias that a wildcard used to be" {
   with_provider(() => {
     start_with("* 300 CNAME web; web 60 A 192.0.2.1")
@@ -778,14 +792,15 @@ test "a host or a target can't lose its last address because an MX record remain
   })
 }
 
-test "an MX record that's empty, unreadable or listed twice is no error, and shares its name" {
+test "a record that's empty, unreadable or listed twice is no error, and shares its name" {
   with_provider(() => {
     listing = `{"version":1,"time":"2027-03-01T09:00:00Z","records":[SETS]}`
     set = `{"name":"a.example.com","type":"MX","ttl":1,"values":[VALUES]}`.replace(
       "VALUES",
-      each("", `""`, `"x y z"`, `"1 a.net"`),
+      each("", `""`, `"x y z"`, `"\"open"`, `"1 a.net"`),
     )
-    set_peer_behavior("dns", Behavior { body: listing.replace("SETS", each(set, "{set},{set}")) })
+    sets = each(set, "{set},{set}").replace("MX", each("MX", "SRV", "TXT"))
+    set_peer_behavior("dns", Behavior { body: listing.replace("SETS", sets) })
     write_zone("")
     expect plan().exit_code == 0
     write_zone("a 60 CNAME cdn.example.net.")

@@ -161,7 +161,7 @@ fn add_set(edit zone: Zone, set: RecordSet) {
     return
   }
 
-  if kind is :mx | :srv { return add_leniently(edit zone, name, kind, set) }
+  if kind is :mx | :srv | :txt { return add_leniently(edit zone, name, kind, set) }
 
   edit entry = zone.entries.get_or_insert(name, Entry {})
   if entry.get(kind) is not none { fail set.problem("is listed twice") }

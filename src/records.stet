@@ -15,6 +15,7 @@ pub table Kind | label: Str | service: Service? | numbers: Size {
   cname        | "CNAME"    | none              | 0
   mx           | "MX"       | :mx               | 1
   srv          | "SRV"      | :srv              | 3
+  txt          | "TXT"      | none              | 0
 }
 
 // The records of one name and kind, which resolvers cache together. `values` is sorted, and for an
@@ -28,6 +29,7 @@ pub data Entry {
   cname: Answer? = none,
   mx: Answer? = none,
   srv: Answer? = none,
+  txt: Answer? = none,
 }
 
 pub type Entries = Map<Name, Entry>
@@ -74,6 +76,7 @@ pub fn Kind.normal_value(self, value: Str) -> Text? {
     }
     :cname => normal_name(value)
     :mx | :srv => values.read_service(value, @numbers) else "{value}"
+    :txt => values.read_text(value) else "{value}"
   }
 }
 
@@ -84,6 +87,7 @@ pub fn Entry.get(self, kind: Kind) -> Answer? {
     :cname => @cname
     :mx => @mx
     :srv => @srv
+    :txt => @txt
   }
 }
 
@@ -94,6 +98,7 @@ pub fn Entry.set(edit self, kind: Kind, take answer: Answer?) {
     :cname => @cname = answer
     :mx => @mx = answer
     :srv => @srv = answer
+    :txt => @txt = answer
   }
 }
 
@@ -102,7 +107,9 @@ pub fn Entry.has_address(self) -> Bool { @a is not none or @aaaa is not none }
 pub fn Entry.has_address_or_alias(self) -> Bool { @has_address() or @cname is not none }
 
 // Whether it has a record that can't share its name with an alias.
-pub fn Entry.has_data(self) -> Bool { @has_address() or @mx is not none or @srv is not none }
+pub fn Entry.has_data(self) -> Bool {
+  @has_address() or @mx is not none or @srv is not none or @txt is not none
+}
 
 // How well these records serve a host. An address is best, and an alias is better than nothing.
 pub fn Entry.host_rank(self) -> Int {

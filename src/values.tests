@@ -8,3 +8,23 @@ test "a value of the wrong shape can't be read" {
   expect read_service(each("", "mail.z", "10", "65536 mail.z", "-1 mail.z", "1 2 mail.z"), 1)
     is none
 }
+
+test "a text has one spelling, wherever it's split and whether or not it's quoted" {
+  expect read_text(each(`"a B"`, `"a" " B"`, ` "a """ "B" `, `a B`)) == `"a B"`
+  expect read_text(each(`"say \"hi\" \\"`, `say "hi" \`)) == `"say \"hi\" \\"`
+  expect read_text(each("", `""`, `"" ""`)) == `""`
+  expect read_text(each(`"open`, `"a\`, `"a\065"`, `"a" b`)) is none
+}
+
+test "a string has 255 bytes of text, however many of them are escaped" {
+  expect spell_text("a".repeat(255)) == "\"{"a".repeat(255)}\""
+  expect spell_text("a".repeat(400)) == "\"{"a".repeat(255)}\" \"{"a".repeat(145)}\""
+  expect spell_text(`"`.repeat(256)) == "\"{`\"`.repeat(255)}\" {`"\""`}"
+}
+
+test "any text is read back as it was spelled" (part: Text, copies: u8) {
+  text = part.repeat(Int(copies))
+  spelled = spell_text(text)
+  expect parse_text(spelled) == (text, "")
+  expect read_text(spelled) == spelled
+}

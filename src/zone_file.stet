@@ -60,6 +60,7 @@ fn ZoneFile.add(edit self, words: [Str]) {
     :a | :aaaa => kind.normal_value(words[3]) else fail Mistake.bad_address
     :cname => @target_name(words[3])
     :mx | :srv => @service_value(kind, words[3..])
+    :txt => fail Mistake.bad_kind
   }
 
   edit entry = @entries.get_or_insert(name, Entry {})

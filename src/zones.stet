@@ -63,7 +63,8 @@ pub fn Step.is_deletion(self) -> Bool {
     and (@loses_address()
       or (@before.cname is not none and not @after.has_address())
       or @drops(:mx)
-      or @drops(:srv))
+      or @drops(:srv)
+      or @drops(:txt))
 }
 
 pub fn Step.loses_address(self) -> Bool { @drops(:a) or @drops(:aaaa) }
@@ -72,9 +73,11 @@ fn Step.drops(self, kind: Kind) -> Bool {
   @before.get(kind) is not none and @after.get(kind) is none
 }
 
-// Whether an alias to this name loses its last address, or else the name's last record.
+// Whether an alias to this name loses its last address, or else its TXT record, or else its last
+// record.
 pub fn Step.strands_alias(self) -> Bool {
-  @after == Entry {} or (@before.has_address_or_alias() and not @after.has_address_or_alias())
+  not @after.has_address_or_alias()
+    and (@before.has_address_or_alias() or @drops(:txt) or @after == Entry {})
 }
 
 // Whether a host at this name loses its last address, or the alias that it had in place of one.
