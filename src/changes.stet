@@ -1,6 +1,6 @@
 // Works out what has to change for a zone to match the file, and refuses a file that would leave
 // the zone broken. plan.stet decides when each change is safe.
-import ./records { Answer, Entries, Entry, HostRecord, Kind, Name, Naming, Referrer }
+import ./records { Answer, Entries, Entry, HostRecord, Kind, Name, Naming, Part, Referrer }
 import ./zones { Step, Zone }
 
 // `goal` is the zone once every step is taken. In `steps`, a target comes before its aliases, and
@@ -48,8 +48,8 @@ pub spec fn is_allowed(zone: Zone, step: Step, listed: Entries, owned: Entries) 
 }
 
 pub spec fn has_listed(zone: Zone, listed: Entries) -> Bool {
-  every name: Name, kind: Kind, answer: Answer {
-    if records.has(listed, name, kind, answer) { records.has(zone.entries, name, kind, answer) }
+  every name: Name, part: Part {
+    if records.has(listed, name, part) { records.has(zone.entries, name, part) }
   }
 }
 

@@ -4,7 +4,7 @@ import ./changes
 import ./memory { Memory }
 import ./plans { Plan }
 import ./provider { Provider, Snapshot, WriteFailure }
-import ./records { Answer, Kind, Name }
+import ./records { Name, Part }
 import ./report
 import ./safety
 import ./state_folder { StateFolder }
@@ -83,17 +83,17 @@ spec fn is_latest(snapshot: Snapshot) -> Bool {
 
 // The file lists each record that the step writes.
 spec fn writes_listed(step: Step, file: ZoneFile) -> Bool {
-  every kind: Kind, answer: Answer {
-    if step.writes(step.name, kind, answer) { records.has(file.entries, step.name, kind, answer) }
+  every part: Part {
+    if step.writes(step.name, part) { records.has(file.entries, step.name, part) }
   }
 }
 
-// Each record that the step deletes has left the file, and was saved as ours just as it is now.
+// Each record or TXT value that the step deletes has left the file, and was saved as ours just as
+// it is now.
 spec fn deletes_ours(step: Step, file: ZoneFile, loaded: Memory) -> Bool {
-  every kind: Kind {
-    if step.before.get(kind) is some(answer) and step.after.get(kind) is none {
-      records.entry_of(file.entries, step.name).get(kind) is none
-        and loaded.may_own(step.name, kind, answer)
+  every part: Part {
+    if step.deletes(part) {
+      not records.entry_of(file.entries, step.name).lists(part) and loaded.may_own(step.name, part)
     }
   }
 }
@@ -342,10 +342,9 @@ fn take_steps(
     }
 
     invariant Provider.write never failed
-    invariant every name: Name, kind: Kind, answer: Answer {
-      if known.owns(name, kind, answer) {
-        (old known).owns(name, kind, answer)
-          or any done in steps.ready { done.writes(name, kind, answer) }
+    invariant every name: Name, part: Part {
+      if known.owns(name, part) {
+        (old known).owns(name, part) or any done in steps.ready { done.writes(name, part) }
       }
     }
 

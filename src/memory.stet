@@ -1,12 +1,13 @@
 // What one run has to tell the next, since the provider only knows the zone as it is now.
 import json { Json }
 import ./caches { Caches }
-import ./records { Answer, Entries, Entry, HostRecord, Hosts, Kind, Name, Naming }
+import ./records { Answer, Entries, Entry, HostRecord, Hosts, Kind, Name, Naming, Part }
 import ./zones { Step, Zone }
 
 pub data Memory {
   origin: Name,
-  // The records that came from the file, for as long as the zone holds them unchanged.
+  // The records and TXT values that came from the file, for as long as the zone holds them
+  // unchanged.
   owned: Entries = Map(),
   // Every alias that was in the zone, including other people's, so that we notice when one leaves.
   aliases: Map<Name, Answer> = Map(),
@@ -23,36 +24,35 @@ pub data Memory {
 
 pub Memory is Json { is_saved = true }
 
-pub spec fn Memory.owns(self, name: Name, kind: Kind, answer: Answer) -> Bool {
-  @owned.get(name) is some(entry) and entry.get(kind) == answer
+pub spec fn Memory.owns(self, name: Name, part: Part) -> Bool {
+  @owned.get(name) is some(entry) and entry.holds(part)
 }
 
 // The record is ours, or will be if an unanswered step turns out to have written it.
-pub spec fn Memory.may_own(self, name: Name, kind: Kind, answer: Answer) -> Bool {
-  @owns(name, kind, answer) or any step in @unanswered { step.writes(name, kind, answer) }
+pub spec fn Memory.may_own(self, name: Name, part: Part) -> Bool {
+  @owns(name, part) or any step in @unanswered { step.writes(name, part) }
 }
 
 // Whatever this owns, `earlier` might have owned too, or else the file lists it.
 pub spec fn Memory.owns_only(self, earlier: Memory, listed: Entries) -> Bool {
-  every name: Name, kind: Kind, answer: Answer {
-    if @owns(name, kind, answer) {
-      earlier.may_own(name, kind, answer) or records.has(listed, name, kind, answer)
+  every name: Name, part: Part {
+    if @owns(name, part) {
+      earlier.may_own(name, part) or records.has(listed, name, part)
     }
   }
 }
 
 // Whatever this owns is in the zone, unchanged.
 pub spec fn Memory.owns_only_in(self, zone: Zone) -> Bool {
-  every name: Name, kind: Kind, answer: Answer {
-    if @owns(name, kind, answer) { records.has(zone.entries, name, kind, answer) }
+  every name: Name, part: Part {
+    if @owns(name, part) { records.has(zone.entries, name, part) }
   }
 }
 
 // This owns just those of `earlier`'s records that are in the zone, unchanged.
 pub spec fn Memory.owns_what_is_left(self, earlier: Memory, zone: Zone) -> Bool {
-  every name: Name, kind: Kind, answer: Answer {
-    @owns(name, kind, answer)
-      == (earlier.owns(name, kind, answer) and records.has(zone.entries, name, kind, answer))
+  every name: Name, part: Part {
+    @owns(name, part) == (earlier.owns(name, part) and records.has(zone.entries, name, part))
   }
 }
 
@@ -191,8 +191,8 @@ pub fn Memory.settle(edit self, zone: Zone, now: Moment) {
 
   // A record is only ours if it was before, or a step wrote it and nobody has changed it.
   claim if (old self).owns_only_in(zone) { @owns_only_in(zone) }
-  claim every name: Name, kind: Kind, answer: Answer {
-    if @owns(name, kind, answer) { (old self).may_own(name, kind, answer) }
+  claim every name: Name, part: Part {
+    if @owns(name, part) { (old self).may_own(name, part) }
   }
 
   for index, step in replace(edit @unanswered, []) {
@@ -201,8 +201,8 @@ pub fn Memory.settle(edit self, zone: Zone, now: Moment) {
     invariant if (old self).has_referrers_of(zone) { @has_referrers_of(zone) }
     invariant if index == 0 { identical(@owned, old @owned) }
     invariant if (old self).owns_only_in(zone) { @owns_only_in(zone) }
-    invariant every name: Name, kind: Kind, answer: Answer {
-      if @owns(name, kind, answer) { (old self).may_own(name, kind, answer) }
+    invariant every name: Name, part: Part {
+      if @owns(name, part) { (old self).may_own(name, part) }
     }
 
     @resolve(step, zone, now)
@@ -232,10 +232,10 @@ pub fn Memory.disown_changed(edit self, zone: Zone) -> List<(Name, Kind)> {
 
   var taken_over = List<(Name, Kind)>()
   for name, edit entry in @owned {
-    invariant every other: Name, kind: Kind, answer: Answer {
-      @owns(other, kind, answer)
-        == ((old self).owns(other, kind, answer)
-          and (_rest.has(other) or records.has(zone.entries, other, kind, answer)))
+    invariant every other: Name, part: Part {
+      @owns(other, part)
+        == ((old self).owns(other, part)
+          and (_rest.has(other) or records.has(zone.entries, other, part)))
     }
 
     for kind in keep_unchanged(edit entry, zone.entry(name)) { taken_over.push((name, kind)) }
@@ -251,42 +251,42 @@ fn Memory.may_have_written(self, zone: Zone, name: Name, kind: Kind) -> Bool {
   @unanswered.any(step => step.name == name and step.after.get(kind) == zone.entry(name).get(kind))
 }
 
-// Drops the records that differ from the current ones. Returns the kinds that were replaced.
+// Drops what the zone no longer holds. Returns the kinds of record that were replaced whole.
 fn keep_unchanged(edit ours: Entry, current: Entry) -> List<Kind> {
-  claim every kind: Kind {
-    ours.get(kind)
-      == if (old ours).get(kind) == current.get(kind) { current.get(kind) } else { none }
+  claim every part: Part {
+    ours.holds(part) == ((old ours).holds(part) and current.holds(part))
   }
 
-  changed =
-    Kind.all.filter(kind => ours.get(kind) is not none and ours.get(kind) != current.get(kind))
-  for kind in changed { ours.set(kind, none) }
-  changed.filter(kind => current.get(kind) is not none)
+  replaced = Kind.all.filter(kind => {
+    kind is not :txt
+      and ours.get(kind) is some(answer)
+      and current.get(kind) is some(other)
+      and other != answer
+  })
+
+  ours = ours.filter(part => current.holds(part))
+  replaced
 }
 
 // Takes on the file's records that the zone already has. The others become ours once they're
 // written, so a line that's withdrawn before then can't cost someone else their record.
 pub fn Memory.adopt(edit self, zone: Zone, listed: Entries) {
-  claim every name: Name, kind: Kind, answer: Answer {
-    if @owns(name, kind, answer) {
-      (old self).owns(name, kind, answer)
-        or (records.has(listed, name, kind, answer)
-          and records.has(zone.entries, name, kind, answer))
+  claim every name: Name, part: Part {
+    if @owns(name, part) {
+      (old self).owns(name, part)
+        or (records.has(listed, name, part) and records.has(zone.entries, name, part))
     }
   }
 
-  claim every name: Name, kind: Kind, answer: Answer {
-    if records.has(listed, name, kind, answer) and records.has(zone.entries, name, kind, answer) {
-      @owns(name, kind, answer)
+  claim every name: Name, part: Part {
+    if records.has(listed, name, part) and records.has(zone.entries, name, part) {
+      @owns(name, part)
     }
   }
 
   for name, entry in listed {
-    for kind in Kind.all {
-      if entry.get(kind) is some(answer) and zone.entry(name).get(kind) == answer {
-        @own(name, kind, answer)
-      }
-    }
+    ours = records.entry_of(@owned, name)
+    @own(name, zone.entry(name).filter(part => entry.holds(part) or ours.holds(part)))
   }
 }
 
@@ -303,10 +303,8 @@ pub fn Memory.record(edit self, zone: Zone, step: Step, now: Moment) {
       }
   }
 
-  claim every name: Name, kind: Kind, answer: Answer {
-    if @owns(name, kind, answer) {
-      (old self).owns(name, kind, answer) or step.writes(name, kind, answer)
-    }
+  claim every name: Name, part: Part {
+    if @owns(name, part) { (old self).owns(name, part) or step.writes(name, part) }
   }
 
   @caches.note(zone, step, now)
@@ -314,7 +312,8 @@ pub fn Memory.record(edit self, zone: Zone, step: Step, now: Moment) {
     records.set_ttl(edit @hosts, host, record, zone.host_ttl(host, record))
   }
 
-  for kind in step.changed_kinds() { @own(step.name, kind, step.after.get(kind)) }
+  ours = records.entry_of(@owned, step.name)
+  @own(step.name, step.after.filter(part => ours.holds(part) or not step.before.holds(part)))
   if zone.has(step.name) { @names.add(step.name) } else { @names.swap_remove(step.name) }
   @has_all_names = not @names.is_empty()
 
@@ -327,17 +326,11 @@ pub fn Memory.record(edit self, zone: Zone, step: Step, now: Moment) {
   }
 }
 
-fn Memory.own(edit self, name: Str, kind: Kind, take answer: Answer?) {
-  claim every other: Name, other_kind: Kind, record: Answer {
-    @owns(other, other_kind, record)
-      == if other == name and other_kind == kind {
-        record == old answer
-      } else {
-        (old self).owns(other, other_kind, record)
-      }
+fn Memory.own(edit self, name: Str, take entry: Entry) {
+  claim every other: Name, part: Part {
+    @owns(other, part)
+      == if other == name { (old entry).holds(part) } else { (old self).owns(other, part) }
   }
 
-  var entry = records.entry_of(@owned, name)
-  entry.set(kind, answer)
   if entry == Entry {} { @owned.swap_remove(name) } else { @owned[name] = entry }
 }

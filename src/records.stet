@@ -32,6 +32,9 @@ pub data Entry {
   txt: Answer? = none,
 }
 
+// What the file can own. A TXT record is shared, so each of its values counts by itself.
+pub type Part = record(Kind, Answer) | text(Text)
+
 pub type Entries = Map<Name, Entry>
 
 // The types of record that send their callers to a host.
@@ -102,6 +105,50 @@ pub fn Entry.set(edit self, kind: Kind, take answer: Answer?) {
   }
 }
 
+pub fn Entry.texts(self) -> List<Text> { (@txt else return []).values }
+
+pub fn Entry.has_text(self, text: Text) -> Bool { @txt is some(answer) and answer.values.has(text) }
+
+pub fn Entry.texts_not_in(self, other: Entry) -> List<Text> {
+  @texts().filter(text => not other.has_text(text))
+}
+
+pub fn Entry.holds(self, part: Part) -> Bool {
+  match part {
+    :record(kind, answer) => kind is not :txt and @get(kind) == answer
+    :text(text) => @has_text(text)
+  }
+}
+
+// It has this TXT value, or any record of this kind.
+pub spec fn Entry.lists(self, part: Part) -> Bool {
+  match part {
+    :record(kind, _) => @get(kind) is not none
+    :text(text) => @has_text(text)
+  }
+}
+
+pub fn Entry.filter(self, keeps: fn(Part) -> Bool) -> Entry {
+  Entry {
+    a: filter_record(:a, @a, keeps),
+    aaaa: filter_record(:aaaa, @aaaa, keeps),
+    cname: filter_record(:cname, @cname, keeps),
+    mx: filter_record(:mx, @mx, keeps),
+    srv: filter_record(:srv, @srv, keeps),
+    txt: filter_texts(@txt, keeps),
+  }
+}
+
+fn filter_record(kind: Kind, answer: Answer?, keeps: fn(Part) -> Bool) -> Answer? {
+  if keeps(:record(kind, try answer)) { answer } else { none }
+}
+
+fn filter_texts(answer: Answer?, keeps: fn(Part) -> Bool) -> Answer? {
+  Answer { ttl, values: texts } = try answer
+  kept = texts.filter(text => keeps(:text(text)))
+  if kept.is_empty() { none } else { Answer { ttl, values: kept } }
+}
+
 pub fn Entry.has_address(self) -> Bool { @a is not none or @aaaa is not none }
 
 pub fn Entry.has_address_or_alias(self) -> Bool { @has_address() or @cname is not none }
@@ -159,8 +206,8 @@ pub fn set_ttl(edit hosts: Hosts, host: Name, record: HostRecord, ttl: Ttl?) {
 
 pub fn entry_of(entries: Entries, name: Str) -> Entry { entries.get(name) else Entry {} }
 
-pub spec fn has(entries: Entries, name: Name, kind: Kind, answer: Answer) -> Bool {
-  entries.get(name) is some(entry) and entry.get(kind) == answer
+pub spec fn has(entries: Entries, name: Name, part: Part) -> Bool {
+  entries.get(name) is some(entry) and entry.holds(part)
 }
 
 pub spec fn ttl_in(hosts: Hosts, host: Name, record: HostRecord) -> Ttl? {

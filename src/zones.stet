@@ -1,5 +1,5 @@
 // A zone as the provider holds it, and the steps that change it.
-import ./records { Answer, Entries, Entry, HostRecord, Hosts, Kind, Name, Naming, Ttl }
+import ./records { Entries, Entry, HostRecord, Hosts, Kind, Name, Naming, Part, Ttl }
 
 pub data Zone {
   origin: Name,
@@ -26,8 +26,13 @@ pub fn Step.changed_kinds(self) -> List<Kind> {
   Kind.all.filter(kind => @before.get(kind) != @after.get(kind))
 }
 
-pub spec fn Step.writes(self, name: Name, kind: Kind, answer: Answer) -> Bool {
-  @name == name and @after.get(kind) == answer and @before.get(kind) != answer
+pub spec fn Step.writes(self, name: Name, part: Part) -> Bool {
+  @name == name and @after.holds(part) and not @before.holds(part)
+}
+
+// The step takes this away, and doesn't replace it with a record of the same kind.
+pub spec fn Step.deletes(self, part: Part) -> Bool {
+  @before.holds(part) and not @after.lists(part)
 }
 
 // The target of the alias that this step writes, if it writes one.
@@ -122,14 +127,35 @@ pub fn Zone.apply(edit self, step: Step) {
   }
 }
 
-// Whether the zone holds what this step would have left.
+// Whether the zone holds what this step would have left. Other people may have changed their own
+// TXT values since, and that record's TTL.
 pub fn Zone.shows(self, step: Step) -> Bool {
-  claim result == every kind: Kind {
-    step.after.get(kind) == step.before.get(kind)
-      or step.after.get(kind) == @entry(step.name).get(kind)
+  claim if result {
+    every part: Part {
+      if step.writes(step.name, part) { @entry(step.name).holds(part) }
+    }
   }
 
-  step.changed_kinds().all(kind => @entry(step.name).get(kind) == step.after.get(kind))
+  claim result
+    == (step.are_texts_in(@entry(step.name)) and every kind: Kind {
+      kind is :txt
+        or step.after.get(kind) == step.before.get(kind)
+        or step.after.get(kind) == @entry(step.name).get(kind)
+    })
+
+  entry = @entry(step.name)
+  step.are_texts_in(entry)
+    and step.changed_kinds().all(kind => kind is :txt or entry.get(kind) == step.after.get(kind))
+}
+
+// Whether `entry` has the TXT values that the step adds and none that it takes out, or its TTL if
+// that's all that changes.
+fn Step.are_texts_in(self, entry: Entry) -> Bool {
+  if @before.txt == @after.txt { return true }
+
+  (added, removed) = (@after.texts_not_in(@before), @before.texts_not_in(@after))
+  if added.is_empty() and removed.is_empty() { return entry.txt?.ttl == @after.txt?.ttl }
+  added.all(text => entry.has_text(text)) and not removed.any(text => entry.has_text(text))
 }
 
 // Whether other servers answer for this name, so that we have to trust it to resolve.
