@@ -3,12 +3,16 @@
 import ./records { Answer, Entries, Entry, HostRecord, Kind, Name, Naming, Part, Referrer }
 import ./zones { Step, Zone }
 
+// A name can have just one text that begins with each of these.
+const policy_prefixes = ["v=spf1", "v=DMARC1", "v=DKIM1"]
+
 // `goal` is the zone once every step is taken. In `steps`, a target comes before its aliases, and
 // deletions come last.
 pub data Changes { goal: Zone, steps: List<Step> }
 
 pub type Refusal =
   | shared_name(Name)
+  | two_policies(Name, prefix: Text)
   | alias_loop(Name)
   | no_address(alias: Name, end: Name)
   | no_host_address(HostRecord, host: Name)
@@ -29,9 +33,20 @@ pub spec fn keeps_alias_alone(zone: Zone, step: Step) -> Bool {
 spec fn is_managed(step: Step, listed: Entries, owned: Entries) -> Bool {
   wanted = listed.get(step.name) else Entry {}
   ours = owned.get(step.name) else Entry {}
-  every kind: Kind {
-    is_managed_change(step.before.get(kind), step.after.get(kind), wanted.get(kind), ours.get(kind))
-  }
+  (every kind: Kind {
+    kind is :txt
+      or is_managed_change(
+        step.before.get(kind),
+        step.after.get(kind),
+        wanted.get(kind),
+        ours.get(kind),
+      )
+  })
+    and every text: Text {
+      step.after.has_text(text) == step.before.has_text(text)
+        or (step.after.has_text(text) == wanted.has_text(text)
+          and (wanted.has_text(text) or ours.has_text(text)))
+    }
 }
 
 spec fn is_managed_change(
@@ -67,6 +82,20 @@ spec fn is_applied_at(zone: Zone, name: Name, listed: Entries, owned: Entries) -
     and is_applied_answer(current.cname, wanted.cname, ours.cname)
     and is_applied_answer(current.mx, wanted.mx, ours.mx)
     and is_applied_answer(current.srv, wanted.srv, ours.srv)
+    and are_texts_applied(current, wanted, ours)
+}
+
+// The TTL only has to be the file's if all of the values are.
+spec fn are_texts_applied(current: Entry, listed: Entry, owned: Entry) -> Bool {
+  (every text: Text {
+    if listed.has_text(text) {
+      current.has_text(text)
+    } else {
+      not (current.has_text(text) and owned.has_text(text))
+    }
+  })
+    and (current.txt?.ttl == listed.txt?.ttl
+      or any text in current.texts() { not listed.has_text(text) })
 }
 
 spec fn is_applied_answer(current: Answer?, listed: Answer?, owned: Answer?) -> Bool {
@@ -85,6 +114,7 @@ pub fn find(zone: Zone, listed: Entries, owned: Entries, apart: Set<Name> = Set(
 
   var steps = unordered_steps(zone, listed, owned, apart), goal = copy zone
   for step in steps { goal.apply(step) }
+  check_policies(goal, listed)
   check_aliases(zone, goal, listed)
   check_hosts(goal, listed, steps)
 
@@ -135,27 +165,28 @@ fn steps_for(
 
   current = zone.entry(name)
   wanted = records.entry_of(listed, name)
-  final = final_entry(current, wanted, records.entry_of(owned, name))
+  ours = records.entry_of(owned, name)
+  final = final_entry(current, wanted, ours)
   if final == current and not listed.has(name) { return [] }
   if zone.is_shared(name, final) { fail Refusal.shared_name(name) }
 
   interim = interim_entry(current, wanted, final)
-  steps_between(name, current, interim, is_apart) + steps_between(name, interim, final, is_apart)
+  theirs = (zone.spellings.get(name) else []).filter(spelling => {
+    current.has_text(spelling.text) and is_theirs(spelling.text, wanted, ours)
+  })
+
+  split(Step { name, before: current, after: interim, theirs }, is_apart)
+    + split(Step { name, before: interim, after: final, theirs }, is_apart)
 }
 
-fn steps_between(name: Name, before: Entry, after: Entry, is_apart: Bool) -> List<Step> {
-  if before == after { return [] }
+fn split(take step: Step, is_apart: Bool) -> List<Step> {
+  if step.before == step.after { return [] }
+  if not is_apart { return [step] }
 
-  halfway = halfway_entry(before, after)
-  if not is_apart
-      or halfway == before
-      or halfway == after
-      or not halfway.has_data()
-      or halfway.cname is not none {
-    return [Step { name, before, after }]
-  }
-
-  [Step { name, before, after: halfway }, Step { name, before: halfway, after }]
+  halfway = halfway_entry(step.before, step.after)
+  if halfway == step.before or halfway == step.after { return [step] }
+  if not halfway.has_data() or halfway.cname is not none { return [step] }
+  [Step { ..step, after: halfway }, Step { ..step, before: halfway }]
 }
 
 // MX and SRV records rely on addresses, so they're the last to be written and the first to go.
@@ -175,13 +206,24 @@ fn final_entry(current: Entry, listed: Entry, owned: Entry) -> Entry {
     cname: final_answer(current.cname, listed.cname, owned.cname),
     mx: final_answer(current.mx, listed.mx, owned.mx),
     srv: final_answer(current.srv, listed.srv, owned.srv),
-    txt: current.txt,
+    txt: final_texts(current, listed, owned),
   }
 }
 
 // A record that has left the file is only ours to delete if nobody else has changed it.
 fn final_answer(current: Answer?, listed: Answer?, owned: Answer?) -> Answer? {
   if listed is not none { listed } else if current == owned { none } else { current }
+}
+
+// Other people's values stay, and while there are any, so does the TTL.
+fn final_texts(current: Entry, listed: Entry, owned: Entry) -> Answer? {
+  theirs = current.texts().filter(text => is_theirs(text, listed, owned))
+  ttl = (try if theirs.is_empty() { listed.txt } else { current.txt }).ttl
+  Answer { ttl, values: (theirs + listed.texts()).sorted() }
+}
+
+fn is_theirs(text: Text, listed: Entry, owned: Entry) -> Bool {
+  not listed.has_text(text) and not owned.has_text(text)
 }
 
 // What a name holds once the file's records are written, while its deletions wait. An alias can't
@@ -195,7 +237,22 @@ fn interim_entry(current: Entry, listed: Entry, final: Entry) -> Entry {
     cname: final.cname,
     mx: listed.mx else current.mx,
     srv: listed.srv else current.srv,
-    txt: current.txt,
+    txt: if final.only_drops_texts_of(current) { current.txt } else { final.txt },
+  }
+}
+
+// Each spelling of a text begins with a quote, and then with enough of the text.
+fn check_policies(goal: Zone, listed: Entries) {
+  for name, entry in listed {
+    if entry.txt is none { continue }
+
+    for prefix in policy_prefixes {
+      start = "\"{prefix.lower_ascii()}"
+      policies = goal.entry(name).texts().filter(text => text.lower_ascii().starts_with(start))
+      if policies.size > 1 and policies.any(text => entry.has_text(text)) {
+        fail Refusal.two_policies(name, prefix)
+      }
+    }
   }
 }
 

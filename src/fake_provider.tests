@@ -1,6 +1,6 @@
 // A provider for the zone example.com, as README.md describes one. It shares no code with the
 // program, and fails the test at any write that breaks a rule. A name that begins with "theirs" is
-// another team's.
+// another team's, and so is a TXT value with that word in it.
 import json { Json }
 import server/scenarios { FakeResponse, PeerRequest, Peers }
 
@@ -97,13 +97,15 @@ fn FakeProvider.change(edit self, change: Change, now: Moment) -> FakeResponse {
 
   @former.retain(former => former.until > now)
   @former_records.retain(former => former.until > now)
+  their_texts = @their_texts()
   resolved = @names().filter(name => @resolves(name))
   served = @hosts().filter(host => @is_served(host, ["A", "AAAA", "CNAME"]))
   addressed = @hosts().filter(host => @is_served(host, ["A", "AAAA"]))
   glued = @hosts().filter(host => @is_delegated(host) and @has_kind(host, ["A", "AAAA"]))
 
   for set in change.delete + change.put.map(put => SetName { name: put.name, kind: put.kind }) {
-    expect ["A", "AAAA", "CNAME", "MX", "SRV"].has(set.kind) and not set.name.starts_with("theirs")
+    expect ["A", "AAAA", "CNAME", "MX", "SRV", "TXT"].has(set.kind)
+      and not set.name.starts_with("theirs")
     if set.kind == "CNAME" { @keep_cached(set.name, now) }
     if ["MX", "SRV"].has(set.kind)
         and @find(set.name, set.kind) is some(record)
@@ -116,13 +118,15 @@ fn FakeProvider.change(edit self, change: Change, now: Moment) -> FakeResponse {
   for record in change.put { @store(record) }
   @version += 1
 
+  expect @their_texts() == their_texts
+
   // What's written resolves, and shares no name with an alias.
   for record in change.put {
     if ["MX", "SRV"].has(record.kind) {
       for host in hosts_of(record).filter(host => is_below(host, "example.com")) {
         expect @is_delegated(host) or @has_kind(host, ["A", "AAAA"])
       }
-    } else {
+    } else if record.kind != "TXT" {
       expect @resolves(record.name)
     }
 
@@ -148,6 +152,15 @@ fn FakeProvider.keep_cached(edit self, name: Str, now: Moment) {
       @former.push(Former { name, target: record.values[0], until: now + 1s * record.ttl })
     }
   }
+}
+
+// Each is just as it was written, with its record's name and TTL.
+fn FakeProvider.their_texts(self) -> List<Text> {
+  @records
+    .filter(record => record.kind == "TXT")
+    .flat_map(record => record.values.map(value => "{record.name} {record.ttl} {value}"))
+    .filter(line => line.contains("theirs"))
+    .sorted()
 }
 
 fn FakeProvider.names(self) -> List<Text> {
@@ -251,11 +264,11 @@ pub fn FakeProvider.listing(self) -> Text {
 }
 
 // Someone else writes a record, given as "NAME TTL TYPE VALUE...", with its full name. The values
-// of an MX or SRV record have commas between them.
+// of an MX, SRV or TXT record have commas between them.
 pub fn FakeProvider.put(edit self, line: Str) {
   words = line.words().list()
   ttl = words[1].to_int() else panic("a record has a TTL")
-  separator = if ["MX", "SRV"].has(words[2]) { ", " } else { " " }
+  separator = if ["MX", "SRV", "TXT"].has(words[2]) { ", " } else { " " }
   values = words[3..].join(" ").split_text(separator).map(value => "{value}")
   @retire(words[0], words[2])
   @store(Record { name: words[0], kind: words[2], ttl, values })

@@ -996,6 +996,171 @@ test "whatever fails while the file moves mail, later runs finish it or call it 
   })
 }
 
+// ## TXT records
+
+fn texts_at(name: Str) -> List<Text> { (Peers.find(name, "TXT") else return []).values }
+
+test "other people's TXT values stay as they came, and keep the record's TTL" {
+  with_provider(() => {
+    Peers.put(`example.com 3600 TXT "verify=Ab1"`)
+    write_zone(`@ 300 TXT "v=spf1 mx -all"`)
+    expect apply() == CommandResult {
+      stdout: """
+        Now:
+          change example.com: 3600 TXT "verify=Ab1" -> 3600 TXT "v=spf1 mx -all", 3600 TXT "verify=Ab1"
+        Took 1 step. The zone matches the file.
+
+        """,
+    }
+
+    Peers.put(`example.com 900 TXT token=7, "v=spf1 mx -all", "verify=Ab1"`)
+    expect_no_more_writes()
+
+    write_zone(`@ 300 TXT "v=spf1 -all"`)
+    expect writes_of_apply(0) == 1
+    expect texts_at("example.com") == [`"v=spf1 -all"`, `"verify=Ab1"`, "token=7"]
+
+    start_with("")
+    expect Peers.listing() == `example.com 900 TXT "verify=Ab1" token=7`
+  })
+}
+
+test "a second policy is refused, until the file has taken on the first" {
+  with_provider(() => {
+    Peers.put(`example.com 300 TXT "v=spf1 a -all"`)
+    wanted = `@ 300 TXT "v=spf1 mx -all"`
+    expect_refusal(wanted, "example.com would have two TXT values that begin with v=spf1")
+
+    write_zone(`@ 300 TXT "v=spf1 a" " -all"`)
+    expect_no_more_writes()
+    write_zone(wanted)
+    expect writes_of_apply(0) == 1 and texts_at("example.com") == [`"v=spf1 mx -all"`]
+
+    start_with("")
+    expect Peers.listing() == ""
+  })
+}
+
+test "a policy is known in any case and spelling, and only the file's own hold it up" {
+  with_provider(() => {
+    prefix = each("v=spf1", "v=DMARC1", "v=DKIM1")
+    reason = "a.example.com would have two TXT values that begin with {prefix}"
+    ours = "a 60 TXT \"{prefix.upper_ascii()} x\""
+    expect_refusal("{ours}; a 60 TXT \"{prefix}\"", reason)
+
+    theirs = each(prefix.lower_ascii(), "\"v\" \"{prefix[1..]}\"", "\"{prefix} \\065\"")
+    Peers.put("a.example.com 60 TXT {theirs}, {prefix} y")
+    expect_refusal(ours, reason)
+    start_with("a 60 TXT \"x {prefix}\"")
+  })
+}
+
+test "a text is sent in strings of 255 bytes, and matches wherever the provider splits it" {
+  with_provider(() => {
+    (note, long) = (`"Say \"hi\"  #1; ok"`, "a".repeat(400))
+    write_file("zone.txt", "zone example.com\nnote 60 TXT {note} # a comment\nb 60 TXT \"{long}\"")
+    expect writes_of_apply(0) == 2 and texts_at("note.example.com") == [note]
+    sent = "\"{long[..255]}\" \"{long[255..]}\""
+    expect texts_at("b.example.com") == [sent]
+
+    Peers.put("b.example.com 60 TXT {each(long, "\"{long[..200]}\" \"{long[200..]}\"")}")
+    expect_no_more_writes()
+    write_zone("")
+    expect plan().stdout.contains("delete b.example.com: 60 TXT {sent}\n")
+  })
+}
+
+test "a TXT record gets the file's TTL once all of its values are the file's" {
+  with_provider(() => {
+    Peers.put(`a.example.com 900 TXT x, "theirs`)
+    write_zone(`a 60 TXT "x"`)
+    expect_no_more_writes()
+    Peers.put("a.example.com 900 TXT x")
+    expect writes_of_apply(0) == 1 and Peers.listing() == `a 60 TXT "x"`
+  })
+}
+
+test "an alias replaces a mail host's records once its own MX record has expired" {
+  with_provider(() => {
+    Peers.set_clock(0)
+    write_zone(`shop 60 TXT "a"; shop 600 MX 10 shop; shop 60 A 192.0.2.1`)
+    expect apply().stdout
+      .contains(`create shop.example.com: 60 A 192.0.2.1, 600 MX 10 shop.example.com, 60 TXT "a"`)
+
+    alias = "shop 60 CNAME shops.example.net."
+    if each(false, true) {
+      Peers.put(`shop.example.com 60 TXT "a", theirs`)
+      expect_refusal(alias, "an alias would share the name shop.example.com with another record")
+      return
+    }
+
+    write_zone(alias)
+    expect writes_of_apply(3) == 1 and Peers.listing() == `shop 60 A 192.0.2.1; shop 60 TXT "a"`
+    expect_to_wait_until(600)
+    expect Peers.listing() == "shop 60 CNAME shops.example.net"
+  })
+}
+
+test "a TXT record is no address for a host, whoever's record names it" {
+  with_provider(() => {
+    expect_refusal(
+      `_sip._tcp 300 SRV 0 5 5060 sip; sip 60 TXT "x"`,
+      "the SRV record of _sip._tcp.example.com would point at sip.example.com, which would have "
+        + "no address of its own",
+    )
+
+    Peers.put("example.com 300 MX 10 mail.example.com")
+    start_with("mail 60 A 192.0.2.9")
+    expect_refusal(
+      each("mail 60 CNAME mx.example.net.", `mail 60 TXT "x"`),
+      still_named("mail", "MX record of example.com"),
+    )
+  })
+}
+
+test "a TXT record hides its own name from a wildcard, unless it comes with an address" {
+  with_provider(() => {
+    // This is what the program saved before the file could list TXT records.
+    Peers.put("shop.example.com 60 CNAME eu.apps.example.com")
+    Peers.put("*.apps.example.com 60 A 192.0.2.1")
+    write_file(
+      "state/state.json",
+      `{"origin":"example.com","owned":{"*.apps.example.com":{"a":{"ttl":60,"values":["192.0.2.1"]}}},`
+        + `"aliases":{"shop.example.com":{"ttl":60,"values":["eu.apps.example.com"]}},"hosts":{},`
+        + `"names":["shop.example.com","*.apps.example.com"],"caches":{"expiries":{},"hosts":{}},`
+        + `"unanswered":[]}`,
+    )
+
+    expect_refusal(
+      "{apps}; {`eu.apps 60 TXT "x"`}",
+      "eu.apps.example.com can't be created, since a wildcard would stop answering for "
+        + "eu.apps.example.com, which shop.example.com points at",
+    )
+
+    write_zone("{apps}; {`eu.apps 60 TXT "x"`}; eu.apps 60 A 192.0.2.1")
+    expect writes_of_apply(0) == 1
+  })
+}
+
+test "a mistake in a value is reported with its line" {
+  with_provider(() => {
+    (line, reason) = each(
+      ("a 60 TXT hello", "a TXT value has to be in double quotes"),
+      (`a 60 TXT "open`, "a string has no closing quote"),
+      (`a 60 TXT "x\n"`, `the only escapes are \" and \\`),
+      ("a 60 MX mx.example.net.", "an MX value has to be PRIORITY HOST"),
+      (
+        "a 60 MX 65536 mx.example.net.",
+        "a priority, weight or port has to be a number from 0 to 65535",
+      ),
+      ("a 60 SRV 0 5 sip.example.net.", "an SRV value has to be PRIORITY WEIGHT PORT HOST"),
+      ("lab 60 NS ns.example.net.", "the type has to be A, AAAA, CNAME, MX, SRV or TXT"),
+    )
+
+    expect_refusal(line, "line 2: {reason}")
+  })
+}
+
 // ## Signed zones
 
 fn sign(name: Str) {

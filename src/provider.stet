@@ -2,7 +2,7 @@
 import json { Json }
 import system
 import web
-import ./records { Answer, Entry, HostRecord, Kind, Name, Service, Ttl }
+import ./records { Answer, Entry, HostRecord, Kind, Name, Service, Spelling, Ttl }
 import ./zones { Step, Zone }
 
 pub type Provider { api: web.Client, origin: Name }
@@ -59,27 +59,38 @@ pub fn Provider.read(self) -> Snapshot {
 
 // The change does to the zone what the step says, and nothing else.
 spec fn says_just(change: Change, step: Step) -> Bool {
-  (every set in change.put {
-    set.name == step.name and ["A", "AAAA", "CNAME", "MX", "SRV"].has(set.label)
-  })
-    and (every set in change.delete {
-      set.name == step.name and ["A", "AAAA", "CNAME", "MX", "SRV"].has(set.label)
-    })
-    and says_of_type(change, "A", step.before.a, step.after.a)
-    and says_of_type(change, "AAAA", step.before.aaaa, step.after.aaaa)
-    and says_of_type(change, "CNAME", step.before.cname, step.after.cname)
-    and says_of_type(change, "MX", step.before.mx, step.after.mx)
-    and says_of_type(change, "SRV", step.before.srv, step.after.srv)
+  (every set in change.put { set.name == step.name and is_writable(set.label) })
+    and (every set in change.delete { set.name == step.name and is_writable(set.label) })
+    and says_of_type(change, step, "A", step.before.a, step.after.a)
+    and says_of_type(change, step, "AAAA", step.before.aaaa, step.after.aaaa)
+    and says_of_type(change, step, "CNAME", step.before.cname, step.after.cname)
+    and says_of_type(change, step, "MX", step.before.mx, step.after.mx)
+    and says_of_type(change, step, "SRV", step.before.srv, step.after.srv)
+    and says_of_type(change, step, "TXT", step.before.txt, step.after.txt)
 }
 
-spec fn says_of_type(change: Change, label: Str, before: Answer?, after: Answer?) -> Bool {
+spec fn is_writable(label: Str) -> Bool { ["A", "AAAA", "CNAME", "MX", "SRV", "TXT"].has(label) }
+
+spec fn says_of_type(
+  change: Change,
+  step: Step,
+  label: Str,
+  before: Answer?,
+  after: Answer?,
+) -> Bool {
   is_put = any set in change.put { set.label == label }
   is_deleted = any set in change.delete { set.label == label }
   is_put == (after != before and after is not none)
     and is_deleted == (after != before and after is none)
     and every set in change.put {
       if set.label == label {
-        after is some(answer) and set.ttl == answer.ttl and set.values == answer.values
+        after is some(answer)
+          and set.ttl == answer.ttl
+          and if label == "TXT" {
+            step.is_spelled(answer, set.values)
+          } else {
+            set.values == answer.values
+          }
       }
     }
 }
@@ -104,8 +115,9 @@ pub fn Provider.write(self, edit snapshot: Snapshot, step: Step) -> Receipt {
 
   var change = Change { version: snapshot.version }
   for kind in step.changed_kinds() {
-    if step.after.get(kind) is some(Answer { ttl, values }) {
-      change.put.push(RecordSet { name: step.name, label: kind.label, ttl, values })
+    if step.after.get(kind) is some(answer) {
+      values = step.spell(kind, answer)
+      change.put.push(RecordSet { name: step.name, label: kind.label, ttl: answer.ttl, values })
     } else {
       change.delete.push(SetName { name: step.name, label: kind.label })
     }
@@ -161,6 +173,7 @@ fn add_set(edit zone: Zone, set: RecordSet) {
     return
   }
 
+  if kind is :txt { add_spellings(edit zone, name, set) }
   if kind is :mx | :srv | :txt { return add_leniently(edit zone, name, kind, set) }
 
   edit entry = zone.entries.get_or_insert(name, Entry {})
@@ -181,6 +194,13 @@ fn add_leniently(edit zone: Zone, name: Name, kind: Kind, take set: RecordSet) {
   }
 
   zone.entries.get_or_insert(name, Entry {}).set(kind, answer)
+}
+
+fn add_spellings(edit zone: Zone, name: Name, set: RecordSet) {
+  for written in set.values {
+    text = Kind.txt.normal_value(written) else panic("only an address can be refused")
+    zone.spellings.get_or_insert(name, []).push(Spelling { text, written })
+  }
 }
 
 // If a record is listed twice, the longer TTL counts.

@@ -35,6 +35,9 @@ pub data Entry {
 // What the file can own. A TXT record is shared, so each of its values counts by itself.
 pub type Part = record(Kind, Answer) | text(Text)
 
+// A TXT value in its one spelling, and as the provider wrote it.
+pub data Spelling { text: Text, written: Text }
+
 pub type Entries = Map<Name, Entry>
 
 // The types of record that send their callers to a host.
@@ -111,6 +114,10 @@ pub fn Entry.has_text(self, text: Text) -> Bool { @txt is some(answer) and answe
 
 pub fn Entry.texts_not_in(self, other: Entry) -> List<Text> {
   @texts().filter(text => not other.has_text(text))
+}
+
+pub fn Entry.only_drops_texts_of(self, earlier: Entry) -> Bool {
+  @texts_not_in(earlier).is_empty() and not earlier.texts_not_in(self).is_empty()
 }
 
 pub fn Entry.holds(self, part: Part) -> Bool {

@@ -52,26 +52,24 @@ pub fn apply_summary(taken: Int, rest: Plan) -> Text {
 fn count_steps(count: Int) -> Text { count.with_noun("step", "steps") }
 
 pub fn describe(step: Step) -> Text {
-  changed = step.changed_kinds()
-  (before, after) = (describe_entry(step.before, changed), describe_entry(step.after, changed))
+  (before, after) = (describe_entry(step, step.before), describe_entry(step, step.after))
   if before.is_empty() { return "create {step.name}: {after}" }
   if after.is_empty() { return "delete {step.name}: {before}" }
   "change {step.name}: {before} -> {after}"
 }
 
-fn describe_entry(entry: Entry, kinds: [Kind]) -> Text {
-  parts = kinds.flat_map(kind => describe_record(entry, kind))
-  parts.join(", ")
+fn describe_entry(step: Step, entry: Entry) -> Text {
+  step.changed_kinds().flat_map(kind => describe_record(step, entry, kind)).join(", ")
 }
 
 // Values with spaces in them each get their own TTL and type.
-fn describe_record(entry: Entry, kind: Kind) -> List<Text> {
+fn describe_record(step: Step, entry: Entry, kind: Kind) -> List<Text> {
   answer = entry.get(kind) else return []
   if kind is :a | :aaaa | :cname {
     return ["{answer.ttl} {kind.label} {answer.values.join(" ")}"]
   }
 
-  answer.values.map(value => "{answer.ttl} {kind.label} {value}")
+  step.spell(kind, answer).map(value => "{answer.ttl} {kind.label} {value}")
 }
 
 fn describe_hold(hold: Hold) -> Text {
@@ -103,6 +101,7 @@ fn describe_time(moment: Moment) -> Text {
 pub fn describe_refusal(refusal: Refusal) -> Text {
   match refusal {
     :shared_name(name) => "an alias would share the name {name} with another record"
+    :two_policies(name, prefix) => "{name} would have two TXT values that begin with {prefix}"
     :alias_loop(alias) => "the alias {alias} would loop"
     :no_address(alias, end) => "the alias {alias} would lead to {end}, which would have no address"
     :no_host_address(record, host) =>

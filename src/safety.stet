@@ -266,12 +266,11 @@ fn hiding_hold(zone: Zone, caches: Caches, outlook: Outlook, step: Step) -> Hold
   for target in outlook.bare_names {
     if not records.is_within(target, cover.branch) { continue }
 
-    is_answered = takes_over(step.name, target)
-    if is_answered and step.after.has_address() { continue }
+    after = if takes_over(step.name, target) { copy step.after } else { Entry {} }
+    effect = Step { name: target, before: zone.entry(cover.wildcard), after }
+    if not effect.strands_alias() and not effect.strands_host() { continue }
     if not zone.is_vacant(cover.branch) { return none }
 
-    after = if is_answered { copy step.after } else { Entry {} }
-    effect = Step { name: target, before: zone.entry(cover.wildcard), after }
     reason = name_hold(zone, caches, outlook, effect) else continue
     return if reason is :in_use(referrer) { :hides(referrer, target) } else { reason }
   }
@@ -295,7 +294,8 @@ fn loss_hold(zone: Zone, caches: Caches, outlook: Outlook, step: Step) -> Hold? 
     cover = zone.nearest_wildcard(target) else continue
     if cover.wildcard != step.name { continue }
 
-    reason = name_hold(zone, caches, outlook, Step { ..step, name: target }) else continue
+    effect = Step { name: target, before: copy step.before, after: copy step.after }
+    reason = name_hold(zone, caches, outlook, effect) else continue
     if zone.is_vacant(cover.branch) { return reason }
   }
 

@@ -16,11 +16,15 @@ pub table Mistake | message: Str {
   missing_dot     | "a name that ends with the zone's own needs a final dot"
   outside_zone    | "the name is outside the zone"
   bad_ttl         | "the TTL has to be a number of seconds from 0 to 2147483647"
-  bad_kind        | "the type has to be A, AAAA, CNAME, MX or SRV"
+  bad_kind        | "the type has to be A, AAAA, CNAME, MX, SRV or TXT"
   bad_address     | "that isn't an address of this type"
   bad_mx          | "an MX value has to be PRIORITY HOST"
   bad_srv         | "an SRV value has to be PRIORITY WEIGHT PORT HOST"
   bad_number      | "a priority, weight or port has to be a number from 0 to 65535"
+  unquoted_text   | "a TXT value has to be in double quotes"
+  unclosed_text   | "a string has no closing quote"
+  bad_escape      | `the only escapes are \" and \\`
+  unprintable     | "a text can only have printable ASCII characters"
   repeated        | "this record is already listed"
   second_target   | "an alias can have only one target"
   mixed_ttl       | "records of one name and type need the same TTL"
@@ -33,7 +37,7 @@ pub fn parse(text: Str) -> ZoneFile {
     if words.is_empty() { continue }
 
     {
-      if edit file is some(begun) { begun.add(words) } else { file = begin(words) }
+      if edit file is some(begun) { begun.add(words, line) } else { file = begin(words) }
     } catch mistake {
       fail BadLine { line_number: index + 1, mistake }
     }
@@ -49,9 +53,12 @@ fn begin(words: [Str]) -> ZoneFile {
   ZoneFile { origin, entries: Map() }
 }
 
-fn ZoneFile.add(edit self, words: [Str]) {
+// `words` stop at the line's first #, which in a text may not begin a comment.
+fn ZoneFile.add(edit self, words: [Str], line: Str) {
   [written_name, written_ttl, label, _, ..] = words else fail Mistake.bad_shape
-  if words.size > 4 and Kind.from_label(label) is not some(:mx | :srv) { fail Mistake.bad_shape }
+  if words.size > 4 and Kind.from_label(label) is not some(:mx | :srv | :txt) {
+    fail Mistake.bad_shape
+  }
 
   name = @owner_name(written_name)
   ttl = parse_ttl(written_ttl) else fail Mistake.bad_ttl
@@ -60,7 +67,7 @@ fn ZoneFile.add(edit self, words: [Str]) {
     :a | :aaaa => kind.normal_value(words[3]) else fail Mistake.bad_address
     :cname => @target_name(words[3])
     :mx | :srv => @service_value(kind, words[3..])
-    :txt => fail Mistake.bad_kind
+    :txt => text_value(line.words_n(4)[3])
   }
 
   edit entry = @entries.get_or_insert(name, Entry {})
@@ -87,6 +94,20 @@ fn ZoneFile.service_value(self, kind: Kind, words: [Str]) -> Text {
 
   host = words[kind.numbers]
   values.spell_service(numbers, if host == "." { "" } else { @target_name(host) })
+}
+
+fn text_value(written: Str) -> Text {
+  (text, rest) = values.parse_text(written) catch e {
+    fail match e {
+      :unquoted => Mistake.unquoted_text
+      :unclosed => Mistake.unclosed_text
+      :bad_escape => Mistake.bad_escape
+    }
+  }
+
+  if not rest.is_empty() and not rest.starts_with("#") { fail Mistake.unquoted_text }
+  if not text.bytes.all(byte => byte is ' '..='~') { fail Mistake.unprintable }
+  values.spell_text(text)
 }
 
 fn parse_ttl(text: Str) -> Ttl? { Ttl.of(try text.parse_digits(10)) }

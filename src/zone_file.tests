@@ -48,6 +48,22 @@ test "a host is written like an alias's target, or as a dot" {
     ])
 }
 
+test "a text keeps its case, its spaces and its #" {
+  line = each(`@ 6 TXT "Say \"hi\"  #1; \\" # a "comment"`, `@ 6 txt "Say " "\"hi\"  #1""; \\"#`)
+  expect entries_of(line)["example.com"].texts() == [`"Say \"hi\"  #1; \\"`]
+  expect entries_of(`@ 6 TXT ""`)["example.com"].texts() == [`""`]
+}
+
+test "each mistake in a text is refused" {
+  expect mistake_in("a 60 TXT {each("hello", `"a" b`, `b"a"`)}") == :unquoted_text
+  expect mistake_in("a 60 TXT {each(`"open`, `"a" "# b`, `"a\"`)}") == :unclosed_text
+  expect mistake_in(`a 60 TXT "x\n"`) == :bad_escape
+  expect mistake_in("a 60 TXT \"{each("\t", "é", "\u{7f}")}\"") == :unprintable
+  expect mistake_in(`a 60 TXT # "x"`) == :bad_shape
+  expect mistake_in("a 60 TXT \"ab\"\na 60 TXT \"a\" \"b\"") == :repeated
+  expect mistake_in("a 60 TXT \"a\"\na 61 TXT \"b\"") == :mixed_ttl
+}
+
 test "a file from Windows is read too" {
   expect parse("\u{feff}zone example.com\r\n@\t1\tA\t192.0.2.1\r\n").entries.has("example.com")
 }
@@ -99,7 +115,8 @@ test "the limits on a TTL, a label and a name" {
 }
 
 test "a damaged file is read or refused, and never panics" (position: u16, new_byte: u8?) {
-  var input = copy "zone a.b\n@ 1 A 192.0.2.1 # x\n*.c 2 CNAME d.e.\nf 3 AAAA ::1\n".bytes
+  services = "g 4 MX 1 f\nh 5 SRV 0 1 2 .\ni 6 TXT {`"j\"#" "k" # l`}\n"
+  var input = copy "zone a.b\n@ 1 A 192.0.2.1 # x\n*.c 2 CNAME d.e.\nf 3 AAAA ::1\n{services}".bytes
   index = Int(position) % input.size
   if new_byte is some(byte) { input[index] = byte } else { input.truncate(index) }
   file = parse(input.utf8_lossy()) catch _ { return }

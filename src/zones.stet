@@ -1,5 +1,7 @@
 // A zone as the provider holds it, and the steps that change it.
-import ./records { Entries, Entry, HostRecord, Hosts, Kind, Name, Naming, Part, Ttl }
+import ./records {
+  Answer, Entries, Entry, HostRecord, Hosts, Kind, Name, Naming, Part, Spelling, Ttl,
+}
 
 pub data Zone {
   origin: Name,
@@ -10,10 +12,13 @@ pub data Zone {
   delegations: Set<Name> = Set(),
   // The names at or below the origin that MX, SRV and NS records point at.
   hosts: Hosts = Map(),
+  // Each name's TXT values, as they were listed.
+  spellings: Map<Name, List<Spelling>> = Map(),
 }
 
-// A change to one name, which the provider makes all at once.
-pub data Step { name: Name, before: Entry, after: Entry }
+// A change to one name, which the provider makes all at once. `theirs` has other people's TXT
+// values there.
+pub data Step { name: Name, before: Entry, after: Entry, theirs: List<Spelling> = [] }
 
 // Where a chain of aliases ends. `hops` counts the aliases on the way.
 pub type ChainEnd = resolves(hops: Int) | dead_end(Name) | loops
@@ -24,6 +29,26 @@ pub data Cover { wildcard: Name, branch: Name }
 
 pub fn Step.changed_kinds(self) -> List<Kind> {
   Kind.all.filter(kind => @before.get(kind) != @after.get(kind))
+}
+
+// `sent` has other people's TXT values as they came, each of the record's other values, and no
+// more.
+pub spec fn Step.is_spelled(self, answer: Answer, sent: [Text]) -> Bool {
+  every value: Text {
+    sent.has(value)
+      == ((any spelling in @theirs { spelling.written == value })
+        or (answer.values.has(value) and every spelling in @theirs { spelling.text != value }))
+  }
+}
+
+// The values of one of this step's records, as they're sent.
+pub fn Step.spell(self, kind: Kind, answer: Answer) -> List<Text> {
+  claim if kind is :txt { @is_spelled(answer, result) } else { result == answer.values }
+
+  if kind is not :txt { return answer.values }
+
+  ours = answer.values.filter(text => not @theirs.any(spelling => spelling.text == text))
+  (ours + @theirs.map(spelling => spelling.written)).sorted()
 }
 
 pub spec fn Step.writes(self, name: Name, part: Part) -> Bool {
@@ -61,15 +86,16 @@ pub fn Step.improves_wildcard(self) -> Bool {
   @is_wildcard() and @after.host_rank() > @before.host_rank()
 }
 
-// Whether the name loses a record. An alias that replaces other records is no loss, and nor is an
-// address that replaces an alias.
+// Whether the name loses a record, or TXT values with none in their place. An alias that replaces
+// other records is no loss, and nor is an address that replaces an alias.
 pub fn Step.is_deletion(self) -> Bool {
   @after.cname is none
     and (@loses_address()
       or (@before.cname is not none and not @after.has_address())
       or @drops(:mx)
       or @drops(:srv)
-      or @drops(:txt))
+      or @drops(:txt)
+      or @after.only_drops_texts_of(@before))
 }
 
 pub fn Step.loses_address(self) -> Bool { @drops(:a) or @drops(:aaaa) }
