@@ -263,10 +263,12 @@ fn check_aliases(zone: Zone, goal: Zone, listed: Entries) {
     if records.entry_of(listed, name).cname is not none {
       match goal.follow(name) {
         :resolves(_) => {}
-        :dead_end(end) => fail Refusal.no_address(name, end)
+        :text(_, _) if records.is_underscored(name) => {}
+        :text(end, _) | :dead_end(end) => fail Refusal.no_address(name, end)
         :loops => fail Refusal.alias_loop(name)
       }
     } else if goal.is_dead_end(target, goal.entry(target))
+        and goal.entry(target).txt is none
         and not zone.is_dead_end(target, zone.entry(target)) {
       fail Refusal.still_used(target, :alias(name))
     }
@@ -302,6 +304,8 @@ fn position(goal: Zone, step: Step) -> Int {
     return if step.new_hosts(goal.origin).is_empty() { -1 } else { 0 }
   }
 
-  :resolves(hops) = goal.follow(step.name) else panic("every listed alias was found to resolve")
-  hops
+  match goal.follow(step.name) {
+    :resolves(hops) | :text(_, hops) => hops
+    :dead_end(_) | :loops => panic("every listed alias was found to resolve")
+  }
 }

@@ -183,13 +183,20 @@ fn FakeProvider.live_answers(self, name: Str) -> List<Text> {
   answers
 }
 
-// Whether every answer leads out of the zone or to an address, whichever parts of it are cached.
-fn FakeProvider.resolves(self, name: Str, hops: Int = 0) -> Bool {
+// Whether every answer leads out of the zone or to an address, whichever parts of it are cached. A
+// TXT record will do for a name with an underscore.
+fn FakeProvider.resolves(self, name: Str) -> Bool {
+  @leads_on(name, takes_text: name.split('.').any(label => label.starts_with("_")))
+}
+
+fn FakeProvider.leads_on(self, name: Str, takes_text: Bool, hops: Int = 0) -> Bool {
   if not name.ends_with("example.com") { return true }
-  if hops > 8 or (hops > 0 and @live_answers(name).is_empty()) { return false }
+  ends_here = takes_text and hops > 0 and @has_kind(name, ["TXT"])
+  if hops > 8 or (hops > 0 and @live_answers(name).is_empty() and not ends_here) { return false }
 
   answers = @answers(name)
-  not answers.is_empty() and answers.all(answer => @resolves(answer, hops + 1))
+  (ends_here or not answers.is_empty())
+    and answers.all(answer => @leads_on(answer, takes_text, hops + 1))
 }
 
 // The hosts that a resolver may be sent to, and that it takes this zone's word for.

@@ -1142,6 +1142,44 @@ test "a TXT record hides its own name from a wildcard, unless it comes with an a
   })
 }
 
+fn write_key(target: Str, key: Str, more: Str = "") {
+  lines = "s1._domainkey 300 CNAME {target}\n{target} 60 TXT \"v=DKIM1; p={key}\"\n{more}"
+  write_file("zone.txt", "zone example.com\n{lines}")
+}
+
+test "a DKIM alias ends at a TXT record, which is created first and waited out" {
+  with_provider(() => {
+    Peers.set_clock(0)
+    write_key("k1", "AA")
+    run = apply()
+    expect run.exit_code == 0 and run.stdout.starts_with("Now:\n  create k1.example.com: 60 TXT")
+
+    write_key("k2", "BB")
+    expect writes_of_apply(3) == 2
+    expect_to_wait_until(300)
+    expect Peers.listing() == `k2 60 TXT "v=DKIM1; p=BB"; s1._domainkey 300 CNAME k2`
+
+    write_key("k2", "BB", more: "www 60 CNAME {each("k2", "s1._domainkey")}")
+    expect apply() == failure(
+      1,
+      "the alias www.example.com would lead to k2.example.com, which would have no address",
+    )
+  })
+}
+
+test "an old key is waited out even where someone else's value keeps its record" {
+  with_provider(() => {
+    Peers.set_clock(0)
+    Peers.put("k1.example.com 60 TXT theirs")
+    write_key("k1", "AA")
+    expect apply().exit_code == 0
+    write_key("k2", "BB")
+    expect apply().exit_code == 3
+    expect_to_wait_until(300)
+    expect texts_at("k1.example.com") == ["theirs"]
+  })
+}
+
 test "a mistake in a value is reported with its line" {
   with_provider(() => {
     (line, reason) = each(

@@ -20,7 +20,7 @@ pub fn make(zone: Zone, caches: Caches, listed: Entries, owned: Entries, now: Mo
   var apart = Set<Name>()
   loop {
     needed = changes.find(zone, listed, owned, apart)
-    plan = schedule(zone, caches, Outlook(zone, caches, needed.goal), needed.steps, now)
+    plan = schedule(zone, caches, Outlook(zone, caches, needed.goal, listed), needed.steps, now)
     if plan.waiting.is_empty() { return plan }
 
     var later = copy zone

@@ -107,6 +107,34 @@ test "a new record only waits for a cached alias at its host if that may lead no
   expect timeline("a 60 CNAME gone", listed) == [(0, "a.z: ::1"), (60, "z: 1 a.z")]
 }
 
+const key = `k 5 TXT "x"`
+
+test "someone else's alias keeps its target's address, or else its TXT record" {
+  theirs = "{each("www", "_www")} 60 CNAME k"
+  host = "k 5 AAAA ::1"
+  expect timeline("{key}; {host}", host, theirs) == [(0, "k.z: ::1")]
+  expect timeline(key, `k 5 TXT "y"`, theirs) == [(0, `k.z: "y"`)]
+  expect timeline("{key}; {host}", key, theirs) fails :still_used("k.z", _)
+  expect timeline("{key}; k 5 MX 0 .", each("", "k 5 MX 0 ."), theirs) fails :still_used("k.z", _)
+}
+
+test "the file's own underscored alias can go from an address to a text, unless more relies on it" {
+  was = "_a 60 CNAME k; k 5 AAAA ::1"
+  listed = each("_a 60 CNAME k; {key}", "_a 60 CNAME b; k 5 AAAA ::1; b 5 TXT \"x\"")
+  expect timeline(was, listed).all(((second, _)) => second == 0)
+  expect timeline("{was}; www 300 CNAME _a", listed).last()?.0 == 300
+  expect timeline(was, listed, theirs: each("www 5 CNAME _a", "@ 5 MX 1 _a")) fails :still_used(
+    _, _,
+  )
+}
+
+test "a text can move, or take an alias's place, behind someone else's alias" {
+  (was, theirs) = ("_a 0 CNAME k; {key}", "_b 60 CNAME _a")
+  expect timeline(was, `_a 0 CNAME b; b 5 TXT "y"`, theirs)
+    == [(0, `b.z: "y"`), (0, "_a.z: b.z"), (0, "k.z: gone")]
+  expect timeline(was, `_a 5 TXT "y"`, theirs) == [(0, `_a.z: "y"`), (0, "k.z: gone")]
+}
+
 test "a step that waits doesn't hold up the others" {
   expect timeline("www 300 CNAME a; a 5 AAAA ::1; b 5 AAAA ::2", "")
     == [(0, "b.z: gone"), (0, "www.z: gone"), (300, "a.z: gone")]

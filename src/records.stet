@@ -64,6 +64,9 @@ pub fn is_within(name: Str, origin: Str) -> Bool {
   front.is_empty() or front.ends_with(".")
 }
 
+// Whether an alias of this name may end at a TXT record, as those for DKIM do.
+pub fn is_underscored(name: Str) -> Bool { name.starts_with("_") or name.contains("._") }
+
 pub fn Kind.from_label(label: Str) -> Kind? {
   Kind.all.first_where(kind => kind.label.equals_no_case_ascii(label))
 }

@@ -1,7 +1,7 @@
 // Decides whether a step can be taken now. A resolver may have any part of a chain cached and ask
 // for the rest afresh, so a step has to be safe for every mix of the two.
 import ./caches { CachedAlias, Caches }
-import ./records { Entry, HostRecord, Name, Naming, Referrer }
+import ./records { Entries, Entry, HostRecord, Name, Naming, Referrer }
 import ./zones { Cover, Step, Zone }
 
 // Why a step has to wait.
@@ -17,18 +17,37 @@ pub type Hold =
 // Resolvers may follow `referrer` to `target` until this time.
 pub data Wait { referrer: Referrer, target: Name, until: Moment }
 
+// What a step takes from an alias's target. After `address` it still has a TXT record, and after
+// `part` it has all that the aliases which stay are sure of.
+type Loss = part | address | all
+
 // What's worked out once for all of a plan's steps. `goal` is the zone as it will be in the end.
 // `bare_targets` are the targets with no records of their own, which may rely on a wildcard. No
 // step adds one, since an alias is only written to a target that has records, and those outlive it.
 // `bare_hosts` are the hosts with no address or alias of their own, and `bare_names` has both.
+// `text_aliases` are the file's aliases that will end at a TXT record and no address.
 pub data Outlook {
   goal: Zone,
   bare_targets: List<Name>,
   bare_hosts: List<Name>,
   bare_names: List<Name>,
+  text_aliases: Set<Name>,
 }
 
-pub fn Outlook.new(zone: Zone, caches: Caches, take goal: Zone) -> Outlook {
+pub fn Outlook.new(
+  zone: Zone,
+  caches: Caches,
+  take goal: Zone,
+  listed: Entries = Map(),
+) -> Outlook {
+  claim every alias in result.text_aliases { listed.has(alias) and records.is_underscored(alias) }
+
+  text_aliases = listed.keys().filter(name => {
+    records.is_underscored(name)
+      and listed[name].cname is not none
+      and goal.follow(name) is :text(_, _)
+  })
+
   targets = zone.entries.filter_map((_, entry) => entry.target()) + caches.targets()
   bare = targets.filter(target => not zone.has(target) and not zone.is_external(target))
   bare_hosts =
@@ -38,6 +57,15 @@ pub fn Outlook.new(zone: Zone, caches: Caches, take goal: Zone) -> Outlook {
     bare_targets: Set.of(bare).keys(),
     bare_hosts,
     bare_names: Set.of(bare + bare_hosts).keys(),
+    text_aliases: Set.of(text_aliases),
+  }
+}
+
+fn Outlook.would_break(self, alias: Name, loss: Loss) -> Bool {
+  match loss {
+    :part => false
+    :address => not @text_aliases.has(alias)
+    :all => true
   }
 }
 
@@ -63,10 +91,12 @@ spec fn may_name(zone: Zone, caches: Caches, record: HostRecord, host: Name) -> 
     or caches.host_expiry(host, record) is not none
 }
 
-// The name has an address or an alias, or other servers answer for it.
-spec fn has_answer(zone: Zone, name: Name) -> Bool {
-  (zone.entries.get(name) is some(entry) and (has_address(entry) or entry.cname is not none))
-    or zone.is_external(name)
+// The name has an address or an alias, or other servers answer for it. With `to_text`, a TXT record
+// will do too.
+spec fn has_answer(zone: Zone, name: Name, to_text: Bool) -> Bool {
+  zone.is_external(name)
+    or (zone.entries.get(name) is some(entry)
+      and (has_address(entry) or entry.cname is not none or (to_text and entry.txt is not none)))
 }
 
 // A step that's let through writes no alias that loops or leads nowhere. Whichever chain a resolver
@@ -83,16 +113,18 @@ pub proof fn new_alias_resolves(
   require chain.size > 0, step.after.cname is some(answer) and chain[0] == answer.values[0]
   require is_chain(zone, caches, chain)
 
-  claim every name in chain { name != step.name and has_answer(zone, name) }
+  spec to_text = outlook.text_aliases.has(step.name)
+  claim every name in chain { name != step.name and has_answer(zone, name, to_text) }
   claim every i in 0..chain.size, j in 0..i { chain[j] != chain[i] }
 
-  if rank_chains(zone, caches, chain[0], step.name) is some(ranks) {
-    ranks_fall(zone, caches, ranks, step.name, chain, chain.size - 1)
+  if rank_chains(zone, caches, chain[0], step.name, to_text) is some(ranks) {
+    ranks_fall(zone, caches, ranks, step.name, to_text, chain, chain.size - 1)
   }
 }
 
-// A step that's let through doesn't take the last record from a name that a resolver may be sent
-// to, or leave it with neither an address nor an alias if it had one.
+// A step that's let through leaves a name that a resolver may be sent to with its address, or else
+// its TXT record, or else some record. An alias may take their place, and for the file's text
+// aliases a TXT record may take that of an address.
 pub proof fn used_target_stays(
   zone: Zone,
   caches: Caches,
@@ -104,7 +136,13 @@ pub proof fn used_target_stays(
   require hold(zone, caches, outlook, step) is none
 
   claim if step.before != Entry {} { step.after != Entry {} }
-  claim if has_address(step.before) or step.before.cname is not none {
+  claim if has_address(step.before)
+      or step.before.cname is not none
+      or step.before.txt is not none {
+    has_address(step.after) or step.after.cname is not none or step.after.txt is not none
+  }
+
+  claim if has_address(step.before) and not outlook.text_aliases.has(alias) {
     has_address(step.after) or step.after.cname is not none
   }
 }
@@ -140,9 +178,15 @@ pub proof fn named_host_stays(
 spec fn has_address(entry: Entry) -> Bool { entry.a is not none or entry.aaaa is not none }
 
 // Each ranked name has an answer, and only leads to names of lower rank.
-spec fn is_ranking(zone: Zone, caches: Caches, ranks: Map<Name, Int>, avoiding: Name) -> Bool {
+spec fn is_ranking(
+  zone: Zone,
+  caches: Caches,
+  ranks: Map<Name, Int>,
+  avoiding: Name,
+  to_text: Bool,
+) -> Bool {
   every name, rank in ranks {
-    name != avoiding and has_answer(zone, name) and every target: Name {
+    name != avoiding and has_answer(zone, name, to_text) and every target: Name {
       if may_point(zone, caches, name, target) { ranks.get(target) is some(lower) and lower < rank }
     }
   }
@@ -153,16 +197,19 @@ proof fn ranks_fall(
   caches: Caches,
   ranks: Map<Name, Int>,
   avoiding: Name,
+  to_text: Bool,
   chain: [Name],
   last: Int,
 ) {
-  require is_ranking(zone, caches, ranks, avoiding), is_chain(zone, caches, chain)
+  require is_ranking(zone, caches, ranks, avoiding, to_text), is_chain(zone, caches, chain)
   require 0 <= last < chain.size, ranks.has(chain[0])
 
   claim every i in 0..=last { ranks.has(chain[i]) }
   claim every i in 0..=last, j in 0..i { ranks[chain[j]] > ranks[chain[i]] }
 
-  if last > 0 { ranks_fall(zone, caches, ranks, avoiding, chain, last - 1) }
+  if last > 0 {
+    ranks_fall(zone, caches, ranks, avoiding, to_text, chain, last - 1)
+  }
 }
 
 // Returns none if the step is safe.
@@ -179,8 +226,17 @@ fn harm_hold(zone: Zone, caches: Caches, outlook: Outlook, step: Step) -> Hold? 
 
   if loss_hold(zone, caches, outlook, step) is some(reason) { return reason }
   if naming_hold(zone, caches, step) is some(reason) { return reason }
-  if step.new_target() is some(target) { return alias_hold(zone, caches, step.name, target) }
-  uncovering_hold(zone, caches, outlook, step)
+  target = step.new_target() else return uncovering_hold(zone, caches, outlook, step)
+
+  to_text = outlook.text_aliases.has(step.name)
+  if alias_hold(zone, caches, step.name, target, to_text) is some(reason) { return reason }
+
+  // It mustn't take an address from what points at it, or lend that one which is about to go.
+  if not to_text or not (zone.leads_to_address(step.name) or zone.leads_to_address(target)) {
+    return none
+  }
+
+  address_hold(zone, caches, outlook, step.name)
 }
 
 // A record waits for each of its hosts to have an address, even for a resolver that has the host
@@ -192,16 +248,16 @@ fn naming_hold(zone: Zone, caches: Caches, step: Step) -> Hold? {
     if host == step.name or not zone.entry(host).has_address() { return :target_not_ready(host) }
 
     astray.append(caches.from_alias(host).filter(cached => {
-      rank_chains(zone, caches, cached.target, avoiding: host) is none
+      rank_chains(zone, caches, cached.target, avoiding: host, to_text: false) is none
     }))
   }
 
   wait_for_all(astray)
 }
 
-fn alias_hold(zone: Zone, caches: Caches, alias: Name, target: Name) -> Hold? {
-  if rank_chains(zone, caches, target, avoiding: alias) is not none { return none }
-  if rank_chains(zone, Caches {}, target, avoiding: alias) is none {
+fn alias_hold(zone: Zone, caches: Caches, alias: Name, target: Name, to_text: Bool) -> Hold? {
+  if rank_chains(zone, caches, target, alias, to_text) is not none { return none }
+  if rank_chains(zone, Caches {}, target, alias, to_text) is none {
     return :target_not_ready(target)
   }
 
@@ -222,18 +278,27 @@ fn wait_for_all(aliases: [CachedAlias]) -> Hold? {
 
 // Follows every chain from `start`, cached or not. Returns none if one of them loops, comes to a
 // dead end or reaches `avoiding`. Otherwise it ranks the names on them, each above its targets.
-fn rank_chains(zone: Zone, caches: Caches, start: Name, avoiding: Name) -> Map<Name, Int>? {
+// With `to_text`, a TXT record is no dead end.
+fn rank_chains(
+  zone: Zone,
+  caches: Caches,
+  start: Name,
+  avoiding: Name,
+  to_text: Bool,
+) -> Map<Name, Int>? {
   claim if result is some(ranks) {
-    ranks.has(start) and is_ranking(zone, caches, ranks, avoiding)
+    ranks.has(start) and is_ranking(zone, caches, ranks, avoiding, to_text)
   }
 
   var ranks = Map<Name, Int>(), entered = Set<Name>(), path: List<Name> = [start]
   while path.pop() is some(name) {
-    invariant is_ranking(zone, caches, ranks, avoiding)
+    invariant is_ranking(zone, caches, ranks, avoiding, to_text)
     invariant every _, rank in ranks { rank < ranks.size }
     invariant ranks.has(start) or (path.size > 0 and path[0] == start)
 
-    if name == avoiding or zone.is_dead_end(name, zone.entry(name)) { return none }
+    entry = zone.entry(name)
+    if name == avoiding { return none }
+    if zone.is_dead_end(name, entry) and not (to_text and entry.txt is not none) { return none }
 
     entered.add(name)
     if possible_targets(zone, caches, name).first_where(target => not ranks.has(target))
@@ -294,7 +359,7 @@ fn loss_hold(zone: Zone, caches: Caches, outlook: Outlook, step: Step) -> Hold? 
     cover = zone.nearest_wildcard(target) else continue
     if cover.wildcard != step.name { continue }
 
-    effect = Step { name: target, before: copy step.before, after: copy step.after }
+    effect = Step { name: target, before: copy step.before, after: copy step.after, theirs: [] }
     reason = name_hold(zone, caches, outlook, effect) else continue
     if zone.is_vacant(cover.branch) { return reason }
   }
@@ -312,10 +377,10 @@ pub fn uncovering_hold(zone: Zone, caches: Caches, outlook: Outlook, step: Step)
   for target in outlook.bare_targets {
     if not records.is_within(target, cover.branch) { continue }
 
-    trouble = try alias_hold(zone, caches, target, onward)
+    trouble = try alias_hold(zone, caches, target, onward, records.is_underscored(cover.wildcard))
     if not zone.is_vacant(cover.branch, deleted: step.name) { return none }
 
-    reason = target_hold(zone, caches, outlook.goal, target, is_last: true) else continue
+    reason = target_hold(zone, caches, outlook, target, :all) else continue
     if reason is :cached(_) { return reason }
     return if trouble is :cached(_) { trouble } else { :uncovers(cover.wildcard, target) }
   }
@@ -377,7 +442,7 @@ fn is_last_in(branch: Name, zone: Zone, goal: Zone, name: Name) -> Bool {
 
 // Whether the name's records need no wildcard.
 fn stands_alone(zone: Zone, name: Name) -> Bool {
-  zone.target(name) is none or zone.follow(name) is :resolves(_)
+  zone.target(name) is none or zone.follow(name) is :resolves(_) | :text(_, _)
 }
 
 // What holds up a change to a name's answers, which may come from a wildcard.
@@ -393,8 +458,47 @@ fn name_hold(zone: Zone, caches: Caches, outlook: Outlook, effect: Step) -> Hold
   is_external = zone.is_external(name)
   if not effect.is_deletion() or (is_external and not zone.has(name)) { return by_record }
 
-  is_last = effect.strands_alias() and not is_external
-  longer(target_hold(zone, caches, outlook.goal, name, is_last), by_record)
+  by_alias = if is_external or not effect.strands_alias() {
+    target_hold(zone, caches, outlook, name, :part)
+  } else if effect.after.txt is none {
+    target_hold(zone, caches, outlook, name, :all)
+  } else if effect.before.has_address() or zone.leads_to_address(name) {
+    address_hold(zone, caches, outlook, name)
+  } else {
+    target_hold(zone, caches, outlook, name, :part)
+  }
+
+  longer(by_alias, by_record)
+}
+
+// What holds up leaving a name with a TXT record where it led to an address. The file's text
+// aliases don't, but whatever reaches it through them does.
+fn address_hold(zone: Zone, caches: Caches, outlook: Outlook, name: Name) -> Hold? {
+  var reason = target_hold(zone, caches, outlook, name, :address)
+  for reached in names_leading_to(zone, outlook, name) {
+    reason = longer(reason, host_hold(zone, caches, outlook.goal, reached, is_last: true))
+    if reached != name {
+      reason = longer(reason, target_hold(zone, caches, outlook, reached, :address))
+    }
+  }
+
+  reason
+}
+
+// The name itself, and those that lead to it through the file's text aliases and through wildcards.
+fn names_leading_to(zone: Zone, outlook: Outlook, name: Name) -> List<Name> {
+  var found = Set.of([name]), left: List<Name> = [name]
+  while left.pop() is some(next) {
+    var leading = outlook.text_aliases.keys().filter(alias => zone.target(alias) == next)
+    if next.starts_with("*.") {
+      leading.append(outlook.bare_names.filter(bare => zone.source_of(bare, created: next) == next))
+    }
+
+    left.append(leading.filter(other => not found.has(other)))
+    found.extend(leading)
+  }
+
+  found.keys()
 }
 
 // What's still in the zone outlasts what's only cached.
@@ -441,15 +545,18 @@ fn host_hold(zone: Zone, caches: Caches, goal: Zone, host: Name, is_last: Bool) 
   :cached(try former.max_by(wait => wait.until))
 }
 
-// An alias that's meant to stay doesn't hold up the deletion of one kind of address, as long as
-// that isn't the target's last record. One that's on its way out does.
-fn target_hold(zone: Zone, caches: Caches, goal: Zone, target: Name, is_last: Bool) -> Hold? {
-  claim if result is none and is_last {
-    every alias: Name { not may_point(zone, caches, alias, target) }
+// An alias that's meant to stay only holds up the loss of what it needs. One that's on its way out
+// holds up any.
+fn target_hold(zone: Zone, caches: Caches, outlook: Outlook, target: Name, loss: Loss) -> Hold? {
+  claim if result is none {
+    every alias: Name {
+      if outlook.would_break(alias, loss) { not may_point(zone, caches, alias, target) }
+    }
   }
 
   for alias, entry in zone.entries {
-    if entry.points_at(target) and (is_last or goal.target(alias) != target) {
+    if entry.points_at(target)
+        and (outlook.would_break(alias, loss) or outlook.goal.target(alias) != target) {
       return :in_use(:alias(alias))
     }
   }

@@ -20,8 +20,9 @@ pub data Zone {
 // values there.
 pub data Step { name: Name, before: Entry, after: Entry, theirs: List<Spelling> = [] }
 
-// Where a chain of aliases ends. `hops` counts the aliases on the way.
-pub type ChainEnd = resolves(hops: Int) | dead_end(Name) | loops
+// Where a chain of aliases ends. `hops` counts the aliases on the way, and `text` is a name with a
+// TXT record and no address.
+pub type ChainEnd = resolves(hops: Int) | text(Name, hops: Int) | dead_end(Name) | loops
 
 // A wildcard above a name. `branch` is the wildcard's sibling that the name is in, so for
 // db.eu.apps under *.apps, it's eu.apps.
@@ -256,5 +257,20 @@ pub fn Zone.follow(self, start: Str) -> ChainEnd {
     name = target
   }
 
-  if @is_dead_end(name, @entry(name)) { :dead_end(name) } else { :resolves(seen.size) }
+  entry = @entry(name)
+  if not @is_dead_end(name, entry) { return :resolves(seen.size) }
+  if entry.txt is none { :dead_end(name) } else { :text(name, seen.size) }
+}
+
+// Whether a resolver would get an address for this name. Unlike `follow`, it counts wildcards.
+pub fn Zone.leads_to_address(self, start: Str) -> Bool {
+  var name: Name = start, seen = Set<Name>()
+  while not @is_external(name) {
+    if seen.has(name) { return false }
+    seen.add(name)
+    entry = @entry(@source_of(name) else return false)
+    name = entry.target() else return entry.has_address()
+  }
+
+  true
 }
