@@ -1,5 +1,6 @@
 // These tests run the real main against a fake provider, on a simulated disk, network and clock.
 // Each begins on 2027-03-01 at 09:00 UTC.
+import sim
 import tasks
 import server/scenarios {
   Behavior, CommandResult, Peers, checkpoint, peer_address, read_file, run_command, set_peer,
@@ -1879,5 +1880,115 @@ test "whatever fails once an MX record has moved, its old host is waited out and
 
     finish()
     expect Peers.listing() == "example.com 300 MX 10 mx.example.net"
+  })
+}
+
+table Note | text: Str {
+  first    | "one"
+  second   | "two"
+}
+
+type TextEvent =
+  | list(Note, Lifetime)
+  | unlist(Note)
+  | add_theirs(is_quoted: Bool, Lifetime)
+  | drop_theirs
+  | add_by_hand(Note)
+  | drop_by_hand(Note)
+  | respell
+
+type Call = answered | lost | late
+type TextEvents = List<(TextEvent, Call)> where it.size <= 10
+
+fn notes_in_zone() -> List<Note> {
+  Note.all.filter(note => texts_at("example.com").any(value => value.contains(note.text)))
+}
+
+fn put_texts(values: [Text], ttl: Int = 60) {
+  if not values.is_empty() {
+    return Peers.put("example.com {ttl} TXT {values.join(", ")}")
+  }
+
+  if Peers.find("example.com", "TXT") is not none { Peers.delete("example.com", "TXT") }
+}
+
+// The fake fails this test if a value with "theirs" in it is changed, lost or brought back. Other
+// people also add and drop values that the file may list, and `ours` follows whose those are.
+test "through any history of a shared TXT record, the file only touches its own values" (
+  events: TextEvents,
+) {
+  with_provider(() => {
+    var listed = Set<Note>(), ours = Set<Note>(), ttl = 60
+    for index, (event, call) in events {
+      values = texts_at("example.com")
+      match event {
+        :list(note, lifetime) => {
+          listed.add(note)
+          ttl = lifetime.seconds
+        }
+        :unlist(note) => listed.swap_remove(note)
+        :add_theirs(is_quoted, lifetime) => {
+          token = if is_quoted { "\"theirs\" \"{index}\"" } else { "theirs={index}" }
+          put_texts(values + [token], lifetime.seconds)
+        }
+        :drop_theirs => put_texts(values.filter(value => not value.contains("theirs")))
+        :add_by_hand(note) => put_texts(values + ["\"{note.text}\" \"\""])
+        :drop_by_hand(note) => put_texts(values.filter(value => not value.contains(note.text)))
+        :respell => put_texts(values.reversed().map(value => value.replace(`"one"`, `"" "one"`)))
+      }
+
+      found = notes_in_zone()
+      ours = ours.intersection(Set.of(found)).union(listed.intersection(Set.of(found)))
+      write_zone(listed.keys().map(note => "@ {ttl} TXT \"{note.text}\"").join("; "))
+      run = match call {
+        :answered => apply()
+        :lost => apply_while(:drop)
+        :late => apply_while(:late(1s))
+      }
+
+      wait(2s)
+      expect run.exit_code == 0 or (run.exit_code == 5 and call is not :answered)
+      if run.exit_code == 5 { expect apply().exit_code == 0 }
+      expect notes_in_zone()
+        == Note.all.filter(note => listed.has(note) or (found.has(note) and not ours.has(note)))
+      expect_no_more_writes()
+      ours = listed
+    }
+  })
+}
+
+test "a value that someone adds or drops around an unanswered call stays as they left it" {
+  with_provider(() => {
+    Peers.put("example.com 60 TXT theirs=1")
+    start_with(`@ 60 TXT "one"`)
+    write_zone(`@ 60 TXT "two"`)
+    expect apply_while(each(:drop, :late(1s), :late(5m))).exit_code == 5
+    wait(2s)
+
+    put_texts(texts_at("example.com").map(value => value.replace("=1", "=2")), ttl: 900)
+    (lines, left) = each(("", ""), (`@ 60 TXT "two"`, `"two" `))
+    start_with(lines)
+    wait(5m)
+    expect Peers.listing() == "example.com 900 TXT {left}theirs=2"
+  })
+}
+
+test "whatever fails while the file and someone else change a TXT record at once, both get their way" {
+  with_provider(() => {
+    Peers.put("example.com 60 TXT theirs=1")
+    start_with(`@ 60 TXT "one"`)
+    write_zone(`@ 60 TXT "two"`)
+    _ = simulate(
+      () => tasks.all(
+        () => apply(),
+        () => {
+          _ = tasks.sleep(1ms * Sim.below(40))
+          put_texts(texts_at("example.com").map(value => value.replace("=1", "=2")))
+        },
+      )
+    )
+
+    start_with("")
+    expect Peers.listing() == "example.com 60 TXT theirs=2"
   })
 }

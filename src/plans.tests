@@ -671,3 +671,184 @@ test "no step makes an alias loop, whatever was broken before and whoever's it i
 
   for move in moves { check_no_new_loop(move) }
 }
+
+// ## Random moves between zones with every type of record
+
+// Each record has one value, which for an MX record is just its host.
+data Fact { name: Text, kind: Text, value: Text, ttl: Int }
+
+const plain_names: List<Text> = ["a.z", "b.a.z", "_c.z", "_d.z", "x.a.z"]
+
+fn random_facts(edit rng: random.Rng, owners: [Text]) -> List<Fact> {
+  var facts = List<Fact>()
+  for name in owners {
+    kinds = ["", "", "CNAME", "CNAME", "AAAA", "TXT", "MX", "AAAA MX", "AAAA MX TXT", "MX TXT"]
+    for kind in kinds[rng.below(kinds.size)].words() {
+      value: Text = match kind {
+        "AAAA" => "::1"
+        "TXT" => `"x"`
+        else => if rng.below(8) == 0 { "cdn.net" } else { plain_names[rng.below(plain_names.size)] }
+      }
+
+      facts.push(Fact { name, kind, value, ttl: 30 * rng.below(3) })
+    }
+  }
+
+  facts
+}
+
+fn lines_from(facts: [Fact]) -> Text {
+  facts
+    .map(fact => match fact.kind[..] {
+      "MX" => "{fact.name}. {fact.ttl} MX 1 {fact.value}."
+      "CNAME" => "{fact.name}. {fact.ttl} CNAME {fact.value}."
+      else => "{fact.name}. {fact.ttl} {fact.kind} {fact.value}"
+    })
+    .join(";")
+}
+
+fn facts_of(name: Text, entry: records.Entry) -> List<Fact> {
+  records.Kind.all.filter_map(kind => {
+    answer = try entry.get(kind)
+    Fact { name, kind: kind.label, value: answer.values[0].trim_prefix("1 "), ttl: answer.ttl }
+  })
+}
+
+// The record that a name server gives for this name, by RFC 4592.
+fn lookup(facts: [Fact], asked: Str, kind: Str) -> Fact? {
+  var encloser = asked
+  while encloser != "z" and not facts.any(fact => ".{fact.name}".ends_with(".{encloser}")) {
+    encloser = try encloser.cut('.').1
+  }
+
+  owner = if encloser == asked { "{asked}" } else { "*.{encloser}" }
+  facts.first_where(fact => fact.name == owner and fact.kind == kind)
+}
+
+// Whether the name leads to one of these kinds of record, whichever aliases a resolver has cached.
+fn reaches(facts: [Fact], cached: [Fact], asked: Str, kinds: Str, hops: Int = 0) -> Bool {
+  if not asked.ends_with(".z") { return true }
+  if hops > 6 { return false }
+
+  is_reached = if lookup(facts, asked, "CNAME") is some(alias) {
+    reaches(facts, cached, alias.value, kinds, hops + 1)
+  } else {
+    kinds.words().any(kind => lookup(facts, asked, kind) is not none)
+  }
+
+  is_reached and cached.all(alias => {
+    alias.kind != "CNAME"
+      or alias.name != asked
+      or reaches(facts, cached, alias.value, kinds, hops + 1)
+  })
+}
+
+fn has_own_address(facts: [Fact], host: Str) -> Bool {
+  not host.ends_with(".z") or facts.any(fact => fact.name == host and fact.kind == "AAAA")
+}
+
+// Takes out aliases and MX records until all that are left would do in a file.
+fn made_sound(take facts: List<Fact>) -> List<Fact> {
+  loop {
+    plain = facts.filter(fact => not fact.name.starts_with("*"))
+    sound = facts.filter(fact => match fact.kind[..] {
+      "MX" => has_own_address(facts, fact.value)
+      "CNAME" =>
+        reaches(plain, [], fact.value, if fact.name.starts_with("_") { "AAAA TXT" } else { "AAAA" })
+      else => true
+    })
+
+    if sound.size == facts.size { return sound }
+    facts = sound
+  }
+}
+
+// No alias or MX record, in the zone or cached, loses what it led to.
+fn check_nothing_is_lost(before: [Fact], after: [Fact], cached: [Fact], listed: [Fact]) {
+  for fact in after + cached {
+    if fact.kind is not "CNAME" | "MX" { continue }
+
+    is_listed = listed.any(other => other == Fact { ..fact, ttl: other.ttl })
+    takes_text = fact.kind == "CNAME" and fact.name.starts_with("_") and is_listed
+    for kinds in ["AAAA TXT", if takes_text { "AAAA TXT" } else { "AAAA" }] {
+      if fact.kind == "MX" and kinds != "AAAA" { continue }
+      if reaches(before, cached, fact.value, kinds) {
+        expect reaches(after, cached, fact.value, kinds)
+      }
+    }
+
+    if fact.kind == "MX" and lookup(before, fact.value, "AAAA") is not none {
+      expect lookup(after, fact.value, "AAAA") is not none
+    }
+  }
+
+  // What's written leads somewhere.
+  for fact in after.filter(fact => not before.has(fact)) {
+    if fact.kind == "MX" { expect has_own_address(after, fact.value) }
+    if fact.kind == "CNAME" {
+      expect reaches(
+        after,
+        cached,
+        fact.value,
+        if fact.name.starts_with("_") { "AAAA TXT" } else { "AAAA" },
+      )
+    }
+  }
+}
+
+// Returns false if the file is refused. A later run that refused it would fail the test.
+fn check_mixed_move(ours: [Fact], theirs: [Fact], listed: [Fact]) -> Bool {
+  var facts = ours + theirs, zone = samples.zone(lines_from(facts)), known = Caches {}
+  var now = noon, former = List<(Fact, Moment)>()
+  (wanted, owned) = (entries(lines_from(listed)), entries(lines_from(ours)))
+  var plan = make(zone, known, wanted, owned, now) catch _ { return false }
+  loop {
+    former.retain(((_, until)) => until > now)
+    for step in plan.ready {
+      after = facts.filter(fact => fact.name != step.name) + facts_of(step.name, step.after)
+      for name in plain_names + ["*.z", "*.a.z"] {
+        for kind in ["CNAME", "MX"] {
+          if lookup(facts, name, kind) is some(was)
+              and lookup(after, name, kind) != was
+              and was.ttl > 0 {
+            former.push((Fact { ..was, name }, now + 1s * was.ttl))
+          }
+        }
+      }
+
+      check_nothing_is_lost(facts, after, former.map(((fact, _)) => fact), listed)
+      facts = after
+      zone.apply(step)
+      known.note(zone, step, now)
+    }
+
+    now = plan.next_run() else break
+    known.expire(now)
+    plan = make(zone, known, wanted, owned, now)
+  }
+
+  expect Set.of(facts) == Set.of(listed + theirs)
+  true
+}
+
+test "any sound file can follow any other, and no alias or host loses what it led to" {
+  set_time_limit(120s)
+  var rng = random.new(2)
+  for _ in 0..20_000 {
+    (from, to) = (random_facts(edit rng, plain_names), random_facts(edit rng, plain_names))
+    expect check_mixed_move(made_sound(from), [], made_sound(to))
+  }
+}
+
+test "nor does one with wildcards, broken records and other people's, if the file is accepted" {
+  set_time_limit(120s)
+  var rng = random.new(3), finished = 0
+  for _ in 0..40_000 {
+    owners = (plain_names + ["*.z", "*.a.z"]).filter(_ => rng.below(4) > 0)
+    theirs = random_facts(edit rng, ["theirs.z", "_theirs.z"])
+    (from, to) = (random_facts(edit rng, owners), random_facts(edit rng, owners))
+    if check_mixed_move(from, theirs, made_sound(to)) { finished += 1 }
+  }
+
+  expect finished > 4_000
+}
