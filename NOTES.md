@@ -25,7 +25,7 @@
 - A call changes one name. So if aliases rely on a wildcard for `a.eu` and `b.eu`, a file that gives both addresses is refused, since either would hide the other. Listing `*.eu` too gets past that.
 - An alias in the file has to end at an A or AAAA record, outside the zone, or below an NS delegation. A TXT record will only do for a `_` alias, and a name that only a wildcard answers for never will.
 - A file is refused as a whole, even if some of its steps would be safe.
-- An alias protects its target's last address, or else its TXT record, or else its last record of any type that the file can list. That goes for what a wildcard answers too, and for an address that it reaches through a `_` alias.
+- An alias protects its target's last address, or else its TXT record, or else its last record of any type that the file can list. That goes for what a wildcard answers too, and for an address that it reaches through other aliases, or would while the file is being applied.
 - A file is refused if it would delete the target of someone else's alias, or aliases that already loop. To remove a loop, first list one of its names with an address.
 - Other people's aliases that are already broken are left alone, and don't hold up the file, except as the next line says. Once a step lets a wildcard answer for their target, they hold it up like any other.
 - Deleting a branch's last record can let a wildcard alias answer for a broken alias's target. That waits until the wildcard's own chain would do for an alias in the file, or the broken alias has gone and expired. If neither will happen, the file is refused.

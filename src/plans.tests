@@ -135,6 +135,16 @@ test "a text can move, or take an alias's place, behind someone else's alias" {
   expect timeline(was, `_a 5 TXT "y"`, theirs) == [(0, `_a.z: "y"`), (0, "k.z: gone")]
 }
 
+test "a file that would give someone else's alias an address and then a text is refused at once" {
+  was = "b 60 CNAME _c; _c 60 CNAME a; a 30 TXT \"x\""
+  moved = entries("a 0 AAAA ::1; a 60 MX 1 b; b 60 AAAA ::1; b 0 MX 0 .; _c 30 TXT \"x\"")
+  aliased = samples.zone("{was}; theirs 30 CNAME _c")
+  expect make(aliased, Caches {}, moved, entries(was), noon) fails :still_used(
+    "_c.z",
+    :alias("theirs.z"),
+  )
+}
+
 test "a step that waits doesn't hold up the others" {
   expect timeline("www 300 CNAME a; a 5 AAAA ::1; b 5 AAAA ::2", "")
     == [(0, "b.z: gone"), (0, "www.z: gone"), (300, "a.z: gone")]

@@ -232,7 +232,8 @@ fn harm_hold(zone: Zone, caches: Caches, outlook: Outlook, step: Step) -> Hold? 
   if alias_hold(zone, caches, step.name, target, to_text) is some(reason) { return reason }
 
   // It mustn't take an address from what points at it, or lend that one which is about to go.
-  if not to_text or not (zone.leads_to_address(step.name) or zone.leads_to_address(target)) {
+  if not to_text
+      or not (has_address_to_lose(zone, outlook, step.name) or zone.leads_to_address(target)) {
     return none
   }
 
@@ -462,13 +463,19 @@ fn name_hold(zone: Zone, caches: Caches, outlook: Outlook, effect: Step) -> Hold
     target_hold(zone, caches, outlook, name, :part)
   } else if effect.after.txt is none {
     target_hold(zone, caches, outlook, name, :all)
-  } else if effect.before.has_address() or zone.leads_to_address(name) {
+  } else if effect.before.has_address() or has_address_to_lose(zone, outlook, name) {
     address_hold(zone, caches, outlook, name)
   } else {
     target_hold(zone, caches, outlook, name, :part)
   }
 
   longer(by_alias, by_record)
+}
+
+// Whether the name leads to an address, or may once other steps are taken. Counting those keeps a
+// file from being accepted now, and refused after one of them.
+fn has_address_to_lose(zone: Zone, outlook: Outlook, name: Name) -> Bool {
+  zone.leads_to_address(name) or zone.route(name).any(asked => outlook.goal.leads_to_address(asked))
 }
 
 // What holds up leaving a name with a TXT record where it led to an address. The file's text

@@ -262,15 +262,19 @@ pub fn Zone.follow(self, start: Str) -> ChainEnd {
   if entry.txt is none { :dead_end(name) } else { :text(name, seen.size) }
 }
 
-// Whether a resolver would get an address for this name. Unlike `follow`, it counts wildcards.
-pub fn Zone.leads_to_address(self, start: Str) -> Bool {
-  var name: Name = start, seen = Set<Name>()
-  while not @is_external(name) {
-    if seen.has(name) { return false }
-    seen.add(name)
-    entry = @entry(@source_of(name) else return false)
-    name = entry.target() else return entry.has_address()
+// The names that a resolver asks for in turn. Unlike `follow`, it counts wildcards.
+pub fn Zone.route(self, start: Str) -> List<Name> {
+  var name: Name = start, asked = Set<Name>()
+  while not asked.has(name) {
+    asked.add(name)
+    if @is_external(name) { break }
+    name = @target(@source_of(name) else break) else break
   }
 
-  true
+  asked.keys()
+}
+
+pub fn Zone.leads_to_address(self, start: Str) -> Bool {
+  end = @route(start).last() else panic("a route has its start")
+  @is_external(end) or (@source_of(end) is some(source) and @entry(source).has_address())
 }
