@@ -219,7 +219,9 @@ fn final_answer(current: Answer?, listed: Answer?, owned: Answer?) -> Answer? {
 fn final_texts(current: Entry, listed: Entry, owned: Entry) -> Answer? {
   theirs = current.texts().filter(text => is_theirs(text, listed, owned))
   ttl = (try if theirs.is_empty() { listed.txt } else { current.txt }).ttl
-  Answer { ttl, values: (theirs + listed.texts()).sorted() }
+  final = Entry { txt: Answer { ttl, values: (theirs + listed.texts()).sorted() } }
+  is_same = final.texts_not_in(current).is_empty() and current.texts_not_in(final).is_empty()
+  if is_same and current.txt?.ttl == ttl { current.txt } else { final.txt }
 }
 
 fn is_theirs(text: Text, listed: Entry, owned: Entry) -> Bool {

@@ -111,6 +111,9 @@ pub fn Entry.set(edit self, kind: Kind, take answer: Answer?) {
   }
 }
 
+// This is much quicker than comparing with an empty Entry.
+pub fn Entry.is_empty(self) -> Bool { @cname is none and not @has_data() }
+
 pub fn Entry.texts(self) -> List<Text> { (@txt else return []).values }
 
 pub fn Entry.has_text(self, text: Text) -> Bool { @txt is some(answer) and answer.values.has(text) }

@@ -434,7 +434,7 @@ fn is_last_in(branch: Name, zone: Zone, goal: Zone, name: Name) -> Bool {
   }
 
   not zone.entries.any((other, entry) => {
-    entry != Entry {}
+    not entry.is_empty()
       and other != name
       and records.is_within(other, branch)
       and stands_alone(zone, other)

@@ -117,7 +117,9 @@ pub fn Step.strands_host(self) -> Bool { @after.host_rank() < @before.host_rank(
 
 pub fn Zone.entry(self, name: Str) -> Entry { records.entry_of(@entries, name) }
 
-pub fn Zone.has(self, name: Str) -> Bool { @entries.get(name) is some(entry) and entry != Entry {} }
+pub fn Zone.has(self, name: Str) -> Bool {
+  @entries.get(name) is some(entry) and not entry.is_empty()
+}
 
 pub fn Zone.target(self, name: Str) -> Name? { (try @entries.get(name)).target() }
 
@@ -223,7 +225,7 @@ pub fn Zone.nearest_wildcard(self, name: Str, created: Str? = none) -> Cover? {
   var branch = name
   while branch.cut('.').1 is some(parent) {
     wildcard = "*.{parent}"
-    if @entry(wildcard) != Entry {} or created == wildcard { return Cover { wildcard, branch } }
+    if @has(wildcard) or created == wildcard { return Cover { wildcard, branch } }
     branch = parent
   }
 
@@ -234,7 +236,7 @@ pub fn Zone.nearest_wildcard(self, name: Str, created: Str? = none) -> Cover? {
 // The entry of `deleted` doesn't count.
 pub fn Zone.is_vacant(self, branch: Str, deleted: Str? = none) -> Bool {
   @entries.all(
-    (name, entry) => entry == Entry {} or deleted == name or not records.is_within(name, branch)
+    (name, entry) => entry.is_empty() or deleted == name or not records.is_within(name, branch)
   ) and not @others.any(name => records.is_within(name, branch))
 }
 

@@ -112,7 +112,46 @@ def test_emptying_a_large_zone_whose_hosts_have_no_answer():
     assert run("apply", [], 0)[1] == SITES + 1
 
 
+def teams(host):
+    lines = []
+    for i in range(SITES // 2):
+        lines += [f"team{i} 300 MX 10 {host}{i}", f"{host}{i} 60 A 192.0.2.1", f'team{i} 60 TXT "v=spf1 a:{host}{i}"']
+        lines += [f"s._domainkey.team{i} 300 CNAME key-{host}{i}", f'key-{host}{i} 60 TXT "v=DKIM1; p={"A" * 400}"']
+    return lines
+
+
+def test_moving_the_mail_and_keys_that_a_large_file_lists():
+    server.records.clear()
+    count = SITES // 2
+    tokens = {(f"team{i}.example.com", "TXT"): [f"token={i}"] for i in range(count)}
+    for (name, kind), values in tokens.items():
+        server.records[name, kind] = {"name": name, "type": kind, "ttl": 900, "values": values}
+
+    assert run("apply", teams("old"), 0)[1] == 4 * count
+    assert run("apply", teams("new"), 3)[1] == 4 * count
+    wait_out_caches()
+    assert run("apply", teams("new"), 0)[1] == 2 * count
+    assert run("apply", teams("new"), 0)[1] == 0
+
+    run("apply", [], 3)
+    wait_out_caches()
+    run("apply", [], 0)
+    assert {key: record["values"] for key, record in server.records.items()} == tokens
+
+
+def test_replacing_many_names_that_are_their_own_hosts():
+    server.records.clear()
+    own = [f"shop{i} 300 {record}" for i in range(SITES) for record in ["A 192.0.2.1", f"MX 10 shop{i}"]]
+    aliases = [f"shop{i} 60 CNAME shops.example.net." for i in range(SITES)]
+    assert run("apply", own, 0)[1] == SITES
+    assert run("apply", aliases, 3)[1] == SITES
+    wait_out_caches()
+    assert run("apply", aliases, 0)[1] == SITES
+
+
 test_move_with_lost_reply()
 test_moving_every_site_of_a_large_zone()
 test_moving_every_mail_server_of_a_large_signed_zone()
 test_emptying_a_large_zone_whose_hosts_have_no_answer()
+test_moving_the_mail_and_keys_that_a_large_file_lists()
+test_replacing_many_names_that_are_their_own_hosts()
