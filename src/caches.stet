@@ -57,6 +57,7 @@ pub spec fn Caches.covers_hosts(self, namings: [Naming], now: Moment) -> Bool {
 // If the step replaced or deleted an alias, or an MX or SRV record, that's remembered for its whole
 // TTL from `now`.
 pub spec fn Caches.covers_step(self, step: Step, origin: Name, now: Moment) -> Bool {
+  opaque
   @covers_hosts(step.old_hosts(origin), now)
     and if step.before.cname is some(answer) and step.after.cname != answer {
       @covers(step.name, answer, now)

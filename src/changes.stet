@@ -1,6 +1,8 @@
 // Works out what has to change for a zone to match the file, and refuses a file that would leave
-// the zone broken. plan.stet decides when each change is safe.
-import ./records { Answer, Entries, Entry, HostRecord, Kind, Name, Naming, Part, Referrer }
+// the zone broken. plans.stet decides when each change is safe.
+import ./records {
+  Answer, Entries, Entry, HostRecord, Kind, Name, Naming, Part, Referrer, Spelling,
+}
 import ./zones { Step, Zone }
 
 // A name can have just one text that begins with each of these.
@@ -30,23 +32,38 @@ pub spec fn keeps_alias_alone(zone: Zone, step: Step) -> Bool {
 }
 
 // The step only writes what the file lists, and only deletes what's ours and no longer listed.
-spec fn is_managed(step: Step, listed: Entries, owned: Entries) -> Bool {
-  wanted = listed.get(step.name) else Entry {}
-  ours = owned.get(step.name) else Entry {}
-  (every kind: Kind {
-    kind is :txt
-      or is_managed_change(
-        step.before.get(kind),
-        step.after.get(kind),
-        wanted.get(kind),
-        ours.get(kind),
-      )
-  })
-    and every text: Text {
-      step.after.has_text(text) == step.before.has_text(text)
-        or (step.after.has_text(text) == wanted.has_text(text)
-          and (wanted.has_text(text) or ours.has_text(text)))
+spec fn is_managed(before: Entry, after: Entry, listed: Entry, owned: Entry) -> Bool {
+  is_managed_change(before.a, after.a, listed.a, owned.a)
+    and is_managed_change(before.aaaa, after.aaaa, listed.aaaa, owned.aaaa)
+    and is_managed_change(before.cname, after.cname, listed.cname, owned.cname)
+    and is_managed_change(before.mx, after.mx, listed.mx, owned.mx)
+    and is_managed_change(before.srv, after.srv, listed.srv, owned.srv)
+    and are_texts_managed(before.txt, after.txt, listed, owned)
+}
+
+// The same for each TXT value. While anyone else has one, the record keeps its TTL.
+spec fn are_texts_managed(before: Answer?, after: Answer?, listed: Entry, owned: Entry) -> Bool {
+  every text: Text {
+    was_there = before is some(answer) and answer.values.has(text)
+    is_there = after is some(answer) and answer.values.has(text)
+    if listed.has_text(text) {
+      is_there or not was_there
+    } else if owned.has_text(text) {
+      was_there or not is_there
+    } else {
+      is_there == was_there and (not was_there or after?.ttl == before?.ttl)
     }
+  }
+}
+
+// The step has other people's TXT values just as they were listed, and only those that are there.
+spec fn carries_theirs(zone: Zone, step: Step, listed: Entry, owned: Entry) -> Bool {
+  every spelling: Spelling {
+    step.theirs.has(spelling)
+      == (zone.has_spelling(step.name, spelling)
+        and not listed.has_text(spelling.text)
+        and not owned.has_text(spelling.text))
+  }
 }
 
 spec fn is_managed_change(
@@ -59,7 +76,11 @@ spec fn is_managed_change(
 }
 
 pub spec fn is_allowed(zone: Zone, step: Step, listed: Entries, owned: Entries) -> Bool {
-  keeps_alias_alone(zone, step) and is_managed(step, listed, owned)
+  wanted = listed.get(step.name) else Entry {}
+  ours = owned.get(step.name) else Entry {}
+  keeps_alias_alone(zone, step)
+    and is_managed(step.before, step.after, wanted, ours)
+    and carries_theirs(zone, step, wanted, ours)
 }
 
 pub spec fn has_listed(zone: Zone, listed: Entries) -> Bool {
@@ -73,7 +94,41 @@ pub spec fn is_applied(zone: Zone, listed: Entries, owned: Entries) -> Bool {
   every name: Name { is_applied_at(zone, name, listed, owned) }
 }
 
+// Giving up records makes no deletion due.
+pub proof fn stays_applied(zone: Zone, listed: Entries, owned: Entries, fewer: Entries) {
+  require every name: Name, part: Part {
+    if records.has(fewer, name, part) { records.has(owned, name, part) }
+  }
+
+  claim if is_applied(zone, listed, owned) { is_applied(zone, listed, fewer) }
+
+  prove every name: Name {
+    if is_applied_at(zone, name, listed, owned) { is_applied_at(zone, name, listed, fewer) }
+  } by {
+    spec ours = records.entry_of(owned, name)
+    spec left = records.entry_of(fewer, name)
+    prove every kind: Kind {
+      if kind is not :txt and left.get(kind) is some(answer) {
+        records.has(fewer, name, :record(kind, answer)) and ours.get(kind) == answer
+      }
+    }
+
+    prove every text: Text {
+      if left.has_text(text) {
+        records.has(fewer, name, :text(text)) and ours.has_text(text)
+      }
+    }
+
+    prove left.a is none or left.get(:a) == ours.get(:a)
+    prove left.aaaa is none or left.get(:aaaa) == ours.get(:aaaa)
+    prove left.cname is none or left.get(:cname) == ours.get(:cname)
+    prove left.mx is none or left.get(:mx) == ours.get(:mx)
+    prove left.srv is none or left.get(:srv) == ours.get(:srv)
+  }
+}
+
 spec fn is_applied_at(zone: Zone, name: Name, listed: Entries, owned: Entries) -> Bool {
+  opaque
   current = zone.entries.get(name) else Entry {}
   wanted = listed.get(name) else Entry {}
   ours = owned.get(name) else Entry {}
@@ -171,15 +226,41 @@ fn steps_for(
   if zone.is_shared(name, final) { fail Refusal.shared_name(name) }
 
   interim = interim_entry(current, wanted, final)
+  prove is_managed(current, interim, wanted, ours) and is_managed(interim, final, wanted, ours)
   theirs = (zone.spellings.get(name) else []).filter(spelling => {
     current.has_text(spelling.text) and is_theirs(spelling.text, wanted, ours)
   })
 
-  split(Step { name, before: current, after: interim, theirs }, is_apart)
-    + split(Step { name, before: interim, after: final, theirs }, is_apart)
+  writes = Step { name, before: current, after: interim, theirs }
+  deletes = Step { name, before: interim, after: final, theirs }
+  prove if writes.before != writes.after { is_allowed(zone, writes, listed, owned) }
+  prove is_allowed(zone, deletes, listed, owned)
+  prove every step in split(writes, is_apart) { is_allowed(zone, step, listed, owned) } by {
+    split_is_allowed(zone, writes, listed, owned, is_apart)
+  }
+
+  prove every step in split(deletes, is_apart) { is_allowed(zone, step, listed, owned) } by {
+    split_is_allowed(zone, deletes, listed, owned, is_apart)
+  }
+
+  split(writes, is_apart) + split(deletes, is_apart)
 }
 
-fn split(take step: Step, is_apart: Bool) -> List<Step> {
+proof fn split_is_allowed(
+  zone: Zone,
+  whole: Step,
+  listed: Entries,
+  owned: Entries,
+  is_apart: Bool,
+) {
+  require whole.before == whole.after or is_allowed(zone, whole, listed, owned)
+
+  claim every step in split(whole, is_apart) { is_allowed(zone, step, listed, owned) }
+}
+
+fn split(step: Step, is_apart: Bool) -> List<Step> {
+  claim result.is_empty() == (step.before == step.after)
+
   if step.before == step.after { return [] }
   if not is_apart { return [step] }
 
@@ -217,6 +298,9 @@ fn final_answer(current: Answer?, listed: Answer?, owned: Answer?) -> Answer? {
 
 // Other people's values stay, and while there are any, so does the TTL.
 fn final_texts(current: Entry, listed: Entry, owned: Entry) -> Answer? {
+  claim are_texts_managed(current.txt, result, listed, owned)
+  claim (result == current.txt) == are_texts_applied(current, listed, owned)
+
   theirs = current.texts().filter(text => is_theirs(text, listed, owned))
   ttl = (try if theirs.is_empty() { listed.txt } else { current.txt }).ttl
   final = Entry { txt: Answer { ttl, values: (theirs + listed.texts()).sorted() } }

@@ -4,12 +4,12 @@ import ./changes
 import ./memory { Memory }
 import ./plans { Plan }
 import ./provider { Provider, Snapshot, WriteFailure }
-import ./records { Name, Part }
+import ./records { Name, Part, Spelling }
 import ./report
 import ./safety
 import ./state_folder { StateFolder }
 import ./zone_file { ZoneFile }
-import ./zones { Step }
+import ./zones { Step, Zone }
 
 // The run stopped at this step, after taking the ones before it.
 pub data StepFailed { step: Step, failure: WriteFailure }
@@ -25,6 +25,27 @@ spec fn has_every_wait(caches: Caches) -> Bool {
     and last Provider.read returned listing
     and loaded.is_waited_out_by(caches, listing.zone, listing.time)
     and covers_writes(caches)
+}
+
+// Each wait that `earlier` was known to have, `later` has too.
+spec fn keeps_waits(earlier: Caches, later: Caches) -> Bool {
+  (every step: Step, origin: Name, now: Moment {
+    if earlier.covers_step(step, origin, now) { later.covers_step(step, origin, now) }
+  })
+    and (every step: Step, zone: Zone, now: Moment {
+      if memory.is_settled_by(step, earlier, zone, now) {
+        memory.is_settled_by(step, later, zone, now)
+      }
+    })
+    and every loaded: Memory, zone: Zone, now: Moment {
+      if loaded.is_waited_out_by(earlier, zone, now) { loaded.is_waited_out_by(later, zone, now) }
+    }
+}
+
+proof fn waits_last(earlier: Caches, later: Caches) {
+  require later.outlasts(earlier)
+
+  claim keeps_waits(earlier, later)
 }
 
 spec fn covers_writes(caches: Caches) -> Bool {
@@ -91,9 +112,49 @@ spec fn writes_listed(step: Step, file: ZoneFile) -> Bool {
 // Each record or TXT value that the step deletes has left the file, and was saved as ours just as
 // it is now.
 spec fn deletes_ours(step: Step, file: ZoneFile, loaded: Memory) -> Bool {
+  opaque
   every part: Part {
     if step.deletes(part) {
       not records.entry_of(file.entries, step.name).lists(part) and loaded.may_own(step.name, part)
+    }
+  }
+}
+
+// The step has each of other people's TXT values as it was listed, and none that wasn't. It leaves
+// their record's TTL alone.
+spec fn keeps_their_texts(step: Step, zone: Zone, file: ZoneFile, loaded: Memory) -> Bool {
+  opaque
+  (every spelling: Spelling {
+    if not zone.has_spelling(step.name, spelling) {
+      not step.theirs.has(spelling)
+    } else if is_theirs(step.name, spelling.text, file, loaded) {
+      step.theirs.has(spelling)
+    } else {
+      true
+    }
+  })
+    and every text: Text {
+      if step.before.has_text(text) and is_theirs(step.name, text, file, loaded) {
+        step.after.txt?.ttl == step.before.txt?.ttl
+      }
+    }
+}
+
+spec fn is_theirs(name: Name, text: Text, file: ZoneFile, loaded: Memory) -> Bool {
+  not records.has(file.entries, name, :text(text)) and not loaded.may_own(name, :text(text))
+}
+
+// What isn't ours by the saved state isn't ours by what the run has made of that.
+proof fn holds_as_loaded(steps: [Step], zone: Zone, file: ZoneFile, known: Memory) {
+  require every step in steps {
+    deletes_ours(step, file, known) and keeps_their_texts(step, zone, file, known)
+  }
+
+  claim every loaded: Memory {
+    if known.may_own_only(loaded) {
+      every step in steps {
+        deletes_ours(step, file, loaded) and keeps_their_texts(step, zone, file, loaded)
+      }
     }
   }
 }
@@ -175,6 +236,12 @@ pub fn apply(file: ZoneFile, host: Provider, folder: StateFolder) -> Bool {
       }
   }
 
+  claim before Provider.write(_, _, step) {
+    last StateFolder.load returned loaded
+      and last Provider.read returned listing
+      and keeps_their_texts(step, listing.zone, file, loaded)
+  }
+
   // No alias is left beside another record.
   claim before Provider.write(_, _, step) {
     last Provider.read returned listing and changes.keeps_alias_alone(listing.zone, step)
@@ -225,8 +292,13 @@ pub fn apply(file: ZoneFile, host: Provider, folder: StateFolder) -> Bool {
   var (known, snapshot) = look_settled(host, folder, file)
   prove has_every_wait(known.caches)
   saved = copy known
+  prove last StateFolder.load returned loaded and saved.may_own_only(loaded)
   settle_calls(edit known, snapshot)
-  prove has_every_wait(known.caches)
+  proof waits_last(saved.caches, known.caches)
+  prove has_every_wait(known.caches) and has_settled_calls(known.caches)
+  prove known.may_own_only(saved)
+  prove last StateFolder.load returned loaded and known.may_own_only(loaded)
+  prove last StateFolder.load returned loaded and known.owns_only(loaded, file.entries)
 
   // What we found out is kept even if the file is refused, but only an accepted file takes on
   // records.
@@ -235,8 +307,11 @@ pub fn apply(file: ZoneFile, host: Provider, folder: StateFolder) -> Bool {
     fail refusal
   }
 
-  prove every step in steps.ready {
-    writes_listed(step, file) and deletes_ours(step, file, saved)
+  proof holds_as_loaded(steps.ready, snapshot.zone, file, known)
+  prove last StateFolder.load returned loaded and every step in steps.ready {
+    writes_listed(step, file)
+      and deletes_ours(step, file, loaded)
+      and keeps_their_texts(step, snapshot.zone, file, loaded)
   }
 
   prove if saved.unanswered.is_empty()
@@ -245,7 +320,7 @@ pub fn apply(file: ZoneFile, host: Provider, folder: StateFolder) -> Bool {
   }
 
   known.adopt(snapshot.zone, file.entries)
-  prove known.owns_only(saved, file.entries)
+  prove last StateFolder.load returned loaded and known.owns_only(loaded, file.entries)
   if known != saved { folder.save(known) }
 
   report.print_ready(steps)
@@ -288,6 +363,7 @@ fn look(host: Provider, folder: StateFolder, file: ZoneFile) -> (Memory, Snapsho
   var known = copy loaded
   known.observe(snapshot.zone, snapshot.time)
   taken_over = known.disown_changed(snapshot.zone)
+  proof changes.stays_applied(snapshot.zone, file.entries, loaded.owned, known.owned)
   if known != loaded { folder.save(known) }
 
   report.print_taken_over(taken_over, file.entries)
@@ -316,6 +392,10 @@ fn make_plan(known: Memory, snapshot: Snapshot, file: ZoneFile) -> Plan {
   }
 
   claim if succeeds {
+    every step in result.ready { keeps_their_texts(step, snapshot.zone, file, known) }
+  }
+
+  claim if succeeds {
     result.is_empty() == changes.is_applied(snapshot.zone, file.entries, known.owned)
   }
 
@@ -341,6 +421,7 @@ fn take_steps(
       known.has_referrers_of(snapshot.zone)
     }
 
+    invariant keeps_waits(old known.caches, known.caches)
     invariant Provider.write never failed
     invariant every name: Name, part: Part {
       if known.owns(name, part) {
@@ -366,7 +447,9 @@ fn take_steps(
       fail StepFailed { step, failure }
     }
 
+    spec earlier = known.caches
     known.record(snapshot.zone, step, receipt.time)
+    proof waits_last(earlier, known.caches)
   }
 
   folder.save(known)

@@ -42,6 +42,12 @@ pub spec fn Memory.owns_only(self, earlier: Memory, listed: Entries) -> Bool {
   }
 }
 
+pub spec fn Memory.may_own_only(self, earlier: Memory) -> Bool {
+  every name: Name, part: Part {
+    if @may_own(name, part) { earlier.may_own(name, part) }
+  }
+}
+
 // Whatever this owns is in the zone, unchanged.
 pub spec fn Memory.owns_only_in(self, zone: Zone) -> Bool {
   every name: Name, part: Part {
@@ -173,6 +179,7 @@ fn Memory.observe_names(edit self, zone: Zone, now: Moment) {
 // If the step was done, `later` waits out the alias and the hosts that it replaced. If it doesn't
 // show, `later` waits out those that it may have written.
 pub spec fn is_settled_by(step: Step, later: Caches, zone: Zone, now: Moment) -> Bool {
+  opaque
   if zone.shows(step) {
     later.covers_step(step, zone.origin, now)
   } else {
@@ -303,14 +310,22 @@ pub fn Memory.record(edit self, zone: Zone, step: Step, now: Moment) {
       }
   }
 
+  claim every host: Name, record: HostRecord {
+    records.ttl_in(@hosts, host, record)
+      == if step.moves(host, record, zone.origin) {
+        records.ttl_in(zone.hosts, host, record)
+      } else {
+        records.ttl_in(old @hosts, host, record)
+      }
+  }
+
   claim every name: Name, part: Part {
     if @owns(name, part) { (old self).owns(name, part) or step.writes(name, part) }
   }
 
   @caches.note(zone, step, now)
-  for Naming { host, record, .. } in step.old_hosts(zone.origin) + step.new_hosts(zone.origin) {
-    records.set_ttl(edit @hosts, host, record, zone.host_ttl(host, record))
-  }
+  @copy_hosts(zone, step.old_hosts(zone.origin))
+  @copy_hosts(zone, step.new_hosts(zone.origin))
 
   ours = records.entry_of(@owned, step.name)
   @own(step.name, step.after.filter(part => ours.holds(part) or not step.before.holds(part)))
@@ -323,6 +338,22 @@ pub fn Memory.record(edit self, zone: Zone, step: Step, now: Moment) {
     @aliases[step.name] = answer
   } else {
     @aliases.swap_remove(step.name)
+  }
+}
+
+// Notes what the zone has for these records and hosts.
+fn Memory.copy_hosts(edit self, zone: Zone, namings: [Naming]) {
+  claim every host: Name, record: HostRecord {
+    records.ttl_in(@hosts, host, record)
+      == if any naming in namings { naming.host == host and naming.record == record } {
+        records.ttl_in(zone.hosts, host, record)
+      } else {
+        records.ttl_in(old @hosts, host, record)
+      }
+  }
+
+  for Naming { host, record, .. } in namings {
+    records.set_ttl(edit @hosts, host, record, zone.host_ttl(host, record))
   }
 }
 

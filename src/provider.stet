@@ -59,14 +59,18 @@ pub fn Provider.read(self) -> Snapshot {
 
 // The change does to the zone what the step says, and nothing else.
 spec fn says_just(change: Change, step: Step) -> Bool {
-  (every set in change.put { set.name == step.name and is_writable(set.label) })
-    and (every set in change.delete { set.name == step.name and is_writable(set.label) })
+  names_just(change, step)
     and says_of_type(change, step, "A", step.before.a, step.after.a)
     and says_of_type(change, step, "AAAA", step.before.aaaa, step.after.aaaa)
     and says_of_type(change, step, "CNAME", step.before.cname, step.after.cname)
     and says_of_type(change, step, "MX", step.before.mx, step.after.mx)
     and says_of_type(change, step, "SRV", step.before.srv, step.after.srv)
     and says_of_type(change, step, "TXT", step.before.txt, step.after.txt)
+}
+
+spec fn names_just(change: Change, step: Step) -> Bool {
+  (every set in change.put { set.name == step.name and is_writable(set.label) })
+    and every set in change.delete { set.name == step.name and is_writable(set.label) }
 }
 
 spec fn is_writable(label: Str) -> Bool { ["A", "AAAA", "CNAME", "MX", "SRV", "TXT"].has(label) }
@@ -113,8 +117,29 @@ pub fn Provider.write(self, edit snapshot: Snapshot, step: Step) -> Receipt {
   claim if succeeds { last Provider.send returned receipt and receipt == result }
   claim never uses network except [Provider.send]
 
-  var change = Change { version: snapshot.version }
-  for kind in step.changed_kinds() {
+  receipt = @send(change_for(step, snapshot.version))
+  snapshot.version = receipt.version
+  snapshot.time = receipt.time
+  snapshot.zone.apply(step)
+  receipt
+}
+
+fn change_for(step: Step, version: Int) -> Change {
+  claim result.version == version and says_just(result, step)
+
+  var change = Change { version }
+  for index, kind in Kind.all {
+    invariant change.version == version and names_just(change, step)
+    invariant every done in Kind.all[..index] {
+      says_of_type(change, step, done.label, step.before.get(done), step.after.get(done))
+    }
+
+    invariant every later in Kind.all[index..] {
+      (every set in change.put { set.label != later.label })
+        and every set in change.delete { set.label != later.label }
+    }
+
+    if step.after.get(kind) == step.before.get(kind) { continue }
     if step.after.get(kind) is some(answer) {
       values = step.spell(kind, answer)
       change.put.push(RecordSet { name: step.name, label: kind.label, ttl: answer.ttl, values })
@@ -123,11 +148,7 @@ pub fn Provider.write(self, edit snapshot: Snapshot, step: Step) -> Receipt {
     }
   }
 
-  receipt = @send(change)
-  snapshot.version = receipt.version
-  snapshot.time = receipt.time
-  snapshot.zone.apply(step)
-  receipt
+  change
 }
 
 // Moves the zone on from `version` with an empty change, so that no earlier call can take effect

@@ -142,6 +142,8 @@ pub spec fn Entry.lists(self, part: Part) -> Bool {
 }
 
 pub fn Entry.filter(self, keeps: fn(Part) -> Bool) -> Entry {
+  claim every part: Part { result.holds(part) == (@holds(part) and keeps(part)) }
+
   Entry {
     a: filter_record(:a, @a, keeps),
     aaaa: filter_record(:aaaa, @aaaa, keeps),

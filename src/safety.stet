@@ -481,6 +481,12 @@ fn has_address_to_lose(zone: Zone, outlook: Outlook, name: Name) -> Bool {
 // What holds up leaving a name with a TXT record where it led to an address. The file's text
 // aliases don't, but whatever reaches it through them does.
 fn address_hold(zone: Zone, caches: Caches, outlook: Outlook, name: Name) -> Hold? {
+  claim if result is none {
+    every alias: Name {
+      if not outlook.text_aliases.has(alias) { not may_point(zone, caches, alias, name) }
+    }
+  }
+
   var reason = target_hold(zone, caches, outlook, name, :address)
   for reached in names_leading_to(zone, outlook, name) {
     reason = longer(reason, host_hold(zone, caches, outlook.goal, reached, is_last: true))

@@ -29,6 +29,8 @@ pub type ChainEnd = resolves(hops: Int) | text(Name, hops: Int) | dead_end(Name)
 pub data Cover { wildcard: Name, branch: Name }
 
 pub fn Step.changed_kinds(self) -> List<Kind> {
+  claim every kind: Kind { result.has(kind) == (@before.get(kind) != @after.get(kind)) }
+
   Kind.all.filter(kind => @before.get(kind) != @after.get(kind))
 }
 
@@ -121,6 +123,11 @@ pub fn Zone.has(self, name: Str) -> Bool {
   @entries.get(name) is some(entry) and not entry.is_empty()
 }
 
+// The name has this TXT value, and the provider listed it in this way.
+pub spec fn Zone.has_spelling(self, name: Name, spelling: Spelling) -> Bool {
+  @spellings.get(name) is some(all) and all.has(spelling) and @entry(name).has_text(spelling.text)
+}
+
 pub fn Zone.target(self, name: Str) -> Name? { (try @entries.get(name)).target() }
 
 // The TTL with which the record names this host, if it does.
@@ -134,6 +141,9 @@ pub spec fn Zone.is_after(self, earlier: Zone, step: Step) -> Bool {
     and (every name: Name {
       @entries.get(name) == if name == step.name { step.after } else { earlier.entries.get(name) }
     })
+    and (every naming in step.new_hosts(@origin) {
+      records.ttl_in(@hosts, naming.host, naming.record) is not none
+    })
     and every host: Name, record: HostRecord {
       records.ttl_in(@hosts, host, record) == records.ttl_in(earlier.hosts, host, record)
         or step.moves(host, record, @origin)
@@ -141,11 +151,14 @@ pub spec fn Zone.is_after(self, earlier: Zone, step: Step) -> Bool {
 }
 
 pub spec fn Step.moves(self, host: Name, record: HostRecord, origin: Name) -> Bool {
+  opaque
   (any naming in @old_hosts(origin) { naming.host == host and naming.record == record })
     or any naming in @new_hosts(origin) { naming.host == host and naming.record == record }
 }
 
 pub fn Zone.apply(edit self, step: Step) {
+  claim @is_after(old self, step)
+
   @entries[step.name] = step.after
   for Naming { host, record, .. } in step.old_hosts(@origin) {
     records.set_ttl(edit @hosts, host, record, none)
