@@ -118,12 +118,6 @@ pub proof fn stays_applied(zone: Zone, listed: Entries, owned: Entries, fewer: E
         records.has(fewer, name, :text(text)) and ours.has_text(text)
       }
     }
-
-    prove left.a is none or left.get(:a) == ours.get(:a)
-    prove left.aaaa is none or left.get(:aaaa) == ours.get(:aaaa)
-    prove left.cname is none or left.get(:cname) == ours.get(:cname)
-    prove left.mx is none or left.get(:mx) == ours.get(:mx)
-    prove left.srv is none or left.get(:srv) == ours.get(:srv)
   }
 }
 

@@ -129,7 +129,6 @@ fn change_for(step: Step, version: Int) -> Change {
 
   var change = Change { version }
   for index, kind in Kind.all {
-    invariant change.version == version and names_just(change, step)
     invariant every done in Kind.all[..index] {
       says_of_type(change, step, done.label, step.before.get(done), step.after.get(done))
     }
