@@ -969,6 +969,21 @@ test "a record that the file wrote is waited out if someone else, or a lost call
   })
 }
 
+test "a record that hides one of its hosts from the wildcard that another relies on can't be deleted" {
+  with_provider(() => {
+    Peers.put("a.example.com 60 A 192.0.2.2")
+    Peers.put("eu.example.com 60 A 192.0.2.2")
+    start_with("* 60 A 192.0.2.1; db.eu 60 MX 1 a; db.eu 60 MX 2 eu")
+    Peers.delete("a.example.com", "A")
+    Peers.delete("eu.example.com", "A")
+    expect_refusal(
+      "",
+      "db.eu.example.com can't be changed, since a wildcard would then answer just for a while for "
+        + "eu.example.com, which the MX record of db.eu.example.com points at",
+    )
+  })
+}
+
 test "an MX record that someone else has changed isn't deleted" {
   with_provider(() => {
     start_with("@ 60 MX 10 mx.example.net.")
