@@ -400,6 +400,7 @@ fn make_plan(known: Memory, snapshot: Snapshot, file: ZoneFile) -> Plan {
   }
 
   claim if succeeds and result.is_empty() { changes.has_listed(snapshot.zone, file.entries) }
+  claim if succeeds { result.outlook.has_text_aliases_from(file.entries) }
 
   plans.make(snapshot.zone, known.caches, file.entries, known.owned, snapshot.time)
 }

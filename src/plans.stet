@@ -14,6 +14,7 @@ pub fn make(zone: Zone, caches: Caches, listed: Entries, owned: Entries, now: Mo
   }
 
   claim if succeeds { result.is_empty() == changes.is_applied(zone, listed, owned) }
+  claim if succeeds { result.outlook.has_text_aliases_from(listed) }
 
   // A call for a whole name can't be made if its MX or SRV records have to wait for its other
   // records, or the reverse. So the names that get stuck are tried again, with those apart.
@@ -40,6 +41,7 @@ fn schedule(
   steps: [Step],
   now: Moment,
 ) -> Plan {
+  claim identical(result.outlook, outlook)
   claim every step in result.ready { steps.has(step) }
   claim result.ready.size + result.waiting.size == steps.size
 

@@ -34,13 +34,20 @@ pub data Outlook {
   text_aliases: Set<Name>,
 }
 
+// Only the file's own `_` aliases are let off needing an address.
+pub spec fn Outlook.has_text_aliases_from(self, listed: Entries) -> Bool {
+  every alias in @text_aliases {
+    records.is_underscored(alias) and listed.get(alias) is some(entry) and entry.cname is not none
+  }
+}
+
 pub fn Outlook.new(
   zone: Zone,
   caches: Caches,
   take goal: Zone,
   listed: Entries = Map(),
 ) -> Outlook {
-  claim every alias in result.text_aliases { listed.has(alias) and records.is_underscored(alias) }
+  claim result.has_text_aliases_from(listed)
 
   text_aliases = listed.keys().filter(name => {
     records.is_underscored(name)
