@@ -3,7 +3,7 @@
 ## Open questions about the spec
 - **May the target of a `_` alias go from an address to just a TXT record?** Such an alias may end at a TXT record, but a target can't lose its last address. We allow it if every alias that leads there is the file's own and may end so. Anyone else's alias keeps the address, whatever its name.
 - **May a host with no answer be given an alias?** No host may become an alias, but one with no answer holds nothing up. We allow it, since no address is lost. A host that gets its address from a wildcard can't be given one.
-- **Does a new MX or SRV record wait for a cached alias at its host?** There may be one if the host was an alias, or is new below a wildcard alias. We only wait if that alias may not lead to an address. Otherwise a resolver may use the old address until the alias expires, as after any change of address.
+- **Does a new MX or SRV record wait for a cached alias at its host?** There may be one if the host was an alias, or is new below a wildcard alias. We only wait if that alias may not lead to an address. Otherwise a resolver may follow that alias until it expires, much as it may keep an old address after any change.
 
 ## Rules that must always hold
 1. An alias is never written before its target resolves.
@@ -46,6 +46,7 @@
 - No chain runs through those records, so they never hold up a new alias's chain, or a deletion that lets a wildcard answer for their host.
 - Messages name one of them as `the MX record of example.com`. If several are in the way, any one may be named.
 - A provider's TXT value counts as having no quotes if it doesn't begin with one. One that can't be read is someone else's, and still counts as a policy if it begins like one.
+- Steps print the file's TXT values in strings of 255 bytes, even those that are being taken out, however the provider spelled them.
 - An MX, SRV or TXT record that the provider lists twice is taken as one, with all of the values and the longer TTL.
 - `apply` stops at the first step that fails. A call has 30 seconds, and up to four tries where trying again can't repeat a write.
 - `plan` needs the state folder's lock, since it has to save what it sees. So it can't run during an `apply`, or on a folder that it can't write.

@@ -1,9 +1,9 @@
 # zoneapply
 
 Brings a hosted DNS zone into line with a text file, so that its names keep resolving on the way. It
-creates targets before the aliases that point at them, and puts off deleting an old target until
-cached answers have expired. Later runs finish the waiting steps, and check any call that went
-unanswered.
+creates targets before the aliases and mail records that point at them, and puts off deleting an old
+target until cached answers have expired. Later runs finish the waiting steps, and check any call
+that went unanswered.
 
     zoneapply plan FILE --state DIR     # prints the steps, and leaves the zone alone
     zoneapply apply FILE --state DIR    # takes the steps that are safe now
@@ -50,26 +50,53 @@ The second run prints this, and the third deletes `old`.
 ## The file
 
     zone example.com
-    # NAME  TTL  TYPE   VALUE
-    @       300  A      192.0.2.1
-    web     300  A      192.0.2.1
-    web     300  A      192.0.2.2
-    web     300  AAAA   2001:db8::1
-    www     60   CNAME  web
-    *.shop  60   CNAME  shops.example.net.
+    # NAME         TTL   TYPE   VALUE
+    @              300   A      192.0.2.1
+    web            300   A      192.0.2.1
+    web            300   A      192.0.2.2
+    web            300   AAAA   2001:db8::1
+    www            60    CNAME  web
+    *.shop         60    CNAME  shops.example.net.
+    @              3600  MX     10 web
+    _sip._tcp      300   SRV    0 5 5060 sip.example.net.
+    @              300   TXT    "v=spf1 mx -all"
+    s1._domainkey  300   CNAME  k1
+    k1             300   TXT    "v=DKIM1; " "p=AA"
 
-The types are A, AAAA and CNAME, and a TTL is in seconds. `@` is the zone itself, and a name is
-relative to the zone unless it ends with a dot.
+The types are A, AAAA, CNAME, MX, SRV and TXT, and a TTL is in seconds. `@` is the zone itself, and a
+name is relative to the zone unless it ends with a dot.
+- An MX value is `PRIORITY HOST`, and an SRV value is `PRIORITY WEIGHT PORT HOST`. Numbers are 0 to
+  65535, and a host of `.` means none.
+- A TXT value is one or more quoted strings of printable ASCII, joined into one text. Case, spaces
+  and `#` are kept, and the only escapes are `\"` and `\\`. It's sent in strings of 255 bytes of text.
+- The provider's values are compared by meaning, whatever their order, a host's case or final dot, or
+  where a text is split. There, a TXT value with no quotes is its own text.
 
 The file manages each name and type that it lists, and replaces whatever the provider had there.
 Taking its lines out deletes that record, unless someone else has changed it since. All other
 records stay as they are.
 
-The zone's MX, SRV and NS records protect their hosts, as an alias protects its target. A host is the
-last word of a value, in any case, with or without a final dot.
-- A file that would take away a host's answer is refused, even if that answer is a wildcard's.
-- Once the record stops naming the host, the step waits out the record's old TTL, from the first run
-  that finds it so. Lowering the TTL doesn't shorten what was cached before.
+TXT records are shared, so the file manages their values one by one.
+- A value is the file's once it's listed and applied, until a run finds it gone.
+- Other people's values are sent back exactly as they came. While a record has any, it keeps its TTL.
+- A file is refused if one of its texts would end up beside another, and both begin with the same one
+  of `v=spf1`, `v=DMARC1` and `v=DKIM1`, in any case. To replace someone else's policy, first list it
+  as it is and apply that.
+
+An alias has to end at an address, unless its own name has a label that begins with `_`. Then a TXT
+record will do. MX, SRV and TXT records make a name exist, so they can hide names from a wildcard,
+even their own.
+
+A host that the file names needs an address of its own, unless it's `.`, outside the zone or
+delegated. An alias or a wildcard won't do, and the record is never written before that address.
+
+The zone's MX, SRV and NS records protect their hosts, whoever's they are, as an alias protects its
+target. A host is the last word of a value, in any case, with or without a final dot.
+- A file that would take away a host's answer, or replace its addresses by an alias, is refused, even
+  if that answer is a wildcard's. Other types of record that remain there make no difference.
+- Once the record stops naming the host, the step waits out the record's old TTL, so one edit can move
+  mail. That counts from the provider's answer if the file changed the record, and otherwise from the
+  first run that finds it so. Lowering the TTL doesn't shorten what was cached before.
 - Below a delegation, only an NS record protects its host, since that address is the glue.
 - A host that's `.`, outside the zone or already without an answer holds nothing up. But a step that
   would let a wildcard answer for it only until a later step waits for that one, and the file is
@@ -80,8 +107,9 @@ count as sharing an alias's name, or as making a name exist.
 
 ## Limits
 - **A record belongs in one file.** If two files list it, the first to drop it deletes it.
-- A cached "no such name" isn't waited out. An alias follows its new target at once, and a resolver
-  that asked for the target before it existed may not find it until that answer expires.
+- A cached "no such name" isn't waited out. An alias, MX or SRV record follows its new target at
+  once, and a resolver that asked for the target before it existed may not find it until that answer
+  expires.
 - A first run takes every name to be old, as does the first run on state that has no names. If
   someone has just created one below a wildcard alias, an alias to it could loop in a cache.
 - A record that no run saw can't be waited out, such as one that left just before the first run.
@@ -112,26 +140,31 @@ The proofs are about one run, whatever the zone, the file and the saved state. T
 that the provider keeps to the API above, and that state.json is what the last run saved.
 
 Proved of what's sent:
-- A step only writes what the file lists. It only deletes a record that's no longer listed, and that
+- A step only writes the records and TXT values that the file lists, apart from other people's TXT
+  values that it sends back. It only deletes a record or a TXT value that's no longer listed, and that
   the saved state has as the file's, or as written by an unanswered step. It never leaves an alias
   beside another record.
+- A step that writes a TXT record sends each of other people's values as this run's listing spelled
+  it, with the record's TTL as it was, and none of theirs that the listing didn't have.
 - A step's call names the zone's latest known version, and puts and deletes just what the step says.
   The only other write is an empty change, if an earlier run left a call unanswered.
-- A plan is empty exactly when the zone has all of the file's records and none that's due for
-  deletion. If that's so and no call was left unanswered, `apply` writes nothing to the provider.
-  `plan` never does.
+- A plan is empty exactly when the zone has all of the file's records and TXT values, and none that's
+  due for deletion. A TXT record's TTL only counts if all of its values are listed. If that's so and
+  no call was left unanswered, `apply` writes nothing to the provider. `plan` never does.
 - A command only finds that the zone matches if it has all of the file's records, as far as the
   provider last confirmed. Turning that into the message and the exit code is only tested.
 
 Proved of what's saved:
-- A record is only saved as the file's, or as written by an unanswered step, if this run's file lists
-  it or it was already saved in one of those ways. `plan` takes on none.
+- A record or a TXT value is only saved as the file's, or as written by an unanswered step, if this
+  run's file lists it or it was already saved in one of those ways. `plan` takes on none.
 - Both commands save a listing's aliases and hosts as soon as they've read it, or else stop. Every
   save has all of those that the run knows the zone to have.
 - They also save at once that a record is no longer the file's, if the listing shows it changed or
-  gone.
+  gone, and the same of a TXT value that's gone.
 - An alias that a step replaces counts as cached for its whole TTL, from the time in the provider's
   answer to that step. One that's found gone counts from the time of the listing. No wait is cut short.
+- An MX or SRV record that a step replaces or deletes counts as cached for its whole TTL, from the time
+  in the provider's answer to that step.
 - An MX, SRV or NS record that's found to have dropped a host or changed its TTL counts as cached
   for its old TTL, from the time of the listing. That wait isn't cut short either.
 - A step is saved as unanswered before it's sent. A later run keeps it so, and sends no step, until
@@ -139,17 +172,24 @@ Proved of what's saved:
 
 Checked before every step is sent. It's proved that the check is made, on the listing as this run's
 steps have left it and with all of those waits, and that passing it means this:
-- A new alias doesn't loop, and each name on its chain has an answer, however a resolver mixes the
-  zone with the aliases that are remembered as cached. Names that other servers answer for are
-  taken on trust.
-- A name doesn't lose its last A, AAAA or CNAME record while an alias or an MX, SRV or NS record
-  points at it, in the zone or remembered as cached, unless the name is delegated to other servers.
-- A delegated name doesn't lose its last address while an NS record names it, in the zone or
-  remembered as cached.
+- A new alias doesn't loop, and each name on its chain has an address or an alias, however a resolver
+  mixes the zone with the aliases that are remembered as cached. A TXT record will do instead only
+  for one of the file's `_` aliases. Names that other servers answer for are taken on trust.
+- Each host of an MX or SRV record that's written has an address of its own once the step is taken,
+  unless other servers answer for it.
+- While an alias points at a name, in the zone or remembered as cached, the name doesn't lose its last
+  record, or the last of its A, AAAA, CNAME and TXT records. Its last address only gives way to an
+  alias, or to a TXT record if all the aliases to it are the file's `_` aliases. Delegated names are
+  left out.
+- While an MX, SRV or NS record names a host, in the zone or remembered as cached, the host doesn't
+  lose its last address, even to an alias. One that's already an alias stays one, or gets an address.
+  Below a delegation, only an NS record counts.
 
 Only tested, much of it against a fake provider with slow, lost and late calls, kills and power cuts:
-- Reading the file and the provider's listing, finding each record's hosts, and telling which names
-  other servers answer for.
+- Reading the file and the provider's listing, telling which spellings of a value mean the same,
+  splitting a text into strings, finding each record's hosts, and telling which names other servers
+  answer for and which have a `_` label.
+- The refusal of a second policy at one name.
 - That a signed zone gets the same plans, refusals and writes as it would unsigned.
 - A call's address and its JSON's field names, and telling a refused call from an unanswered one.
 - That runs keep each other out of the state folder, and that a save survives a crash.
@@ -160,7 +200,11 @@ Only tested, much of it against a fake provider with slow, lost and late calls, 
   passing one from it, and the aliases that resolvers cache from it.
   These are tried on every move between a set of small zones, against a plain model of RFC 4592.
   Noticing the names that other people create below one is tested against the fake provider.
-- The wait before deleting one of a name's two kinds of address.
+- The wait before deleting some of a name's records while others stay.
+- That an alias or a host which reaches an address through other aliases isn't left with just a TXT
+  record, and that a new MX or SRV record waits for a cached alias at its host that leads nowhere.
+  These are tried on random moves between small zones, against a plain model of a resolver.
 
 Moving every site in a zone of 30,000 records takes about 15 seconds, plus the provider's own time
-for one call per step. That grows with the square of the zone's size.
+for one call per step. So does moving all of its mail and DKIM keys. That grows with the square of the
+zone's size, in which other people's MX, SRV and TXT records count too.
