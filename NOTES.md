@@ -1,9 +1,7 @@
 # Notes
 
 ## Open questions about the spec
-- **May the target of a `_` alias go from an address to just a TXT record?** Such an alias may end at a TXT record, but a target can't lose its last address. We allow it if every alias that leads there is the file's own and may end so. Anyone else's alias keeps the address, whatever its name.
-- **May a host with no answer be given an alias?** No host may become an alias, but one with no answer holds nothing up. We allow it, since no address is lost. A host that gets its address from a wildcard can't be given one.
-- **Does a new MX or SRV record wait for a cached alias at its host?** There may be one if the host was an alias, or is new below a wildcard alias. We only wait if that alias may not lead to an address. Otherwise a resolver may follow that alias until it expires, much as it may keep an old address after any change.
+- **May a name be released while a call for it is unanswered?** `release` can't ask the provider what became of the call, or cancel it. We allow it, since the `apply` that would settle the call would also delete the name. Whatever the call wrote is released too, and its types are printed. The next `apply` still checks or cancels it, but until then it can take effect late, even if it's a deletion.
 
 ## Rules that must always hold
 1. An alias is never written before its target resolves.
@@ -11,19 +9,22 @@
 3. No step leaves an alias looping, even for a resolver that mixes cached answers with fresh ones.
 4. No step leaves an alias sharing its name with another record.
 5. Records that the file doesn't manage are never changed or deleted.
-6. A call that went unanswered is never taken for done or for not done. The next run finds out first.
+6. A call that went unanswered is never taken for done or for not done. The next run that calls the provider finds out first.
 7. Once everything is applied, running again writes nothing, however the provider spells the values. `plan` never writes to the provider.
 8. No step stops a wildcard from answering for a name that an alias points at, in the zone or in a cache, unless the step itself answers for that name.
 9. A signed zone gets the same plans, refusals and writes as the same zone unsigned.
 10. A host never loses its answer, or has its addresses replaced by an alias, while an MX, SRV or NS record names it, in the zone or in a cache. Below a delegation, only an NS record counts.
 11. An MX or SRV record is never written before each of its hosts has an address of its own, unless other servers answer for that host.
 12. A TXT value that isn't the file's is never changed, lost or brought back, even after an unanswered call.
+13. No later run changes or deletes a released record, unless the file lists it again.
+14. A release leaves every other name's records the file's.
 
 ## Other rules
 - The provider's API is the one in README.md, and a real provider needs an adapter. These rules rely on three things in it: a call can swap a name's records at once, a call is refused if the zone has changed since it was read, and each answer has the provider's time.
-- The file manages each name and type that it lists, and each that it used to list, as long as nobody else has changed that record since. TXT values are managed one by one instead, and become the file's as soon as an accepted `apply` finds them both listed and in the zone.
+- The file manages each name and type that it lists, and each that it used to list, as long as nobody else has changed that record since and the name hasn't been released. TXT values are managed one by one instead, and become the file's as soon as an accepted `apply` finds them both listed and in the zone.
 - A call changes one name. So if aliases rely on a wildcard for `a.eu` and `b.eu`, a file that gives both addresses is refused, since either would hide the other. Listing `*.eu` too gets past that.
 - An alias in the file has to end at an A or AAAA record, outside the zone, or below an NS delegation. A TXT record will only do for a `_` alias, and a name that only a wildcard answers for never will.
+- The target of a `_` alias may go from an address to just a TXT record if every alias that leads there is the file's own and may end so. Anyone else's alias keeps the address, whatever its name.
 - A file is refused as a whole, even if some of its steps would be safe.
 - An alias protects its target's last address, or else its TXT record, or else its last record of any type that the file can list. That goes for what a wildcard answers too, and for an address that it reaches through other aliases, or would while the file is being applied.
 - A file is refused if it would delete the target of someone else's alias, or aliases that already loop. To remove a loop, first list one of its names with an address.
@@ -43,13 +44,19 @@
 - An MX, SRV or NS record holds up the same steps as someone else's alias to its host would: deleting the host even if a wildcard would take over, deleting or hiding the wildcard that answers for it, and deleting one kind of its address once the record is leaving. A host that's already an alias has an answer even if its chain is broken, and one with only MX, SRV or TXT records has none.
 - An alias below a delegation isn't glue. A wildcard there is protected as glue, if it's all that the zone has for an NS record's host.
 - A step waits if it would let a wildcard answer for a host that has no answer, and a later step would take that away again or turn it into an alias. So `*.apps` is deleted before the `db.eu.apps` that hides `eu.apps` from it. If no order will do, the file is refused.
-- No chain runs through those records, so they never hold up a new alias's chain, or a deletion that lets a wildcard answer for their host.
+- A host with no answer may be given an alias, since no address is lost. One that gets its address from a wildcard can't be.
+- A new MX or SRV record only waits for a cached alias at its host if that alias may not lead to an address. There may be one if the host was an alias, or is new below a wildcard alias.
+- No chain runs through MX, SRV or NS records, so they never hold up a new alias's chain, or a deletion that lets a wildcard answer for their host.
 - Messages name one of them as `the MX record of example.com`. If several are in the way, any one may be named.
 - A provider's TXT value counts as having no quotes if it doesn't begin with one. One that can't be read is someone else's, and still counts as a policy if it begins like one.
 - Steps print the file's TXT values in strings of 255 bytes, even those that are being taken out, however the provider spelled them.
 - An MX, SRV or TXT record that the provider lists twice is taken as one, with all of the values and the longer TTL.
 - `apply` stops at the first step that fails. A call has 30 seconds, and up to four tries where trying again can't repeat a write.
 - `plan` needs the state folder's lock, since it has to save what it sees. So it can't run during an `apply`, or on a folder that it can't write.
-- A second run of either command on the same folder exits with 2 at once. State that's damaged, or another zone's, is refused and kept.
+- A second run of any command on the same folder exits with 2 at once. State that's damaged, or another zone's, is refused and kept.
+- `release` goes by the saved state, so it prints a type even if someone has changed that record since the last run. A state folder that doesn't exist yet has nothing to release.
+- A release cuts no wait short. What the name pointed at is protected as it would be for anyone else's record.
+- `release` checks the file's lines, then NAME, then that NAME isn't listed, and then the state folder. It doesn't ask whether `apply` would refuse the file.
+- A release whose save fails puts the old state back, if the disk lets it. One that's killed, or whose output is lost, may have been made, and can be run again.
 - The time that README.md gives for a zone of 30,000 records is good enough.
 - The file needs its `zone` line, so an empty file deletes nothing. A record that's listed twice is a mistake, and so is a relative name that ends with the zone's own.
