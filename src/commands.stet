@@ -1,4 +1,4 @@
-// The two commands. Each returns whether the zone now matches the file.
+// The commands. `plan` and `apply` return whether the zone now matches the file.
 import ./caches { Caches }
 import ./changes
 import ./memory { Memory }
@@ -16,6 +16,9 @@ pub data StepFailed { step: Step, failure: WriteFailure }
 
 // An earlier run's call could still take effect, so this run took no step.
 pub data StillInFlight { reason: Text }
+
+// The next `apply` would take this name on again, so it wasn't released.
+pub data StillListed { name: Name }
 
 // The caches have each wait that the saved state and the listing call for. They also have one for
 // each alias and host that this run has replaced, which starts at the time in the provider's
@@ -333,6 +336,18 @@ pub fn apply(file: ZoneFile, host: Provider, folder: StateFolder) -> Bool {
   report.print_waiting(rest)
   report.print(report.apply_summary(steps.ready.size, rest))
   rest.is_empty()
+}
+
+pub fn release(file: ZoneFile, name: Name, folder: StateFolder) {
+  if file.entries.has(name) { fail StillListed { name } }
+
+  _lock = folder.lock()
+  loaded = folder.load(file.origin)
+  var known = copy loaded
+  kinds = known.release(name)
+  if known != loaded { folder.save(known) }
+
+  report.print(report.release_summary(name, kinds))
 }
 
 // Reads the state and the zone, and saves at once what it sees. However this run ends, resolvers

@@ -1443,6 +1443,200 @@ test "a record that our own unanswered call changed stays ours, though plan sees
   })
 }
 
+// ## Releasing a name
+
+fn release(name: Str) -> CommandResult { run_command("release zone.txt {name} --state state") }
+
+fn success(line: Str) -> CommandResult { CommandResult { stdout: "{line}\n" } }
+
+const db = `db 60 A 192.0.2.1; db 60 TXT "a"`
+
+fn apply_second_file(lines: Str) -> CommandResult {
+  write_file("second.txt", "zone example.com\n{lines.replace(";", "\n")}")
+  run_command("apply second.txt --state second")
+}
+
+test "a name is handed from one file to another" {
+  with_provider(() => {
+    web = "web 60 A 192.0.2.2"
+    matches = success("The zone matches the file.")
+    start_with("{db}; {web}")
+    since = checkpoint()
+    expect apply_second_file(db) == matches
+
+    write_zone(web)
+    releasing = checkpoint()
+    expect release("db") == success("Released db.example.com: A, TXT.")
+    expect release("db") == success("Nothing to release at db.example.com.")
+    expect releasing.outgoing_calls("GET").is_empty()
+    expect plan() == matches and apply() == matches and since.outgoing_calls("POST").is_empty()
+
+    start_with("")
+    expect Peers.listing() == db
+    expect apply_second_file("").exit_code == 0 and Peers.listing() == ""
+  })
+}
+
+test "a release needs neither of the provider's settings, and reads older state" {
+  scenarios.run(main, autostart: false, () => {
+    write_zone("")
+    expect release("db") == success("Nothing to release at db.example.com.")
+    expect read_file("state/state.json") is none
+
+    write_file(
+      "state/state.json",
+      `{"origin":"example.com","owned":{"db.example.com":{"a":{"ttl":60,"values":["192.0.2.1"]}}},`
+        + `"aliases":{},"caches":{"expiries":{}},"unanswered":[]}`,
+    )
+
+    expect release("db") == success("Released db.example.com: A.")
+  })
+}
+
+test "a release is of one name, written as in the file, and of none below it" {
+  with_provider(() => {
+    released = "*.shop 60 A 192.0.2.2; shop 60 A 192.0.2.1"
+    start_with("{released}; eu.shop 60 A 192.0.2.3")
+    write_zone("")
+    expect release("SHOP.example.com.") == success("Released shop.example.com: A.")
+    expect release("*.shop") == success("Released *.shop.example.com: A.")
+    expect writes_of_apply(0) == 1 and Peers.listing() == released
+  })
+}
+
+test "a release calls off a waiting deletion, and the name can be listed again" {
+  with_provider(() => {
+    Peers.set_clock(0)
+    start_with(old_site)
+    write_zone(new_site)
+    expect apply().exit_code == 3
+    expect release("old") == success("Released old.example.com: A.")
+    expect_no_more_writes()
+    Peers.set_clock(300)
+    expect_no_more_writes()
+
+    write_zone(both_sites)
+    expect_no_more_writes()
+    write_zone(new_site)
+    expect writes_of_apply(0) == 1 and Peers.listing() == new_site
+  })
+}
+
+test "a release cuts no wait short, whether it's of the alias or of its old target" {
+  with_provider(() => {
+    Peers.set_clock(0)
+    start_with(old_site)
+    write_zone(new_site)
+    expect apply().exit_code == 3
+
+    write_zone("new 60 A 192.0.2.2")
+    expect release("www") == success("Released www.example.com: CNAME.")
+    if each(false, true) {
+      expect release("old").exit_code == 0
+      start_with("new 60 A 192.0.2.2; old 60 A 192.0.2.1")
+      write_zone("new 60 A 192.0.2.2")
+    }
+
+    expect_to_wait_until(300)
+    expect Peers.listing() == new_site
+  })
+}
+
+test "released TXT values are someone else's" {
+  with_provider(() => {
+    start_with(`@ 300 TXT "v=spf1 mx -all"; @ 300 MX 10 mx.example.net.`)
+    write_zone("")
+    expect release("@") == success("Released example.com: MX, TXT.")
+    expect_refusal(
+      `@ 300 TXT "v=spf1 -all"`,
+      "example.com would have two TXT values that begin with v=spf1",
+    )
+
+    write_zone(`@ 60 TXT "a"`)
+    since = checkpoint()
+    expect apply() == CommandResult {
+      stdout: """
+        Now:
+          change example.com: 300 TXT "v=spf1 mx -all" -> 300 TXT "a", 300 TXT "v=spf1 mx -all"
+        Took 1 step. The zone matches the file.
+
+        """,
+    }
+
+    expect since.outgoing_calls("POST").size == 1 and Peers.find("example.com", "MX") is not none
+  })
+}
+
+test "a released alias protects its target, and is waited out once its new owner deletes it" {
+  with_provider(() => {
+    Peers.set_clock(0)
+    start_with("www 60 CNAME web; web 60 A 192.0.2.1")
+    write_zone("web 60 A 192.0.2.1")
+    expect release("www") == success("Released www.example.com: CNAME.")
+    if each(true, false) {
+      expect_refusal(
+        "",
+        "web.example.com can't be deleted, since www.example.com would still point at it",
+      )
+    }
+
+    Peers.delete("www.example.com", "CNAME")
+    write_zone("")
+    expect apply().exit_code == 3
+    expect_to_wait_until(60)
+  })
+}
+
+test "a release is refused for a name that's listed or not valid, or a mistake in the file" {
+  with_provider(() => {
+    start_with(db)
+    write_zone("db 60 A 192.0.2.1")
+    expect release("db") == failure(1, "db.example.com is still in the file")
+    expect release("a..b") == failure(2, `can't release "a..b": that isn't a valid DNS name`)
+    expect release("db.example.net.")
+      == failure(2, `can't release "db.example.net.": the name is outside the zone`)
+    expect release("db.example.com") == failure(
+      2,
+      `can't release "db.example.com": a name that ends with the zone's own needs a final dot`,
+    )
+
+    unnamed = release("")
+    expect unnamed.exit_code == 2 and unnamed.stderr.contains("NAME")
+
+    write_zone("web 60 A")
+    expect release("db") == failure(1, "line 2: expected NAME TTL TYPE VALUE")
+
+    start_with("db 60 A 192.0.2.1")
+    expect Peers.listing() == "db 60 A 192.0.2.1"
+  })
+}
+
+test "a release is refused by a state folder that's in use, damaged or another zone's" {
+  with_provider(() => {
+    write_zone(db)
+    (_, refused) = tasks.all(
+      () => apply_while(:slow(10s)),
+      () => {
+        _ = tasks.sleep(5s)
+        write_zone("")
+        release("db")
+      },
+    )
+
+    expect refused == failure(2, "can't use the state folder: another run is using it")
+
+    write_file("zone.txt", "zone example.net")
+    expect release("db")
+      == failure(2, "can't use the state folder: it belongs to the zone example.com")
+
+    start_with("")
+    expect Peers.listing() == ""
+
+    write_file("state/state.json", "\{")
+    expect release("db").exit_code == 2 and read_file("state/state.json") == "\{"
+  })
+}
+
 // ## Failures before the first write
 
 test "a missing file, setting or command is a mistake in the setup" {

@@ -297,6 +297,13 @@ pub fn Memory.adopt(edit self, zone: Zone, listed: Entries) {
   }
 }
 
+// Gives up all of a name's records, and returns their kinds. What resolvers may have cached is no
+// different for that, so every wait stays.
+pub fn Memory.release(edit self, name: Name) -> List<Kind> {
+  ours = @owned.swap_remove(name) else Entry {}
+  Kind.all.filter(kind => ours.get(kind) is not none)
+}
+
 // Notes a step that took effect in `zone` no later than `now`.
 pub fn Memory.record(edit self, zone: Zone, step: Step, now: Moment) {
   claim @caches.covers_step(step, zone.origin, now)

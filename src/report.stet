@@ -49,6 +49,11 @@ pub fn apply_summary(taken: Int, rest: Plan) -> Text {
   "{done}{count_steps(rest.waiting.size)} left, so run again after {describe_time(next_run)}."
 }
 
+pub fn release_summary(name: Name, kinds: [Kind]) -> Text {
+  if kinds.is_empty() { return "Nothing to release at {name}." }
+  "Released {name}: {kinds.map(kind => kind.label).join(", ")}."
+}
+
 fn count_steps(count: Int) -> Text { count.with_noun("step", "steps") }
 
 pub fn describe(step: Step) -> Text {

@@ -112,7 +112,8 @@ fn text_value(written: Str) -> Text {
 
 fn parse_ttl(text: Str) -> Ttl? { Ttl.of(try text.parse_digits(10)) }
 
-fn ZoneFile.owner_name(self, written: Str) -> Name {
+// The full name for one that's written at the start of a record's line.
+pub fn ZoneFile.owner_name(self, written: Str) -> Name {
   name = @full_name(written)
   if name.size > max_name_bytes or not is_valid_name(name.trim_prefix("*.")) {
     fail Mistake.bad_name
