@@ -1637,6 +1637,74 @@ test "a release is refused by a state folder that's in use, damaged or another z
   })
 }
 
+test "what an unanswered call wrote is released too, and the call is still checked" {
+  with_provider(() => {
+    if each(false, true) { start_with(`db 60 A 192.0.2.9; db 60 TXT "b"`) }
+    apply_late(db)
+    write_zone("")
+    if each(false, true) { expect plan().exit_code == 3 }
+    expect release("db") == success("Released db.example.com: A, TXT.")
+    expect release("db") == success("Nothing to release at db.example.com.")
+    expect plan().exit_code == 0
+
+    run = apply()
+    expect run.exit_code == 0 and run.stdout.contains("(done)")
+    expect_no_more_writes()
+    expect Peers.listing() == db
+  })
+}
+
+test "another name's unanswered call is no part of a release" {
+  with_provider(() => {
+    start_with(db)
+    apply_late("{db}; eu.db 60 A 192.0.2.2")
+    write_zone("")
+    expect release("db").exit_code == 0
+    expect apply().exit_code == 0 and Peers.listing() == db
+  })
+}
+
+test "a name that was released with a call unanswered can be listed again" {
+  with_provider(() => {
+    write_zone(db)
+    expect apply_while(each(:drop, :late(1s))).exit_code == 5
+    wait(2s)
+    write_zone("")
+    expect release("db") == success("Released db.example.com: A, TXT.")
+    start_with(db)
+    start_with("")
+    expect Peers.listing() == ""
+  })
+}
+
+test "the next apply cancels a late deletion of a released name" {
+  with_provider(() => {
+    start_with(db)
+    write_zone("")
+    expect apply_while(:late(5m)).exit_code == 5
+    expect release("db") == success("Released db.example.com: A, TXT.")
+    expect plan().stdout.contains("could still take effect")
+    expect apply().exit_code == 0
+
+    wait(6m)
+    expect_no_more_writes()
+    expect Peers.listing() == db
+  })
+}
+
+test "a released alias that an unanswered call moved is still waited out" {
+  with_provider(() => {
+    Peers.set_clock(0)
+    start_with("new 60 A 192.0.2.2; {old_site}")
+    apply_late(new_site)
+    write_zone("new 60 A 192.0.2.2")
+    expect release("www") == success("Released www.example.com: CNAME.")
+    expect apply().exit_code == 3
+    expect_to_wait_until(300)
+    expect Peers.listing() == new_site
+  })
+}
+
 // ## Failures before the first write
 
 test "a missing file, setting or command is a mistake in the setup" {

@@ -30,7 +30,7 @@ pub spec fn Memory.owns(self, name: Name, part: Part) -> Bool {
 
 // The record is ours, or will be if an unanswered step turns out to have written it.
 pub spec fn Memory.may_own(self, name: Name, part: Part) -> Bool {
-  @owns(name, part) or any step in @unanswered { step.writes(name, part) }
+  @owns(name, part) or any step in @unanswered { step.writes(name, part) and not step.is_released }
 }
 
 // Whatever this owns, `earlier` might have owned too, or else the file lists it.
@@ -297,11 +297,18 @@ pub fn Memory.adopt(edit self, zone: Zone, listed: Entries) {
   }
 }
 
-// Gives up all of a name's records, and returns their kinds. What resolvers may have cached is no
-// different for that, so every wait stays.
+// Gives up all of a name's records, even those that an unanswered step may have written, and
+// returns their kinds. Such a step still has to be settled, and every wait stays.
 pub fn Memory.release(edit self, name: Name) -> List<Kind> {
-  ours = @owned.swap_remove(name) else Entry {}
-  Kind.all.filter(kind => ours.get(kind) is not none)
+  var ours: List<Entry> = [@owned.swap_remove(name) else Entry {}]
+  for edit step in @unanswered {
+    if step.name != name or step.is_released { continue }
+
+    step.is_released = true
+    ours.push(step.after.filter(part => not step.before.holds(part)))
+  }
+
+  Kind.all.filter(kind => ours.any(entry => entry.get(kind) is not none))
 }
 
 // Notes a step that took effect in `zone` no later than `now`.
@@ -327,15 +334,20 @@ pub fn Memory.record(edit self, zone: Zone, step: Step, now: Moment) {
   }
 
   claim every name: Name, part: Part {
-    if @owns(name, part) { (old self).owns(name, part) or step.writes(name, part) }
+    if @owns(name, part) {
+      (old self).owns(name, part) or (step.writes(name, part) and not step.is_released)
+    }
   }
 
   @caches.note(zone, step, now)
   @copy_hosts(zone, step.old_hosts(zone.origin))
   @copy_hosts(zone, step.new_hosts(zone.origin))
 
-  ours = records.entry_of(@owned, step.name)
-  @own(step.name, step.after.filter(part => ours.holds(part) or not step.before.holds(part)))
+  if not step.is_released {
+    ours = records.entry_of(@owned, step.name)
+    @own(step.name, step.after.filter(part => ours.holds(part) or not step.before.holds(part)))
+  }
+
   if zone.has(step.name) { @names.add(step.name) } else { @names.swap_remove(step.name) }
   @has_all_names = not @names.is_empty()
 

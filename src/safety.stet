@@ -367,7 +367,7 @@ fn loss_hold(zone: Zone, caches: Caches, outlook: Outlook, step: Step) -> Hold? 
     cover = zone.nearest_wildcard(target) else continue
     if cover.wildcard != step.name { continue }
 
-    effect = Step { name: target, before: copy step.before, after: copy step.after, theirs: [] }
+    effect = Step { ..step, name: target, theirs: [] }
     reason = name_hold(zone, caches, outlook, effect) else continue
     if zone.is_vacant(cover.branch) { return reason }
   }

@@ -18,7 +18,14 @@ pub data Zone {
 
 // A change to one name, which the provider makes all at once. `theirs` has other people's TXT
 // values there.
-pub data Step { name: Name, before: Entry, after: Entry, theirs: List<Spelling> = [] }
+pub data Step {
+  name: Name,
+  before: Entry,
+  after: Entry,
+  theirs: List<Spelling> = [],
+  // The name was released while this step was unanswered, so what it wrote isn't the file's.
+  is_released: Bool = false,
+}
 
 // Where a chain of aliases ends. `hops` counts the aliases on the way, and `text` is a name with a
 // TXT record and no address.
