@@ -57,6 +57,6 @@
 - `release` goes by the saved state, so it prints a type even if someone has changed that record since the last run. A state folder that doesn't exist yet has nothing to release.
 - A release cuts no wait short. What the name pointed at is protected as it would be for anyone else's record.
 - `release` checks the file's lines, then NAME, then that NAME isn't listed, and then the state folder. It doesn't ask whether `apply` would refuse the file.
-- A release whose save fails puts the old state back, if the disk lets it. One that's killed, or whose output is lost, may have been made, and can be run again.
+- A release whose save fails puts the old state back. If the disk fails that too, its message says so. One that's killed, or whose output is lost, may have been made, and can be run again.
 - The time that README.md gives for a zone of 30,000 records is good enough.
 - The file needs its `zone` line, so an empty file deletes nothing. A record that's listed twice is a mistake, and so is a relative name that ends with the zone's own.

@@ -7,7 +7,7 @@ import ./provider { Provider, Snapshot, WriteFailure }
 import ./records { Name, Part, Spelling }
 import ./report
 import ./safety
-import ./state_folder { StateFolder }
+import ./state_folder { StateFolder, Unusable }
 import ./zone_file { ZoneFile }
 import ./zones { Step, Zone }
 
@@ -345,9 +345,25 @@ pub fn release(file: ZoneFile, name: Name, folder: StateFolder) {
   loaded = folder.load(file.origin)
   var known = copy loaded
   kinds = known.release(name)
-  if known != loaded { folder.save(known) }
+
+  // Even with nothing to save, an earlier release may have been killed before its save was durable.
+  if known == loaded { folder.sync() } else { save_or_undo(folder, known, loaded) }
 
   report.print(report.release_summary(name, kinds))
+}
+
+// A save can fail after it has replaced the file, and a release that fails has to release nothing.
+fn save_or_undo(folder: StateFolder, known: Memory, loaded: Memory) {
+  folder.save(known) catch failure {
+    folder.save(loaded) catch _ {
+      is_unchanged = (folder.load(loaded.origin) == loaded) catch _ { false }
+      if not is_unchanged {
+        fail Unusable { reason: "{failure.reason}, and the release may not have been undone" }
+      }
+    }
+
+    fail failure
+  }
 }
 
 // Reads the state and the zone, and saves at once what it sees. However this run ends, resolvers

@@ -1705,6 +1705,67 @@ test "a released alias that an unanswered call moved is still waited out" {
   })
 }
 
+// The file has dropped `db` and `web`, and the call that wrote one of `db`'s records may be
+// unanswered.
+fn drop_db_and_web() {
+  start_with("db 60 A 192.0.2.1; web 60 A 192.0.2.2")
+  lines = "{db}; web 60 A 192.0.2.2"
+  if each(false, true) { apply_late(lines) } else { start_with(lines) }
+  write_zone("")
+}
+
+test "a release happens completely or not at all, and lasts once it has exited with 0" {
+  with_provider(() => {
+    drop_db_and_web()
+    scenarios.check_all_or_nothing("release zone.txt db --state state")
+  })
+}
+
+test "a release that the disk fails releases nothing, or says that the undoing failed too" {
+  with_provider(() => {
+    drop_db_and_web()
+    run = simulate(only: [:error], () => release("db"))
+    expect run == success("Released db.example.com: A, TXT.") or run.exit_code == 2
+
+    // A disk that goes on failing can leave no way to tell, and then running again settles it.
+    is_in_doubt = run.stderr.contains("may not have been undone")
+    if is_in_doubt { expect release("db").exit_code == 0 }
+    is_released = run.exit_code == 0 or is_in_doubt
+    expect apply().exit_code == 0 and Peers.listing() == if is_released { db } else { "" }
+  })
+}
+
+test "a release is undone if just its last sync fails" {
+  with_provider(() => {
+    start_with(db)
+    write_zone("")
+    run = simulate(replay: "error(Disk.sync_yielding, 3, failed(other))", () => release("db"))
+    expect run
+      == failure(2, `can't use the state folder: "state/state.json": the system reported an error`)
+    expect apply().exit_code == 0 and Peers.listing() == ""
+  })
+}
+
+test "two releases at once don't lose each other's work" {
+  with_provider(() => {
+    drop_db_and_web()
+    scenarios.check_concurrent(
+      "release zone.txt db --state state",
+      "release zone.txt {each("web", "db")} --state state",
+      busy: ["another run is using it"],
+    )
+  })
+}
+
+test "a release during an apply either keeps the records, or doesn't say that it has" {
+  with_provider(() => {
+    drop_db_and_web()
+    (_, run) = simulate(only: [], () => tasks.all(() => apply(), () => release("db")))
+    finish()
+    expect Peers.listing() == if run.stdout.starts_with("Released") { db } else { "" }
+  })
+}
+
 // ## Failures before the first write
 
 test "a missing file, setting or command is a mistake in the setup" {

@@ -52,4 +52,9 @@ pub fn StateFolder.save(self, latest: Memory) {
   io.save(@file(), json.encode(latest)) catch e { fail Unusable { reason: "{e}" } }
 }
 
+// Makes the state that `load` reads last through a power cut.
+pub fn StateFolder.sync(self) {
+  io.sync(@path) catch e { fail Unusable { reason: "{e}" } }
+}
+
 fn StateFolder.file(self) -> Path { "{@path}/state.json" }
