@@ -2330,3 +2330,56 @@ test "whatever fails while the file and someone else change a TXT record at once
     expect Peers.listing() == "example.com 60 TXT theirs=2"
   })
 }
+
+type Handover =
+  | list(Host, has_second_address: Bool)
+  | unlist(Host)
+  | release(Host)
+  | plan
+  | apply(Call)
+
+type Handovers = List<Handover> where it.size <= 14
+
+fn records_at(host: Host) -> List<fake_provider.Record> {
+  ["A", "TXT"].filter_map(kind => Peers.find("{host}.example.com", kind))
+}
+
+fn lines_for(host: Host, has_second_address: Bool = false) -> Text {
+  "{host} 60 A 192.0.2.{if has_second_address { 2 } else { 1 }}; {host} 60 TXT \"{host}\""
+}
+
+// `released` has each released name's records as they were then, until it's listed again.
+test "through any history of releases and lost calls, just the released records stay" (
+  listed: Set<Host>,
+  events: Handovers,
+) {
+  with_provider(() => {
+    var lines = Map.of(listed.keys(), host => (host, lines_for(host)))
+    var released = Map<Host, List<fake_provider.Record>>()
+    start_with(lines.values().join("; "))
+    for event in events {
+      match event {
+        :list(host, has_second_address) => {
+          lines[host] = lines_for(host, has_second_address)
+          if released.swap_remove(host) is not none { start_with(lines.values().join("; ")) }
+        }
+        :unlist(host) => _ = lines.swap_remove(host)
+        :release(host) => {
+          expect release("{host}").exit_code == if lines.has(host) { 1 } else { 0 }
+          if not lines.has(host) { released[host] = records_at(host) }
+        }
+        :plan => expect plan().exit_code is 0 | 3
+        :apply(:answered) => expect apply().exit_code == 0
+        :apply(:lost) => expect apply_while(:drop).exit_code is 0 | 5
+        :apply(:late) => expect apply_while(:late(1s)).exit_code is 0 | 5
+      }
+
+      wait(2s)
+      write_zone(lines.values().join("; "))
+      for host, kept in released { expect records_at(host) == kept }
+    }
+
+    start_with("")
+    for host in Host.all { expect records_at(host) == (released.get(host) else []) }
+  })
+}

@@ -1,5 +1,5 @@
 #!/usr/bin/env python3
-# Runs the built tool, $PROGRAM, over a real socket: a move with a lost reply, and large zones.
+# Runs the built tool, $PROGRAM, over a real socket: a move with a lost reply, a release, and large zones.
 import datetime
 import os
 import pathlib
@@ -17,13 +17,13 @@ server = provider.Provider(int(os.environ["PORT"]))
 threading.Thread(target=server.serve_forever, daemon=True).start()
 
 
-def run(command, lines, exit_code, token=provider.TOKEN):
+def run(command, lines, exit_code, token=provider.TOKEN, name=None):
     """Runs a command on a file with these records. Returns what it printed, and how many writes it made."""
     pathlib.Path("zone.txt").write_text("zone example.com\n" + "\n".join(lines))
     settings = {"DNS_PROVIDER_URL": f"http://127.0.0.1:{server.server_port}", "DNS_PROVIDER_TOKEN": token}
     writes, start = server.writes, time.monotonic()
     result = subprocess.run(
-        [os.environ["PROGRAM"], command, "zone.txt", "--state", "state"],
+        [os.environ["PROGRAM"], command, "zone.txt", *([name] if name else []), "--state", "state"],
         env={**os.environ, **settings},
         capture_output=True,
         text=True,
@@ -149,9 +149,25 @@ def test_replacing_many_names_that_are_their_own_hosts():
     assert run("apply", aliases, 0)[1] == SITES
 
 
+def test_releasing_a_name_of_a_large_file_after_a_lost_reply():
+    server.records.clear()
+    run("apply", sites(SITES, "old"), 0)
+    server.drops_replies = True
+    run("apply", sites(SITES, "old") + ["*.db 60 A 192.0.2.2"], 5)
+    server.drops_replies = False
+
+    assert run("release", sites(SITES, "old"), 0, token="", name="*.db") == ("Released *.db.example.com: A.\n", 0)
+    assert run("release", [], 0, token="", name="old7") == ("Released old7.example.com: A.\n", 0)
+    run("apply", [], 3)
+    wait_out_caches()
+    run("apply", [], 0)
+    assert names() == ["*.db", "old7"]
+
+
 test_move_with_lost_reply()
 test_moving_every_site_of_a_large_zone()
 test_moving_every_mail_server_of_a_large_signed_zone()
 test_emptying_a_large_zone_whose_hosts_have_no_answer()
 test_moving_the_mail_and_keys_that_a_large_file_lists()
 test_replacing_many_names_that_are_their_own_hosts()
+test_releasing_a_name_of_a_large_file_after_a_lost_reply()
