@@ -339,6 +339,32 @@ pub fn apply(file: ZoneFile, host: Provider, folder: StateFolder) -> Bool {
 }
 
 pub fn release(file: ZoneFile, name: Name, folder: StateFolder) {
+  claim never uses network
+  claim never uses files except [
+    StateFolder.lock,
+    StateFolder.load,
+    StateFolder.save,
+    StateFolder.sync,
+  ]
+  claim (fails StillListed) == file.entries.has(name)
+  claim if file.entries.has(name) { StateFolder.save never called }
+
+  // All that it ever saves is the state without this name, or the state as it was.
+  claim before StateFolder.save(_, saved) {
+    last StateFolder.load returned loaded
+      and (saved.is_release_of(loaded, name) or identical(saved, loaded))
+  }
+
+  // It only succeeds once the saved state has nothing of this name's.
+  claim if succeeds {
+    if StateFolder.save called {
+      last StateFolder.save(_, saved) returned _
+        and every part: Part { not saved.may_own(name, part) }
+    } else {
+      last StateFolder.load returned loaded and every part: Part { not loaded.may_own(name, part) }
+    }
+  }
+
   if file.entries.has(name) { fail StillListed { name } }
 
   _lock = folder.lock()

@@ -51,6 +51,13 @@ claim before commands.apply(file, _, _) {
   last zone_file.parse returned parsed and identical(file, parsed)
 }
 
+claim before commands.release(file, name, _) {
+  last zone_file.parse returned parsed
+    and identical(file, parsed)
+    and last zone_file.ZoneFile.owner_name returned named
+    and name == named
+}
+
 fn read_zone_file(file: cli.File) -> zone_file.ZoneFile {
   text = io.read_text(file.path()) catch e { fail Failure { exit: :bad_setup, message: "{e}" } }
   zone_file.parse(text) catch e {

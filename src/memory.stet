@@ -28,7 +28,8 @@ pub spec fn Memory.owns(self, name: Name, part: Part) -> Bool {
   @owned.get(name) is some(entry) and entry.holds(part)
 }
 
-// The record is ours, or will be if an unanswered step turns out to have written it.
+// The record is ours, or will be if an unanswered step turns out to have written it. `apply` only
+// touches such records, and those that the file lists.
 pub spec fn Memory.may_own(self, name: Name, part: Part) -> Bool {
   @owns(name, part) or any step in @unanswered { step.writes(name, part) and not step.is_released }
 }
@@ -297,9 +298,29 @@ pub fn Memory.adopt(edit self, zone: Zone, listed: Entries) {
   }
 }
 
+// Nothing at `name` is ours any more, or can become so by an unanswered step. Every other name's
+// records, every wait and every step that has to be settled are as in `earlier`.
+pub spec fn Memory.is_release_of(self, earlier: Memory, name: Name) -> Bool {
+  (every part: Part { not @may_own(name, part) })
+    and (every other: Name, part: Part {
+      if other != name {
+        @owns(other, part) == earlier.owns(other, part)
+          and @may_own(other, part) == earlier.may_own(other, part)
+      }
+    })
+    and @unanswered.size == earlier.unanswered.size
+    and (every at in 0..@unanswered.size {
+      Step { ..@unanswered[at], is_released: earlier.unanswered[at].is_released }
+        == earlier.unanswered[at]
+    })
+    and identical(self, Memory { ..earlier, owned: @owned, unanswered: @unanswered })
+}
+
 // Gives up all of a name's records, even those that an unanswered step may have written, and
 // returns their kinds. Such a step still has to be settled, and every wait stays.
 pub fn Memory.release(edit self, name: Name) -> List<Kind> {
+  claim @is_release_of(old self, name)
+
   var ours: List<Entry> = [@owned.swap_remove(name) else Entry {}]
   for edit step in @unanswered {
     if step.name != name or step.is_released { continue }

@@ -54,6 +54,8 @@ pub fn StateFolder.save(self, latest: Memory) {
 
 // Makes the state that `load` reads last through a power cut.
 pub fn StateFolder.sync(self) {
+  claim never uses files except [io.sync]
+
   io.sync(@path) catch e { fail Unusable { reason: "{e}" } }
 }
 
