@@ -5,13 +5,14 @@ creates targets before the aliases and mail records that point at them, and puts
 target until cached answers have expired. Later runs finish the waiting steps, and check any call
 that went unanswered.
 
-    zoneapply plan FILE --state DIR     # prints the steps, and leaves the zone alone
-    zoneapply apply FILE --state DIR    # takes the steps that are safe now
+    zoneapply plan FILE --state DIR           # prints the steps, and leaves the zone alone
+    zoneapply apply FILE --state DIR          # takes the steps that are safe now
+    zoneapply release FILE NAME --state DIR   # forgets a name, and leaves its records in the zone
 
 `DNS_PROVIDER_URL` says where the provider is, and `DNS_PROVIDER_TOKEN` is its token. DIR is where
 the runs remember which records are the file's and what may be cached. Give each file its own, and
 keep it: without it, nothing that has left the file is deleted, and waits in progress are forgotten.
-Both commands note what they see of the zone there, so run `plan` with the same DIR as `apply`.
+`plan` notes what it sees of the zone there too, so run it with the same DIR as `apply`.
 
 ## Trying it
 This builds the tool, starts a stand-in provider, and moves a site from one server to another.
@@ -39,13 +40,13 @@ The second run prints this, and the third deletes `old`.
 
 | Exit code | Meaning |
 |-|-|
-| 0 | The zone matches the file. |
-| 1 | The file has a mistake, or would break the zone. No step was taken. |
+| 0 | The zone matches the file. After `release`, nothing at NAME is the file's. |
+| 1 | The file has a mistake, would break the zone, or still lists NAME. No step was taken. |
 | 2 | The command line, a setting, the file or the state folder can't be used. |
 | 3 | Steps are left. Run `apply`, at the time that it prints if it has printed one. |
 | 4 | The provider couldn't be read or refused a step, or someone changed the zone meanwhile. |
 | 5 | A call went unanswered. Run `apply` again to check it. |
-| 101, 141 | The output couldn't be written, or its pipe was closed. Steps may have been taken. |
+| 101, 141 | The output couldn't be written, or its pipe was closed. Steps may have been taken, or NAME released. |
 
 ## The file
 
@@ -73,8 +74,8 @@ name is relative to the zone unless it ends with a dot.
   where a text is split. There, a TXT value with no quotes is its own text.
 
 The file manages each name and type that it lists, and replaces whatever the provider had there.
-Taking its lines out deletes that record, unless someone else has changed it since. All other
-records stay as they are.
+Taking its lines out deletes that record, unless someone else has changed it since or you release
+its name. All other records stay as they are.
 
 TXT records are shared, so the file manages their values one by one.
 - A value is the file's once it's listed and applied, until a run finds it gone.
@@ -105,8 +106,36 @@ target. A host is the last word of a value, in any case, with or without a final
 RRSIG, NSEC and NSEC3 records are the provider's own, and are never written or deleted. They don't
 count as sharing an alias's name, or as making a name exist.
 
+## Handing a name to another file
+1. The other team copies the name's lines into their file as they are, and applies it with their own
+   state folder. That writes nothing.
+2. Take the lines out of your file. **Don't let `apply` run yet,** since it would delete the records.
+3. Release the name.
+
+For example, with `db 60 A 192.0.2.1` and `db 60 TXT "a"` moved from ours.txt to theirs.txt:
+
+    $ zoneapply apply theirs.txt --state their-state
+    The zone matches the file.
+    $ zoneapply release ours.txt db --state our-state
+    Released db.example.com: A, TXT.
+    $ zoneapply apply ours.txt --state our-state
+    The zone matches the file.
+
+The records stay in the zone, and from then on they're someone else's, TXT values included. Listing
+the name again works like listing any other.
+- NAME is written as in the file, and means that one name with all of its types, and no name below
+  it. `'*.shop'` is just the wildcard. A name that begins with `-` goes last, after `--`.
+- `release` makes no call to the provider, and needs neither of its settings.
+- It prints the types that were the file's, or else `Nothing to release at db.example.com.`
+- It calls off a deletion that's still waiting. The other file's state doesn't learn of that wait, so
+  tell its team when it ends.
+- A release that's refused releases nothing.
+- If the last `apply` was killed or left a call unanswered, whatever that wrote at the name is
+  released too. Run `apply` straight after the release, since only that can cancel the call.
+
 ## Limits
-- **A record belongs in one file.** If two files list it, the first to drop it deletes it.
+- **A record belongs in one file.** If two files list it, the first to drop it without releasing its
+  name deletes it.
 - A cached "no such name" isn't waited out. An alias, MX or SRV record follows its new target at
   once, and a resolver that asked for the target before it existed may not find it until that answer
   expires.
@@ -142,8 +171,8 @@ that the provider keeps to the API above, and that state.json is what the last r
 Proved of what's sent:
 - A step only writes the records and TXT values that the file lists, apart from other people's TXT
   values that it sends back. It only deletes a record or a TXT value that's no longer listed, and that
-  the saved state has as the file's, or as written by an unanswered step. It never leaves an alias
-  beside another record.
+  the saved state has as the file's, or as written by an unanswered step whose name hasn't been
+  released since. It never leaves an alias beside another record.
 - A step that writes a TXT record sends each of other people's values as this run's listing spelled
   it, with the record's TTL as it was, and none of theirs that the listing didn't have.
 - A step's call names the zone's latest known version, and puts and deletes just what the step says.
@@ -157,8 +186,8 @@ Proved of what's sent:
 Proved of what's saved:
 - A record or a TXT value is only saved as the file's, or as written by an unanswered step, if this
   run's file lists it or it was already saved in one of those ways. `plan` takes on none.
-- Both commands save a listing's aliases and hosts as soon as they've read it, or else stop. Every
-  save has all of those that the run knows the zone to have.
+- `plan` and `apply` save a listing's aliases and hosts as soon as they've read it, or else stop.
+  Every save has all of those that the run knows the zone to have.
 - They also save at once that a record is no longer the file's, if the listing shows it changed or
   gone, and the same of a TXT value that's gone.
 - An alias that a step replaces counts as cached for its whole TTL, from the time in the provider's
@@ -169,6 +198,13 @@ Proved of what's saved:
   for its old TTL, from the time of the listing. That wait isn't cut short either.
 - A step is saved as unanswered before it's sent. A later run keeps it so, and sends no step, until
   it shows in the zone or the zone has been read again after a cancel.
+
+Proved of a release:
+- It makes no call, and is refused with nothing saved if the file lists the name.
+- It only succeeds once the saved state has nothing at that name as the file's, or as written by an
+  unanswered step that still counts. So by the above, no later run changes or deletes those records
+  unless the file lists them again.
+- Every other name's records stay the file's, and it keeps every wait and every unanswered step.
 
 Checked before every step is sent. It's proved that the check is made, on the listing as this run's
 steps have left it and with all of those waits, and that passing it means this:
@@ -192,6 +228,7 @@ Only tested, much of it against a fake provider with slow, lost and late calls, 
 - The refusal of a second policy at one name.
 - That a signed zone gets the same plans, refusals and writes as it would unsigned.
 - A call's address and its JSON's field names, and telling a refused call from an unanswered one.
+- Reading a release's NAME, the types that it prints, and that it's undone if its save fails.
 - That runs keep each other out of the state folder, and that a save survives a crash.
 - That a record which the file wrote does become the file's, that every waiting step is taken in the
   end, and that a file which can't be finished is refused before any step.
