@@ -166,30 +166,39 @@ Both calls carry `Authorization: Bearer TOKEN`.
 
 ## What's proved, and what's tested
 The proofs are about one run, whatever the zone, the file and the saved state. They take it on trust
-that the provider keeps to the API above, and that state.json is what the last run saved.
+that the provider keeps to the API above, and that state.json reads back as the last run saved it.
+They don't cover reading the file and the zone, so a TXT value that's misread could be taken for the
+file's own.
+
+Below, a *step* is one call that changes one name, and the *listing* is the zone as a run read it. A
+*host* is a name that an MX, SRV or NS record points at. The rules keep answers only for hosts and for
+the targets of aliases. **Any other name that relies on a wildcard can lose its answer,** even while
+the file is giving it an address of its own.
 
 Proved of what's sent:
 - A step only writes the records and TXT values that the file lists, apart from other people's TXT
-  values that it sends back. It only deletes a record or a TXT value that's no longer listed, and that
-  the saved state has as the file's, or as written by an unanswered step whose name hasn't been
-  released since. It never leaves an alias beside another record.
-- A step that writes a TXT record sends each of other people's values as this run's listing spelled
-  it, with the record's TTL as it was, and none of theirs that the listing didn't have.
+  values that it sends back.
+- A step only deletes a record or a TXT value that's no longer listed, and that's saved as the file's.
+  What an unanswered step wrote counts as the file's here and below, unless its name has been released.
+- A step never leaves an alias beside another record.
+- Other people's TXT values are sent back just as the listing had them, and their record keeps its
+  TTL. None that has gone is brought back.
 - A step's call names the zone's latest known version, and puts and deletes just what the step says.
   The only other write is an empty change, if an earlier run left a call unanswered.
-- A plan is empty exactly when the zone has all of the file's records and TXT values, and none that's
-  due for deletion. A TXT record's TTL only counts if all of its values are listed. If that's so and
-  no call was left unanswered, `apply` writes nothing to the provider. `plan` never does.
-- A command only finds that the zone matches if it has all of the file's records, as far as the
+- Unless the file is refused, its plan is empty exactly when the zone has all that it lists and nothing
+  is due for deletion. A TXT record's TTL only has to match if the file lists all of its values.
+- Once everything is applied and no call is unanswered, `apply` writes nothing to the provider. `plan`
+  never writes to it.
+- `plan` and `apply` only find a match if the zone has all of the file's records, as far as the
   provider last confirmed. Turning that into the message and the exit code is only tested.
 
 Proved of what's saved:
-- A record or a TXT value is only saved as the file's, or as written by an unanswered step, if this
-  run's file lists it or it was already saved in one of those ways. `plan` takes on none.
+- A record or a TXT value only becomes the file's if the file lists it. `plan` takes on none.
 - `plan` and `apply` save a listing's aliases and hosts as soon as they've read it, or else stop.
   Every save has all of those that the run knows the zone to have.
 - They also save at once that a record is no longer the file's, if the listing shows it changed or
-  gone, and the same of a TXT value that's gone.
+  gone, and the same of a TXT value that's gone. What an unanswered step wrote is left for `apply` to
+  check.
 - An alias that a step replaces counts as cached for its whole TTL, from the time in the provider's
   answer to that step. One that's found gone counts from the time of the listing. No wait is cut short.
 - An MX or SRV record that a step replaces or deletes counts as cached for its whole TTL, from the time
@@ -201,13 +210,13 @@ Proved of what's saved:
 
 Proved of a release:
 - It makes no call, and is refused with nothing saved if the file lists the name.
-- It only succeeds once the saved state has nothing at that name as the file's, or as written by an
-  unanswered step that still counts. So by the above, no later run changes or deletes those records
-  unless the file lists them again.
+- It only succeeds once nothing at that name is saved as the file's. So no later run with that state
+  folder changes or deletes those records, unless the file lists the name again. That doesn't cover
+  an earlier run's unanswered call, which can still change or delete them until the next `apply`.
 - Every other name's records stay the file's, and it keeps every wait and every unanswered step.
 
-Checked before every step is sent. It's proved that the check is made, on the listing as this run's
-steps have left it and with all of those waits, and that passing it means this:
+Checked before every step is sent. It's proved that the check is made, against the latest zone and
+all that's remembered as cached, and that a step which passes it keeps these rules:
 - A new alias doesn't loop, and each name on its chain has an address or an alias, however a resolver
   mixes the zone with the aliases that are remembered as cached. A TXT record will do instead only
   for one of the file's `_` aliases. Names that other servers answer for are taken on trust.
@@ -215,8 +224,8 @@ steps have left it and with all of those waits, and that passing it means this:
   unless other servers answer for it.
 - While an alias points at a name, in the zone or remembered as cached, the name doesn't lose its last
   record, or the last of its A, AAAA, CNAME and TXT records. Its last address only gives way to an
-  alias, or to a TXT record if all the aliases to it are the file's `_` aliases. Delegated names are
-  left out.
+  alias, or to a TXT record if all the aliases to it are the file's `_` aliases. Its TXT record can go
+  if an address or an alias is left, even if it holds a DKIM key. Delegated names are left out.
 - While an MX, SRV or NS record names a host, in the zone or remembered as cached, the host doesn't
   lose its last address, even to an alias. One that's already an alias stays one, or gets an address.
   Below a delegation, only an NS record counts.
@@ -230,8 +239,9 @@ Only tested, much of it against a fake provider with slow, lost and late calls, 
 - A call's address and its JSON's field names, and telling a refused call from an unanswered one.
 - Reading a release's NAME, the types that it prints, and that it's undone if its save fails.
 - That runs keep each other out of the state folder, and that a save survives a crash.
-- That a record which the file wrote does become the file's, that every waiting step is taken in the
-  end, and that a file which can't be finished is refused before any step.
+- That a sound file is accepted, and that one which can't be finished is refused before any step.
+- That a record which the file wrote does become the file's, and that every waiting step is taken in
+  the end.
 - Everything about wildcards: the waits before deleting one or hiding a target or a host from it,
   that a deletion doesn't make an alias loop through one, that a host with no answer doesn't get a
   passing one from it, and the aliases that resolvers cache from it.
