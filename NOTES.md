@@ -1,7 +1,7 @@
 # Notes
 
 ## Open questions about the spec
-- **May a name be released while a call for it is unanswered?** `release` can't ask the provider what became of the call, or cancel it. We allow it, since the `apply` that would settle the call would also delete the name. Whatever the call wrote is released too, and its types are printed. The next `apply` still checks or cancels it, but until then it can take effect late, even if it's a deletion.
+None.
 
 ## Rules that must always hold
 1. An alias is never written before its target resolves.
@@ -55,6 +55,7 @@
 - `plan` needs the state folder's lock, since it has to save what it sees. So it can't run during an `apply`, or on a folder that it can't write.
 - A second run of any command on the same folder exits with 2 at once. State that's damaged, or another zone's, is refused and kept.
 - `release` goes by the saved state, so it prints a type even if someone has changed that record since the last run. A state folder that doesn't exist yet has nothing to release.
+- A name may be released while a call for it is unanswered. Whatever the call wrote is released too, and its types are printed. The next `apply` still checks or cancels it, but until then it can take effect late, even if it's a deletion.
 - A release cuts no wait short. What the name pointed at is protected as it would be for anyone else's record.
 - `release` checks the file's lines, then NAME, then that NAME isn't listed, and then the state folder. It doesn't ask whether `apply` would refuse the file.
 - A release whose save fails puts the old state back. If the disk fails that too, its message says so. One that's killed, or whose output is lost, may have been made, and can be run again.
