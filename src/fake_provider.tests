@@ -33,6 +33,8 @@ pub shared type FakeProvider {
   pub first_call: MonotonicTime? = none,
   pub stopped_at: Moment? = none,
   pub is_signed: Bool = false,
+  // A change to this name gets a 400.
+  pub refused_name: Text? = none,
 }
 
 pub FakeProvider is Peers {
@@ -94,6 +96,7 @@ fn FakeProvider.signatures(self) -> List<Record> {
 
 fn FakeProvider.change(edit self, change: Change, now: Moment) -> FakeResponse {
   if change.version != @version { return FakeResponse { status: 409 } }
+  if change.put.any(record => record.name == @refused_name) { return FakeResponse { status: 400 } }
 
   @former.retain(former => former.until > now)
   @former_records.retain(former => former.until > now)

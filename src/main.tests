@@ -488,6 +488,75 @@ test "a deletion that would make other people's aliases loop through a wildcard 
   })
 }
 
+// ## Names that move off a wildcard, or back
+
+const wildcard = "* 300 A 192.0.2.1"
+
+// The steps that a run prints under "Now:", as in "create shop".
+fn steps_of(run: CommandResult) -> List<Text> {
+  now = run.stdout.cut_text("Later:").0.lines().filter(line => line.starts_with("  "))
+  now.map(line => "{line.cut_text(".example.com").0.trim()}")
+}
+
+test "a name gets its own address before a TXT record below it hides it from the wildcard" {
+  with_provider(() => {
+    start_with(wildcard)
+    lines = "{wildcard}\nshop 300 A 192.0.2.2\n{`_dmarc.shop 300 TXT "v=DMARC1; p=none"`}"
+    write_file("zone.txt", "zone example.com\n{lines}")
+    Peers.refused_name = "shop.example.com"
+    expect apply().exit_code == 4 and Peers.listing() == wildcard
+
+    Peers.refused_name = none
+    run = apply()
+    expect run.exit_code == 0 and steps_of(run) == ["create shop", "create _dmarc.shop"]
+  })
+}
+
+test "a name gets its own alias before an underscored one below it, but after its target" {
+  with_provider(() => {
+    start_with(wildcard)
+    shop = "shop 300 CNAME web; web 300 A 192.0.2.3; s1._domainkey.shop 300 CNAME k.example.net."
+    write_zone("{wildcard}; {shop}")
+    first = apply()
+    expect first.exit_code == 0
+    expect steps_of(first) == ["create web", "create shop", "create s1._domainkey.shop"]
+
+    write_zone("{wildcard}; {shop}; blog 300 CNAME lb.blog; lb.blog 300 A 192.0.2.4")
+    second = apply()
+    expect second.exit_code == 0 and steps_of(second) == ["create lb.blog", "create blog"]
+  })
+}
+
+test "a name keeps its own address while a TXT record below it waits to be deleted" {
+  with_provider(() => {
+    Peers.set_clock(0)
+    write_key("key.blog", "AA", more: "{wildcard}\nblog 60 A 192.0.2.2")
+    expect apply().exit_code == 0
+
+    write_zone(wildcard)
+    expect apply() == CommandResult {
+      exit_code: 3,
+      stdout: """
+        Now:
+          delete s1._domainkey.example.com: 300 CNAME key.blog.example.com
+        Later:
+          delete key.blog.example.com: 60 TXT "v=DKIM1; p=AA"
+            waits until 2027-01-06T09:05:00Z, while caches may have s1._domainkey.example.com -> key.blog.example.com
+          delete blog.example.com: 60 A 192.0.2.2
+            waits for the step at key.blog.example.com, so that blog.example.com keeps an address
+        Took 1 step. 2 steps left, so run again after 2027-01-06T09:05:00Z.
+
+        """,
+    }
+
+    Peers.set_clock(299)
+    expect writes_of_apply(3) == 0
+    Peers.set_clock(300)
+    run = apply()
+    expect run.exit_code == 0 and steps_of(run) == ["delete key.blog", "delete blog"]
+  })
+}
+
 // ## Mail and name servers
 
 const mail = "mail 300 A 192.0.2.9"
