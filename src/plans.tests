@@ -689,7 +689,7 @@ data Fact { name: Text, kind: Text, value: Text, ttl: Int }
 
 const plain_names: List<Text> = ["a.z", "b.a.z", "_c.z", "_d.z", "x.a.z"]
 
-fn random_facts(edit rng: random.Rng, owners: [Text]) -> List<Fact> {
+fn random_facts(edit rng: random.Rng, owners: [Text], targets: [Text] = plain_names) -> List<Fact> {
   var facts = List<Fact>()
   for name in owners {
     kinds = ["", "", "CNAME", "CNAME", "AAAA", "TXT", "MX", "AAAA MX", "AAAA MX TXT", "MX TXT"]
@@ -697,7 +697,7 @@ fn random_facts(edit rng: random.Rng, owners: [Text]) -> List<Fact> {
       value: Text = match kind {
         "AAAA" => "::1"
         "TXT" => `"x"`
-        else => if rng.below(8) == 0 { "cdn.net" } else { plain_names[rng.below(plain_names.size)] }
+        else => if rng.below(8) == 0 { "cdn.net" } else { targets[rng.below(targets.size)] }
       }
 
       facts.push(Fact { name, kind, value, ttl: 30 * rng.below(3) })
@@ -722,6 +722,10 @@ fn facts_of(name: Text, entry: records.Entry) -> List<Fact> {
     answer = try entry.get(kind)
     Fact { name, kind: kind.label, value: answer.values[0].trim_prefix("1 "), ttl: answer.ttl }
   })
+}
+
+fn facts_after(facts: [Fact], step: Step) -> List<Fact> {
+  facts.filter(fact => fact.name != step.name) + facts_of(step.name, step.after)
 }
 
 // The record that a name server gives for this name, by RFC 4592.
@@ -806,8 +810,9 @@ fn check_nothing_is_lost(before: [Fact], after: [Fact], cached: [Fact], listed: 
   }
 }
 
-// Returns false if the file is refused. A later run that refused it would fail the test.
-fn check_mixed_move(ours: [Fact], theirs: [Fact], listed: [Fact]) -> Bool {
+// Returns false if the file is refused. A later run that refused it would fail the test, and so
+// would a step that left one of the `kept` names with no address.
+fn check_mixed_move(ours: [Fact], theirs: [Fact], listed: [Fact], kept: [Text] = []) -> Bool {
   var facts = ours + theirs, zone = samples.zone(lines_from(facts)), known = Caches {}
   var now = noon, former = List<(Fact, Moment)>()
   (wanted, owned) = (entries(lines_from(listed)), entries(lines_from(ours)))
@@ -815,8 +820,9 @@ fn check_mixed_move(ours: [Fact], theirs: [Fact], listed: [Fact]) -> Bool {
   loop {
     former.retain(((_, until)) => until > now)
     for step in plan.ready {
-      after = facts.filter(fact => fact.name != step.name) + facts_of(step.name, step.after)
-      for name in plain_names + ["*.z", "*.a.z"] {
+      after = facts_after(facts, step)
+      for name in kept { expect reaches(after, [], name, "AAAA") }
+      for name in Set.of(plain_names + moving_names + ["*.z", "*.a.z"]) {
         for kind in ["CNAME", "MX"] {
           if lookup(facts, name, kind) is some(was)
               and lookup(after, name, kind) != was
@@ -861,4 +867,104 @@ test "nor does one with wildcards, broken records and other people's, if the fil
   }
 
   expect finished > 4_000
+}
+
+// ## Random moves off a wildcard, and back
+
+const moving_names: List<Text> = ["a.z", "b.a.z", "_c.a.z", "_d.b.a.z", "e.z", "_f.e.z", "g.z"]
+
+fn has_own_answer(facts: [Fact], name: Str) -> Bool {
+  facts.any(fact => fact.name == name and fact.kind is "AAAA" | "CNAME")
+}
+
+// The names that go between a wildcard's address and one of their own. That leaves out `_` aliases,
+// and any name that shares its branch with another that has an address.
+fn movers_between(sparse: [Fact], full: [Fact]) -> List<Text> {
+  addressed = full.filter(fact => {
+    fact.kind == "AAAA" or (fact.kind == "CNAME" and not fact.name.starts_with("_"))
+  })
+
+  addressed.map(fact => fact.name).filter(name => {
+    branch = name.last_bytes(3)
+    not name.starts_with("*")
+      and not has_own_answer(sparse, name)
+      and reaches(sparse, [], name, "AAAA")
+      and reaches(full, [], name, "AAAA")
+      and addressed.all(fact => fact.name == name or not fact.name.ends_with(branch))
+  })
+}
+
+// Whether the steps can be taken in any order at all that breaks no rule for aliases and hosts, and
+// keeps these names' addresses.
+fn can_keep(
+  kept: [Text],
+  facts: [Fact],
+  zone: Zone,
+  outlook: Outlook,
+  steps: [Step],
+  edit tried: Set<List<Text>>,
+) -> Bool {
+  if not kept.all(name => reaches(facts, [], name, "AAAA")) { return false }
+  if steps.is_empty() { return true }
+
+  for step in steps {
+    left = steps.filter(other => other != step)
+    untaken = left.map(other => other.name)
+    if tried.has(untaken) or safety.hold(zone, Caches {}, outlook, step) is not none { continue }
+
+    tried.add(untaken)
+    var next = copy zone
+    next.apply(step)
+    if can_keep(kept, facts_after(facts, step), next, outlook, left, edit tried) { return true }
+  }
+
+  false
+}
+
+// Returns how many names had to keep an address.
+fn check_movers(ours: [Fact], theirs: [Fact], listed: [Fact]) -> Int {
+  (facts, goal) = (ours + theirs, listed + theirs)
+  (zone, wanted) = (samples.zone(lines_from(facts)), entries(lines_from(listed)))
+  plan = make(zone, Caches {}, wanted, entries(lines_from(ours)), noon) catch _ { return 0 }
+  steps = plan.ready + plan.waiting.map(held => held.step)
+  outlook = Outlook(zone, Caches {}, plan.outlook.goal, wanted)
+
+  // None has to be kept if it comes down to a choice between them.
+  var kept = (movers_between(facts, goal) + movers_between(goal, facts)).filter(name => {
+    var tried = Set<List<Text>>()
+    can_keep([name], facts, zone, outlook, steps, edit tried)
+  })
+
+  var tried = Set<List<Text>>()
+  if kept.size > 1 and not can_keep(kept, facts, zone, outlook, steps, edit tried) { kept.clear() }
+  expect check_mixed_move(ours, theirs, listed, kept)
+  kept.size
+}
+
+// A wildcard and a name for it to point at, and in each of two branches, some names or none.
+fn random_branches(edit rng: random.Rng) -> List<Fact> {
+  wildcards = [("AAAA", "::1"), ("AAAA", "::1"), ("CNAME", "g.z"), ("CNAME", "cdn.net")]
+  (kind, value) = wildcards[rng.below(wildcards.size)]
+  var facts: List<Fact> = [Fact { name: "g.z", kind: "AAAA", value: "::1", ttl: 30 }]
+  if rng.below(6) > 0 { facts.push(Fact { name: "*.z", kind, value, ttl: 30 }) }
+  for branch in ["a.z", "e.z"] {
+    if rng.below(2) == 0 { continue }
+
+    owners = moving_names.filter(name => name.ends_with(branch))
+    facts.append(random_facts(edit rng, owners, targets: moving_names))
+  }
+
+  facts
+}
+
+test "a name that moves off a wildcard or back keeps an address, if any order would let it" {
+  set_time_limit(120s)
+  var rng = random.new(4), kept = 0
+  for _ in 0..20_000 {
+    (from, to) = (random_branches(edit rng), made_sound(random_branches(edit rng)))
+    theirs = random_facts(edit rng, ["_theirs.z"], targets: moving_names)
+    kept += check_movers(from, theirs, to)
+  }
+
+  expect kept > 2_000
 }
