@@ -18,6 +18,7 @@ None.
 12. A TXT value that isn't the file's is never changed, lost or brought back, even after an unanswered call.
 13. No later run changes or deletes a released record, unless the file lists it again.
 14. A release leaves every other name's records the file's.
+15. A name that moves off a wildcard or back keeps an address at every step, within the limits in README.md.
 
 ## Other rules
 - The provider's API is the one in README.md, and a real provider needs an adapter. These rules rely on three things in it: a call can swap a name's records at once, a call is refused if the zone has changed since it was read, and each answer has the provider's time.
@@ -36,9 +37,12 @@ None.
 - A record stops being the file's as soon as any run, even `plan`, finds it changed or gone, and only that run says so. For a TXT value only gone counts, and nothing is said. A change that's undone before any run sees it doesn't count.
 - An unanswered step counts as done if `apply` finds all that it would have written, whoever wrote it. If only part is there, that part only becomes the file's if it's still listed. Of a TXT record, only the values that the step adds or removes count, or its TTL if that's all that changes.
 - An unanswered alias, MX or SRV record is taken to be cached even if it isn't in the zone, since someone may have undone it.
-- New wildcards are written after the other records, and before deletions.
+- New wildcards are written after the other records, and before deletions, unless one of those has to wait.
 - Deleting a wildcard waits for the aliases to names that only it answers for.
 - So does creating a name that would stop a wildcard from answering for them, as `db.eu.apps` stops `*.apps` from answering for `eu.apps` (RFC 4592). If such an alias is staying, the file is refused. To get past that, list its target with an address.
+- A name only counts as moving off a wildcard if the wildcard gives it an address now, directly or by an alias. It only counts as moving back if the wildcard will once the file is applied.
+- A side name stops waiting for such a name once another step has hidden that name from the wildcard anyway.
+- A file is accepted or refused, and its steps are split, before they're ordered for the names that move. If that order couldn't be finished, the names that would be stuck keep their usual turns, or failing that, all do.
 - A name that's created below a wildcard alias counts as cached with that alias, for its TTL. If someone else created it, or may have put it back after an unanswered deletion, that starts at the run that finds it. A wildcard that points at it is taken to have come second, unless an earlier run saw it.
 - Deleting some of a name's records while others stay waits for the aliases that are leaving it, but not for those that stay. Taking TXT values out counts as that, unless the same call adds one.
 - An MX, SRV or NS record holds up the same steps as someone else's alias to its host would: deleting the host even if a wildcard would take over, deleting or hiding the wildcard that answers for it, and deleting one kind of its address once the record is leaving. A host that's already an alias has an answer even if its chain is broken, and one with only MX, SRV or TXT records has none.

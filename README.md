@@ -106,6 +106,26 @@ target. A host is the last word of a value, in any case, with or without a final
 RRSIG, NSEC and NSEC3 records are the provider's own, and are never written or deleted. They don't
 count as sharing an alias's name, or as making a name exist.
 
+## Moving a name off a wildcard, or back
+Any record at or below `shop` stops `*` from answering for `shop` (RFC 4592). Call a name a *side
+name* if it has only MX, SRV or TXT records, or a `_` alias, as `_dmarc.shop` does. When one edit moves
+a name between a wildcard's address and an address or alias of its own, it keeps an address throughout.
+- Side names that would hide it are created after it, and deleted before it.
+- If the wildcard is leaving, it's deleted after the name is created. If it's new, it's created before
+  the name is deleted.
+- If the first of those steps waits, so does the second, and the plan says why:
+
+      delete blog.example.com: 60 A 192.0.2.2
+        waits for the step at key.blog.example.com, so that blog.example.com keeps an address
+
+There are two limits, and neither gets a file refused.
+- **If a lower name has an address too,** as with `shop` and `www.shop`, either order hides one of the
+  two until the other's step is taken. So it is with `a.eu` and `b.eu`.
+  That's longer if the other step has to wait, or the provider refuses it.
+- **The rules for aliases and hosts come first.** With `shop CNAME _lb.shop`, the target is still
+  created first and deleted last. So `shop` has no address in between, and on the way back that lasts
+  for the alias's TTL.
+
 ## Handing a name to another file
 1. The other team copies the name's lines into their file as they are, and applies it with their own
    state folder. That writes nothing.
@@ -171,9 +191,9 @@ They don't cover reading the file and the zone, so a TXT value that's misread co
 file's own.
 
 Below, a *step* is one call that changes one name, and the *listing* is the zone as a run read it. A
-*host* is a name that an MX, SRV or NS record points at. The rules keep answers only for hosts and for
-the targets of aliases. **Any other name that relies on a wildcard can lose its answer,** even while
-the file is giving it an address of its own.
+*host* is a name that an MX, SRV or NS record points at. The rules keep answers only for hosts, for
+the targets of aliases, and for names that move off a wildcard or back. **Any other name that relies
+on a wildcard can lose its answer,** as `shop` does if the file adds just `_dmarc.shop`.
 
 Proved of what's sent:
 - A step only writes the records and TXT values that the file lists, apart from other people's TXT
@@ -247,6 +267,8 @@ Only tested, much of it against a fake provider with slow, lost and late calls, 
   passing one from it, and the aliases that resolvers cache from it.
   These are tried on every move between a set of small zones, against a plain model of RFC 4592.
   Noticing the names that other people create below one is tested against the fake provider.
+- That a name which moves off a wildcard or back keeps an address. This is tried on random moves
+  between small zones, against a search of every order of their steps.
 - The wait before deleting some of a name's records while others stay.
 - That an alias or a host which reaches an address through other aliases isn't left with just a TXT
   record, and that a new MX or SRV record waits for a cached alias at its host that leads nowhere.

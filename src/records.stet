@@ -57,11 +57,29 @@ pub data Naming { host: Name, record: HostRecord, ttl: Ttl }
 // What points at a name, and so relies on its having an answer.
 pub type Referrer = alias(Name) | record(HostRecord)
 
+pub fn Referrer.name(self) -> Name {
+  match self {
+    :alias(name) => name
+    :record(record) => record.name
+  }
+}
+
 pub fn normal_name(name: Str) -> Name { name.trim_suffix(".").lower_ascii() }
 
 pub fn is_within(name: Str, origin: Str) -> Bool {
   front = name.strip_suffix(origin) else return false
   front.is_empty() or front.ends_with(".")
+}
+
+// The name itself, and then each name above it.
+pub fn lineage(name: Str) -> List<Name> {
+  var names: List<Name> = [name], rest = name
+  while rest.cut('.').1 is some(parent) {
+    names.push(parent)
+    rest = parent
+  }
+
+  names
 }
 
 // Whether an alias of this name may end at a TXT record, as those for DKIM do.

@@ -87,6 +87,7 @@ fn describe_hold(hold: Hold) -> Text {
       "while {name_of(referrer)} points at {target}, which it would hide from a wildcard"
     :uncovers(wildcard, target) => "while {wildcard} could loop by answering for {target}"
     :revives(record, host) => "for the steps that keep a wildcard from answering for {host}, which {name_of(record)} points at"
+    :follows(order) => "for the step at {order.first}, so that {order.mover} keeps an address"
     :cached(wait) => "until {describe_time(wait.until)}, while caches may have {name_of(wait.referrer)} -> {wait.target}"
   }
 }

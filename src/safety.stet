@@ -1,6 +1,7 @@
 // Decides whether a step can be taken now. A resolver may have any part of a chain cached and ask
 // for the rest afresh, so a step has to be safe for every mix of the two.
 import ./caches { CachedAlias, Caches }
+import ./moves { Order, Orders }
 import ./records { Entries, Entry, HostRecord, Name, Naming, Referrer }
 import ./zones { Cover, Step, Zone }
 
@@ -12,6 +13,7 @@ pub type Hold =
   | hides(Referrer, target: Name)
   | uncovers(wildcard: Name, target: Name)
   | revives(Referrer, host: Name)
+  | follows(Order)
   | cached(Wait)
 
 // Resolvers may follow `referrer` to `target` until this time.
@@ -26,12 +28,14 @@ type Loss = part | address | all
 // step adds one, since an alias is only written to a target that has records, and those outlive it.
 // `bare_hosts` are the hosts with no address or alias of their own, and `bare_names` has both.
 // `text_aliases` are the file's aliases that will end at a TXT record and no address.
+// `orders` keep an address for the names that move off a wildcard, or back.
 pub data Outlook {
   goal: Zone,
   bare_targets: List<Name>,
   bare_hosts: List<Name>,
   bare_names: List<Name>,
   text_aliases: Set<Name>,
+  orders: Orders = Map(),
 }
 
 // Only the file's own `_` aliases are let off needing an address.
@@ -221,7 +225,9 @@ proof fn ranks_fall(
 
 // Returns none if the step is safe.
 pub fn hold(zone: Zone, caches: Caches, outlook: Outlook, step: Step) -> Hold? {
-  harm_hold(zone, caches, outlook, step) else reviving_hold(zone, caches, outlook, step)
+  harm_hold(zone, caches, outlook, step)
+    else reviving_hold(zone, caches, outlook, step)
+    else :follows(try moves.unmet_order(outlook.orders, zone, outlook.goal, step))
 }
 
 // What the step itself would break.

@@ -260,6 +260,12 @@ pub fn Zone.is_vacant(self, branch: Str, deleted: Str? = none) -> Bool {
   ) and not @others.any(name => records.is_within(name, branch))
 }
 
+// Every branch that isn't vacant.
+pub fn Zone.occupied_branches(self) -> Set<Name> {
+  names = @entries.keys().filter(name => @has(name)) + @others.keys()
+  Set.of(names.flat_map(name => records.lineage(name)))
+}
+
 // The name whose records answer for this one, which is itself or a wildcard. A wildcard that's
 // `created` counts as having records.
 pub fn Zone.source_of(self, name: Str, created: Str? = none) -> Name? {

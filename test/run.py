@@ -149,6 +149,23 @@ def test_replacing_many_names_that_are_their_own_hosts():
     assert run("apply", aliases, 0)[1] == SITES
 
 
+def test_moving_many_names_off_a_wildcard_and_back():
+    server.records.clear()
+    wildcard = ["* 60 A 192.0.2.1"]
+    shops = [f"shop{i} 60 A 192.0.2.2" for i in range(SITES)]
+    policies = [f'_dmarc.shop{i} 60 TXT "v=DMARC1; p=none"' for i in range(SITES)]
+    run("apply", wildcard, 0)
+
+    def steps(lines):
+        printed = run("apply", lines, 0)[0].splitlines()[1:-1]
+        return [line.split()[1].removesuffix(".example.com:") for line in printed]
+
+    created = steps(wildcard + shops + policies)
+    assert len(created) == 2 * SITES and created[1::2] == [f"_dmarc.{name}" for name in created[::2]]
+    deleted = steps(wildcard)
+    assert all(name.startswith("_dmarc.") for name in deleted[:SITES]) and names() == ["*"]
+
+
 def test_releasing_a_name_of_a_large_file_after_a_lost_reply():
     server.records.clear()
     run("apply", sites(SITES, "old"), 0)
@@ -170,4 +187,5 @@ test_moving_every_mail_server_of_a_large_signed_zone()
 test_emptying_a_large_zone_whose_hosts_have_no_answer()
 test_moving_the_mail_and_keys_that_a_large_file_lists()
 test_replacing_many_names_that_are_their_own_hosts()
+test_moving_many_names_off_a_wildcard_and_back()
 test_releasing_a_name_of_a_large_file_after_a_lost_reply()
