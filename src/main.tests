@@ -1562,6 +1562,25 @@ test "a release needs neither of the provider's settings, and reads older state"
   })
 }
 
+test "a release with a mistyped state folder is refused, and creates nothing" {
+  with_provider(() => {
+    start_with("db 60 A 192.0.2.1; web 60 A 192.0.2.2")
+    write_zone("web 60 A 192.0.2.2")
+    mistyped = "release zone.txt db --state stat"
+    expect run_command(mistyped) == failure(2, "no run has saved state in stat")
+    expect scenarios.main_host().edit_disk(disk => not disk.folders.has("stat"))
+
+    scenarios.main_host().edit_disk(disk => disk.folders["stat"] = true)
+    expect run_command(mistyped) == failure(2, "no run has saved state in stat")
+    expect scenarios.main_host().edit_disk(disk => {
+      disk.folders.has("stat") and not disk.files.any((path, _) => path.starts_with("stat/"))
+    })
+
+    expect release("db") == success("Released db.example.com: A.")
+    expect release("db") == success("Nothing to release at db.example.com.")
+  })
+}
+
 test "a release is of one name, written as in the file, and of none below it" {
   with_provider(() => {
     released = "*.shop 60 A 192.0.2.2; shop 60 A 192.0.2.1"
