@@ -1,4 +1,5 @@
 // The commands. `plan` and `apply` return whether the zone now matches the file.
+import io
 import ./caches { Caches }
 import ./changes
 import ./memory { Memory }
@@ -348,6 +349,11 @@ pub fn release(file: ZoneFile, name: Name, folder: StateFolder) {
   ]
   claim (fails StillListed) == file.entries.has(name)
   claim if file.entries.has(name) { StateFolder.save never called }
+
+  // It goes by state that a run has saved, and where there's none, it leaves nothing behind.
+  claim if succeeds { io.read returned _ }
+  claim before StateFolder.save(_, _) { io.read returned _ }
+  claim io.make_folders never called
 
   // All that it ever saves is the state without this name, or the state as it was.
   claim before StateFolder.save(_, saved) {
