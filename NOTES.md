@@ -58,7 +58,7 @@ None.
 - `apply` stops at the first step that fails. A call has 30 seconds, and up to four tries where trying again can't repeat a write.
 - `plan` needs the state folder's lock, since it has to save what it sees. So it can't run during an `apply`, or on a folder that it can't write.
 - A second run of any command on the same folder exits with 2 at once. State that's damaged, or another zone's, is refused and kept.
-- `release` goes by the saved state, so it prints a type even if someone has changed that record since the last run. A state folder that doesn't exist yet has nothing to release.
+- `release` goes by the saved state, so it prints a type even if someone has changed that record since the last run.
 - A name may be released while a call for it is unanswered. Whatever the call wrote is released too, and its types are printed. The next `apply` still checks or cancels it, but until then it can take effect late, even if it's a deletion.
 - A release cuts no wait short. What the name pointed at is protected as it would be for anyone else's record.
 - `release` checks the file's lines, then NAME, then that NAME isn't listed, and then the state folder. It doesn't ask whether `apply` would refuse the file.

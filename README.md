@@ -149,6 +149,7 @@ the name again works like listing any other.
 - It prints the types that were the file's, or else `Nothing to release at db.example.com.`
 - It calls off a deletion that's still waiting. The other file's state doesn't learn of that wait, so
   tell its team when it ends.
+- If DIR doesn't exist, or no run has saved state in it, `release` creates nothing and exits with 2.
 - A release that's refused releases nothing.
 - If the last `apply` was killed or left a call unanswered, whatever that wrote at the name is
   released too. Run `apply` straight after the release, since only that can cancel the call.
@@ -230,6 +231,7 @@ Proved of what's saved:
 
 Proved of a release:
 - It makes no call, and is refused with nothing saved if the file lists the name.
+- It only succeeds if it has read a saved state, and it never makes the state folder.
 - It only succeeds once nothing at that name is saved as the file's. So no later run with that state
   folder changes or deletes those records, unless the file lists the name again. That doesn't cover
   an earlier run's unanswered call, which can still change or delete them until the next `apply`.

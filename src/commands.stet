@@ -342,8 +342,8 @@ pub fn apply(file: ZoneFile, host: Provider, folder: StateFolder) -> Bool {
 pub fn release(file: ZoneFile, name: Name, folder: StateFolder) {
   claim never uses network
   claim never uses files except [
-    StateFolder.lock,
-    StateFolder.load,
+    StateFolder.lock_existing,
+    StateFolder.load_saved,
     StateFolder.save,
     StateFolder.sync,
   ]
@@ -357,7 +357,7 @@ pub fn release(file: ZoneFile, name: Name, folder: StateFolder) {
 
   // All that it ever saves is the state without this name, or the state as it was.
   claim before StateFolder.save(_, saved) {
-    last StateFolder.load returned loaded
+    last StateFolder.load_saved returned loaded
       and (saved.is_release_of(loaded, name) or identical(saved, loaded))
   }
 
@@ -367,14 +367,15 @@ pub fn release(file: ZoneFile, name: Name, folder: StateFolder) {
       last StateFolder.save(_, saved) returned _
         and every part: Part { not saved.may_own(name, part) }
     } else {
-      last StateFolder.load returned loaded and every part: Part { not loaded.may_own(name, part) }
+      last StateFolder.load_saved returned loaded
+        and every part: Part { not loaded.may_own(name, part) }
     }
   }
 
   if file.entries.has(name) { fail StillListed { name } }
 
-  _lock = folder.lock()
-  loaded = folder.load(file.origin)
+  _lock = folder.lock_existing()
+  loaded = folder.load_saved(file.origin)
   var known = copy loaded
   kinds = known.release(name)
 
@@ -388,7 +389,7 @@ pub fn release(file: ZoneFile, name: Name, folder: StateFolder) {
 fn save_or_undo(folder: StateFolder, known: Memory, loaded: Memory) {
   folder.save(known) catch failure {
     folder.save(loaded) catch _ {
-      is_unchanged = (folder.load(loaded.origin) == loaded) catch _ { false }
+      is_unchanged = (folder.load_saved(loaded.origin) == loaded) catch _ { false }
       if not is_unchanged {
         fail Unusable { reason: "{failure.reason}, and the release may not have been undone" }
       }

@@ -86,7 +86,13 @@ fn run(command: Command) -> Exit {
     :plan(_, _) => commands.plan(file, connect(file.origin), folder)
     :apply(_, _) => commands.apply(file, connect(file.origin), folder)
     :release(_, written, _) => {
-      commands.release(file, read_name(file, written), folder)
+      commands.release(file, read_name(file, written), folder) catch state_folder.NeverSaved(_) {
+        fail Failure {
+          exit: :bad_setup,
+          message: "no run has saved state in {common.state.text()}",
+        }
+      }
+
       true
     }
   }

@@ -1549,7 +1549,7 @@ test "a name is handed from one file to another" {
 test "a release needs neither of the provider's settings, and reads older state" {
   scenarios.run(main, autostart: false, () => {
     write_zone("")
-    expect release("db") == success("Nothing to release at db.example.com.")
+    expect release("db") == failure(2, "no run has saved state in state")
     expect read_file("state/state.json") is none
 
     write_file(
@@ -1578,6 +1578,16 @@ test "a release with a mistyped state folder is refused, and creates nothing" {
 
     expect release("db") == success("Released db.example.com: A.")
     expect release("db") == success("Nothing to release at db.example.com.")
+  })
+}
+
+test "a folder with no state is named as it was given, once the file and the name are in order" {
+  with_provider(() => {
+    write_zone("web 60 A 192.0.2.2")
+    folder = each("./stat/", "a/b", "zone.txt", "zone.txt/a")
+    expect run_command("release zone.txt db --state {folder}")
+      == failure(2, "no run has saved state in {folder}")
+    expect release("web") == failure(1, "web.example.com is still in the file")
   })
 }
 
@@ -1827,7 +1837,7 @@ test "a release is undone if just its last sync fails" {
   with_provider(() => {
     start_with(db)
     write_zone("")
-    run = simulate(replay: "error(Disk.sync_yielding, 3, failed(other))", () => release("db"))
+    run = simulate(replay: "error(Disk.sync_yielding, 2, failed(other))", () => release("db"))
     expect run
       == failure(2, `can't use the state folder: "state/state.json": the system reported an error`)
     expect apply().exit_code == 0 and Peers.listing() == ""
@@ -2453,7 +2463,9 @@ test "through any history of releases and lost calls, just the released records 
         }
         :unlist(host) => _ = lines.swap_remove(host)
         :release(host) => {
-          expect release("{host}").exit_code == if lines.has(host) { 1 } else { 0 }
+          has_state = read_file("state/state.json") is not none
+          exit_code = if lines.has(host) { 1 } else if has_state { 0 } else { 2 }
+          expect release("{host}").exit_code == exit_code
           if not lines.has(host) { released[host] = records_at(host) }
         }
         :plan => expect plan().exit_code is 0 | 3

@@ -6,16 +6,33 @@ import ./memory { Memory }
 pub type StateFolder { path: Path }
 pub data Unusable { reason: Text }
 
+// The folder is missing, or has no state in it.
+pub data NeverSaved {}
+
 pub fn StateFolder.new(path: Path) -> StateFolder { StateFolder { path } }
 
 // Creates the folder, and keeps other runs out until the result is dropped.
 pub fn StateFolder.lock(self) -> io.Lock {
   {
     io.make_folders(@path)
-    io.lock("{@path}/", wait: 0s)
+    @try_lock()
   } catch e {
-    fail Unusable { reason: if e.reason is :busy { "another run is using it" } else { "{e}" } }
+    fail cannot_lock(e)
   }
+}
+
+// The same for a folder that has to be there already.
+pub fn StateFolder.lock_existing(self) -> io.Lock {
+  @try_lock() catch e {
+    if e.reason is :missing | :not_folder { fail NeverSaved {} }
+    fail cannot_lock(e)
+  }
+}
+
+fn StateFolder.try_lock(self) -> io.Lock { io.lock("{@path}/", wait: 0s) }
+
+fn cannot_lock(problem: io.Error) -> Unusable {
+  Unusable { reason: if problem.reason is :busy { "another run is using it" } else { "{problem}" } }
 }
 
 pub fn StateFolder.load(self, origin: Str) -> Memory {
@@ -29,8 +46,21 @@ pub fn StateFolder.load(self, origin: Str) -> Memory {
       or (io.read failed io.Error { reason: :missing, .. } and result == Memory { origin })
   }
 
+  @load_saved(origin) catch NeverSaved(_) { Memory { origin } }
+}
+
+pub fn StateFolder.load_saved(self, origin: Str) -> Memory {
+  claim never uses files except [files.read]
+  claim if succeeds {
+    last io.read returned contents
+      and json.decode_saved<Memory>(contents) returns decoded
+      and decoded == result
+  }
+
+  claim (fails NeverSaved) == (io.read failed io.Error { reason: :missing, .. })
+
   saved = io.read(@file()) catch e {
-    if e.reason is :missing { return Memory { origin } }
+    if e.reason is :missing { fail NeverSaved {} }
     fail Unusable { reason: "{e}" }
   }
 

@@ -46,6 +46,11 @@ def names():
     return sorted(name.removesuffix(".example.com") for name, _ in server.records)
 
 
+def test_release_before_any_other_run():
+    assert run("release", [], 2, name="db")[0] == "zoneapply: no run has saved state in state\n"
+    assert not os.path.exists("state")
+
+
 def test_move_with_lost_reply():
     assert "401" in run("plan", sites(1, "old"), 4, token="wrong")[0]
     assert run("plan", sites(1, "old"), 3)[1] == 0 and os.listdir("state") == []
@@ -181,6 +186,7 @@ def test_releasing_a_name_of_a_large_file_after_a_lost_reply():
     assert names() == ["*.db", "old7"]
 
 
+test_release_before_any_other_run()
 test_move_with_lost_reply()
 test_moving_every_site_of_a_large_zone()
 test_moving_every_mail_server_of_a_large_signed_zone()
