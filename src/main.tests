@@ -103,6 +103,36 @@ test "a file that would break the zone is refused, with the reason" {
   })
 }
 
+test "a line break that isn't a line feed is a mistake, even in a comment, and CRLF isn't" {
+  with_provider(() => {
+    start_with("a 60 A 192.0.2.1; b 60 A 192.0.2.2")
+    bare = "zone example.com # ours\ra 60 A 192.0.2.1\rb 60 A 192.0.2.2\r"
+    stray = "zone example.com\na 60 A 192.0.2.1 # web\rb 60 A 192.0.2.2\n"
+    carriage_return = "a carriage return (U+000D) needs a line feed straight after it"
+    (text, reason) = each(
+      (bare, "line 1: {carriage_return}"),
+      (stray, "line 2: {carriage_return}"),
+      (
+        stray.replace("\r", "\u{85}"),
+        "line 2: a next-line character (U+0085) can't be in the file",
+      ),
+      (stray.replace("\r", "\u{2028}"), "line 2: a line separator (U+2028) can't be in the file"),
+      (
+        stray.replace("\r", "\u{2029}"),
+        "line 2: a paragraph separator (U+2029) can't be in the file",
+      ),
+    )
+
+    write_file("zone.txt", text)
+    (since, saved) = (checkpoint(), read_file("state/state.json"))
+    for run in [plan(), apply(), release("b")] { expect run == failure(1, reason) }
+    expect since.outgoing_calls("POST").is_empty() and read_file("state/state.json") == saved
+
+    write_file("zone.txt", bare.replace("\r", "\r\n"))
+    expect apply() == success("The zone matches the file.")
+  })
+}
+
 test "NS records hand a name to other servers, except at the top of the zone" {
   with_provider(() => {
     Peers.put("example.com 60 NS ns.example.net")
