@@ -68,6 +68,48 @@ test "a file from Windows is read too" {
   expect parse("\u{feff}zone example.com\r\n@\t1\tA\t192.0.2.1\r\n").entries.has("example.com")
 }
 
+fn line_refused_in(text: Str) -> Int? {
+  _ = parse(text) catch e { return e.line_number }
+  none
+}
+
+// What some editor or other shows as the end of a line.
+table Break           | text: Str  | is_accepted: Bool {
+  line_feed           | "\n"       | true
+  crlf                | "\r\n"     | true
+  carriage_return     | "\r"       | false
+  doubled_return      | "\r\r\n"   | false
+  next_line           | "\u{85}"   | false
+  line_separator      | "\u{2028}" | false
+  paragraph_separator | "\u{2029}" | false
+}
+
+type Remark = Text
+  where not it.chars.any(char => char is '\n' | '\r' | '\u{85}' | '\u{2028}' | '\u{2029}')
+
+// The first line is the zone's. Each later one has a record or none, and any may have a comment.
+test "a file has every record that an editor shows, or is refused at its first odd line break" (
+  lines: List<(Bool, Remark?, Break)>,
+) {
+  var text = "", shown = List<Text>()
+  for index, (has_record, remark, ending) in lines {
+    if index == 0 {
+      text.add("zone z")
+    } else if has_record {
+      text.add("n{index} 1 TXT \"#\"")
+      shown.push("n{index}.z")
+    }
+
+    text.add(" {remark.map(words => "#{words}") else ""}{ending.text}")
+  }
+
+  if lines.find_where(line => not line.2.is_accepted) is some(index) {
+    expect line_refused_in(text) == index + 1
+  } else if not lines.is_empty() {
+    expect parse(text).entries.keys() == shown
+  }
+}
+
 test "an empty file is a mistake, and not a wish to delete everything" {
   expect parse(each("", "# nothing\n", "www 1 A 192.0.2.1")) fails BadLine { mistake: :no_zone, .. }
 }
