@@ -66,6 +66,8 @@ The second run prints this, and the third deletes `old`.
 
 The types are A, AAAA, CNAME, MX, SRV and TXT, and a TTL is in seconds. `@` is the zone itself, and a
 name is relative to the zone unless it ends with a dot.
+- Lines end with LF or CRLF. Any other carriage return is a mistake, even in a comment. So are U+0085,
+  U+2028 and U+2029, which some editors show as line breaks.
 - An MX value is `PRIORITY HOST`, and an SRV value is `PRIORITY WEIGHT PORT HOST`. Numbers are 0 to
   65535, and a host of `.` means none.
 - A TXT value is one or more quoted strings of printable ASCII, joined into one text. Case, spaces

@@ -11,6 +11,10 @@ pub data BadLine { line_number: Int, mistake: Mistake }
 
 pub table Mistake | message: Str {
   no_zone         | "the file has to begin with `zone NAME`"
+  carriage_return | "a carriage return (U+000D) needs a line feed straight after it"
+  next_line       | "a next-line character (U+0085) can't be in the file"
+  line_separator  | "a line separator (U+2028) can't be in the file"
+  paragraph_break | "a paragraph separator (U+2029) can't be in the file"
   bad_shape       | "expected NAME TTL TYPE VALUE"
   bad_name        | "that isn't a valid DNS name"
   missing_dot     | "a name that ends with the zone's own needs a final dot"
@@ -33,10 +37,10 @@ pub table Mistake | message: Str {
 pub fn parse(text: Str) -> ZoneFile {
   var file: ZoneFile? = none
   for index, line in text.trim_prefix("\u{feff}").lines() {
-    words = line.cut('#').0.words().list()
-    if words.is_empty() { continue }
-
     {
+      check_line_breaks(line)
+      words = line.cut('#').0.words().list()
+      if words.is_empty() { continue }
       if edit file is some(begun) { begun.add(words, line) } else { file = begin(words) }
     } catch mistake {
       fail BadLine { line_number: index + 1, mistake }
@@ -44,6 +48,19 @@ pub fn parse(text: Str) -> ZoneFile {
   }
 
   file else fail BadLine { line_number: 1, mistake: :no_zone }
+}
+
+// An editor may show any of these as the end of a line, when to us a comment would run on past it.
+fn check_line_breaks(line: Str) {
+  for char in line.chars {
+    match char {
+      '\r' => fail Mistake.carriage_return
+      '\u{85}' => fail Mistake.next_line
+      '\u{2028}' => fail Mistake.line_separator
+      '\u{2029}' => fail Mistake.paragraph_break
+      else => {}
+    }
+  }
 }
 
 fn begin(words: [Str]) -> ZoneFile {
