@@ -10,8 +10,8 @@ const signature_kinds = ["RRSIG", "NSEC", "NSEC3"]
 
 pub data Record { name: Text, kind: Text, ttl: Int, values: List<Text> }
 data Listing { version: Int, time: Moment, records: List<Record> }
-data SetName { name: Text, kind: Text }
-data Change { version: Int, delete: List<SetName>, put: List<Record> }
+pub data SetName { name: Text, kind: Text }
+pub data Change { version: Int, delete: List<SetName>, put: List<Record> }
 
 pub Record is Json { kind as "type" }
 SetName is Json { kind as "type" }
@@ -24,6 +24,10 @@ pub data Former { name: Text, target: Text, until: Moment }
 // An MX, SRV or NS record that has been replaced or deleted, and that a resolver may have cached.
 pub data FormerRecord { record: Record, until: Moment }
 
+// It gives the next change its own answer, and passes the change on, either at once or when it's
+// told to.
+pub data Gateway { answer: FakeResponse, holds_call: Bool = false }
+
 pub shared type FakeProvider {
   pub version: Int = 1,
   pub records: List<Record> = [],
@@ -35,6 +39,8 @@ pub shared type FakeProvider {
   pub is_signed: Bool = false,
   // A change to this name gets a 400.
   pub refused_name: Text? = none,
+  pub gateway: Gateway? = none,
+  pub held: Change? = none,
 }
 
 pub FakeProvider is Peers {
@@ -52,11 +58,19 @@ pub FakeProvider is Peers {
       }
       ["POST", "zones", "example.com", "changes"] => {
         change = json.try_decode<Change>(request.body) else return FakeResponse { status: 400 }
-        @change(change, now)
+        gateway = @gateway.take() else return @change(change, now)
+        if gateway.holds_call { @held = change } else { _ = @change(change, now) }
+        gateway.answer
       }
       else => FakeResponse { status: 404 }
     }
   }
+}
+
+// Returns the status with which the provider answers it.
+pub fn FakeProvider.pass_on_held_call(edit self) -> Int {
+  change = @held.take() else panic("the gateway is holding a call")
+  @change(change, @time()).status
 }
 
 // Unlike the program's date, this doesn't jump in a simulation.

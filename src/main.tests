@@ -6,7 +6,7 @@ import server/scenarios {
   Behavior, CommandResult, Peers, checkpoint, peer_address, read_file, run_command, set_peer,
   set_peer_behavior, wait, write_file,
 }
-import ./fake_provider { FakeProvider }
+import ./fake_provider { FakeProvider, Gateway }
 
 with scenarios, Peers = FakeProvider {}
 
@@ -1419,6 +1419,39 @@ test "a late deletion can't strike after its record is back in the file" {
     wait(6m)
     expect Peers.listing() == "web 60 A 192.0.2.1"
     expect apply() == CommandResult { stdout: "The zone matches the file.\n" }
+  })
+}
+
+fn busy_answer() -> scenarios.FakeResponse {
+  scenarios.FakeResponse { status: 503, headers: [("Retry-After", "1")] }
+}
+
+test "a deletion that gets a 503 with Retry-After is canceled, so that it can't land late" {
+  with_provider(() => {
+    start_with("a 60 A 192.0.2.1")
+    write_zone("")
+    Peers.gateway = Gateway { answer: busy_answer(), holds_call: true }
+    expect apply().exit_code == 5
+
+    write_zone("a 60 A 192.0.2.1")
+    run = apply()
+    expect run.exit_code == 0
+    expect run.stdout.contains("delete a.example.com: 60 A 192.0.2.1 (not done)")
+    expect Peers.pass_on_held_call() == 409 and Peers.listing() == "a 60 A 192.0.2.1"
+  })
+}
+
+test "a change that was made, but got a 503 with Retry-After, is found and stays the file's" {
+  with_provider(() => {
+    start_with("a 60 A 192.0.2.1")
+    write_zone("a 60 A 192.0.2.9")
+    Peers.gateway = Gateway { answer: busy_answer() }
+    expect apply().exit_code == 5
+
+    write_zone("")
+    run = apply()
+    expect run.exit_code == 0 and run.stdout.contains("-> 60 A 192.0.2.9 (done)")
+    expect Peers.listing() == ""
   })
 }
 
