@@ -1455,6 +1455,38 @@ test "a change that was made, but got a 503 with Retry-After, is found and stays
   })
 }
 
+test "whatever a gateway answers for a write that it passed on, only a 4xx is taken for not done" {
+  with_provider(() => {
+    status = each(200, 300, 500, 520) + each(0..=11)
+    headers: List<(Text, Text)> = each(
+      [],
+      [("Retry-After", "0")],
+      [("Retry-After", "1")],
+      [("Retry-After", "Mon, 01 Mar 2027 09:00:05 GMT")],
+      [("Retry-After", "1"), ("X-Should-Retry", "true")],
+      [("Retry-After", "1"), ("Location", changes_path)],
+    )
+
+    body = each("", `{"code":"409","status":409}`)
+    write_zone("a 60 A 192.0.2.1")
+    Peers.gateway = Gateway { answer: scenarios.FakeResponse { status, headers, body } }
+    expect writes_of_apply(5) == 1
+
+    // The record is known to be the file's.
+    start_with("")
+    expect Peers.listing() == ""
+  })
+}
+
+test "a write that gets a 429 with Retry-After is tried again" {
+  with_provider(() => {
+    write_zone("a 60 A 192.0.2.1")
+    answer = scenarios.FakeResponse { ..busy_answer(), status: 429 }
+    Peers.gateway = Gateway { answer, holds_call: true }
+    expect writes_of_apply(0) == 2
+  })
+}
+
 test "an alias that moves late is waited out from when it's seen to have moved" {
   with_provider(() => {
     start_with("new 60 A 192.0.2.2; {old_site}")
