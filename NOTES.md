@@ -9,7 +9,7 @@ None.
 3. No step leaves an alias looping, even for a resolver that mixes cached answers with fresh ones.
 4. No step leaves an alias sharing its name with another record.
 5. Records that the file doesn't manage are never changed or deleted.
-6. A call that went unanswered is never taken for done or for not done. The next run that calls the provider finds out first.
+6. A call that went unanswered, or got any 5xx, is never taken for done or for not done. The next run that calls the provider finds out first.
 7. Once everything is applied, running again writes nothing, however the provider spells the values. `plan` never writes to the provider.
 8. No step stops a wildcard from answering for a name that an alias points at, in the zone or in a cache, unless the step itself answers for that name.
 9. A signed zone gets the same plans, refusals and writes as the same zone unsigned.

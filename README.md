@@ -184,6 +184,8 @@ Both calls carry `Authorization: Bearer TOKEN`.
 - A change is made all at once, and only if the zone is still at `version`. Otherwise the answer is
   409. Every change, even an empty one, moves the zone to a version that it has never had. That's how
   `apply` cancels an unanswered call that could otherwise take effect late.
+- A change only counts as not done if it was never sent, or got a 4xx. A 429 is tried again. Any 5xx
+  counts as unanswered, even with `Retry-After`, since a gateway may have passed the call on.
 - `time` is the provider's clock, at a moment when its name servers are serving that version. Waits
   are timed by it, and never by the local date.
 

@@ -171,7 +171,9 @@ fn Provider.send(self, change: Change) -> Receipt {
   claim never uses network except [web.Client.post_json]
 
   @api.post_json<Receipt>("/zones/{@origin}/changes", json.encode(change)) catch e {
-    if not e.had_no_effect() { fail WriteFailure.unanswered(e.operator_message()) }
+    // The client trusts a 503 or 507 with Retry-After, but a gateway may have passed the call on.
+    may_be_done = not e.had_no_effect() or e.code.starts_with("5")
+    if may_be_done { fail WriteFailure.unanswered(e.operator_message()) }
     if e.code == "409" { fail WriteFailure.conflict }
     fail WriteFailure.refused(e.operator_message())
   }
