@@ -1140,6 +1140,26 @@ test "other people's TXT values stay as they came, and keep the record's TTL" {
   })
 }
 
+fn put_their_text(value: Text) {
+  Peers.records.push(fake_provider.Record {
+    name: "k.example.com",
+    kind: "TXT",
+    ttl: 300,
+    values: [value],
+  })
+}
+
+test "a value with a space before its quote is another text, and stays as it is" {
+  with_provider(() => {
+    put_their_text(` "a"`)
+    write_zone(`k 300 TXT "a"`)
+    expect writes_of_apply(0) == 1 and texts_at("k.example.com") == [` "a"`, `"a"`]
+    expect_no_more_writes()
+    start_with("")
+    expect texts_at("k.example.com") == [` "a"`]
+  })
+}
+
 test "a second policy is refused, until the file has taken on the first" {
   with_provider(() => {
     Peers.put(`example.com 300 TXT "v=spf1 a -all"`)
