@@ -1160,6 +1160,35 @@ test "a value with a space before its quote is another text, and stays as it is"
   })
 }
 
+// It's just that letter, or it begins with a quote and has only blanks outside its strings.
+fn is_spelling_of_a(value: Str) -> Bool {
+  if not value.starts_with(`"`) { return value == "a" }
+
+  parts = value.split('"').list()
+  var text = ""
+  for index, part in parts {
+    if index % 2 == 1 { text.add(part) } else if not part.trim().is_empty() { return false }
+  }
+
+  parts.size % 2 == 1 and text == "a"
+}
+
+fn padding() -> Str {
+  each("", " ", "\t", "\n", "\r", "\u{c}", "\u{a0}", "\u{feff}", "#", "//", `"`, `""`, `\`)
+}
+
+test "someone else's value is only taken for the file's if it spells the same text" {
+  with_provider(() => {
+    value = "{padding()}{each(`"a"`, "a", `"A"`)}{padding()}"
+    is_same = is_spelling_of_a(value)
+    put_their_text(value)
+    start_with(`k 300 TXT "a"`)
+    expect Set.of(texts_at("k.example.com")) == Set.of([value, if is_same { value } else { `"a"` }])
+    start_with("")
+    expect texts_at("k.example.com") == if is_same { [] } else { [value] }
+  })
+}
+
 test "a second policy is refused, until the file has taken on the first" {
   with_provider(() => {
     Peers.put(`example.com 300 TXT "v=spf1 a -all"`)

@@ -16,6 +16,14 @@ test "a text has one spelling, wherever it's split and whether or not it's quote
   expect read_text(each(`"open`, `"a\`, `"a\065"`, `"a" b`)) is none
 }
 
+test "a value that doesn't begin with a quote is its own text, whatever follows" (
+  front: Text,
+  rest: Text,
+) {
+  value = "{front}{each("", " ")}{spell_text(rest)}"
+  if not value.starts_with(`"`) { expect read_text(value) == spell_text(value) }
+}
+
 test "a string has 255 bytes of text, however many of them are escaped" {
   expect spell_text("a".repeat(255)) == "\"{"a".repeat(255)}\""
   expect spell_text("a".repeat(400)) == "\"{"a".repeat(255)}\" \"{"a".repeat(145)}\""
