@@ -52,7 +52,7 @@ None.
 - A new MX or SRV record only waits for a cached alias at its host if that alias may not lead to an address. There may be one if the host was an alias, or is new below a wildcard alias.
 - No chain runs through MX, SRV or NS records, so they never hold up a new alias's chain, or a deletion that lets a wildcard answer for their host.
 - Messages name one of them as `the MX record of example.com`. If several are in the way, any one may be named.
-- A provider's TXT value counts as having no quotes if it doesn't begin with one. One that can't be read is someone else's, and still counts as a policy if it begins like one.
+- Blanks between a provider's quoted strings, or after the last, are no part of the text. A TXT value that can't be read is someone else's, and still counts as a policy if it begins like one.
 - Steps print the file's TXT values in strings of 255 bytes, even those that are being taken out, however the provider spelled them.
 - An MX, SRV or TXT record that the provider lists twice is taken as one, with all of the values and the longer TTL.
 - `apply` stops at the first step that fails. A call has 30 seconds, and up to four tries where trying again can't repeat a write.

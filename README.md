@@ -73,7 +73,8 @@ name is relative to the zone unless it ends with a dot.
 - A TXT value is one or more quoted strings of printable ASCII, joined into one text. Case, spaces
   and `#` are kept, and the only escapes are `\"` and `\\`. It's sent in strings of 255 bytes of text.
 - The provider's values are compared by meaning, whatever their order, a host's case or final dot, or
-  where a text is split. There, a TXT value with no quotes is its own text.
+  where a text is split. There, a TXT value that doesn't begin with a quote is its own text, spaces
+  and all.
 
 The file manages each name and type that it lists, and replaces whatever the provider had there.
 Taking its lines out deletes that record, unless someone else has changed it since or you release

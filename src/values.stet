@@ -29,7 +29,7 @@ pub fn read_service(value: Str, count: Size) -> Text? {
 // Joins the quoted strings that `written` begins with. Returns their text, and what follows them.
 pub fn parse_text(written: Str) -> (Text, Str) {
   var scanner = scan.new(written), text = ""
-  if not scanner.eat_token(`"`) { fail BadText.unquoted }
+  if not scanner.eat(`"`) { fail BadText.unquoted }
 
   loop {
     text.add(scanner.eat_until_one_of(quote_or_backslash))

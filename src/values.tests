@@ -10,7 +10,7 @@ test "a value of the wrong shape can't be read" {
 }
 
 test "a text has one spelling, wherever it's split and whether or not it's quoted" {
-  expect read_text(each(`"a B"`, `"a" " B"`, ` "a """ "B" `, `a B`)) == `"a B"`
+  expect read_text(each(`"a B"`, `"a" " B"`, `"a """ "B" `, `a B`)) == `"a B"`
   expect read_text(each(`"say \"hi\" \\"`, `say "hi" \`)) == `"say \"hi\" \\"`
   expect read_text(each("", `""`, `"" ""`)) == `""`
   expect read_text(each(`"open`, `"a\`, `"a\065"`, `"a" b`)) is none
