@@ -1189,6 +1189,26 @@ test "someone else's value is only taken for the file's if it spells the same te
   })
 }
 
+// The listing has these TXT values at k, which are given as JSON.
+fn list_their_texts(values: Str) {
+  set = `{"name":"k.example.com","type":"TXT","ttl":60,"values":[VALUES]}`.replace("VALUES", values)
+  body = `{"version":1,"time":"2027-03-01T09:00:00Z","records":[SET]}`.replace("SET", set)
+  set_peer_behavior("dns", Behavior { body })
+}
+
+const garbled =
+  "the TXT record of k.example.com can't be changed, since one of its values isn't valid Unicode"
+
+test "a value that isn't valid Unicode is never sent back changed" {
+  with_provider(() => {
+    list_their_texts(`"caf\udce9"`)
+    expect_refusal(`k 60 TXT "z"`, garbled)
+
+    write_zone(`k 60 A 192.0.2.1; other 60 TXT "z"`)
+    expect plan().exit_code == 3
+  })
+}
+
 test "a second policy is refused, until the file has taken on the first" {
   with_provider(() => {
     Peers.put(`example.com 300 TXT "v=spf1 a -all"`)
