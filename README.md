@@ -83,6 +83,7 @@ its name. All other records stay as they are.
 TXT records are shared, so the file manages their values one by one.
 - A value is the file's once it's listed and applied, until a run finds it gone.
 - Other people's values are sent back exactly as they came. While a record has any, it keeps its TTL.
+  One that isn't valid Unicode can't be sent back, so a file that would change its record is refused.
 - A file is refused if one of its texts would end up beside another, and both begin with the same one
   of `v=spf1`, `v=DMARC1` and `v=DKIM1`, in any case. To replace someone else's policy, first list it
   as it is and apply that.

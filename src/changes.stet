@@ -15,6 +15,7 @@ pub data Changes { goal: Zone, steps: List<Step> }
 pub type Refusal =
   | shared_name(Name)
   | two_policies(Name, prefix: Text)
+  | garbled_text(Name)
   | alias_loop(Name)
   | no_address(alias: Name, end: Name)
   | no_host_address(HostRecord, host: Name)
@@ -164,6 +165,7 @@ pub fn find(zone: Zone, listed: Entries, owned: Entries, apart: Set<Name> = Set(
   var steps = unordered_steps(zone, listed, owned, apart), goal = copy zone
   for step in steps { goal.apply(step) }
   check_policies(goal, listed)
+  check_garbled_texts(zone, steps)
   check_aliases(zone, goal, listed)
   check_hosts(goal, listed, steps)
 
@@ -332,6 +334,15 @@ fn check_policies(goal: Zone, listed: Entries) {
       if policies.size > 1 and policies.any(text => entry.has_text(text)) {
         fail Refusal.two_policies(name, prefix)
       }
+    }
+  }
+}
+
+// A TXT record is written whole, with other people's values in it.
+fn check_garbled_texts(zone: Zone, steps: [Step]) {
+  for step in steps {
+    if zone.garbled.has(step.name) and step.after.txt != step.before.txt {
+      fail Refusal.garbled_text(step.name)
     }
   }
 }

@@ -1201,10 +1201,18 @@ const garbled =
 
 test "a value that isn't valid Unicode is never sent back changed" {
   with_provider(() => {
-    list_their_texts(`"caf\udce9"`)
+    list_their_texts(each(`"caf\udce9"`, `"a","\"\uD83D\""`, `"\ude00\ud83d"`))
     expect_refusal(`k 60 TXT "z"`, garbled)
 
     write_zone(`k 60 A 192.0.2.1; other 60 TXT "z"`)
+    expect plan().exit_code == 3
+  })
+}
+
+test "a value that only looks garbled is sent back like any other" {
+  with_provider(() => {
+    list_their_texts(each(`"caf\ufffd"`, `"\ud83d\ude00"`, `"caf\\udce9"`))
+    write_zone(`k 60 TXT "z"`)
     expect plan().exit_code == 3
   })
 }

@@ -48,12 +48,16 @@ pub fn Provider.read(self) -> Snapshot {
   claim never uses network except [web.Client.request]
 
   call = web.Request { max_body: system.no_limit }
-  listing = @api.request("/zones/{@origin}", call).parse_json<Listing>() catch e {
+  (listing, is_lossy) = {
+    response = @api.request("/zones/{@origin}", call)
+    (response.parse_json<Listing>(), json.has_lone_surrogate(response.body))
+  } catch e {
     fail CannotRead { reason: e.operator_message() }
   }
 
   var zone = Zone { origin: @origin }
   for set in listing.records { add_set(edit zone, set) }
+  if is_lossy { zone.garbled = garbled_names(zone) }
   Snapshot { version: listing.version, time: listing.time, zone }
 }
 
@@ -223,6 +227,13 @@ fn add_spellings(edit zone: Zone, name: Name, set: RecordSet) {
     text = Kind.txt.normal_value(written) else panic("only an address can be refused")
     zone.spellings.get_or_insert(name, []).push(Spelling { text, written })
   }
+}
+
+// Half a surrogate pair is read as U+FFFD.
+fn garbled_names(zone: Zone) -> Set<Name> {
+  Set.of(zone.spellings.keys().filter(name => {
+    zone.spellings[name].any(spelling => spelling.written.contains("\u{fffd}"))
+  }))
 }
 
 // If a record is listed twice, the longer TTL counts.

@@ -108,6 +108,8 @@ pub fn describe_refusal(refusal: Refusal) -> Text {
   match refusal {
     :shared_name(name) => "an alias would share the name {name} with another record"
     :two_policies(name, prefix) => "{name} would have two TXT values that begin with {prefix}"
+    :garbled_text(name) =>
+      "the TXT record of {name} can't be changed, since one of its values isn't valid Unicode"
     :alias_loop(alias) => "the alias {alias} would loop"
     :no_address(alias, end) => "the alias {alias} would lead to {end}, which would have no address"
     :no_host_address(record, host) =>

@@ -14,6 +14,8 @@ pub data Zone {
   hosts: Hosts = Map(),
   // Each name's TXT values, as they were listed.
   spellings: Map<Name, List<Spelling>> = Map(),
+  // The names with a TXT value that isn't valid Unicode, and so can't be sent back as it came.
+  garbled: Set<Name> = Set(),
 }
 
 // A change to one name, which the provider makes all at once. `theirs` has other people's TXT
