@@ -506,6 +506,8 @@ fn take_steps(
       panic("a step that was planned as safe isn't")
     }
 
+    // This keeps the proof quick.
+    prove last StateFolder.save(_, saved) returned _ and identical(saved.unanswered, steps.ready)
     receipt = host.write(edit snapshot, step) catch failure {
       if failure is :unanswered(_) { known.unanswered = [step] }
       folder.save(known)
