@@ -1,7 +1,7 @@
 # Notes
 
 ## Open questions about the spec
-None.
+- **Should a form feed or a vertical tab in a comment be a mistake too?** A few editors show them as line breaks, so one could hide a record as a carriage return did. We refuse just the four characters that the owner named.
 
 ## Rules that must always hold
 1. An alias is never written before its target resolves.

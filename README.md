@@ -124,8 +124,8 @@ a name between a wildcard's address and an address or alias of its own, it keeps
 
 There are two limits, and neither gets a file refused.
 - **If a lower name has an address too,** as with `shop` and `www.shop`, either order hides one of the
-  two until the other's step is taken. So it is with `a.eu` and `b.eu`.
-  That's longer if the other step has to wait, or the provider refuses it.
+  two until its own step is taken, which is longer if that step waits or the provider refuses it. The
+  same goes for two names in one branch, such as `a.eu` and `b.eu`.
 - **The rules for aliases and hosts come first.** With `shop CNAME _lb.shop`, the target is still
   created first and deleted last. So `shop` has no address in between, and on the way back that lasts
   for the alias's TTL.
@@ -283,5 +283,6 @@ Only tested, much of it against a fake provider with slow, lost and late calls, 
   These are tried on random moves between small zones, against a plain model of a resolver.
 
 Moving every site in a zone of 30,000 records takes about 15 seconds, plus the provider's own time
-for one call per step. So does moving all of its mail and DKIM keys. That grows with the square of the
-zone's size, in which other people's MX, SRV and TXT records count too.
+for one call per step. So does moving all of its mail and DKIM keys. Moving every name back to a wildcard
+takes 30 to 45 seconds. These times grow with the square of the zone's size, in which other people's
+MX, SRV and TXT records count too.

@@ -84,7 +84,7 @@ pub fn unmet_order(orders: Orders, zone: Zone, goal: Zone, step: Step) -> Order?
   })
 }
 
-// Puts off each step until just after those that it follows, so that it overtakes as few as it can.
+// Puts off each step until just after those that it follows, so that few others overtake it.
 pub fn arrange(steps: [Step], orders: Orders) -> List<Step> {
   claim result.size == steps.size
   claim every step in result { steps.has(step) }
