@@ -170,7 +170,8 @@ the name again works like listing any other.
   Runs of a build that didn't protect hosts saw no MX, SRV or NS records.
 
 ## The provider's API
-Both calls carry `Authorization: Bearer TOKEN`.
+The tool makes two kinds of call, so a real provider needs an adapter that answers them. Both carry
+`Authorization: Bearer TOKEN`.
 
     GET /zones/example.com
     200 {"version": 7, "time": "2027-01-06T09:00:00Z", "records": [
