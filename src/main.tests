@@ -133,6 +133,14 @@ test "a line break that isn't a line feed is a mistake, even in a comment, and C
   })
 }
 
+test "a form feed or a vertical tab is part of a comment" {
+  with_provider(() => {
+    Peers.set_clock(0)
+    write_zone("a 60 A 192.0.2.1 # one\u{c}two\u{b}three")
+    expect apply().exit_code == 0 and Peers.listing() == "a 60 A 192.0.2.1"
+  })
+}
+
 test "NS records hand a name to other servers, except at the top of the zone" {
   with_provider(() => {
     Peers.put("example.com 60 NS ns.example.net")
@@ -186,6 +194,33 @@ test "a move is made at once, and a later run deletes the old target" {
     }
 
     expect Peers.listing() == new_site
+  })
+}
+
+test "a chain is deleted a link at a time, and the plan says what each link waits for" {
+  with_provider(() => {
+    Peers.set_clock(0)
+    start_with("c 300 CNAME b; b 60 CNAME a; a 60 A 192.0.2.1")
+    write_zone("")
+    expect apply() == CommandResult {
+      exit_code: 3,
+      stdout: """
+        Now:
+          delete c.example.com: 300 CNAME b.example.com
+        Later:
+          delete a.example.com: 60 A 192.0.2.1
+            waits until b.example.com no longer points at it, and that has expired from caches
+          delete b.example.com: 60 CNAME a.example.com
+            waits until 2027-01-06T09:05:00Z, while caches may have c.example.com -> b.example.com
+        Took 1 step. 2 steps left, so run again after 2027-01-06T09:05:00Z.
+
+        """,
+    }
+
+    Peers.set_clock(300)
+    expect writes_of_apply(3) == 1 and Peers.listing() == "a 60 A 192.0.2.1"
+    expect_to_wait_until(360)
+    expect Peers.listing() == ""
   })
 }
 
@@ -313,6 +348,32 @@ test "someone else's alias is waited out too, from the run that finds it gone" {
   })
 }
 
+test "a control character in someone else's name is never printed" {
+  with_provider(() => {
+    Peers.set_clock(0)
+    start_with("web 60 A 192.0.2.1")
+    alias = "x\u{1b}[2J.example.com"
+    Peers.put("{alias} 60 CNAME web.example.com")
+    write_zone("")
+    expect apply() == failure(
+      1,
+      `web.example.com can't be deleted, since x\x1b[2j.example.com would still point at it`,
+    )
+
+    Peers.delete(alias, "CNAME")
+    expect plan() == CommandResult {
+      exit_code: 3,
+      stdout: """
+        Later:
+          delete web.example.com: 60 A 192.0.2.1
+            waits until 2027-01-06T09:01:00Z, while caches may have x\u{fffd}[2j.example.com -> web.example.com
+        0 steps to take now, and 1 later.
+
+        """,
+    }
+  })
+}
+
 // The file's `old` is no longer listed, and someone else's alias to it has just been deleted.
 fn expect_old_to_wait_an_hour() {
   write_zone("")
@@ -385,6 +446,58 @@ test "a name that would hide an alias's target from a wildcard is refused, and t
     expect apply().exit_code == 3 and Peers.listing() == apps
     wait(1s)
     expect apply().exit_code == 0 and Peers.listing() == "{apps}; {database}"
+  })
+}
+
+test "a name waits for an alias that's still in the zone, and the plan says what it would hide" {
+  with_provider(() => {
+    Peers.set_clock(0)
+    start_with("* 60 A 192.0.2.1; eu 60 A 192.0.2.1; app 60 CNAME eu; www 300 CNAME app")
+    Peers.delete("eu.example.com", "A")
+    write_zone("* 60 A 192.0.2.1; db.eu 60 A 192.0.2.2")
+    expect plan() == CommandResult {
+      exit_code: 3,
+      stdout: """
+        Now:
+          delete www.example.com: 300 CNAME app.example.com
+        Later:
+          create db.eu.example.com: 60 A 192.0.2.2
+            waits while app.example.com points at eu.example.com, which it would hide from a wildcard
+          delete app.example.com: 60 CNAME eu.example.com
+            waits until 2027-01-06T09:05:00Z, while caches may have www.example.com -> app.example.com
+        1 step to take now, and 2 later.
+
+        """,
+    }
+  })
+}
+
+test "a name that waits holds up the record that names it, and that name's next step" {
+  with_provider(() => {
+    Peers.set_clock(0)
+    start_with("* 60 A 192.0.2.1; eu 60 A 192.0.2.1; www 60 CNAME eu; a 60 SRV 0 0 0 .")
+    Peers.delete("eu.example.com", "A")
+    write_zone("* 60 A 192.0.2.1; a 60 MX 1 db.eu; db.eu 60 A 192.0.2.2")
+    expect apply() == CommandResult {
+      exit_code: 3,
+      stdout: """
+        Now:
+          delete www.example.com: 60 CNAME eu.example.com
+        Later:
+          create db.eu.example.com: 60 A 192.0.2.2
+            waits until 2027-01-06T09:01:00Z, while caches may have www.example.com -> eu.example.com
+          create a.example.com: 60 MX 1 db.eu.example.com
+            waits for the steps that make db.eu.example.com ready
+          delete a.example.com: 60 SRV 0 0 0 .
+            waits for an earlier step at this name
+        Took 1 step. 3 steps left, so run again after 2027-01-06T09:01:00Z.
+
+        """,
+    }
+
+    Peers.set_clock(60)
+    run = apply()
+    expect run.exit_code == 0 and steps_of(run) == ["create db.eu", "create a", "delete a"]
   })
 }
 
@@ -661,6 +774,31 @@ test "lowering a record's TTL doesn't shorten what was cached before" {
     Peers.set_clock(found_gone)
     expect apply().exit_code == 3
     expect_to_wait_until(until)
+  })
+}
+
+test "an MX record that's listed twice is waited out for the longer of its TTLs" {
+  with_provider(() => {
+    Peers.set_clock(0)
+    start_with("mail 60 A 192.0.2.9")
+    long = fake_provider.Record {
+      name: "example.com",
+      kind: "MX",
+      ttl: 300,
+      values: ["10 mail.example.com"],
+    }
+
+    short = fake_provider.Record { ..long, ttl: 60, values: ["20 mail.example.com"] }
+    Peers.records.extend(each([long, short], [short, long]))
+    expect plan().exit_code == 0
+
+    for _ in 0..2 { Peers.delete("example.com", "MX") }
+    write_zone("")
+    since = checkpoint()
+    run = apply()
+    expect run.exit_code == 3 and run.stdout.ends_with("run again after 2027-01-06T09:05:00Z.\n")
+    expect since.outgoing_calls("POST").is_empty()
+    expect_to_wait_until(300)
   })
 }
 
@@ -1771,6 +1909,17 @@ test "a release is of one name, written as in the file, and of none below it" {
     expect release("SHOP.example.com.") == success("Released shop.example.com: A.")
     expect release("*.shop") == success("Released *.shop.example.com: A.")
     expect writes_of_apply(0) == 1 and Peers.listing() == released
+  })
+}
+
+test "a name that begins with a hyphen is released after --" {
+  with_provider(() => {
+    Peers.set_clock(0)
+    start_with("-old 60 A 192.0.2.1")
+    write_zone("")
+    expect run_command("release zone.txt --state state -- -old")
+      == success("Released -old.example.com: A.")
+    expect writes_of_apply(0) == 0 and Peers.listing() == "-old 60 A 192.0.2.1"
   })
 }
 
