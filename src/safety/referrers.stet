@@ -1,0 +1,131 @@
+// What a step takes away has to outlast the aliases and records that point at it.
+part of safety
+
+// What a step takes from an alias's target. After `address` it still has a TXT record, and after
+// `part` it has all that the aliases which stay are sure of.
+type Loss = part | address | all
+
+fn Outlook.would_break(self, alias: Name, loss: Loss) -> Bool {
+  match loss {
+    :part => false
+    :address => not @text_aliases.has(alias)
+    :all => true
+  }
+}
+
+// What holds up a change to a name's answers, which may come from a wildcard.
+fn name_hold(zone: Zone, caches: Caches, outlook: Outlook, effect: Step) -> Hold? {
+  name = effect.name
+  by_record = if effect.strands_host() or effect.loses_address() {
+    host_hold(zone, caches, outlook.goal, name, is_last: effect.strands_host())
+  } else {
+    none
+  }
+
+  // Other servers go on answering an alias, which never relies on a wildcard of ours there.
+  is_external = zone.is_external(name)
+  if not effect.is_deletion() or (is_external and not zone.has(name)) { return by_record }
+
+  by_alias = if is_external or not effect.strands_alias() {
+    target_hold(zone, caches, outlook, name, :part)
+  } else if effect.after.txt is none {
+    target_hold(zone, caches, outlook, name, :all)
+  } else if effect.before.has_address() or has_address_to_lose(zone, outlook, name) {
+    address_hold(zone, caches, outlook, name)
+  } else {
+    target_hold(zone, caches, outlook, name, :part)
+  }
+
+  longer(by_alias, by_record)
+}
+
+// Whether the name leads to an address, or may once other steps are taken. Counting those keeps a
+// file from being accepted now, and refused after one of them.
+fn has_address_to_lose(zone: Zone, outlook: Outlook, name: Name) -> Bool {
+  zone.leads_to_address(name) or zone.route(name).any(asked => outlook.goal.leads_to_address(asked))
+}
+
+// What holds up leaving a name with a TXT record where it led to an address. The file's text
+// aliases don't, but whatever reaches it through them does.
+fn address_hold(zone: Zone, caches: Caches, outlook: Outlook, name: Name) -> Hold? {
+  claim if result is none {
+    every alias: Name {
+      if not outlook.text_aliases.has(alias) { not may_point(zone, caches, alias, name) }
+    }
+  }
+
+  var reason = target_hold(zone, caches, outlook, name, :address)
+  for reached in names_leading_to(zone, outlook, name) {
+    reason = longer(reason, host_hold(zone, caches, outlook.goal, reached, is_last: true))
+    if reached != name {
+      reason = longer(reason, target_hold(zone, caches, outlook, reached, :address))
+    }
+  }
+
+  reason
+}
+
+// The name itself, and those that lead to it through the file's text aliases and through wildcards.
+fn names_leading_to(zone: Zone, outlook: Outlook, name: Name) -> List<Name> {
+  var found = Set.of([name]), left: List<Name> = [name]
+  while left.pop() is some(next) {
+    var leading = outlook.text_aliases.keys().filter(alias => zone.target(alias) == next)
+    if next.starts_with("*.") {
+      leading.append(outlook.bare_names.filter(bare => zone.source_of(bare, created: next) == next))
+    }
+
+    left.append(leading.filter(other => not found.has(other)))
+    found.extend(leading)
+  }
+
+  found.keys()
+}
+
+// As with aliases, a record that goes on naming the host doesn't hold up the deletion of one kind
+// of address, and one that's on its way out does.
+fn host_hold(zone: Zone, caches: Caches, goal: Zone, host: Name, is_last: Bool) -> Hold? {
+  claim if result is none and is_last {
+    every record: HostRecord {
+      if record.service is :ns or not zone.is_external(host) {
+        not may_name(zone, caches, record, host)
+      }
+    }
+  }
+
+  if zone.hosts.get(host) is some(naming) {
+    for record, _ in naming {
+      if zone.is_relied_on(host, record) and (is_last or goal.host_ttl(host, record) is none) {
+        return :in_use(:record(record))
+      }
+    }
+  }
+
+  former = (try caches.hosts.get(host)).filter_map((record, until) => {
+    if zone.host_ttl(host, record) is not none or not zone.is_relied_on(host, record) {
+      return none
+    }
+
+    Wait { referrer: :record(record), target: host, until }
+  })
+
+  :cached(try former.max_by(wait => wait.until))
+}
+
+// An alias that's meant to stay only holds up the loss of what it needs. One that's on its way out
+// holds up any.
+fn target_hold(zone: Zone, caches: Caches, outlook: Outlook, target: Name, loss: Loss) -> Hold? {
+  claim if result is none {
+    every alias: Name {
+      if outlook.would_break(alias, loss) { not may_point(zone, caches, alias, target) }
+    }
+  }
+
+  for alias, entry in zone.entries {
+    if entry.points_at(target)
+        and (outlook.would_break(alias, loss) or outlook.goal.target(alias) != target) {
+      return :in_use(:alias(alias))
+    }
+  }
+
+  wait_for_all(caches.to_target(target).filter(cached => zone.target(cached.alias) != target))
+}
