@@ -85,8 +85,8 @@ fn Waiting.only_needs_time(self, zone: Zone, outlook: Outlook) -> Bool {
     and @step.is_deletion()
     and not @step.is_wildcard()
     and @step.new_hosts(zone.origin).is_empty()
-    and safety.uncovering_hold(zone, Caches {}, outlook, @step) is none
-    and safety.reviving_hold(zone, Caches {}, outlook, @step) is none
+    and safety.held_by_uncovered_targets(zone, Caches {}, outlook, @step) is none
+    and safety.held_by_revived_hosts(zone, Caches {}, outlook, @step) is none
 }
 
 // Takes a plan's steps as if nothing were ever cached, and returns those that time won't free. That

@@ -21,37 +21,22 @@ pub type Hold =
 // Resolvers may follow `referrer` to `target` until this time.
 pub data Wait { referrer: Referrer, target: Name, until: Moment }
 
-// Returns none if the step is safe.
+// Returns the first reason why the step has to wait, or none if it's safe. Each `held_by_` function
+// looks for one kind of reason in the same way.
 pub fn hold(zone: Zone, caches: Caches, outlook: Outlook, step: Step) -> Hold? {
-  harm_hold(zone, caches, outlook, step)
-    else reviving_hold(zone, caches, outlook, step)
+  if zone.entry(step.name) != step.before { return :out_of_turn }
+
+  held_by_hidden_names(zone, caches, outlook, step)
+    else held_by_loss(zone, caches, outlook, step)
+    else held_by_new_hosts(zone, caches, step)
+    else held_by_new_target(zone, caches, outlook, step)
+    else held_by_switch_to_text(zone, caches, outlook, step)
+    else held_by_uncovered_targets(zone, caches, outlook, step)
+    else held_by_revived_hosts(zone, caches, outlook, step)
     else :follows(try moves.unmet_order(outlook.orders, zone, outlook.goal, step))
 }
 
-// What the step itself would break.
-fn harm_hold(zone: Zone, caches: Caches, outlook: Outlook, step: Step) -> Hold? {
-  if zone.entry(step.name) != step.before { return :out_of_turn }
-  if step.is_creation() and hiding_hold(zone, caches, outlook, step) is some(reason) {
-    return reason
-  }
-
-  if loss_hold(zone, caches, outlook, step) is some(reason) { return reason }
-  if naming_hold(zone, caches, step) is some(reason) { return reason }
-  target = step.new_target() else return uncovering_hold(zone, caches, outlook, step)
-
-  to_text = outlook.text_aliases.has(step.name)
-  if alias_hold(zone, caches, step.name, target, to_text) is some(reason) { return reason }
-
-  // It mustn't take an address from what points at it, or lend that one which is about to go.
-  if not to_text
-      or not (has_address_to_lose(zone, outlook, step.name) or zone.leads_to_address(target)) {
-    return none
-  }
-
-  address_hold(zone, caches, outlook, step.name)
-}
-
-fn wait_for_all(aliases: [CachedAlias]) -> Hold? {
+fn last_to_expire(aliases: [CachedAlias]) -> Hold? {
   CachedAlias { alias, target, until } = try aliases.max_by(cached => cached.until)
   :cached(Wait { referrer: :alias(alias), target, until })
 }

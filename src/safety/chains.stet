@@ -3,7 +3,7 @@ part of safety
 
 // A record waits for each of its hosts to have an address, even for a resolver that has the host
 // cached as an alias. One that has the record's own name cached that way doesn't see the record.
-fn naming_hold(zone: Zone, caches: Caches, step: Step) -> Hold? {
+fn held_by_new_hosts(zone: Zone, caches: Caches, step: Step) -> Hold? {
   var astray = List<CachedAlias>()
   for Naming { host, .. } in step.new_hosts(zone.origin) {
     if zone.is_external(host) or (host == step.name and step.after.has_address()) { continue }
@@ -14,10 +14,16 @@ fn naming_hold(zone: Zone, caches: Caches, step: Step) -> Hold? {
     }))
   }
 
-  wait_for_all(astray)
+  last_to_expire(astray)
 }
 
-fn alias_hold(zone: Zone, caches: Caches, alias: Name, target: Name, to_text: Bool) -> Hold? {
+fn held_by_new_target(zone: Zone, caches: Caches, outlook: Outlook, step: Step) -> Hold? {
+  target = try step.new_target()
+  held_by_chain(zone, caches, step.name, target, to_text: outlook.text_aliases.has(step.name))
+}
+
+// An alias can't be served until every chain from its target resolves, without leading back to it.
+fn held_by_chain(zone: Zone, caches: Caches, alias: Name, target: Name, to_text: Bool) -> Hold? {
   if rank_chains(zone, caches, target, alias, to_text) is not none { return none }
   if rank_chains(zone, Caches {}, target, alias, to_text) is none {
     return :target_not_ready(target)
@@ -30,7 +36,7 @@ fn alias_hold(zone: Zone, caches: Caches, alias: Name, target: Name, to_text: Bo
     name = zone.target(name) else break
   }
 
-  wait_for_all(branches) else panic("a cached alias made the difference")
+  last_to_expire(branches) else panic("a cached alias made the difference")
 }
 
 // Follows every chain from `start`, cached or not. Returns none if one of them loops, comes to a

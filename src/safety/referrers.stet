@@ -13,11 +13,29 @@ fn Outlook.would_break(self, alias: Name, loss: Loss) -> Bool {
   }
 }
 
-// What holds up a change to a name's answers, which may come from a wildcard.
-fn name_hold(zone: Zone, caches: Caches, outlook: Outlook, effect: Step) -> Hold? {
+fn held_by_loss(zone: Zone, caches: Caches, outlook: Outlook, step: Step) -> Hold? {
+  if not step.is_deletion() and not step.strands_host() { return none }
+
+  held_by_referrers(zone, caches, outlook, step)
+    else held_by_covered_names(zone, caches, outlook, step)
+}
+
+// An alias that's going to end at a TXT record deletes nothing, yet what points at it can lose an
+// address: the one that its name leads to now, or one that its new target is about to lose.
+fn held_by_switch_to_text(zone: Zone, caches: Caches, outlook: Outlook, step: Step) -> Hold? {
+  target = try step.new_target()
+  if not outlook.text_aliases.has(step.name) { return none }
+
+  may_lose_address = has_address_to_lose(zone, outlook, step.name) or zone.leads_to_address(target)
+  if may_lose_address { held_by_address_users(zone, caches, outlook, step.name) } else { none }
+}
+
+// Asks both the aliases and the MX, SRV and NS records that point at a name whether its answers can
+// change in this way.
+fn held_by_referrers(zone: Zone, caches: Caches, outlook: Outlook, effect: Step) -> Hold? {
   name = effect.name
   by_record = if effect.strands_host() or effect.loses_address() {
-    host_hold(zone, caches, outlook.goal, name, is_last: effect.strands_host())
+    held_by_records_naming(zone, caches, outlook.goal, name, is_last: effect.strands_host())
   } else {
     none
   }
@@ -27,13 +45,13 @@ fn name_hold(zone: Zone, caches: Caches, outlook: Outlook, effect: Step) -> Hold
   if not effect.is_deletion() or (is_external and not zone.has(name)) { return by_record }
 
   by_alias = if is_external or not effect.strands_alias() {
-    target_hold(zone, caches, outlook, name, :part)
+    held_by_aliases_to(zone, caches, outlook, name, :part)
   } else if effect.after.txt is none {
-    target_hold(zone, caches, outlook, name, :all)
+    held_by_aliases_to(zone, caches, outlook, name, :all)
   } else if effect.before.has_address() or has_address_to_lose(zone, outlook, name) {
-    address_hold(zone, caches, outlook, name)
+    held_by_address_users(zone, caches, outlook, name)
   } else {
-    target_hold(zone, caches, outlook, name, :part)
+    held_by_aliases_to(zone, caches, outlook, name, :part)
   }
 
   longer(by_alias, by_record)
@@ -47,18 +65,19 @@ fn has_address_to_lose(zone: Zone, outlook: Outlook, name: Name) -> Bool {
 
 // What holds up leaving a name with a TXT record where it led to an address. The file's text
 // aliases don't, but whatever reaches it through them does.
-fn address_hold(zone: Zone, caches: Caches, outlook: Outlook, name: Name) -> Hold? {
+fn held_by_address_users(zone: Zone, caches: Caches, outlook: Outlook, name: Name) -> Hold? {
   claim if result is none {
     every alias: Name {
       if not outlook.text_aliases.has(alias) { not may_point(zone, caches, alias, name) }
     }
   }
 
-  var reason = target_hold(zone, caches, outlook, name, :address)
+  var reason = held_by_aliases_to(zone, caches, outlook, name, :address)
   for reached in names_leading_to(zone, outlook, name) {
-    reason = longer(reason, host_hold(zone, caches, outlook.goal, reached, is_last: true))
+    reason =
+      longer(reason, held_by_records_naming(zone, caches, outlook.goal, reached, is_last: true))
     if reached != name {
-      reason = longer(reason, target_hold(zone, caches, outlook, reached, :address))
+      reason = longer(reason, held_by_aliases_to(zone, caches, outlook, reached, :address))
     }
   }
 
@@ -81,9 +100,40 @@ fn names_leading_to(zone: Zone, outlook: Outlook, name: Name) -> List<Name> {
   found.keys()
 }
 
-// As with aliases, a record that goes on naming the host doesn't hold up the deletion of one kind
-// of address, and one that's on its way out does.
-fn host_hold(zone: Zone, caches: Caches, goal: Zone, host: Name, is_last: Bool) -> Hold? {
+// An alias that's meant to stay only holds up the loss of what it needs. One that's on its way out
+// holds up any.
+fn held_by_aliases_to(
+  zone: Zone,
+  caches: Caches,
+  outlook: Outlook,
+  target: Name,
+  loss: Loss,
+) -> Hold? {
+  claim if result is none {
+    every alias: Name {
+      if outlook.would_break(alias, loss) { not may_point(zone, caches, alias, target) }
+    }
+  }
+
+  for alias, entry in zone.entries {
+    if entry.points_at(target)
+        and (outlook.would_break(alias, loss) or outlook.goal.target(alias) != target) {
+      return :in_use(:alias(alias))
+    }
+  }
+
+  last_to_expire(caches.to_target(target).filter(cached => zone.target(cached.alias) != target))
+}
+
+// Any record that names the host holds up the loss of its last answer. As with aliases, only one
+// that's on its way out holds up the deletion of one kind of address.
+fn held_by_records_naming(
+  zone: Zone,
+  caches: Caches,
+  goal: Zone,
+  host: Name,
+  is_last: Bool,
+) -> Hold? {
   claim if result is none and is_last {
     every record: HostRecord {
       if record.service is :ns or not zone.is_external(host) {
@@ -109,23 +159,4 @@ fn host_hold(zone: Zone, caches: Caches, goal: Zone, host: Name, is_last: Bool) 
   })
 
   :cached(try former.max_by(wait => wait.until))
-}
-
-// An alias that's meant to stay only holds up the loss of what it needs. One that's on its way out
-// holds up any.
-fn target_hold(zone: Zone, caches: Caches, outlook: Outlook, target: Name, loss: Loss) -> Hold? {
-  claim if result is none {
-    every alias: Name {
-      if outlook.would_break(alias, loss) { not may_point(zone, caches, alias, target) }
-    }
-  }
-
-  for alias, entry in zone.entries {
-    if entry.points_at(target)
-        and (outlook.would_break(alias, loss) or outlook.goal.target(alias) != target) {
-      return :in_use(:alias(alias))
-    }
-  }
-
-  wait_for_all(caches.to_target(target).filter(cached => zone.target(cached.alias) != target))
 }

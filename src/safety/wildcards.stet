@@ -4,7 +4,9 @@ part of safety
 
 // A branch's first record stops the wildcard above from answering for any name in it, so it has to
 // wait for whatever points at those names as a deletion would.
-fn hiding_hold(zone: Zone, caches: Caches, outlook: Outlook, step: Step) -> Hold? {
+fn held_by_hidden_names(zone: Zone, caches: Caches, outlook: Outlook, step: Step) -> Hold? {
+  if not step.is_creation() { return none }
+
   cover = try zone.nearest_wildcard(step.name)
   for target in outlook.bare_names {
     if not records.is_within(target, cover.branch) { continue }
@@ -14,7 +16,7 @@ fn hiding_hold(zone: Zone, caches: Caches, outlook: Outlook, step: Step) -> Hold
     if not effect.strands_alias() and not effect.strands_host() { continue }
     if not zone.is_vacant(cover.branch) { return none }
 
-    reason = name_hold(zone, caches, outlook, effect) else continue
+    reason = held_by_referrers(zone, caches, outlook, effect) else continue
     return if reason is :in_use(referrer) { :hides(referrer, target) } else { reason }
   }
 
@@ -27,18 +29,16 @@ fn takes_over(name: Name, target: Name) -> Bool {
   name.strip_prefix("*") is some(ending) and ending.starts_with(".") and target.ends_with(ending)
 }
 
-fn loss_hold(zone: Zone, caches: Caches, outlook: Outlook, step: Step) -> Hold? {
-  if not step.is_deletion() and not step.strands_host() { return none }
-  if name_hold(zone, caches, outlook, step) is some(reason) { return reason }
+// A wildcard is also the target of whatever points at a name that it answers for.
+fn held_by_covered_names(zone: Zone, caches: Caches, outlook: Outlook, step: Step) -> Hold? {
   if not step.is_wildcard() { return none }
 
-  // A wildcard is also the target of whatever points at a name that it answers for.
   for target in outlook.bare_names {
     cover = zone.nearest_wildcard(target) else continue
     if cover.wildcard != step.name { continue }
 
     effect = Step { ..step, name: target, theirs: [] }
-    reason = name_hold(zone, caches, outlook, effect) else continue
+    reason = held_by_referrers(zone, caches, outlook, effect) else continue
     if zone.is_vacant(cover.branch) { return reason }
   }
 
@@ -47,7 +47,12 @@ fn loss_hold(zone: Zone, caches: Caches, outlook: Outlook, step: Step) -> Hold? 
 
 // Deleting a branch's last record lets the wildcard above answer for every name in it. If that's an
 // alias, it leads the aliases to those names on, so its chain has to be as sound as a new alias's.
-pub fn uncovering_hold(zone: Zone, caches: Caches, outlook: Outlook, step: Step) -> Hold? {
+pub fn held_by_uncovered_targets(
+  zone: Zone,
+  caches: Caches,
+  outlook: Outlook,
+  step: Step,
+) -> Hold? {
   if step.after != Entry {} { return none }
 
   cover = try zone.nearest_wildcard(step.name.trim_prefix("*."))
@@ -55,10 +60,11 @@ pub fn uncovering_hold(zone: Zone, caches: Caches, outlook: Outlook, step: Step)
   for target in outlook.bare_targets {
     if not records.is_within(target, cover.branch) { continue }
 
-    trouble = try alias_hold(zone, caches, target, onward, records.is_underscored(cover.wildcard))
+    trouble =
+      try held_by_chain(zone, caches, target, onward, records.is_underscored(cover.wildcard))
     if not zone.is_vacant(cover.branch, deleted: step.name) { return none }
 
-    reason = target_hold(zone, caches, outlook, target, :all) else continue
+    reason = held_by_aliases_to(zone, caches, outlook, target, :all) else continue
     if reason is :cached(_) { return reason }
     return if trouble is :cached(_) { trouble } else { :uncovers(cover.wildcard, target) }
   }
@@ -68,7 +74,7 @@ pub fn uncovering_hold(zone: Zone, caches: Caches, outlook: Outlook, step: Step)
 
 // A host can't lose an answer once it has one. So a step doesn't let a wildcard give a host a
 // better answer than it has, if a later step has to take that away again.
-pub fn reviving_hold(zone: Zone, caches: Caches, outlook: Outlook, step: Step) -> Hold? {
+pub fn held_by_revived_hosts(zone: Zone, caches: Caches, outlook: Outlook, step: Step) -> Hold? {
   cover = try cover_opened_by(zone, step)
   hosts = outlook.bare_hosts.filter(host => records.is_within(host, cover.branch))
   if hosts.is_empty() { return none }
@@ -88,7 +94,7 @@ pub fn reviving_hold(zone: Zone, caches: Caches, outlook: Outlook, step: Step) -
     if zone.host_rank(host) >= offered { continue }
     if not is_removal and zone.source_of(host, created: step.name) != step.name { continue }
 
-    reason = host_hold(zone, caches, outlook.goal, host, is_last: true) else continue
+    reason = held_by_records_naming(zone, caches, outlook.goal, host, is_last: true) else continue
     return if reason is :in_use(record) { :revives(record, host) } else { reason }
   }
 
