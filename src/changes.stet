@@ -376,7 +376,7 @@ fn check_hosts(goal: Zone, listed: Entries, steps: [Step]) {
   }
 
   for step in steps {
-    if step.strands_host() and goal.record_relying_on(step.name) is some(record) {
+    if step.effect().strands_host() and goal.record_relying_on(step.name) is some(record) {
       fail Refusal.still_used(step.name, :record(record))
     }
   }
@@ -386,7 +386,7 @@ fn check_hosts(goal: Zone, listed: Entries, steps: [Step]) {
 // address, and then deletions. New wildcards come just before those, deepest first, so that none
 // answers for a name that a later step hides.
 fn position(goal: Zone, step: Step) -> Int {
-  if step.is_deletion() { return Int.max_value() }
+  if step.effect().is_deletion() { return Int.max_value() }
   if step.is_wildcard() and not step.before.has_address_or_alias() {
     return Int.max_value() - step.name.size
   }

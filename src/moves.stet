@@ -73,7 +73,7 @@ fn is_side_name(name: Name, entry: Entry) -> Bool {
 // An order that keeps this step waiting.
 pub fn unmet_order(orders: Orders, zone: Zone, goal: Zone, step: Step) -> Order? {
   listed = try orders.get(step.name)
-  if not step.is_creation() and not step.strands_alias() { return none }
+  if not step.is_creation() and not step.effect().strands_alias() { return none }
 
   listed.first_where(order => {
     if goal.has(order.first) {

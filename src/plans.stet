@@ -82,7 +82,7 @@ pub fn Plan.next_run(self) -> Moment? {
 // Only the first reason for a wait is known. For most deletions, a cached record is the last.
 fn Waiting.only_needs_time(self, zone: Zone, outlook: Outlook) -> Bool {
   @hold is :cached(_)
-    and @step.is_deletion()
+    and @step.effect().is_deletion()
     and not @step.is_wildcard()
     and @step.new_hosts(zone.origin).is_empty()
     and safety.held_by_uncovered_targets(zone, Caches {}, outlook, @step) is none

@@ -3,6 +3,7 @@
 part safety/outlook, safety/chains, safety/referrers, safety/wildcards, safety/proofs
 
 import ./caches { CachedAlias, Caches }
+import ./effects { Effect }
 import ./moves { Order, Orders }
 import ./records { Entries, Entry, HostRecord, Name, Naming, Referrer }
 import ./zones { Cover, Step, Zone }

@@ -1,4 +1,5 @@
 // A zone as the provider holds it, and the steps that change it.
+import ./effects { Effect }
 import ./records {
   Answer, Entries, Entry, HostRecord, Hosts, Kind, Name, Naming, Part, Spelling, Ttl,
 }
@@ -89,6 +90,9 @@ pub fn Step.new_hosts(self, origin: Str) -> List<Naming> {
   @after.namings(@name, origin, except: @before)
 }
 
+// What the step does to its own name.
+pub fn Step.effect(self) -> Effect { Effect { before: @before, after: @after } }
+
 pub fn Step.is_creation(self) -> Bool { @before == Entry {} }
 
 pub fn Step.is_wildcard(self) -> Bool { @name.starts_with("*.") }
@@ -97,34 +101,6 @@ pub fn Step.is_wildcard(self) -> Bool { @name.starts_with("*.") }
 pub fn Step.improves_wildcard(self) -> Bool {
   @is_wildcard() and @after.host_rank() > @before.host_rank()
 }
-
-// Whether the name loses a record, or TXT values with none in their place. An alias that replaces
-// other records is no loss, and nor is an address that replaces an alias.
-pub fn Step.is_deletion(self) -> Bool {
-  @after.cname is none
-    and (@loses_address()
-      or (@before.cname is not none and not @after.has_address())
-      or @drops(:mx)
-      or @drops(:srv)
-      or @drops(:txt)
-      or @after.only_drops_texts_of(@before))
-}
-
-pub fn Step.loses_address(self) -> Bool { @drops(:a) or @drops(:aaaa) }
-
-fn Step.drops(self, kind: Kind) -> Bool {
-  @before.get(kind) is not none and @after.get(kind) is none
-}
-
-// Whether an alias to this name loses its last address, or else its TXT record, or else its last
-// record.
-pub fn Step.strands_alias(self) -> Bool {
-  not @after.has_address_or_alias()
-    and (@before.has_address_or_alias() or @drops(:txt) or @after == Entry {})
-}
-
-// Whether a host at this name loses its last address, or the alias that it had in place of one.
-pub fn Step.strands_host(self) -> Bool { @after.host_rank() < @before.host_rank() }
 
 pub fn Zone.entry(self, name: Str) -> Entry { records.entry_of(@entries, name) }
 

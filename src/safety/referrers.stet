@@ -14,9 +14,10 @@ fn Outlook.would_break(self, alias: Name, loss: Loss) -> Bool {
 }
 
 fn held_by_loss(zone: Zone, caches: Caches, outlook: Outlook, step: Step) -> Hold? {
-  if not step.is_deletion() and not step.strands_host() { return none }
+  effect = step.effect()
+  if not effect.is_deletion() and not effect.strands_host() { return none }
 
-  held_by_referrers(zone, caches, outlook, step)
+  held_by_referrers(zone, caches, outlook, step.name, effect)
     else held_by_covered_names(zone, caches, outlook, step)
 }
 
@@ -32,8 +33,13 @@ fn held_by_switch_to_text(zone: Zone, caches: Caches, outlook: Outlook, step: St
 
 // Asks both the aliases and the MX, SRV and NS records that point at a name whether its answers can
 // change in this way.
-fn held_by_referrers(zone: Zone, caches: Caches, outlook: Outlook, effect: Step) -> Hold? {
-  name = effect.name
+fn held_by_referrers(
+  zone: Zone,
+  caches: Caches,
+  outlook: Outlook,
+  name: Name,
+  effect: Effect,
+) -> Hold? {
   by_record = if effect.strands_host() or effect.loses_address() {
     held_by_records_naming(zone, caches, outlook.goal, name, is_last: effect.strands_host())
   } else {

@@ -11,12 +11,14 @@ fn held_by_hidden_names(zone: Zone, caches: Caches, outlook: Outlook, step: Step
   for target in outlook.bare_names {
     if not records.is_within(target, cover.branch) { continue }
 
+    // The target loses the wildcard's records, and gets the step's or none.
+    before = zone.entry(cover.wildcard)
     after = if takes_over(step.name, target) { copy step.after } else { Entry {} }
-    effect = Step { name: target, before: zone.entry(cover.wildcard), after }
+    effect = Effect { before, after }
     if not effect.strands_alias() and not effect.strands_host() { continue }
     if not zone.is_vacant(cover.branch) { return none }
 
-    reason = held_by_referrers(zone, caches, outlook, effect) else continue
+    reason = held_by_referrers(zone, caches, outlook, target, effect) else continue
     return if reason is :in_use(referrer) { :hides(referrer, target) } else { reason }
   }
 
@@ -37,8 +39,7 @@ fn held_by_covered_names(zone: Zone, caches: Caches, outlook: Outlook, step: Ste
     cover = zone.nearest_wildcard(target) else continue
     if cover.wildcard != step.name { continue }
 
-    effect = Step { ..step, name: target, theirs: [] }
-    reason = held_by_referrers(zone, caches, outlook, effect) else continue
+    reason = held_by_referrers(zone, caches, outlook, target, step.effect()) else continue
     if zone.is_vacant(cover.branch) { return reason }
   }
 
