@@ -1,8 +1,9 @@
 // Splits the changes into those that are safe now, in order, and those for a later run.
 import ./caches { Caches }
-import ./changes { Refusal }
+import ./changes { Changes }
 import ./moves { Order }
 import ./records { Entries, Name }
+import ./rehearsals
 import ./safety { Hold, Outlook }
 import ./zones { Step, Zone }
 
@@ -17,24 +18,34 @@ pub fn make(zone: Zone, caches: Caches, listed: Entries, owned: Entries, now: Mo
   claim if succeeds { result.is_empty() == changes.is_applied(zone, listed, owned) }
   claim if succeeds { result.outlook.has_text_aliases_from(listed) }
 
-  // A call for a whole name can't be made if its MX or SRV records have to wait for its other
-  // records, or the reverse. So the names that get stuck are tried again, with those apart.
+  (steps, accepted) = accept(zone, caches, listed, owned, now)
+  spare_movers(zone, caches, steps, accepted, now)
+}
+
+// Returns the steps that the file calls for, and a plan that later runs can finish. Fails with a
+// Refusal if there's none.
+fn accept(
+  zone: Zone,
+  caches: Caches,
+  listed: Entries,
+  owned: Entries,
+  now: Moment,
+) -> (List<Step>, Plan) {
   var apart = Set<Name>()
   loop {
-    needed = changes.find(zone, listed, owned, apart)
-    plan = schedule(zone, caches, Outlook(zone, caches, needed.goal, listed), needed.steps, now)
-    if plan.waiting.is_empty() { return spare_movers(zone, caches, needed.steps, plan, now) }
+    Changes { goal, steps } = changes.find(zone, listed, owned, apart)
+    plan = schedule(zone, caches, Outlook(zone, caches, goal, listed), steps, now)
+    impasse = rehearsals.find_impasse(zone, plan.outlook, plan) else return (steps, plan)
 
-    var later = copy zone
-    stuck = take_all(edit later, plan)
-    if stuck.is_empty() { return spare_movers(zone, caches, needed.steps, plan, now) }
-
-    more = stuck.filter(held => held.step.changes_hosts() and not apart.has(held.step.name))
-    if more.is_empty() { fail refusal_for(later, plan.outlook, stuck) }
+    // A call for a whole name can't be made if its MX or SRV records have to wait for its other
+    // records, or the reverse. So the names that get stuck are tried again, with those apart.
+    more = impasse.stuck.filter(held => held.step.changes_hosts() and not apart.has(held.step.name))
+    if more.is_empty() { fail impasse.refusal(plan.outlook) }
     apart.extend(more.map(held => held.step.name))
   }
 }
 
+// Tries the steps in turn on copies of the zone and the caches, and puts off each that isn't safe.
 fn schedule(
   take zone: Zone,
   take caches: Caches,
@@ -79,83 +90,6 @@ pub fn Plan.next_run(self) -> Moment? {
   @waiting.filter_map(held => if held.hold is :cached(wait) { wait.until } else { none }).min()
 }
 
-// Only the first reason for a wait is known. For most deletions, a cached record is the last.
-fn Waiting.only_needs_time(self, zone: Zone, outlook: Outlook) -> Bool {
-  @hold is :cached(_)
-    and @step.effect().is_deletion()
-    and not @step.is_wildcard()
-    and @step.new_hosts(zone.origin).is_empty()
-    and safety.held_by_uncovered_targets(zone, Caches {}, outlook, @step) is none
-    and safety.held_by_revived_hosts(zone, Caches {}, outlook, @step) is none
-}
-
-// Takes a plan's steps as if nothing were ever cached, and returns those that time won't free. That
-// catches aliases that already loop and are all to be deleted, an alias or a host that can't stop
-// relying on a wildcard, and an alias that a wildcard could lead into a loop.
-fn take_all(edit zone: Zone, plan: Plan) -> List<Waiting> {
-  var left = List<Waiting>()
-  for step in plan.ready { zone.apply(step) }
-  for held in plan.waiting {
-    if held.only_needs_time(zone, plan.outlook) { zone.apply(held.step) } else { left.push(held) }
-  }
-
-  take_in_time(edit zone, plan.outlook, left)
-}
-
-// Takes each step that's safe once nothing is cached. Returns the others.
-fn take_in_time(edit zone: Zone, outlook: Outlook, take left: List<Waiting>) -> List<Waiting> {
-  loop {
-    var waiting = List<Waiting>()
-    for Waiting { step, .. } in left {
-      if safety.hold(zone, Caches {}, outlook, step) is some(hold) {
-        waiting.push(Waiting { step, hold })
-      } else {
-        zone.apply(step)
-      }
-    }
-
-    if waiting.size == left.size { return waiting }
-    left = waiting
-  }
-}
-
-fn refusal_for(take zone: Zone, outlook: Outlook, stuck: [Waiting]) -> Refusal {
-  // An MX, SRV or NS record that no step moves, and that's in the way already, is to blame.
-  moving = Set.of(stuck.filter(held => held.step.changes_hosts()).map(held => held.step.name))
-  by_record = stuck.filter(held => {
-    held.hold is :in_use(:record(record)) | :hides(:record(record), _)
-      and not moving.has(record.name)
-  })
-
-  // If no order keeps a host from getting an answer, the refusal is for the step that would take
-  // that away again.
-  first_refusal(by_record)
-    else first_refusal(take_in_time(edit zone, Outlook { ..outlook, bare_hosts: [] }, stuck))
-    else stuck.filter_map(held => held.reviving_refusal()).first()
-    else panic("a step whose targets are fit in the goal is only stuck behind one of another kind")
-}
-
-// A step that a wildcard rules out may be what holds up the others, so it's the one to report.
-fn first_refusal(stuck: [Waiting]) -> Refusal? {
-  for held in stuck {
-    if held.hold is :hides(referrer, target) { return :hides(held.step.name, referrer, target) }
-    if held.hold is :uncovers(wildcard, target) {
-      return :uncovers(held.step.name, wildcard, target)
-    }
-  }
-
-  for held in stuck {
-    if held.hold is :in_use(referrer) { return :still_used(held.step.name, referrer) }
-  }
-
-  none
-}
-
-fn Waiting.reviving_refusal(self) -> Refusal? {
-  :revives(record, host) = @hold else return none
-  :revives(@step.name, record, host)
-}
-
 // ## Names that move off a wildcard, or back
 
 // Schedules an accepted plan's steps again, so that those names keep an address. Every other rule
@@ -180,9 +114,7 @@ fn spare_movers(
     if not futile.is_empty() { continue }
 
     // A step that's put off can be stuck for good, if a wildcard answers for more names by then.
-    var later = copy zone
-    stuck = take_all(edit later, Plan { ..plan, outlook: copy accepted.outlook })
-    if stuck.is_empty() { return plan }
+    stuck = (rehearsals.find_impasse(zone, accepted.outlook, plan) else return plan).stuck
     if not stuck.any(held => orders.has(held.step.name)) { break }
     for held in stuck { orders.swap_remove(held.step.name) }
   }

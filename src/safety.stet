@@ -32,9 +32,21 @@ pub fn hold(zone: Zone, caches: Caches, outlook: Outlook, step: Step) -> Hold? {
     else held_by_new_hosts(zone, caches, step)
     else held_by_new_target(zone, caches, outlook, step)
     else held_by_switch_to_text(zone, caches, outlook, step)
-    else held_by_uncovered_targets(zone, caches, outlook, step)
-    else held_by_revived_hosts(zone, caches, outlook, step)
+    else held_by_wider_wildcard(zone, caches, outlook, step)
     else :follows(try moves.unmet_order(outlook.orders, zone, outlook.goal, step))
+}
+
+// Whether a step that waits for `reason` can be counted on once the caches have expired. Asking
+// `hold` again would look through every alias for each deletion, which is slow in a large zone.
+// But a plain deletion that waits for a cache has already got past what points at it in the zone.
+// All that's left to ask is whether it lets a wildcard answer for more names, since `hold` stopped
+// before that check. For any other step this is false, and only `hold` can tell.
+pub fn only_needs_time(zone: Zone, outlook: Outlook, step: Step, reason: Hold) -> Bool {
+  reason is :cached(_)
+    and step.effect().is_deletion()
+    and not step.is_wildcard()
+    and step.new_hosts(zone.origin).is_empty()
+    and held_by_wider_wildcard(zone, Caches {}, outlook, step) is none
 }
 
 fn last_to_expire(aliases: [CachedAlias]) -> Hold? {

@@ -46,14 +46,15 @@ fn held_by_covered_names(zone: Zone, caches: Caches, outlook: Outlook, step: Ste
   none
 }
 
+// A step may also let a wildcard answer for names that it didn't before.
+fn held_by_wider_wildcard(zone: Zone, caches: Caches, outlook: Outlook, step: Step) -> Hold? {
+  held_by_uncovered_targets(zone, caches, outlook, step)
+    else held_by_revived_hosts(zone, caches, outlook, step)
+}
+
 // Deleting a branch's last record lets the wildcard above answer for every name in it. If that's an
 // alias, it leads the aliases to those names on, so its chain has to be as sound as a new alias's.
-pub fn held_by_uncovered_targets(
-  zone: Zone,
-  caches: Caches,
-  outlook: Outlook,
-  step: Step,
-) -> Hold? {
+fn held_by_uncovered_targets(zone: Zone, caches: Caches, outlook: Outlook, step: Step) -> Hold? {
   if step.after != Entry {} { return none }
 
   cover = try zone.nearest_wildcard(step.name.trim_prefix("*."))
@@ -75,7 +76,7 @@ pub fn held_by_uncovered_targets(
 
 // A host can't lose an answer once it has one. So a step doesn't let a wildcard give a host a
 // better answer than it has, if a later step has to take that away again.
-pub fn held_by_revived_hosts(zone: Zone, caches: Caches, outlook: Outlook, step: Step) -> Hold? {
+fn held_by_revived_hosts(zone: Zone, caches: Caches, outlook: Outlook, step: Step) -> Hold? {
   cover = try cover_opened_by(zone, step)
   hosts = outlook.bare_hosts.filter(host => records.is_within(host, cover.branch))
   if hosts.is_empty() { return none }
