@@ -169,7 +169,7 @@ pub fn find(zone: Zone, listed: Entries, owned: Entries, apart: Set<Name> = Set(
   check_aliases(zone, goal, listed)
   check_hosts(goal, listed, steps)
 
-  steps.sort_by_int(step => position(goal, step))
+  steps.sort_by(step => position(goal, step).sort_key())
   Changes { goal, steps }
 }
 
@@ -382,21 +382,30 @@ fn check_hosts(goal: Zone, listed: Entries, steps: [Step]) {
   }
 }
 
-// Addresses come first, then the records that name hosts, then aliases by how far they are from an
-// address, and then deletions. New wildcards come just before those, deepest first, so that none
-// answers for a name that a later step hides.
-fn position(goal: Zone, step: Step) -> Int {
-  if step.effect().is_deletion() { return Int.max_value() }
+// Steps are tried a stage at a time, in this order.
+type Stage = addresses_and_texts | mx_and_srv | aliases | new_wildcards | deletions
+
+// Within a stage, a lower `rank` comes first.
+data Position { stage: Stage, rank: Int = 0 }
+
+fn Position.sort_key(self) -> (Int, Int) { (Int(@stage), @rank) }
+
+fn position(goal: Zone, step: Step) -> Position {
+  if step.effect().is_deletion() { return Position { stage: :deletions } }
+
+  // The deepest come first, so that none answers for a name that a later step hides.
   if step.is_wildcard() and not step.before.has_address_or_alias() {
-    return Int.max_value() - step.name.size
+    return Position { stage: :new_wildcards, rank: -step.name.size }
   }
 
   if step.new_target() is none {
-    return if step.new_hosts(goal.origin).is_empty() { -1 } else { 0 }
+    names_hosts = not step.new_hosts(goal.origin).is_empty()
+    return Position { stage: if names_hosts { :mx_and_srv } else { :addresses_and_texts } }
   }
 
+  // An alias comes after those that are nearer to the end of its chain.
   match goal.follow(step.name) {
-    :resolves(hops) | :text(_, hops) => hops
+    :resolves(hops) | :text(_, hops) => Position { stage: :aliases, rank: hops }
     :dead_end(_) | :loops => panic("every listed alias was found to resolve")
   }
 }

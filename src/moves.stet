@@ -117,6 +117,11 @@ pub fn unmet_order(orders: Orders, zone: Zone, goal: Zone, step: Step) -> Order?
   })
 }
 
+// A step that's put off until a position comes after the one that was there already.
+data Turn { position: Int, is_put_off: Bool }
+
+Turn is Ordered
+
 // Puts off each step until just after those that it follows, so that few others overtake it.
 fn arrange(steps: [Step], orders: Orders) -> List<Step> {
   claim result.size == steps.size
@@ -128,7 +133,8 @@ fn arrange(steps: [Step], orders: Orders) -> List<Step> {
   var indexes = List.filled_by(steps.size, index => index)
   indexes.sort_by(index => {
     firsts = (orders.get(steps[index].name) else []).map(order => positions[order.first])
-    if firsts.max() is some(last) and last > index { (last, 1) } else { (index, 0) }
+    position = max(index, firsts.max() else index)
+    Turn { position, is_put_off: position > index }
   })
 
   indexes.map(index => steps[index])
