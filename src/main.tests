@@ -1,59 +1,19 @@
-// These tests run the real main against a fake provider, on a simulated disk, network and clock.
-// Each begins on 2027-03-01 at 09:00 UTC.
+// Stories of the commands. stories/harness.tests says how they're run.
 import sim
 import tasks
 import server/scenarios {
-  Behavior, CommandResult, Peers, checkpoint, peer_address, read_file, run_command, set_peer,
-  set_peer_behavior, wait, write_file,
+  Behavior, CommandResult, Peers, checkpoint, read_file, run_command, set_peer, set_peer_behavior,
+  wait, write_file,
 }
-import ./fake_provider { FakeProvider, Gateway }
+import ./stories/fake_provider { FakeProvider, Gateway, Record }
+import ./stories/harness {
+  apply, apply_late, apply_while, apps, both_sites, changes_path, database, expect_no_more_writes,
+  expect_old_to_wait_an_hour, expect_refusal, expect_to_wait_until, failure, finish, mail, new_site,
+  old_site, plan, release, start_with, steps_of, still_named, success, texts_at, with_provider,
+  without_provider, write_key, write_zone, writes_of_apply,
+}
 
 with scenarios, Peers = FakeProvider {}
-
-fn with_provider(story: fn()) {
-  settings: [Str] = ["DNS_PROVIDER_URL={peer_address("dns")}", "DNS_PROVIDER_TOKEN=test-token"]
-  scenarios.run(main, autostart: false, settings: settings, story)
-}
-
-// Takes the file's records, with semicolons between them.
-fn write_zone(lines: Str) {
-  write_file("zone.txt", "zone example.com\n{lines.replace(";", "\n")}")
-}
-
-fn plan() -> CommandResult { run_command("plan zone.txt --state state") }
-
-fn apply() -> CommandResult { run_command("apply zone.txt --state state") }
-
-const changes_path = "/zones/example.com/changes"
-
-// Runs apply while the provider treats its writes in this way.
-fn apply_while(response: scenarios.PeerResponse) -> CommandResult {
-  set_peer_behavior("dns", Behavior { path: changes_path, response })
-  run = apply()
-  set_peer("dns", :ok)
-  run
-}
-
-// Applies these records, and the first call takes effect but isn't answered.
-fn apply_late(lines: Str) {
-  write_zone(lines)
-  expect apply_while(:late(1s)).exit_code == 5
-  wait(2s)
-}
-
-const old_site = "old 60 A 192.0.2.1; www 300 CNAME old"
-const new_site = "new 60 A 192.0.2.2; www 300 CNAME new"
-const both_sites = "new 60 A 192.0.2.2; old 60 A 192.0.2.1; www 300 CNAME new"
-
-// Brings the zone into line with these records, when no step has to wait.
-fn start_with(lines: Str) {
-  write_zone(lines)
-  expect apply().exit_code == 0
-}
-
-fn failure(exit_code: Int, message: Str) -> CommandResult {
-  CommandResult { exit_code, stderr: "zoneapply: {message}\n" }
-}
 
 // ## Planning
 
@@ -374,16 +334,6 @@ test "a control character in someone else's name is never printed" {
   })
 }
 
-// The file's `old` is no longer listed, and someone else's alias to it has just been deleted.
-fn expect_old_to_wait_an_hour() {
-  write_zone("")
-  expect apply().exit_code == 3
-  wait(3599s)
-  expect apply().exit_code == 3 and Peers.listing() == "old 60 A 192.0.2.1"
-  wait(1s)
-  expect apply().exit_code == 0 and Peers.listing() == ""
-}
-
 test "an alias that only plan saw is waited out" {
   with_provider(() => {
     start_with("old 60 A 192.0.2.1")
@@ -425,9 +375,6 @@ test "state that's damaged, or is another zone's, is refused and kept" {
 }
 
 // ## Wildcards
-
-const apps = "*.apps 60 A 192.0.2.1"
-const database = "db.eu.apps 60 A 192.0.2.2"
 
 test "a name that would hide an alias's target from a wildcard is refused, and then waits" {
   with_provider(() => {
@@ -635,12 +582,6 @@ test "a deletion that would make other people's aliases loop through a wildcard 
 
 const wildcard = "* 300 A 192.0.2.1"
 
-// The steps that a run prints under "Now:", as in "create shop".
-fn steps_of(run: CommandResult) -> List<Text> {
-  now = run.stdout.cut_text("Later:").0.lines().filter(line => line.starts_with("  "))
-  now.map(line => "{line.cut_text(".example.com").0.trim()}")
-}
-
 test "a name gets its own address before a TXT record below it hides it from the wildcard" {
   with_provider(() => {
     start_with(wildcard)
@@ -702,30 +643,6 @@ test "a name keeps its own address while a TXT record below it waits to be delet
 
 // ## Mail and name servers
 
-const mail = "mail 300 A 192.0.2.9"
-
-// Both commands refuse these records for this reason, and write nothing.
-fn expect_refusal(lines: Str, reason: Str) {
-  write_zone(lines)
-  since = checkpoint()
-  expect plan() == failure(1, reason) and apply() == failure(1, reason)
-  expect since.outgoing_calls("POST").is_empty()
-}
-
-fn still_named(host: Str, record: Str) -> Text {
-  "{host}.example.com can't be deleted, since the {record} would still point at it"
-}
-
-// Nothing is written until this many seconds after 09:00, and then the zone matches.
-fn expect_to_wait_until(seconds: Int) {
-  Peers.set_clock(seconds - 1)
-  since = checkpoint()
-  expect apply().exit_code == 3 and since.outgoing_calls("POST").is_empty()
-  Peers.set_clock(seconds)
-  expect apply().exit_code == 0 and since.outgoing_calls("POST").size == 1
-  expect_no_more_writes()
-}
-
 test "a mail server can't be deleted while an MX record names it" {
   with_provider(() => {
     Peers.put("example.com 3600 MX 10 Mail.example.com., 20 mx.example.net")
@@ -781,14 +698,9 @@ test "an MX record that's listed twice is waited out for the longer of its TTLs"
   with_provider(() => {
     Peers.set_clock(0)
     start_with("mail 60 A 192.0.2.9")
-    long = fake_provider.Record {
-      name: "example.com",
-      kind: "MX",
-      ttl: 300,
-      values: ["10 mail.example.com"],
-    }
+    long = Record { name: "example.com", kind: "MX", ttl: 300, values: ["10 mail.example.com"] }
 
-    short = fake_provider.Record { ..long, ttl: 60, values: ["20 mail.example.com"] }
+    short = Record { ..long, ttl: 60, values: ["20 mail.example.com"] }
     Peers.records.extend(each([long, short], [short, long]))
     expect plan().exit_code == 0
 
@@ -1112,12 +1024,6 @@ test "no chain runs through an MX record, so a wildcard's broken alias can take 
 
 // ## The file's MX and SRV records
 
-fn writes_of_apply(exit_code: Int) -> Int {
-  since = checkpoint()
-  expect apply().exit_code == exit_code
-  since.outgoing_calls("POST").size
-}
-
 test "one edit moves mail, and the old host waits out the old record's TTL" {
   with_provider(() => {
     Peers.set_clock(0)
@@ -1251,8 +1157,6 @@ test "whatever fails while the file moves mail, later runs finish it or call it 
 
 // ## TXT records
 
-fn texts_at(name: Str) -> List<Text> { (Peers.find(name, "TXT") else return []).values }
-
 test "other people's TXT values stay as they came, and keep the record's TTL" {
   with_provider(() => {
     Peers.put(`example.com 3600 TXT "verify=Ab1"`)
@@ -1279,12 +1183,7 @@ test "other people's TXT values stay as they came, and keep the record's TTL" {
 }
 
 fn put_their_text(value: Text) {
-  Peers.records.push(fake_provider.Record {
-    name: "k.example.com",
-    kind: "TXT",
-    ttl: 300,
-    values: [value],
-  })
+  Peers.records.push(Record { name: "k.example.com", kind: "TXT", ttl: 300, values: [value] })
 }
 
 test "a value with a space before its quote is another text, and stays as it is" {
@@ -1470,11 +1369,6 @@ test "a TXT record hides its own name from a wildcard, unless it comes with an a
     write_zone("{apps}; {`eu.apps 60 TXT "x"`}; eu.apps 60 A 192.0.2.1")
     expect writes_of_apply(0) == 1
   })
-}
-
-fn write_key(target: Str, key: Str, more: Str = "") {
-  lines = "s1._domainkey 300 CNAME {target}\n{target} 60 TXT \"v=DKIM1; p={key}\"\n{more}"
-  write_file("zone.txt", "zone example.com\n{lines}")
 }
 
 test "a DKIM alias ends at a TXT record, which is created first and waited out" {
@@ -1824,10 +1718,6 @@ test "a record that our own unanswered call changed stays ours, though plan sees
 
 // ## Releasing a name
 
-fn release(name: Str) -> CommandResult { run_command("release zone.txt {name} --state state") }
-
-fn success(line: Str) -> CommandResult { CommandResult { stdout: "{line}\n" } }
-
 const db = `db 60 A 192.0.2.1; db 60 TXT "a"`
 
 fn apply_second_file(lines: Str) -> CommandResult {
@@ -1857,7 +1747,7 @@ test "a name is handed from one file to another" {
 }
 
 test "a release needs neither of the provider's settings, and reads older state" {
-  scenarios.run(main, autostart: false, () => {
+  without_provider(() => {
     write_zone("")
     expect release("db") == failure(2, "no run has saved state in state")
     expect read_file("state/state.json") is none
@@ -2188,7 +2078,7 @@ test "a release during an apply either keeps the records, or doesn't say that it
 // ## Failures before the first write
 
 test "a missing file, setting or command is a mistake in the setup" {
-  scenarios.run(main, autostart: false, () => {
+  without_provider(() => {
     expect plan() == failure(2, "\"zone.txt\": no such file or folder")
     write_zone("")
     run = plan()
@@ -2236,23 +2126,6 @@ test "a listing that makes no sense is never taken for the zone" {
 }
 
 // ## Faults, races and generated histories
-
-// Runs apply, as a timer would, until no step is left.
-fn finish() {
-  for _ in 0..10 {
-    run = apply()
-    if run.exit_code == 0 { return }
-    expect run.exit_code == 3
-    wait(150s)
-  }
-
-  expect apply().exit_code == 0
-}
-
-fn expect_no_more_writes() {
-  since = checkpoint()
-  expect apply().exit_code == 0 and since.outgoing_calls("POST").is_empty()
-}
 
 test "whatever fails during a move, later runs finish it or call it off" {
   with_provider(() => {
@@ -2759,7 +2632,7 @@ type Handover =
 
 type Handovers = List<Handover> where it.size <= 14
 
-fn records_at(host: Host) -> List<fake_provider.Record> {
+fn records_at(host: Host) -> List<Record> {
   ["A", "TXT"].filter_map(kind => Peers.find("{host}.example.com", kind))
 }
 
@@ -2774,7 +2647,7 @@ test "through any history of releases and lost calls, just the released records 
 ) {
   with_provider(() => {
     var lines = Map.of(listed.keys(), host => (host, lines_for(host)))
-    var released = Map<Host, List<fake_provider.Record>>()
+    var released = Map<Host, List<Record>>()
     start_with(lines.values().join("; "))
     for event in events {
       match event {

@@ -1,0 +1,142 @@
+// What the stories share. A story runs the real main against a fake provider, on a simulated disk,
+// network and clock. Each begins on 2027-03-01 at 09:00 UTC.
+import server/scenarios {
+  Behavior, CommandResult, Peers, checkpoint, peer_address, run_command, set_peer,
+  set_peer_behavior, wait, write_file,
+}
+import ../main
+import ./fake_provider { FakeProvider }
+
+with scenarios, Peers = FakeProvider {}
+
+// ## Setting the scene
+
+pub fn with_provider(story: fn()) {
+  settings: [Str] = ["DNS_PROVIDER_URL={peer_address("dns")}", "DNS_PROVIDER_TOKEN=test-token"]
+  scenarios.run(main.main, autostart: false, settings: settings, story)
+}
+
+// Neither of the provider's settings is given.
+pub fn without_provider(story: fn()) { scenarios.run(main.main, autostart: false, story) }
+
+// Takes the file's records, with semicolons between them.
+pub fn write_zone(lines: Str) {
+  write_file("zone.txt", "zone example.com\n{lines.replace(";", "\n")}")
+}
+
+// Brings the zone into line with these records, when no step has to wait.
+pub fn start_with(lines: Str) {
+  write_zone(lines)
+  expect apply().exit_code == 0
+}
+
+pub fn write_key(target: Str, key: Str, more: Str = "") {
+  lines = "s1._domainkey 300 CNAME {target}\n{target} 60 TXT \"v=DKIM1; p={key}\"\n{more}"
+  write_file("zone.txt", "zone example.com\n{lines}")
+}
+
+// ## Records that several stories use
+
+pub const old_site = "old 60 A 192.0.2.1; www 300 CNAME old"
+pub const new_site = "new 60 A 192.0.2.2; www 300 CNAME new"
+pub const both_sites = "new 60 A 192.0.2.2; old 60 A 192.0.2.1; www 300 CNAME new"
+
+pub const mail = "mail 300 A 192.0.2.9"
+pub const apps = "*.apps 60 A 192.0.2.1"
+pub const database = "db.eu.apps 60 A 192.0.2.2"
+
+// ## Running the commands
+
+pub fn plan() -> CommandResult { run_command("plan zone.txt --state state") }
+
+pub fn apply() -> CommandResult { run_command("apply zone.txt --state state") }
+
+pub fn release(name: Str) -> CommandResult { run_command("release zone.txt {name} --state state") }
+
+pub const changes_path = "/zones/example.com/changes"
+
+// Runs apply while the provider treats its writes in this way.
+pub fn apply_while(response: scenarios.PeerResponse) -> CommandResult {
+  set_peer_behavior("dns", Behavior { path: changes_path, response })
+  run = apply()
+  set_peer("dns", :ok)
+  run
+}
+
+// Applies these records, and the first call takes effect but isn't answered.
+pub fn apply_late(lines: Str) {
+  write_zone(lines)
+  expect apply_while(:late(1s)).exit_code == 5
+  wait(2s)
+}
+
+// Runs apply, as a timer would, until no step is left.
+pub fn finish() {
+  for _ in 0..10 {
+    run = apply()
+    if run.exit_code == 0 { return }
+    expect run.exit_code == 3
+    wait(150s)
+  }
+
+  expect apply().exit_code == 0
+}
+
+// ## Checking what they did
+
+pub fn success(line: Str) -> CommandResult { CommandResult { stdout: "{line}\n" } }
+
+pub fn failure(exit_code: Int, message: Str) -> CommandResult {
+  CommandResult { exit_code, stderr: "zoneapply: {message}\n" }
+}
+
+pub fn still_named(host: Str, record: Str) -> Text {
+  "{host}.example.com can't be deleted, since the {record} would still point at it"
+}
+
+// The steps that a run prints under "Now:", as in "create shop".
+pub fn steps_of(run: CommandResult) -> List<Text> {
+  now = run.stdout.cut_text("Later:").0.lines().filter(line => line.starts_with("  "))
+  now.map(line => "{line.cut_text(".example.com").0.trim()}")
+}
+
+pub fn texts_at(name: Str) -> List<Text> { (Peers.find(name, "TXT") else return []).values }
+
+pub fn writes_of_apply(exit_code: Int) -> Int {
+  since = checkpoint()
+  expect apply().exit_code == exit_code
+  since.outgoing_calls("POST").size
+}
+
+pub fn expect_no_more_writes() {
+  since = checkpoint()
+  expect apply().exit_code == 0 and since.outgoing_calls("POST").is_empty()
+}
+
+// Both commands refuse these records for this reason, and write nothing.
+pub fn expect_refusal(lines: Str, reason: Str) {
+  write_zone(lines)
+  since = checkpoint()
+  expect plan() == failure(1, reason) and apply() == failure(1, reason)
+  expect since.outgoing_calls("POST").is_empty()
+}
+
+// Nothing is written until this many seconds after 09:00, and then the zone matches.
+pub fn expect_to_wait_until(seconds: Int) {
+  Peers.set_clock(seconds - 1)
+  since = checkpoint()
+  expect apply().exit_code == 3 and since.outgoing_calls("POST").is_empty()
+  Peers.set_clock(seconds)
+  expect apply().exit_code == 0 and since.outgoing_calls("POST").size == 1
+  expect_no_more_writes()
+}
+
+// The file's `old` is no longer listed, and someone else's alias to it has just been deleted.
+pub fn expect_old_to_wait_an_hour() {
+  write_zone("")
+  expect apply().exit_code == 3
+  wait(3599s)
+  expect apply().exit_code == 3 and Peers.listing() == "old 60 A 192.0.2.1"
+  wait(1s)
+  expect apply().exit_code == 0 and Peers.listing() == ""
+}
