@@ -35,6 +35,14 @@ pub fn write_key(target: Str, key: Str, more: Str = "") {
   write_file("zone.txt", "zone example.com\n{lines}")
 }
 
+pub fn put_texts(values: [Text], ttl: Int = 60) {
+  if not values.is_empty() {
+    return Peers.put("example.com {ttl} TXT {values.join(", ")}")
+  }
+
+  if Peers.find("example.com", "TXT") is not none { Peers.delete("example.com", "TXT") }
+}
+
 // ## Records that several stories use
 
 pub const old_site = "old 60 A 192.0.2.1; www 300 CNAME old"
