@@ -6,7 +6,7 @@ import server/scenarios {
 }
 import ./stories/fake_provider { FakeProvider }
 import ./stories/harness {
-  apply, apply_while, both_sites, changes_path, database, expect_no_more_writes,
+  apply, apply_while, both_sites, count_writes, database, expect_no_more_writes,
   expect_old_to_wait_an_hour, expect_to_wait_until, failure, new_site, old_site, plan, release,
   start_with, success, with_provider, without_provider, write_zone, writes_of_apply,
 }
@@ -39,7 +39,7 @@ test "the provider's spelling of a record isn't a difference" {
     Peers.put("www.example.com. 60 CNAME WEB.example.com.")
     Peers.put("WWW.example.com. 60 rrsig signature")
     write_zone("www 60 CNAME web; web 60 AAAA 2001:db8::1; web 60 AAAA 2001:db8::2")
-    expect plan() == CommandResult { stdout: "The zone matches the file.\n" }
+    expect plan() == success("The zone matches the file.")
   })
 }
 
@@ -201,10 +201,8 @@ test "a wait starts when the provider makes the change, however long its calls t
 test "once everything is applied, running again makes no writes" {
   with_provider(() => {
     start_with("{old_site}; old 60 AAAA 2001:DB8::0:1; *.shop 5 CNAME CDN.example.net.")
-    since = checkpoint()
     disk_writes = scenarios.count_writes_containing("example.com")
-    expect apply() == CommandResult { stdout: "The zone matches the file.\n" }
-    expect since.outgoing_calls("POST").is_empty()
+    expect count_writes(apply) == (success("The zone matches the file."), 0)
     expect scenarios.count_writes_containing("example.com") == disk_writes
   })
 }
@@ -212,9 +210,8 @@ test "once everything is applied, running again makes no writes" {
 test "plan writes nothing to the provider, and has nothing to save of an empty zone" {
   with_provider(() => {
     write_zone(old_site)
-    since = checkpoint()
-    expect plan().exit_code == 3
-    expect since.outgoing_calls("POST").is_empty() and read_file("state/state.json") is none
+    (run, writes) = count_writes(plan)
+    expect run.exit_code == 3 and writes == 0 and read_file("state/state.json") is none
   })
 }
 
@@ -338,8 +335,8 @@ test "an alias that only plan saw is waited out" {
     Peers.put("www.example.com 3600 CNAME old.example.com")
     (lines, exit_code) = each(("", 1), ("old 60 A 192.0.2.1", 0))
     write_zone(lines)
-    since = checkpoint()
-    expect plan().exit_code == exit_code and since.outgoing_calls("POST").is_empty()
+    (run, writes) = count_writes(plan)
+    expect run.exit_code == exit_code and writes == 0
 
     Peers.delete("www.example.com", "CNAME")
     expect_old_to_wait_an_hour()
@@ -350,11 +347,8 @@ test "a step that the provider refuses stops the run, before any alias to it" {
   with_provider(() => {
     write_zone(old_site)
     (status, reason) = each((403, "it wasn't done"), (409, "someone else has changed the zone"))
-    set_peer_behavior("dns", Behavior { path: changes_path, response: :status(status) })
-
-    since = checkpoint()
-    run = apply()
-    expect run.exit_code == 4 and since.outgoing_calls("POST").size == 1
+    (run, writes) = count_writes(() => apply_while(:status(status)))
+    expect run.exit_code == 4 and writes == 1
     expect run.stderr.contains("stopped at \"create old.example.com: 60 A 192.0.2.1\": {reason}")
   })
 }
@@ -385,9 +379,8 @@ test "an alias that has been signed still matches, and can be changed" {
     sign("www.example.com")
     expect_no_more_writes()
 
-    since = checkpoint()
-    start_with("www 60 CNAME cdn2.example.net.")
-    expect since.outgoing_calls("POST").size == 1
+    write_zone("www 60 CNAME cdn2.example.net.")
+    expect writes_of_apply(0) == 1
     expect Peers.listing()
       == "www 60 CNAME cdn2.example.net; www 60 NSEC example.com; www 60 RRSIG signature"
 

@@ -1,10 +1,10 @@
 // Stories in which anything may fail, or several things happen at once.
 import tasks
-import server/scenarios { Behavior, Peers, checkpoint, set_peer_behavior, wait }
+import server/scenarios { Peers, checkpoint, wait }
 import ./fake_provider { FakeProvider }
 import ./harness {
-  apply, apply_while, both_sites, changes_path, expect_no_more_writes, failure, finish, mail,
-  new_site, old_site, plan, start_with, with_provider, write_zone,
+  apply, apply_while, both_sites, expect_no_more_writes, failure, finish, mail, new_site, old_site,
+  plan, start_with, with_provider, write_zone,
 }
 
 with scenarios, Peers = FakeProvider {}
@@ -140,9 +140,8 @@ test "an alias that someone adds during a run keeps its target" {
   with_provider(() => {
     start_with("old 60 A 192.0.2.1")
     write_zone("")
-    set_peer_behavior("dns", Behavior { path: changes_path, response: :slow(10s) })
     (run, _) = tasks.all(
-      () => apply(),
+      () => apply_while(:slow(10s)),
       () => {
         _ = tasks.sleep(5s)
         Peers.put("theirs.example.com 60 CNAME old.example.com")

@@ -110,32 +110,34 @@ pub fn steps_of(run: CommandResult) -> List<Text> {
 
 pub fn texts_at(name: Str) -> List<Text> { (Peers.find(name, "TXT") else return []).values }
 
-pub fn writes_of_apply(exit_code: Int) -> Int {
+// Returns the command's result, and how many writes it sent to the provider.
+pub fn count_writes(command: fn() -> CommandResult) -> (CommandResult, Int) {
   since = checkpoint()
-  expect apply().exit_code == exit_code
-  since.outgoing_calls("POST").size
+  run = command()
+  (run, since.outgoing_calls("POST").size)
 }
 
-pub fn expect_no_more_writes() {
-  since = checkpoint()
-  expect apply().exit_code == 0 and since.outgoing_calls("POST").is_empty()
+pub fn writes_of_apply(exit_code: Int) -> Int {
+  (run, writes) = count_writes(apply)
+  expect run.exit_code == exit_code
+  writes
 }
+
+pub fn expect_no_more_writes() { expect writes_of_apply(0) == 0 }
 
 // Both commands refuse these records for this reason, and write nothing.
 pub fn expect_refusal(lines: Str, reason: Str) {
   write_zone(lines)
-  since = checkpoint()
-  expect plan() == failure(1, reason) and apply() == failure(1, reason)
-  expect since.outgoing_calls("POST").is_empty()
+  expect count_writes(plan) == (failure(1, reason), 0)
+  expect count_writes(apply) == (failure(1, reason), 0)
 }
 
 // Nothing is written until this many seconds after 09:00, and then the zone matches.
 pub fn expect_to_wait_until(seconds: Int) {
   Peers.set_clock(seconds - 1)
-  since = checkpoint()
-  expect apply().exit_code == 3 and since.outgoing_calls("POST").is_empty()
+  expect writes_of_apply(3) == 0
   Peers.set_clock(seconds)
-  expect apply().exit_code == 0 and since.outgoing_calls("POST").size == 1
+  expect writes_of_apply(0) == 1
   expect_no_more_writes()
 }
 

@@ -1,12 +1,10 @@
 // Stories of MX, SRV and NS records, and of the hosts that they name.
-import server/scenarios {
-  Behavior, CommandResult, Peers, checkpoint, set_peer_behavior, wait, write_file,
-}
+import server/scenarios { Behavior, CommandResult, Peers, set_peer_behavior, wait, write_file }
 import ./fake_provider { FakeProvider, Record }
 import ./harness {
-  apply, apply_late, apply_while, apps, database, expect_no_more_writes, expect_refusal,
-  expect_to_wait_until, failure, finish, mail, plan, start_with, still_named, with_provider,
-  write_zone, writes_of_apply,
+  apply, apply_late, apply_while, apps, count_writes, database, expect_no_more_writes,
+  expect_refusal, expect_to_wait_until, failure, finish, mail, plan, start_with, still_named,
+  with_provider, write_zone, writes_of_apply,
 }
 
 with scenarios, Peers = FakeProvider {}
@@ -76,10 +74,9 @@ test "an MX record that's listed twice is waited out for the longer of its TTLs"
 
     for _ in 0..2 { Peers.delete("example.com", "MX") }
     write_zone("")
-    since = checkpoint()
-    run = apply()
+    (run, writes) = count_writes(apply)
     expect run.exit_code == 3 and run.stdout.ends_with("run again after 2027-01-06T09:05:00Z.\n")
-    expect since.outgoing_calls("POST").is_empty()
+    expect writes == 0
     expect_to_wait_until(300)
   })
 }

@@ -5,7 +5,7 @@ import server/scenarios {
 }
 import ./fake_provider { FakeProvider }
 import ./harness {
-  apply, apply_late, apply_while, both_sites, expect_no_more_writes, expect_refusal,
+  apply, apply_late, apply_while, both_sites, count_writes, expect_no_more_writes, expect_refusal,
   expect_to_wait_until, failure, finish, new_site, old_site, plan, release, start_with, success,
   with_provider, without_provider, write_zone, writes_of_apply,
 }
@@ -156,8 +156,8 @@ test "released TXT values are someone else's" {
     )
 
     write_zone(`@ 60 TXT "a"`)
-    since = checkpoint()
-    expect apply() == CommandResult {
+    (run, writes) = count_writes(apply)
+    expect run == CommandResult {
       stdout: """
         Now:
           change example.com: 300 TXT "v=spf1 mx -all" -> 300 TXT "a", 300 TXT "v=spf1 mx -all"
@@ -166,7 +166,7 @@ test "released TXT values are someone else's" {
         """,
     }
 
-    expect since.outgoing_calls("POST").size == 1 and Peers.find("example.com", "MX") is not none
+    expect writes == 1 and Peers.find("example.com", "MX") is not none
   })
 }
 

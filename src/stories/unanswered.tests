@@ -1,10 +1,11 @@
 // Stories of writes that the provider answers late, wrongly or not at all.
 import tasks
-import server/scenarios { CommandResult, Peers, checkpoint, wait }
+import server/scenarios { CommandResult, Peers, wait }
 import ./fake_provider { FakeProvider, Gateway }
 import ./harness {
-  apply, apply_late, apply_while, both_sites, changes_path, expect_old_to_wait_an_hour, new_site,
-  old_site, plan, start_with, with_provider, write_zone, writes_of_apply,
+  apply, apply_late, apply_while, both_sites, changes_path, count_writes,
+  expect_old_to_wait_an_hour, new_site, old_site, plan, start_with, success, with_provider,
+  write_zone, writes_of_apply,
 }
 
 with scenarios, Peers = FakeProvider {}
@@ -16,8 +17,8 @@ test "a call that was done but not answered is found, and not sent again" {
     expect run.exit_code == 5 and run.stderr.contains("it may have been done")
 
     wait(1m)
-    since = checkpoint()
-    expect apply() == CommandResult {
+    (next, writes) = count_writes(apply)
+    expect next == CommandResult {
       stdout: """
         Left unanswered by an earlier run:
           create web.example.com: 60 A 192.0.2.1 (done)
@@ -26,7 +27,7 @@ test "a call that was done but not answered is found, and not sent again" {
         """,
     }
 
-    expect since.outgoing_calls("POST").is_empty()
+    expect writes == 0
 
     // The record is ours, though we never heard back.
     start_with("")
@@ -48,9 +49,8 @@ test "a write is only tried again if the provider says that it wasn't done" {
   with_provider(() => {
     write_zone(old_site)
     (status, tries, exit_code) = each((429, 4, 4), (500, 1, 5), (504, 1, 5))
-    since = checkpoint()
-    expect apply_while(:status(status)).exit_code == exit_code
-    expect since.outgoing_calls("POST").size == tries
+    (run, writes) = count_writes(() => apply_while(:status(status)))
+    expect run.exit_code == exit_code and writes == tries
   })
 }
 
@@ -68,7 +68,7 @@ test "a late deletion can't strike after its record is back in the file" {
 
     wait(6m)
     expect Peers.listing() == "web 60 A 192.0.2.1"
-    expect apply() == CommandResult { stdout: "The zone matches the file.\n" }
+    expect apply() == success("The zone matches the file.")
   })
 }
 
@@ -153,9 +153,7 @@ test "an alias that moves late is waited out from when it's seen to have moved" 
 test "an unanswered alias that was undone by hand is still waited out" {
   with_provider(() => {
     start_with("old 60 A 192.0.2.1")
-    write_zone(old_site)
-    expect apply_while(:late(1s)).exit_code == 5
-    wait(2s)
+    apply_late(old_site)
     Peers.delete("www.example.com", "CNAME")
 
     write_zone("")
@@ -202,9 +200,7 @@ test "an alias is waited out though it left while a call was being canceled" {
 test "an alias that took the place of an unanswered deletion is waited out" {
   with_provider(() => {
     start_with("old 60 A 192.0.2.1; www 60 A 192.0.2.2")
-    write_zone("old 60 A 192.0.2.1")
-    expect apply_while(:late(1s)).exit_code == 5
-    wait(2s)
+    apply_late("old 60 A 192.0.2.1")
 
     Peers.put("www.example.com 3600 CNAME old.example.com")
     expect apply().exit_code == 0
