@@ -1,11 +1,25 @@
-// Short ways to write records in tests. The zone is called z.
+// Short ways to write records in tests. The zone is called z, unless one is named.
 import ./records { Entries, Entry }
 import ./zone_file
 import ./zones { Step, Zone }
 
-// Takes the lines of a zone file, with semicolons between them.
+// A whole file with these records, which have semicolons between them. One in quotes is part of its
+// text.
+pub fn file_text(origin: Str, lines: Str) -> Text {
+  var text = "zone {origin}\n", is_quoted = false, is_escaped = false
+  for char in lines.chars {
+    text.push_char(if char == ';' and not is_quoted { '\n' } else { char })
+    if char == '"' and not is_escaped { is_quoted = not is_quoted }
+    is_escaped = char == '\\' and not is_escaped
+  }
+
+  text
+}
+
+expect file_text("z", `a "\";\\";b`) == "zone z\n" + `a "\";\\"` + "\nb"
+
 pub fn entries(lines: Str) -> Entries {
-  (zone_file.parse("zone z\n{lines.replace(";", "\n")}") catch e { panic("{e}") }).entries
+  (zone_file.parse(file_text("z", lines)) catch e { panic("{e}") }).entries
 }
 
 pub fn zone(lines: Str) -> Zone {

@@ -5,6 +5,7 @@ import server/scenarios {
   set_peer_behavior, wait, write_file,
 }
 import ../main
+import ../samples
 import ./fake_provider { FakeProvider }
 
 with scenarios, Peers = FakeProvider {}
@@ -20,19 +21,14 @@ pub fn with_provider(story: fn()) {
 pub fn without_provider(story: fn()) { scenarios.run(main.main, autostart: false, story) }
 
 // Takes the file's records, with semicolons between them.
-pub fn write_zone(lines: Str) {
-  write_file("zone.txt", "zone example.com\n{lines.replace(";", "\n")}")
+pub fn write_zone(lines: Str, path: Str = "zone.txt") {
+  write_file(path, samples.file_text("example.com", lines))
 }
 
 // Brings the zone into line with these records, when no step has to wait.
 pub fn start_with(lines: Str) {
   write_zone(lines)
   expect apply().exit_code == 0
-}
-
-pub fn write_key(target: Str, key: Str, more: Str = "") {
-  lines = "s1._domainkey 300 CNAME {target}\n{target} 60 TXT \"v=DKIM1; p={key}\"\n{more}"
-  write_file("zone.txt", "zone example.com\n{lines}")
 }
 
 pub fn put_texts(values: [Text], ttl: Int = 60) {
@@ -52,6 +48,11 @@ pub const both_sites = "new 60 A 192.0.2.2; old 60 A 192.0.2.1; www 300 CNAME ne
 pub const mail = "mail 300 A 192.0.2.9"
 pub const apps = "*.apps 60 A 192.0.2.1"
 pub const database = "db.eu.apps 60 A 192.0.2.2"
+
+// A DKIM key at `target`, and the alias to it.
+pub fn dkim_key(target: Str, key: Str) -> Text {
+  "s1._domainkey 300 CNAME {target}; {target} 60 TXT \"v=DKIM1; p={key}\""
+}
 
 // ## Running the commands
 

@@ -15,7 +15,7 @@ with scenarios, Peers = FakeProvider {}
 const db = `db 60 A 192.0.2.1; db 60 TXT "a"`
 
 fn apply_second_file(lines: Str) -> CommandResult {
-  write_file("second.txt", "zone example.com\n{lines.replace(";", "\n")}")
+  write_zone(lines, path: "second.txt")
   run_command("apply second.txt --state second")
 }
 

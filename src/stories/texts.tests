@@ -4,8 +4,8 @@ import tasks
 import server/scenarios { Behavior, CommandResult, Peers, set_peer_behavior, wait, write_file }
 import ./fake_provider { FakeProvider, Record }
 import ./harness {
-  apply, apply_while, apps, expect_no_more_writes, expect_refusal, expect_to_wait_until, failure,
-  plan, put_texts, start_with, still_named, texts_at, with_provider, write_key, write_zone,
+  apply, apply_while, apps, dkim_key, expect_no_more_writes, expect_refusal, expect_to_wait_until,
+  failure, plan, put_texts, start_with, still_named, texts_at, with_provider, write_zone,
   writes_of_apply,
 }
 
@@ -141,7 +141,7 @@ test "a policy is known in any case and spelling, and only the file's own hold i
 test "a text is sent in strings of 255 bytes, and matches wherever the provider splits it" {
   with_provider(() => {
     (note, long) = (`"Say \"hi\"  #1; ok"`, "a".repeat(400))
-    write_file("zone.txt", "zone example.com\nnote 60 TXT {note} # a comment\nb 60 TXT \"{long}\"")
+    write_zone("note 60 TXT {note} # a comment; b 60 TXT \"{long}\"")
     expect writes_of_apply(0) == 2 and texts_at("note.example.com") == [note]
     sent = "\"{long[..255]}\" \"{long[255..]}\""
     expect texts_at("b.example.com") == [sent]
@@ -228,16 +228,16 @@ test "a TXT record hides its own name from a wildcard, unless it comes with an a
 test "a DKIM alias ends at a TXT record, which is created first and waited out" {
   with_provider(() => {
     Peers.set_clock(0)
-    write_key("k1", "AA")
+    write_zone(dkim_key("k1", "AA"))
     run = apply()
     expect run.exit_code == 0 and run.stdout.starts_with("Now:\n  create k1.example.com: 60 TXT")
 
-    write_key("k2", "BB")
+    write_zone(dkim_key("k2", "BB"))
     expect writes_of_apply(3) == 2
     expect_to_wait_until(300)
     expect Peers.listing() == `k2 60 TXT "v=DKIM1; p=BB"; s1._domainkey 300 CNAME k2`
 
-    write_key("k2", "BB", more: "www 60 CNAME {each("k2", "s1._domainkey")}")
+    write_zone("{dkim_key("k2", "BB")}; www 60 CNAME {each("k2", "s1._domainkey")}")
     expect apply() == failure(
       1,
       "the alias www.example.com would lead to k2.example.com, which would have no address",
@@ -249,9 +249,8 @@ test "an old key is waited out even where someone else's value keeps its record"
   with_provider(() => {
     Peers.set_clock(0)
     Peers.put("k1.example.com 60 TXT theirs")
-    write_key("k1", "AA")
-    expect apply().exit_code == 0
-    write_key("k2", "BB")
+    start_with(dkim_key("k1", "AA"))
+    write_zone(dkim_key("k2", "BB"))
     expect apply().exit_code == 3
     expect_to_wait_until(300)
     expect texts_at("k1.example.com") == ["theirs"]

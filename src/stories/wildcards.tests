@@ -2,8 +2,8 @@
 import server/scenarios { CommandResult, Peers, read_file, wait, write_file }
 import ./fake_provider { FakeProvider }
 import ./harness {
-  apply, apply_late, apply_while, apps, database, expect_refusal, failure, old_site, plan,
-  start_with, steps_of, with_provider, write_key, write_zone, writes_of_apply,
+  apply, apply_late, apply_while, apps, database, dkim_key, expect_refusal, failure, old_site, plan,
+  start_with, steps_of, with_provider, write_zone, writes_of_apply,
 }
 
 with scenarios, Peers = FakeProvider {}
@@ -256,8 +256,7 @@ const wildcard = "* 300 A 192.0.2.1"
 test "a name gets its own address before a TXT record below it hides it from the wildcard" {
   with_provider(() => {
     start_with(wildcard)
-    lines = "{wildcard}\nshop 300 A 192.0.2.2\n{`_dmarc.shop 300 TXT "v=DMARC1; p=none"`}"
-    write_file("zone.txt", "zone example.com\n{lines}")
+    write_zone("{wildcard}; shop 300 A 192.0.2.2; {`_dmarc.shop 300 TXT "v=DMARC1; p=none"`}")
     Peers.refused_name = "shop.example.com"
     expect apply().exit_code == 4 and Peers.listing() == wildcard
 
@@ -285,8 +284,7 @@ test "a name gets its own alias before an underscored one below it, but after it
 test "a name keeps its own address while a TXT record below it waits to be deleted" {
   with_provider(() => {
     Peers.set_clock(0)
-    write_key("key.blog", "AA", more: "{wildcard}\nblog 60 A 192.0.2.2")
-    expect apply().exit_code == 0
+    start_with("{dkim_key("key.blog", "AA")}; {wildcard}; blog 60 A 192.0.2.2")
 
     write_zone(wildcard)
     expect apply() == CommandResult {
