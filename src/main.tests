@@ -1,14 +1,14 @@
 // Stories of `plan` and `apply`. The folder stories/ has the rest, a subject to a file, and its
 // harness.tests says how they're run.
 import server/scenarios {
-  Behavior, CommandResult, Peers, checkpoint, read_file, run_command, set_peer, set_peer_behavior,
-  wait, write_file,
+  CommandResult, Peers, checkpoint, read_file, run_command, set_peer, wait, write_file,
 }
 import ./stories/fake_provider { FakeProvider }
 import ./stories/harness {
-  apply, apply_while, both_sites, count_writes, database, expect_no_more_writes,
-  expect_old_to_wait_an_hour, expect_to_wait_until, failure, new_site, old_site, plan, release,
-  start_with, success, with_provider, without_provider, write_zone, writes_of_apply,
+  answer_with, apply, apply_while, both_sites, count_writes, database, expect_no_more_writes,
+  expect_old_to_wait_an_hour, expect_to_wait_until, failure, listing_json, new_site, old_site, plan,
+  record_json, release, start_with, success, with_provider, without_provider, write_zone,
+  writes_of_apply,
 }
 
 with scenarios, Peers = FakeProvider {}
@@ -434,25 +434,20 @@ test "a provider that's busy is asked again, but not forever" {
 test "a listing that makes no sense is never taken for the zone" {
   with_provider(() => {
     write_zone("")
-    listing = `{"version":1,"time":"2027-03-01T09:00:00Z","records":[SETS]}`
-    set_peer_behavior("dns", Behavior { body: listing.replace("SETS", "") })
+    answer_with(listing_json(""))
     expect plan().exit_code == 0
 
-    address = `{"name":"a.example.com","type":"A","ttl":1,"values":["192.0.2.1"]}`
+    address = record_json("a.example.com", "A", `"192.0.2.1"`)
     sets = each(
       "{address},{address}",
       address.replace("a.example.com", "a.example.net"),
       address.replace("192.0.2.1", "::1"),
       address.replace(`"192.0.2.1"`, ""),
-      address.replace(":1,", ":-1,"),
-      `{"name":"a.example.com","type":"CNAME","ttl":1,"values":["b.net","c.net"]}`,
+      address.replace(":60,", ":-1,"),
+      record_json("a.example.com", "CNAME", `"b.net","c.net"`),
     )
-    for body in [
-      listing.replace("SETS", sets),
-      listing.replace(`,"records":[SETS]`, ""),
-      "<html>",
-    ] {
-      set_peer_behavior("dns", Behavior { body })
+    for body in [listing_json(sets), listing_json("").replace(`,"records":[]`, ""), "<html>"] {
+      answer_with(body)
       expect plan().exit_code == 4
     }
   })

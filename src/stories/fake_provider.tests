@@ -299,6 +299,17 @@ pub fn FakeProvider.put(edit self, line: Str) {
   @version += 1
 }
 
+// Someone else leaves a name with exactly these TXT values, which may be none.
+pub fn FakeProvider.put_texts(edit self, name: Str, values: [Text], ttl: Int = 60) {
+  if values.is_empty() {
+    if @find(name, "TXT") is not none { @delete(name, "TXT") }
+    return
+  }
+
+  @store(Record { name, kind: "TXT", ttl, values })
+  @version += 1
+}
+
 // Someone else deletes a record. An alias has to be waited out if any run could have seen it.
 pub fn FakeProvider.delete(edit self, name: Str, kind: Str) {
   if kind == "CNAME" and @last_listed.any(record => record.name == name and @records.has(record)) {

@@ -31,13 +31,20 @@ pub fn start_with(lines: Str) {
   expect apply().exit_code == 0
 }
 
-pub fn put_texts(values: [Text], ttl: Int = 60) {
-  if not values.is_empty() {
-    return Peers.put("example.com {ttl} TXT {values.join(", ")}")
-  }
-
-  if Peers.find("example.com", "TXT") is not none { Peers.delete("example.com", "TXT") }
+// One record of a listing, as JSON. So are its `values`, which needn't make sense.
+pub fn record_json(name: Str, kind: Str, values: Str) -> Text {
+  `{"name":"NAME","type":"KIND","ttl":60,"values":[VALUES]}`
+    .replace("NAME", name)
+    .replace("KIND", kind)
+    .replace("VALUES", values)
 }
+
+pub fn listing_json(records: Str) -> Text {
+  `{"version":1,"time":"2027-03-01T09:00:00Z","records":[RECORDS]}`.replace("RECORDS", records)
+}
+
+// Answers each call with this body, for a listing that the fake provider couldn't hold.
+pub fn answer_with(body: Str) { set_peer_behavior("dns", Behavior { body }) }
 
 // ## Records that several stories use
 

@@ -2,8 +2,8 @@
 import server/scenarios { Peers, read_file, run_command, wait }
 import ./fake_provider { FakeProvider, Record }
 import ./harness {
-  apply, apply_while, expect_no_more_writes, finish, mail, plan, put_texts, release, start_with,
-  texts_at, with_provider, write_zone,
+  apply, apply_while, expect_no_more_writes, finish, mail, plan, release, start_with, texts_at,
+  with_provider, write_zone,
 }
 
 with scenarios, Peers = FakeProvider {}
@@ -234,6 +234,8 @@ test "MX, SRV and NS records come and go, and their hosts keep their answers" (
   })
 }
 
+const apex = "example.com"
+
 table Note | text: Str {
   first    | "one"
   second   | "two"
@@ -252,7 +254,7 @@ type Call = answered | lost | late
 type TextEvents = List<(TextEvent, Call)> where it.size <= 10
 
 fn notes_in_zone() -> List<Note> {
-  Note.all.filter(note => texts_at("example.com").any(value => value.contains(note.text)))
+  Note.all.filter(note => texts_at(apex).any(value => value.contains(note.text)))
 }
 
 // The fake fails this test if a value with "theirs" in it is changed, lost or brought back. Other
@@ -263,7 +265,7 @@ test "through any history of a shared TXT record, the file only touches its own 
   with_provider(() => {
     var listed = Set<Note>(), ours = Set<Note>(), ttl = 60
     for index, (event, call) in events {
-      values = texts_at("example.com")
+      values = texts_at(apex)
       match event {
         :list(note, lifetime) => {
           listed.add(note)
@@ -272,12 +274,14 @@ test "through any history of a shared TXT record, the file only touches its own 
         :unlist(note) => listed.swap_remove(note)
         :add_theirs(is_quoted, lifetime) => {
           token = if is_quoted { "\"theirs\" \"{index}\"" } else { "theirs={index}" }
-          put_texts(values + [token], lifetime.seconds)
+          Peers.put_texts(apex, values + [token], lifetime.seconds)
         }
-        :drop_theirs => put_texts(values.filter(value => not value.contains("theirs")))
-        :add_by_hand(note) => put_texts(values + ["\"{note.text}\" \"\""])
-        :drop_by_hand(note) => put_texts(values.filter(value => not value.contains(note.text)))
-        :respell => put_texts(values.reversed().map(value => value.replace(`"one"`, `"" "one"`)))
+        :drop_theirs => Peers.put_texts(apex, values.filter(value => not value.contains("theirs")))
+        :add_by_hand(note) => Peers.put_texts(apex, values + ["\"{note.text}\" \"\""])
+        :drop_by_hand(note) =>
+          Peers.put_texts(apex, values.filter(value => not value.contains(note.text)))
+        :respell =>
+          Peers.put_texts(apex, values.reversed().map(value => value.replace(`"one"`, `"" "one"`)))
       }
 
       found = notes_in_zone()

@@ -1,10 +1,10 @@
 // Stories of MX, SRV and NS records, and of the hosts that they name.
-import server/scenarios { Behavior, CommandResult, Peers, set_peer_behavior, wait, write_file }
+import server/scenarios { CommandResult, Peers, wait, write_file }
 import ./fake_provider { FakeProvider, Record }
 import ./harness {
-  apply, apply_late, apply_while, apps, count_writes, database, expect_no_more_writes,
-  expect_refusal, expect_to_wait_until, failure, finish, mail, plan, start_with, still_named,
-  with_provider, write_zone, writes_of_apply,
+  answer_with, apply, apply_late, apply_while, apps, count_writes, database, expect_no_more_writes,
+  expect_refusal, expect_to_wait_until, failure, finish, listing_json, mail, plan, record_json,
+  start_with, still_named, with_provider, write_zone, writes_of_apply,
 }
 
 with scenarios, Peers = FakeProvider {}
@@ -311,13 +311,9 @@ test "a host or a target can't lose its last address because an MX record remain
 
 test "a record that's empty, unreadable or listed twice is no error, and shares its name" {
   with_provider(() => {
-    listing = `{"version":1,"time":"2027-03-01T09:00:00Z","records":[SETS]}`
-    set = `{"name":"a.example.com","type":"MX","ttl":1,"values":[VALUES]}`.replace(
-      "VALUES",
-      each("", `""`, `"x y z"`, `"\"open"`, `"1 a.net"`),
-    )
-    sets = each(set, "{set},{set}").replace("MX", each("MX", "SRV", "TXT"))
-    set_peer_behavior("dns", Behavior { body: listing.replace("SETS", sets) })
+    values = each("", `""`, `"x y z"`, `"\"open"`, `"1 a.net"`)
+    set = record_json("a.example.com", each("MX", "SRV", "TXT"), values)
+    answer_with(listing_json(each(set, "{set},{set}")))
     write_zone("")
     expect plan().exit_code == 0
     write_zone("a 60 CNAME cdn.example.net.")

@@ -1,12 +1,12 @@
 // Stories of TXT records, which the file shares with other people.
 import sim
 import tasks
-import server/scenarios { Behavior, CommandResult, Peers, set_peer_behavior, wait, write_file }
-import ./fake_provider { FakeProvider, Record }
+import server/scenarios { CommandResult, Peers, wait, write_file }
+import ./fake_provider { FakeProvider }
 import ./harness {
-  apply, apply_while, apps, dkim_key, expect_no_more_writes, expect_refusal, expect_to_wait_until,
-  failure, plan, put_texts, start_with, still_named, texts_at, with_provider, write_zone,
-  writes_of_apply,
+  answer_with, apply, apply_while, apps, dkim_key, expect_no_more_writes, expect_refusal,
+  expect_to_wait_until, failure, listing_json, plan, record_json, start_with, still_named, texts_at,
+  with_provider, write_zone, writes_of_apply,
 }
 
 with scenarios, Peers = FakeProvider {}
@@ -36,13 +36,9 @@ test "other people's TXT values stay as they came, and keep the record's TTL" {
   })
 }
 
-fn put_their_text(value: Text) {
-  Peers.records.push(Record { name: "k.example.com", kind: "TXT", ttl: 300, values: [value] })
-}
-
 test "a value with a space before its quote is another text, and stays as it is" {
   with_provider(() => {
-    put_their_text(` "a"`)
+    Peers.put_texts("k.example.com", [` "a"`], ttl: 300)
     write_zone(`k 300 TXT "a"`)
     expect writes_of_apply(0) == 1 and texts_at("k.example.com") == [` "a"`, `"a"`]
     expect_no_more_writes()
@@ -72,7 +68,7 @@ test "someone else's value is only taken for the file's if it spells the same te
   with_provider(() => {
     value = "{padding()}{each(`"a"`, "a", `"A"`)}{padding()}"
     is_same = is_spelling_of_a(value)
-    put_their_text(value)
+    Peers.put_texts("k.example.com", [value], ttl: 300)
     start_with(`k 300 TXT "a"`)
     expect Set.of(texts_at("k.example.com")) == Set.of([value, if is_same { value } else { `"a"` }])
     start_with("")
@@ -80,19 +76,13 @@ test "someone else's value is only taken for the file's if it spells the same te
   })
 }
 
-// The listing has these TXT values at k, which are given as JSON.
-fn list_their_texts(values: Str) {
-  set = `{"name":"k.example.com","type":"TXT","ttl":60,"values":[VALUES]}`.replace("VALUES", values)
-  body = `{"version":1,"time":"2027-03-01T09:00:00Z","records":[SET]}`.replace("SET", set)
-  set_peer_behavior("dns", Behavior { body })
-}
-
 const garbled =
   "the TXT record of k.example.com can't be changed, since one of its values isn't valid Unicode"
 
 test "a value that isn't valid Unicode is never sent back changed" {
   with_provider(() => {
-    list_their_texts(each(`"caf\udce9"`, `"a","\"\uD83D\""`, `"\ude00\ud83d"`))
+    values = each(`"caf\udce9"`, `"a","\"\uD83D\""`, `"\ude00\ud83d"`)
+    answer_with(listing_json(record_json("k.example.com", "TXT", values)))
     expect_refusal(`k 60 TXT "z"`, garbled)
 
     write_zone(`k 60 A 192.0.2.1; other 60 TXT "z"`)
@@ -102,7 +92,8 @@ test "a value that isn't valid Unicode is never sent back changed" {
 
 test "a value that only looks garbled is sent back like any other" {
   with_provider(() => {
-    list_their_texts(each(`"caf\ufffd"`, `"\ud83d\ude00"`, `"caf\\udce9"`))
+    values = each(`"caf\ufffd"`, `"\ud83d\ude00"`, `"caf\\udce9"`)
+    answer_with(listing_json(record_json("k.example.com", "TXT", values)))
     write_zone(`k 60 TXT "z"`)
     expect plan().exit_code == 3
   })
@@ -276,6 +267,11 @@ test "a mistake in a value is reported with its line" {
   })
 }
 
+fn renew_their_token(ttl: Int) {
+  values = texts_at("example.com").map(value => value.replace("=1", "=2"))
+  Peers.put_texts("example.com", values, ttl)
+}
+
 test "a value that someone adds or drops around an unanswered call stays as they left it" {
   with_provider(() => {
     Peers.put("example.com 60 TXT theirs=1")
@@ -284,7 +280,7 @@ test "a value that someone adds or drops around an unanswered call stays as they
     expect apply_while(each(:drop, :late(1s), :late(5m))).exit_code == 5
     wait(2s)
 
-    put_texts(texts_at("example.com").map(value => value.replace("=1", "=2")), ttl: 900)
+    renew_their_token(ttl: 900)
     (lines, left) = each(("", ""), (`@ 60 TXT "two"`, `"two" `))
     start_with(lines)
     wait(5m)
@@ -302,7 +298,7 @@ test "whatever fails while the file and someone else change a TXT record at once
         () => apply(),
         () => {
           _ = tasks.sleep(1ms * Sim.below(40))
-          put_texts(texts_at("example.com").map(value => value.replace("=1", "=2")))
+          renew_their_token(ttl: 60)
         },
       )
     )
