@@ -1,5 +1,5 @@
 // Generated stories, in which the file, other people and the provider's faults take turns.
-import server/scenarios { Peers, read_file, run_command, wait }
+import server/scenarios { CommandResult, Peers, read_file, run_command, wait }
 import ./fake_provider { FakeProvider, Record }
 import ./harness {
   apply, apply_while, expect_no_more_writes, finish, mail, plan, release, start_with, texts_at,
@@ -15,6 +15,32 @@ table Lifetime | seconds: Int {
   short        | 60
   long         | 300
 }
+
+// A run of `plan`, or of `apply` with this fate for its writes.
+table Run    | is_answered: Bool {
+  plan       | true
+  apply      | true
+  lost_apply | false
+  late_apply | false
+}
+
+type Apply = Run where it is not :plan
+
+// By the time that this returns, a late write has taken effect.
+fn Run.start(self) -> CommandResult {
+  match self {
+    :plan => plan()
+    :apply => apply()
+    :lost_apply => apply_while(:drop)
+    :late_apply => {
+      result = apply_while(:late(1s))
+      wait(2s)
+      result
+    }
+  }
+}
+
+// ## Aliases and their targets
 
 type Event =
   | list_alias(Host, Lifetime, target: Host)
@@ -76,8 +102,7 @@ test "through any history of edits and lost calls, names resolve and the zone ca
   })
 }
 
-type Sighting = by_plan | by_apply | by_apply_that_loses_calls
-type Visit { sighting: Sighting, is_old_listed: Bool, has_their_alias: Bool, pause: Lifetime }
+type Visit { run: Run, is_old_listed: Bool, has_their_alias: Bool, pause: Lifetime }
 type Visits = List<Visit> where it.size <= 8
 
 // The fake fails this test if `old` is deleted too soon.
@@ -98,11 +123,7 @@ test "someone else's alias comes and goes, and is waited out whichever run saw i
 
       // The new TTL gives each run something to write.
       write_zone("web {index} AAAA ::1; {if visit.is_old_listed { old_line } else { "" }}")
-      _ = match visit.sighting {
-        :by_plan => plan()
-        :by_apply => apply()
-        :by_apply_that_loses_calls => apply_while(:drop)
-      }
+      _ = visit.run.start()
     }
 
     if Peers.listing().contains("theirs") { Peers.delete("theirs.example.com", "CNAME") }
@@ -111,6 +132,8 @@ test "someone else's alias comes and goes, and is waited out whichever run saw i
     expect Peers.listing() == ""
   })
 }
+
+// ## Signed zones, and hosts
 
 table Place   | label: Str {
   wildcard    | "*"
@@ -182,7 +205,7 @@ type Turn =
   | withdraw(Pointer)
   | pause(Lifetime)
 
-type Turns = List<(Turn, Sighting)> where it.size <= 10
+type Turns = List<(Turn, Run)> where it.size <= 10
 
 fn withdraw(pointer: Pointer) {
   if Peers.records.any(record => record.name == pointer.owner and record.kind == pointer.kind) {
@@ -205,7 +228,7 @@ test "MX, SRV and NS records come and go, and their hosts keep their answers" (
     var lines = Map.of(listed.keys(), place => (place, "{place.label} 60 A 192.0.2.1"))
     point(first.0, :long, first.1)
     start_with(lines.values().join("; "))
-    for (turn, sighting) in turns {
+    for (turn, run) in turns {
       var edited = copy lines
       match turn {
         :list(place, content) => edited[place] = "{place.label} 60 {content.record}"
@@ -216,15 +239,9 @@ test "MX, SRV and NS records come and go, and their hosts keep their answers" (
       }
 
       write_zone(edited.values().join("; "))
-      run = match sighting {
-        :by_plan => plan()
-        :by_apply => apply()
-        :by_apply_that_loses_calls => apply_while(:drop)
-      }
-
-      expect run.exit_code is 0 | 1 | 3
-        or (run.exit_code == 5 and sighting is :by_apply_that_loses_calls)
-      if run.exit_code != 1 { lines = edited }
+      exit_code = run.start().exit_code
+      expect exit_code is 0 | 1 | 3 or (exit_code == 5 and not run.is_answered)
+      if exit_code != 1 { lines = edited }
     }
 
     for pointer in Pointer.all { withdraw(pointer) }
@@ -233,6 +250,8 @@ test "MX, SRV and NS records come and go, and their hosts keep their answers" (
     expect Peers.listing() == ""
   })
 }
+
+// ## A shared TXT record
 
 const apex = "example.com"
 
@@ -250,8 +269,7 @@ type TextEvent =
   | drop_by_hand(Note)
   | respell
 
-type Call = answered | lost | late
-type TextEvents = List<(TextEvent, Call)> where it.size <= 10
+type TextEvents = List<(TextEvent, Apply)> where it.size <= 10
 
 fn notes_in_zone() -> List<Note> {
   Note.all.filter(note => texts_at(apex).any(value => value.contains(note.text)))
@@ -264,7 +282,7 @@ test "through any history of a shared TXT record, the file only touches its own 
 ) {
   with_provider(() => {
     var listed = Set<Note>(), ours = Set<Note>(), ttl = 60
-    for index, (event, call) in events {
+    for index, (event, run) in events {
       values = texts_at(apex)
       match event {
         :list(note, lifetime) => {
@@ -287,15 +305,9 @@ test "through any history of a shared TXT record, the file only touches its own 
       found = notes_in_zone()
       ours = ours.intersection(Set.of(found)).union(listed.intersection(Set.of(found)))
       write_zone(listed.keys().map(note => "@ {ttl} TXT \"{note.text}\"").join("; "))
-      run = match call {
-        :answered => apply()
-        :lost => apply_while(:drop)
-        :late => apply_while(:late(1s))
-      }
-
-      wait(2s)
-      expect run.exit_code == 0 or (run.exit_code == 5 and call is not :answered)
-      if run.exit_code == 5 { expect apply().exit_code == 0 }
+      exit_code = run.start().exit_code
+      expect exit_code == 0 or (exit_code == 5 and not run.is_answered)
+      if exit_code == 5 { expect apply().exit_code == 0 }
       expect notes_in_zone()
         == Note.all.filter(note => listed.has(note) or (found.has(note) and not ours.has(note)))
       expect_no_more_writes()
@@ -304,12 +316,14 @@ test "through any history of a shared TXT record, the file only touches its own 
   })
 }
 
+// ## Releases
+
 type Handover =
   | list(Host, has_second_address: Bool)
   | unlist(Host)
   | release(Host)
   | plan
-  | apply(Call)
+  | apply(Apply)
 
 type Handovers = List<Handover> where it.size <= 14
 
@@ -344,9 +358,10 @@ test "through any history of releases and lost calls, just the released records 
           if not lines.has(host) { released[host] = records_at(host) }
         }
         :plan => expect plan().exit_code is 0 | 3
-        :apply(:answered) => expect apply().exit_code == 0
-        :apply(:lost) => expect apply_while(:drop).exit_code is 0 | 5
-        :apply(:late) => expect apply_while(:late(1s)).exit_code is 0 | 5
+        :apply(run) => {
+          exit_code = run.start().exit_code
+          expect exit_code == 0 or (exit_code == 5 and not run.is_answered)
+        }
       }
 
       wait(2s)
