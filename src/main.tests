@@ -137,8 +137,8 @@ test "a move is made at once, and a later run deletes the old target" {
           change www.example.com: 300 CNAME old.example.com -> 300 CNAME new.example.com
         Later:
           delete old.example.com: 60 A 192.0.2.1
-            waits until 2027-03-01T09:05:01Z, while caches may have www.example.com -> old.example.com
-        Took 2 steps. 1 step left, so run again after 2027-03-01T09:05:01Z.
+            waits until 2027-01-06T09:05:01Z, while caches may have www.example.com -> old.example.com
+        Took 2 steps. 1 step left, so run again after 2027-01-06T09:05:01Z.
 
         """,
     }
@@ -189,7 +189,7 @@ test "a wait starts when the provider makes the change, however long its calls t
 
     // The alias moves in the second call, 40 seconds after the zone was read.
     run = apply_while(:slow(20s))
-    expect run.stdout.ends_with("run again after 2027-03-01T09:05:41Z.\n")
+    expect run.stdout.ends_with("run again after 2027-01-06T09:05:41Z.\n")
 
     wait(299s)
     expect apply().exit_code == 3 and Peers.listing() == both_sites

@@ -4,7 +4,7 @@
 import json { Json }
 import server/scenarios { FakeResponse, PeerRequest, Peers }
 
-const start = Moment.from_seconds(1_803_891_600)  // 2027-03-01 at 09:00 UTC
+pub const start = Moment.from_seconds(1_799_226_000)  // 2027-01-06 at 09:00 UTC
 
 const signature_kinds = ["RRSIG", "NSEC", "NSEC3"]
 
@@ -83,10 +83,8 @@ fn FakeProvider.time(edit self) -> Moment {
   start + (reading - first)
 }
 
-// Stops the clock at this many seconds after 09:00 UTC on 2027-01-06.
-pub fn FakeProvider.set_clock(edit self, seconds: Int) {
-  @stopped_at = Moment.from_seconds(1_799_226_000 + seconds)
-}
+// Stops the clock at this many seconds after the start.
+pub fn FakeProvider.set_clock(edit self, seconds: Int) { @stopped_at = start + 1s * seconds }
 
 // Empties the zone and every cache.
 pub fn FakeProvider.start_over(edit self, is_signed: Bool) {

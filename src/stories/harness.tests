@@ -1,5 +1,6 @@
 // What the stories share. A story runs the real main against a fake provider, on a simulated disk,
-// network and clock. Each begins on 2027-03-01 at 09:00 UTC.
+// network and clock. Each begins on 2027-01-06 at 09:00 UTC. The provider's clock runs on from
+// there as the story waits, unless `Peers.set_clock` has stopped it.
 import server/scenarios {
   Behavior, CommandResult, Peers, checkpoint, peer_address, run_command, set_peer,
   set_peer_behavior, wait, write_file,
@@ -14,7 +15,10 @@ with scenarios, Peers = FakeProvider {}
 
 pub fn with_provider(story: fn()) {
   settings: [Str] = ["DNS_PROVIDER_URL={peer_address("dns")}", "DNS_PROVIDER_TOKEN=test-token"]
-  scenarios.run(main.main, autostart: false, settings: settings, story)
+  scenarios.run(main.main, autostart: false, settings: settings, () => {
+    scenarios.move_clock(fake_provider.start - Clock.now())
+    story()
+  })
 }
 
 // Neither of the provider's settings is given.
@@ -40,7 +44,7 @@ pub fn record_json(name: Str, kind: Str, values: Str) -> Text {
 }
 
 pub fn listing_json(records: Str) -> Text {
-  `{"version":1,"time":"2027-03-01T09:00:00Z","records":[RECORDS]}`.replace("RECORDS", records)
+  `{"version":1,"time":"2027-01-06T09:00:00Z","records":[RECORDS]}`.replace("RECORDS", records)
 }
 
 // Answers each call with this body, for a listing that the fake provider couldn't hold.

@@ -453,7 +453,7 @@ test "an old host waits from the provider's answer, and for a record that the fi
     Peers.put("example.com 300 MX 10 mail.example.com")
     start_with(mail)
     write_zone("@ 60 MX 10 mx2; mx2 300 A 192.0.2.10")
-    expect apply_while(:slow(20s)).stdout.ends_with("run again after 2027-03-01T09:05:41Z.\n")
+    expect apply_while(:slow(20s)).stdout.ends_with("run again after 2027-01-06T09:05:41Z.\n")
     wait(299s)
     expect writes_of_apply(3) == 0
     wait(1s)

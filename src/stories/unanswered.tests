@@ -112,7 +112,7 @@ test "whatever a gateway answers for a write that it passed on, only a 4xx is ta
       [],
       [("Retry-After", "0")],
       [("Retry-After", "1")],
-      [("Retry-After", "Mon, 01 Mar 2027 09:00:05 GMT")],
+      [("Retry-After", "Wed, 06 Jan 2027 09:00:05 GMT")],
       [("Retry-After", "1"), ("X-Should-Retry", "true")],
       [("Retry-After", "1"), ("Location", changes_path)],
     )
