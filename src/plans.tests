@@ -1,34 +1,15 @@
 import random
+import ./model/timelines { Taken, noon, run_between, run_to_end }
 import ./records { HostRecord }
 import ./samples { entries }
 
-const noon = Moment.from_seconds(43_200)
-
-// Takes a zone whose records came from the file, except `theirs`, and runs again whenever the plan
-// says to. Returns each step with the number of seconds after which it was taken.
+// Each step that's taken, with the number of seconds after which it was.
 fn timeline(was: Str, listed: Str, theirs: Str = "") -> List<(Int, Text)> {
-  timeline_from(samples.zone("{was}; {theirs}"), Caches {}, entries(listed), entries(was))
+  outlines(run_between(was, listed, theirs))
 }
 
-fn timeline_from(
-  take zone: Zone,
-  take cached: Caches,
-  wanted: Entries,
-  owned: Entries,
-) -> List<(Int, Text)> {
-  var now = noon
-  var taken = List<(Int, Text)>()
-  loop {
-    cached.expire(now)
-    plan = make(zone, cached, wanted, owned, now)
-    for step in plan.ready {
-      zone.apply(step)
-      cached.note(zone, step, now)
-      taken.push(((now - noon).seconds(), samples.outline(step)))
-    }
-
-    now = plan.next_run() else return taken
-  }
+fn outlines(steps: [Taken]) -> List<(Int, Text)> {
+  steps.map(taken => (taken.second, samples.outline(taken.step)))
 }
 
 test "a move creates the new target, repoints the alias, and waits out its old TTL" {
@@ -237,94 +218,6 @@ test "a branch that can't be emptied is refused at once, though its names first 
     "*.z",
     "eu.z",
   )
-}
-
-// ## Names that move off a wildcard, or back
-
-const star = "* 5 AAAA ::1"
-const shop = `shop 5 AAAA ::2; _d.shop 5 TXT "x"`
-
-// The names that the steps change, each with its time if it had to wait.
-fn turns(was: Str, listed: Str, theirs: Str = "") -> Text {
-  timeline(was, listed, theirs)
-    .map(((second, outline)) => {
-      "{outline.cut_text(".z:").0}{if second > 0 { " at {second}" } else { "" }}"
-    })
-    .join(", ")
-}
-
-test "each kind of side name is created after a name that moves, and deleted before it" {
-  side = each(`TXT "x"`, "MX 0 .", "SRV 0 0 0 .", "CNAME cdn.net.")
-  own = each("AAAA ::2", "CNAME cdn.net.")
-  catch_all = each(star, "* 5 CNAME cdn.net.")
-  both = "{catch_all}; shop 5 {own}; _a.shop 5 {side}; z._z.shop 5 {side}"
-  created = turns(catch_all, both)
-  expect created == "shop, _a.shop, z._z.shop"
-  expect turns(both, catch_all) == "_a.shop, z._z.shop, shop"
-}
-
-test "so is one that's above or beside it, since that hides the whole branch" {
-  both = "{star}; shop.eu 5 AAAA ::2; {each("eu", "_d.eu")} 5 MX 0 ."
-  expect turns(star, both).starts_with("shop.eu, ") and turns(both, star).ends_with(", shop.eu")
-}
-
-test "a side name waits for as long as the name above it does" {
-  expect turns("{star}; www 60 CNAME eu.shop", "{star}; {shop}") == "www, shop at 60, _d.shop at 60"
-
-  // The alias waits for its target, which would hide eu.apps.
-  aliased = `shop 5 CNAME db.apps; db.apps 5 AAAA ::2; _d.shop 5 TXT "x"`
-  expect turns("{star}; www 60 CNAME eu.apps", "{star}; {aliased}")
-    == "www, db.apps at 60, shop at 60, _d.shop at 60"
-}
-
-test "a wildcard is deleted after the names that move off it, and created before those that move back" {
-  was = "{star}; *.apps 5 AAAA ::1; www 60 CNAME eu.apps"
-  listed = "*.apps 5 AAAA ::1; shop 5 CNAME db.eu.apps; db.eu.apps 5 AAAA ::2"
-  expect turns(was, listed) == "www, db.eu.apps at 60, shop at 60, * at 60"
-  expect turns("shop 5 AAAA ::2; web 60 CNAME gone", "* 5 CNAME web; web 5 AAAA ::1")
-    == "web, * at 60, shop at 60"
-}
-
-test "a name that isn't moving off a wildcard's address keeps its turn" {
-  was = each("", `* 5 TXT "x"`, "*.eu 5 AAAA ::1", "{star}; www.shop 5 AAAA ::3")
-  expect turns(was, "{was}; {shop}") == "_d.shop, shop"
-
-  keyed = `_s 60 CNAME t.shop; t.shop 5 TXT "x"; shop 5 AAAA ::2`
-  expect turns("{was}; {keyed}", was) == "_s, shop, t.shop at 60"
-}
-
-test "a lower name with an address keeps its turn, and once it hides the name, so do side names" {
-  both = "{star}; shop 5 AAAA ::2; www.shop 5 AAAA ::3"
-  expect turns(star, both) == "shop, www.shop" and turns(both, star) == "shop, www.shop"
-
-  aliased = `shop 5 CNAME db.apps; db.apps 5 AAAA ::2; www.shop 5 AAAA ::3; _d.shop 5 TXT "x"`
-  expect turns("{star}; www 60 CNAME eu.apps", "{star}; {aliased}")
-    == "www.shop, _d.shop, www, db.apps at 60, shop at 60"
-}
-
-test "an alias's target comes first and goes last even if it's a side name, and no other name does" {
-  blog = `blog 60 CNAME _lb.blog; _lb.blog 5 CNAME cdn.net.; _d.blog 5 TXT "x"`
-  all = "{star}; {blog}; shop 5 CNAME blog; _d.shop 5 MX 0 ."
-  expect turns(star, all) == "_lb.blog, blog, _d.blog, shop, _d.shop"
-  expect turns(all, star) == "_d.blog, _d.shop, shop, blog at 5, _lb.blog at 65"
-}
-
-test "if two names each point at the other's side name, just one of them is hidden" {
-  sides = "_x.a 5 CNAME cdn.net.; _x.b 5 CNAME cdn.net."
-  expect turns(star, "{star}; a 5 CNAME _x.b; b 5 CNAME _x.a; {sides}") == "_x.b, a, _x.a, b"
-}
-
-test "a side name comes first if someone's alias would lose it otherwise" {
-  expect turns(star, "{star}; shop 5 AAAA ::2; _x.shop 5 CNAME cdn.net.", "w 5 CNAME _x.shop")
-    == "_x.shop, shop"
-}
-
-test "an order that would leave the file unfinished is given up, and the others are kept" {
-  // If * waited for shop, it would answer for their broken alias once db.us had gone, and be stuck.
-  was = "{star}; db.us 5 MX 0 .; *.apps 5 AAAA ::1; www 60 CNAME eu.apps"
-  listed = "*.apps 5 AAAA ::1; shop 5 CNAME db.eu.apps; db.eu.apps 5 AAAA ::2"
-  expect turns(was, "{listed}; b.apps 5 AAAA ::2; _d.b.apps 5 MX 0 .", "w 5 CNAME us")
-    == "b.apps, _d.b.apps, *, db.us, www, db.eu.apps at 60, shop at 60"
 }
 
 // ## Every move between small zones
@@ -553,7 +446,7 @@ fn steps_between(zone: Zone, cached: Caches, wanted: Entries) -> List<(Int, Text
     if name == "theirs.z" { none } else { (name, entry) }
   }))
 
-  timeline_from(zone, cached, wanted, owned) catch _ { return none }
+  outlines(run_to_end(zone, cached, wanted, owned)) catch _ { return none }
 }
 
 // Once the host has an answer or an address, it keeps one until this many seconds have passed.
@@ -680,7 +573,7 @@ test "in deeper zones with two hosts, each keeps its answer and an accepted file
 
     wanted = entries(lines_in(to))
     _ = make(zone, cached, wanted, zone.entries, noon) catch _ { continue }
-    steps = timeline_from(zone, cached, wanted, zone.entries)
+    steps = outlines(run_to_end(zone, cached, wanted, zone.entries))
     expect steps.size == changes.find(zone, wanted, zone.entries).steps.size
     check_host_is_served(from, steps, first, Int.max_value())
     check_host_is_served(from, steps, second, if is_leaving { 90 } else { Int.max_value() })
@@ -768,291 +661,4 @@ test "no step makes an alias loop, whatever was broken before and whoever's it i
   }
 
   for move in moves { check_no_new_loop(move) }
-}
-
-// ## Random moves between zones with every type of record
-
-// Each record has one value, which for an MX record is just its host.
-data Fact { name: Text, kind: Text, value: Text, ttl: Int }
-
-const plain_names: List<Text> = ["a.z", "b.a.z", "_c.z", "_d.z", "x.a.z"]
-
-fn random_facts(edit rng: random.Rng, owners: [Text], targets: [Text] = plain_names) -> List<Fact> {
-  var facts = List<Fact>()
-  for name in owners {
-    kinds = ["", "", "CNAME", "CNAME", "AAAA", "TXT", "MX", "AAAA MX", "AAAA MX TXT", "MX TXT"]
-    for kind in kinds[rng.below(kinds.size)].words() {
-      value: Text = match kind {
-        "AAAA" => "::1"
-        "TXT" => `"x"`
-        else => if rng.below(8) == 0 { "cdn.net" } else { targets[rng.below(targets.size)] }
-      }
-
-      facts.push(Fact { name, kind, value, ttl: 30 * rng.below(3) })
-    }
-  }
-
-  facts
-}
-
-fn lines_from(facts: [Fact]) -> Text {
-  facts
-    .map(fact => match fact.kind[..] {
-      "MX" => "{fact.name}. {fact.ttl} MX 1 {fact.value}."
-      "CNAME" => "{fact.name}. {fact.ttl} CNAME {fact.value}."
-      else => "{fact.name}. {fact.ttl} {fact.kind} {fact.value}"
-    })
-    .join(";")
-}
-
-fn facts_of(name: Text, entry: records.Entry) -> List<Fact> {
-  records.Kind.all.filter_map(kind => {
-    answer = try entry.get(kind)
-    Fact { name, kind: kind.label, value: answer.values[0].trim_prefix("1 "), ttl: answer.ttl }
-  })
-}
-
-fn facts_after(facts: [Fact], step: Step) -> List<Fact> {
-  facts.filter(fact => fact.name != step.name) + facts_of(step.name, step.after)
-}
-
-// The record that a name server gives for this name, by RFC 4592.
-fn lookup(facts: [Fact], asked: Str, kind: Str) -> Fact? {
-  var encloser = asked
-  while encloser != "z" and not facts.any(fact => ".{fact.name}".ends_with(".{encloser}")) {
-    encloser = try encloser.cut('.').1
-  }
-
-  owner = if encloser == asked { "{asked}" } else { "*.{encloser}" }
-  facts.first_where(fact => fact.name == owner and fact.kind == kind)
-}
-
-// Whether the name leads to one of these kinds of record, whichever aliases a resolver has cached.
-fn reaches(facts: [Fact], cached: [Fact], asked: Str, kinds: Str, hops: Int = 0) -> Bool {
-  if not asked.ends_with(".z") { return true }
-  if hops > 6 { return false }
-
-  is_reached = if lookup(facts, asked, "CNAME") is some(alias) {
-    reaches(facts, cached, alias.value, kinds, hops + 1)
-  } else {
-    kinds.words().any(kind => lookup(facts, asked, kind) is not none)
-  }
-
-  is_reached and cached.all(alias => {
-    alias.kind != "CNAME"
-      or alias.name != asked
-      or reaches(facts, cached, alias.value, kinds, hops + 1)
-  })
-}
-
-fn has_own_address(facts: [Fact], host: Str) -> Bool {
-  not host.ends_with(".z") or facts.any(fact => fact.name == host and fact.kind == "AAAA")
-}
-
-// Takes out aliases and MX records until all that are left would do in a file.
-fn made_sound(take facts: List<Fact>) -> List<Fact> {
-  loop {
-    plain = facts.filter(fact => not fact.name.starts_with("*"))
-    sound = facts.filter(fact => match fact.kind[..] {
-      "MX" => has_own_address(facts, fact.value)
-      "CNAME" =>
-        reaches(plain, [], fact.value, if fact.name.starts_with("_") { "AAAA TXT" } else { "AAAA" })
-      else => true
-    })
-
-    if sound.size == facts.size { return sound }
-    facts = sound
-  }
-}
-
-// No alias or MX record, in the zone or cached, loses what it led to.
-fn check_nothing_is_lost(before: [Fact], after: [Fact], cached: [Fact], listed: [Fact]) {
-  for fact in after + cached {
-    if fact.kind is not "CNAME" | "MX" { continue }
-
-    is_listed = listed.any(other => other == Fact { ..fact, ttl: other.ttl })
-    takes_text = fact.kind == "CNAME" and fact.name.starts_with("_") and is_listed
-    for kinds in ["AAAA TXT", if takes_text { "AAAA TXT" } else { "AAAA" }] {
-      if fact.kind == "MX" and kinds != "AAAA" { continue }
-      if reaches(before, cached, fact.value, kinds) {
-        expect reaches(after, cached, fact.value, kinds)
-      }
-    }
-
-    if fact.kind == "MX" and lookup(before, fact.value, "AAAA") is not none {
-      expect lookup(after, fact.value, "AAAA") is not none
-    }
-  }
-
-  // What's written leads somewhere.
-  for fact in after.filter(fact => not before.has(fact)) {
-    if fact.kind == "MX" { expect has_own_address(after, fact.value) }
-    if fact.kind == "CNAME" {
-      expect reaches(
-        after,
-        cached,
-        fact.value,
-        if fact.name.starts_with("_") { "AAAA TXT" } else { "AAAA" },
-      )
-    }
-  }
-}
-
-// Returns false if the file is refused. A later run that refused it would fail the test, and so
-// would a step that left one of the `kept` names with no address.
-fn check_mixed_move(ours: [Fact], theirs: [Fact], listed: [Fact], kept: [Text] = []) -> Bool {
-  var facts = ours + theirs, zone = samples.zone(lines_from(facts)), known = Caches {}
-  var now = noon, former = List<(Fact, Moment)>()
-  (wanted, owned) = (entries(lines_from(listed)), entries(lines_from(ours)))
-  var plan = make(zone, known, wanted, owned, now) catch _ { return false }
-  loop {
-    former.retain(((_, until)) => until > now)
-    for step in plan.ready {
-      after = facts_after(facts, step)
-      for name in kept { expect reaches(after, [], name, "AAAA") }
-      for name in Set.of(plain_names + moving_names + ["*.z", "*.a.z"]) {
-        for kind in ["CNAME", "MX"] {
-          if lookup(facts, name, kind) is some(was)
-              and lookup(after, name, kind) != was
-              and was.ttl > 0 {
-            former.push((Fact { ..was, name }, now + 1s * was.ttl))
-          }
-        }
-      }
-
-      check_nothing_is_lost(facts, after, former.map(((fact, _)) => fact), listed)
-      facts = after
-      zone.apply(step)
-      known.note(zone, step, now)
-    }
-
-    now = plan.next_run() else break
-    known.expire(now)
-    plan = make(zone, known, wanted, owned, now)
-  }
-
-  expect Set.of(facts) == Set.of(listed + theirs)
-  true
-}
-
-test "any sound file can follow any other, and no alias or host loses what it led to" {
-  set_time_limit(120s)
-  var rng = random.new(2)
-  for _ in 0..20_000 {
-    (from, to) = (random_facts(edit rng, plain_names), random_facts(edit rng, plain_names))
-    expect check_mixed_move(made_sound(from), [], made_sound(to))
-  }
-}
-
-test "nor does one with wildcards, broken records and other people's, if the file is accepted" {
-  set_time_limit(120s)
-  var rng = random.new(3), finished = 0
-  for _ in 0..40_000 {
-    owners = (plain_names + ["*.z", "*.a.z"]).filter(_ => rng.below(4) > 0)
-    theirs = random_facts(edit rng, ["theirs.z", "_theirs.z"])
-    (from, to) = (random_facts(edit rng, owners), random_facts(edit rng, owners))
-    if check_mixed_move(from, theirs, made_sound(to)) { finished += 1 }
-  }
-
-  expect finished > 4_000
-}
-
-// ## Random moves off a wildcard, and back
-
-const moving_names: List<Text> = ["a.z", "b.a.z", "_c.a.z", "_d.b.a.z", "e.z", "_f.e.z", "g.z"]
-
-fn has_own_answer(facts: [Fact], name: Str) -> Bool {
-  facts.any(fact => fact.name == name and fact.kind is "AAAA" | "CNAME")
-}
-
-// The names that go between a wildcard's address and one of their own. That leaves out `_` aliases,
-// and any name that shares its branch with another that has an address.
-fn movers_between(sparse: [Fact], full: [Fact]) -> List<Text> {
-  addressed = full.filter(fact => {
-    fact.kind == "AAAA" or (fact.kind == "CNAME" and not fact.name.starts_with("_"))
-  })
-
-  addressed.map(fact => fact.name).filter(name => {
-    branch = name.last_bytes(3)
-    not name.starts_with("*")
-      and not has_own_answer(sparse, name)
-      and reaches(sparse, [], name, "AAAA")
-      and reaches(full, [], name, "AAAA")
-      and addressed.all(fact => fact.name == name or not fact.name.ends_with(branch))
-  })
-}
-
-// Whether the steps can be taken in any order at all that breaks no rule for aliases and hosts, and
-// keeps these names' addresses.
-fn can_keep(
-  kept: [Text],
-  facts: [Fact],
-  zone: Zone,
-  outlook: Outlook,
-  steps: [Step],
-  edit tried: Set<List<Text>>,
-) -> Bool {
-  if not kept.all(name => reaches(facts, [], name, "AAAA")) { return false }
-  if steps.is_empty() { return true }
-
-  for step in steps {
-    left = steps.filter(other => other != step)
-    untaken = left.map(other => other.name)
-    if tried.has(untaken) or safety.hold(zone, Caches {}, outlook, step) is not none { continue }
-
-    tried.add(untaken)
-    var next = copy zone
-    next.apply(step)
-    if can_keep(kept, facts_after(facts, step), next, outlook, left, edit tried) { return true }
-  }
-
-  false
-}
-
-// Returns how many names had to keep an address.
-fn check_movers(ours: [Fact], theirs: [Fact], listed: [Fact]) -> Int {
-  (facts, goal) = (ours + theirs, listed + theirs)
-  (zone, wanted) = (samples.zone(lines_from(facts)), entries(lines_from(listed)))
-  plan = make(zone, Caches {}, wanted, entries(lines_from(ours)), noon) catch _ { return 0 }
-  steps = plan.ready + plan.waiting.map(held => held.step)
-  outlook = Outlook(zone, Caches {}, plan.outlook.goal, wanted)
-
-  // None has to be kept if it comes down to a choice between them.
-  var kept = (movers_between(facts, goal) + movers_between(goal, facts)).filter(name => {
-    var tried = Set<List<Text>>()
-    can_keep([name], facts, zone, outlook, steps, edit tried)
-  })
-
-  var tried = Set<List<Text>>()
-  if kept.size > 1 and not can_keep(kept, facts, zone, outlook, steps, edit tried) { kept.clear() }
-  expect check_mixed_move(ours, theirs, listed, kept)
-  kept.size
-}
-
-// A wildcard and a name for it to point at, and in each of two branches, some names or none.
-fn random_branches(edit rng: random.Rng) -> List<Fact> {
-  wildcards = [("AAAA", "::1"), ("AAAA", "::1"), ("CNAME", "g.z"), ("CNAME", "cdn.net")]
-  (kind, value) = wildcards[rng.below(wildcards.size)]
-  var facts: List<Fact> = [Fact { name: "g.z", kind: "AAAA", value: "::1", ttl: 30 }]
-  if rng.below(6) > 0 { facts.push(Fact { name: "*.z", kind, value, ttl: 30 }) }
-  for branch in ["a.z", "e.z"] {
-    if rng.below(2) == 0 { continue }
-
-    owners = moving_names.filter(name => name.ends_with(branch))
-    facts.append(random_facts(edit rng, owners, targets: moving_names))
-  }
-
-  facts
-}
-
-test "a name that moves off a wildcard or back keeps an address, if any order would let it" {
-  set_time_limit(120s)
-  var rng = random.new(4), kept = 0
-  for _ in 0..20_000 {
-    (from, to) = (random_branches(edit rng), made_sound(random_branches(edit rng)))
-    theirs = random_facts(edit rng, ["_theirs.z"], targets: moving_names)
-    kept += check_movers(from, theirs, to)
-  }
-
-  expect kept > 2_000
 }
