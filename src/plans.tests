@@ -1,15 +1,10 @@
-import random
-import ./model/timelines { Taken, noon, run_between, run_to_end }
-import ./records { HostRecord }
+// Examples of plans. The folder model/ tries many more, against a model of a resolver.
+import ./model/timelines { noon, run_between }
 import ./samples { entries }
 
 // Each step that's taken, with the number of seconds after which it was.
 fn timeline(was: Str, listed: Str, theirs: Str = "") -> List<(Int, Text)> {
-  outlines(run_between(was, listed, theirs))
-}
-
-fn outlines(steps: [Taken]) -> List<(Int, Text)> {
-  steps.map(taken => (taken.second, samples.outline(taken.step)))
+  run_between(was, listed, theirs).map(taken => (taken.second, samples.outline(taken.step)))
 }
 
 test "a move creates the new target, repoints the alias, and waits out its old TTL" {
@@ -218,447 +213,4 @@ test "a branch that can't be emptied is refused at once, though its names first 
     "*.z",
     "eu.z",
   )
-}
-
-// ## Every move between small zones
-
-// In a layout, each name is missing, has an address, or is an alias of the name at that position.
-const names = ["a.z", "b.z", "c.z", "d.z"]
-const missing = -2
-const address = -1
-
-// The ways in which each name may be answered: from the zone, or from a cache.
-fn resolves(answers: [List<Int>], name: Int, hops: Int = 0) -> Bool {
-  hops < names.size and answers[name].all(answer => {
-    answer == address or (answer != missing and resolves(answers, answer, hops + 1))
-  })
-}
-
-fn sound_layouts() -> List<List<Int>> {
-  var layouts = List<List<Int>>()
-  for number in 0..6.pow(4) {
-    layout = List.filled_by(4, name => number / 6.pow(name) % 6 - 2)
-    answers = layout.map(answer => List.filled(1, answer))
-    if [0, 1, 2, 3].all(name => layout[name] == missing or resolves(answers, name)) {
-      layouts.push(layout)
-    }
-  }
-
-  layouts
-}
-
-// Each name has its own TTL, so that answers expire in many orders.
-fn ttl_of(name: Int) -> Int { [30, 0, 70, 30][name] }
-
-fn lines_of(layout: [Int]) -> Text {
-  var lines = ""
-  for name, answer in layout {
-    if answer == missing { continue }
-    value = if answer == address { "AAAA ::1" } else { "CNAME {names[answer]}." }
-    lines.add("{names[name]}. {ttl_of(name)} {value};")
-  }
-
-  lines
-}
-
-fn check_move(from: [Int], to: [Int]) {
-  var live = copy from, former = List<(Int, Int, Int)>()
-  for (second, outline) in timeline(lines_of(from), lines_of(to)) {
-    (written_name, some(value)) = outline.cut_text(": ") else panic("an outline has a colon")
-    name = names.find(written_name) else panic("a step names one of the names")
-    if live[name] >= 0 { former.push((name, live[name], second + ttl_of(name))) }
-    live[name] = names.find(value) else (if value == "gone" { missing } else { address })
-
-    var answers = live.map(answer => List.filled(if answer == missing { 0 } else { 1 }, answer))
-    for (alias, target, until) in former {
-      if until > second { answers[alias].push(target) }
-    }
-
-    for asked in 0..4 {
-      expect answers[asked].all(answer => answer == address or live[answer] != missing)
-      expect resolves(answers, asked)
-      if from[asked] != missing and to[asked] != missing { expect live[asked] != missing }
-    }
-  }
-
-  expect live == to
-}
-
-test "between any two zones of four names, every name resolves after every step" {
-  set_time_limit(120s)
-  layouts = sound_layouts()
-  expect layouts.size == 212
-  for from in layouts {
-    for to in layouts { check_move(from, to) }
-  }
-}
-
-test "any file is planned or refused, however broken the zone is and whatever is delegated" {
-  set_time_limit(120s)
-  zones = List.filled_by(6.pow(3), number => {
-    entries(lines_of(List.filled_by(3, name => number / 6.pow(name) % 6 - 2)))
-  })
-
-  delegations = Set.of(names[..each(0..=3)].map(name => "{name}"))
-  for from in zones {
-    zone = Zone { origin: "z", entries: from, delegations }
-    for to in zones {
-      plan = make(zone, Caches {}, to, from, noon) catch _ { continue }
-      expect plan.is_empty() == (from == to)
-      expect plan.waiting.is_empty() or plan.next_run() is not none
-    }
-  }
-}
-
-// ## Every move between small zones with wildcards
-
-// What each name holds: "::1", or the target of an alias. Nobody ever lists y.z or x.a.z.
-type World = Map<Text, Text>
-const asked_names = ["a.z", "b.a.z", "x.a.z", "c.z", "y.z", "theirs.z"]
-
-// What a name server answers, as RFC 4592 puts it: a name that doesn't exist takes the records of
-// the wildcard just below its closest ancestor that does.
-fn served(world: World, asked: Str) -> Text? {
-  if not asked.ends_with(".z") { return "::1" }
-
-  var encloser = asked
-  while encloser != "z" and not world.any((name, _) => ".{name}".ends_with(".{encloser}")) {
-    encloser = try encloser.cut('.').1
-  }
-
-  if encloser == asked { world.get(asked) } else { world.get("*.{encloser}") }
-}
-
-// Whether a name leads to an address, whichever of the `former` aliases a resolver has cached.
-fn is_reachable(world: World, former: [(Text, Text, Int)], asked: Str, hops: Int = 0) -> Bool {
-  answer = served(world, asked) else return false
-  hops < 6
-    and (answer == "::1" or is_reachable(world, former, answer, hops + 1))
-    and former.all(((alias, target, _)) => {
-      alias != asked or is_reachable(world, former, target, hops + 1)
-    })
-}
-
-fn targets_in(world: World) -> List<Text> { world.values().filter(value => value != "::1") }
-
-fn sound_worlds() -> List<World> {
-  var worlds: List<World> = [Map()]
-  for (name, values) in [
-    ("*.z", "::1 c.z"),
-    ("*.a.z", "::1 c.z"),
-    ("a.z", "::1 c.z"),
-    ("b.a.z", "::1"),
-    ("c.z", "::1 a.z b.a.z x.a.z"),
-  ] {
-    for world in copy worlds {
-      for value in values.words() { worlds.push(with_record(world, name, value)) }
-    }
-  }
-
-  worlds.filter(world => targets_in(world).all(target => is_reachable(world, [], target)))
-}
-
-fn with_record(take world: World, name: Str, value: Str) -> World {
-  if value == "gone" { world.swap_remove(name) } else { world[name] = value }
-  world
-}
-
-fn lines_in(world: World) -> Text {
-  world
-    .map((name, value) => {
-      if value == "::1" { "{name}. 60 AAAA ::1" } else { "{name}. 60 CNAME {value}." }
-    })
-    .join(";")
-}
-
-// Brings a resolver's cache up to this second.
-fn ask_for_every_name(world: World, edit former: List<(Text, Text, Int)>, second: Int) {
-  former.retain(((_, _, until)) => until > second)
-  for asked in asked_names {
-    if served(world, asked) is some(target) and target != "::1" {
-      former.push_unique((asked, target, second + 60))
-    }
-  }
-}
-
-// Returns false if the file is refused. A later run that refused it would fail the test.
-fn check_wildcard_move(from: World, to: World, their_target: Str) -> Bool {
-  (was, listed) = (lines_in(from), lines_in(to))
-  theirs = "theirs 60 CNAME {their_target}."
-  _ = make(
-    samples.zone("{was}; {theirs}"),
-    Caches {},
-    entries(listed),
-    entries(was),
-    noon,
-  ) catch _ {
-    return false
-  }
-
-  var world = with_record(from, "theirs.z", their_target), former = List<(Text, Text, Int)>()
-  for (second, outline) in timeline(was, listed, theirs) {
-    (name, some(value)) = outline.cut_text(": ") else panic("an outline has a colon")
-    ask_for_every_name(world, edit former, second)
-    world = with_record(world, name, value)
-    for target in targets_in(world) + former.map(((_, target, _)) => target) {
-      expect is_reachable(world, former, target)
-    }
-  }
-
-  expect world == with_record(to, "theirs.z", their_target)
-  true
-}
-
-test "between any two small zones with wildcards, every alias resolves after every step" {
-  set_time_limit(120s)
-  their_target = each("cdn.net", "a.z", "x.a.z")
-  worlds = sound_worlds()
-  files = worlds.filter(world => targets_in(world).all(target => world.has(target)))
-  expect worlds.size == 155 and files.size > 100
-
-  for from in worlds.filter(world => is_reachable(world, [], their_target)) {
-    for to in files {
-      if check_wildcard_move(from, to, their_target) { continue }
-
-      // A file is only refused for the sake of a target that it deletes, one that relies on a
-      // wildcard and gets no address, or two such in one branch, where each would hide the other.
-      is_deleted = from.has(their_target) and not to.has(their_target)
-      targets = Set.of(targets_in(with_record(from, "theirs.z", their_target))).keys()
-      bare = targets.filter(target => target.ends_with(".z") and not from.has(target))
-      expect is_deleted
-        or bare.any(target => to.get(target) != "::1")
-        or bare.count(target => target.ends_with("a.z")) > 1
-    }
-  }
-}
-
-// ## Every move between those zones, with a mail server in them
-
-const mx = HostRecord { name: "z", service: :mx }
-
-fn with_mx(zone: Zone, host: Str) -> Zone {
-  Zone { ..zone, hosts: Map.of_pairs([("{host}", Map.of_pairs([(mx, records.Ttl(60))]))]) }
-}
-
-// Returns none if the file is refused.
-fn steps_between(zone: Zone, cached: Caches, wanted: Entries) -> List<(Int, Text)>? {
-  owned = Map.of_pairs(zone.entries.filter_map((name, entry) => {
-    if name == "theirs.z" { none } else { (name, entry) }
-  }))
-
-  outlines(run_to_end(zone, cached, wanted, owned)) catch _ { return none }
-}
-
-// Once the host has an answer or an address, it keeps one until this many seconds have passed.
-fn check_host_is_served(take world: World, steps: [(Int, Text)], host: Str, until: Int) {
-  for (second, outline) in steps {
-    (name, some(value)) = outline.cut_text(": ") else panic("an outline has a colon")
-    was = served(world, host)
-    world = with_record(world, name, value)
-    if was is not none and second < until { expect served(world, host) is not none }
-    if was == "::1" and second < until { expect served(world, host) == "::1" }
-  }
-}
-
-fn in_any_order(steps: [(Int, Text)]) -> List<Text> { steps.map(step => step.1).sorted() }
-
-fn world_of(file: Entries) -> World {
-  Map.of_pairs(file.map((name, entry) => (name, entry.target() else "::1")))
-}
-
-fn sound_files() -> List<Entries> {
-  sound_worlds()
-    .filter(world => targets_in(world).all(target => world.has(target)))
-    .map(world => entries(lines_in(world)))
-}
-
-test "a host in the zone keeps its answer, by the same steps and refusals as an alias's target" {
-  set_time_limit(120s)
-  host = each("a.z", "x.a.z", "b.a.z")
-  files = sound_files()
-  for from in sound_worlds() {
-    zone = with_mx(samples.zone(lines_in(from)), host)
-    aliased = samples.zone("{lines_in(from)}; theirs 60 CNAME {host}.")
-    for to in files {
-      steps = steps_between(zone, Caches {}, to)
-      if steps is some(taken) { check_host_is_served(from, taken, host, Int.max_value()) }
-      if served(from, host) is none { continue }
-
-      // Unlike an alias's target, it can't go from an address to an alias. That can change the
-      // order too, if a wildcard does so, or the reverse.
-      (as_target, goal) = (steps_between(aliased, Caches {}, to), world_of(to))
-      if served(from, host) == "::1" and served(goal, host) != "::1" {
-        expect steps is none
-      } else if from.any(
-        (name, was) => name.starts_with("*") and (goal.get(name) else was) != was
-      ) {
-        expect steps.map(taken => in_any_order(taken))
-          == as_target.map(taken => in_any_order(taken))
-      } else {
-        expect steps == as_target
-      }
-    }
-  }
-}
-
-test "a host with no answer rules out no file, unless every order would give it one and take it away" {
-  set_time_limit(120s)
-  host = each("a.z", "x.a.z", "b.a.z")
-
-  // In turn, these delay nothing, the deletion of *.z, and the creation of a.z as an alias.
-  var cached = Caches {}
-  cached.remember("c.z", records.Answer { ttl: 90, values: [each("cdn.net", "y.z", "a.z")] }, noon)
-  files = sound_files()
-  for from in sound_worlds().filter(world => served(world, host) is none) {
-    zone = samples.zone(lines_in(from))
-    for to in files {
-      steps = steps_between(with_mx(zone, host), cached, to)
-      if steps is some(taken) { check_host_is_served(from, taken, host, Int.max_value()) }
-
-      // All that hides the host from *.z are aliases that rely on it, and so have to go first.
-      hiding = from.keys().filter(name => name.ends_with("a.z"))
-      has_no_order = not hiding.is_empty()
-        and hiding.all(name => from.get(name) == "c.z")
-        and not from.has("c.z")
-        and to.is_empty()
-      expect steps?.size == if has_no_order { none } else { steps_between(zone, cached, to)?.size }
-    }
-  }
-}
-
-test "a cached host keeps its answer until it expires, and only ever delays a file" {
-  set_time_limit(120s)
-  host = each("a.z", "x.a.z", "b.a.z")
-  var cached = Caches {}
-  cached.remember_host(host, mx, 90, noon)
-  files = sound_files()
-  for from in sound_worlds() {
-    zone = samples.zone(lines_in(from))
-    for to in files {
-      steps = steps_between(zone, cached, to)
-      if steps is some(taken) { check_host_is_served(from, taken, host, until: 90) }
-      expect steps?.size == steps_between(zone, Caches {}, to)?.size
-    }
-  }
-}
-
-const deep_names: List<Text> = ["a.z", "b.a.z", "x.a.z", "d.b.a.z", "x.b.a.z", "c.z", "y.z"]
-
-fn deep_name(edit rng: random.Rng) -> Text { deep_names[rng.below(deep_names.size)] }
-
-// It may have three levels of wildcards, and broken aliases.
-fn deep_world(edit rng: random.Rng) -> World {
-  var world: World = Map()
-  for name in deep_names + ["*.z", "*.a.z", "*.b.a.z"] {
-    if rng.below(3) > 0 { continue }
-    world[name] = if rng.below(3) > 0 { "::1" } else { deep_name(edit rng) }
-  }
-
-  world
-}
-
-test "in deeper zones with two hosts, each keeps its answer and an accepted file is finished" {
-  set_time_limit(120s)
-  var rng = random.new(1), finished = 0
-  for _ in 0..20_000 {
-    (from, to) = (deep_world(edit rng), deep_world(edit rng))
-    (first, second) = (deep_name(edit rng), deep_name(edit rng))
-    var zone = with_mx(samples.zone(lines_in(from)), first), cached = Caches {}
-    is_leaving = rng.below(2) == 0
-    if is_leaving {
-      cached.remember_host(second, mx, 90, noon)
-    } else {
-      zone.hosts[second] = zone.hosts[first]
-    }
-
-    wanted = entries(lines_in(to))
-    _ = make(zone, cached, wanted, zone.entries, noon) catch _ { continue }
-    steps = outlines(run_to_end(zone, cached, wanted, zone.entries))
-    expect steps.size == changes.find(zone, wanted, zone.entries).steps.size
-    check_host_is_served(from, steps, first, Int.max_value())
-    check_host_is_served(from, steps, second, if is_leaving { 90 } else { Int.max_value() })
-    finished += 1
-  }
-
-  expect finished > 2_000
-}
-
-// ## Every small zone with wildcards, even if it's already broken
-
-// The zone is `ours` and `theirs` together, and the file has `listed`.
-data Move { ours: World = Map(), theirs: World = Map(), listed: World = Map() }
-
-// Each name is missing, someone else's, or ours. The file may give any but theirs an address.
-fn moves_with(moves: [Move], name: Str, values: Str) -> List<Move> {
-  var extended = List<Move>()
-  for move in moves {
-    for value in "gone {values}".words() {
-      ours = with_record(move.ours, name, value)
-      extended.push(Move { ..move, ours })
-      extended.push(Move { ..move, ours, listed: with_record(move.listed, name, "::1") })
-    }
-
-    for value in values.words() {
-      extended.push(Move { ..move, theirs: with_record(move.theirs, name, value) })
-    }
-  }
-
-  extended
-}
-
-fn may_loop(world: World, former: [(Text, Text, Int)], asked: Str, hops: Int = 0) -> Bool {
-  hops > asked_names.size
-    or (served(world, asked) is some(next)
-      and next != "::1"
-      and may_loop(world, former, next, hops + 1))
-    or former.any(
-      ((alias, target, _)) => alias == asked and may_loop(world, former, target, hops + 1)
-    )
-}
-
-fn check_no_new_loop(move: Move) {
-  (was, listed, theirs) = (lines_in(move.ours), lines_in(move.listed), lines_in(move.theirs))
-  var world = copy move.ours, former = List<(Text, Text, Int)>()
-  for name, value in move.theirs { world[name] = value }
-
-  _ = make(
-    samples.zone("{was}; {theirs}"),
-    Caches {},
-    entries(listed),
-    entries(was),
-    noon,
-  ) catch _ {
-    // A file is only refused for a target that it deletes, that has no record, or that loops.
-    expect targets_in(move.theirs)
-        .any(target => move.ours.has(target) and not move.listed.has(target))
-      or targets_in(world).any(target => not world.has(target) or may_loop(world, [], target))
-    return
-  }
-
-  for (second, outline) in timeline(was, listed, theirs) {
-    (name, some(value)) = outline.cut_text(": ") else panic("an outline has a colon")
-    ask_for_every_name(world, edit former, second)
-    next = with_record(world, name, value)
-    for target in targets_in(next) + former.map(((_, target, _)) => target) {
-      expect may_loop(world, former, target) or not may_loop(next, former, target)
-    }
-
-    world = next
-  }
-}
-
-test "no step makes an alias loop, whatever was broken before and whoever's it is" {
-  set_time_limit(120s)
-  var moves: List<Move> = [Move {}]
-  for (name, values) in [
-    ("*.z", "::1 c.z x.a.z"),
-    ("*.a.z", "::1 y.z"),
-    ("a.z", "::1 c.z"),
-    ("b.a.z", "::1"),
-    ("c.z", "::1 a.z b.a.z x.a.z y.z"),
-  ] {
-    moves = moves_with(moves, name, values)
-  }
-
-  for move in moves { check_no_new_loop(move) }
 }

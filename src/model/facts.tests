@@ -93,3 +93,15 @@ pub fn reaches(facts: [Fact], cached: [Fact], asked: Str, kinds: Str, hops: Int 
       or reaches(facts, cached, alias.value, kinds, hops + 1)
   })
 }
+
+// Whether a resolver could go around in circles from this name, with some of those aliases cached.
+pub fn may_loop(facts: [Fact], cached: [Fact], asked: Str, hops: Int = 0) -> Bool {
+  hops > max_hops
+    or (lookup(facts, asked, "CNAME") is some(alias)
+      and may_loop(facts, cached, alias.value, hops + 1))
+    or cached.any(alias => {
+      alias.kind == "CNAME"
+        and alias.name == asked
+        and may_loop(facts, cached, alias.value, hops + 1)
+    })
+}
