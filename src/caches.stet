@@ -1,6 +1,7 @@
 // The aliases and the MX, SRV and NS records that have left the zone, but that resolvers may still
 // have cached.
-import ./records { Answer, HostRecord, Name, Naming, Ttl }
+import ./names { Name, wildcards_above }
+import ./records { Answer, HostRecord, Naming, Ttl }
 import ./zones { Step, Zone }
 
 pub data Caches {
@@ -135,16 +136,6 @@ fn Caches.inherit(edit self, name: Name, wildcard: Name, alias: Answer?, now: Mo
 
   if alias is some(answer) { @remember(name, answer, now) }
   for cached in @from_alias(wildcard) { @keep(name, cached.target, cached.until) }
-}
-
-fn wildcards_above(name: Name) -> List<Name> {
-  var wildcards = List<Name>(), below = name.trim_prefix("*.")
-  while below.cut('.').1 is some(parent) {
-    wildcards.push("*.{parent}")
-    below = parent
-  }
-
-  wildcards
 }
 
 pub fn Caches.expire(edit self, now: Moment) {

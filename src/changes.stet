@@ -1,8 +1,7 @@
 // Works out what has to change for a zone to match the file, and refuses a file that would leave
 // the zone broken. plans.stet decides when each change is safe.
-import ./records {
-  Answer, Entries, Entry, HostRecord, Kind, Name, Naming, Part, Referrer, Spelling,
-}
+import ./names { Name, is_underscored, is_wildcard }
+import ./records { Answer, Entries, Entry, HostRecord, Kind, Naming, Part, Referrer, Spelling }
 import ./zones { Step, Zone }
 
 // A name can have just one text that begins with each of these.
@@ -354,7 +353,7 @@ fn check_aliases(zone: Zone, goal: Zone, listed: Entries) {
     if records.entry_of(listed, name).cname is not none {
       match goal.follow(name) {
         :resolves(_) => {}
-        :text(_, _) if records.is_underscored(name) => {}
+        :text(_, _) if is_underscored(name) => {}
         :text(end, _) | :dead_end(end) => fail Refusal.no_address(name, end)
         :loops => fail Refusal.alias_loop(name)
       }
@@ -394,7 +393,7 @@ fn position(goal: Zone, step: Step) -> Position {
   if step.effect().is_deletion() { return Position { stage: :deletions } }
 
   // The deepest come first, so that none answers for a name that a later step hides.
-  if step.is_wildcard() and not step.before.has_address_or_alias() {
+  if is_wildcard(step.name) and not step.before.has_address_or_alias() {
     return Position { stage: :new_wildcards, rank: -step.name.size }
   }
 

@@ -3,9 +3,10 @@ import io
 import ./caches { Caches }
 import ./changes
 import ./memory { Memory }
+import ./names { Name }
 import ./plans { Plan }
 import ./provider { Provider, Snapshot, WriteFailure }
-import ./records { Name, Part, Spelling }
+import ./records { Part, Spelling }
 import ./report
 import ./safety
 import ./state_folder { StateFolder, Unusable }

@@ -10,8 +10,8 @@ import io
 import system
 import ./changes
 import ./commands
+import ./names { Name }
 import ./provider
-import ./records
 import ./report
 import ./state_folder { StateFolder }
 import ./zone_file
@@ -69,7 +69,7 @@ fn connect(origin: Str) -> provider.Provider {
   provider.connect(origin) catch e { fail Failure { exit: :bad_setup, message: "{e}" } }
 }
 
-fn read_name(file: zone_file.ZoneFile, written: Str) -> records.Name {
+fn read_name(file: zone_file.ZoneFile, written: Str) -> Name {
   file.owner_name(written) catch mistake {
     fail Failure { exit: :bad_setup, message: "can't release \"{written}\": {mistake.message}" }
   }

@@ -1,7 +1,8 @@
 // What one run has to tell the next, since the provider only knows the zone as it is now.
 import json { Json }
 import ./caches { Caches }
-import ./records { Answer, Entries, Entry, HostRecord, Hosts, Kind, Name, Naming, Part }
+import ./names { Name }
+import ./records { Answer, Entries, Entry, HostRecord, Hosts, Kind, Naming, Part }
 import ./zones { Step, Zone }
 
 pub data Memory {

@@ -2,8 +2,9 @@
 // its own, so that it always has one or the other. A wildcard only answers in a branch that has no
 // records at all (RFC 4592), so that name has to be the first to come and the last to go.
 import ./caches { Caches }
+import ./names { Name, is_underscored, is_wildcard, is_within, lineage, wildcard_below }
 import ./plans { Plan }
-import ./records { Entry, Name }
+import ./records { Entry }
 import ./rehearsals
 import ./safety { Hold, Outlook }
 import ./zones { Step, Zone }
@@ -71,9 +72,9 @@ fn threats(from: Zone, to: Zone, names: [Name]) -> List<(Name, Name)> {
   }
 
   for name in created.filter(name => is_side_name(name, to.entry(name))) {
-    for above in records.lineage(name) {
+    for above in lineage(name) {
       if above != name and movers.has(above) { pairs.push((above, name)) }
-      if leaders.get(above) is some(leader) and not records.is_within(name, leader) {
+      if leaders.get(above) is some(leader) and not is_within(name, leader) {
         pairs.push((leader, name))
       }
     }
@@ -89,7 +90,7 @@ fn covered_names(zone: Zone, names: [Name]) -> Map<Name, zones.Cover> {
 
   occupied = zone.occupied_branches()
   Map.of_pairs(below.filter(((name, cover)) => {
-    not name.starts_with("*.")
+    not is_wildcard(name)
       and not occupied.has(cover.branch)
       and not zone.is_external(cover.wildcard)
       and zone.leads_to_address(cover.wildcard)
@@ -98,7 +99,7 @@ fn covered_names(zone: Zone, names: [Name]) -> Map<Name, zones.Cover> {
 
 // Whether the name has only MX, SRV or TXT records, or a `_` alias.
 fn is_side_name(name: Name, entry: Entry) -> Bool {
-  not entry.has_address() and (entry.cname is none or records.is_underscored(name))
+  not entry.has_address() and (entry.cname is none or is_underscored(name))
 }
 
 // ## Keeping to them
@@ -185,7 +186,7 @@ fn awaited_names(hold: Hold, goal: Zone) -> List<Name> {
     :target_not_ready(target) => goal.route(target)
     :in_use(referrer) => [referrer.name()]
     :hides(referrer, target) => [referrer.name(), target]
-    :revives(_, host) => records.lineage(host).map(above => "*.{above}")
+    :revives(_, host) => lineage(host).map(above => wildcard_below(above))
     :out_of_turn | :uncovers(_, _) | :cached(_) => []
   }
 }

@@ -2,7 +2,8 @@
 import ./caches { Caches }
 import ./changes { Changes }
 import ./moves
-import ./records { Entries, Name }
+import ./names { Name }
+import ./records { Entries }
 import ./rehearsals
 import ./safety { Hold, Outlook }
 import ./zones { Step, Zone }

@@ -2,7 +2,8 @@
 import json { Json }
 import system
 import web
-import ./records { Answer, Entry, HostRecord, Kind, Name, Service, Spelling, Ttl }
+import ./names { Name, is_within, normal_name }
+import ./records { Answer, Entry, HostRecord, Kind, Service, Spelling, Ttl }
 import ./zones { Step, Zone }
 
 pub type Provider { api: web.Client, origin: Name }
@@ -186,8 +187,8 @@ fn Provider.send(self, change: Change) -> Receipt {
 fn add_set(edit zone: Zone, set: RecordSet) {
   if set.is_signing() { return }
 
-  name = records.normal_name(set.name)
-  if not records.is_within(name, zone.origin) { fail set.problem("is outside the zone") }
+  name = normal_name(set.name)
+  if not is_within(name, zone.origin) { fail set.problem("is outside the zone") }
 
   if Service.from_label(set.label) is some(service) {
     if service is :ns and name != zone.origin { zone.delegations.add(name) }

@@ -1,9 +1,7 @@
-// The DNS records that this program can write, and the names that they belong to.
+// The DNS records that this program can write.
 import addr
+import ./names { Name, is_within, normal_name }
 import ./values
-
-// A full name, in lower case and without the final dot, so that each has one spelling.
-pub type Name = Text
 
 // A time to live, in seconds. The range is from RFC 2181.
 pub type Ttl = Int where 0 <= it <= 2_147_483_647
@@ -63,27 +61,6 @@ pub fn Referrer.name(self) -> Name {
     :record(record) => record.name
   }
 }
-
-pub fn normal_name(name: Str) -> Name { name.trim_suffix(".").lower_ascii() }
-
-pub fn is_within(name: Str, origin: Str) -> Bool {
-  front = name.strip_suffix(origin) else return false
-  front.is_empty() or front.ends_with(".")
-}
-
-// The name itself, and then each name above it.
-pub fn lineage(name: Str) -> List<Name> {
-  var names: List<Name> = [name], rest = name
-  while rest.cut('.').1 is some(parent) {
-    names.push(parent)
-    rest = parent
-  }
-
-  names
-}
-
-// Whether an alias of this name may end at a TXT record, as those for DKIM do.
-pub fn is_underscored(name: Str) -> Bool { name.starts_with("_") or name.contains("._") }
 
 pub fn Kind.from_label(label: Str) -> Kind? {
   Kind.all.first_where(kind => kind.label.equals_no_case_ascii(label))

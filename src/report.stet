@@ -1,8 +1,9 @@
 // The words that the operator reads.
 import printf
 import ./changes { Refusal }
+import ./names { Name }
 import ./plans { Plan }
-import ./records { Entries, Entry, Kind, Name, Referrer }
+import ./records { Entries, Entry, Kind, Referrer }
 import ./safety { Hold }
 import ./zones { Step, Zone }
 

@@ -5,7 +5,8 @@ part safety/outlook, safety/chains, safety/referrers, safety/wildcards, safety/p
 import ./caches { CachedAlias, Caches }
 import ./effects { Effect }
 import ./moves { Order, Orders }
-import ./records { Entries, Entry, HostRecord, Name, Naming, Referrer }
+import ./names { Name, is_underscored, is_wildcard, is_within, without_wildcard }
+import ./records { Entries, Entry, HostRecord, Naming, Referrer }
 import ./zones { Cover, Step, Zone }
 
 // Why a step has to wait.
@@ -44,7 +45,7 @@ pub fn hold(zone: Zone, caches: Caches, outlook: Outlook, step: Step) -> Hold? {
 pub fn only_needs_time(zone: Zone, outlook: Outlook, step: Step, reason: Hold) -> Bool {
   reason is :cached(_)
     and step.effect().is_deletion()
-    and not step.is_wildcard()
+    and not is_wildcard(step.name)
     and step.new_hosts(zone.origin).is_empty()
     and held_by_wider_wildcard(zone, Caches {}, outlook, step) is none
 }

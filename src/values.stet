@@ -1,6 +1,6 @@
 // The one spelling of each MX, SRV and TXT value, which is how it's compared, sent and printed.
 import scan
-import ./records { Name }
+import ./names { Name, normal_name }
 
 // From RFC 1035.
 const max_string_bytes = 255
@@ -23,7 +23,7 @@ pub fn read_service(value: Str, count: Size) -> Text? {
 
   var numbers = List<u16>()
   for word in words[..count] { numbers.push(try parse_number(word)) }
-  spell_service(numbers, records.normal_name(words[count]))
+  spell_service(numbers, normal_name(words[count]))
 }
 
 // Joins the quoted strings that `written` begins with. Returns their text, and what follows them.

@@ -1,5 +1,6 @@
 // Reads the team's file: a line `zone NAME`, and then a line `NAME TTL TYPE VALUE` for each record.
-import ./records { Answer, Entries, Entry, Kind, Name, Ttl }
+import ./names { Name, is_within, normal_name, without_wildcard }
+import ./records { Answer, Entries, Entry, Kind, Ttl }
 import ./values
 
 // These limits are from RFC 1035.
@@ -65,7 +66,7 @@ fn check_line_breaks(line: Str) {
 
 fn begin(words: [Str]) -> ZoneFile {
   ["zone", written] = words else fail Mistake.no_zone
-  origin = records.normal_name(written)
+  origin = normal_name(written)
   if not is_valid_name(origin) { fail Mistake.bad_name }
   ZoneFile { origin, entries: Map() }
 }
@@ -132,11 +133,11 @@ fn parse_ttl(text: Str) -> Ttl? { Ttl.of(try text.parse_digits(10)) }
 // The full name for one that's written at the start of a record's line.
 pub fn ZoneFile.owner_name(self, written: Str) -> Name {
   name = @full_name(written)
-  if name.size > max_name_bytes or not is_valid_name(name.trim_prefix("*.")) {
+  if name.size > max_name_bytes or not is_valid_name(without_wildcard(name)) {
     fail Mistake.bad_name
   }
 
-  if not records.is_within(name, @origin) { fail Mistake.outside_zone }
+  if not is_within(name, @origin) { fail Mistake.outside_zone }
   name
 }
 
@@ -150,11 +151,11 @@ fn ZoneFile.target_name(self, written: Str) -> Name {
 fn ZoneFile.full_name(self, written: Str) -> Name {
   if written == "@" { return @origin }
 
-  name = records.normal_name(written)
+  name = normal_name(written)
   if written.ends_with(".") { return name }
 
   // Nobody means www.example.com.example.com.
-  if records.is_within(name, @origin) { fail Mistake.missing_dot }
+  if is_within(name, @origin) { fail Mistake.missing_dot }
   "{name}.{@origin}"
 }
 

@@ -1,8 +1,7 @@
 // A zone as the provider holds it, and the steps that change it.
 import ./effects { Effect }
-import ./records {
-  Answer, Entries, Entry, HostRecord, Hosts, Kind, Name, Naming, Part, Spelling, Ttl,
-}
+import ./names { Name, is_wildcard, is_within, lineage, wildcard_beside }
+import ./records { Answer, Entries, Entry, HostRecord, Hosts, Kind, Naming, Part, Spelling, Ttl }
 
 pub data Zone {
   origin: Name,
@@ -95,11 +94,9 @@ pub fn Step.effect(self) -> Effect { Effect { before: @before, after: @after } }
 
 pub fn Step.is_creation(self) -> Bool { @before == Entry {} }
 
-pub fn Step.is_wildcard(self) -> Bool { @name.starts_with("*.") }
-
 // Whether it gives a wildcard's hosts a better answer than they had.
 pub fn Step.improves_wildcard(self) -> Bool {
-  @is_wildcard() and @after.host_rank() > @before.host_rank()
+  is_wildcard(@name) and @after.host_rank() > @before.host_rank()
 }
 
 pub fn Zone.entry(self, name: Str) -> Entry { records.entry_of(@entries, name) }
@@ -187,7 +184,7 @@ fn Step.are_texts_in(self, entry: Entry) -> Bool {
 
 // Whether other servers answer for this name, so that we have to trust it to resolve.
 pub fn Zone.is_external(self, name: Str) -> Bool {
-  not records.is_within(name, @origin) or @delegations.any(cut => records.is_within(name, cut))
+  not is_within(name, @origin) or @delegations.any(cut => is_within(name, cut))
 }
 
 // Whether a resolver that reached this name would get neither an address nor a way on, if the name
@@ -220,11 +217,9 @@ pub fn Zone.is_shared(self, name: Str, entry: Entry) -> Bool {
 
 // `created` counts as having records.
 pub fn Zone.nearest_wildcard(self, name: Str, created: Str? = none) -> Cover? {
-  var branch = name
-  while branch.cut('.').1 is some(parent) {
-    wildcard = "*.{parent}"
+  for branch in lineage(name) {
+    wildcard = try wildcard_beside(branch)
     if @has(wildcard) or created == wildcard { return Cover { wildcard, branch } }
-    branch = parent
   }
 
   none
@@ -233,15 +228,14 @@ pub fn Zone.nearest_wildcard(self, name: Str, created: Str? = none) -> Cover? {
 // A wildcard only answers in a branch that has no record of any type, at any depth (RFC 4592).
 // The entry of `deleted` doesn't count.
 pub fn Zone.is_vacant(self, branch: Str, deleted: Str? = none) -> Bool {
-  @entries.all(
-    (name, entry) => entry.is_empty() or deleted == name or not records.is_within(name, branch)
-  ) and not @others.any(name => records.is_within(name, branch))
+  @entries.all((name, entry) => entry.is_empty() or deleted == name or not is_within(name, branch))
+    and not @others.any(name => is_within(name, branch))
 }
 
 // Every branch that isn't vacant.
 pub fn Zone.occupied_branches(self) -> Set<Name> {
   names = @entries.keys().filter(name => @has(name)) + @others.keys()
-  Set.of(names.flat_map(name => records.lineage(name)))
+  Set.of(names.flat_map(name => lineage(name).map(above => "{above}")))
 }
 
 // The name whose records answer for this one, which is itself or a wildcard. A wildcard that's

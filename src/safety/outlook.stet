@@ -20,7 +20,7 @@ pub data Outlook {
 // Only the file's own `_` aliases are let off needing an address.
 pub spec fn Outlook.has_text_aliases_from(self, listed: Entries) -> Bool {
   every alias in @text_aliases {
-    records.is_underscored(alias) and listed.get(alias) is some(entry) and entry.cname is not none
+    is_underscored(alias) and listed.get(alias) is some(entry) and entry.cname is not none
   }
 }
 
@@ -33,9 +33,7 @@ pub fn Outlook.new(
   claim result.has_text_aliases_from(listed)
 
   text_aliases = listed.keys().filter(name => {
-    records.is_underscored(name)
-      and listed[name].cname is not none
-      and goal.follow(name) is :text(_, _)
+    is_underscored(name) and listed[name].cname is not none and goal.follow(name) is :text(_, _)
   })
 
   targets = zone.entries.filter_map((_, entry) => entry.target()) + caches.targets()

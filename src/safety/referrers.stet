@@ -95,7 +95,7 @@ fn names_leading_to(zone: Zone, outlook: Outlook, name: Name) -> List<Name> {
   var found = Set.of([name]), left: List<Name> = [name]
   while left.pop() is some(next) {
     var leading = outlook.text_aliases.keys().filter(alias => zone.target(alias) == next)
-    if next.starts_with("*.") {
+    if is_wildcard(next) {
       leading.append(outlook.bare_names.filter(bare => zone.source_of(bare, created: next) == next))
     }
 

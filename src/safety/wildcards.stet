@@ -9,7 +9,7 @@ fn held_by_hidden_names(zone: Zone, caches: Caches, outlook: Outlook, step: Step
 
   cover = try zone.nearest_wildcard(step.name)
   for target in outlook.bare_names {
-    if not records.is_within(target, cover.branch) { continue }
+    if not is_within(target, cover.branch) { continue }
 
     // The target loses the wildcard's records, and gets the step's or none.
     before = zone.entry(cover.wildcard)
@@ -27,13 +27,14 @@ fn held_by_hidden_names(zone: Zone, caches: Caches, outlook: Outlook, step: Step
 
 // Whether `name` answers for `target`, if it's the only name in their branch.
 fn takes_over(name: Name, target: Name) -> Bool {
-  if records.is_within(target, name) { return target == name }
-  name.strip_prefix("*") is some(ending) and ending.starts_with(".") and target.ends_with(ending)
+  if is_within(target, name) { return target == name }
+  parent = without_wildcard(name)
+  is_wildcard(name) and target != parent and is_within(target, parent)
 }
 
 // A wildcard is also the target of whatever points at a name that it answers for.
 fn held_by_covered_names(zone: Zone, caches: Caches, outlook: Outlook, step: Step) -> Hold? {
-  if not step.is_wildcard() { return none }
+  if not is_wildcard(step.name) { return none }
 
   for target in outlook.bare_names {
     cover = zone.nearest_wildcard(target) else continue
@@ -57,13 +58,12 @@ fn held_by_wider_wildcard(zone: Zone, caches: Caches, outlook: Outlook, step: St
 fn held_by_uncovered_targets(zone: Zone, caches: Caches, outlook: Outlook, step: Step) -> Hold? {
   if step.after != Entry {} { return none }
 
-  cover = try zone.nearest_wildcard(step.name.trim_prefix("*."))
+  cover = try zone.nearest_wildcard(without_wildcard(step.name))
   onward = try zone.target(cover.wildcard)
   for target in outlook.bare_targets {
-    if not records.is_within(target, cover.branch) { continue }
+    if not is_within(target, cover.branch) { continue }
 
-    trouble =
-      try held_by_chain(zone, caches, target, onward, records.is_underscored(cover.wildcard))
+    trouble = try held_by_chain(zone, caches, target, onward, is_underscored(cover.wildcard))
     if not zone.is_vacant(cover.branch, deleted: step.name) { return none }
 
     reason = held_by_aliases_to(zone, caches, outlook, target, :all) else continue
@@ -78,17 +78,17 @@ fn held_by_uncovered_targets(zone: Zone, caches: Caches, outlook: Outlook, step:
 // better answer than it has, if a later step has to take that away again.
 fn held_by_revived_hosts(zone: Zone, caches: Caches, outlook: Outlook, step: Step) -> Hold? {
   cover = try cover_opened_by(zone, step)
-  hosts = outlook.bare_hosts.filter(host => records.is_within(host, cover.branch))
+  hosts = outlook.bare_hosts.filter(host => is_within(host, cover.branch))
   if hosts.is_empty() { return none }
 
   is_removal = step.after == Entry {}
   if is_removal and not is_last_in(cover.branch, zone, outlook.goal, step.name) { return none }
 
   offered = (if is_removal { zone.entry(cover.wildcard) } else { step.after }).host_rank()
-  parent = cover.wildcard.trim_prefix("*.")
+  parent = without_wildcard(cover.wildcard)
   for host in hosts {
     if outlook.goal.source_of(host) is some(last)
-        and records.is_within(last, parent)
+        and is_within(last, parent)
         and outlook.goal.entry(last).host_rank() >= offered {
       continue
     }
@@ -105,7 +105,7 @@ fn held_by_revived_hosts(zone: Zone, caches: Caches, outlook: Outlook, step: Ste
 
 // The wildcard that a step may let give more names an answer, and the branch that they're in.
 fn cover_opened_by(zone: Zone, step: Step) -> Cover? {
-  top = step.name.trim_prefix("*.")
+  top = without_wildcard(step.name)
   if step.after == Entry {} { return zone.nearest_wildcard(top) }
   if step.improves_wildcard() { return Cover { wildcard: step.name, branch: top } }
   none
@@ -121,7 +121,7 @@ fn is_last_in(branch: Name, zone: Zone, goal: Zone, name: Name) -> Bool {
   not zone.entries.any((other, entry) => {
     not entry.is_empty()
       and other != name
-      and records.is_within(other, branch)
+      and is_within(other, branch)
       and stands_alone(zone, other)
   })
 }
