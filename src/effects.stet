@@ -28,8 +28,10 @@ fn Effect.drops(self, kind: Kind) -> Bool {
 // record.
 pub fn Effect.strands_alias(self) -> Bool {
   not @after.has_address_or_alias()
-    and (@before.has_address_or_alias() or @drops(:txt) or @after == Entry {})
+    and (@before.has_address_or_alias() or @drops(:txt) or @after.is_empty())
 }
 
 // Whether a host at the name loses its last address, or the alias that it had in place of one.
-pub fn Effect.strands_host(self) -> Bool { @after.host_rank() < @before.host_rank() }
+pub fn Effect.strands_host(self) -> Bool {
+  @after.host_answer().is_worse_than(@before.host_answer())
+}

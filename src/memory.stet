@@ -230,7 +230,7 @@ fn Memory.resolve(edit self, step: Step, zone: Zone, now: Moment) {
     if step.after.cname is some(answer) { @caches.remember(step.name, answer, now) }
   }
 
-  if step.after == Entry {} and zone.has(step.name) {
+  if step.after.is_empty() and zone.has(step.name) {
     @caches.note_found(zone, @aliases, step.name, now)
   }
 }
@@ -251,7 +251,7 @@ pub fn Memory.disown_changed(edit self, zone: Zone) -> List<(Name, Kind)> {
   }
 
   prove @owns_what_is_left(old self, zone)
-  @owned.retain((_, entry) => entry != Entry {})
+  @owned.retain((_, entry) => not entry.is_empty())
   taken_over.filter(((name, kind)) => not @may_have_written(zone, name, kind))
 }
 
@@ -404,5 +404,5 @@ fn Memory.own(edit self, name: Str, take entry: Entry) {
       == if other == name { (old entry).holds(part) } else { (old self).owns(other, part) }
   }
 
-  if entry == Entry {} { @owned.swap_remove(name) } else { @owned[name] = entry }
+  if entry.is_empty() { @owned.swap_remove(name) } else { @owned[name] = entry }
 }

@@ -52,6 +52,11 @@ pub type Hosts = Map<Name, Map<HostRecord, Ttl>>
 
 pub data Naming { host: Name, record: HostRecord, ttl: Ttl }
 
+// What a name's records give those who look it up as a host, from worst to best.
+pub type HostAnswer = nothing | alias | address
+
+pub fn HostAnswer.is_worse_than(self, other: HostAnswer) -> Bool { Int(self) < Int(other) }
+
 // What points at a name, and so relies on its having an answer.
 pub type Referrer = alias(Name) | record(HostRecord)
 
@@ -106,8 +111,13 @@ pub fn Entry.set(edit self, kind: Kind, take answer: Answer?) {
   }
 }
 
-// This is much quicker than comparing with an empty Entry.
-pub fn Entry.is_empty(self) -> Bool { @cname is none and not @has_data() }
+// Code asks this, since it's much quicker than comparing. Claims compare, so that they don't rest
+// on it.
+pub fn Entry.is_empty(self) -> Bool {
+  claim result == (self == Entry {})
+
+  @cname is none and not @has_data()
+}
 
 pub fn Entry.texts(self) -> List<Text> { (@txt else return []).values }
 
@@ -168,9 +178,8 @@ pub fn Entry.has_data(self) -> Bool {
   @has_address() or @mx is not none or @srv is not none or @txt is not none
 }
 
-// How well these records serve a host. An address is best, and an alias is better than nothing.
-pub fn Entry.host_rank(self) -> Int {
-  if @has_address() { 2 } else if @cname is not none { 1 } else { 0 }
+pub fn Entry.host_answer(self) -> HostAnswer {
+  if @has_address() { :address } else if @cname is not none { :alias } else { :nothing }
 }
 
 pub fn Entry.target(self) -> Name? { (try @cname).values[0] }

@@ -1,7 +1,9 @@
 // A zone as the provider holds it, and the steps that change it.
 import ./effects { Effect }
 import ./names { Name, is_wildcard, is_within, lineage, wildcard_beside }
-import ./records { Answer, Entries, Entry, HostRecord, Hosts, Kind, Naming, Part, Spelling, Ttl }
+import ./records {
+  Answer, Entries, Entry, HostAnswer, HostRecord, Hosts, Kind, Naming, Part, Spelling, Ttl,
+}
 
 pub data Zone {
   origin: Name,
@@ -92,11 +94,11 @@ pub fn Step.new_hosts(self, origin: Str) -> List<Naming> {
 // What the step does to its own name.
 pub fn Step.effect(self) -> Effect { Effect { before: @before, after: @after } }
 
-pub fn Step.is_creation(self) -> Bool { @before == Entry {} }
+pub fn Step.is_creation(self) -> Bool { @before.is_empty() }
 
 // Whether it gives a wildcard's hosts a better answer than they had.
 pub fn Step.improves_wildcard(self) -> Bool {
-  is_wildcard(@name) and @after.host_rank() > @before.host_rank()
+  is_wildcard(@name) and @before.host_answer().is_worse_than(@after.host_answer())
 }
 
 pub fn Zone.entry(self, name: Str) -> Entry { records.entry_of(@entries, name) }
@@ -247,7 +249,10 @@ pub fn Zone.source_of(self, name: Str, created: Str? = none) -> Name? {
   if @is_vacant(cover.branch) { cover.wildcard } else { none }
 }
 
-pub fn Zone.host_rank(self, host: Str) -> Int { @entry(@source_of(host) else return 0).host_rank() }
+// Unlike the host's own entry, this counts a wildcard that answers for it.
+pub fn Zone.host_answer(self, host: Str) -> HostAnswer {
+  @entry(@source_of(host) else return :nothing).host_answer()
+}
 
 pub fn Zone.follow(self, start: Str) -> ChainEnd {
   var name: Name = start, seen = Set<Name>()

@@ -38,8 +38,9 @@ pub fn Outlook.new(
 
   targets = zone.entries.filter_map((_, entry) => entry.target()) + caches.targets()
   bare = targets.filter(target => not zone.has(target) and not zone.is_external(target))
-  bare_hosts =
-    (zone.hosts.keys() + caches.hosts.keys()).filter(host => zone.entry(host).host_rank() == 0)
+  bare_hosts = (zone.hosts.keys() + caches.hosts.keys()).filter(
+    host => zone.entry(host).host_answer() is :nothing
+  )
   Outlook {
     goal,
     bare_targets: Set.of(bare).keys(),

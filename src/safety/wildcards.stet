@@ -56,7 +56,7 @@ fn held_by_wider_wildcard(zone: Zone, caches: Caches, outlook: Outlook, step: St
 // Deleting a branch's last record lets the wildcard above answer for every name in it. If that's an
 // alias, it leads the aliases to those names on, so its chain has to be as sound as a new alias's.
 fn held_by_uncovered_targets(zone: Zone, caches: Caches, outlook: Outlook, step: Step) -> Hold? {
-  if step.after != Entry {} { return none }
+  if not step.after.is_empty() { return none }
 
   cover = try zone.nearest_wildcard(without_wildcard(step.name))
   onward = try zone.target(cover.wildcard)
@@ -81,19 +81,19 @@ fn held_by_revived_hosts(zone: Zone, caches: Caches, outlook: Outlook, step: Ste
   hosts = outlook.bare_hosts.filter(host => is_within(host, cover.branch))
   if hosts.is_empty() { return none }
 
-  is_removal = step.after == Entry {}
+  is_removal = step.after.is_empty()
   if is_removal and not is_last_in(cover.branch, zone, outlook.goal, step.name) { return none }
 
-  offered = (if is_removal { zone.entry(cover.wildcard) } else { step.after }).host_rank()
+  offered = (if is_removal { zone.entry(cover.wildcard) } else { step.after }).host_answer()
   parent = without_wildcard(cover.wildcard)
   for host in hosts {
     if outlook.goal.source_of(host) is some(last)
         and is_within(last, parent)
-        and outlook.goal.entry(last).host_rank() >= offered {
+        and not outlook.goal.entry(last).host_answer().is_worse_than(offered) {
       continue
     }
 
-    if zone.host_rank(host) >= offered { continue }
+    if not zone.host_answer(host).is_worse_than(offered) { continue }
     if not is_removal and zone.source_of(host, created: step.name) != step.name { continue }
 
     reason = held_by_records_naming(zone, caches, outlook.goal, host, is_last: true) else continue
@@ -106,7 +106,7 @@ fn held_by_revived_hosts(zone: Zone, caches: Caches, outlook: Outlook, step: Ste
 // The wildcard that a step may let give more names an answer, and the branch that they're in.
 fn cover_opened_by(zone: Zone, step: Step) -> Cover? {
   top = without_wildcard(step.name)
-  if step.after == Entry {} { return zone.nearest_wildcard(top) }
+  if step.after.is_empty() { return zone.nearest_wildcard(top) }
   if step.improves_wildcard() { return Cover { wildcard: step.name, branch: top } }
   none
 }
