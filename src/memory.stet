@@ -15,15 +15,20 @@ pub data Memory {
   // The same for the hosts that MX, SRV and NS records named.
   hosts: Hosts = Map(),
   // Every name that had a record that the file could list, so that we notice when someone else
-  // creates one. Older state has just those with an address or an alias.
+  // creates one.
   names: Set<Name> = Set(),
-  has_all_names: Bool = false,
+  // Marks state whose names were noted by `note_name`. Older builds left out those that had only
+  // MX, SRV or TXT records.
+  is_newer_state: Bool = false,
   caches: Caches = Caches {},
   // The steps that may have been sent, and that the provider isn't known to have answered.
   unanswered: List<Step> = [],
 }
 
-pub Memory is Json { is_saved = true }
+pub Memory is Json {
+  is_saved = true
+  is_newer_state as "has_all_names"
+}
 
 pub spec fn Memory.owns(self, name: Name, part: Part) -> Bool {
   @owned.get(name) is some(entry) and entry.holds(part)
@@ -163,19 +168,28 @@ fn Memory.observe_hosts(edit self, zone: Zone, now: Moment) {
   @hosts = zone.hosts
 }
 
-// With no earlier names to go by, as on the first run, none is taken to be new.
+// With no earlier names to go by, as on the first run, none is taken to be new. Nor is one that
+// older state would have left out.
 fn Memory.observe_names(edit self, zone: Zone, now: Moment) {
   claim @caches.outlasts(old @caches)
 
-  earlier = replace(edit @names, Set.of(zone.entries.keys().filter(name => zone.has(name))))
-  had_all_names = replace(edit @has_all_names, not @names.is_empty())
-  if earlier.is_empty() { return }
+  was_newer_state = copy @is_newer_state
+  earlier = replace(edit @names, Set())
+  for name, entry in zone.entries {
+    if entry.is_empty() { continue }
 
-  for name in @names.difference(earlier) {
-    if had_all_names or zone.entry(name).has_address_or_alias() {
+    @note_name(name)
+    if earlier.is_empty() or earlier.has(name) { continue }
+    if was_newer_state or entry.has_address_or_alias() {
       @caches.note_found(zone, @aliases, name, now)
     }
   }
+}
+
+// The mark comes with a name, and not with every run, so that an empty zone leaves nothing to save.
+fn Memory.note_name(edit self, name: Name) {
+  @names.add(name)
+  @is_newer_state = true
 }
 
 // If the step was done, `later` waits out the alias and the hosts that it replaced. If it doesn't
@@ -370,8 +384,7 @@ pub fn Memory.record(edit self, zone: Zone, step: Step, now: Moment) {
     @own(step.name, step.after.filter(part => ours.holds(part) or not step.before.holds(part)))
   }
 
-  if zone.has(step.name) { @names.add(step.name) } else { @names.swap_remove(step.name) }
-  @has_all_names = not @names.is_empty()
+  if zone.has(step.name) { @note_name(step.name) } else { @names.swap_remove(step.name) }
 
   // If the step is an old one, someone may have put an alias where it deleted an address.
   if step.after.cname == step.before.cname { return }
