@@ -1,9 +1,10 @@
-// The DNS provider's HTTP API, which README.md describes.
+// The calls of the DNS provider's HTTP API, which README.md describes.
 import json { Json }
 import system
 import web
-import ./names { Name, is_within, normal_name }
-import ./records { Answer, Entry, HostRecord, Kind, Service, Spelling, Ttl }
+import ./listings { Listing, RecordSet }
+import ./names { Name }
+import ./records { Answer, Kind }
 import ./zones { Step, Zone }
 
 pub type Provider { api: web.Client, origin: Name }
@@ -20,14 +21,10 @@ pub data CannotRead { reason: Text }
 // have taken effect, or may still.
 pub type WriteFailure = conflict | refused(reason: Text) | unanswered(reason: Text)
 
-data RecordSet { name: Text, label: Text, ttl: Ttl, values: List<Text> }
-data Listing { version: Int, time: Moment, records: List<RecordSet> }
 data SetName { name: Text, label: Text }
 data Change { version: Int, delete: List<SetName> = [], put: List<RecordSet> = [] }
 
-RecordSet is Json { label as "type" }
 SetName is Json { label as "type" }
-Listing is Json
 Change is Json
 Receipt is Json
 
@@ -56,9 +53,7 @@ pub fn Provider.read(self) -> Snapshot {
     fail CannotRead { reason: e.operator_message() }
   }
 
-  var zone = Zone { origin: @origin }
-  for set in listing.records { add_set(edit zone, set) }
-  if is_lossy { zone.garbled = garbled_names(zone) }
+  zone = listing.zone(@origin, is_lossy) catch e { fail CannotRead { reason: e.reason } }
   Snapshot { version: listing.version, time: listing.time, zone }
 }
 
@@ -182,81 +177,4 @@ fn Provider.send(self, change: Change) -> Receipt {
     if e.code == "409" { fail WriteFailure.conflict }
     fail WriteFailure.refused(e.operator_message())
   }
-}
-
-fn add_set(edit zone: Zone, set: RecordSet) {
-  if set.is_signing() { return }
-
-  name = normal_name(set.name)
-  if not is_within(name, zone.origin) { fail set.problem("is outside the zone") }
-
-  if Service.from_label(set.label) is some(service) {
-    if service is :ns and name != zone.origin { zone.delegations.add(name) }
-    add_hosts(edit zone, HostRecord { name, service }, set)
-  }
-
-  kind = Kind.from_label(set.label) else {
-    zone.others.add(name)
-    return
-  }
-
-  if kind is :txt { add_spellings(edit zone, name, set) }
-  if kind is :mx | :srv | :txt { return add_leniently(edit zone, name, kind, set) }
-
-  edit entry = zone.entries.get_or_insert(name, Entry {})
-  if entry.get(kind) is not none { fail set.problem("is listed twice") }
-  entry.set(kind, set.answer(kind) else fail set.problem("has values that don't fit its type"))
-}
-
-// It's no error for such a record to have no values, or to be listed twice.
-fn add_leniently(edit zone: Zone, name: Name, kind: Kind, take set: RecordSet) {
-  if zone.entry(name).get(kind) is some(earlier) {
-    set.ttl = max(set.ttl, earlier.ttl)
-    set.values.extend(earlier.values)
-  }
-
-  answer = set.answer(kind) else {
-    zone.others.add(name)
-    return
-  }
-
-  zone.entries.get_or_insert(name, Entry {}).set(kind, answer)
-}
-
-fn add_spellings(edit zone: Zone, name: Name, set: RecordSet) {
-  for written in set.values {
-    text = Kind.txt.normal_value(written) else panic("only an address can be refused")
-    zone.spellings.get_or_insert(name, []).push(Spelling { text, written })
-  }
-}
-
-// Half a surrogate pair is read as U+FFFD.
-fn garbled_names(zone: Zone) -> Set<Name> {
-  Set.of(zone.spellings.keys().filter(name => {
-    zone.spellings[name].any(spelling => spelling.written.contains("\u{fffd}"))
-  }))
-}
-
-// If a record is listed twice, the longer TTL counts.
-fn add_hosts(edit zone: Zone, record: HostRecord, set: RecordSet) {
-  for host in records.hosts_in(set.values, zone.origin) {
-    edit ttl = zone.hosts.get_or_insert(host, Map()).get_or_insert(record, set.ttl)
-    ttl = max(ttl, set.ttl)
-  }
-}
-
-// The provider makes and removes these along with what they sign, so they're no part of a Zone.
-fn RecordSet.is_signing(self) -> Bool {
-  ["RRSIG", "NSEC", "NSEC3"].any(label => @label.equals_no_case_ascii(label))
-}
-
-fn RecordSet.answer(self, kind: Kind) -> Answer? {
-  var values = Set<Text>()
-  for value in @values { values.add(try kind.normal_value(value)) }
-  if values.is_empty() or (kind is :cname and values.size > 1) { return none }
-  Answer { ttl: @ttl, values: values.keys().sorted() }
-}
-
-fn RecordSet.problem(self, what: Str) -> CannotRead {
-  CannotRead { reason: "its {@label} record for {@name} {what}" }
 }
