@@ -13,20 +13,24 @@ pub fn is_within(name: Str, origin: Str) -> Bool {
 // Whether an alias of this name may end at a TXT record, as those for DKIM do.
 pub fn is_underscored(name: Str) -> Bool { name.starts_with("_") or name.contains("._") }
 
-fn parent_of(name: Str) -> Str? { name.cut('.').1 }
+pub type Ancestors { reached: Str }
 
-pub type Lineage { rest: Str? }
-
-pub Lineage is Iterator {
+pub Ancestors is Iterator {
   fn next(edit self) -> Str? {
-    name = try @rest
-    @rest = parent_of(name)
-    name
+    @reached = try @reached.cut('.').1
+    @reached
   }
 }
 
-// The name itself, and then each name above it.
-pub fn lineage(name: Str) -> Lineage { Lineage { rest: name } }
+// Each name above this one, nearest first.
+pub fn ancestors(name: Str) -> Ancestors { Ancestors { reached: name } }
+
+// The name itself, and then its ancestors.
+pub fn lineage(name: Str) -> List<Name> {
+  var found: List<Name> = [name]
+  for above in ancestors(name) { found.push(above) }
+  found
+}
 
 // ## Wildcards
 
@@ -40,10 +44,7 @@ pub fn without_wildcard(name: Str) -> Str { name.trim_prefix(wildcard_prefix) }
 // For apps this is *.apps.
 pub fn wildcard_below(name: Str) -> Name { "{wildcard_prefix}{name}" }
 
-// For eu.apps this is *.apps, the wildcard that could answer for that whole branch.
-pub fn wildcard_beside(branch: Str) -> Name? { wildcard_below(try parent_of(branch)) }
-
 // The wildcards that could answer for a name, nearest first. A wildcard isn't above itself.
 pub fn wildcards_above(name: Str) -> List<Name> {
-  lineage(without_wildcard(name)).filter_map(branch => wildcard_beside(branch))
+  ancestors(without_wildcard(name)).map(above => wildcard_below(above))
 }

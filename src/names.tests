@@ -1,6 +1,4 @@
-test "a name's lineage begins with itself" {
-  expect lineage("db.eu.z").list() == ["db.eu.z", "eu.z", "z"]
-}
+test "a name's lineage begins with itself" { expect lineage("db.eu.z") == ["db.eu.z", "eu.z", "z"] }
 
 test "the wildcards above a name don't include the name itself, or the one below it" {
   expect wildcards_above("db.eu.z") == ["*.eu.z", "*.z"]

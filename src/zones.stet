@@ -1,6 +1,6 @@
 // A zone as the provider holds it, and the steps that change it.
 import ./effects { Effect }
-import ./names { Name, is_wildcard, is_within, lineage, wildcard_beside }
+import ./names { Name, ancestors, is_wildcard, is_within, lineage, wildcard_below }
 import ./records {
   Answer, Entries, Entry, HostAnswer, HostRecord, Hosts, Kind, Naming, Part, Spelling, Ttl,
 }
@@ -219,9 +219,11 @@ pub fn Zone.is_shared(self, name: Str, entry: Entry) -> Bool {
 
 // `created` counts as having records.
 pub fn Zone.nearest_wildcard(self, name: Str, created: Str? = none) -> Cover? {
-  for branch in lineage(name) {
-    wildcard = try wildcard_beside(branch)
+  var branch = name
+  for parent in ancestors(name) {
+    wildcard = wildcard_below(parent)
     if @has(wildcard) or created == wildcard { return Cover { wildcard, branch } }
+    branch = parent
   }
 
   none
@@ -237,7 +239,7 @@ pub fn Zone.is_vacant(self, branch: Str, deleted: Str? = none) -> Bool {
 // Every branch that isn't vacant.
 pub fn Zone.occupied_branches(self) -> Set<Name> {
   names = @entries.keys().filter(name => @has(name)) + @others.keys()
-  Set.of(names.flat_map(name => lineage(name).map(above => "{above}")))
+  Set.of(names.flat_map(name => lineage(name)))
 }
 
 // The name whose records answer for this one, which is itself or a wildcard. A wildcard that's
