@@ -1,9 +1,13 @@
 # zoneapply
 
-Brings a hosted DNS zone into line with a text file, so that its names keep resolving on the way. It
-creates targets before the aliases and mail records that point at them, and puts off deleting an old
-target until cached answers have expired. Later runs finish the waiting steps, and check any call
-that went unanswered.
+zoneapply is for an operations team that keeps its DNS records in a text file. It compares the file
+with the zone that a provider hosts, and changes the zone to match, in an order that keeps its names
+resolving on the way. It creates targets before the aliases and mail records that point at them, and
+puts off deleting an old target until cached answers have expired. Later runs finish the waiting
+steps, and check any call that went unanswered. Other people's records stay as they are.
+
+There are three commands. The main job is to edit the file and run `apply`, and then to run it again
+at the time that it prints, until it exits with 0.
 
     zoneapply plan FILE --state DIR           # prints the steps, and leaves the zone alone
     zoneapply apply FILE --state DIR          # takes the steps that are safe now
@@ -15,7 +19,8 @@ keep it: without it, nothing that has left the file is deleted, and waits in pro
 `plan` notes what it sees of the zone there too, so run it with the same DIR as `apply`.
 
 ## Trying it
-This builds the tool, starts a stand-in provider, and moves a site from one server to another.
+Run these lines from the top of the project. They build the tool, start a stand-in provider, and move
+a site from one server to another.
 
     stet build -o tmp/zoneapply && cd tmp
     python3 ../test/provider.py 8053 & sleep 1
@@ -28,7 +33,8 @@ This builds the tool, starts a stand-in provider, and moves a site from one serv
     sleep 6; ./zoneapply apply zone.txt --state state
     kill $!
 
-The second run prints this, and the third deletes `old`.
+The first run creates both records. The second prints this, with the time of your own run, and the
+third deletes `old`.
 
     Now:
       create new.example.com: 60 A 192.0.2.2
@@ -37,6 +43,8 @@ The second run prints this, and the third deletes `old`.
       delete old.example.com: 60 A 192.0.2.1
         waits until 2027-01-06T09:00:06Z, while caches may have www.example.com -> old.example.com
     Took 2 steps. 1 step left, so run again after 2027-01-06T09:00:06Z.
+
+## Exit codes
 
 | Exit code | Meaning |
 |-|-|
@@ -49,6 +57,7 @@ The second run prints this, and the third deletes `old`.
 | 101, 141 | The output couldn't be written, or its pipe was closed. Steps may have been taken, or NAME released. |
 
 ## The file
+The file names its zone, and then has a line for each record.
 
     zone example.com
     # NAME         TTL   TYPE   VALUE
@@ -122,13 +131,7 @@ a name between a wildcard's address and an address or alias of its own, it keeps
       delete blog.example.com: 60 A 192.0.2.2
         waits for the step at key.blog.example.com, so that blog.example.com keeps an address
 
-There are two limits, and neither gets a file refused.
-- **If a lower name has an address too,** as with `shop` and `www.shop`, either order hides one of the
-  two until its own step is taken, which is longer if that step waits or the provider refuses it. The
-  same goes for two names in one branch, such as `a.eu` and `b.eu`.
-- **The rules for aliases and hosts come first.** With `shop CNAME _lb.shop`, the target is still
-  created first and deleted last. So `shop` has no address in between, and on the way back that lasts
-  for the alias's TTL.
+There are two exceptions, under [Limits and timings](#limits-and-timings).
 
 ## Handing a name to another file
 1. The other team copies the name's lines into their file as they are, and applies it with their own
@@ -158,9 +161,33 @@ the name again works like listing any other.
 - If the last `apply` was killed or left a call unanswered, whatever that wrote at the name is
   released too. Run `apply` straight after the release, since only that can cancel the call.
 
-## Limits
+## Limits and timings
+
+### Files and state folders
 - **A record belongs in one file.** If two files list it, the first to drop it without releasing its
   name deletes it.
+- **A state folder isn't tied to a file or a provider,** only to the zone's name. With another file's
+  folder, `apply` deletes that file's records. Against another provider, even `plan` gives up the
+  records that it doesn't find there.
+- **A file that's cut short deletes whatever it lost.** Nothing limits how much one run deletes.
+
+### Names that can lose their answer
+- The rules keep answers only for the targets of aliases, for the hosts of MX, SRV and NS records, and
+  for names that move off a wildcard or back. **Any other name that relies on a wildcard can lose its
+  answer,** as `shop` does if the file adds just `_dmarc.shop`.
+- HTTPS, ALIAS and DNAME records protect nothing, so the names that they point at can be deleted.
+- A record below a delegation is written with no warning, though other servers answer for its name.
+
+A name that moves off a wildcard or back can lose its address in two cases, and neither gets a file
+refused.
+- **A lower name has an address too,** as with `shop` and `www.shop`. Either order then hides one of
+  the two until its own step is taken, which is longer if that step waits or the provider refuses it.
+  The same goes for two names in one branch, such as `a.eu` and `b.eu`.
+- **The rules for aliases and hosts come first.** With `shop CNAME _lb.shop`, the target is still
+  created first and deleted last. So `shop` has no address in between, and on the way back that lasts
+  for the alias's TTL.
+
+### Cached answers that aren't waited out
 - A cached "no such name" isn't waited out. An alias, MX or SRV record follows its new target at
   once, and a resolver that asked for the target before it existed may not find it until that answer
   expires.
@@ -168,6 +195,27 @@ the name again works like listing any other.
   someone has just created one below a wildcard alias, an alias to it could loop in a cache.
 - A record that no run saw can't be waited out, such as one that left just before the first run.
   Runs of a build that didn't protect hosts saw no MX, SRV or NS records.
+
+### Policies, keys and `_` aliases
+- A policy that someone else's alias points at can be moved to a vendor, by making its name an alias.
+  But it can't be moved back, unless the file lists their alias first.
+- A second DKIM key is added beside one that has no `v=`, since that one isn't seen as a key.
+- A policy with an escape such as `\;` can't be replaced, since the file can't list it as it is.
+- A `_` alias in the file whose target has lost its TXT record holds up the whole file, as happens
+  between certificate renewals. Listing a TXT value at the target gets past that.
+
+### Timings
+These are for a zone of about 30,000 records, and leave out the provider's own time for one call per
+step. They grow with the square of the zone's size, in which other people's MX, SRV and TXT records
+count too.
+
+| One `apply` that moves | Takes about |
+|-|-|
+| every site, or all of the mail | 15 seconds |
+| 15,000 DKIM keys | 17 seconds |
+| the same keys, beside one wildcard | 80 seconds |
+| every name back to a wildcard | 30 to 45 seconds |
+| a policy that 30,000 `_` aliases share, back from a vendor | 88 seconds |
 
 ## The provider's API
 The tool makes two kinds of call, so a real provider needs an adapter that answers them. Both carry
@@ -193,17 +241,29 @@ The tool makes two kinds of call, so a real provider needs an adapter that answe
   are timed by it, and never by the local date.
 
 ## What's proved, and what's tested
+In short, it's proved that `apply` only writes what the file lists and only deletes what was the
+file's, that other people's TXT values are sent back as they came, and that it writes nothing once
+everything is applied and no call is unanswered. It's also proved that `plan` never writes to the
+provider, and that a release gives up just the one name.
+
+Every step is also checked just before it's sent, and it's proved that a step which passes writes no
+alias that loops or leads nowhere, and doesn't take the last record from an alias's target or the last
+address from a mail or other server, even if only a cache still points there. The lists below give
+the exceptions.
+
+Everything about wildcards is only tested. So is reading the file and the provider's listing, that a
+sound file is accepted and finished in the end, and that the state survives a crash.
+
+### What the proofs assume
 The proofs are about one run, whatever the zone, the file and the saved state. They take it on trust
 that the provider keeps to the API above, and that state.json reads back as the last run saved it.
 They don't cover reading the file and the zone, so a TXT value that's misread could be taken for the
 file's own.
 
 Below, a *step* is one call that changes one name, and the *listing* is the zone as a run read it. A
-*host* is a name that an MX, SRV or NS record points at. The rules keep answers only for hosts, for
-the targets of aliases, and for names that move off a wildcard or back. **Any other name that relies
-on a wildcard can lose its answer,** as `shop` does if the file adds just `_dmarc.shop`.
+*host* is a name that an MX, SRV or NS record points at.
 
-Proved of what's sent:
+### Proved of what's sent
 - A step only writes the records and TXT values that the file lists, apart from other people's TXT
   values that it sends back.
 - A step only deletes a record or a TXT value that's no longer listed, and that's saved as the file's.
@@ -220,7 +280,7 @@ Proved of what's sent:
 - `plan` and `apply` only find a match if the zone has all of the file's records, as far as the
   provider last confirmed. Turning that into the message and the exit code is only tested.
 
-Proved of what's saved:
+### Proved of what's saved
 - A record or a TXT value only becomes the file's if the file lists it. `plan` takes on none.
 - `plan` and `apply` save a listing's aliases and hosts as soon as they've read it, or else stop.
   Every save has all of those that the run knows the zone to have.
@@ -236,7 +296,7 @@ Proved of what's saved:
 - A step is saved as unanswered before it's sent. A later run keeps it so, and sends no step, until
   it shows in the zone or the zone has been read again after a cancel.
 
-Proved of a release:
+### Proved of a release
 - It makes no call, and is refused with nothing saved if the file lists the name.
 - It only succeeds if it has read a saved state, and it never makes the state folder.
 - It only succeeds once nothing at that name is saved as the file's. So no later run with that state
@@ -244,8 +304,9 @@ Proved of a release:
   an earlier run's unanswered call, which can still change or delete them until the next `apply`.
 - Every other name's records stay the file's, and it keeps every wait and every unanswered step.
 
-Checked before every step is sent. It's proved that the check is made, against the latest zone and
-all that's remembered as cached, and that a step which passes it keeps these rules:
+### Checked before every step is sent
+It's proved that the check is made, against the latest zone and all that's remembered as cached, and
+that a step which passes it keeps these rules.
 - A new alias doesn't loop, and each name on its chain has an address or an alias, however a resolver
   mixes the zone with the aliases that are remembered as cached. A TXT record will do instead only
   for one of the file's `_` aliases. Names that other servers answer for are taken on trust.
@@ -259,7 +320,9 @@ all that's remembered as cached, and that a step which passes it keeps these rul
   lose its last address, even to an alias. One that's already an alias stays one, or gets an address.
   Below a delegation, only an NS record counts.
 
-Only tested, much of it against a fake provider with slow, lost and late calls, kills and power cuts:
+### Only tested
+The rest is only tested, much of it against a fake provider with slow, lost and late calls, kills and
+power cuts. These are the jobs and the rules that have no proof.
 - Reading the file and the provider's listing, telling which spellings of a value mean the same,
   splitting a text into strings, finding each record's hosts, and telling which names other servers
   answer for and which have a `_` label.
@@ -283,7 +346,16 @@ Only tested, much of it against a fake provider with slow, lost and late calls, 
   record, and that a new MX or SRV record waits for a cached alias at its host that leads nowhere.
   These are tried on random moves between small zones, against a plain model of a resolver.
 
-Moving every site in a zone of 30,000 records takes about 15 seconds, plus the provider's own time
-for one call per step. So does moving all of its mail and DKIM keys. Moving every name back to a wildcard
-takes 30 to 45 seconds. These times grow with the square of the zone's size, in which other people's
-MX, SRV and TXT records count too.
+## Finding your way in the code
+`stet test` runs the tests, and `stet prove` proves the claims. NOTES.md has the finer rules.
+
+| Where, in src/ | What it does |
+|-|-|
+| main.stet, commands.stet | They read the command line and carry out the three commands. The claims about what's sent and saved are on those. |
+| zone_file.stet, listings.stet, provider.stet | They read the file, read the provider's listing, and make the calls. |
+| changes.stet | It works out which steps the file calls for. |
+| safety.stet, safety/ | They decide whether one step is safe now. |
+| plans.stet, rehearsals.stet, moves.stet | They schedule the steps, check that later runs could finish them, and order the names that move off a wildcard. |
+| memory.stet, caches.stet, state_folder.stet | They keep what one run has to tell the next. |
+| main.tests, stories/ | These tests run the whole tool against a fake provider. |
+| model/ | These tests judge the plans for many small zones against a plain model of a resolver. |
