@@ -24,7 +24,7 @@ pub type Hold =
 pub data Wait { referrer: Referrer, target: Name, until: Moment }
 
 // Returns the first reason why the step has to wait, or none if it's safe. Each `held_by_` function
-// looks for one kind of reason in the same way.
+// looks for one kind of reason, and returns none if it doesn't apply.
 pub fn hold(zone: Zone, caches: Caches, outlook: Outlook, step: Step) -> Hold? {
   if zone.entry(step.name) != step.before { return :out_of_turn }
 

@@ -21,7 +21,7 @@ fn held_by_loss(zone: Zone, caches: Caches, outlook: Outlook, step: Step) -> Hol
     else held_by_covered_names(zone, caches, outlook, step)
 }
 
-// An alias that's going to end at a TXT record deletes nothing, yet what points at it can lose an
+// Writing an alias that will end at a TXT record is no deletion, yet what points at it can lose an
 // address: the one that its name leads to now, or one that its new target is about to lose.
 fn held_by_switch_to_text(zone: Zone, caches: Caches, outlook: Outlook, step: Step) -> Hold? {
   target = try step.new_target()
