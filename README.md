@@ -207,7 +207,7 @@ refused.
 ### Timings
 These are for a zone of about 30,000 records, and leave out the provider's own time for one call per
 step. They grow with the square of the zone's size, in which other people's MX, SRV and TXT records
-count too.
+count too. A slow or busy machine has taken nearly four times as long.
 
 | One `apply` that moves | Takes about |
 |-|-|
